@@ -1,0 +1,18 @@
+# Notes
+
+## Open questions about the spec
+- **Should damage of low rank be corrected when it takes more wires than the strength to explain it?**
+  The spec measures damage by rank, but only promises to correct damage on few wires. Accepting any
+  low rank has a price: on a square grid at strength 1, nearly every grid is within rank 1 of a valid
+  one, so heavy damage would nearly always come back as wrong data. So `decode` refuses such a repair
+  unless the caller asks for it.
+- **How small is a small grid?** "Word-sized field arithmetic" is taken to mean up to 64 bits a side.
+
+## Rules that must always hold
+1. If the damage lies on no more rows and columns in total than the strength, I get back exactly the
+   grid and the data that I stored.
+2. Every bit that was corrected is on a wire that I'm told about.
+3. No smaller set of wires would cover the corrected bits.
+4. If a decode fails, my grid is just as it was.
+5. If a decode succeeds, my grid is the encoding of the data that I was given.
+6. Decoding never allocates, and no grid's contents can make it crash or hang.

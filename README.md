@@ -1,0 +1,2 @@
+# crosswire
+Restores a grid of bits after whole rows and columns go bad together, without being told which ones.
