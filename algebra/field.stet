@@ -1,0 +1,99 @@
+// Arithmetic in GF(2^m), for any m from 3 to 64.
+//
+// An element is a polynomial in x, held in one word, where bit i is the coefficient of x^i. Adding
+// two elements is `^`.
+
+pub type Degree = Int where 3 <= it <= 64
+
+type Exponent = Int where 0 <= it < 64
+
+// The modulus of each degree m, from 3 up, without its term x^m. Each is primitive, and has three
+// or five terms, of which the second is at most x^(m/2), as `reduce` needs. Stored grids depend on
+// these, so they can never change.
+const moduli: [u64; 62] = [
+  0x3, 0x3, 0x5, 0x3, 0x3, 0x1d, 0x11, 0x9, 0x5, 0x53, 0x1b, 0x2b,
+  0x3, 0x2d, 0x9, 0x81, 0x27, 0x9, 0x5, 0x3, 0x21, 0x1b, 0x9, 0x47,
+  0x27, 0x9, 0x5, 0x53, 0x9, 0xc5, 0x2001, 0x119, 0x5, 0x801, 0x53, 0x63,
+  0x11, 0x39, 0x9, 0x99, 0x59, 0x65, 0x1b, 0x1c1, 0x21, 0x291, 0x201, 0x1d,
+  0x4b, 0x9, 0x47, 0x149, 0x1000001, 0x95, 0x81, 0x80001, 0x95, 0x3, 0x27, 0x69,
+  0x3, 0x1b,
+]
+
+pub type Field {
+  pub readonly degree: Degree,
+  // The modulus is x^m + x^a + x^b + x^c + 1, for these (a, b, c). In a trinomial they're all
+  // equal.
+  terms: (Exponent, Exponent, Exponent),
+  // The bits that an element may have.
+  mask: u64,
+  // The modulus, without its top term if that's x^64.
+  modulus: u64,
+}
+
+pub fn Field.new(degree: Degree) -> Field {
+  claim result.degree == degree
+
+  middle = moduli[degree - 3] ^ 1
+  a = middle.bit_width() - 1
+  c = middle.trailing_zeros()
+  b = (middle ^ (u64(1) << a) ^ (u64(1) << c)).trailing_zeros()
+  mask = u64.max_value() >> (64 - degree)
+  Field { degree, terms: (a, b, c), mask, modulus: (mask +% 1) | middle | 1 }
+}
+
+pub inline fn Field.times_x(self, a: u64) -> u64 {
+  (a <<% 1) ^ (@modulus & (u64(0) -% (a >> (@degree - 1))))
+}
+
+pub fn Field.multiply(self, a: u64, b: u64) -> u64 {
+  if @degree <= 32 { return @reduce(0, short_product(a, b)) }
+
+  // Karatsuba's method makes the product from three of half the size.
+  (a_high, a_low) = (a >> 32, a & 0xffff_ffff)
+  (b_high, b_low) = (b >> 32, b & 0xffff_ffff)
+  high = short_product(a_high, b_high)
+  low = short_product(a_low, b_low)
+  middle = short_product(a_high ^ a_low, b_high ^ b_low) ^ high ^ low
+  @reduce(high ^ (middle >> 32), low ^ (middle <<% 32))
+}
+
+// Squaring a binary polynomial only moves bit i to bit 2i, since the cross terms cancel.
+pub fn Field.square(self, a: u64) -> u64 { @reduce(spread(a >> 32), spread(a & 0xffff_ffff)) }
+
+// Returns a^(2^m - 2), which is the inverse of any element but 0.
+pub fn Field.inverse(self, a: u64) -> u64 {
+  var power = a
+  for _ in 2..@degree { power = @multiply(@square(power), a) }
+  @square(power)
+}
+
+// Returns the remainder of a product of two elements, given as its high and low words.
+inline fn Field.reduce(self, high: u64, low: u64) -> u64 {
+  (a, b, c) = @terms
+  top = @degree - 1
+  excess = (high <<% (63 - top)) | (low >> top >> 1)
+  quotient = excess ^ (((excess >> (top - a)) ^ (excess >> (top - b)) ^ (excess >> (top - c))) >> 1)
+  (low ^ quotient ^ (quotient <<% a) ^ (quotient <<% b) ^ (quotient <<% c)) & @mask
+}
+
+// Multiplies two polynomials of up to 32 bits with integer products. Each factor keeps only every
+// fourth bit, so a sum of up to eight bits has room for its carries, which are then masked away.
+inline fn short_product(a: u64, b: u64) -> u64 {
+  comb: u64 = 0x1111_1111_1111_1111
+  (a0, a1, a2, a3) = (a & comb, a & (comb << 1), a & (comb << 2), a & (comb << 3))
+  (b0, b1, b2, b3) = (b & comb, b & (comb << 1), b & (comb << 2), b & (comb << 3))
+  sum0 = (a0 *% b0) ^ (a1 *% b3) ^ (a2 *% b2) ^ (a3 *% b1)
+  sum1 = (a0 *% b1) ^ (a1 *% b0) ^ (a2 *% b3) ^ (a3 *% b2)
+  sum2 = (a0 *% b2) ^ (a1 *% b1) ^ (a2 *% b0) ^ (a3 *% b3)
+  sum3 = (a0 *% b3) ^ (a1 *% b2) ^ (a2 *% b1) ^ (a3 *% b0)
+  (sum0 & comb) | (sum1 & (comb << 1)) | (sum2 & (comb << 2)) | (sum3 & (comb << 3))
+}
+
+// Moves bit i of a 32-bit number to bit 2i.
+inline fn spread(half: u64) -> u64 {
+  var word = (half | (half <<% 16)) & 0x0000_ffff_0000_ffff
+  word = (word | (word <<% 8)) & 0x00ff_00ff_00ff_00ff
+  word = (word | (word <<% 4)) & 0x0f0f_0f0f_0f0f_0f0f
+  word = (word | (word <<% 2)) & 0x3333_3333_3333_3333
+  (word | (word <<% 1)) & 0x5555_5555_5555_5555
+}

@@ -1,0 +1,41 @@
+import random
+import ../tests/plain
+
+test "products in GF(8), worked by hand" {
+  // The modulus is x^3 + x + 1.
+  field = Field.new(3)
+  expect field.multiply(0b010, 0b100) == 0b011
+  expect field.square(0b111) == 0b011
+  expect field.inverse(0b010) == 0b101
+}
+
+test "every field agrees with multiplying a bit at a time" {
+  var rng = random.new(1)
+  for degree in 3..=64 {
+    field = Field.new(degree)
+
+    // Elements with every bit set make the most carries.
+    var elements: List<u64> = [0, 1, field.mask, u64(1) << (degree - 1)]
+    for _ in 0..12 { elements.push(plain.low_bits(rng.next(), degree)) }
+    for a in elements {
+      expect field.times_x(a) == plain.multiply(degree, a, 2)
+      expect field.square(a) == plain.multiply(degree, a, a)
+      if a != 0 { expect plain.multiply(degree, a, field.inverse(a)) == 1 }
+      for b in elements { expect field.multiply(a, b) == plain.multiply(degree, a, b) }
+    }
+  }
+}
+
+// This is Berlekamp's test. If m squarings bring x back, the modulus has no repeated factor, and if
+// only 0 and 1 are their own squares, it has just one factor.
+test "every modulus is irreducible" {
+  for degree in 3..=64 {
+    field = Field.new(degree)
+    var power: u64 = 2
+    for _ in 0..degree { power = field.square(power) }
+    expect power == 2
+
+    moved = List.filled_by(degree, i => field.square(u64(1) << i) ^ (u64(1) << i))
+    expect plain.rank(moved) == degree - 1
+  }
+}

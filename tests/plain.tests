@@ -1,0 +1,42 @@
+// Slow and obvious versions of what the package computes. They call none of its code.
+
+// The modulus of each degree from 3 up, without its top term.
+const moduli: [u64; 62] = [
+  0x3, 0x3, 0x5, 0x3, 0x3, 0x1d, 0x11, 0x9, 0x5, 0x53, 0x1b, 0x2b,
+  0x3, 0x2d, 0x9, 0x81, 0x27, 0x9, 0x5, 0x3, 0x21, 0x1b, 0x9, 0x47,
+  0x27, 0x9, 0x5, 0x53, 0x9, 0xc5, 0x2001, 0x119, 0x5, 0x801, 0x53, 0x63,
+  0x11, 0x39, 0x9, 0x99, 0x59, 0x65, 0x1b, 0x1c1, 0x21, 0x291, 0x201, 0x1d,
+  0x4b, 0x9, 0x47, 0x149, 0x1000001, 0x95, 0x81, 0x80001, 0x95, 0x3, 0x27, 0x69,
+  0x3, 0x1b,
+]
+
+pub fn bit(word: u64, at: Int) -> Bool { (word >> at) & 1 == 1 }
+
+pub fn low_bits(word: u64, count: Int) -> u64 {
+  if count == 64 { word } else { word % (u64(1) << count) }
+}
+
+// Multiplies in GF(2^degree), a bit at a time.
+pub fn multiply(degree: Int, a: u64, b: u64) -> u64 {
+  var product: u64 = 0
+  for at in reverse 0..degree {
+    overflows = bit(product, degree - 1)
+    product = low_bits(product <<% 1, degree)
+    if overflows { product ^= moduli[degree - 3] }
+    if bit(b, at) { product ^= a }
+  }
+
+  product
+}
+
+// The rank of a matrix of bits, with one word for each row.
+pub fn rank(matrix: [u64]) -> Int {
+  var basis = List<u64>()
+  for row in matrix {
+    var rest = row
+    for vector in basis { rest = min(rest, rest ^ vector) }
+    if rest != 0 { basis.push(rest) }
+  }
+
+  basis.size
+}
