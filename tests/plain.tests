@@ -40,3 +40,17 @@ pub fn rank(matrix: [u64]) -> Int {
 
   basis.size
 }
+
+// For each j below `count`, the sum over l of values[l] * locators[l]^(2^j).
+pub fn moore_sums(degree: Int, locators: [u64], values: [u64], count: Size) -> List<u64> {
+  var sums = List.filled(count, u64(0))
+  for l, value in values {
+    var power = locators[l]
+    for edit sum in sums {
+      sum ^= multiply(degree, value, power)
+      power = multiply(degree, power, power)
+    }
+  }
+
+  sums
+}
