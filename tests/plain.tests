@@ -54,3 +54,9 @@ pub fn moore_sums(degree: Int, locators: [u64], values: [u64], count: Size) -> L
 
   sums
 }
+
+// Whether a word meets the equations that define the Gabidulin code.
+pub fn is_codeword(degree: Int, strength: Int, word: [u64]) -> Bool {
+  locators = List.filled_by(word.size, i => u64(1) << i)
+  moore_sums(degree, locators, word, 2 * strength).all(sum => sum == 0)
+}
