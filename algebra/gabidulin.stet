@@ -5,11 +5,12 @@
 // last 2 * strength symbols are the checks, and the rest are the data.
 
 import ./field { Degree, Field }
+import ./locator
 import ./matrix { Matrix }
 import ./moore
 
 const max_length = 64
-const max_strength = 31
+const max_strength = locator.max_rank
 const max_checks = 2 * max_strength
 
 pub type Length = Int where 3 <= it <= max_length
@@ -21,10 +22,18 @@ pub type Gabidulin {
   pub readonly strength: Strength,
   // Takes the data to its checks.
   generator: Matrix,
+  // Takes the amounts by which the checks are off to the syndrome.
+  parity: Matrix,
+  // Takes a locator polynomial's terms to its value at each x^i.
+  evaluator: Matrix,
 }
   where 2 * strength < length,
     generator.rows == length - 2 * strength,
-    generator.columns == 2 * strength
+    generator.columns == 2 * strength,
+    parity.rows == 2 * strength,
+    parity.columns == 2 * strength,
+    evaluator.rows == strength + 1,
+    evaluator.columns == length
 
 pub fn Gabidulin.new(degree: Degree, length: Length, strength: Strength) -> Gabidulin {
   require 2 * strength < length <= degree
@@ -58,6 +67,8 @@ pub fn Gabidulin.new(degree: Degree, length: Length, strength: Strength) -> Gabi
     length,
     strength,
     generator: Matrix.new(field, data_count, check_count, (i, j) => checks[i][j]),
+    parity: Matrix.new(field, check_count, check_count, (i, j) => powers[data_count + i][j]),
+    evaluator: Matrix.new(field, strength + 1, length, (j, i) => powers[i][check_count - 1 - j]),
   }
 }
 
@@ -67,4 +78,47 @@ pub fn Gabidulin.encode(self, edit word: [u64]) {
 
   data_count = @length - 2 * @strength
   @generator.multiply(word[..data_count], edit word[data_count..])
+}
+
+pub type Diagnosis = sound | correctable | hopeless
+
+// Looks for the one error, of a rank up to the strength, that leaves a codeword when it's taken
+// from `word`. It only writes to `error` if the result is :correctable.
+pub fn Gabidulin.diagnose(self, word: [u64], edit error: [u64]) -> Diagnosis {
+  require word.size == @length, error.size == @length
+
+  check_count = 2 * @strength
+  data_count = @length - check_count
+  var offsets = [u64(0); max_checks], any_offset: u64 = 0
+  @generator.multiply(word[..data_count], edit offsets[..check_count])
+  for j in 0..check_count {
+    offsets[j] ^= word[data_count + j]
+    any_offset |= offsets[j]
+  }
+
+  if any_offset == 0 { return :sound }
+  var syndrome = [u64(0); max_checks]
+  @parity.multiply(offsets[..check_count], edit syndrome[..check_count])
+  if @find_error(syndrome[..check_count], edit error) { :correctable } else { :hopeless }
+}
+
+// The error that this finds has the first `rank` items of the syndrome, and follows the same
+// recurrence, so it has all the rest too. That's why the corrected word needs no second check.
+fn Gabidulin.find_error(self, syndrome: [u64], edit error: [u64]) -> Bool {
+  require syndrome.size == 2 * @strength, error.size == @length
+
+  polynomial = locator.shortest_recurrence(@field, syndrome) else return false
+  rank = polynomial.rank
+  var images = [u64(0); max_length], locators = [u64(0); max_length]
+  @evaluator.multiply(polynomial.terms[..rank + 1], edit images[..@length])
+  if locator.kernel(edit images, @length, edit locators) != rank { return false }
+
+  var values = [u64(0); max_strength]
+  moore.solve<max_strength>(@field, locators[..rank], syndrome[..rank], edit values[..rank])
+  error.fill(0)
+  for l in 0..rank {
+    for i in 0..error.size { error[i] ^= values[l] & (u64(0) -% ((locators[l] >> i) & 1)) }
+  }
+
+  true
 }

@@ -60,3 +60,5 @@ pub fn is_codeword(degree: Int, strength: Int, word: [u64]) -> Bool {
   locators = List.filled_by(word.size, i => u64(1) << i)
   moore_sums(degree, locators, word, 2 * strength).all(sum => sum == 0)
 }
+
+pub fn xor(a: [u64], b: [u64]) -> List<u64> { List.filled_by(a.size, i => a[i] ^ b[i]) }
