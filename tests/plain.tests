@@ -62,3 +62,30 @@ pub fn is_codeword(degree: Int, strength: Int, word: [u64]) -> Bool {
 }
 
 pub fn xor(a: [u64], b: [u64]) -> List<u64> { List.filled_by(a.size, i => a[i] ^ b[i]) }
+
+pub fn covers(rows: u64, columns: u64, grid: [u64]) -> Bool {
+  for row, word in grid {
+    for column in 0..word.bit_width() {
+      if bit(word, column) and not bit(rows, row) and not bit(columns, column) { return false }
+    }
+  }
+
+  true
+}
+
+// Tries every set of rows, with the columns that it leaves to be covered. Returns the size of a
+// smallest cover, and the most rows that one of that size has.
+pub fn smallest_cover(grid: [u64]) -> (Int, Int) {
+  var best = (grid.size + 1, 0)
+  for rows in 0..1 << grid.size {
+    var columns: u64 = 0
+    for row, word in grid {
+      if not bit(u64(rows), row) { columns |= word }
+    }
+
+    row_count = u64(rows).count_ones()
+    best = min(best, (row_count + columns.count_ones(), -row_count))
+  }
+
+  (best.0, -best.1)
+}

@@ -1,0 +1,39 @@
+import random
+import ../tests/plain
+
+expect smallest_cover([]) == Wires {}
+expect smallest_cover([0b010, 0b111, 0b010]) == Wires { rows: 0b010, columns: 0b010 }
+expect smallest_cover([0, 0b100]) == Wires { rows: 0b10 }
+expect "{Wires { rows: 0b101, columns: 1 << 63 }}" == "row 0, row 2, column 63"
+expect "{Wires {}}" == "no wires"
+
+fn check_cover(bits: [u64]) {
+  wires = smallest_cover(bits)
+  expect plain.covers(wires.rows, wires.columns, bits)
+  expect (wires.count(), wires.rows.count_ones()) == plain.smallest_cover(bits)
+}
+
+test "every grid of 4 by 4 gets a smallest cover" {
+  for number in 0..1 << 16 {
+    check_cover(List.filled_by(4, row => u64(number >> (4 * row)) & 15))
+  }
+}
+
+// Sparse grids need the longest paths.
+test "sparse grids get a smallest cover" (seed: Int) {
+  var rng = random.new(seed)
+  first = rng.below(64)
+  check_cover(List.filled_by(9, _ => (rng.next() & rng.next() & 0x1ff).rotate_left(first)))
+}
+
+test "a path may pass through every row" {
+  // Each row takes its lower column, until the last row needs the first one's.
+  var bits = List.filled_by(63, row => u64(3) << row)
+  bits.push(1)
+  expect smallest_cover(bits) == Wires { rows: u64.max_value() }
+}
+
+test "the largest grid with every bit set" {
+  expect smallest_cover([u64.max_value(); 64]) == Wires { rows: u64.max_value() }
+  expect smallest_cover([u64.max_value() >> 1; 64]) == Wires { columns: u64.max_value() >> 1 }
+}
