@@ -25,7 +25,7 @@ pub type Field {
   // equal.
   terms: (Exponent, Exponent, Exponent),
   // The bits that an element may have.
-  mask: u64,
+  pub readonly mask: u64,
   // The modulus, without its top term if that's x^64.
   modulus: u64,
 }

@@ -83,7 +83,8 @@ pub fn Gabidulin.encode(self, edit word: [u64]) {
 pub type Diagnosis = sound | correctable | hopeless
 
 // Looks for the one error, of a rank up to the strength, that leaves a codeword when it's taken
-// from `word`. It only writes to `error` if the result is :correctable.
+// from `word`. It only writes to `error` if the result is :correctable. A symbol's bits beyond the
+// field's degree are ignored.
 pub fn Gabidulin.diagnose(self, word: [u64], edit error: [u64]) -> Diagnosis {
   require word.size == @length, error.size == @length
 
@@ -92,7 +93,7 @@ pub fn Gabidulin.diagnose(self, word: [u64], edit error: [u64]) -> Diagnosis {
   var offsets = [u64(0); max_checks], any_offset: u64 = 0
   @generator.multiply(word[..data_count], edit offsets[..check_count])
   for j in 0..check_count {
-    offsets[j] ^= word[data_count + j]
+    offsets[j] ^= word[data_count + j] & @field.mask
     any_offset |= offsets[j]
   }
 

@@ -40,7 +40,7 @@ pub fn Matrix.new(field: Field, rows: Side, columns: Side, entry: fn(Int, Int) -
 }
 
 // Sets `product` to the sum of each item of `vector` times its row. A short vector leaves out the
-// last rows.
+// last rows. An item's bits beyond the field's degree are ignored.
 pub simd fn Matrix.multiply(self, vector: [u64], edit product: [u64]) {
   require vector.size <= @rows, product.size == @columns
 
@@ -51,8 +51,9 @@ pub simd fn Matrix.multiply(self, vector: [u64], edit product: [u64]) {
     var total = [u64(0); lanes]
     for place in reverse 0..(@field.degree + 3) / 4 {
       var sum = [u64(0); lanes]
+      wanted = (@field.mask >> (4 * place)) & 15
       for i, item in vector {
-        nibble = Int((item >> (4 * place)) & 15)
+        nibble = Int((item >> (4 * place)) & wanted)
         for k in 0..lanes { sum[k] ^= rows[i][nibble][k] }
       }
 

@@ -1,0 +1,141 @@
+import random { Rng }
+import ./tests/plain
+
+fn any_data(code: Code, edit rng: Rng) -> List<u64> {
+  List.filled_by(code.data_rows, _ => plain.low_bits(rng.next(), code.data_columns))
+}
+
+fn encoded(code: Code, data: [u64]) -> List<u64> {
+  var grid = List.filled(code.rows, u64.max_value())
+  code.encode(data, edit grid)
+  grid
+}
+
+// Breaks `count` wires, which may repeat. Each is stuck at 0 or 1, inverted, noisy or wrong in one
+// bit.
+fn damaged(code: Code, grid: [u64], count: Int, edit rng: Rng) -> List<u64> {
+  var broken = copy grid
+  for _ in 0..count {
+    is_row = rng.chance(0.5)
+    (wire, length) = if is_row {
+      (rng.below(code.rows), code.columns)
+    } else {
+      (rng.below(code.columns), code.rows)
+    }
+
+    (fault, spot) = (rng.below(5), rng.below(length))
+    for at in 0..length {
+      (row, column) = if is_row { (wire, at) } else { (at, wire) }
+      is_set = plain.bit(broken[row], column)
+      flips = [is_set, not is_set, true, rng.chance(0.5), at == spot]
+      if flips[fault] { broken[row] ^= u64(1) << column }
+    }
+  }
+
+  broken
+}
+
+fn check_repair(code: Code, data: [u64], received: [u64]) {
+  stored = encoded(code, data)
+  var grid = copy received, found = List.filled(code.data_rows, u64.max_value())
+  broken = code.decode(edit grid, edit found)
+  expect grid == stored and found == data
+
+  error = plain.xor(received, stored)
+  expect plain.covers(broken.rows, broken.columns, error) and broken.count() <= code.strength
+  if code.rows <= 8 { expect broken.count() == plain.smallest_cover(error).0 }
+}
+
+fn check_repairs(code: Code, edit rng: Rng) {
+  data = any_data(code, edit rng)
+  for count in 0..=code.strength {
+    check_repair(code, data, damaged(code, encoded(code, data), count, edit rng))
+  }
+}
+
+test "a stuck row and an inverted column are repaired and named" {
+  code = Code.new(rows: 8, columns: 8, strength: 2)
+  var grid = [u64(0); 8], data = [u64(0); 4]
+  code.encode([0x12, 0x34, 0x56, 0x78], edit grid)
+  grid[1] = 0xff
+  for edit row in grid { row ^= 1 << 5 }
+  expect "{code.decode(edit grid, edit data)}" == "row 1, column 5"
+  expect data == [0x12, 0x34, 0x56, 0x78]
+}
+
+test "the format, worked by hand" {
+  // In GF(8), the checks of the data 1 solve 1 + a x + b x^2 = 0 and 1 + a x^2 + b x^4 = 0, which
+  // gives a = x and b = x^2 + x.
+  expect encoded(Code.new(3, 3, 1), [1]) == [1, 0b010, 0b110]
+}
+
+type AnySide = Int where 3 <= it <= 64
+
+test "damage within the strength is repaired" (a: AnySide, b: AnySide, seed: Int) {
+  var rng = random.new(seed)
+  (rows, columns) = (min(a, b), max(a, b))
+  check_repairs(Code.new(rows, columns, rng.between(1, min((min(a, b) - 1) / 2, 4))), edit rng)
+}
+
+test "the largest grid is repaired at the greatest strength" {
+  var rng = random.new(1)
+  check_repairs(Code.new(64, 64, 31), edit rng)
+}
+
+test "heavier damage is refused with nothing changed, or leaves a valid grid" {
+  (rows, columns, strength) = each((4, 4, 1), (5, 5, 2), (8, 8, 2), (6, 18, 2), (16, 64, 3))
+  accept = each(Accept.all)
+  code = Code.new(rows, columns, strength)
+  var rng = random.new(2), refusals = 0
+  for _ in 0..200 {
+    received = damaged(code, encoded(code, any_data(code, edit rng)), strength + 2, edit rng)
+    var grid = copy received, data = List.filled(code.data_rows, u64(7))
+    broken = code.decode(edit grid, edit data, accept) catch _ {
+      expect grid == received and data.all(word => word == 7)
+      refusals += 1
+      continue
+    }
+
+    error = plain.xor(grid, received)
+    expect grid == encoded(code, data)
+    expect plain.covers(broken.rows, broken.columns, error) and plain.rank(error) <= strength
+    if accept is :few_wires { expect broken.count() <= strength }
+  }
+
+  expect refusals > 0
+}
+
+test "damage of low rank on many wires is only repaired on request" {
+  code = Code.new(8, 8, 1)
+  stored = encoded(code, [1, 2, 3, 4, 5, 6])
+  var grid = copy stored, data = [u64(0); 6]
+  for row in [0, 3, 7] { grid[row] ^= 0xff }
+  expect code.decode(edit grid, edit data) fails TooDamaged {}
+  expect "{code.decode(edit grid, edit data, :low_rank)}" == "row 0, row 3, row 7"
+  expect grid == stored
+}
+
+test "bits beyond the last column are left alone" {
+  (rows, columns) = each((5, 7), (7, 7))
+  count = each(0, 2)
+  code = Code.new(rows, columns, 2)
+  var rng = random.new(3)
+  data = any_data(code, edit rng)
+  stored = encoded(code, data)
+  outside = List.filled_by(rows, _ => rng.next() <<% columns)
+  var grid = plain.xor(damaged(code, stored, count, edit rng), outside), found = copy data
+  _ = code.decode(edit grid, edit found)
+  expect grid == plain.xor(stored, outside) and found == data
+}
+
+test "data that wouldn't fit is refused" {
+  var grid = [u64(9); 4]
+  expect Code.new(4, 8, 1).encode([0xff, 0x100], edit grid) fails DataTooWide { row: 1 }
+  expect grid == [9, 9, 9, 9]
+}
+
+expect Code.new(2, 8, 1) fails :bad_side(2)
+expect Code.new(8, 65, 1) fails :bad_side(65)
+expect Code.new(8, 8, 0) fails :bad_strength(0)
+expect Code.new(8, 16, 4) fails :bad_strength(4)
+expect Code.new(8, 8, Int.max_value()) fails :bad_strength(_)
