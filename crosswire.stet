@@ -12,7 +12,8 @@
 
 pub module
 
-import ./algebra/gabidulin { Gabidulin }
+import ./algebra/gabidulin { Diagnosis, Gabidulin }
+import ./grid/transpose { transpose }
 import ./grid/wires { smallest_cover }
 
 pub type Wires = wires.Wires
@@ -63,22 +64,26 @@ pub type Code {
   pub readonly strength: Int,
   pub readonly data_rows: Side,
   pub readonly data_columns: Side,
+  // Its symbols are the grid's rows, or the columns if those are longer, since a Gabidulin code
+  // can't have more symbols than a symbol has bits.
   inner: Gabidulin,
 }
 
-// Each side may be from 3 to 64 bits. Each unit of strength costs two rows.
+// Each side may be from 3 to 64 bits. Each unit of strength costs two rows, or two columns if the
+// grid is taller than it's wide.
 pub fn Code.new(rows: Int, columns: Int, strength: Int) -> Code fails ShapeError {
   if rows < 3 or rows > max_side { fail :bad_side(rows) }
-  if columns < rows or columns > max_side { fail :bad_side(columns) }
-  if strength < 1 or strength > (rows - 1) / 2 { fail :bad_strength(strength) }
+  if columns < 3 or columns > max_side { fail :bad_side(columns) }
+  if strength < 1 or strength > (min(rows, columns) - 1) / 2 { fail :bad_strength(strength) }
 
+  is_tall = rows > columns
   Code {
     rows,
     columns,
     strength,
-    data_rows: rows - 2 * strength,
-    data_columns: columns,
-    inner: Gabidulin.new(columns, rows, strength),
+    data_rows: if is_tall { rows } else { rows - 2 * strength },
+    data_columns: if is_tall { columns - 2 * strength } else { columns },
+    inner: Gabidulin.new(max(rows, columns), min(rows, columns), strength),
   }
 }
 
@@ -88,8 +93,17 @@ pub fn Code.encode(self, data: [u64], edit grid: [u64]) fails DataTooWide {
 
   mask = low_bits(@data_columns)
   if data.find_where(word => word > mask) is some(row) { fail DataTooWide { row } }
-  grid[..@data_rows].copy_from(data)
-  @inner.encode(edit grid)
+  if @rows > @columns {
+    var square = [u64(0); max_side]
+    square[..@rows].copy_from(data)
+    transpose(edit square, @rows)
+    @inner.encode(edit square[..@columns])
+    transpose(edit square, @rows)
+    grid.copy_from(square[..@rows])
+  } else {
+    grid[..@data_rows].copy_from(data)
+    @inner.encode(edit grid)
+  }
 }
 
 // Repairs `grid`, writes its data to `data`, and returns a smallest set of wires that covers the
@@ -100,7 +114,7 @@ pub fn Code.decode(self, edit grid: [u64], edit data: [u64], accept: Accept = :f
   require grid.size == @rows, data.size == @data_rows
 
   var error = [u64(0); max_side], broken = Wires {}
-  match @inner.diagnose(grid, edit error[..@rows]) {
+  match @diagnose(grid, edit error) {
     :sound => {}
     :hopeless => fail TooDamaged {}
     :correctable => {
@@ -113,6 +127,19 @@ pub fn Code.decode(self, edit grid: [u64], edit data: [u64], accept: Accept = :f
   mask = low_bits(@data_columns)
   for row in 0..@data_rows { data[row] = grid[row] & mask }
   broken
+}
+
+// If the grid is correctable, this sets the wrong bits in `error`, which has to start as zeros.
+fn Code.diagnose(self, grid: [u64], edit error: [u64; max_side]) -> Diagnosis {
+  require grid.size == @rows
+
+  if @rows <= @columns { return @inner.diagnose(grid, edit error[..@rows]) }
+  var square = [u64(0); max_side]
+  square[..@rows].copy_from(grid)
+  transpose(edit square, @rows)
+  diagnosis = @inner.diagnose(square[..@columns], edit error[..@columns])
+  if diagnosis is :correctable { transpose(edit error, @rows) }
+  diagnosis
 }
 
 fn low_bits(count: Side) -> u64 { u64.max_value() >> (64 - count) }

@@ -69,21 +69,57 @@ test "the format, worked by hand" {
   expect encoded(Code.new(3, 3, 1), [1]) == [1, 0b010, 0b110]
 }
 
+test "a tall grid is stored as the transpose of a wide one" {
+  var rng = random.new(4)
+  (tall, wide) = (Code.new(37, 11, 2), Code.new(11, 37, 2))
+  expect (tall.data_rows, tall.data_columns) == (37, 7)
+  data = any_data(wide, edit rng)
+  expect encoded(tall, plain.transposed(data, 37)) == plain.transposed(encoded(wide, data), 37)
+}
+
+test "every way to break one wire of a small grid is repaired" {
+  (rows, columns) = each((3, 3), (4, 6), (6, 4), (7, 7))
+  code = Code.new(rows, columns, 1)
+  var rng = random.new(5)
+  data = any_data(code, edit rng)
+  stored = encoded(code, data)
+  for row in 0..rows {
+    for flips in 0..1 << columns {
+      var grid = copy stored
+      grid[row] ^= u64(flips)
+      check_repair(code, data, grid)
+    }
+  }
+
+  for column in 0..columns {
+    for flips in 0..1 << rows {
+      check_repair(
+        code,
+        data,
+        List.filled_by(rows, row => stored[row] ^ (u64((flips >> row) & 1) << column)),
+      )
+    }
+  }
+}
+
 type AnySide = Int where 3 <= it <= 64
 
-test "damage within the strength is repaired" (a: AnySide, b: AnySide, seed: Int) {
+test "damage within the strength is repaired" (rows: AnySide, columns: AnySide, seed: Int) {
   var rng = random.new(seed)
-  (rows, columns) = (min(a, b), max(a, b))
-  check_repairs(Code.new(rows, columns, rng.between(1, min((min(a, b) - 1) / 2, 4))), edit rng)
+  check_repairs(
+    Code.new(rows, columns, rng.between(1, min((min(rows, columns) - 1) / 2, 4))),
+    edit rng,
+  )
 }
 
 test "the largest grid is repaired at the greatest strength" {
   var rng = random.new(1)
-  check_repairs(Code.new(64, 64, 31), edit rng)
+  check_repairs(Code.new(64, each(63, 64), 31), edit rng)
 }
 
 test "heavier damage is refused with nothing changed, or leaves a valid grid" {
-  (rows, columns, strength) = each((4, 4, 1), (5, 5, 2), (8, 8, 2), (6, 18, 2), (16, 64, 3))
+  (rows, columns, strength) =
+    each((4, 4, 1), (5, 5, 2), (8, 8, 2), (6, 18, 2), (18, 6, 2), (16, 64, 3))
   accept = each(Accept.all)
   code = Code.new(rows, columns, strength)
   var rng = random.new(2), refusals = 0
@@ -116,7 +152,7 @@ test "damage of low rank on many wires is only repaired on request" {
 }
 
 test "bits beyond the last column are left alone" {
-  (rows, columns) = each((5, 7), (7, 7))
+  (rows, columns) = each((5, 7), (7, 7), (7, 5), (40, 9))
   count = each(0, 2)
   code = Code.new(rows, columns, 2)
   var rng = random.new(3)

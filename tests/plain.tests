@@ -89,3 +89,14 @@ pub fn smallest_cover(grid: [u64]) -> (Int, Int) {
 
   (best.0, -best.1)
 }
+
+pub fn transposed(grid: [u64], columns: Size) -> List<u64> {
+  var result = List.filled(columns, u64(0))
+  for row, word in grid {
+    for column in 0..columns {
+      if bit(word, column) { result[column] |= u64(1) << row }
+    }
+  }
+
+  result
+}
