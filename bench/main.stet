@@ -1,0 +1,92 @@
+// Times the codec on random grids of several shapes, and counts how often damage beyond the
+// strength is mistaken for damage within it.
+import crosswire { Accept, Code }
+import random { Rng }
+import extra/timing
+
+const shapes = [
+  (8, 8, 1),
+  (8, 8, 2),
+  (16, 16, 2),
+  (32, 32, 4),
+  (64, 16, 2),
+  (64, 64, 1),
+  (64, 64, 4),
+  (64, 64, 31),
+]
+
+fn random_bits(count: Int, edit rng: Rng) -> u64 { rng.next() >> (64 - count) }
+
+fn random_data(code: Code, edit rng: Rng) -> List<u64> {
+  List.filled_by(code.data_rows, _ => random_bits(code.data_columns, edit rng))
+}
+
+// Encodes the data, and adds noise to `count` different wires.
+fn received(code: Code, data: [u64], count: Size, edit rng: Rng) -> List<u64> {
+  var grid = List.filled(code.rows, u64(0))
+  code.encode(data, edit grid)
+  for wire in rng.sample(List.filled_by(code.rows + code.columns, i => i), count) {
+    if wire < code.rows {
+      grid[wire] ^= random_bits(code.columns, edit rng)
+    } else {
+      for edit row in grid { row ^= random_bits(1, edit rng) << (wire - code.rows) }
+    }
+  }
+
+  grid
+}
+
+fn print_times(rows: Int, columns: Int, strength: Int, edit rng: Rng) {
+  start = Clock.monotonic()
+  code = Code.new(rows, columns, strength)
+  Console.print("{rows} by {columns} at strength {strength}, set up in {Clock.monotonic() - start}")
+
+  blocks = List.filled_by(512, _ => random_data(code, edit rng))
+  cases = [("sound", 0), ("one wire", 1), ("full strength", strength)]
+  inputs = cases.map(
+    ((_, count)) => timing.inputs(blocks.map(block => received(code, block, count, edit rng)))
+  )
+  block_inputs = timing.inputs(blocks)
+  var grid = List.filled(rows, u64(0)), data = List.filled(code.data_rows, u64(0))
+  report = timing.run(timing.Options { time_per_case: 200ms }, (edit bench) => {
+    bench.time("encode", block_inputs, block => {
+      code.encode(block, edit grid)
+      grid[rows - 1]
+    })
+
+    for i, (name, _) in cases {
+      bench.time(name, inputs[i], input => {
+        grid.copy_from(input)
+        code.decode(edit grid, edit data)
+      })
+    }
+  })
+
+  Console.print(report.text())
+}
+
+fn print_mistakes(side: Int, strength: Int, accept: Accept, edit rng: Rng) {
+  trials = 100_000
+  code = Code.new(side, side, strength)
+  var data = List.filled(code.data_rows, u64(0)), mistakes = 0
+  for _ in 0..trials {
+    block = random_data(code, edit rng)
+    var grid = received(code, block, strength + 1, edit rng)
+    _ = code.decode(edit grid, edit data, accept) catch _ { continue }
+    if data != block { mistakes += 1 }
+  }
+
+  Console.print("{side} by {side} at strength {strength}, {accept.name}: {mistakes} of {trials}")
+}
+
+fn main() {
+  var rng = random.new(1)
+  for (rows, columns, strength) in shapes { print_times(rows, columns, strength, edit rng) }
+
+  Console.print("Wrong data, with one wire too many:")
+  for side in [8, 16, 32] {
+    for strength in 1..=3 {
+      for accept in Accept.all { print_mistakes(side, strength, accept, edit rng) }
+    }
+  }
+}
