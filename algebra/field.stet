@@ -60,11 +60,30 @@ pub fn Field.multiply(self, a: u64, b: u64) -> u64 {
 // Squaring a binary polynomial only moves bit i to bit 2i, since the cross terms cancel.
 pub fn Field.square(self, a: u64) -> u64 { @reduce(spread(a >> 32), spread(a & 0xffff_ffff)) }
 
-// Returns a^(2^m - 2), which is the inverse of any element but 0.
+// This is the extended Euclidean algorithm. Each of u and v is always `a` times its factor.
 pub fn Field.inverse(self, a: u64) -> u64 {
-  var power = a
-  for _ in 2..@degree { power = @multiply(@square(power), a) }
-  @square(power)
+  require 0 < a <= @mask
+
+  if a == 1 { return 1 }
+
+  // The modulus may not fit in a word, but the first step cancels its top term.
+  first_shift = @degree + 1 - a.bit_width()
+  var u = @modulus ^ (a <<% first_shift), u_factor = u64(1) << first_shift
+  var v = a, v_factor: u64 = 1
+  while u > 1 {
+    decreases u.bit_width() + v.bit_width()
+
+    // The swap is as likely as not, so it's done without a branch.
+    swaps = u64(0) -% u64(u < v)
+    (flip, factor_flip) = ((u ^ v) & swaps, (u_factor ^ v_factor) & swaps)
+    shift = (u.leading_zeros() - v.leading_zeros()).abs()
+    v ^= flip
+    v_factor ^= factor_flip
+    u ^= flip ^ (v <<% shift)
+    u_factor ^= factor_flip ^ (v_factor <<% shift)
+  }
+
+  u_factor
 }
 
 // Returns the remainder of a product of two elements, given as its high and low words.

@@ -110,6 +110,10 @@ fn Gabidulin.find_error(self, syndrome: [u64], edit error: [u64]) -> Bool {
 
   polynomial = locator.shortest_recurrence(@field, syndrome) else return false
   rank = polynomial.rank
+  if rank == 1 {
+    return @find_rank_one_error(syndrome[0], syndrome[1], edit error)
+  }
+
   var images = [u64(0); max_length], locators = [u64(0); max_length]
   @evaluator.multiply(polynomial.terms[..rank + 1], edit images[..@length])
   if locator.kernel(edit images, @length, edit locators) != rank { return false }
@@ -117,9 +121,30 @@ fn Gabidulin.find_error(self, syndrome: [u64], edit error: [u64]) -> Bool {
   var values = [u64(0); max_strength]
   moore.solve<max_strength>(@field, locators[..rank], syndrome[..rank], edit values[..rank])
   error.fill(0)
-  for l in 0..rank {
-    for i in 0..error.size { error[i] ^= values[l] & (u64(0) -% ((locators[l] >> i) & 1)) }
-  }
-
+  for l in 0..rank { add_outer_product(locators[l], values[l], edit error) }
   true
+}
+
+// One broken wire is the usual damage, and needs no search for roots: the syndrome starts with
+// value * locator and value * locator^2.
+fn Gabidulin.find_rank_one_error(self, first: u64, second: u64, edit error: [u64]) -> Bool {
+  require error.size == @length
+
+  // An error of rank 1 has no zero in its syndrome.
+  if first == 0 or second == 0 { return false }
+  inverse = @field.inverse(@field.multiply(first, second))
+  symbols = @field.multiply(@field.square(second), inverse)
+  if symbols.bit_width() > @length { return false }
+
+  value = @field.multiply(@field.multiply(@field.square(first), first), inverse)
+  error.fill(0)
+  add_outer_product(symbols, value, edit error)
+  true
+}
+
+// Adds `value` to each symbol i for which `symbols` has bit i.
+simd fn add_outer_product(symbols: u64, value: u64, edit error: [u64]) {
+  require error.size <= max_length
+
+  for i in 0..error.size { error[i] ^= value & (u64(0) -% ((symbols >> i) & 1)) }
 }
