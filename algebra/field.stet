@@ -5,6 +5,9 @@
 
 pub type Degree = Int where 3 <= it <= 64
 
+// Fields up to this size multiply by logarithms, whose tables take 6 bytes for each element.
+const max_tabled_degree = 16
+
 type Exponent = Int where 0 <= it < 64
 
 // The modulus of each degree m, from 3 up, without its term x^m. Each is primitive, and has three
@@ -24,10 +27,16 @@ pub type Field {
   // The modulus is x^m + x^a + x^b + x^c + 1, for these (a, b, c). In a trinomial they're all
   // equal.
   terms: (Exponent, Exponent, Exponent),
+  // How far each of those is below x^m.
+  gaps: (Exponent, Exponent, Exponent),
   // The bits that an element may have.
   pub readonly mask: u64,
   // The modulus, without its top term if that's x^64.
   modulus: u64,
+  // These are empty unless the field is small. powers[i] is x^i, and runs twice around the field so
+  // that two logarithms can be added.
+  logarithms: List<u16> = [],
+  powers: List<u16> = [],
 }
 
 pub fn Field.new(degree: Degree) -> Field {
@@ -38,14 +47,43 @@ pub fn Field.new(degree: Degree) -> Field {
   c = middle.trailing_zeros()
   b = (middle ^ (u64(1) << a) ^ (u64(1) << c)).trailing_zeros()
   mask = u64.max_value() >> (64 - degree)
-  Field { degree, terms: (a, b, c), mask, modulus: (mask +% 1) | middle | 1 }
+  var field = Field {
+    degree,
+    terms: (a, b, c),
+    gaps: (degree - a, degree - b, degree - c),
+    mask,
+    modulus: (mask +% 1) | middle | 1,
+  }
+
+  if degree <= max_tabled_degree { field.fill_tables() }
+  field
+}
+
+fn Field.fill_tables(edit self) {
+  require @degree <= max_tabled_degree
+
+  order = Int(@mask)
+  @logarithms = List.filled(order + 1, u16(0))
+  @powers = List.filled(2 * order, u16(0))
+  var power: u64 = 1
+  for i in 0..order {
+    @logarithms[Int(power)] = u16(i)
+    (@powers[i], @powers[order + i]) = (u16(power), u16(power))
+    power = @times_x(power)
+  }
 }
 
 pub inline fn Field.times_x(self, a: u64) -> u64 {
   (a <<% 1) ^ (@modulus & (u64(0) -% (a >> (@degree - 1))))
 }
 
-pub fn Field.multiply(self, a: u64, b: u64) -> u64 {
+pub inline fn Field.multiply(self, a: u64, b: u64) -> u64 {
+  if @degree > max_tabled_degree { return @multiply_wide(a, b) }
+  if a == 0 or b == 0 { return 0 }
+  @powers[Int(@logarithms[Int(a)]) + Int(@logarithms[Int(b)])]
+}
+
+fn Field.multiply_wide(self, a: u64, b: u64) -> u64 {
   if @degree <= 32 { return @reduce(0, short_product(a, b)) }
 
   // Karatsuba's method makes the product from three of half the size.
@@ -58,15 +96,19 @@ pub fn Field.multiply(self, a: u64, b: u64) -> u64 {
 }
 
 // Squaring a binary polynomial only moves bit i to bit 2i, since the cross terms cancel.
-pub fn Field.square(self, a: u64) -> u64 { @reduce(spread(a >> 32), spread(a & 0xffff_ffff)) }
+pub inline fn Field.square(self, a: u64) -> u64 {
+  if @degree <= max_tabled_degree { return @multiply(a, a) }
+  @reduce(spread(a >> 32), spread(a & 0xffff_ffff))
+}
 
-// This is the extended Euclidean algorithm. Each of u and v is always `a` times its factor.
 pub fn Field.inverse(self, a: u64) -> u64 {
   require 0 < a <= @mask
 
+  if @degree <= max_tabled_degree { return @powers[Int(@mask) - Int(@logarithms[Int(a)])] }
   if a == 1 { return 1 }
 
-  // The modulus may not fit in a word, but the first step cancels its top term.
+  // This is the extended Euclidean algorithm, in which each of u and v is always `a` times its
+  // factor. The modulus may not fit in a word, but the first step cancels its top term.
   first_shift = @degree + 1 - a.bit_width()
   var u = @modulus ^ (a <<% first_shift), u_factor = u64(1) << first_shift
   var v = a, v_factor: u64 = 1
@@ -91,7 +133,7 @@ inline fn Field.reduce(self, high: u64, low: u64) -> u64 {
   (a, b, c) = @terms
   top = @degree - 1
   excess = (high <<% (63 - top)) | (low >> top >> 1)
-  quotient = excess ^ (((excess >> (top - a)) ^ (excess >> (top - b)) ^ (excess >> (top - c))) >> 1)
+  quotient = excess ^ (excess >> @gaps.0) ^ (excess >> @gaps.1) ^ (excess >> @gaps.2)
   (low ^ quotient ^ (quotient <<% a) ^ (quotient <<% b) ^ (quotient <<% c)) & @mask
 }
 

@@ -39,3 +39,11 @@ test "every modulus is irreducible" {
     expect plain.rank(moved) == degree - 1
   }
 }
+
+// Otherwise some elements would have no logarithm.
+test "x generates every field that has tables" {
+  for degree in 3..=max_tabled_degree {
+    field = Field.new(degree)
+    expect field.powers.count(power => power == 1) == 2
+  }
+}

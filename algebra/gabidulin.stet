@@ -54,7 +54,7 @@ pub fn Gabidulin.new(degree: Degree, length: Length, strength: Strength) -> Gabi
   // A data symbol's checks are the ones that cancel it in every equation.
   var checks = [[u64(0); max_checks]; max_length]
   for i in 0..data_count {
-    moore.solve<max_checks>(
+    moore.solve(
       field,
       locators[data_count..length],
       powers[i][..check_count],
@@ -63,12 +63,12 @@ pub fn Gabidulin.new(degree: Degree, length: Length, strength: Strength) -> Gabi
   }
 
   Gabidulin {
-    field,
     length,
     strength,
     generator: Matrix.new(field, data_count, check_count, (i, j) => checks[i][j]),
     parity: Matrix.new(field, check_count, check_count, (i, j) => powers[data_count + i][j]),
     evaluator: Matrix.new(field, strength + 1, length, (j, i) => powers[i][check_count - 1 - j]),
+    field,
   }
 }
 
@@ -77,7 +77,7 @@ pub fn Gabidulin.encode(self, edit word: [u64]) {
   require word.size == @length
 
   data_count = @length - 2 * @strength
-  @generator.multiply(word[..data_count], edit word[data_count..])
+  @generator.multiply(@field, word[..data_count], edit word[data_count..])
 }
 
 pub type Diagnosis = sound | correctable | hopeless
@@ -91,7 +91,7 @@ pub fn Gabidulin.diagnose(self, word: [u64], edit error: [u64]) -> Diagnosis {
   check_count = 2 * @strength
   data_count = @length - check_count
   var offsets = [u64(0); max_checks], any_offset: u64 = 0
-  @generator.multiply(word[..data_count], edit offsets[..check_count])
+  @generator.multiply(@field, word[..data_count], edit offsets[..check_count])
   for j in 0..check_count {
     offsets[j] ^= word[data_count + j] & @field.mask
     any_offset |= offsets[j]
@@ -99,7 +99,7 @@ pub fn Gabidulin.diagnose(self, word: [u64], edit error: [u64]) -> Diagnosis {
 
   if any_offset == 0 { return :sound }
   var syndrome = [u64(0); max_checks]
-  @parity.multiply(offsets[..check_count], edit syndrome[..check_count])
+  @parity.multiply(@field, offsets[..check_count], edit syndrome[..check_count])
   if @find_error(syndrome[..check_count], edit error) { :correctable } else { :hopeless }
 }
 
@@ -115,11 +115,11 @@ fn Gabidulin.find_error(self, syndrome: [u64], edit error: [u64]) -> Bool {
   }
 
   var images = [u64(0); max_length], locators = [u64(0); max_length]
-  @evaluator.multiply(polynomial.terms[..rank + 1], edit images[..@length])
+  @evaluator.multiply(@field, polynomial.terms[..rank + 1], edit images[..@length])
   if locator.kernel(edit images, @length, edit locators) != rank { return false }
 
   var values = [u64(0); max_strength]
-  moore.solve<max_strength>(@field, locators[..rank], syndrome[..rank], edit values[..rank])
+  moore.solve(@field, locators[..rank], syndrome[..rank], edit values[..rank])
   error.fill(0)
   for l in 0..rank { add_outer_product(locators[l], values[l], edit error) }
   true

@@ -8,7 +8,8 @@ fn check_product(degree: Degree, rows: Side, columns: Side, used_rows: Side, see
   var rng = random.new(seed)
   entries = List.filled_by(rows * columns, _ => plain.low_bits(rng.next(), degree))
   vector = List.filled_by(used_rows, _ => plain.low_bits(rng.next(), degree))
-  matrix = Matrix.new(Field.new(degree), rows, columns, (i, j) => entries[i * columns + j])
+  field = Field.new(degree)
+  matrix = Matrix.new(field, rows, columns, (i, j) => entries[i * columns + j])
 
   var expected = List.filled(columns, u64(0))
   for i, item in vector {
@@ -19,7 +20,7 @@ fn check_product(degree: Degree, rows: Side, columns: Side, used_rows: Side, see
 
   // What the buffer held before mustn't matter.
   var product = List.filled(columns, u64.max_value())
-  matrix.multiply(vector, edit product)
+  matrix.multiply(field, vector, edit product)
   expect product == expected
 }
 

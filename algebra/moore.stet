@@ -4,11 +4,21 @@
 import ./field { Field }
 
 // Finds the values for which the sum over l of values[l] * locators[l]^(2^j) is sums[j], for each
-// j. The locators have to be independent as vectors of bits. It works on the stack, in a square of
-// `capacity` words a side.
-//
-// This is Gabidulin's elimination, which takes a quadratic number of products and one inverse.
-pub fn solve<capacity>(field: Field, locators: [u64], sums: [u64], edit values: [u64]) {
+// j. The locators have to be independent as vectors of bits.
+pub fn solve(field: Field, locators: [u64], sums: [u64], edit values: [u64]) {
+  require 1 <= locators.size <= 64, sums.size == locators.size, values.size == locators.size
+
+  // Clearing a large square would take longer than solving a small system.
+  match locators.size {
+    1..=4 => solve_within<4>(field, locators, sums, edit values)
+    5..=16 => solve_within<16>(field, locators, sums, edit values)
+    else => solve_within<64>(field, locators, sums, edit values)
+  }
+}
+
+// This is Gabidulin's elimination, which takes a quadratic number of products and one inverse. It
+// works on the stack, in a square of `capacity` words a side.
+fn solve_within<capacity>(field: Field, locators: [u64], sums: [u64], edit values: [u64]) {
   require 1 <= locators.size <= capacity, sums.size == locators.size, values.size == locators.size
 
   count = locators.size

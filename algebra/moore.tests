@@ -2,7 +2,7 @@ import random
 import ./field { Degree }
 import ../tests/plain
 
-type Count = Int where 1 <= it <= 8
+type Count = Int where 1 <= it <= 20
 
 test "the values are recovered from their sums" (degree: Degree, wanted: Count, seed: Int) {
   var rng = random.new(seed), locators = List<u64>()
@@ -14,11 +14,6 @@ test "the values are recovered from their sums" (degree: Degree, wanted: Count, 
 
   values = List.filled_by(count, _ => plain.low_bits(rng.next(), degree))
   var found = List.filled(count, u64(0))
-  solve<8>(
-    Field.new(degree),
-    locators,
-    plain.moore_sums(degree, locators, values, count),
-    edit found,
-  )
+  solve(Field.new(degree), locators, plain.moore_sums(degree, locators, values, count), edit found)
   expect found == values
 }
