@@ -4,6 +4,8 @@
 // So this matches rows with columns by augmenting paths, and reads the cover from the searches that
 // fail.
 
+import masks { clear_first_set_bit, first_set_bit }
+
 type Line = Int where 0 <= it < 64
 
 // A set of rows and columns. Bit i of a mask stands for row or column i.
@@ -56,32 +58,37 @@ type Matching { taken: u64 = 0, row_of: [Slot; 64] = [0; 64], column_of: [Slot; 
 // If it can't, the columns that it reached are wanted by more rows than they can serve, so every
 // smallest cover has them. It returns `crowded` with those added, and later searches can skip them.
 fn Matching.add_row(edit self, bits: [u64], start: Line, crowded: u64) -> u64 {
-  var reached_from: [Slot; 64] = [0; 64]
+  var visited: [Slot; 64] = [0; 64], count: Size = 0
   var row = start, seen = crowded, waiting: u64 = 0
   loop {
+    decreases 64 - count
+
+    visited[count] = u8(row)
+    count += 1
     fresh = bits[row] & ~seen
     free = fresh & ~@taken
     if free != 0 {
-      var column = free.trailing_zeros()
-      @taken |= u64(1) << column
-      loop {
-        given_up = @column_of[row]
-        (@row_of[column], @column_of[row]) = (u8(row), u8(column))
-        if row == start { return crowded }
-        (row, column) = (reached_from[given_up], given_up)
-      }
-    }
-
-    var rest = fresh
-    while rest != 0 {
-      reached_from[rest.trailing_zeros()] = u8(row)
-      rest &= rest - 1
+      @move_along(bits, visited[..count], first_set_bit(free))
+      return crowded
     }
 
     seen |= fresh
     waiting |= fresh
     if waiting == 0 { return seen }
-    row = @row_of[waiting.trailing_zeros()]
-    waiting &= waiting - 1
+    row = @row_of[first_set_bit(waiting)]
+    waiting = clear_first_set_bit(waiting)
+  }
+}
+
+// Gives a free column to the last visited row that can take it, and that row's old column to an
+// earlier one, and so on, back to the first row, which had none.
+fn Matching.move_along(edit self, bits: [u64], visited: [Slot], free: Line) {
+  @taken |= u64(1) << free
+  var column: Slot = u8(free)
+  for row in reverse visited {
+    if (bits[row] >> column) & 1 == 1 {
+      @row_of[column] = row
+      swap(edit column, edit @column_of[row])
+    }
   }
 }
