@@ -4,6 +4,8 @@
 // So this matches rows with columns by augmenting paths, and reads the cover from the searches that
 // fail.
 
+part proofs/wires
+
 import masks { clear_first_set_bit, first_set_bit }
 
 type Line = Int where 0 <= it < 64
@@ -32,18 +34,45 @@ Wires is Shown {
   }
 }
 
+// Whether each set bit of a grid is on one of the wires.
+pub spec fn Wires.covers(self, bits: [u64]) -> Bool {
+  every row in 0..bits.size {
+    every column in 0..64 {
+      if has_bit(bits[row], column) { has_bit(@rows, row) or has_bit(@columns, column) }
+    }
+  }
+}
+
 // Where several sets are equally small, this returns the one with the most rows.
 pub fn smallest_cover(bits: [u64]) -> Wires {
   require bits.size <= 64
+  claim result.covers(bits)
+  claim every other: Wires {
+    if other.covers(bits) { result.count() <= other.count() }
+  }
 
   var matching = Matching {}, columns: u64 = 0
   for row, word in bits {
+    invariant matching.is_largest(bits, row, columns)
+
     if word & ~columns != 0 { columns = matching.add_row(bits, row, columns) }
   }
 
   var rows: u64 = 0
   for row, word in bits {
+    invariant every r in 0..64 {
+      has_bit(rows, r) == (r < row and not is_within(bits[r], columns))
+    }
+
     rows |= if word & ~columns != 0 { u64(1) << row } else { 0 }
+  }
+
+  prove every other: Wires {
+    if other.covers(bits) { Wires { rows, columns }.count() <= other.count() }
+  } by {
+    if other.covers(bits) {
+      each_pair_needs_a_wire(matching, Wires { rows, columns }, other)
+    }
   }
 
   Wires { rows, columns }
@@ -58,17 +87,42 @@ type Matching { taken: u64 = 0, row_of: [Slot; 64] = [0; 64], column_of: [Slot; 
 // If it can't, the columns that it reached are wanted by more rows than they can serve, so every
 // smallest cover has them. It returns `crowded` with those added, and later searches can skip them.
 fn Matching.add_row(edit self, bits: [u64], start: Line, crowded: u64) -> u64 {
+  require start < bits.size <= 64
+  proved require @is_largest(bits, start, crowded)
+  claim @is_largest(bits, start + 1, result)
+
   var visited: [Slot; 64] = [0; 64], count: Size = 0
   var row = start, seen = crowded, waiting: u64 = 0
   loop {
     decreases 64 - count
+    invariant is_within(crowded, seen) and is_within(waiting, seen) and is_within(seen, @taken)
+    invariant every c in 0..64 { not (has_bit(waiting, c) and has_bit(crowded, c)) }
+    invariant every c in 0..64 {
+      if has_bit(seen, c) and not has_bit(crowded, c) { is_reached(bits, visited[..count], c) }
+    }
+
+    invariant every c in 0..64 {
+      if has_bit(seen, c) and not has_bit(waiting, c) and @row_of[c] != row {
+        is_within(bits[@row_of[c]], seen)
+      }
+    }
+
+    invariant if count == 0 { row == start } else { is_within(bits[start], seen) }
+    invariant @is_search(bits, visited[..count] + [u8(row)], start, crowded)
+    invariant every k in 1..count {
+      not has_bit(waiting, @column_of[visited[k]]) and has_bit(seen, @column_of[visited[k]])
+    }
+
+    invariant if count > 0 {
+      not has_bit(waiting, @column_of[row]) and has_bit(seen, @column_of[row])
+    }
 
     visited[count] = u8(row)
     count += 1
     fresh = bits[row] & ~seen
     free = fresh & ~@taken
     if free != 0 {
-      @move_along(bits, visited[..count], first_set_bit(free))
+      @move_along(bits, visited[..count], first_set_bit(free), proof_only(crowded))
       return crowded
     }
 
@@ -82,10 +136,49 @@ fn Matching.add_row(edit self, bits: [u64], start: Line, crowded: u64) -> u64 {
 
 // Gives a free column to the last visited row that can take it, and that row's old column to an
 // earlier one, and so on, back to the first row, which had none.
-fn Matching.move_along(edit self, bits: [u64], visited: [Slot], free: Line) {
+fn Matching.move_along(
+  edit self,
+  bits: [u64],
+  visited: [Slot],
+  free: Line,
+  crowded: ProofOnly<u64>,
+) {
+  proved require visited.size > 0 and visited[0] < bits.size <= 64
+  proved require @is_largest(bits, visited[0], crowded)
+    and @is_search(bits, visited, visited[0], crowded)
+  proved require not has_bit(@taken, free) and is_reached(bits, visited, free)
+  claim @is_largest(bits, visited[0] + 1, crowded)
+
+  spec before = self
+  spec start = visited[0]
   @taken |= u64(1) << free
   var column: Slot = u8(free)
-  for row in reverse visited {
+  for k, row in reverse visited {
+    invariant every c in 0..64 {
+      has_bit(@taken, c) == (has_bit(before.taken, c) or c == free)
+    }
+
+    invariant every c in 0..64 {
+      if has_bit(crowded, c) { @row_of[c] == before.row_of[c] }
+    }
+
+    invariant every j in 0..k { @column_of[visited[j]] == before.column_of[visited[j]] }
+    invariant if k > 0 {
+      has_bit(@taken, column)
+        and not has_bit(crowded, column)
+        and is_reached(bits, visited[..k], column)
+    }
+
+    invariant every c in 0..64 {
+      if has_bit(@taken, c) and (k == 0 or c != column) { @is_sound(bits, c, start + Int(k == 0)) }
+    }
+
+    invariant every r in 0..64 {
+      if before.is_paired(r) { @is_paired(r) and (k == 0 or @column_of[r] != column) }
+    }
+
+    invariant k > 0 or @is_paired(start)
+
     if (bits[row] >> column) & 1 == 1 {
       @row_of[column] = row
       swap(edit column, edit @column_of[row])
