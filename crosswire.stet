@@ -68,10 +68,19 @@ pub type Code {
   // can't have more symbols than a symbol has bits.
   inner: Gabidulin,
 }
+  where inner.length == min(rows, columns),
+    inner.strength == strength,
+    data_rows == if rows > columns { rows } else { rows - 2 * strength },
+    data_columns == if rows > columns { columns - 2 * strength } else { columns }
 
 // Each side may be from 3 to 64 bits. Each unit of strength costs two rows, or two columns if the
 // grid is taller than it's wide.
 pub fn Code.new(rows: Int, columns: Int, strength: Int) -> Code fails ShapeError {
+  claim succeeds == (rows <= 64 and columns <= 64 and 0 < 2 * strength < min(rows, columns))
+  claim if succeeds {
+    result.rows == rows and result.columns == columns and result.strength == strength
+  }
+
   if rows < 3 or rows > max_side { fail :bad_side(rows) }
   if columns < 3 or columns > max_side { fail :bad_side(columns) }
   if strength < 1 or strength > (min(rows, columns) - 1) / 2 { fail :bad_strength(strength) }
@@ -90,6 +99,8 @@ pub fn Code.new(rows: Int, columns: Int, strength: Int) -> Code fails ShapeError
 // Overwrites `grid` with the data and its check bits.
 pub fn Code.encode(self, data: [u64], edit grid: [u64]) fails DataTooWide {
   require data.size == @data_rows, grid.size == @rows
+  claim if fails { grid == old grid }
+  claim never allocates
 
   mask = low_bits(@data_columns)
   if data.find_where(word => word > mask) is some(row) { fail DataTooWide { row } }
@@ -112,6 +123,25 @@ pub fn Code.encode(self, data: [u64], edit grid: [u64]) fails DataTooWide {
 pub fn Code.decode(self, edit grid: [u64], edit data: [u64], accept: Accept = :few_wires) -> Wires
     fails TooDamaged {
   require grid.size == @rows, data.size == @data_rows
+  claim if fails { grid == old grid and data == old data }
+  claim if succeeds { explains(result, old grid, grid) }
+  claim if succeeds {
+    every other: Wires {
+      if explains(other, old grid, grid) { result.count() <= other.count() }
+    }
+  }
+
+  claim if succeeds and accept is :few_wires { result.count() <= @strength }
+  claim if succeeds {
+    every row in 0..@data_rows {
+      every column in 0..64 {
+        has_bit(data[row], column) == (column < @data_columns and has_bit(grid[row], column))
+      }
+    }
+  }
+
+  claim never allocates
+  claim terminates
 
   var error = [u64(0); max_side], broken = Wires {}
   match @diagnose(grid, edit error) {
@@ -120,13 +150,30 @@ pub fn Code.decode(self, edit grid: [u64], edit data: [u64], accept: Accept = :f
     :correctable => {
       broken = smallest_cover(error[..@rows])
       if accept is :few_wires and broken.count() > @strength { fail TooDamaged {} }
-      for row in 0..@rows { grid[row] ^= error[row] }
+      for row in 0..@rows {
+        invariant every r in 0..@rows {
+          grid[r] == if r < row { (old grid)[r] ^ error[r] } else { (old grid)[r] }
+        }
+
+        grid[row] ^= error[row]
+      }
     }
   }
 
   mask = low_bits(@data_columns)
   for row in 0..@data_rows { data[row] = grid[row] & mask }
   broken
+}
+
+// Whether each bit that differs between two grids is on one of the wires.
+pub spec fn explains(broken: Wires, before: [u64], after: [u64]) -> Bool {
+  before.size == after.size and every row in 0..before.size {
+    every column in 0..64 {
+      if has_bit(before[row], column) != has_bit(after[row], column) {
+        has_bit(broken.rows, row) or has_bit(broken.columns, column)
+      }
+    }
+  }
 }
 
 // If the grid is correctable, this sets the wrong bits in `error`, which has to start as zeros.

@@ -113,19 +113,42 @@ pub fn Field.inverse(self, a: u64) -> u64 {
   var u = @modulus ^ (a <<% first_shift), u_factor = u64(1) << first_shift
   var v = a, v_factor: u64 = 1
   while u > 1 {
+    invariant v > 1
     decreases u.bit_width() + v.bit_width()
 
     // The swap is as likely as not, so it's done without a branch.
-    swaps = u64(0) -% u64(u < v)
-    (flip, factor_flip) = ((u ^ v) & swaps, (u_factor ^ v_factor) & swaps)
-    shift = (u.leading_zeros() - v.leading_zeros()).abs()
-    v ^= flip
-    v_factor ^= factor_flip
-    u ^= flip ^ (v <<% shift)
-    u_factor ^= factor_flip ^ (v_factor <<% shift)
+    flip = if u < v { u_factor ^ v_factor } else { 0 }
+    (u_factor, v_factor) = (u_factor ^ flip, v_factor ^ flip)
+    (u, v) = (max(u, v), min(u, v))
+    proof top_term_cancels(u, v)
+    shift = v.leading_zeros() - u.leading_zeros()
+    u ^= v <<% shift
+    u_factor ^= v_factor <<% shift
   }
 
   u_factor
+}
+
+proof fn top_term_cancels(u: u64, v: u64) {
+  require 0 < v <= u
+
+  spec shift = v.leading_zeros() - u.leading_zeros()
+  claim 0 <= shift < 64 by bits
+  claim (u ^ (v <<% shift)).bit_width() < u.bit_width()
+
+  prove 0 <= shift < 64 by bits
+  shift_widens(v, shift)
+  same_width_cancels(u, v <<% shift)
+}
+
+proof fn shift_widens(v: u64, shift: Exponent) {
+  require v > 0, shift <= v.leading_zeros()
+  claim (v <<% shift).leading_zeros() == v.leading_zeros() - shift
+}
+
+proof fn same_width_cancels(u: u64, v: u64) {
+  require u > 0, u.leading_zeros() == v.leading_zeros()
+  claim (u ^ v).bit_width() < u.bit_width()
 }
 
 // Returns the remainder of a product of two elements, given as its high and low words.
