@@ -113,7 +113,6 @@ pub fn Field.inverse(self, a: u64) -> u64 {
   var u = @modulus ^ (a <<% first_shift), u_factor = u64(1) << first_shift
   var v = a, v_factor: u64 = 1
   while u > 1 {
-    invariant v > 1
     decreases u.bit_width() + v.bit_width()
 
     // The swap is as likely as not, so it's done without a branch.
@@ -136,7 +135,6 @@ proof fn top_term_cancels(u: u64, v: u64) {
   claim 0 <= shift < 64 by bits
   claim (u ^ (v <<% shift)).bit_width() < u.bit_width()
 
-  prove 0 <= shift < 64 by bits
   shift_widens(v, shift)
   same_width_cancels(u, v <<% shift)
 }

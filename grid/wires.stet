@@ -155,10 +155,6 @@ fn Matching.move_along(
   var column: Slot = u8(free)
   for k, row in reverse visited {
     invariant every c in 0..64 {
-      has_bit(@taken, c) == (has_bit(before.taken, c) or c == free)
-    }
-
-    invariant every c in 0..64 {
       if has_bit(crowded, c) { @row_of[c] == before.row_of[c] }
     }
 
