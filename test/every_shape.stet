@@ -1,0 +1,39 @@
+// Repairs a grid of every shape at every strength, with as many broken wires as the strength
+// allows.
+import crosswire { Code }
+import random { Rng }
+
+data WrongRepair { rows: Int, columns: Int, strength: Int }
+
+fn is_repaired(code: Code, edit rng: Rng) -> Bool {
+  data = List.filled_by(code.data_rows, _ => rng.next() >> (64 - code.data_columns))
+  var stored = List.filled(code.rows, u64(0))
+  code.encode(data, edit stored)
+
+  var grid = copy stored
+  for wire in rng.sample(List.filled_by(code.rows + code.columns, i => i), code.strength) {
+    if wire < code.rows {
+      grid[wire] ^= rng.next() >> (64 - code.columns)
+    } else {
+      for edit row in grid { row ^= (rng.next() & 1) << (wire - code.rows) }
+    }
+  }
+
+  var found = List.filled(code.data_rows, u64(0))
+  _ = code.decode(edit grid, edit found) catch _ { return false }
+  grid == stored and found == data
+}
+
+fn main() {
+  var rng = random.new(1)
+  for rows in 3..=64 {
+    for columns in 3..=64 {
+      for strength in 1..=(min(rows, columns) - 1) / 2 {
+        code = Code.new(rows, columns, strength)
+        for _ in 0..4 {
+          if not is_repaired(code, edit rng) { fail WrongRepair { rows, columns, strength } }
+        }
+      }
+    }
+  }
+}
