@@ -95,12 +95,16 @@ fn Matching.add_row(edit self, bits: [u64], start: Line, crowded: u64) -> u64 {
   var row = start, seen = crowded, waiting: u64 = 0
   loop {
     decreases 64 - count
+
+    // The search has seen only taken columns, each through a visited row. Those whose own rows are
+    // still to be visited are waiting.
     invariant is_within(crowded, seen) and is_within(waiting, seen) and is_within(seen, @taken)
     invariant every c in 0..64 { not (has_bit(waiting, c) and has_bit(crowded, c)) }
     invariant every c in 0..64 {
       if has_bit(seen, c) and not has_bit(crowded, c) { is_reached(bits, visited[..count], c) }
     }
 
+    // A visited row has no bit outside the seen columns.
     invariant every c in 0..64 {
       if has_bit(seen, c) and not has_bit(waiting, c) and @row_of[c] != row {
         is_within(bits[@row_of[c]], seen)
@@ -108,6 +112,8 @@ fn Matching.add_row(edit self, bits: [u64], start: Line, crowded: u64) -> u64 {
     }
 
     invariant if count == 0 { row == start } else { is_within(bits[start], seen) }
+
+    // No row is visited twice, since its column has stopped waiting.
     invariant @is_search(bits, visited[..count] + [u8(row)], start, crowded)
     invariant every k in 1..count {
       not has_bit(waiting, @column_of[visited[k]]) and has_bit(seen, @column_of[visited[k]])
@@ -154,11 +160,14 @@ fn Matching.move_along(
   @taken |= u64(1) << free
   var column: Slot = u8(free)
   for k, row in reverse visited {
+    // The crowded columns, and the rows that are still to come, are as they were.
     invariant every c in 0..64 {
       if has_bit(crowded, c) { @row_of[c] == before.row_of[c] }
     }
 
     invariant every j in 0..k { @column_of[visited[j]] == before.column_of[visited[j]] }
+
+    // Until the first row takes it, `column` is the only one without a row, and no row loses out.
     invariant if k > 0 {
       has_bit(@taken, column)
         and not has_bit(crowded, column)
