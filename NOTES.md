@@ -5,8 +5,9 @@
   The spec measures damage by rank, but only promises to correct damage on few wires. Accepting any
   low rank has a price: on a square grid at strength 1, nearly every grid is within rank 1 of a valid
   one, so heavy damage would nearly always come back as wrong data. So `decode` refuses such a repair
-  unless the caller asks for it.
+  unless the caller passes `:low_rank`.
 - **How small is a small grid?** "Word-sized field arithmetic" is taken to mean up to 64 bits a side.
+- **How is the data returned?** It's written to a buffer of the caller's, so that nothing is allocated.
 
 ## Rules that must always hold
 1. If the damage lies on no more rows and columns in total than the strength, I get back exactly the
@@ -16,3 +17,11 @@
 4. If a decode fails, my grid is just as it was.
 5. If a decode succeeds, my grid is the encoding of the data that I was given.
 6. Decoding never allocates, and no grid's contents can make it crash or hang.
+
+## Other rules
+- Where several sets of wires are equally small, the one with the most rows is named.
+- A word's bits beyond the last column aren't part of the grid. `decode` ignores them and leaves them
+  alone, and `encode` clears them.
+- A strength of 0 is refused, since such a code would call every damaged grid sound.
+- The stored format never changes. It's set by the moduli in algebra/field.stet and the equations in
+  algebra/gabidulin.stet. A tall grid is stored as the transpose of a wide one.
