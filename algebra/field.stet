@@ -2,8 +2,15 @@
 //
 // An element is a polynomial in x, held in one word, where bit i is the coefficient of x^i. Adding
 // two elements is `^`.
+//
+// The functions that have a size parameter `bits` use no table and no branch, so a loop over Lanes
+// that calls them becomes vector code. `bits` is 32 for a degree up to 32, 64 for the degree 64,
+// whose modulus is then a constant, and 63 for any degree at all.
 
 pub type Degree = Int where 3 <= it <= 64
+
+// Eight elements, which are worked on side by side.
+pub type Lanes = [u64; 8]
 
 // Fields up to this size multiply by logarithms, whose tables take 6 bytes for each element.
 const max_tabled_degree = 16
@@ -84,21 +91,25 @@ pub inline fn Field.multiply(self, a: u64, b: u64) -> u64 {
 }
 
 fn Field.multiply_wide(self, a: u64, b: u64) -> u64 {
-  if @degree <= 32 { return @reduce(0, short_product(a, b)) }
-
-  // Karatsuba's method makes the product from three of half the size.
-  (a_high, a_low) = (a >> 32, a & 0xffff_ffff)
-  (b_high, b_low) = (b >> 32, b & 0xffff_ffff)
-  high = short_product(a_high, b_high)
-  low = short_product(a_low, b_low)
-  middle = short_product(a_high ^ a_low, b_high ^ b_low) ^ high ^ low
-  @reduce(high ^ (middle >> 32), low ^ (middle <<% 32))
+  if @degree <= 32 { @product<32>(a, b) } else { @product<63>(a, b) }
 }
 
-// Squaring a binary polynomial only moves bit i to bit 2i, since the cross terms cancel.
 pub inline fn Field.square(self, a: u64) -> u64 {
-  if @degree <= max_tabled_degree { return @multiply(a, a) }
-  @reduce(spread(a >> 32), spread(a & 0xffff_ffff))
+  if @degree <= max_tabled_degree { @multiply(a, a) } else { @squared<63>(a) }
+}
+
+pub inline fn Field.product<bits>(self, a: u64, b: u64) -> u64 {
+  low = short_product(a, b)
+  if bits == 32 { return @reduce<bits>(0, low) }
+
+  // Karatsuba's method makes the product from three of half the size.
+  high = short_product(a >> 32, b >> 32)
+  middle = short_product(a ^ (a >> 32), b ^ (b >> 32)) ^ high ^ low
+  @reduce<bits>(high ^ (middle >> 32), low ^ (middle <<% 32))
+}
+
+pub inline fn Field.squared<bits>(self, a: u64) -> u64 {
+  @reduce<bits>(if bits == 32 { 0 } else { short_square(a >> 32) }, short_square(a))
 }
 
 pub fn Field.inverse(self, a: u64) -> u64 {
@@ -150,32 +161,44 @@ proof fn same_width_cancels(u: u64, v: u64) {
 }
 
 // Returns the remainder of a product of two elements, given as its high and low words.
-inline fn Field.reduce(self, high: u64, low: u64) -> u64 {
+pub inline fn Field.reduce<bits>(self, high: u64, low: u64) -> u64 {
+  if bits == 64 { return reduce64(high, low) }
+
   (a, b, c) = @terms
   top = @degree - 1
-  excess = (high <<% (63 - top)) | (low >> top >> 1)
+  excess = if bits == 32 { low >> top >> 1 } else { (high <<% (63 - top)) | (low >> top >> 1) }
   quotient = excess ^ (excess >> @gaps.0) ^ (excess >> @gaps.1) ^ (excess >> @gaps.2)
   (low ^ quotient ^ (quotient <<% a) ^ (quotient <<% b) ^ (quotient <<% c)) & @mask
 }
 
-// Multiplies two polynomials of up to 32 bits with integer products. Each factor keeps only every
+// The same for the degree 64, where x^64 is x^4 + x^3 + x + 1, or (x + 1) * (x^3 + 1).
+pub inline fn reduce64(high: u64, low: u64) -> u64 {
+  quotient = high ^ (high >> 60) ^ (high >> 61) ^ (high >> 63)
+  partial = quotient ^ (quotient <<% 1)
+  low ^ partial ^ (partial <<% 3)
+}
+
+const comb: u64 = 0x1111_1111_1111_1111
+
+// Deals the low 32 bits of a word into four, each of which keeps every fourth bit.
+inline fn deal(a: u64) -> (u64, u64, u64, u64) {
+  (a & 0x1111_1111, a & 0x2222_2222, a & 0x4444_4444, a & 0x8888_8888)
+}
+
+// Multiplies the low 32 bits of two polynomials with integer products. Each factor keeps only every
 // fourth bit, so a sum of up to eight bits has room for its carries, which are then masked away.
 inline fn short_product(a: u64, b: u64) -> u64 {
-  comb: u64 = 0x1111_1111_1111_1111
-  (a0, a1, a2, a3) = (a & comb, a & (comb << 1), a & (comb << 2), a & (comb << 3))
-  (b0, b1, b2, b3) = (b & comb, b & (comb << 1), b & (comb << 2), b & (comb << 3))
-  sum0 = (a0 *% b0) ^ (a1 *% b3) ^ (a2 *% b2) ^ (a3 *% b1)
-  sum1 = (a0 *% b1) ^ (a1 *% b0) ^ (a2 *% b3) ^ (a3 *% b2)
-  sum2 = (a0 *% b2) ^ (a1 *% b1) ^ (a2 *% b0) ^ (a3 *% b3)
-  sum3 = (a0 *% b3) ^ (a1 *% b2) ^ (a2 *% b1) ^ (a3 *% b0)
+  (a0, a1, a2, a3) = deal(a)
+  (b0, b1, b2, b3) = deal(b)
+  sum0 = (a0 * b0) ^ (a1 * b3) ^ (a2 * b2) ^ (a3 * b1)
+  sum1 = (a0 * b1) ^ (a1 * b0) ^ (a2 * b3) ^ (a3 * b2)
+  sum2 = (a0 * b2) ^ (a1 * b1) ^ (a2 * b0) ^ (a3 * b3)
+  sum3 = (a0 * b3) ^ (a1 * b2) ^ (a2 * b1) ^ (a3 * b0)
   (sum0 & comb) | (sum1 & (comb << 1)) | (sum2 & (comb << 2)) | (sum3 & (comb << 3))
 }
 
-// Moves bit i of a 32-bit number to bit 2i.
-inline fn spread(half: u64) -> u64 {
-  var word = (half | (half <<% 16)) & 0x0000_ffff_0000_ffff
-  word = (word | (word <<% 8)) & 0x00ff_00ff_00ff_00ff
-  word = (word | (word <<% 4)) & 0x0f0f_0f0f_0f0f_0f0f
-  word = (word | (word <<% 2)) & 0x3333_3333_3333_3333
-  (word | (word <<% 1)) & 0x5555_5555_5555_5555
+// The same for a square, in which the cross terms cancel.
+inline fn short_square(a: u64) -> u64 {
+  (a0, a1, a2, a3) = deal(a)
+  (((a0 * a0) ^ (a2 * a2)) & comb) | (((a1 * a1) ^ (a3 * a3)) & (comb << 2))
 }

@@ -9,6 +9,19 @@ test "products in GF(8), worked by hand" {
   expect field.inverse(0b010) == 0b101
 }
 
+fn check_product(field: Field, a: u64, b: u64) {
+  expected = plain.multiply(field.degree, a, b)
+  expect field.multiply(a, b) == expected
+  check_width<63>(field, a, b, expected)
+  if field.degree <= 32 { check_width<32>(field, a, b, expected) }
+  if field.degree == 64 { check_width<64>(field, a, b, expected) }
+}
+
+fn check_width<bits>(field: Field, a: u64, b: u64, expected: u64) {
+  expect field.product<bits>(a, b) == expected
+  if a == b { expect field.squared<bits>(a) == expected }
+}
+
 test "every field agrees with multiplying a bit at a time" {
   var rng = random.new(1)
   for degree in 3..=64 {
@@ -21,7 +34,7 @@ test "every field agrees with multiplying a bit at a time" {
       expect field.times_x(a) == plain.multiply(degree, a, 2)
       expect field.square(a) == plain.multiply(degree, a, a)
       if a != 0 { expect plain.multiply(degree, a, field.inverse(a)) == 1 }
-      for b in elements { expect field.multiply(a, b) == plain.multiply(degree, a, b) }
+      for b in elements { check_product(field, a, b) }
     }
   }
 }
