@@ -15,6 +15,7 @@ pub module
 import ./algebra/gabidulin { Diagnosis, Gabidulin }
 import ./grid/transpose { transpose }
 import ./grid/wires { smallest_cover }
+import ./grid/words { low_bits }
 
 pub type Wires = wires.Wires
 
@@ -188,5 +189,3 @@ fn Code.diagnose(self, grid: [u64], edit error: [u64; max_side]) -> Diagnosis {
   if diagnosis is :correctable { transpose(edit error, @rows) }
   diagnosis
 }
-
-fn low_bits(count: Side) -> u64 { u64.max_value() >> (64 - count) }

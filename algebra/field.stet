@@ -9,9 +9,6 @@
 
 pub type Degree = Int where 3 <= it <= 64
 
-// Eight elements, which are worked on side by side.
-pub type Lanes = [u64; 8]
-
 // Fields up to this size multiply by logarithms, whose tables take 6 bytes for each element.
 const max_tabled_degree = 16
 

@@ -5,6 +5,7 @@
 // last 2 * strength symbols are the checks, and the rest are the data.
 
 import ./field { Degree, Field }
+import ./kernel { kernel }
 import ./locator
 import ./matrix { Matrix }
 import ./moore
@@ -116,7 +117,7 @@ fn Gabidulin.find_error(self, syndrome: [u64], edit error: [u64]) -> Bool {
 
   var images = [u64(0); max_length], locators = [u64(0); max_length]
   @evaluator.multiply(@field, polynomial.terms[..rank + 1], edit images[..@length])
-  if locator.kernel(edit images, @length, edit locators) != rank { return false }
+  if kernel(edit images, @length, edit locators) != rank { return false }
 
   var values = [u64(0); max_strength]
   moore.solve(@field, locators[..rank], syndrome[..rank], edit values[..rank])

@@ -50,34 +50,3 @@ pub fn shortest_recurrence(field: Field, syndrome: [u64]) -> Polynomial? {
 
   Polynomial { rank, terms }
 }
-
-// Given the image of each x^i under a linear map, writes a basis of its kernel to the start of
-// `basis`, and returns its size. It uses `images` as scratch space.
-pub simd fn kernel(edit images: [u64; 64], count: Size, edit basis: [u64; 64]) -> Size {
-  require count <= 64
-  claim result <= count
-
-  // images[i] is always the image of sources[i].
-  var sources = [u64(0); 64], found: Size = 0
-  for i in 0..64 { sources[i] = u64(1) << i }
-  for i in 0..count {
-    (image, source) = (images[i], sources[i])
-    if image == 0 {
-      basis[found] = source
-      found += 1
-      continue
-    }
-
-    // Whole groups of four vectorize well. The items that this takes in too are never read again.
-    pivot = image & (u64(0) -% image)
-    for group in (i + 1) / 4..(count + 3) / 4 {
-      for k in 0..4 {
-        chosen = if images[4 * group + k] & pivot == 0 { u64(0) } else { u64.max_value() }
-        images[4 * group + k] ^= image & chosen
-        sources[4 * group + k] ^= source & chosen
-      }
-    }
-  }
-
-  found
-}

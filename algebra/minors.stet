@@ -7,8 +7,8 @@
 // the first r + 1 columns, from the last to the first, and are the weights with which those columns
 // add up to 0.
 
-import masks { bitmask_x16 }
-import ./field { Field, Lanes }
+import ../grid/words { Lanes, lanes_of, lanes_where }
+import ./field { Field }
 
 pub const max_rows = 4
 
@@ -74,9 +74,8 @@ simd fn expand<bits, rows, count>(field: Field, row: Lanes, edit minors: Minors)
   var products = [u64(0); 32]
   before = minors
   for block in 0..(rows * count + 7) / 8 {
-    var items = [u64(0); 8], cofactors = [u64(0); 8]
-    for k in 0..8 { items[k] = row[terms[rows][8 * block + k].column] }
-    for k in 0..8 { cofactors[k] = before[terms[rows][8 * block + k].minor] }
+    items = lanes_of(k => row[terms[rows][8 * block + k].column])
+    cofactors = lanes_of(k => before[terms[rows][8 * block + k].minor])
     for k in 0..8 {
       products[8 * block + k] = field.product<bits>(items[k], cofactors[k])
     }
@@ -89,7 +88,7 @@ simd fn expand<bits, rows, count>(field: Field, row: Lanes, edit minors: Minors)
     }
   }
 
-  if bitmask_x16(k => sums[k] != 0) == 0 { return false }
+  if lanes_where(k => sums[k] | sums[8 + k] != 0) == 0 { return false }
   minors = sums
   true
 }
