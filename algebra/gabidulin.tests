@@ -1,4 +1,5 @@
 import random { Rng }
+import ../tests/errors { any_error }
 import ../tests/plain
 
 fn any_codeword(code: Gabidulin, edit rng: Rng) -> List<u64> {
@@ -37,30 +38,9 @@ test "every codeword but 0 has a rank of more than twice the strength" {
   }
 }
 
-// A sum of random outer products, so its rank is at most `rank`. Some factors are single bits, as a
-// broken wire's are, since those make the zeros that a decoder can trip on.
-fn any_error(code: Gabidulin, rank: Int, edit rng: Rng) -> List<u64> {
-  degree = code.field.degree
-  var error = List.filled(code.length, u64(0))
-  for _ in 0..rank {
-    symbols = if rng.chance(0.3) { u64(1) << rng.below(code.length) } else { rng.next() }
-    value = if rng.chance(0.3) {
-      u64(1) << rng.below(degree)
-    } else {
-      plain.low_bits(rng.next(), degree)
-    }
-
-    for i in 0..code.length {
-      if plain.bit(symbols, i) { error[i] ^= value }
-    }
-  }
-
-  error
-}
-
 fn check_finds_errors(code: Gabidulin, edit rng: Rng) {
   for rank in 0..=code.strength {
-    error = any_error(code, rank, edit rng)
+    error = any_error(code.field.degree, code.length, rank, edit rng)
     var found = List.filled(code.length, u64(0))
     diagnosis = code.diagnose(plain.xor(any_codeword(code, edit rng), error), edit found)
     expect diagnosis == if plain.rank(error) == 0 { Diagnosis.sound } else { :correctable }
@@ -109,7 +89,7 @@ test "whatever the word, a correction has a low rank and leaves a codeword" {
   code = Gabidulin.new(degree, length, strength)
   var rng = random.new(4)
   for _ in 0..500 {
-    word = any_error(code, rng.between(strength + 1, length), edit rng)
+    word = any_error(degree, length, rng.between(strength + 1, length), edit rng)
     var error = List.filled(length, u64(0))
     if code.diagnose(word, edit error) is :hopeless {
       expect plain.rank(word) > strength and error.all(symbol => symbol == 0)
