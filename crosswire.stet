@@ -13,9 +13,12 @@
 pub module
 
 import ./algebra/gabidulin { Diagnosis, Gabidulin }
+import ./algebra/light { Light }
+import ./algebra/solver { Error }
+import ./grid/damage { Damage }
 import ./grid/transpose { transpose }
 import ./grid/wires { smallest_cover }
-import ./grid/words { low_bits }
+import ./grid/words { each_index, low_bits }
 
 pub type Wires = wires.Wires
 
@@ -57,6 +60,24 @@ TooDamaged is Shown {
 //   data.
 pub type Accept = few_wires | low_rank
 
+// One Gabidulin code, in the fastest form that suits its size. Its symbols are the grid's rows, or
+// the columns if those are longer, since it can't have more symbols than a symbol has bits.
+type Inner = light(Light) | general(Gabidulin)
+
+fn Inner.new(degree: Int, length: Int, strength: Int) -> Inner {
+  require 0 < 2 * strength < length <= degree <= max_side
+
+  if strength <= light.max_strength { return :light(Light.new(degree, length, strength)) }
+  :general(Gabidulin.new(degree, length, strength))
+}
+
+fn Inner.encode(self, edit word: [u64]) {
+  match self {
+    :light(code) => code.encode(edit word)
+    :general(code) => code.encode(edit word)
+  }
+}
+
 // A code for grids of one shape. It holds lookup tables, so make it once and use it for many grids.
 pub type Code {
   pub readonly rows: Side,
@@ -65,12 +86,9 @@ pub type Code {
   pub readonly strength: Int,
   pub readonly data_rows: Side,
   pub readonly data_columns: Side,
-  // Its symbols are the grid's rows, or the columns if those are longer, since a Gabidulin code
-  // can't have more symbols than a symbol has bits.
-  inner: Gabidulin,
+  inner: Inner,
 }
-  where inner.length == min(rows, columns),
-    inner.strength == strength,
+  where 0 < 2 * strength < min(rows, columns),
     data_rows == if rows > columns { rows } else { rows - 2 * strength },
     data_columns == if rows > columns { columns - 2 * strength } else { columns }
 
@@ -93,7 +111,7 @@ pub fn Code.new(rows: Int, columns: Int, strength: Int) -> Code fails ShapeError
     strength,
     data_rows: if is_tall { rows } else { rows - 2 * strength },
     data_columns: if is_tall { columns - 2 * strength } else { columns },
-    inner: Gabidulin.new(max(rows, columns), min(rows, columns), strength),
+    inner: Inner.new(max(rows, columns), min(rows, columns), strength),
   }
 }
 
@@ -105,7 +123,7 @@ pub fn Code.encode(self, data: [u64], edit grid: [u64]) fails DataTooWide {
 
   mask = low_bits(@data_columns)
   if data.find_where(word => word > mask) is some(row) { fail DataTooWide { row } }
-  if @rows > @columns {
+  if @is_tall() {
     var square = [u64(0); max_side]
     square[..@rows].copy_from(data)
     transpose(edit square, @rows)
@@ -124,16 +142,16 @@ pub fn Code.encode(self, data: [u64], edit grid: [u64]) fails DataTooWide {
 pub fn Code.decode(self, edit grid: [u64], edit data: [u64], accept: Accept = :few_wires) -> Wires
     fails TooDamaged {
   require grid.size == @rows, data.size == @data_rows
-  claim if fails { grid == old grid and data == old data }
-  claim if succeeds { explains(result, old grid, grid) }
-  claim if succeeds {
+  tested claim if fails { grid == old grid and data == old data }
+  tested claim if succeeds { explains(result, old grid, grid) }
+  tested claim if succeeds {
     every other: Wires {
       if explains(other, old grid, grid) { result.count() <= other.count() }
     }
   }
 
-  claim if succeeds and accept is :few_wires { result.count() <= @strength }
-  claim if succeeds {
+  tested claim if succeeds and accept is :few_wires { result.count() <= @strength }
+  tested claim if succeeds {
     every row in 0..@data_rows {
       every column in 0..64 {
         has_bit(data[row], column) == (column < @data_columns and has_bit(grid[row], column))
@@ -144,26 +162,10 @@ pub fn Code.decode(self, edit grid: [u64], edit data: [u64], accept: Accept = :f
   claim never allocates
   claim terminates
 
-  var error = [u64(0); max_side], broken = Wires {}
-  match @diagnose(grid, edit error) {
-    :sound => {}
-    :hopeless => fail TooDamaged {}
-    :correctable => {
-      broken = smallest_cover(error[..@rows])
-      if accept is :few_wires and broken.count() > @strength { fail TooDamaged {} }
-      for row in 0..@rows {
-        invariant every r in 0..@rows {
-          grid[r] == if r < row { (old grid)[r] ^ error[r] } else { (old grid)[r] }
-        }
-
-        grid[row] ^= error[row]
-      }
-    }
+  match @inner {
+    :light(code) => @decode_light(code, edit grid, edit data, accept)
+    :general(code) => @decode_general(code, edit grid, edit data, accept)
   }
-
-  mask = low_bits(@data_columns)
-  for row in 0..@data_rows { data[row] = grid[row] & mask }
-  broken
 }
 
 // Whether each bit that differs between two grids is on one of the wires.
@@ -177,15 +179,95 @@ pub spec fn explains(broken: Wires, before: [u64], after: [u64]) -> Bool {
   }
 }
 
-// If the grid is correctable, this sets the wrong bits in `error`, which has to start as zeros.
-fn Code.diagnose(self, grid: [u64], edit error: [u64; max_side]) -> Diagnosis {
+simd fn Code.decode_light(
+  self,
+  code: Light,
+  edit grid: [u64],
+  edit data: [u64],
+  accept: Accept,
+) -> Wires {
+  require grid.size == @rows, data.size == @data_rows
+
+  var error = Error {}
+  diagnosis = @with_symbols(grid, word => code.diagnose(word, edit error))
+  broken = match diagnosis {
+    :sound => Wires {}
+    :hopeless => fail TooDamaged {}
+    :correctable => match error.rank {
+      1 => @repair<1>(error, edit grid, accept)
+      2 => @repair<2>(error, edit grid, accept)
+      3 => @repair<3>(error, edit grid, accept)
+      else => @repair<4>(error, edit grid, accept)
+    }
+  }
+
+  @copy_data(grid, edit data)
+  broken
+}
+
+simd fn Code.decode_general(
+  self,
+  code: Gabidulin,
+  edit grid: [u64],
+  edit data: [u64],
+  accept: Accept,
+) -> Wires {
+  require grid.size == @rows, data.size == @data_rows
+
+  var error = [u64(0); max_side], broken = Wires {}
+  match @with_symbols(grid, word => code.diagnose(word, edit error[..word.size])) {
+    :sound => {}
+    :hopeless => fail TooDamaged {}
+    :correctable => {
+      if @is_tall() { transpose(edit error, @rows) }
+      broken = smallest_cover(error[..@rows])
+      if not @allows(broken, accept) { fail TooDamaged {} }
+      for row in 0..@rows { grid[row] ^= error[row] }
+    }
+  }
+
+  @copy_data(grid, edit data)
+  broken
+}
+
+inline fn Code.repair<rank>(self, error: Error, edit grid: [u64], accept: Accept) -> Wires {
   require grid.size == @rows
 
-  if @rows <= @columns { return @inner.diagnose(grid, edit error[..@rows]) }
+  var damage = Damage { rows: [u64(0); rank], columns: [u64(0); rank] }
+  for l in 0..rank {
+    (locator, value) = (error.locators[l], error.values[l])
+    (damage.rows[l], damage.columns[l]) = if @is_tall() {
+      (value, locator)
+    } else {
+      (locator, value)
+    }
+  }
+
+  broken = damage.wires(@rows)
+  if not @allows(broken, accept) { fail TooDamaged {} }
+  damage.flip(edit grid)
+  broken
+}
+
+inline fn Code.allows(self, broken: Wires, accept: Accept) -> Bool {
+  accept is :low_rank or broken.count() <= @strength
+}
+
+inline fn Code.is_tall(self) -> Bool { @rows > @columns }
+
+inline fn Code.with_symbols(self, grid: [u64], diagnose: fn([u64]) -> Diagnosis) -> Diagnosis {
+  require grid.size == @rows
+
+  if not @is_tall() { return diagnose(grid) }
   var square = [u64(0); max_side]
   square[..@rows].copy_from(grid)
   transpose(edit square, @rows)
-  diagnosis = @inner.diagnose(square[..@columns], edit error[..@columns])
-  if diagnosis is :correctable { transpose(edit error, @rows) }
-  diagnosis
+  diagnose(square[..@columns])
+}
+
+inline fn Code.copy_data(self, grid: [u64], edit data: [u64]) {
+  require data.size <= grid.size
+
+  mask = low_bits(@data_columns)
+  each_index(data.size, row => { data[row] = grid[row] & mask })
 }

@@ -18,7 +18,7 @@ pub type Length = Int where 3 <= it <= max_length
 pub type Strength = Int where 1 <= it <= max_strength
 
 pub type Gabidulin {
-  field: Field,
+  pub readonly field: Field,
   pub readonly length: Length,
   pub readonly strength: Strength,
   // Takes the data to its checks.
@@ -89,6 +89,15 @@ pub type Diagnosis = sound | correctable | hopeless
 pub fn Gabidulin.diagnose(self, word: [u64], edit error: [u64]) -> Diagnosis {
   require word.size == @length, error.size == @length
 
+  var syndrome = [u64(0); max_checks]
+  if not @find_syndrome(word, edit syndrome[..2 * @strength]) { return :sound }
+  if @find_error(syndrome[..2 * @strength], edit error) { :correctable } else { :hopeless }
+}
+
+// Returns false for a codeword, and otherwise writes the word's syndrome.
+pub fn Gabidulin.find_syndrome(self, word: [u64], edit syndrome: [u64]) -> Bool {
+  require word.size == @length, syndrome.size == 2 * @strength
+
   check_count = 2 * @strength
   data_count = @length - check_count
   var offsets = [u64(0); max_checks], any_offset: u64 = 0
@@ -98,10 +107,9 @@ pub fn Gabidulin.diagnose(self, word: [u64], edit error: [u64]) -> Diagnosis {
     any_offset |= offsets[j]
   }
 
-  if any_offset == 0 { return :sound }
-  var syndrome = [u64(0); max_checks]
-  @parity.multiply(@field, offsets[..check_count], edit syndrome[..check_count])
-  if @find_error(syndrome[..check_count], edit error) { :correctable } else { :hopeless }
+  if any_offset == 0 { return false }
+  @parity.multiply(@field, offsets[..check_count], edit syndrome)
+  true
 }
 
 // The error that this finds has the first `rank` items of the syndrome, and follows the same

@@ -35,3 +35,25 @@ pub inline fn set_block(edit words: [u64], number: Size, lanes: Lanes) {
 
   for k in 0..8 { words[8 * number + k] = lanes[k] }
 }
+
+// Calls `visit` with each index below `count`, in runs that each fill a vector. For a few dozen
+// words, that's quicker than the loop that the compiler would make.
+pub inline fn each_index(count: Size, visit: fn(Size) -> ()) {
+  var at: Size = 0
+  while at + 8 <= count {
+    for k in 0..8 { visit(at + k) }
+    at += 8
+  }
+
+  if at + 4 <= count {
+    for k in 0..4 { visit(at + k) }
+    at += 4
+  }
+
+  if at + 2 <= count {
+    for k in 0..2 { visit(at + k) }
+    at += 2
+  }
+
+  if at < count { visit(at) }
+}
