@@ -71,9 +71,9 @@ fn Inner.new(degree: Int, length: Int, strength: Int) -> Inner {
   :general(Gabidulin.new(degree, length, strength))
 }
 
-fn Inner.encode(self, edit word: [u64]) {
+simd fn Inner.encode(self, edit word: [u64], data_count: Size) {
   match self {
-    :light(code) => code.encode(edit word)
+    :light(code) => words.copy_first(code.checks(word[..data_count]), edit word[data_count..])
     :general(code) => code.encode(edit word)
   }
 }
@@ -127,12 +127,12 @@ pub fn Code.encode(self, data: [u64], edit grid: [u64]) fails DataTooWide {
     var square = [u64(0); max_side]
     square[..@rows].copy_from(data)
     transpose(edit square, @rows)
-    @inner.encode(edit square[..@columns])
+    @inner.encode(edit square[..@columns], @data_columns)
     transpose(edit square, @rows)
     grid.copy_from(square[..@rows])
   } else {
     grid[..@data_rows].copy_from(data)
-    @inner.encode(edit grid)
+    @inner.encode(edit grid, @data_rows)
   }
 }
 

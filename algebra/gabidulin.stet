@@ -18,7 +18,7 @@ pub type Length = Int where 3 <= it <= max_length
 pub type Strength = Int where 1 <= it <= max_strength
 
 pub type Gabidulin {
-  pub readonly field: Field,
+  field: Field,
   pub readonly length: Length,
   pub readonly strength: Strength,
   // Takes the data to its checks.
@@ -41,36 +41,50 @@ pub fn Gabidulin.new(degree: Degree, length: Length, strength: Strength) -> Gabi
   claim result.length == length and result.strength == strength
 
   field = Field.new(degree)
-  check_count = 2 * strength
-  data_count = length - check_count
-
-  // powers[i][j] is (x^i)^(2^j), which is the weight of symbol i in equation j.
-  var powers = [[u64(0); max_checks]; max_length], locators = [u64(0); max_length]
-  for i in 0..length {
-    locators[i] = u64(1) << i
-    powers[i][0] = locators[i]
-    for j in 1..check_count { powers[i][j] = field.square(powers[i][j - 1]) }
-  }
-
-  // A data symbol's checks are the ones that cancel it in every equation.
-  var checks = [[u64(0); max_checks]; max_length]
-  for i in 0..data_count {
-    moore.solve(
-      field,
-      locators[data_count..length],
-      powers[i][..check_count],
-      edit checks[i][..check_count],
-    )
-  }
-
   Gabidulin {
     length,
     strength,
-    generator: Matrix.new(field, data_count, check_count, (i, j) => checks[i][j]),
-    parity: Matrix.new(field, check_count, check_count, (i, j) => powers[data_count + i][j]),
-    evaluator: Matrix.new(field, strength + 1, length, (j, i) => powers[i][check_count - 1 - j]),
+    generator: generator_matrix(field, length, 2 * strength),
+    parity: parity_matrix(field, length, 2 * strength),
+    evaluator: evaluator_matrix(field, length, strength),
     field,
   }
+}
+
+// Item [i][j] is (x^i)^(2^j), which is the weight of symbol i in equation j.
+pub fn weights(field: Field, length: Length, check_count: Size) -> List<List<u64>> {
+  List.filled_by(length, i => {
+    var powers: List<u64> = [u64(1) << i]
+    for j in 1..check_count { powers.push(field.square(powers[j - 1])) }
+    powers
+  })
+}
+
+// Row i of the result has the checks that cancel syndromes[i].
+pub fn canceling_matrix(field: Field, length: Length, syndromes: [List<u64>]) -> Matrix {
+  check_count = syndromes[0].size
+  locators = List.filled_by(check_count, j => u64(1) << (length - check_count + j))
+  checks = syndromes.map(syndrome => {
+    var values = List.filled(check_count, u64(0))
+    moore.solve(field, locators, syndrome, edit values)
+    values
+  })
+
+  Matrix.new(field, syndromes.size, check_count, (i, j) => checks[i][j])
+}
+
+pub fn generator_matrix(field: Field, length: Length, check_count: Size) -> Matrix {
+  canceling_matrix(field, length, weights(field, length, check_count)[..length - check_count])
+}
+
+pub fn parity_matrix(field: Field, length: Length, check_count: Size) -> Matrix {
+  powers = weights(field, length, check_count)
+  Matrix.new(field, check_count, check_count, (i, j) => powers[length - check_count + i][j])
+}
+
+fn evaluator_matrix(field: Field, length: Length, strength: Strength) -> Matrix {
+  powers = weights(field, length, 2 * strength)
+  Matrix.new(field, strength + 1, length, (j, i) => powers[i][2 * strength - 1 - j])
 }
 
 // Fills in a word's checks, from the data that comes before them.
@@ -89,15 +103,6 @@ pub type Diagnosis = sound | correctable | hopeless
 pub fn Gabidulin.diagnose(self, word: [u64], edit error: [u64]) -> Diagnosis {
   require word.size == @length, error.size == @length
 
-  var syndrome = [u64(0); max_checks]
-  if not @find_syndrome(word, edit syndrome[..2 * @strength]) { return :sound }
-  if @find_error(syndrome[..2 * @strength], edit error) { :correctable } else { :hopeless }
-}
-
-// Returns false for a codeword, and otherwise writes the word's syndrome.
-pub fn Gabidulin.find_syndrome(self, word: [u64], edit syndrome: [u64]) -> Bool {
-  require word.size == @length, syndrome.size == 2 * @strength
-
   check_count = 2 * @strength
   data_count = @length - check_count
   var offsets = [u64(0); max_checks], any_offset: u64 = 0
@@ -107,9 +112,10 @@ pub fn Gabidulin.find_syndrome(self, word: [u64], edit syndrome: [u64]) -> Bool 
     any_offset |= offsets[j]
   }
 
-  if any_offset == 0 { return false }
-  @parity.multiply(@field, offsets[..check_count], edit syndrome)
-  true
+  if any_offset == 0 { return :sound }
+  var syndrome = [u64(0); max_checks]
+  @parity.multiply(@field, offsets[..check_count], edit syndrome[..check_count])
+  if @find_error(syndrome[..check_count], edit error) { :correctable } else { :hopeless }
 }
 
 // The error that this finds has the first `rank` items of the syndrome, and follows the same

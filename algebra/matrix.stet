@@ -1,33 +1,31 @@
 // A constant matrix over a field, laid out so that multiplying a vector by it takes no general
 // multiplications. It keeps each row's products with the 16 elements of degree under 4, so a
-// vector's item is applied with one lookup for each four bits, to four columns at once.
+// vector's item is applied with one lookup for each four bits, to a band of eight columns at once.
 
+import ../grid/words { Lanes, lanes_of }
 import ./field { Field }
-
-// How many columns are worked on side by side. Four words fill an AVX2 register.
-const lanes = 4
 
 pub type Side = Int where 0 <= it <= 64
 
-// The 16 multiples of one row, in one band of columns.
-type Multiples = [[u64; lanes]; 16]
+// The 16 multiples of one row in one band, each of which is eight words.
+type Multiples = [u64; 16 * 8]
 
 // The table has the first band of every row, then the second, and so on.
 pub type Matrix { pub readonly rows: Side, pub readonly columns: Side, table: List<Multiples> }
-  where table.size == rows * ((columns + lanes - 1) / lanes)
+  where table.size == rows * ((columns + 7) / 8)
 
 pub fn Matrix.new(field: Field, rows: Side, columns: Side, entry: fn(Int, Int) -> u64) -> Matrix {
   claim result.rows == rows and result.columns == columns
 
-  var table = List.filled(rows * ((columns + lanes - 1) / lanes), [[u64(0); lanes]; 16])
+  var table = List.filled(rows * ((columns + 7) / 8), [u64(0); 16 * 8])
   for column in 0..columns {
-    lane = column % lanes
+    lane = column % 8
     for row in 0..rows {
-      edit multiples = table[column / lanes * rows + row]
+      edit multiples = table[column / 8 * rows + row]
       value = entry(row, column)
       for nibble in 1..16 {
-        doubled = field.times_x(multiples[nibble / 2][lane])
-        multiples[nibble][lane] = if nibble % 2 == 1 { doubled ^ value } else { doubled }
+        doubled = field.times_x(multiples[nibble / 2 * 8 + lane])
+        multiples[nibble * 8 + lane] = if nibble % 2 == 1 { doubled ^ value } else { doubled }
       }
     }
   }
@@ -40,50 +38,52 @@ pub fn Matrix.new(field: Field, rows: Side, columns: Side, entry: fn(Int, Int) -
 pub simd fn Matrix.multiply(self, field: Field, vector: [u64], edit product: [u64]) {
   require vector.size <= @rows, product.size == @columns
 
-  // Two bands at once share the work of finding each nibble.
-  bands = (@columns + lanes - 1) / lanes
-  for pair in 0..bands / 2 { @multiply_bands<2>(field, vector, 2 * pair, edit product) }
-  if bands % 2 == 1 { @multiply_bands<1>(field, vector, bands - 1, edit product) }
+  for band in 0..(@columns + 7) / 8 {
+    sums = @multiply_band(field, vector, band)
+    words.copy_first(sums, edit product[8 * band..min(8 * band + 8, product.size)])
+  }
 }
 
-inline fn Matrix.multiply_bands<count>(
-  self,
+// Returns eight items of that product, with zeros after its last.
+pub inline fn Matrix.multiply_band(self, field: Field, vector: [u64], band: Size = 0) -> Lanes {
+  require vector.size <= @rows, 8 * band < @columns
+
+  table = @table[band * @rows..][..vector.size]
+  match field.degree {
+    3..=16 => sum_multiples<32, 4, 1>(field, table, vector)
+    17..=32 => sum_multiples<32, 8, 1>(field, table, vector)
+    else => sum_multiples<63, 4, 4>(field, table, vector)
+  }
+}
+
+// This is Horner's rule in x^4, from the items' highest four bits to their lowest. Each pass over
+// the vector sums the multiples for several of those places.
+inline fn sum_multiples<bits, places, passes>(
   field: Field,
+  table: [Multiples],
   vector: [u64],
-  first: Size,
-  edit product: [u64],
-) {
-  require vector.size <= @rows,
-    product.size == @columns,
-    first + count <= (@columns + lanes - 1) / lanes
+) -> Lanes {
+  require table.size == vector.size
 
-  // This is Horner's rule in x^4, from the items' highest four bits to their lowest.
-  var total = [[u64(0); lanes]; count]
-  for place in reverse 0..(field.degree + 3) / 4 {
-    var sum = [[u64(0); lanes]; count]
-    wanted = (field.mask >> (4 * place)) & 15
-    for i, item in vector {
-      nibble = Int((item >> (4 * place)) & wanted)
-      for band in 0..count {
-        for k in 0..lanes {
-          sum[band][k] ^= @table[(first + band) * @rows + i][nibble][k]
-        }
+  var high = [u64(0); 8], low = [u64(0); 8]
+  for pass in reverse 0..passes {
+    var sums = [[u64(0); 8]; places]
+    for i, multiples in table {
+      item = (vector[i] & field.mask) >> (4 * places * pass)
+      for place in 0..places {
+        // This is 8 times the nibble, in two instructions.
+        at = Int(item.rotate_right(4 * place + 61) & 0x78)
+        for k in 0..8 { sums[place][k] ^= multiples[at + k] }
       }
     }
 
-    for band in 0..count {
-      for _ in 0..4 {
-        for k in 0..lanes { total[band][k] = field.times_x(total[band][k]) }
+    for place in reverse 0..places {
+      for k in 0..8 {
+        high[k] = (high[k] <<% 4) | (low[k] >> 60)
+        low[k] = (low[k] <<% 4) ^ sums[place][k]
       }
-
-      for k in 0..lanes { total[band][k] ^= sum[band][k] }
     }
   }
 
-  for band in 0..count {
-    start = (first + band) * lanes
-    for k in 0..lanes {
-      if start + k < product.size { product[start + k] = total[band][k] }
-    }
-  }
+  lanes_of(k => field.reduce<bits>(high[k], low[k]))
 }

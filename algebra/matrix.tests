@@ -2,7 +2,7 @@ import random
 import ./field { Degree }
 import ../tests/plain
 
-type SmallSide = Int where 0 <= it <= 9
+type SmallSide = Int where 0 <= it <= 17
 
 fn check_product(degree: Degree, rows: Side, columns: Side, used_rows: Side, seed: Int) {
   var rng = random.new(seed)

@@ -24,6 +24,27 @@ pub inline fn lanes_where(test: fn(Int) -> Bool) -> u64 {
   found
 }
 
+pub inline fn is_zero(lanes: Lanes) -> Bool { lanes_where(k => lanes[k] != 0) == 0 }
+
+// Returns the last `count` words, and then zeros.
+pub inline fn last(words: [u64], count: Size) -> Lanes {
+  require count <= 8, count <= words.size
+
+  if words.size < 8 {
+    var few = [u64(0); 8]
+    for at in 0..count {
+      word = words[words.size - count + at]
+      few = lanes_of(k => if k == at { word } else { few[k] })
+    }
+
+    return few
+  }
+
+  end = block(words[words.size - 8..], 0)
+  moved = lanes_of(k => end[Int((u64(k) -% u64(count)) % 8)])
+  lanes_of(k => if k < count { moved[k] } else { 0 })
+}
+
 pub inline fn block(words: [u64], number: Size) -> Lanes {
   require 8 * number + 8 <= words.size
 
@@ -56,4 +77,11 @@ pub inline fn each_index(count: Size, visit: fn(Size) -> ()) {
   }
 
   if at < count { visit(at) }
+}
+
+// Copies as many lanes as `words` has room for.
+pub inline fn copy_first(lanes: Lanes, edit words: [u64]) {
+  require words.size <= 8
+
+  each_index(words.size, k => { words[k] = lanes[k] })
 }
