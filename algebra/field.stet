@@ -7,6 +7,8 @@
 // that calls them becomes vector code. `bits` is 32 for a degree up to 32, 64 for the degree 64,
 // whose modulus is then a constant, and 63 for any degree at all.
 
+import ./linear { LinearMap }
+
 pub type Degree = Int where 3 <= it <= 64
 
 // Fields up to this size multiply by logarithms, whose tables take 6 bytes for each element.
@@ -100,6 +102,14 @@ pub fn Field.square_often(self, a: u64, times: Size) -> u64 {
   var power = a
   for _ in 0..times { power = @square(power) }
   power
+}
+
+// The same as a map. `degree` squarings bring an element back, so one fewer is its square root.
+pub fn Field.squaring_map(self, times: Size) -> LinearMap {
+  image_of_x = @square_often(2, times)
+  var images: List<u64> = [1]
+  for i in 1..@degree { images.push(@multiply(images[i - 1], image_of_x)) }
+  LinearMap.new(@degree, bit => images[bit.trailing_zeros()])
 }
 
 pub inline fn Field.product<bits>(self, a: u64, b: u64) -> u64 {

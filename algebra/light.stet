@@ -2,14 +2,23 @@
 // fits in one vector.
 
 import ../grid/words { Lanes, lanes_of, lanes_where }
+import ./degree64
 import ./field { Degree, Field }
-import ./gabidulin { Diagnosis, Length, generator_matrix, parity_matrix }
+import ./gabidulin { Diagnosis, Length, canceling_matrix, generator_matrix, parity_matrix }
 import ./matrix { Matrix }
 import ./solver { Error, Rank, Solver }
 
 pub const max_strength = solver.max_rank
 
-pub type Light { field: Field, strength: Rank, generator: Matrix, parity: Matrix, solver: Solver }
+pub type Light { field: Field, strength: Rank, checker: Checker, solver: Solver }
+
+// How the checks and the syndrome are found.
+//
+// - `tables`: the generator gives the checks, and the syndrome comes from the amounts by which
+//   they're off.
+// - `shifts`: in GF(2^64), the syndrome comes first, and the matrix takes the data's syndrome to
+//   the checks that cancel it.
+type Checker = tables(generator: Matrix, parity: Matrix) | shifts(Matrix)
 
 pub fn Light.new(degree: Degree, length: Length, strength: Rank) -> Light {
   require 2 * strength < length <= degree
@@ -17,15 +26,34 @@ pub fn Light.new(degree: Degree, length: Length, strength: Rank) -> Light {
   field = Field.new(degree)
   Light {
     strength,
-    generator: generator_matrix(field, length, 2 * strength),
-    parity: parity_matrix(field, length, 2 * strength),
+    checker: Checker.new(field, length, 2 * strength),
     solver: Solver.new(field, length, strength),
     field,
   }
 }
 
+fn Checker.new(field: Field, length: Length, check_count: Size) -> Checker {
+  if field.degree < 64 {
+    return :tables(
+      generator_matrix(field, length, check_count),
+      parity_matrix(field, length, check_count),
+    )
+  }
+
+  units = List.filled_by(check_count, i => List.filled_by(check_count, j => u64(i == j)))
+  :shifts(canceling_matrix(field, length, units))
+}
+
 // Returns the check symbols that go after the data, and then zeros.
-pub inline fn Light.checks(self, data: [u64]) -> Lanes { @generator.multiply_band(@field, data) }
+pub inline fn Light.checks(self, data: [u64]) -> Lanes {
+  match @checker {
+    :tables(generator, _) => generator.multiply_band(@field, data)
+    :shifts(canceling) => {
+      syndrome = degree64.syndrome(data, 2 * @strength)
+      canceling.multiply_band(@field, syndrome[..2 * @strength])
+    }
+  }
+}
 
 // Looks for the one error, of a rank up to the strength, that leaves a codeword when it's taken
 // from `word`. `error` holds it if the result is :correctable. A symbol's bits beyond the field's
@@ -38,9 +66,10 @@ pub simd fn Light.diagnose(self, word: [u64], edit error: Error) -> Diagnosis {
 
 inline fn Light.syndrome(self, word: [u64]) -> Lanes {
   check_count = 2 * @strength
-  expected = @checks(word[..word.size - check_count])
+  :tables(generator, parity) = @checker else return degree64.syndrome(word, check_count)
+  expected = generator.multiply_band(@field, word[..word.size - check_count])
   stored = words.last(word, check_count)
   offsets = lanes_of(k => expected[k] ^ (stored[k] & @field.mask))
   if words.is_zero(offsets) { return offsets }
-  @parity.multiply_band(@field, offsets[..check_count])
+  parity.multiply_band(@field, offsets[..check_count])
 }

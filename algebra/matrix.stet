@@ -52,6 +52,7 @@ pub inline fn Matrix.multiply_band(self, field: Field, vector: [u64], band: Size
   match field.degree {
     3..=16 => sum_multiples<32, 4, 1>(field, table, vector)
     17..=32 => sum_multiples<32, 8, 1>(field, table, vector)
+    64 => sum_multiples<64, 8, 2>(field, table, vector)
     else => sum_multiples<63, 4, 4>(field, table, vector)
   }
 }

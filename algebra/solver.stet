@@ -7,8 +7,10 @@
 // the weights that cancel its columns are the terms of a polynomial whose roots the locators span.
 
 import ../grid/words { Lanes, lanes_of }
+import ./degree64
 import ./field { Field, long_product }
 import ./kernel { kernel }
+import ./linear { LinearMap }
 import ./minors { Minors }
 
 pub const max_rank = minors.max_rows
@@ -19,16 +21,25 @@ pub type Rank = Int where 1 <= it <= max_rank
 // of each are independent, and the rest are 0.
 pub data Error { rank: Rank = 1, locators: Lanes = [0; 8], values: Lanes = [0; 8] }
 
-pub type Solver {
-  length: Size,
-  strength: Rank,
-  // For each block of eight symbols i, the power of x^i that each term of a polynomial multiplies.
-  powers: List<[Lanes; max_rank + 1]>,
-} where 1 <= length <= 64, powers.size == (length + 7) / 8
+pub type Solver { length: Size, strength: Rank, evaluator: Evaluator } where 1 <= length <= 64
+
+// What it takes to find a polynomial's value at each x^i.
+//
+// - `powers`: for each block of eight i, the power of x^i that each term multiplies.
+// - `shifts`: in GF(2^64), a map that takes t - 1 square roots of a term, so that the powers are
+//   small enough for shifts. That doesn't change the roots.
+type Evaluator = powers(List<[Lanes; max_rank + 1]>) | shifts(Box<LinearMap>)
 
 pub fn Solver.new(field: Field, length: Size, strength: Rank) -> Solver {
   require 2 * strength < length <= field.degree
 
+  Solver { length, strength, evaluator: Evaluator.new(field, length, strength) }
+}
+
+fn Evaluator.new(field: Field, length: Size, strength: Rank) -> Evaluator {
+  require length <= field.degree
+
+  if field.degree == 64 { return :shifts(Box.of(field.squaring_map(65 - strength))) }
   var powers = List.filled((length + 7) / 8, [[u64(0); 8]; max_rank + 1])
   for i in 0..length {
     for term in 0..=strength {
@@ -36,7 +47,7 @@ pub fn Solver.new(field: Field, length: Size, strength: Rank) -> Solver {
     }
   }
 
-  Solver { length, strength, powers }
+  :powers(powers)
 }
 
 // Returns whether an error within the strength has this syndrome, which mustn't be all 0. If so,
@@ -54,7 +65,15 @@ simd fn Solver.solve_in<bits>(self, field: Field, syndrome: Lanes, edit error: E
   rank = @find_terms<bits>(field, syndrome, edit terms) else return false
 
   var images = [u64(0); 64]
-  @evaluate<bits>(field, terms[..rank + 1], edit images)
+  match @evaluator {
+    :powers(powers) => evaluate_by_powers<bits>(field, powers, terms[..rank + 1], edit images)
+    :shifts(root) => match rank {
+      1 | 2 => evaluate_by_shifts<3>(root, terms[..rank + 1], @length, edit images)
+      3 => evaluate_by_shifts<4>(root, terms[..rank + 1], @length, edit images)
+      else => evaluate_by_shifts<5>(root, terms[..rank + 1], @length, edit images)
+    }
+  }
+
   error = Error { rank }
   if kernel(edit images, @length, edit error.locators) != rank { return false }
   error.values = find_values<bits>(field, error.locators, rank, syndrome)
@@ -107,11 +126,28 @@ inline fn by_column(found: Minors, rank: Rank) -> Lanes {
   lanes_of(k => if k <= rank { reversed[k] } else { 0 })
 }
 
-// Sets images[i] to the polynomial's value at x^i.
-inline fn Solver.evaluate<bits>(self, field: Field, terms: [u64], edit images: [u64; 64]) {
+inline fn evaluate_by_shifts<count>(
+  root: LinearMap,
+  terms: [u64],
+  length: Size,
+  edit images: [u64; 64],
+) {
+  require terms.size <= count, length <= 64
+
+  var roots = [u64(0); count]
+  for i, term in terms { roots[terms.size - 1 - i] = root.apply<64>(term) }
+  degree64.evaluate(roots, length, edit images)
+}
+
+inline fn evaluate_by_powers<bits>(
+  field: Field,
+  blocks: [[Lanes; max_rank + 1]],
+  terms: [u64],
+  edit images: [u64; 64],
+) {
   require terms.size <= max_rank + 1
 
-  for block, powers in @powers {
+  for block, powers in blocks {
     var highs = [u64(0); 8], lows = [u64(0); 8]
     for i, term in terms {
       power = powers[terms.size - 1 - i]

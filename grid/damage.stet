@@ -23,7 +23,7 @@ pub inline fn Damage.flip<rank>(self, edit grid: [u64]) {
 
   for row in grid.size / 8 * 8..grid.size {
     for patch in 0..rank {
-      grid[row] ^= @columns[patch] & (u64(0) -% ((@rows[patch] >> row) & 1))
+      grid[row] ^= @columns[patch] & words.spread_bit(@rows[patch], row)
     }
   }
 }

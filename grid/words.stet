@@ -8,6 +8,13 @@ pub inline fn low_bits(count: Int) -> u64 {
   u64.max_value() >> (64 - count)
 }
 
+// Returns a word whose bits are all the same as one bit of `mask`.
+pub inline fn spread_bit(mask: u64, at: Size) -> u64 {
+  require at < 64
+
+  u64(0) -% ((mask >> at) & 1)
+}
+
 pub inline fn lanes_of(item: fn(Int) -> u64) -> Lanes {
   var lanes = [u64(0); 8]
   for k in 0..8 { lanes[k] = item(k) }

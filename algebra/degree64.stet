@@ -1,0 +1,159 @@
+// Shortcuts for GF(2^64), where an element fills a word. The code's weights are all powers of x, so
+// in this field shifts can do the work of its large tables.
+
+import ../grid/words { Lanes, lanes_of }
+import ./field { reduce64 }
+
+// The symbols of a word, and then zeros.
+type Symbols = [Lanes; 8]
+
+// Returns the first `count` items of a word's syndrome, and then zeros. If the word is taken as a
+// polynomial C(z), item j is C(x^(2^j)).
+pub inline fn syndrome(word: [u64], count: Size) -> Lanes {
+  require word.size <= 64, count <= 8
+
+  var items = [u64(0); 8]
+  if count <= 4 and word.size <= 24 {
+    items = by_horner(word)
+  } else {
+    by_diagonals(word, count, edit items)
+  }
+
+  lanes_of(j => if j < count { items[j] } else { 0 })
+}
+
+// Finds the first four items, each in a lane of its own. Eight symbols fit in two words before they
+// have to be reduced.
+inline fn by_horner(word: [u64]) -> Lanes {
+  var total = [u64(0); 8]
+  for group in reverse 0..(word.size + 7) / 8 {
+    var high = [u64(0); 8], low = [u64(0); 8]
+    for symbol in reverse word[8 * group..].first_items(8) {
+      high = lanes_of(j => (high[j] <<% (1 << (j % 4))) | (low[j] >> (64 - (1 << (j % 4)))))
+      low = lanes_of(j => (low[j] <<% (1 << (j % 4))) ^ symbol)
+    }
+
+    for j in 0..8 {
+      shift = 8 << (j % 4)
+      total[j] =
+        reduce64(high[j] ^ (total[j] >> (64 - shift)), low[j] ^ (total[j] <<% (shift - 1) <<% 1))
+    }
+  }
+
+  total
+}
+
+// C(x) is just the sum of the grid's diagonals. Each later item is the same sum for C(z^2) modulo
+// the field's modulus, which has every x^(2^j) as a root.
+simd fn by_diagonals(word: [u64], count: Size, edit items: Lanes) {
+  require word.size <= 64, count <= 8
+
+  var symbols = padded(word), sums = [[u64(0); 8]; 8]
+  for j in 0..8 {
+    if j < count {
+      if j > 0 { symbols = of_square(symbols) }
+      sums[j] = sum_diagonals(symbols)
+    }
+  }
+
+  items = sum_pairs(
+    sum_pairs(sum_pairs(sums[0], sums[1]), sum_pairs(sums[2], sums[3])),
+    sum_pairs(sum_pairs(sums[4], sums[5]), sum_pairs(sums[6], sums[7])),
+  )
+}
+
+inline fn padded(word: [u64]) -> Symbols {
+  var symbols = [[u64(0); 8]; 8], rest = words.last(word, word.size % 8)
+  for block in 0..8 {
+    if 8 * block + 8 <= word.size {
+      symbols[block] = words.block(word, block)
+    } else {
+      symbols[block] = rest
+      rest = [0; 8]
+    }
+  }
+
+  symbols
+}
+
+// Returns C(z^2), modulo z^64 + z^4 + z^3 + z + 1. Symbol i moves to 2i, and if that's past the
+// end, it wraps around and is also added 1, 3 and 4 places further on.
+inline fn of_square(symbols: Symbols) -> Symbols {
+  var result = [[u64(0); 8]; 8], before = [u64(0); 8]
+  for block in 0..4 {
+    (near, far) = (symbols[block], symbols[4 + block])
+    one_back = lanes_of(k => if k < 1 { before[7 + k] } else { far[k - 1] })
+    two_back = lanes_of(k => if k < 2 { before[6 + k] } else { far[k - 2] })
+    even = lanes_of(k => near[k] ^ far[k] ^ two_back[k])
+    odd = lanes_of(k => far[k] ^ one_back[k])
+    result[2 * block] = lanes_of(k => if k % 2 == 0 { even[k / 2] } else { odd[k / 2] })
+    result[2 * block + 1] = lanes_of(k => if k % 2 == 0 { even[4 + k / 2] } else { odd[4 + k / 2] })
+    before = far
+  }
+
+  // The last two symbols wrap around a second time, to these places.
+  first = lanes_of(k => if (0b0001_1011 >> k) & 1 == 1 { before[6] } else { 0 })
+  second = lanes_of(k => if (0b0101_1010 >> k) & 1 == 1 { before[7] } else { 0 })
+  for k in 0..8 { result[0][k] ^= first[k] ^ second[k] }
+  result
+}
+
+// The lanes of the result add up to C(x).
+inline fn sum_diagonals(symbols: Symbols) -> Lanes {
+  var low = copy symbols[0], high = [u64(0); 8]
+  for block in 1..8 {
+    for k in 0..8 {
+      low[k] ^= symbols[block][k] <<% (8 * block)
+      high[k] ^= symbols[block][k] >> (64 - 8 * block)
+    }
+  }
+
+  lanes_of(k => reduce64((high[k] <<% k) | (low[k] >> (63 - k) >> 1), low[k] <<% k))
+}
+
+// Adds each even lane to the next, first in `a` and then in `b`.
+inline fn sum_pairs(a: Lanes, b: Lanes) -> Lanes {
+  even = lanes_of(k => if k < 4 { a[2 * k] } else { b[2 * k - 8] })
+  odd = lanes_of(k => if k < 4 { a[2 * k + 1] } else { b[2 * k - 7] })
+  lanes_of(k => even[k] ^ odd[k])
+}
+
+// Sets images[i], for at least each i below `length`, to the sum over j of terms[j] * (x^i)^(2^j).
+pub simd fn evaluate<count>(terms: [u64; count], length: Size, edit images: [u64; 64]) {
+  require count <= 5, length <= 64
+
+  var products = [[u64(0); 8]; count]
+  for j in 0..count {
+    (term, carried) = (terms[j], reduce64(terms[j], 0))
+    starts = lanes_of(i => if i << j < 64 { term } else { carried })
+    products[j] = lanes_of(i => shifted(starts[i], (i << j) % 64))
+  }
+
+  for block in 0..(length + 7) / 8 {
+    var sums = [u64(0); 8]
+    for j in 0..count {
+      for k in 0..8 {
+        sums[k] ^= products[j][k]
+        products[j][k] = times_power(products[j][k], 8 << j)
+      }
+    }
+
+    words.set_block(edit images, block, sums)
+  }
+}
+
+// Returns a * x^shift.
+inline fn shifted(a: u64, shift: Size) -> u64 {
+  require shift < 64
+
+  reduce64(a >> (63 - shift) >> 1, a <<% shift)
+}
+
+// The same, for up to 64 or else 128. x^128 is x^8 + x^6 + x^2 + 1.
+inline fn times_power(a: u64, shift: Size) -> u64 {
+  require 0 < shift <= 64 or shift == 128
+
+  if shift < 64 { return reduce64(a >> (64 - shift), a <<% shift) }
+  if shift == 64 { return reduce64(a, 0) }
+  reduce64((a >> 56) ^ (a >> 58) ^ (a >> 62), a ^ (a <<% 2) ^ (a <<% 6) ^ (a <<% 8))
+}

@@ -1,0 +1,26 @@
+import random
+import ../tests/errors { syndrome_of }
+import ../tests/plain
+
+test "a word of every length has the plain syndrome" {
+  strength = each(1..=4)
+  var rng = random.new(1)
+  for length in 0..=64 {
+    word = List.filled_by(length, _ => rng.next())
+    expect syndrome(word, 2 * strength) == syndrome_of(64, strength, word)
+  }
+}
+
+test "a polynomial has its plain value at each power of x" (terms: [u64; 5]) {
+  var images = [u64(0); 64]
+  evaluate(terms, 64, edit images)
+  for i, image in images {
+    var power = u64(1) << i, sum: u64 = 0
+    for term in terms {
+      sum ^= plain.multiply(64, term, power)
+      power = plain.multiply(64, power, power)
+    }
+
+    expect image == sum
+  }
+}
