@@ -71,13 +71,6 @@ fn Inner.new(degree: Int, length: Int, strength: Int) -> Inner {
   :general(Gabidulin.new(degree, length, strength))
 }
 
-simd fn Inner.encode(self, edit word: [u64], data_count: Size) {
-  match self {
-    :light(code) => words.copy_first(code.checks(word[..data_count]), edit word[data_count..])
-    :general(code) => code.encode(edit word)
-  }
-}
-
 // A code for grids of one shape. It holds lookup tables, so make it once and use it for many grids.
 pub type Code {
   pub readonly rows: Side,
@@ -121,18 +114,9 @@ pub fn Code.encode(self, data: [u64], edit grid: [u64]) fails DataTooWide {
   claim if fails { grid == old grid }
   claim never allocates
 
-  mask = low_bits(@data_columns)
-  if data.find_where(word => word > mask) is some(row) { fail DataTooWide { row } }
-  if @is_tall() {
-    var square = [u64(0); max_side]
-    square[..@rows].copy_from(data)
-    transpose(edit square, @rows)
-    @inner.encode(edit square[..@columns], @data_columns)
-    transpose(edit square, @rows)
-    grid.copy_from(square[..@rows])
-  } else {
-    grid[..@data_rows].copy_from(data)
-    @inner.encode(edit grid, @data_rows)
+  match @inner {
+    :light(code) => @encode_light(code, data, edit grid)
+    :general(code) => @encode_general(code, data, edit grid)
   }
 }
 
@@ -179,6 +163,54 @@ pub spec fn explains(broken: Wires, before: [u64], after: [u64]) -> Bool {
   }
 }
 
+simd fn Code.encode_light(self, code: Light, data: [u64], edit grid: [u64]) {
+  require data.size == @data_rows, grid.size == @rows
+
+  @store_data(data, edit grid)
+  if not @is_tall() {
+    return words.copy_first(code.checks(data), edit grid[@data_rows..])
+  }
+
+  var symbols = [u64(0); max_side]
+  transpose(data, edit symbols[..@data_columns])
+  checks = code.checks(symbols[..@data_columns])
+  @store_check_columns(checks, edit grid)
+}
+
+simd fn Code.encode_general(self, code: Gabidulin, data: [u64], edit grid: [u64]) {
+  require data.size == @data_rows, grid.size == @rows
+
+  @store_data(data, edit grid)
+  if not @is_tall() { return code.encode(edit grid) }
+  var symbols = [u64(0); max_side]
+  transpose(data, edit symbols[..@data_columns])
+  code.encode(edit symbols[..@columns])
+  transpose(symbols[..@columns], edit grid)
+}
+
+inline fn Code.store_data(self, data: [u64], edit grid: [u64]) {
+  require data.size <= grid.size
+
+  mask = low_bits(@data_columns)
+  if not words.all_within(data, mask) and data.find_where(word => word > mask) is some(row) {
+    fail DataTooWide { row }
+  }
+
+  each_index(data.size, row => { grid[row] = data[row] })
+}
+
+// The columns have to be clear.
+inline fn Code.store_check_columns(self, checks: [u64], edit grid: [u64]) {
+  require grid.size == @rows, checks.size >= 2 * @strength, @is_tall()
+
+  for pair in 0..@strength {
+    column = u64(1) << (@data_columns + 2 * pair)
+    Damage { rows: [checks[2 * pair], checks[2 * pair + 1]], columns: [column, column << 1] }.flip(
+      edit grid
+    )
+  }
+}
+
 simd fn Code.decode_light(
   self,
   code: Light,
@@ -201,7 +233,7 @@ simd fn Code.decode_light(
     }
   }
 
-  @copy_data(grid, edit data)
+  @load_data(grid, edit data)
   broken
 }
 
@@ -219,14 +251,18 @@ simd fn Code.decode_general(
     :sound => {}
     :hopeless => fail TooDamaged {}
     :correctable => {
-      if @is_tall() { transpose(edit error, @rows) }
+      if @is_tall() {
+        by_column = error
+        transpose(by_column[..@columns], edit error[..@rows])
+      }
+
       broken = smallest_cover(error[..@rows])
       if not @allows(broken, accept) { fail TooDamaged {} }
       for row in 0..@rows { grid[row] ^= error[row] }
     }
   }
 
-  @copy_data(grid, edit data)
+  @load_data(grid, edit data)
   broken
 }
 
@@ -259,13 +295,12 @@ inline fn Code.with_symbols(self, grid: [u64], diagnose: fn([u64]) -> Diagnosis)
   require grid.size == @rows
 
   if not @is_tall() { return diagnose(grid) }
-  var square = [u64(0); max_side]
-  square[..@rows].copy_from(grid)
-  transpose(edit square, @rows)
-  diagnose(square[..@columns])
+  var symbols = [u64(0); max_side]
+  transpose(grid, edit symbols[..@columns])
+  diagnose(symbols[..@columns])
 }
 
-inline fn Code.copy_data(self, grid: [u64], edit data: [u64]) {
+inline fn Code.load_data(self, grid: [u64], edit data: [u64]) {
   require data.size <= grid.size
 
   mask = low_bits(@data_columns)

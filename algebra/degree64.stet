@@ -48,7 +48,7 @@ inline fn by_horner(word: [u64]) -> Lanes {
 simd fn by_diagonals(word: [u64], count: Size, edit items: Lanes) {
   require word.size <= 64, count <= 8
 
-  var symbols = padded(word), sums = [[u64(0); 8]; 8]
+  var symbols = words.padded(word), sums = [[u64(0); 8]; 8]
   for j in 0..8 {
     if j < count {
       if j > 0 { symbols = of_square(symbols) }
@@ -60,20 +60,6 @@ simd fn by_diagonals(word: [u64], count: Size, edit items: Lanes) {
     sum_pairs(sum_pairs(sums[0], sums[1]), sum_pairs(sums[2], sums[3])),
     sum_pairs(sum_pairs(sums[4], sums[5]), sum_pairs(sums[6], sums[7])),
   )
-}
-
-inline fn padded(word: [u64]) -> Symbols {
-  var symbols = [[u64(0); 8]; 8], rest = words.last(word, word.size % 8)
-  for block in 0..8 {
-    if 8 * block + 8 <= word.size {
-      symbols[block] = words.block(word, block)
-    } else {
-      symbols[block] = rest
-      rest = [0; 8]
-    }
-  }
-
-  symbols
 }
 
 // Returns C(z^2), modulo z^64 + z^4 + z^3 + z + 1. Symbol i moves to 2i, and if that's past the

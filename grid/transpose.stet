@@ -1,27 +1,33 @@
-// Swaps the rows and columns of a square of bits, in place. A small grid takes less work, since
-// bits outside the first `side` rows and columns are only moved about among themselves.
-pub simd fn transpose(edit square: [u64; 64], side: Size) {
-  require side <= 64
+import masks { bitmask_x64 }
+import ./words
 
-  if side > 32 { swap_corners<32>(edit square, side, 0x0000_0000_ffff_ffff) }
-  if side > 16 { swap_corners<16>(edit square, side, 0x0000_ffff_0000_ffff) }
-  if side > 8 { swap_corners<8>(edit square, side, 0x00ff_00ff_00ff_00ff) }
-  swap_corners<4>(edit square, side, 0x0f0f_0f0f_0f0f_0f0f)
-  swap_corners<2>(edit square, side, 0x3333_3333_3333_3333)
-  swap_corners<1>(edit square, side, 0x5555_5555_5555_5555)
-}
+// Sets bit r of columns[c] to bit c of rows[r], and clears the bits beyond the last row.
+pub simd fn transpose(rows: [u64], edit columns: [u64]) {
+  require rows.size <= 64, columns.size <= 64
 
-// Cuts the square into tiles of 2 * half bits a side, and swaps the two quarters of each that are
-// off its diagonal. The mask has the low half of each tile's columns.
-inline fn swap_corners<half>(edit square: [u64; 64], side: Size, mask: u64) {
-  require side <= 64
+  var blocks = words.padded(rows)
+  for strip in 0..(columns.size + 15) / 16 {
+    // The next 16 bits of every row fit in two vectors.
+    var packed = [[u64(0); 8]; 2]
+    for block in 0..8 {
+      for k in 0..8 {
+        packed[block / 4][k] = (packed[block / 4][k] >> 16) | (blocks[block][k] <<% 48)
+        blocks[block][k] >>= 16
+      }
+    }
 
-  for tile in 0..(side + 2 * half - 1) / (2 * half) {
-    top = 2 * half * tile
-    for k in 0..half {
-      difference = ((square[top + k] >> half) ^ square[top + half + k]) & mask
-      square[top + k] ^= difference <<% half
-      square[top + half + k] ^= difference
+    for half in 0..2 {
+      var bytes = [u8(0); 64]
+      for r in 0..64 {
+        bytes[r] = u8.wrap(packed[r / 32][r % 8] >> (16 * (r / 8 % 4) + 8 * half))
+      }
+
+      for bit in 0..8 {
+        column = 16 * strip + 8 * half + bit
+        if column < columns.size {
+          columns[column] = bitmask_x64(r => bytes[r] & (u8(1) << bit) != 0)
+        }
+      }
     }
   }
 }

@@ -1,23 +1,23 @@
 import random
 import ../tests/plain
 
-test "a square of every size is transposed, whatever is around it" {
+test "a grid of every size is transposed, whatever is beyond its last column" {
   var rng = random.new(1)
   for side in 0..=64 {
-    var square = [u64(0); 64]
-    for edit word in square { word = rng.next() }
-    expected = plain.transposed(square[..side], side)
-    transpose(edit square, side)
-    expect square[..side].map(word => plain.low_bits(word, side)) == expected
+    for (height, width) in [(side, side), (side, rng.below(65)), (rng.below(65), side)] {
+      rows = List.filled_by(height, _ => rng.next())
+      var columns = List.filled(width, u64.max_value())
+      transpose(rows, edit columns)
+      expect columns == plain.transposed(rows, width)
+    }
   }
 }
 
 test "the zeros around a square stay zeros" {
   for side in 0..=64 {
-    var square = [u64(0); 64]
-    square[..side].fill(plain.low_bits(u64.max_value(), side))
-    expected = square
-    transpose(edit square, side)
-    expect square == expected
+    square = List.filled(side, plain.low_bits(u64.max_value(), side))
+    var columns = List.filled(side, u64(0))
+    transpose(square, edit columns)
+    expect columns == square
   }
 }

@@ -52,6 +52,23 @@ pub inline fn last(words: [u64], count: Size) -> Lanes {
   lanes_of(k => if k < count { moved[k] } else { 0 })
 }
 
+// Returns the words in blocks of eight, and then zeros.
+pub inline fn padded(words: [u64]) -> [Lanes; 8] {
+  require words.size <= 64
+
+  var blocks = [[u64(0); 8]; 8], rest = last(words, words.size % 8)
+  for number in 0..8 {
+    if 8 * number + 8 <= words.size {
+      blocks[number] = block(words, number)
+    } else {
+      blocks[number] = rest
+      rest = [0; 8]
+    }
+  }
+
+  blocks
+}
+
 pub inline fn block(words: [u64], number: Size) -> Lanes {
   require 8 * number + 8 <= words.size
 
@@ -91,4 +108,16 @@ pub inline fn copy_first(lanes: Lanes, edit words: [u64]) {
   require words.size <= 8
 
   each_index(words.size, k => { words[k] = lanes[k] })
+}
+
+// Whether no word has a bit outside the mask.
+pub inline fn all_within(words: [u64], mask: u64) -> Bool {
+  if words.size < 8 { return words.all(word => word & ~mask == 0) }
+
+  var seen = block(words[words.size - 8..], 0)
+  for number in 0..(words.size - 1) / 8 {
+    for k in 0..8 { seen[k] |= words[8 * number + k] }
+  }
+
+  is_zero(lanes_of(k => seen[k] & ~mask))
 }
