@@ -14,7 +14,8 @@ pub module
 
 import ./algebra/gabidulin { Diagnosis, Gabidulin }
 import ./algebra/light { Light }
-import ./algebra/solver { Error }
+import ./algebra/small { Small }
+import ./algebra/solver { Error, FactoringCode }
 import ./grid/damage { Damage }
 import ./grid/transpose { transpose }
 import ./grid/wires { smallest_cover }
@@ -62,10 +63,14 @@ pub type Accept = few_wires | low_rank
 
 // One Gabidulin code, in the fastest form that suits its size. Its symbols are the grid's rows, or
 // the columns if those are longer, since it can't have more symbols than a symbol has bits.
-type Inner = light(Light) | general(Gabidulin)
+type Inner = small(Small) | light(Light) | general(Gabidulin)
 
 fn Inner.new(degree: Int, length: Int, strength: Int) -> Inner {
   require 0 < 2 * strength < length <= degree <= max_side
+
+  if strength <= small.max_strength and degree <= small.max_degree {
+    return :small(Small.new(degree, length, strength))
+  }
 
   if strength <= light.max_strength { return :light(Light.new(degree, length, strength)) }
   :general(Gabidulin.new(degree, length, strength))
@@ -115,7 +120,8 @@ pub fn Code.encode(self, data: [u64], edit grid: [u64]) fails DataTooWide {
   claim never allocates
 
   match @inner {
-    :light(code) => @encode_light(code, data, edit grid)
+    :small(code) => @encode_factoring(code, data, edit grid)
+    :light(code) => @encode_factoring(code, data, edit grid)
     :general(code) => @encode_general(code, data, edit grid)
   }
 }
@@ -147,7 +153,8 @@ pub fn Code.decode(self, edit grid: [u64], edit data: [u64], accept: Accept = :f
   claim terminates
 
   match @inner {
-    :light(code) => @decode_light(code, edit grid, edit data, accept)
+    :small(code) => @decode_factoring(code, edit grid, edit data, accept)
+    :light(code) => @decode_factoring(code, edit grid, edit data, accept)
     :general(code) => @decode_general(code, edit grid, edit data, accept)
   }
 }
@@ -163,17 +170,16 @@ pub spec fn explains(broken: Wires, before: [u64], after: [u64]) -> Bool {
   }
 }
 
-simd fn Code.encode_light(self, code: Light, data: [u64], edit grid: [u64]) {
+simd fn Code.encode_factoring(self, code: any FactoringCode, data: [u64], edit grid: [u64]) {
   require data.size == @data_rows, grid.size == @rows
 
   @store_data(data, edit grid)
-  if not @is_tall() {
-    return words.copy_first(code.checks(data), edit grid[@data_rows..])
-  }
+  if not @is_tall() { return code.write_checks(data, edit grid[@data_rows..]) }
 
   var symbols = [u64(0); max_side]
   transpose(data, edit symbols[..@data_columns])
-  checks = code.checks(symbols[..@data_columns])
+  var checks = [u64(0); 8]
+  code.write_checks(symbols[..@data_columns], edit checks[..2 * @strength])
   @store_check_columns(checks, edit grid)
 }
 
@@ -211,9 +217,9 @@ inline fn Code.store_check_columns(self, checks: [u64], edit grid: [u64]) {
   }
 }
 
-simd fn Code.decode_light(
+simd fn Code.decode_factoring(
   self,
-  code: Light,
+  code: any FactoringCode,
   edit grid: [u64],
   edit data: [u64],
   accept: Accept,

@@ -11,8 +11,8 @@ import ./linear { LinearMap }
 
 pub type Degree = Int where 3 <= it <= 64
 
-// Fields up to this size multiply by logarithms, whose tables take 6 bytes for each element.
-const max_tabled_degree = 16
+// Fields up to this size multiply by logarithms, whose tables take 4 bytes for each element.
+pub const max_tabled_degree = 16
 
 type Exponent = Int where 0 <= it < 64
 
@@ -39,8 +39,8 @@ pub type Field {
   pub readonly mask: u64,
   // The modulus, without its top term if that's x^64.
   modulus: u64,
-  // These are empty unless the field is small. powers[i] is x^i, and runs twice around the field so
-  // that two logarithms can be added.
+  // These are empty unless the field is small. powers[i] is x^i, up to the order, where it's 1
+  // again.
   logarithms: List<u16> = [],
   powers: List<u16> = [],
 }
@@ -68,16 +68,42 @@ pub fn Field.new(degree: Degree) -> Field {
 fn Field.fill_tables(edit self) {
   require @degree <= max_tabled_degree
 
-  order = Int(@mask)
+  order = @order()
   @logarithms = List.filled(order + 1, u16(0))
-  @powers = List.filled(2 * order, u16(0))
+  @powers = List.filled(order + 1, u16(1))
   var power: u64 = 1
   for i in 0..order {
     @logarithms[Int(power)] = u16(i)
-    (@powers[i], @powers[order + i]) = (u16(power), u16(power))
+    @powers[i] = u16(power)
     power = @times_x(power)
   }
 }
+
+// This and the next five are only for a field with tables. The order is the number of elements that
+// aren't 0, and logarithms are the same if they differ by that.
+pub inline fn Field.order(self) -> Int { Int(u16(@mask)) }
+
+pub inline fn Field.log(self, a: u64) -> Int {
+  require a != 0
+
+  @logarithms[Int(a)]
+}
+
+pub inline fn Field.power(self, log: Int) -> u64 { @powers[@wrap(log)] }
+
+// Brings a logarithm into the range from 1 to the order. The order is 2^m - 1, so this is like
+// casting out nines. It works from above -4 times the order to 2^m - 4 times it.
+pub inline fn Field.wrap(self, log: Int) -> Int {
+  positive = log + 4 * @order()
+  near = (positive & @order()) + (positive >> @degree)
+  (near & @order()) + (near >> @degree)
+}
+
+// Returns the logarithm of a square root. Both are from 1 to the order.
+pub inline fn Field.halve(self, log: Int) -> Int { (log + (log & 1) * @order()) >> 1 }
+
+// This is Zech's logarithm. The argument has to be from 1 to below the order.
+pub inline fn Field.log_of_one_plus(self, log: Int) -> Int { @log(@powers[log] ^ 1) }
 
 pub inline fn Field.times_x(self, a: u64) -> u64 {
   (a <<% 1) ^ (@modulus & (u64(0) -% (a >> (@degree - 1))))
@@ -86,7 +112,8 @@ pub inline fn Field.times_x(self, a: u64) -> u64 {
 pub inline fn Field.multiply(self, a: u64, b: u64) -> u64 {
   if @degree > max_tabled_degree { return @multiply_wide(a, b) }
   if a == 0 or b == 0 { return 0 }
-  @powers[Int(@logarithms[Int(a)]) + Int(@logarithms[Int(b)])]
+  sum = @log(a) + @log(b)
+  @powers[if sum > @order() { sum - @order() } else { sum }]
 }
 
 fn Field.multiply_wide(self, a: u64, b: u64) -> u64 {
@@ -135,7 +162,7 @@ pub inline fn Field.squared<bits>(self, a: u64) -> u64 {
 pub fn Field.inverse(self, a: u64) -> u64 {
   require 0 < a <= @mask
 
-  if @degree <= max_tabled_degree { return @powers[Int(@mask) - Int(@logarithms[Int(a)])] }
+  if @degree <= max_tabled_degree { return @powers[@order() - @log(a)] }
   if a == 1 { return 1 }
 
   // This is the extended Euclidean algorithm, in which each of u and v is always `a` times its

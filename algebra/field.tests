@@ -60,3 +60,13 @@ test "x generates every field that has tables" {
     expect field.powers.count(power => power == 1) == 2
   }
 }
+
+test "logarithms wrap around the order" {
+  field = Field.new(each(3, 5, 8))
+  order = field.order()
+  for log in 1 - 4 * order..=(order - 3) * order {
+    expect field.wrap(log) == (log - 1).floor_mod(order) + 1
+  }
+
+  for log in 1..=order { expect field.wrap(2 * field.halve(log)) == log }
+}

@@ -60,21 +60,20 @@ pub fn weights(field: Field, length: Length, check_count: Size) -> List<List<u64
   })
 }
 
-// Row i of the result has the checks that cancel syndromes[i].
-pub fn canceling_matrix(field: Field, length: Length, syndromes: [List<u64>]) -> Matrix {
-  check_count = syndromes[0].size
-  locators = List.filled_by(check_count, j => u64(1) << (length - check_count + j))
-  checks = syndromes.map(syndrome => {
-    var values = List.filled(check_count, u64(0))
-    moore.solve(field, locators, syndrome, edit values)
-    values
+// Returns the checks that cancel each of the syndromes.
+pub fn canceling_checks(field: Field, length: Length, syndromes: [List<u64>]) -> List<List<u64>> {
+  syndromes.map(syndrome => {
+    locators = List.filled_by(syndrome.size, j => u64(1) << (length - syndrome.size + j))
+    var checks = List.filled(syndrome.size, u64(0))
+    moore.solve(field, locators, syndrome, edit checks)
+    checks
   })
-
-  Matrix.new(field, syndromes.size, check_count, (i, j) => checks[i][j])
 }
 
 pub fn generator_matrix(field: Field, length: Length, check_count: Size) -> Matrix {
-  canceling_matrix(field, length, weights(field, length, check_count)[..length - check_count])
+  data_count = length - check_count
+  checks = canceling_checks(field, length, weights(field, length, check_count)[..data_count])
+  Matrix.new(field, data_count, check_count, (i, j) => checks[i][j])
 }
 
 pub fn parity_matrix(field: Field, length: Length, check_count: Size) -> Matrix {

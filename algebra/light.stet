@@ -4,9 +4,9 @@
 import ../grid/words { Lanes, lanes_of, lanes_where }
 import ./degree64
 import ./field { Degree, Field }
-import ./gabidulin { Diagnosis, Length, canceling_matrix, generator_matrix, parity_matrix }
+import ./gabidulin { Diagnosis, Length, canceling_checks, generator_matrix, parity_matrix }
 import ./matrix { Matrix }
-import ./solver { Error, Rank, Solver }
+import ./solver { Error, FactoringCode, Rank, Solver }
 
 pub const max_strength = solver.max_rank
 
@@ -41,11 +41,23 @@ fn Checker.new(field: Field, length: Length, check_count: Size) -> Checker {
   }
 
   units = List.filled_by(check_count, i => List.filled_by(check_count, j => u64(i == j)))
-  :shifts(canceling_matrix(field, length, units))
+  checks = canceling_checks(field, length, units)
+  :shifts(Matrix.new(field, check_count, check_count, (i, j) => checks[i][j]))
 }
 
-// Returns the check symbols that go after the data, and then zeros.
-pub inline fn Light.checks(self, data: [u64]) -> Lanes {
+pub Light is FactoringCode {
+  inline fn write_checks(self, data: [u64], edit checks: [u64]) {
+    words.copy_first(@checks(data), edit checks)
+  }
+
+  inline fn diagnose(self, word: [u64], edit error: Error) -> Diagnosis {
+    syndrome = @syndrome(word)
+    if words.is_zero(syndrome) { return :sound }
+    if @solver.solve(@field, syndrome, edit error) { :correctable } else { :hopeless }
+  }
+}
+
+inline fn Light.checks(self, data: [u64]) -> Lanes {
   match @checker {
     :tables(generator, _) => generator.multiply_band(@field, data)
     :shifts(canceling) => {
@@ -53,15 +65,6 @@ pub inline fn Light.checks(self, data: [u64]) -> Lanes {
       canceling.multiply_band(@field, syndrome[..2 * @strength])
     }
   }
-}
-
-// Looks for the one error, of a rank up to the strength, that leaves a codeword when it's taken
-// from `word`. `error` holds it if the result is :correctable. A symbol's bits beyond the field's
-// degree are ignored.
-pub simd fn Light.diagnose(self, word: [u64], edit error: Error) -> Diagnosis {
-  syndrome = @syndrome(word)
-  if words.is_zero(syndrome) { return :sound }
-  if @solver.solve(@field, syndrome, edit error) { :correctable } else { :hopeless }
 }
 
 inline fn Light.syndrome(self, word: [u64]) -> Lanes {

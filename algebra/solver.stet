@@ -9,6 +9,7 @@
 import ../grid/words { Lanes, lanes_of }
 import ./degree64
 import ./field { Field, long_product }
+import ./gabidulin { Diagnosis }
 import ./kernel { kernel }
 import ./linear { LinearMap }
 import ./minors { Minors }
@@ -19,7 +20,18 @@ pub type Rank = Int where 1 <= it <= max_rank
 
 // An error that adds values[l] to each symbol i for which locators[l] has bit i. The first `rank`
 // of each are independent, and the rest are 0.
-pub data Error { rank: Rank = 1, locators: Lanes = [0; 8], values: Lanes = [0; 8] }
+pub data Error { locators: Lanes = [0; 8], values: Lanes = [0; 8], rank: Rank = 1 }
+
+// A Gabidulin code that gives an error as its factors. A symbol's bits beyond the field's degree
+// are ignored.
+pub trait FactoringCode {
+  // Writes the check symbols that go after the data.
+  write_checks(self, data: [u64], edit checks: [u64])
+
+  // Looks for the one error, of a rank up to the strength, that leaves a codeword when it's taken
+  // from `word`. `error` has to start as zeros, and holds it if the result is :correctable.
+  diagnose(self, word: [u64], edit error: Error) -> Diagnosis
+}
 
 pub type Solver { length: Size, strength: Rank, evaluator: Evaluator } where 1 <= length <= 64
 
