@@ -14,7 +14,7 @@ pub type Degree = Int where 3 <= it <= 64
 // Fields up to this size multiply by logarithms, whose tables take 4 bytes for each element.
 pub const max_tabled_degree = 16
 
-type Exponent = Int where 0 <= it < 64
+pub type Exponent = Int where 0 <= it < 64
 
 // The modulus of each degree m, from 3 up, without its term x^m. Each is primitive, and has three
 // or five terms, of which the second is at most x^(m/2), as `reduce` needs. Stored grids depend on
@@ -157,6 +157,11 @@ pub inline fn long_product<bits>(a: u64, b: u64) -> (u64, u64) {
 
 pub inline fn Field.squared<bits>(self, a: u64) -> u64 {
   @reduce<bits>(if bits == 32 { 0 } else { short_square(a >> 32) }, short_square(a))
+}
+
+// Returns a * x^shift, if the shift is below the degree.
+pub inline fn Field.shifted<bits>(self, a: u64, shift: Exponent) -> u64 {
+  @reduce<bits>(a >> (63 - shift) >> 1, a <<% shift)
 }
 
 pub fn Field.inverse(self, a: u64) -> u64 {

@@ -13,6 +13,7 @@ import ./gabidulin { Diagnosis }
 import ./kernel { kernel }
 import ./linear { LinearMap }
 import ./minors { Minors }
+import ./one_wire { WireFinder }
 
 pub const max_rank = minors.max_rows
 
@@ -33,7 +34,8 @@ pub trait FactoringCode {
   diagnose(self, word: [u64], edit error: Error) -> Diagnosis
 }
 
-pub type Solver { length: Size, strength: Rank, evaluator: Evaluator } where 1 <= length <= 64
+pub type Solver { length: Size, strength: Rank, wire_finder: WireFinder, evaluator: Evaluator }
+  where 1 <= length <= 64
 
 // What it takes to find a polynomial's value at each x^i.
 //
@@ -45,7 +47,12 @@ type Evaluator = powers(List<[Lanes; max_rank + 1]>) | shifts(Box<LinearMap>)
 pub fn Solver.new(field: Field, length: Size, strength: Rank) -> Solver {
   require 2 * strength < length <= field.degree
 
-  Solver { length, strength, evaluator: Evaluator.new(field, length, strength) }
+  Solver {
+    length,
+    strength,
+    wire_finder: WireFinder.new(field, length, 2 * strength),
+    evaluator: Evaluator.new(field, length, strength),
+  }
 }
 
 fn Evaluator.new(field: Field, length: Size, strength: Rank) -> Evaluator {
@@ -63,7 +70,7 @@ fn Evaluator.new(field: Field, length: Size, strength: Rank) -> Evaluator {
 }
 
 // Returns whether an error within the strength has this syndrome, which mustn't be all 0. If so,
-// it's written to `error`.
+// it's written to `error`, which has to start as zeros.
 pub inline fn Solver.solve(self, field: Field, syndrome: Lanes, edit error: Error) -> Bool {
   match field.degree {
     3..=32 => @solve_in<32>(field, syndrome, edit error)
@@ -72,9 +79,24 @@ pub inline fn Solver.solve(self, field: Field, syndrome: Lanes, edit error: Erro
   }
 }
 
-simd fn Solver.solve_in<bits>(self, field: Field, syndrome: Lanes, edit error: Error) -> Bool {
+inline fn Solver.solve_in<bits>(self, field: Field, syndrome: Lanes, edit error: Error) -> Bool {
+  squares = lanes_of(j => field.squared<bits>(syndrome[j]))
+  (locator, value) = @wire_finder.find<bits>(field, syndrome, squares)
+    else return @solve_by_minors<bits>(field, syndrome, squares, edit error)
+
+  (error.locators[0], error.values[0], error.rank) = (locator, value, 1)
+  true
+}
+
+simd fn Solver.solve_by_minors<bits>(
+  self,
+  field: Field,
+  syndrome: Lanes,
+  squares: Lanes,
+  edit error: Error,
+) -> Bool {
   var terms = minors.of_row(@matrix_row(syndrome, 0))
-  rank = @find_terms<bits>(field, syndrome, edit terms) else return false
+  rank = @find_terms<bits>(field, squares, edit terms) else return false
 
   var images = [u64(0); 64]
   match @evaluator {
@@ -104,16 +126,11 @@ inline fn Solver.matrix_row(self, power: Lanes, row: Size) -> Lanes {
 // Given the first row's minors, leaves the polynomial's terms in their place, highest first, and
 // returns the matrix's rank. An error's matrix has its independent rows first, so this returns none
 // if they aren't.
-inline fn Solver.find_terms<bits>(
-  self,
-  field: Field,
-  syndrome: Lanes,
-  edit terms: Minors,
-) -> Rank? {
-  var power = syndrome, rank: Rank = 1
+inline fn Solver.find_terms<bits>(self, field: Field, squares: Lanes, edit terms: Minors) -> Rank? {
+  var power = squares, rank: Rank = 1
   for a in 1..@strength {
-    power = lanes_of(k => field.squared<bits>(power[k]))
     row = @matrix_row(power, a)
+    power = lanes_of(k => field.squared<bits>(power[k]))
     if rank < a {
       if not cancels<bits>(field, terms, rank, row) { return none }
     } else if minors.add_row<bits>(field, row, a + 1, @strength + 1, edit terms) {

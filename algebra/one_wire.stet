@@ -1,0 +1,81 @@
+// Recognizes the usual damage, which is on one wire, without dividing.
+//
+// If only symbol i is wrong, each item j + 1 of the syndrome is item j times (x^i)^(2^j). If only
+// bit b of the symbols is wrong, item j + 1 times x^b is the square of item j. So the first two
+// items suggest a wire, and one multiplication checks all the rest and finds the wrong bits.
+
+import masks { bitmask_x64, first_set_bit }
+import ../grid/words { Lanes, lanes_of, lanes_where, low_bits }
+import ./field { Field }
+
+pub type WireFinder {
+  length: Size,
+  check_count: Size,
+  // The factors for each symbol, and then for each bit. The first takes the syndrome's first item
+  // to the wrong bits, and each other takes its item to the one before, or to the square of that.
+  factors: List<Lanes>,
+} where 1 <= length <= 64, 1 <= check_count <= 8
+
+pub fn WireFinder.new(field: Field, length: Size, check_count: Size) -> WireFinder {
+  require 1 <= length <= field.degree, 1 <= check_count <= 8
+
+  var factors = List.filled(length + field.degree, [u64(0); 8])
+  var inverse: u64 = 1
+  inverse_of_x = field.inverse(2)
+  for i in 0..field.degree {
+    if i < length {
+      factors[i] = lanes_of(j => field.square_often(inverse, max(j - 1, 0)))
+    }
+
+    factors[length + i] = lanes_of(j => if j == 0 { inverse } else { u64(1) << i })
+    inverse = field.multiply(inverse, inverse_of_x)
+  }
+
+  WireFinder { length, check_count, factors }
+}
+
+// Returns the locator and the value of an error on one wire that has this syndrome. Once in a while
+// a wrong guess makes it miss one, so none doesn't rule that out. `bits` is as for a field's
+// product.
+pub inline fn WireFinder.find<bits>(
+  self,
+  field: Field,
+  syndrome: Lanes,
+  squares: Lanes,
+) -> (u64, u64)? {
+  symbols = likely_shifts<bits>(field, syndrome[0], syndrome[1]) & low_bits(@length)
+  places = likely_shifts<bits>(field, syndrome[1], squares[0]) & field.mask
+  if symbols | places == 0 { return none }
+
+  is_symbol = symbols != 0
+  at = first_set_bit(if is_symbol { symbols } else { places })
+  factors = @factors[if is_symbol { at } else { @length + at }]
+  products = lanes_of(j => field.product<bits>(syndrome[j], factors[j]))
+  expected = lanes_of(j => if is_symbol { syndrome[j] } else { squares[j] })
+  misses = lanes_where(j => products[j] != expected[(j + 7) % 8])
+  if misses & low_bits(@check_count) > 1 { return none }
+  if is_symbol { return (u64(1) << at, products[0]) }
+  if products[0] > low_bits(@length) { return none }
+  (products[0], u64(1) << at)
+}
+
+// Returns a mask of the i for which from * x^i seems to be `to`. Eight long steps from one and
+// eight short steps from the other try all 64, and are compared by their hashes.
+inline fn likely_shifts<bits>(field: Field, from: u64, to: u64) -> u64 {
+  // One long step has to land on x^(m - 1), since `shifted` goes no further.
+  first = (field.degree - 1) % 8
+  long = lanes_of(k => hash(field.shifted<bits>(from, first + 8 * k)))
+  short = lanes_of(k => hash(field.shifted<bits>(to, 7 - k)))
+  var differences = [u8(0); 64]
+  for byte in 6..8 {
+    var left = [u8(0); 64], right = [u8(0); 64]
+    for i in 0..64 { left[i] = u8.wrap(long[i / 8] >> (8 * byte)) }
+    for i in 0..64 { right[i] = u8.wrap(short[i % 8] >> (8 * byte)) }
+    for i in 0..64 { differences[i] |= left[i] ^ right[i] }
+  }
+
+  bitmask_x64(i => differences[i] == 0) >> (7 - first)
+}
+
+// Its top bytes depend on every bit.
+inline fn hash(element: u64) -> u64 { element *% 0x9e37_79b9_7f4a_7c15 }
