@@ -104,8 +104,9 @@ inline fn sum_pairs(a: Lanes, b: Lanes) -> Lanes {
   lanes_of(k => even[k] ^ odd[k])
 }
 
-// Sets images[i], for at least each i below `length`, to the sum over j of terms[j] * (x^i)^(2^j).
-pub simd fn evaluate<count>(terms: [u64; count], length: Size, edit images: [u64; 64]) {
+// Sets images[i], for at least each i below `length`, to the sum over j below `count` of terms[j] *
+// (x^i)^(2^j).
+pub simd fn evaluate<count>(terms: Lanes, length: Size, edit images: [u64; 64]) {
   require count <= 5, length <= 64
 
   var products = [[u64(0); 8]; count]

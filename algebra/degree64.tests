@@ -11,12 +11,12 @@ test "a word of every length has the plain syndrome" {
   }
 }
 
-test "a polynomial has its plain value at each power of x" (terms: [u64; 5]) {
+test "a polynomial has its plain value at each power of x" (terms: Lanes) {
   var images = [u64(0); 64]
-  evaluate(terms, 64, edit images)
+  evaluate<5>(terms, 64, edit images)
   for i, image in images {
     var power = u64(1) << i, sum: u64 = 0
-    for term in terms {
+    for term in terms[..5] {
       sum ^= plain.multiply(64, term, power)
       power = plain.multiply(64, power, power)
     }

@@ -124,6 +124,13 @@ pub inline fn Field.square(self, a: u64) -> u64 {
   if @degree <= max_tabled_degree { @multiply(a, a) } else { @squared<63>(a) }
 }
 
+// Returns 1, a, a^2 and so on.
+pub fn Field.powers_of(self, a: u64, count: Size) -> List<u64> {
+  var powers = List.filled(count, u64(1))
+  for i in 1..count { powers[i] = @multiply(powers[i - 1], a) }
+  powers
+}
+
 // Returns a^(2^times).
 pub fn Field.square_often(self, a: u64, times: Size) -> u64 {
   var power = a
@@ -133,9 +140,7 @@ pub fn Field.square_often(self, a: u64, times: Size) -> u64 {
 
 // The same as a map. `degree` squarings bring an element back, so one fewer is its square root.
 pub fn Field.squaring_map(self, times: Size) -> LinearMap {
-  image_of_x = @square_often(2, times)
-  var images: List<u64> = [1]
-  for i in 1..@degree { images.push(@multiply(images[i - 1], image_of_x)) }
+  images = @powers_of(@square_often(2, times), @degree)
   LinearMap.new(@degree, bit => images[bit.trailing_zeros()])
 }
 

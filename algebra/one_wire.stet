@@ -20,15 +20,12 @@ pub fn WireFinder.new(field: Field, length: Size, check_count: Size) -> WireFind
   require 1 <= length <= field.degree, 1 <= check_count <= 8
 
   var factors = List.filled(length + field.degree, [u64(0); 8])
-  var inverse: u64 = 1
-  inverse_of_x = field.inverse(2)
-  for i in 0..field.degree {
+  for i, inverse in field.powers_of(field.inverse(2), field.degree) {
     if i < length {
       factors[i] = lanes_of(j => field.square_often(inverse, max(j - 1, 0)))
     }
 
     factors[length + i] = lanes_of(j => if j == 0 { inverse } else { u64(1) << i })
-    inverse = field.multiply(inverse, inverse_of_x)
   }
 
   WireFinder { length, check_count, factors }

@@ -7,13 +7,14 @@
 // the weights that cancel its columns are the terms of a polynomial whose roots the locators span.
 
 import ../grid/words { Lanes, lanes_of }
-import ./degree64
-import ./field { Field, long_product }
+import ./evaluator { Evaluator }
+import ./field { Field }
 import ./gabidulin { Diagnosis }
 import ./kernel { kernel }
 import ./linear { LinearMap }
 import ./minors { Minors }
 import ./one_wire { WireFinder }
+import ./two_wires { PairFinder }
 
 pub const max_rank = minors.max_rows
 
@@ -34,15 +35,15 @@ pub trait FactoringCode {
   diagnose(self, word: [u64], edit error: Error) -> Diagnosis
 }
 
-pub type Solver { length: Size, strength: Rank, wire_finder: WireFinder, evaluator: Evaluator }
-  where 1 <= length <= 64
-
-// What it takes to find a polynomial's value at each x^i.
-//
-// - `powers`: for each block of eight i, the power of x^i that each term multiplies.
-// - `shifts`: in GF(2^64), a map that takes t - 1 square roots of a term, so that the powers are
-//   small enough for shifts. That doesn't change the roots.
-type Evaluator = powers(List<[Lanes; max_rank + 1]>) | shifts(Box<LinearMap>)
+pub type Solver {
+  length: Size,
+  strength: Rank,
+  wire_finder: WireFinder,
+  pair_finder: PairFinder,
+  evaluator: Evaluator,
+  // Takes t - 1 square roots.
+  root: Box<LinearMap>,
+} where 1 <= length <= 64
 
 pub fn Solver.new(field: Field, length: Size, strength: Rank) -> Solver {
   require 2 * strength < length <= field.degree
@@ -51,22 +52,10 @@ pub fn Solver.new(field: Field, length: Size, strength: Rank) -> Solver {
     length,
     strength,
     wire_finder: WireFinder.new(field, length, 2 * strength),
-    evaluator: Evaluator.new(field, length, strength),
+    pair_finder: PairFinder.new(field, length),
+    evaluator: Evaluator.new(field),
+    root: Box.of(field.squaring_map(field.degree + 1 - strength)),
   }
-}
-
-fn Evaluator.new(field: Field, length: Size, strength: Rank) -> Evaluator {
-  require length <= field.degree
-
-  if field.degree == 64 { return :shifts(Box.of(field.squaring_map(65 - strength))) }
-  var powers = List.filled((length + 7) / 8, [[u64(0); 8]; max_rank + 1])
-  for i in 0..length {
-    for term in 0..=strength {
-      powers[i / 8][term][i % 8] = field.square_often(u64(1) << i, strength - 1 + term)
-    }
-  }
-
-  :powers(powers)
 }
 
 // Returns whether an error within the strength has this syndrome, which mustn't be all 0. If so,
@@ -81,10 +70,27 @@ pub inline fn Solver.solve(self, field: Field, syndrome: Lanes, edit error: Erro
 
 inline fn Solver.solve_in<bits>(self, field: Field, syndrome: Lanes, edit error: Error) -> Bool {
   squares = lanes_of(j => field.squared<bits>(syndrome[j]))
-  (locator, value) = @wire_finder.find<bits>(field, syndrome, squares)
-    else return @solve_by_minors<bits>(field, syndrome, squares, edit error)
+  if @wire_finder.find<bits>(field, syndrome, squares) is some((locator, value)) {
+    (error.locators[0], error.values[0], error.rank) = (locator, value, 1)
+    return true
+  }
 
-  (error.locators[0], error.values[0], error.rank) = (locator, value, 1)
+  (@strength == 2 and @solve_as_pair<bits>(field, syndrome, squares, edit error))
+    or @solve_by_minors<bits>(field, syndrome, squares, edit error)
+}
+
+// This only looks at the first four items, so any others have to be known to follow from those.
+simd fn Solver.solve_as_pair<bits>(
+  self,
+  field: Field,
+  syndrome: Lanes,
+  squares: Lanes,
+  edit error: Error,
+) -> Bool {
+  pair = @pair_finder.find<bits>(field, @evaluator, syndrome, squares) else return false
+  (error.locators[0], error.locators[1]) = pair.locators
+  (error.values[0], error.values[1]) = pair.values
+  error.rank = 2
   true
 }
 
@@ -97,17 +103,12 @@ simd fn Solver.solve_by_minors<bits>(
 ) -> Bool {
   var terms = minors.of_row(@matrix_row(syndrome, 0))
   rank = @find_terms<bits>(field, squares, edit terms) else return false
-
-  var images = [u64(0); 64]
-  match @evaluator {
-    :powers(powers) => evaluate_by_powers<bits>(field, powers, terms[..rank + 1], edit images)
-    :shifts(root) => match rank {
-      1 | 2 => evaluate_by_shifts<3>(root, terms[..rank + 1], @length, edit images)
-      3 => evaluate_by_shifts<4>(root, terms[..rank + 1], @length, edit images)
-      else => evaluate_by_shifts<5>(root, terms[..rank + 1], @length, edit images)
-    }
+  if rank == 2 and @strength > 2 and @solve_as_pair<bits>(field, syndrome, squares, edit error) {
+    return true
   }
 
+  var images = [u64(0); 64]
+  @evaluate<bits>(field, by_column(terms, rank), rank, edit images)
   error = Error { rank }
   if kernel(edit images, @length, edit error.locators) != rank { return false }
   error.values = find_values<bits>(field, error.locators, rank, syndrome)
@@ -155,40 +156,20 @@ inline fn by_column(found: Minors, rank: Rank) -> Lanes {
   lanes_of(k => if k <= rank { reversed[k] } else { 0 })
 }
 
-inline fn evaluate_by_shifts<count>(
-  root: LinearMap,
-  terms: [u64],
-  length: Size,
-  edit images: [u64; 64],
-) {
-  require terms.size <= count, length <= 64
-
-  var roots = [u64(0); count]
-  for i, term in terms { roots[terms.size - 1 - i] = root.apply<64>(term) }
-  degree64.evaluate(roots, length, edit images)
-}
-
-inline fn evaluate_by_powers<bits>(
+inline fn Solver.evaluate<bits>(
+  self,
   field: Field,
-  blocks: [[Lanes; max_rank + 1]],
-  terms: [u64],
+  terms: Lanes,
+  rank: Rank,
   edit images: [u64; 64],
 ) {
-  require terms.size <= max_rank + 1
-
-  for block, powers in blocks {
-    var highs = [u64(0); 8], lows = [u64(0); 8]
-    for i, term in terms {
-      power = powers[terms.size - 1 - i]
-      for k in 0..8 {
-        (high, low) = long_product<bits>(term, power[k])
-        highs[k] ^= high
-        lows[k] ^= low
-      }
-    }
-
-    words.set_block(edit images, block, lanes_of(k => field.reduce<bits>(highs[k], lows[k])))
+  if bits != 64 {
+    return @evaluator.evaluate<bits>(field, terms, @strength - 1, rank + 1, @length, edit images)
   }
+
+  // Shifts only reach low powers, and a square root of a polynomial has the same roots.
+  lowered = lanes_of(k => @root.apply<64>(terms[k]))
+  @evaluator.evaluate<64>(field, lowered, 0, rank + 1, @length, edit images)
 }
 
 // Solves the equations of the syndrome's first `rank` items, by Cramer's rule. The error then has

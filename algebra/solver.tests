@@ -39,7 +39,8 @@ test "the smallest fields, where minors are often 0" {
 test "a syndrome is refused if just one item is off from that of a lower rank" {
   (strength, rank) = each((2, 1), (3, 1), (3, 2), (4, 1), (4, 2), (4, 3))
   field = Field.new(each(32, 50, 64))
-  made = sum_of_products(12, [0x123, 0x456, 0x789], [u64(0xbeef), 0x1234_5678, 7].first_items(rank))
+  locators: [u64; 3] = each([0x123, 0x456, 0x789], [0x2, 0x40, 0x800])
+  made = sum_of_products(12, locators, [u64(0xbeef), 0x1234_5678, 7].first_items(rank))
   for item in 0..2 * strength {
     var syndrome = syndrome_of(field.degree, strength, made), error = Error {}
     syndrome[item] ^= 0x9e37_79b9

@@ -1,0 +1,63 @@
+import random { Rng }
+import ../tests/errors { sum_of_products, syndrome_of }
+import ../tests/plain
+
+type Setup { field: Field, evaluator: Evaluator, finder: PairFinder }
+
+fn Setup.new(degree: Int, length: Int) -> Setup {
+  field = Field.new(degree)
+  Setup { evaluator: Evaluator.new(field), finder: PairFinder.new(field, length), field }
+}
+
+fn Setup.find(self, syndrome: Lanes) -> List<u64>? {
+  squares = lanes_of(j => @field.square(syndrome[j]))
+  found = if @field.degree == 64 {
+    @finder.find<64>(@field, @evaluator, syndrome, squares)
+  } else {
+    @finder.find<63>(@field, @evaluator, syndrome, squares)
+  }
+
+  Pair { locators, values } = try found
+  sum_of_products(@finder.length, [locators.0, locators.1], [values.0, values.1])
+}
+
+fn on_two_wires(degree: Int, length: Int, edit rng: Rng) -> List<u64> {
+  var error = List.filled(length, u64(0))
+  for wire in rng.sample(List.filled_by(length + degree, i => i), 2) {
+    if wire < length {
+      error[wire] ^= plain.low_bits(rng.next(), degree)
+    } else {
+      for edit symbol in error { symbol ^= (rng.next() & 1) << (wire - length) }
+    }
+  }
+
+  error
+}
+
+test "two noisy wires are recognized, unless any item of the syndrome is off" {
+  (degree, length) = each((20, 20), (32, 16), (64, 16), (64, 64))
+  setup = Setup.new(degree, length)
+  var rng = random.new(1)
+  for trial in 0..100 {
+    made = on_two_wires(degree, length, edit rng)
+    var syndrome = syndrome_of(degree, 2, made)
+    expect setup.find(syndrome) == made
+    syndrome[trial % 4] ^= 1
+    expect setup.find(syndrome) is none
+  }
+}
+
+// In so small a field, most polynomials have a power of x for a root by chance.
+test "whatever is found has the syndrome" {
+  (degree, length) = each((5, 5), (6, 5), (7, 7))
+  setup = Setup.new(degree, length)
+  var rng = random.new(2), finds = 0
+  for _ in 0..3000 {
+    syndrome = lanes_of(j => if j < 4 { plain.low_bits(rng.next(), degree) } else { 0 })
+    found = setup.find(syndrome) else continue
+    expect syndrome_of(degree, 2, found) == syndrome and plain.rank(found) == 2
+    finds += 1
+  }
+
+  expect finds > 0
+}
