@@ -17,7 +17,7 @@ import ./algebra/light { Light }
 import ./algebra/small { Small }
 import ./algebra/solver { Error, FactoringCode }
 import ./grid/damage { Damage }
-import ./grid/transpose { transpose }
+import ./grid/transpose { append_columns, transpose }
 import ./grid/wires { smallest_cover }
 import ./grid/words { each_index, low_bits }
 
@@ -173,47 +173,38 @@ pub spec fn explains(broken: Wires, before: [u64], after: [u64]) -> Bool {
 simd fn Code.encode_factoring(self, code: any FactoringCode, data: [u64], edit grid: [u64]) {
   require data.size == @data_rows, grid.size == @rows
 
-  @store_data(data, edit grid)
-  if not @is_tall() { return code.write_checks(data, edit grid[@data_rows..]) }
+  @check_data(data)
+  if not @is_tall() {
+    each_index(data.size, row => { grid[row] = data[row] })
+    return code.write_checks(data, edit grid[@data_rows..])
+  }
 
   var symbols = [u64(0); max_side]
   transpose(data, edit symbols[..@data_columns])
   var checks = [u64(0); 8]
   code.write_checks(symbols[..@data_columns], edit checks[..2 * @strength])
-  @store_check_columns(checks, edit grid)
+  append_columns(data, @data_columns, checks, edit grid)
 }
 
 simd fn Code.encode_general(self, code: Gabidulin, data: [u64], edit grid: [u64]) {
   require data.size == @data_rows, grid.size == @rows
 
-  @store_data(data, edit grid)
-  if not @is_tall() { return code.encode(edit grid) }
+  @check_data(data)
+  if not @is_tall() {
+    grid[..@data_rows].copy_from(data)
+    return code.encode(edit grid)
+  }
+
   var symbols = [u64(0); max_side]
   transpose(data, edit symbols[..@data_columns])
   code.encode(edit symbols[..@columns])
   transpose(symbols[..@columns], edit grid)
 }
 
-inline fn Code.store_data(self, data: [u64], edit grid: [u64]) {
-  require data.size <= grid.size
-
+inline fn Code.check_data(self, data: [u64]) {
   mask = low_bits(@data_columns)
   if not words.all_within(data, mask) and data.find_where(word => word > mask) is some(row) {
     fail DataTooWide { row }
-  }
-
-  each_index(data.size, row => { grid[row] = data[row] })
-}
-
-// The columns have to be clear.
-inline fn Code.store_check_columns(self, checks: [u64], edit grid: [u64]) {
-  require grid.size == @rows, checks.size >= 2 * @strength, @is_tall()
-
-  for pair in 0..@strength {
-    column = u64(1) << (@data_columns + 2 * pair)
-    Damage { rows: [checks[2 * pair], checks[2 * pair + 1]], columns: [column, column << 1] }.flip(
-      edit grid
-    )
   }
 }
 

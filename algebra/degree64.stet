@@ -12,35 +12,36 @@ type Symbols = [Lanes; 8]
 pub inline fn syndrome(word: [u64], count: Size) -> Lanes {
   require word.size <= 64, count <= 8
 
-  var items = [u64(0); 8]
-  if count <= 4 and word.size <= 24 {
-    items = by_horner(word)
-  } else {
-    by_diagonals(word, count, edit items)
+  if count <= 4 and word.size <= 16 {
+    first_four = by_shifts(word)
+    return lanes_of(j => if j < count { first_four[j] } else { 0 })
   }
 
-  lanes_of(j => if j < count { items[j] } else { 0 })
+  var items = [u64(0); 8]
+  by_diagonals(word, count, edit items)
+  items
 }
 
-// Finds the first four items, each in a lane of its own. Eight symbols fit in two words before they
-// have to be reduced.
-inline fn by_horner(word: [u64]) -> Lanes {
-  var total = [u64(0); 8]
-  for group in reverse 0..(word.size + 7) / 8 {
-    var high = [u64(0); 8], low = [u64(0); 8]
-    for symbol in reverse word[8 * group..].first_items(8) {
-      high = lanes_of(j => (high[j] <<% (1 << (j % 4))) | (low[j] >> (64 - (1 << (j % 4)))))
-      low = lanes_of(j => (low[j] <<% (1 << (j % 4))) ^ symbol)
-    }
-
-    for j in 0..8 {
-      shift = 8 << (j % 4)
-      total[j] =
-        reduce64(high[j] ^ (total[j] >> (64 - shift)), low[j] ^ (total[j] <<% (shift - 1) <<% 1))
+// Finds the first four items, for up to 16 symbols. Lane j sums the terms of item j for the first
+// eight symbols, and lane 4 + j those for the rest.
+inline fn by_shifts(word: [u64]) -> Lanes {
+  var high = [u64(0); 8], low = [u64(0); 8]
+  for i in 0..8 {
+    (near, far) = ([word.get(i) else 0; 8], [word.get(8 + i) else 0; 8])
+    symbols = lanes_of(k => if k < 4 { near[k] } else { far[k] })
+    for k in 0..8 {
+      shift = ((k / 4 * 8 + i) << (k % 4)) % 64
+      rotated = symbols[k].rotate_left(shift)
+      low[k] ^= rotated & (u64.max_value() <<% shift)
+      high[k] ^= rotated & ~(u64.max_value() <<% shift)
     }
   }
 
-  total
+  // The last lane's shifts were all 64 too short.
+  sums = lanes_of(k => reduce64(high[k], low[k]))
+  carried = lanes_of(k => reduce64(sums[k], 0))
+  halves = lanes_of(k => if k == 7 { carried[k] } else { sums[k] })
+  lanes_of(k => halves[k] ^ halves[k ^ 4])
 }
 
 // C(x) is just the sum of the grid's diagonals. Each later item is the same sum for C(z^2) modulo
@@ -48,18 +49,16 @@ inline fn by_horner(word: [u64]) -> Lanes {
 simd fn by_diagonals(word: [u64], count: Size, edit items: Lanes) {
   require word.size <= 64, count <= 8
 
-  var symbols = words.padded(word), sums = [[u64(0); 8]; 8]
+  var symbols = words.padded(word), highs = [[u64(0); 8]; 8], lows = [[u64(0); 8]; 8]
   for j in 0..8 {
     if j < count {
       if j > 0 { symbols = of_square(symbols) }
-      sums[j] = sum_diagonals(symbols)
+      (highs[j], lows[j]) = sum_diagonals(symbols)
     }
   }
 
-  items = sum_pairs(
-    sum_pairs(sum_pairs(sums[0], sums[1]), sum_pairs(sums[2], sums[3])),
-    sum_pairs(sum_pairs(sums[4], sums[5]), sum_pairs(sums[6], sums[7])),
-  )
+  (high, low) = (sum_each(highs), sum_each(lows))
+  items = lanes_of(j => reduce64(high[j], low[j]))
 }
 
 // Returns C(z^2), modulo z^64 + z^4 + z^3 + z + 1. Symbol i moves to 2i, and if that's past the
@@ -84,17 +83,28 @@ inline fn of_square(symbols: Symbols) -> Symbols {
   result
 }
 
-// The lanes of the result add up to C(x).
-inline fn sum_diagonals(symbols: Symbols) -> Lanes {
-  var low = copy symbols[0], high = [u64(0); 8]
+// Returns lanes that add up to the high and low words of C(x), before it's reduced.
+inline fn sum_diagonals(symbols: Symbols) -> (Lanes, Lanes) {
+  // A rotation is the sum of a shift's high and low words.
+  var both = copy symbols[0], high = [u64(0); 8]
   for block in 1..8 {
     for k in 0..8 {
-      low[k] ^= symbols[block][k] <<% (8 * block)
-      high[k] ^= symbols[block][k] >> (64 - 8 * block)
+      rotated = symbols[block][k].rotate_left(8 * block)
+      both[k] ^= rotated
+      high[k] ^= rotated & words.low_bits(8 * block)
     }
   }
 
-  lanes_of(k => reduce64((high[k] <<% k) | (low[k] >> (63 - k) >> 1), low[k] <<% k))
+  low = lanes_of(k => both[k] ^ high[k])
+  (lanes_of(k => (high[k] <<% k) | (low[k] >> 56 >> (8 - k))), lanes_of(k => low[k] <<% k))
+}
+
+// Lane j of the result is the sum of all the lanes of rows[j].
+inline fn sum_each(rows: [Lanes; 8]) -> Lanes {
+  sum_pairs(
+    sum_pairs(sum_pairs(rows[0], rows[1]), sum_pairs(rows[2], rows[3])),
+    sum_pairs(sum_pairs(rows[4], rows[5]), sum_pairs(rows[6], rows[7])),
+  )
 }
 
 // Adds each even lane to the next, first in `a` and then in `b`.

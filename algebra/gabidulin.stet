@@ -76,7 +76,7 @@ pub fn generator_matrix(field: Field, length: Length, check_count: Size) -> Matr
   Matrix.new(field, data_count, check_count, (i, j) => checks[i][j])
 }
 
-pub fn parity_matrix(field: Field, length: Length, check_count: Size) -> Matrix {
+fn parity_matrix(field: Field, length: Length, check_count: Size) -> Matrix {
   powers = weights(field, length, check_count)
   Matrix.new(field, check_count, check_count, (i, j) => powers[length - check_count + i][j])
 }

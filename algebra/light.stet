@@ -4,7 +4,7 @@
 import ../grid/words { Lanes, lanes_of, lanes_where }
 import ./degree64
 import ./field { Degree, Field }
-import ./gabidulin { Diagnosis, Length, canceling_checks, generator_matrix, parity_matrix }
+import ./gabidulin { Diagnosis, Length, canceling_checks, generator_matrix, weights }
 import ./matrix { Matrix }
 import ./solver { Error, FactoringCode, Rank, Solver }
 
@@ -14,8 +14,7 @@ pub type Light { field: Field, strength: Rank, checker: Checker, solver: Solver 
 
 // How the checks and the syndrome are found.
 //
-// - `tables`: the generator gives the checks, and the syndrome comes from the amounts by which
-//   they're off.
+// - `tables`: one matrix takes the data to its checks, and the other a whole word to its syndrome.
 // - `shifts`: in GF(2^64), the syndrome comes first, and the matrix takes the data's syndrome to
 //   the checks that cancel it.
 type Checker = tables(generator: Matrix, parity: Matrix) | shifts(Matrix)
@@ -34,9 +33,10 @@ pub fn Light.new(degree: Degree, length: Length, strength: Rank) -> Light {
 
 fn Checker.new(field: Field, length: Length, check_count: Size) -> Checker {
   if field.degree < 64 {
+    powers = weights(field, length, check_count)
     return :tables(
       generator_matrix(field, length, check_count),
-      parity_matrix(field, length, check_count),
+      Matrix.new(field, length, check_count, (i, j) => powers[i][j]),
     )
   }
 
@@ -68,11 +68,8 @@ inline fn Light.checks(self, data: [u64]) -> Lanes {
 }
 
 inline fn Light.syndrome(self, word: [u64]) -> Lanes {
-  check_count = 2 * @strength
-  :tables(generator, parity) = @checker else return degree64.syndrome(word, check_count)
-  expected = generator.multiply_band(@field, word[..word.size - check_count])
-  stored = words.last(word, check_count)
-  offsets = lanes_of(k => expected[k] ^ (stored[k] & @field.mask))
-  if words.is_zero(offsets) { return offsets }
-  parity.multiply_band(@field, offsets[..check_count])
+  match @checker {
+    :tables(_, parity) => parity.multiply_band(@field, word)
+    :shifts(_) => degree64.syndrome(word, 2 * @strength)
+  }
 }

@@ -57,8 +57,8 @@ pub inline fn Matrix.multiply_band(self, field: Field, vector: [u64], band: Size
   }
 }
 
-// This is Horner's rule in x^4, from the items' highest four bits to their lowest. Each pass over
-// the vector sums the multiples for several of those places.
+// Each pass over the vector sums the multiples for several places of four bits, and then shifts
+// each sum to its place.
 inline fn sum_multiples<bits, places, passes>(
   field: Field,
   table: [Multiples],
@@ -67,7 +67,7 @@ inline fn sum_multiples<bits, places, passes>(
   require table.size == vector.size
 
   var high = [u64(0); 8], low = [u64(0); 8]
-  for pass in reverse 0..passes {
+  for pass in 0..passes {
     var sums = [[u64(0); 8]; places]
     for i, multiples in table {
       item = (vector[i] & field.mask) >> (4 * places * pass)
@@ -78,10 +78,11 @@ inline fn sum_multiples<bits, places, passes>(
       }
     }
 
-    for place in reverse 0..places {
+    for place in 0..places {
+      shift = 4 * (places * pass + place)
       for k in 0..8 {
-        high[k] = (high[k] <<% 4) | (low[k] >> 60)
-        low[k] = (low[k] <<% 4) ^ sums[place][k]
+        high[k] ^= sums[place][k] >> (63 - shift) >> 1
+        low[k] ^= sums[place][k] <<% shift
       }
     }
   }

@@ -15,26 +15,35 @@ pub const max_rows = 4
 // There are at most ten, and the rest are 0.
 pub type Minors = [u64; 16]
 
-// One product of an expansion: the new row's item in `column`, times an earlier minor.
-data Term { column: u8, minor: u8 }
+// The products that expand the minors of r rows, with r of them for each minor. Product p is the
+// new row's item columns[p] times the earlier minor cofactors[p].
+data Expansion { columns: [u64; 32] = [0; 32], cofactors: [u64; 32] = [0; 32] }
 
-// terms[r] has r terms for each minor of r rows.
-const terms = all_terms()
+const expansions = List.filled_by(max_rows + 1, rows => Expansion.new(rows))
 
-fn all_terms() -> [[Term; 32]; max_rows + 1] {
-  var table = [[Term { column: 0, minor: 0 }; 32]; max_rows + 1]
-  for rows in 1..=max_rows {
-    var count = 0
-    for set in column_sets(rows) {
-      for column in 0..=max_rows {
-        minor = column_sets(rows - 1).find(set ^ (1 << column)) else continue
-        table[rows][count] = Term { column: u8(column), minor: u8(minor) }
-        count += 1
-      }
+type Count = Int where 0 <= it <= 10
+
+// The number of minors, by the number of columns and then of rows.
+const counts: [[Count; 5]; 6] = [
+  [1, 0, 0, 0, 0],
+  [1, 1, 0, 0, 0],
+  [1, 2, 1, 0, 0],
+  [1, 3, 3, 1, 0],
+  [1, 4, 6, 4, 1],
+  [1, 5, 10, 10, 5],
+]
+
+fn Expansion.new(rows: Size) -> Expansion {
+  var products = Expansion {}, count = 0
+  for set in column_sets(rows) {
+    for column in 0..=max_rows {
+      cofactor = column_sets(rows - 1).find(set ^ (1 << column)) else continue
+      (products.columns[count], products.cofactors[count]) = (u64(column), u64(cofactor))
+      count += 1
     }
   }
 
-  table
+  products
 }
 
 fn column_sets(size: Int) -> List<Int> {
@@ -50,7 +59,7 @@ pub inline fn of_row(row: Lanes) -> Minors {
 
 // Adds `row` to a matrix, which then has `rows` rows, and updates its minors. Returns false, and
 // leaves them as they were, if they would all be 0, as the row depends on the ones before it.
-pub inline fn add_row<bits>(
+pub simd fn add_row<bits>(
   field: Field,
   row: Lanes,
   rows: Int,
@@ -59,36 +68,51 @@ pub inline fn add_row<bits>(
 ) -> Bool {
   require 2 <= rows < columns <= max_rows + 1
 
-  match (rows, columns) {
-    (2, 3) => expand<bits, 2, 3>(field, row, edit minors)
-    (2, 4) => expand<bits, 2, 6>(field, row, edit minors)
-    (2, _) => expand<bits, 2, 10>(field, row, edit minors)
-    (3, 4) => expand<bits, 3, 4>(field, row, edit minors)
-    (3, _) => expand<bits, 3, 10>(field, row, edit minors)
-    else => expand<bits, 4, 5>(field, row, edit minors)
+  count = counts[columns][rows]
+  expansion = expansions[rows]
+  before = minors
+  var products = [u64(0); 32]
+
+  // Unrolling this for each size makes a decode too long for the processor's cache of instructions.
+  for block in 0..(rows * count + 7) / 8 {
+    (from_row, from_minors) =
+      (words.block(expansion.columns, block), words.block(expansion.cofactors, block))
+    items = lanes_of(k => row[Int(from_row[k] % 8)])
+    cofactors = lanes_of(k => before[Int(from_minors[k] % 16)])
+    words.set_block(
+      edit products,
+      block,
+      lanes_of(k => field.product<bits>(items[k], cofactors[k])),
+    )
   }
+
+  (first, rest) = match rows {
+    2 => sum_runs<2>(products, count)
+    3 => sum_runs<3>(products, count)
+    else => sum_runs<4>(products, count)
+  }
+
+  if words.is_zero(lanes_of(k => first[k] | rest[k])) { return false }
+  words.set_block(edit minors, 0, first)
+  words.set_block(edit minors, 1, rest)
+  true
 }
 
-// `count` is the number of minors. With that and `rows` fixed, each lookup below is one shuffle.
-simd fn expand<bits, rows, count>(field: Field, row: Lanes, edit minors: Minors) -> Bool {
-  var products = [u64(0); 32]
-  before = minors
-  for block in 0..(rows * count + 7) / 8 {
-    items = lanes_of(k => row[terms[rows][8 * block + k].column])
-    cofactors = lanes_of(k => before[terms[rows][8 * block + k].minor])
-    for k in 0..8 {
-      products[8 * block + k] = field.product<bits>(items[k], cofactors[k])
+// Returns the sums of the first `count` runs of products, and then zeros.
+inline fn sum_runs<run>(products: [u64; 32], count: Size) -> (Lanes, Lanes) {
+  var blocks = [[u64(0); 8]; 4], sums = [[u64(0); 8]; 2]
+  for block in 0..4 { blocks[block] = words.block(products, block) }
+  for half in 0..2 {
+    for term in 0..run {
+      for k in 0..8 {
+        at = (run * (8 * half + k) + term) % 32
+        sums[half][k] ^= if run * (8 * half + k + 1) <= 32 { blocks[at / 8][at % 8] } else { 0 }
+      }
     }
   }
 
-  var sums = [u64(0); 16]
-  for term in 0..rows {
-    for k in 0..16 {
-      sums[k] ^= if k < count { products[rows * k + term] } else { 0 }
-    }
-  }
-
-  if lanes_where(k => sums[k] | sums[8 + k] != 0) == 0 { return false }
-  minors = sums
-  true
+  (
+    lanes_of(k => if k < count { sums[0][k] } else { 0 }),
+    lanes_of(k => if 8 + k < count { sums[1][k] } else { 0 }),
+  )
 }

@@ -1,5 +1,5 @@
 import masks { bitmask_x64 }
-import ./words
+import ./words { Lanes }
 
 // Sets bit r of columns[c] to bit c of rows[r], and clears the bits beyond the last row.
 pub simd fn transpose(rows: [u64], edit columns: [u64]) {
@@ -30,4 +30,21 @@ pub simd fn transpose(rows: [u64], edit columns: [u64]) {
       }
     }
   }
+}
+
+// Sets `result` to the rows, which are `width` bits wide, with eight more columns after those. Any
+// that wouldn't fit in a word have to be 0.
+pub inline fn append_columns(rows: [u64], width: Size, columns: Lanes, edit result: [u64]) {
+  require rows.size <= 64, result.size == rows.size, width < 64
+
+  // Byte r gets row r's bit of each column.
+  var bytes = [u8(0); 64]
+  for c in 0..8 {
+    column = columns[c]
+    for r in 0..64 {
+      bytes[r] = if (column >> r) & 1 == 1 { bytes[r] +% (u8(1) << c) } else { bytes[r] }
+    }
+  }
+
+  words.each_index(rows.size, r => { result[r] = rows[r] | (u64(bytes[r]) <<% width) })
 }

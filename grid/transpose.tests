@@ -21,3 +21,15 @@ test "the zeros around a square stay zeros" {
     expect columns == square
   }
 }
+
+test "columns are appended to a grid of every height" {
+  var rng = random.new(2)
+  for height in 0..=64 {
+    width = rng.below(57)
+    rows = List.filled_by(height, _ => plain.low_bits(rng.next(), width))
+    columns = words.lanes_of(_ => rng.next())
+    var result = List.filled(height, u64.max_value())
+    append_columns(rows, width, columns, edit result)
+    expect result == plain.transposed(plain.transposed(rows, width) + columns[..], height)
+  }
+}
