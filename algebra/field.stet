@@ -178,43 +178,40 @@ pub fn Field.inverse(self, a: u64) -> u64 {
   // This is the extended Euclidean algorithm, in which each of u and v is always `a` times its
   // factor. The modulus may not fit in a word, but the first step cancels its top term.
   first_shift = @degree + 1 - a.bit_width()
-  var u = @modulus ^ (a <<% first_shift), u_factor = u64(1) << first_shift
-  var v = a, v_factor: u64 = 1
-  while u > 1 {
-    decreases u.bit_width() + v.bit_width()
+  var u = Remainder.new(@modulus ^ (a <<% first_shift), u64(1) << first_shift)
+  var v = Remainder.new(a, 1)
+  while u.degree > 0 {
+    decreases u.degree + v.degree
 
-    // The swap is as likely as not, so it's done without a branch.
-    flip = if u < v { u_factor ^ v_factor } else { 0 }
-    (u_factor, v_factor) = (u_factor ^ flip, v_factor ^ flip)
-    (u, v) = (max(u, v), min(u, v))
-    proof top_term_cancels(u, v)
-    shift = v.leading_zeros() - u.leading_zeros()
-    u ^= v <<% shift
-    u_factor ^= v_factor <<% shift
+    // Either is as likely as the other to be the higher, so this is written to need no branch.
+    is_lower = u.degree < v.degree
+    high_factor = if is_lower { v.factor } else { u.factor }
+    (high, low) = (max(u.degree, v.degree), min(u.degree, v.degree))
+    sum = u.tail ^ v.tail
+    v = Remainder {
+      degree: low,
+      tail: if is_lower { u.tail } else { v.tail },
+      factor: if is_lower { u.factor } else { v.factor },
+    }
+
+    u = Remainder.below(high, sum, high_factor ^ (v.factor <<% (high - low)))
   }
 
-  u_factor
+  u.factor
 }
 
-proof fn top_term_cancels(u: u64, v: u64) {
-  require 0 < v <= u
+// A polynomial whose terms after the first are at the top of `tail`. Two of those are always lined
+// up, so their leading terms cancel without a shift.
+data Remainder { degree: Exponent, tail: u64, factor: u64 }
 
-  spec shift = v.leading_zeros() - u.leading_zeros()
-  claim 0 <= shift < 64 by bits
-  claim (u ^ (v <<% shift)).bit_width() < u.bit_width()
-
-  shift_widens(v, shift)
-  same_width_cancels(u, v <<% shift)
+inline fn Remainder.new(polynomial: u64, factor: u64) -> Remainder {
+  Remainder.below(64, polynomial, factor)
 }
 
-proof fn shift_widens(v: u64, shift: Exponent) {
-  require v > 0, shift <= v.leading_zeros()
-  claim (v <<% shift).leading_zeros() == v.leading_zeros() - shift
-}
-
-proof fn same_width_cancels(u: u64, v: u64) {
-  require u > 0, u.leading_zeros() == v.leading_zeros()
-  claim (u ^ v).bit_width() < u.bit_width()
+// The top bit of `terms` is the one just below x^`degree`.
+inline fn Remainder.below(degree: Size, terms: u64, factor: u64) -> Remainder {
+  zeros = terms.leading_zeros()
+  Remainder { degree: degree - 1 - zeros, tail: terms <<% 1 <<% zeros, factor }
 }
 
 // Returns the remainder of a product of two elements, given as its high and low words.
