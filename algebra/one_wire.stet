@@ -2,33 +2,35 @@
 //
 // If only symbol i is wrong, each item j + 1 of the syndrome is item j times (x^i)^(2^j). If only
 // bit b of the symbols is wrong, item j + 1 times x^b is the square of item j. So the first two
-// items suggest a wire, and one multiplication checks all the rest and finds the wrong bits.
+// items suggest a wire, and the rest confirm it.
 
 import masks { bitmask_x64, first_set_bit }
 import ../grid/words { Lanes, lanes_of, lanes_where, low_bits }
-import ./field { Field }
+import ./field { Exponent, Field }
+import ./linear { LinearMap }
 
 pub type WireFinder {
   length: Size,
   check_count: Size,
-  // The factors for each symbol, and then for each bit. The first takes the syndrome's first item
-  // to the wrong bits, and each other takes its item to the one before, or to the square of that.
+  // For each symbol, the first factor takes the syndrome's first item to the wrong bits, and each
+  // other takes its item to the one before.
   factors: List<Lanes>,
+  // Divides by x^(m - 1).
+  lowering: Box<LinearMap>,
 } where 1 <= length <= 64, 1 <= check_count <= 8
 
 pub fn WireFinder.new(field: Field, length: Size, check_count: Size) -> WireFinder {
   require 1 <= length <= field.degree, 1 <= check_count <= 8
 
-  var factors = List.filled(length + field.degree, [u64(0); 8])
-  for i, inverse in field.powers_of(field.inverse(2), field.degree) {
-    if i < length {
-      factors[i] = lanes_of(j => field.square_often(inverse, max(j - 1, 0)))
-    }
-
-    factors[length + i] = lanes_of(j => if j == 0 { inverse } else { u64(1) << i })
+  inverses = field.powers_of(field.inverse(2), field.degree)
+  WireFinder {
+    length,
+    check_count,
+    factors: inverses[..length].map(
+      inverse => lanes_of(j => field.square_often(inverse, max(j - 1, 0)))
+    ),
+    lowering: Box.of(LinearMap.new(field.degree, bit => inverses[field.degree - bit.bit_width()])),
   }
-
-  WireFinder { length, check_count, factors }
 }
 
 // Returns the locator and the value of an error on one wire that has this syndrome. Once in a while
@@ -41,19 +43,46 @@ pub inline fn WireFinder.find<bits>(
   squares: Lanes,
 ) -> (u64, u64)? {
   symbols = likely_shifts<bits>(field, syndrome[0], syndrome[1]) & low_bits(@length)
-  places = likely_shifts<bits>(field, syndrome[1], squares[0]) & field.mask
-  if symbols | places == 0 { return none }
+  if symbols != 0 {
+    return @on_symbol<bits>(field, syndrome, first_set_bit(symbols))
+  }
 
-  is_symbol = symbols != 0
-  at = first_set_bit(if is_symbol { symbols } else { places })
-  factors = @factors[if is_symbol { at } else { @length + at }]
+  places = likely_shifts<bits>(field, syndrome[1], squares[0]) & field.mask
+  if places != 0 {
+    return @on_bit<bits>(field, syndrome, squares, first_set_bit(places))
+  }
+
+  none
+}
+
+inline fn WireFinder.on_symbol<bits>(
+  self,
+  field: Field,
+  syndrome: Lanes,
+  i: Exponent,
+) -> (u64, u64)? {
+  factors = @factors[i]
   products = lanes_of(j => field.product<bits>(syndrome[j], factors[j]))
-  expected = lanes_of(j => if is_symbol { syndrome[j] } else { squares[j] })
-  misses = lanes_where(j => products[j] != expected[(j + 7) % 8])
-  if misses & low_bits(@check_count) > 1 { return none }
-  if is_symbol { return (u64(1) << at, products[0]) }
-  if products[0] > low_bits(@length) { return none }
-  (products[0], u64(1) << at)
+  if not @is_one_behind(products, syndrome) { return none }
+  (u64(1) << i, products[0])
+}
+
+inline fn WireFinder.on_bit<bits>(
+  self,
+  field: Field,
+  syndrome: Lanes,
+  squares: Lanes,
+  b: Exponent,
+) -> (u64, u64)? {
+  if not @is_one_behind(lanes_of(j => field.shifted<bits>(syndrome[j], b)), squares) { return none }
+  locator = field.shifted<bits>(@lowering.apply<bits>(syndrome[0]), field.degree - 1 - b)
+  if locator > low_bits(@length) { return none }
+  (locator, u64(1) << b)
+}
+
+// Whether behind[j + 1] is ahead[j], all the way along the syndrome.
+inline fn WireFinder.is_one_behind(self, behind: Lanes, ahead: Lanes) -> Bool {
+  lanes_where(j => behind[j] != ahead[(j + 7) % 8]) & low_bits(@check_count) <= 1
 }
 
 // Returns a mask of the i for which from * x^i seems to be `to`. Eight long steps from one and

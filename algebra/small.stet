@@ -9,7 +9,7 @@ import ./solver { Error, FactoringCode, Solver }
 pub const max_degree = field.max_tabled_degree
 pub const max_strength = 2
 
-// What each value of one byte of a symbol adds to a product, which has 16 bits for each item.
+// What each value of the first byte of a symbol adds to a product, which has 16 bits for each item.
 type ByteTable = [u64; 256]
 
 pub type Small {
@@ -18,6 +18,9 @@ pub type Small {
   // These take the data to its checks, and a whole word to its syndrome.
   generator: List<ByteTable>,
   parity: List<ByteTable>,
+  // A symbol's second byte shares the table of its first, so that they all fit in the fastest
+  // cache. These two then multiply that byte's part of each item by x^8.
+  raising: List<ByteTable>,
   // At the logarithm of c^4, the logarithms of two roots of w^3 + w + c, if it has three. Otherwise
   // the second is 0. It's empty at strength 1.
   cubic_roots: List<(u16, u16)>,
@@ -29,37 +32,31 @@ pub fn Small.new(degree: Degree, length: Length, strength: Int) -> Small {
 
   field = Field.new(degree)
   weights = gabidulin.weights(field, length, 2 * strength)
+  checks = gabidulin.canceling_checks(field, length, weights[..length - 2 * strength])
   Small {
     strength,
-    generator: byte_tables(
-      field,
-      gabidulin.canceling_checks(field, length, weights[..length - 2 * strength]),
-    ),
-    parity: byte_tables(field, weights),
+    generator: checks.map(row => byte_table(field, row)),
+    parity: weights.map(row => byte_table(field, row)),
+    raising: [3, 4].map(times => byte_table(field, [field.square_often(2, times)])),
     cubic_roots: if strength == 2 { all_cubic_roots(field) } else { [] },
     solver: Solver.new(field, length, strength),
     field,
   }
 }
 
-fn byte_tables(field: Field, matrix: [List<u64>]) -> List<ByteTable> {
-  bytes = (field.degree + 7) / 8
-  var tables = List.filled(matrix.size * bytes, [u64(0); 256])
-  for i, row in matrix {
-    for bit in 0..8 * bytes {
-      // A bit beyond the degree adds nothing.
-      var packed: u64 = 0
-      for j, item in row {
-        packed |= field.multiply(item, (u64(1) << bit) & field.mask) << (16 * j)
-      }
-
-      edit table = tables[i * bytes + bit / 8]
-      step = 1 << (bit % 8)
-      for lower in 0..step { table[step + lower] = table[lower] ^ packed }
+// A bit beyond the degree adds nothing.
+fn byte_table(field: Field, row: [u64]) -> ByteTable {
+  var table = [u64(0); 256]
+  for bit in 0..8 {
+    var packed: u64 = 0
+    for j, item in row {
+      packed |= field.multiply(item, (u64(1) << bit) & field.mask) << (16 * j)
     }
+
+    for lower in 0..1 << bit { table[(1 << bit) + lower] = table[lower] ^ packed }
   }
 
-  tables
+  table
 }
 
 fn all_cubic_roots(field: Field) -> List<(u16, u16)> {
@@ -98,19 +95,25 @@ pub Small is FactoringCode {
 }
 
 inline fn Small.multiply(self, tables: [ByteTable], vector: [u64]) -> u64 {
+  used = tables[..vector.size]
   var low: u64 = 0, high: u64 = 0
   if @field.degree <= 8 {
-    used = tables[..vector.size]
-    for i, symbol in vector { low ^= used[i][u8.wrap(symbol)] }
-  } else {
-    used = tables[..2 * vector.size]
-    for i, symbol in vector {
-      low ^= used[2 * i][u8.wrap(symbol)]
-      high ^= used[2 * i + 1][u8.wrap(symbol >> 8)]
-    }
+    for i, table in used { low ^= table[u8.wrap(vector[i])] }
+    return low
   }
 
-  low ^ high
+  high_mask = u8(@field.mask >> 8)
+  for i, table in used {
+    low ^= table[u8.wrap(vector[i])]
+    high ^= table[u8.wrap(vector[i] >> 8) & high_mask]
+  }
+
+  for j in 0..4 {
+    part = item(high, j)
+    low ^= (@raising[0][u8.wrap(part)] ^ @raising[1][u8(part >> 8)]) <<% (16 * j)
+  }
+
+  low
 }
 
 inline fn item(packed: u64, at: Size) -> u64 {
