@@ -217,6 +217,7 @@ simd fn Code.decode_factoring(
 ) -> Wires {
   require grid.size == @rows, data.size == @data_rows
 
+  words.prefetch_ahead(grid)
   var error = Error {}
   diagnosis = @with_symbols(grid, word => code.diagnose(word, edit error))
   broken = match diagnosis {

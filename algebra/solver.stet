@@ -110,7 +110,7 @@ simd fn Solver.solve_by_minors<bits>(
   var images = [u64(0); 64]
   @evaluate<bits>(field, by_column(terms, rank), rank, edit images)
   error = Error { rank }
-  if kernel(edit images, @length, edit error.locators) != rank { return false }
+  if not @find_roots(edit images, edit error.locators[..rank]) { return false }
   error.values = find_values<bits>(field, error.locators, rank, syndrome)
   true
 }
@@ -170,6 +170,23 @@ inline fn Solver.evaluate<bits>(
   // Shifts only reach low powers, and a square root of a polynomial has the same roots.
   lowered = lanes_of(k => @root.apply<64>(terms[k]))
   @evaluator.evaluate<64>(field, lowered, 0, rank + 1, @length, edit images)
+}
+
+// Returns whether the polynomial has as many independent roots as its rank, which is the most that
+// it can have.
+inline fn Solver.find_roots(self, edit images: [u64; 64], edit roots: [u64]) -> Bool {
+  // If the damage is all on whole symbols, there's nothing to eliminate.
+  var symbols = words.zeros(images, @length)
+  if symbols.count_ones() != roots.size {
+    return kernel(edit images, @length, edit roots) == roots.size
+  }
+
+  for edit root in roots {
+    root = words.lowest_bit(symbols)
+    symbols ^= root
+  }
+
+  true
 }
 
 // Solves the equations of the syndrome's first `rank` items, by Cramer's rule. The error then has

@@ -74,9 +74,9 @@ pub simd fn PairFinder.find<bits>(
   value_terms = lanes_of(j => if j == 0 { lowest } else if j == 1 { terms[3] } else { terms[0] })
   var images = [u64(0); 64]
   evaluator.evaluate<bits>(field, terms, 1, 3, @length, edit images)
-  symbols = zeros(images, @length)
+  symbols = words.zeros(images, @length)
   evaluator.evaluate<bits>(field, value_terms, 0, 3, field.degree, edit images)
-  places = zeros(images, field.degree)
+  places = words.zeros(images, field.degree)
   pair = match (symbols.count_ones(), places.count_ones()) {
     (2, _) => Pair {
       locators: two_bits(symbols),
@@ -110,19 +110,8 @@ inline fn find_terms<bits>(field: Field, s: Lanes, q: Lanes, f: Lanes) -> Lanes 
   lanes_of(k => products[k] ^ products[k ^ 4])
 }
 
-inline fn zeros(images: [u64; 64], count: Size) -> u64 {
-  require 1 <= count <= 64
-
-  var found: u64 = 0
-  for block in 0..(count + 7) / 8 {
-    found |= lanes_where(k => images[8 * block + k] == 0) <<% (8 * block)
-  }
-
-  found & low_bits(count)
-}
-
 inline fn two_bits(mask: u64) -> (u64, u64) {
-  lower = mask & (u64(0) -% mask)
+  lower = words.lowest_bit(mask)
   (lower, mask ^ lower)
 }
 

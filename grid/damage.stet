@@ -57,7 +57,7 @@ simd fn Damage.matched_wires<rank>(self, height: Size) -> Wires {
 inline fn Damage.separated<rank>(self) -> Damage<rank> {
   var rows = @rows, columns = @columns
   for patch in 0..rank {
-    own_row = rows[patch] & (u64(0) -% rows[patch])
+    own_row = words.lowest_bit(rows[patch])
     for other in 0..rank {
       if other != patch {
         has_it = rows[other] & own_row != 0

@@ -8,6 +8,8 @@ pub inline fn low_bits(count: Int) -> u64 {
   u64.max_value() >> (64 - count)
 }
 
+pub inline fn lowest_bit(mask: u64) -> u64 { mask & (u64(0) -% mask) }
+
 // Returns a word whose bits are all the same as one bit of `mask`.
 pub inline fn spread_bit(mask: u64, at: Size) -> u64 {
   require at < 64
@@ -120,4 +122,23 @@ pub inline fn all_within(words: [u64], mask: u64) -> Bool {
   }
 
   is_zero(lanes_of(k => seen[k] & ~mask))
+}
+
+// Grids are usually kept side by side, so this asks for the one after next. It's only a hint.
+pub inline fn prefetch_ahead(grid: [u64]) {
+  require grid.size <= 64
+
+  for at in 0..grid.size by 8 { grid.prefetch(2 * grid.size + at) }
+}
+
+// Returns a mask of the zeros among the first `count` words.
+pub inline fn zeros(words: [u64; 64], count: Size) -> u64 {
+  require 1 <= count <= 64
+
+  var found: u64 = 0
+  for block in 0..(count + 7) / 8 {
+    found |= lanes_where(k => words[8 * block + k] == 0) <<% (8 * block)
+  }
+
+  found & low_bits(count)
 }
