@@ -19,7 +19,7 @@ import ./algebra/solver { Error, FactoringCode }
 import ./grid/damage { Damage }
 import ./grid/transpose { append_columns, transpose }
 import ./grid/wires { smallest_cover }
-import ./grid/words { each_index, low_bits }
+import ./grid/words { low_bits }
 
 pub type Wires = wires.Wires
 
@@ -132,16 +132,16 @@ pub fn Code.encode(self, data: [u64], edit grid: [u64]) fails DataTooWide {
 pub fn Code.decode(self, edit grid: [u64], edit data: [u64], accept: Accept = :few_wires) -> Wires
     fails TooDamaged {
   require grid.size == @rows, data.size == @data_rows
-  tested claim if fails { grid == old grid and data == old data }
-  tested claim if succeeds { explains(result, old grid, grid) }
+  claim if fails { grid == old grid and data == old data }
+  claim if succeeds { explains(result, old grid, grid) }
   tested claim if succeeds {
     every other: Wires {
       if explains(other, old grid, grid) { result.count() <= other.count() }
     }
   }
 
-  tested claim if succeeds and accept is :few_wires { result.count() <= @strength }
-  tested claim if succeeds {
+  claim if succeeds and accept is :few_wires { result.count() <= @strength }
+  claim if succeeds {
     every row in 0..@data_rows {
       every column in 0..64 {
         has_bit(data[row], column) == (column < @data_columns and has_bit(grid[row], column))
@@ -175,7 +175,7 @@ simd fn Code.encode_factoring(self, code: any FactoringCode, data: [u64], edit g
 
   @check_data(data)
   if not @is_tall() {
-    each_index(data.size, row => { grid[row] = data[row] })
+    words.copy_masked(data, u64.max_value(), edit grid[..data.size])
     return code.write_checks(data, edit grid[@data_rows..])
   }
 
@@ -256,7 +256,13 @@ simd fn Code.decode_general(
 
       broken = smallest_cover(error[..@rows])
       if not @allows(broken, accept) { fail TooDamaged {} }
-      for row in 0..@rows { grid[row] ^= error[row] }
+      for row in 0..@rows {
+        invariant every r in 0..@rows {
+          grid[r] == if r < row { (old grid)[r] ^ error[r] } else { (old grid)[r] }
+        }
+
+        grid[row] ^= error[row]
+      }
     }
   }
 
@@ -301,6 +307,5 @@ inline fn Code.with_symbols(self, grid: [u64], diagnose: fn([u64]) -> Diagnosis)
 inline fn Code.load_data(self, grid: [u64], edit data: [u64]) {
   require data.size <= grid.size
 
-  mask = low_bits(@data_columns)
-  each_index(data.size, row => { data[row] = grid[row] & mask })
+  words.copy_masked(grid, low_bits(@data_columns), edit data)
 }

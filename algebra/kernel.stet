@@ -11,7 +11,7 @@ import ../grid/words { Lanes, lanes_where, low_bits }
 // image was already 0.
 pub simd fn kernel(edit images: [u64; 64], count: Size, edit basis: [u64]) -> Size {
   require 1 <= count <= 64
-  tested claim result <= count
+  claim result <= count
 
   // images[i] is always the image of sources[i].
   var sources = [u64(0); 64], remaining: u64 = 0

@@ -2,28 +2,101 @@
 // has to look at each bit.
 
 import ./wires { Wires, smallest_cover }
-import ./words { lanes_of }
+import ./words { Lanes, lanes_of }
 
 // Each patch flips the bits where its rows cross its columns. The masks of rows are independent,
 // and so are the masks of columns.
 pub data Damage<rank> { rows: [u64; rank], columns: [u64; rank] }
 
+// Whether an odd number of the first `count` patches have this bit.
+pub spec fn Damage.flips<rank>(self, row: Int, column: Int, count: Int) -> Bool {
+  if count <= 0 or count > rank { return false }
+  is_in_last = has_bit(@rows[count - 1], row) and has_bit(@columns[count - 1], column)
+  @flips(row, column, count - 1) != is_in_last
+}
+
 pub inline fn Damage.flip<rank>(self, edit grid: [u64]) {
   require grid.size <= 64
+  claim every r in 0..grid.size {
+    every c in 0..64 {
+      has_bit(grid[r], c) == (has_bit((old grid)[r], c) != @flips(r, c, rank))
+    }
+  }
 
   for block in 0..grid.size / 8 {
-    var lanes = words.block(grid, block)
-    for patch in 0..rank {
-      (rows, columns) = (u8.wrap(@rows[patch] >> (8 * block)), @columns[patch])
-      lanes = lanes_of(k => if (rows >> k) & 1 == 1 { lanes[k] ^ columns } else { lanes[k] })
+    invariant every r in 0..grid.size {
+      every c in 0..64 {
+        has_bit(grid[r], c) == (has_bit((old grid)[r], c) != (r < 8 * block and @flips(r, c, rank)))
+      }
     }
 
-    words.set_block(edit grid, block, lanes)
+    words.set_block(edit grid, block, @flipped_block(words.block(grid, block), block))
   }
 
   for row in grid.size / 8 * 8..grid.size {
-    for patch in 0..rank {
-      grid[row] ^= @columns[patch] & words.spread_bit(@rows[patch], row)
+    invariant every r in 0..grid.size {
+      every c in 0..64 {
+        has_bit(grid[r], c) == (has_bit((old grid)[r], c) != (r < row and @flips(r, c, rank)))
+      }
+    }
+
+    grid[row] = @flipped_row(grid[row], row)
+  }
+}
+
+inline fn Damage.flipped_block<rank>(self, before: Lanes, block: Size) -> Lanes {
+  require block < 8
+  claim every k in 0..8 {
+    every c in 0..64 {
+      has_bit(result[k], c) == (has_bit(before[k], c) != @flips(8 * block + k, c, rank))
+    }
+  }
+
+  var lanes = before
+  for patch in 0..rank {
+    invariant every k in 0..8 {
+      every c in 0..64 {
+        has_bit(lanes[k], c) == (has_bit(before[k], c) != @flips(8 * block + k, c, patch))
+      }
+    }
+
+    lanes = flipped_lanes(lanes, u8.wrap(@rows[patch] >> (8 * block)), @columns[patch])
+  }
+
+  lanes
+}
+
+inline fn flipped_lanes(lanes: Lanes, chosen: u8, bits: u64) -> Lanes {
+  claim every k in 0..8 {
+    result[k] == if has_bit(chosen, k) { lanes[k] ^ bits } else { lanes[k] }
+  }
+
+  lanes_of(k => if (chosen >> k) & 1 == 1 { lanes[k] ^ bits } else { lanes[k] })
+}
+
+inline fn Damage.flipped_row<rank>(self, before: u64, row: Size) -> u64 {
+  require row < 64
+  claim every c in 0..64 {
+    has_bit(result, c) == (has_bit(before, c) != @flips(row, c, rank))
+  }
+
+  var word = before
+  for patch in 0..rank {
+    invariant every c in 0..64 {
+      has_bit(word, c) == (has_bit(before, c) != @flips(row, c, patch))
+    }
+
+    word ^= if (@rows[patch] >> row) & 1 == 1 { @columns[patch] } else { 0 }
+  }
+
+  word
+}
+
+// Whether each bit that it flips in the first `height` rows is on one of the wires.
+pub spec fn Damage.is_on<rank>(self, wires: Wires, height: Int) -> Bool {
+  every r in 0..height {
+    every c in 0..64 {
+      if @flips(r, c, rank) { has_bit(wires.rows, r) or has_bit(wires.columns, c) }
     }
   }
 }
@@ -31,12 +104,19 @@ pub inline fn Damage.flip<rank>(self, edit grid: [u64]) {
 // Returns what `smallest_cover` would for the flipped bits, in a grid of `height` rows.
 pub inline fn Damage.wires<rank>(self, height: Size) -> Wires {
   require height <= 64
+  claim @is_on(result, height)
 
   // No cover has fewer wires than the rank. One that has just as many can only use rows that make a
   // patch by themselves, so if there's any, there's one with all of those rows.
   separate = @separated()
   var found = Wires {}
   for patch in 0..rank {
+    invariant every r in 0..64 {
+      every c in 0..64 {
+        if separate.flips(r, c, patch) { has_bit(found.rows, r) or has_bit(found.columns, c) }
+      }
+    }
+
     is_one_row = separate.rows[patch].count_ones() == 1
     found.rows |= if is_one_row { separate.rows[patch] } else { 0 }
     found.columns |= if is_one_row { 0 } else { separate.columns[patch] }
@@ -47,6 +127,7 @@ pub inline fn Damage.wires<rank>(self, height: Size) -> Wires {
 
 simd fn Damage.matched_wires<rank>(self, height: Size) -> Wires {
   require height <= 64
+  claim @is_on(result, height)
 
   var bits = [u64(0); 64]
   @flip(edit bits[..height])
@@ -55,17 +136,36 @@ simd fn Damage.matched_wires<rank>(self, height: Size) -> Wires {
 
 // Returns the same damage as patches that each have a row that's in no other.
 inline fn Damage.separated<rank>(self) -> Damage<rank> {
-  var rows = @rows, columns = @columns
+  claim result.is_like(self)
+
+  var damage = self
   for patch in 0..rank {
-    own_row = words.lowest_bit(rows[patch])
+    invariant damage.is_like(self)
+
+    own_row = words.lowest_bit(damage.rows[patch])
     for other in 0..rank {
+      invariant damage.is_like(self)
+
       if other != patch {
-        has_it = rows[other] & own_row != 0
-        rows[other] ^= if has_it { rows[patch] } else { 0 }
-        columns[patch] ^= if has_it { columns[other] } else { 0 }
+        damage.trade(patch, other, damage.rows[other] & own_row != 0)
       }
     }
   }
 
-  Damage { rows, columns }
+  damage
+}
+
+// Adds one patch's rows to another's, and makes up for that in the first one's columns.
+inline fn Damage.trade<rank>(edit self, patch: Size, other: Size, is_wanted: Bool) {
+  require patch < rank, other < rank, patch != other
+  claim @is_like(old self)
+
+  @rows[other] ^= if is_wanted { @rows[patch] } else { 0 }
+  @columns[patch] ^= if is_wanted { @columns[other] } else { 0 }
+}
+
+spec fn Damage.is_like<rank>(self, other: Damage<rank>) -> Bool {
+  every r in 0..64 {
+    every c in 0..64 { @flips(r, c, rank) == other.flips(r, c, rank) }
+  }
 }

@@ -46,5 +46,5 @@ pub inline fn append_columns(rows: [u64], width: Size, columns: Lanes, edit resu
     }
   }
 
-  words.each_index(rows.size, r => { result[r] = rows[r] | (u64(bytes[r]) <<% width) })
+  for r in 0..rows.size { result[r] = rows[r] | (u64(bytes[r]) <<% width) }
 }

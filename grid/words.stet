@@ -83,33 +83,40 @@ pub inline fn set_block(edit words: [u64], number: Size, lanes: Lanes) {
   for k in 0..8 { words[8 * number + k] = lanes[k] }
 }
 
-// Calls `visit` with each index below `count`, in runs that each fill a vector. For a few dozen
-// words, that's quicker than the loop that the compiler would make.
-pub inline fn each_index(count: Size, visit: fn(Size) -> ()) {
-  var at: Size = 0
-  while at + 8 <= count {
-    for k in 0..8 { visit(at + k) }
-    at += 8
+// Fills `to` with the first words of `from`, less the bits outside the mask. For a few dozen words,
+// these runs are quicker than the loop that the compiler would make.
+pub inline fn copy_masked(from: [u64], mask: u64, edit to: [u64]) {
+  require to.size <= from.size
+  claim every i in 0..to.size { to[i] == from[i] & mask }
+
+  var done: Size = 0
+  while done + 8 <= to.size {
+    invariant every i in 0..done { to[i] == from[i] & mask }
+
+    copy_run<8>(from, mask, edit to, edit done)
   }
 
-  if at + 4 <= count {
-    for k in 0..4 { visit(at + k) }
-    at += 4
+  if done + 4 <= to.size { copy_run<4>(from, mask, edit to, edit done) }
+  if done + 2 <= to.size { copy_run<2>(from, mask, edit to, edit done) }
+  if done < to.size { copy_run<1>(from, mask, edit to, edit done) }
+}
+
+inline fn copy_run<run>(from: [u64], mask: u64, edit to: [u64], edit done: Size) {
+  require done + run <= to.size <= from.size
+  claim done == old done + run
+  claim every i in 0..done {
+    to[i] == if i < old done { (old to)[i] } else { from[i] & mask }
   }
 
-  if at + 2 <= count {
-    for k in 0..2 { visit(at + k) }
-    at += 2
-  }
-
-  if at < count { visit(at) }
+  for k in 0..run { to[done + k] = from[done + k] & mask }
+  done += run
 }
 
 // Copies as many lanes as `words` has room for.
 pub inline fn copy_first(lanes: Lanes, edit words: [u64]) {
   require words.size <= 8
 
-  each_index(words.size, k => { words[k] = lanes[k] })
+  copy_masked(lanes, u64.max_value(), edit words)
 }
 
 // Whether no word has a bit outside the mask.
