@@ -134,7 +134,7 @@ pub fn Code.decode(self, edit grid: [u64], edit data: [u64], accept: Accept = :f
   require grid.size == @rows, data.size == @data_rows
   claim if fails { grid == old grid and data == old data }
   claim if succeeds { explains(result, old grid, grid) }
-  tested claim if succeeds {
+  claim if succeeds {
     every other: Wires {
       if explains(other, old grid, grid) { result.count() <= other.count() }
     }

@@ -1,6 +1,8 @@
 // Damage of low rank, which is kept as its factors so that neither undoing it nor naming its wires
 // has to look at each bit.
 
+part proofs/damage
+
 import ./wires { Wires, smallest_cover }
 import ./words { Lanes, lanes_of }
 
@@ -101,10 +103,17 @@ pub spec fn Damage.is_on<rank>(self, wires: Wires, height: Int) -> Bool {
   }
 }
 
+// Whether it takes at least `count` wires to cover those bits.
+pub spec fn Damage.needs<rank>(self, count: Int, height: Int) -> Bool {
+  every wires: Wires {
+    if @is_on(wires, height) { count <= wires.count() }
+  }
+}
+
 // Returns what `smallest_cover` would for the flipped bits, in a grid of `height` rows.
 pub inline fn Damage.wires<rank>(self, height: Size) -> Wires {
-  require height <= 64
-  claim @is_on(result, height)
+  require 1 <= height <= 64
+  claim @is_on(result, height) and @needs(result.count(), height)
 
   // No cover has fewer wires than the rank. One that has just as many can only use rows that make a
   // patch by themselves, so if there's any, there's one with all of those rows.
@@ -122,12 +131,112 @@ pub inline fn Damage.wires<rank>(self, height: Size) -> Wires {
     found.columns |= if is_one_row { 0 } else { separate.columns[patch] }
   }
 
-  if found.count() == rank { found } else { @matched_wires(height) }
+  if found.count() == rank and separate.needs_a_wire_each(height) {
+    found
+  } else {
+    @matched_wires(height)
+  }
+}
+
+// If a patch has a row that's in no other, a cover has either that row or all of the patch's
+// columns, so this tries each way of choosing. It's always true of independent patches once they're
+// separated, but asking is cheap, and means that a cover is the smallest whatever the algebra gave.
+inline fn Damage.needs_a_wire_each<rank>(self, height: Size) -> Bool {
+  require 1 <= height <= 64, rank <= 4
+  claim if result { @needs(rank, height) }
+
+  if rank == 1 {
+    (row, column) = (@rows[0].trailing_zeros(), @columns[0].trailing_zeros())
+    prove if row < height and column < 64 { @flips(row, column, rank) }
+    return row < height and column < 64
+  }
+
+  own_rows = @own_rows(height)
+  for block in 0..((1 << rank) + 7) / 8 {
+    invariant every choice in 0..8 * block { @chosen(own_rows, u64(choice), rank).count() >= rank }
+
+    if not @are_enough(own_rows, block) { return false }
+  }
+
+  prove every wires: Wires {
+    if @is_on(wires, height) { rank <= wires.count() }
+  } by {
+    if @is_on(wires, height) { cover_has_a_choice(self, own_rows, height, wires) }
+  }
+
+  true
+}
+
+inline fn Damage.own_rows<rank>(self, height: Size) -> [u64; rank] {
+  require 1 <= height <= 64
+  claim every patch in 0..rank { @owns(patch, result[patch], height) }
+
+  var own_rows = [u64(0); rank]
+  for patch in 0..rank {
+    invariant every done in 0..patch { @owns(done, own_rows[done], height) }
+
+    own_rows[patch] = @own_row(patch, height)
+  }
+
+  own_rows
+}
+
+inline fn Damage.own_row<rank>(self, patch: Size, height: Size) -> u64 {
+  require patch < rank, 1 <= height <= 64
+  claim @owns(patch, result, height)
+
+  var rows = @rows[patch] & words.low_bits(height)
+  for other in 0..rank {
+    invariant every r in 0..64 {
+      if has_bit(rows, r) {
+        r < height and has_bit(@rows[patch], r) and every c in 0..64 {
+          @flips(r, c, other) == (patch < other and has_bit(@columns[patch], c))
+        }
+      }
+    }
+
+    if other != patch { rows &= ~@rows[other] }
+  }
+
+  words.lowest_bit(rows)
+}
+
+// Tries a block of eight choices side by side. Each has the columns of the patches that its number
+// has a bit for, and the own rows of the rest.
+inline fn Damage.are_enough<rank>(self, own_rows: [u64; rank], block: Size) -> Bool {
+  require block < 2, rank <= 4
+  claim if result {
+    every choice in 8 * block..8 * block + 8 {
+      @chosen(own_rows, u64(choice), rank).count() >= rank
+    }
+  }
+
+  var rows = [u64(0); 8], columns = [u64(0); 8]
+  for patch in 0..rank {
+    invariant every k in 0..8 {
+      Wires { rows: rows[k], columns: columns[k] } == @chosen(own_rows, u64(8 * block + k), patch)
+    }
+
+    (own_row, patch_columns) = (own_rows[patch], @columns[patch])
+    rows = lanes_of(k => rows[k] | if is_chosen(u64(8 * block + k), patch) { 0 } else { own_row })
+    columns = lanes_of(
+      k => columns[k] | if is_chosen(u64(8 * block + k), patch) { patch_columns } else { 0 }
+    )
+  }
+
+  words.lanes_where(k => rows[k].count_ones() + columns[k].count_ones() < rank) == 0
+}
+
+inline fn is_chosen(choice: u64, patch: Size) -> Bool {
+  require patch < 64
+  claim result == has_bit(choice, patch)
+
+  (choice >> patch) & 1 == 1
 }
 
 simd fn Damage.matched_wires<rank>(self, height: Size) -> Wires {
-  require height <= 64
-  claim @is_on(result, height)
+  require 1 <= height <= 64
+  claim @is_on(result, height) and @needs(result.count(), height)
 
   var bits = [u64(0); 64]
   @flip(edit bits[..height])
@@ -162,10 +271,4 @@ inline fn Damage.trade<rank>(edit self, patch: Size, other: Size, is_wanted: Boo
 
   @rows[other] ^= if is_wanted { @rows[patch] } else { 0 }
   @columns[patch] ^= if is_wanted { @columns[other] } else { 0 }
-}
-
-spec fn Damage.is_like<rank>(self, other: Damage<rank>) -> Bool {
-  every r in 0..64 {
-    every c in 0..64 { @flips(r, c, rank) == other.flips(r, c, rank) }
-  }
 }

@@ -8,7 +8,13 @@ pub inline fn low_bits(count: Int) -> u64 {
   u64.max_value() >> (64 - count)
 }
 
-pub inline fn lowest_bit(mask: u64) -> u64 { mask & (u64(0) -% mask) }
+pub inline fn lowest_bit(mask: u64) -> u64 {
+  claim every k in 0..64 {
+    if has_bit(result, k) { has_bit(mask, k) and k == result.trailing_zeros() }
+  }
+
+  mask & (u64(0) -% mask)
+}
 
 // Returns a word whose bits are all the same as one bit of `mask`.
 pub inline fn spread_bit(mask: u64, at: Size) -> u64 {
