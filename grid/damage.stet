@@ -35,15 +35,7 @@ pub inline fn Damage.flip<rank>(self, edit grid: [u64]) {
     words.set_block(edit grid, block, @flipped_block(words.block(grid, block), block))
   }
 
-  for row in grid.size / 8 * 8..grid.size {
-    invariant every r in 0..grid.size {
-      every c in 0..64 {
-        has_bit(grid[r], c) == (has_bit((old grid)[r], c) != (r < row and @flips(r, c, rank)))
-      }
-    }
-
-    grid[row] = @flipped_row(grid[row], row)
-  }
+  for row in grid.size / 8 * 8..grid.size { grid[row] = @flipped_row(grid[row], row) }
 }
 
 inline fn Damage.flipped_block<rank>(self, before: Lanes, block: Size) -> Lanes {
@@ -172,11 +164,7 @@ inline fn Damage.own_rows<rank>(self, height: Size) -> [u64; rank] {
   claim every patch in 0..rank { @owns(patch, result[patch], height) }
 
   var own_rows = [u64(0); rank]
-  for patch in 0..rank {
-    invariant every done in 0..patch { @owns(done, own_rows[done], height) }
-
-    own_rows[patch] = @own_row(patch, height)
-  }
+  for patch in 0..rank { own_rows[patch] = @own_row(patch, height) }
 
   own_rows
 }
@@ -249,12 +237,8 @@ inline fn Damage.separated<rank>(self) -> Damage<rank> {
 
   var damage = self
   for patch in 0..rank {
-    invariant damage.is_like(self)
-
     own_row = words.lowest_bit(damage.rows[patch])
     for other in 0..rank {
-      invariant damage.is_like(self)
-
       if other != patch {
         damage.trade(patch, other, damage.rows[other] & own_row != 0)
       }

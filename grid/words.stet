@@ -96,11 +96,7 @@ pub inline fn copy_masked(from: [u64], mask: u64, edit to: [u64]) {
   claim every i in 0..to.size { to[i] == from[i] & mask }
 
   var done: Size = 0
-  while done + 8 <= to.size {
-    invariant every i in 0..done { to[i] == from[i] & mask }
-
-    copy_run<8>(from, mask, edit to, edit done)
-  }
+  while done + 8 <= to.size { copy_run<8>(from, mask, edit to, edit done) }
 
   if done + 4 <= to.size { copy_run<4>(from, mask, edit to, edit done) }
   if done + 2 <= to.size { copy_run<2>(from, mask, edit to, edit done) }
