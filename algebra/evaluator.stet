@@ -2,27 +2,18 @@
 
 import ../grid/words { Lanes, lanes_of }
 import ./degree64
-import ./field { Field, long_product }
+import ./field { Field }
+import ./matrix { Matrix }
 
-// In GF(2^64), shifts can reach z^(2^4). In other fields, the table goes up to z^(2^7).
-const max_powers = 8
+// Item (j, i) is (x^i)^(2^j). It has no rows in GF(2^64), where shifts are quicker.
+pub type Evaluator { powers: Matrix }
 
-// For each block of eight i, (x^i)^(2^j) for each j. It's empty in GF(2^64).
-pub type Evaluator { blocks: List<[Lanes; max_powers]> }
-
-pub fn Evaluator.new(field: Field) -> Evaluator {
-  if field.degree == 64 { return Evaluator { blocks: [] } }
-
-  var blocks = List.filled((field.degree + 7) / 8, [[u64(0); 8]; max_powers])
-  for i in 0..field.degree {
-    var power = u64(1) << i
-    for edit powers in blocks[i / 8] {
-      powers[i % 8] = power
-      power = field.square(power)
-    }
+// It's for terms below z^(2^term_count). In GF(2^64) it always goes up to z^(2^4).
+pub fn Evaluator.new(field: Field, term_count: Size) -> Evaluator {
+  rows = if field.degree == 64 { 0 } else { term_count }
+  Evaluator {
+    powers: Matrix.new(field, rows, field.degree, (j, i) => field.square_often(u64(1) << i, j)),
   }
-
-  Evaluator { blocks }
 }
 
 // Sets images[i], for at least each i below `length`, to the sum over j below `count` of
@@ -37,7 +28,7 @@ pub inline fn Evaluator.evaluate<bits>(
   length: Size,
   edit images: [u64; 64],
 ) {
-  require first + count <= if bits == 64 { 5 } else { max_powers }, length <= 64
+  require first + count <= if bits == 64 { 5 } else { 8 }, length <= 64
 
   if bits == 64 {
     moved = lanes_of(j => terms[Int((u64(j) -% u64(first)) % 8)])
@@ -49,17 +40,20 @@ pub inline fn Evaluator.evaluate<bits>(
     }
   }
 
-  for block in 0..(length + 7) / 8 {
-    var highs = [u64(0); 8], lows = [u64(0); 8]
-    for j in 0..count {
-      (term, powers) = (terms[j], @blocks[block][first + j])
-      for k in 0..8 {
-        (high, low) = long_product<bits>(term, powers[k])
-        highs[k] ^= high
-        lows[k] ^= low
-      }
-    }
+  @by_table(field, terms[..count], first, length, edit images)
+}
 
-    words.set_block(edit images, block, lanes_of(k => field.reduce<bits>(highs[k], lows[k])))
+simd fn Evaluator.by_table(
+  self,
+  field: Field,
+  terms: [u64],
+  first: Size,
+  length: Size,
+  edit images: [u64; 64],
+) {
+  require length <= 64
+
+  for block in 0..(length + 7) / 8 {
+    words.set_block(edit images, block, @powers.multiply_band(field, terms, block, first))
   }
 }

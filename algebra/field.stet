@@ -145,19 +145,13 @@ pub fn Field.squaring_map(self, times: Size) -> LinearMap {
 }
 
 pub inline fn Field.product<bits>(self, a: u64, b: u64) -> u64 {
-  (high, low) = long_product<bits>(a, b)
-  @reduce<bits>(high, low)
-}
-
-// Returns the high and low words of a product before it's reduced.
-pub inline fn long_product<bits>(a: u64, b: u64) -> (u64, u64) {
   low = short_product(a, b)
-  if bits == 32 { return (0, low) }
+  if bits == 32 { return @reduce<bits>(0, low) }
 
   // Karatsuba's method makes the product from three of half the size.
   high = short_product(a >> 32, b >> 32)
   middle = short_product(a ^ (a >> 32), b ^ (b >> 32)) ^ high ^ low
-  (high ^ (middle >> 32), low ^ (middle <<% 32))
+  @reduce<bits>(high ^ (middle >> 32), low ^ (middle <<% 32))
 }
 
 pub inline fn Field.squared<bits>(self, a: u64) -> u64 {

@@ -44,14 +44,22 @@ pub simd fn Matrix.multiply(self, field: Field, vector: [u64], edit product: [u6
   }
 }
 
-// Returns eight items of that product, with zeros after its last.
-pub inline fn Matrix.multiply_band(self, field: Field, vector: [u64], band: Size = 0) -> Lanes {
-  require vector.size <= @rows, 8 * band < @columns
+// Returns eight items of that product, with zeros after its last. The vector's items may be for the
+// rows from `first_row` on.
+pub inline fn Matrix.multiply_band(
+  self,
+  field: Field,
+  vector: [u64],
+  band: Size = 0,
+  first_row: Size = 0,
+) -> Lanes {
+  require first_row + vector.size <= @rows, 8 * band < @columns
 
-  table = @table[band * @rows..][..vector.size]
+  table = @table[band * @rows + first_row..][..vector.size]
   match field.degree {
     3..=16 => sum_multiples<32, 4, 1>(field, table, vector)
     17..=32 => sum_multiples<32, 8, 1>(field, table, vector)
+    33..=48 => sum_multiples<63, 4, 3>(field, table, vector)
     64 => sum_multiples<64, 8, 2>(field, table, vector)
     else => sum_multiples<63, 4, 4>(field, table, vector)
   }

@@ -53,7 +53,7 @@ pub fn Solver.new(field: Field, length: Size, strength: Rank) -> Solver {
     strength,
     wire_finder: WireFinder.new(field, length, 2 * strength),
     pair_finder: PairFinder.new(field, length),
-    evaluator: Evaluator.new(field),
+    evaluator: Evaluator.new(field, 2 * strength),
     root: Box.of(field.squaring_map(field.degree + 1 - strength)),
   }
 }

@@ -6,7 +6,7 @@ type Setup { field: Field, evaluator: Evaluator, finder: PairFinder }
 
 fn Setup.new(degree: Int, length: Int) -> Setup {
   field = Field.new(degree)
-  Setup { evaluator: Evaluator.new(field), finder: PairFinder.new(field, length), field }
+  Setup { evaluator: Evaluator.new(field, 4), finder: PairFinder.new(field, length), field }
 }
 
 fn Setup.find(self, syndrome: Lanes) -> List<u64>? {

@@ -1,4 +1,4 @@
-// Helpers for working on words eight at a time. In a `simd fn`, each is an instruction or two.
+// Helpers for working on words eight at a time. They become vector code in a `simd fn`.
 
 pub type Lanes = [u64; 8]
 
@@ -14,13 +14,6 @@ pub inline fn lowest_bit(mask: u64) -> u64 {
   }
 
   mask & (u64(0) -% mask)
-}
-
-// Returns a word whose bits are all the same as one bit of `mask`.
-pub inline fn spread_bit(mask: u64, at: Size) -> u64 {
-  require at < 64
-
-  u64(0) -% ((mask >> at) & 1)
 }
 
 pub inline fn lanes_of(item: fn(Int) -> u64) -> Lanes {
@@ -42,7 +35,7 @@ pub inline fn lanes_where(test: fn(Int) -> Bool) -> u64 {
 pub inline fn is_zero(lanes: Lanes) -> Bool { lanes_where(k => lanes[k] != 0) == 0 }
 
 // Returns the last `count` words, and then zeros.
-pub inline fn last(words: [u64], count: Size) -> Lanes {
+inline fn last(words: [u64], count: Size) -> Lanes {
   require count <= 8, count <= words.size
 
   if words.size < 8 {
