@@ -1,7 +1,7 @@
 // The same code as gabidulin.stet, made faster for a strength up to 4, where the whole syndrome
 // fits in one vector.
 
-import ../grid/words { Lanes, lanes_of, lanes_where }
+import ../grid/words { Lanes }
 import ./degree64
 import ./field { Degree, Field }
 import ./gabidulin { Diagnosis, Length, canceling_checks, generator_matrix, weights }

@@ -7,7 +7,7 @@
 // the first r + 1 columns, from the last to the first, and are the weights with which those columns
 // add up to 0.
 
-import ../grid/words { Lanes, lanes_of, lanes_where }
+import ../grid/words { Lanes, lanes_of }
 import ./field { Field }
 
 pub const max_rows = 4

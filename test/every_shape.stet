@@ -1,17 +1,17 @@
 // Repairs a grid of every shape at every strength, with as many broken wires as the strength
-// allows.
+// allows, and with each smaller number that the decoder has a shortcut for.
 import crosswire { Code }
 import random { Rng }
 
 data WrongRepair { rows: Int, columns: Int, strength: Int }
 
-fn is_repaired(code: Code, edit rng: Rng) -> Bool {
+fn is_repaired(code: Code, broken_count: Size, edit rng: Rng) -> Bool {
   data = List.filled_by(code.data_rows, _ => rng.next() >> (64 - code.data_columns))
   var stored = List.filled(code.rows, u64(0))
   code.encode(data, edit stored)
 
   var grid = copy stored
-  for wire in rng.sample(List.filled_by(code.rows + code.columns, i => i), code.strength) {
+  for wire in rng.sample(List.filled_by(code.rows + code.columns, i => i), broken_count) {
     if wire < code.rows {
       grid[wire] ^= rng.next() >> (64 - code.columns)
     } else {
@@ -30,8 +30,9 @@ fn main() {
     for columns in 3..=64 {
       for strength in 1..=(min(rows, columns) - 1) / 2 {
         code = Code.new(rows, columns, strength)
-        for _ in 0..4 {
-          if not is_repaired(code, edit rng) { fail WrongRepair { rows, columns, strength } }
+        for trial in 0..8 {
+          count = if trial < 4 { min(trial, strength) } else { strength }
+          if not is_repaired(code, count, edit rng) { fail WrongRepair { rows, columns, strength } }
         }
       }
     }
