@@ -54,17 +54,25 @@ Heavier damage is usually refused, but it can look like light damage to some oth
 If that matters, raise the strength, or keep a checksum in the data.
 
 ## Speed
-These are from bench/main.stet, on one core of a Xeon with AVX2. They doubled at times when the machine was busy.
+These are from bench/main.stet, on one core of an AMD EPYC with AVX-512. They vary by a tenth or so from run to run.
 
 | Grid | Strength | Encode | Decode, undamaged | One broken wire | As many as the strength |
 |-|-:|-:|-:|-:|-:|
-| 8 by 8 | 2 | 15 ns | 23 ns | 150 ns | 280 ns |
-| 16 by 16 | 2 | 40 ns | 45 ns | 180 ns | 490 ns |
-| 32 by 32 | 4 | 160 ns | 160 ns | 740 ns | 2 µs |
-| 64 by 64 | 4 | 650 ns | 650 ns | 1.7 µs | 4.8 µs |
-| 64 by 64 | 31 | 870 ns | 900 ns | 13 µs | 110 µs |
+| 8 by 8 | 2 | 8 ns | 10 ns | 26 ns | 53 ns |
+| 16 by 16 | 2 | 17 ns | 25 ns | 44 ns | 83 ns |
+| 32 by 32 | 4 | 63 ns | 83 ns | 140 ns | 630 ns |
+| 64 by 16 | 2 | 69 ns | 55 ns | 110 ns | 260 ns |
+| 64 by 64 | 4 | 120 ns | 91 ns | 140 ns | 960 ns |
+| 64 by 64 | 31 | 92 ns | 110 ns | 6 µs | 87 µs |
 
-A code's tables take from about 3 KB to 800 KB, depending on its shape.
+bench/banks.stet times a whole caller, which encodes five banks of 50,000 grids and decodes each three times. A round of that spends about 90 ms in the codec, or twice as long with only AVX2.
+
+A code chooses its method from its shape, and they all give the same answers:
+- The quickest is for sides of up to 16 bits and a strength up to 2 (algebra/small.stet).
+- Any other code with a strength up to 4 uses vector code (algebra/light.stet). There a longer side of exactly 64 bits needs almost no tables, and is quicker than one a little under that.
+- Above strength 4, a repair takes several times as long (algebra/gabidulin.stet).
+
+A code's tables take from about 10 KB to 800 KB, depending on its shape.
 
 ## What's proved, and what's tested
 These are proved, for every shape and whatever the grid holds:
@@ -74,6 +82,6 @@ These are proved, for every shape and whatever the grid holds:
 - Encoding and decoding never allocate, and a decode never runs forever.
 - `Code.new` accepts exactly the shapes and strengths above.
 
-The algebra is only tested. That includes the main promise, that damage on no more wires than the strength is corrected exactly, and that a decode which succeeds leaves a valid grid. The tests try random damage on every shape at every strength, and every way to break one wire of a few small grids. They compare the field arithmetic and the code's equations with plain versions that work a bit at a time.
+The algebra is only tested. That includes the main promise, that damage on no more wires than the strength is corrected exactly, and that a decode which succeeds leaves a valid grid. The tests try random damage on every shape at every strength, and every way to break one wire of a few small grids. They compare the field arithmetic and the code's equations with plain versions that work a bit at a time. They also compare the faster methods' grids, data, wires and refusals with the general method's, on damage within the strength and beyond it. Which of several equally small sets of wires is named is only tested.
 
 That no grid can make a decode panic is also only tested. Some indexes, and that nothing is divided by zero, are checked at run time.
