@@ -1,0 +1,64 @@
+// Checks that every shape, at every strength, stores the same grids and gives the same answers as
+// it always has. The scripts beside this one run it again on each version of the vector code.
+import crosswire { Accept, Code }
+import random { Rng }
+
+// These are from the first version of the codec, which had one method and no shortcuts. The stored
+// format may never change, so nor may the first of them.
+const fixed = Digests { grids: 0xd023_6651_0d96_6582, answers: 0xbb41_642b_e8a3_2b58 }
+
+data Digests { grids: u64 = 0, answers: u64 = 0 }
+
+type Change = stored_grids(u64) | answers(u64)
+
+fn mix(edit digest: u64, words: [u64]) {
+  for word in words {
+    digest = ((digest ^ word) *% 0x9e37_79b9_7f4a_7c15).rotate_left(29) +% 1
+  }
+}
+
+// Flips the bits where some rows cross some columns, which is usually on just one wire.
+fn spoil(code: Code, edit grid: [u64], edit rng: Rng) {
+  var rows = rng.next(), columns = rng.next()
+  match rng.below(5) {
+    0 | 1 => rows = u64(1) << rng.below(code.rows)
+    2 | 3 => columns = u64(1) << rng.below(code.columns)
+    else => {}
+  }
+
+  for row in 0..code.rows {
+    if (rows >> row) & 1 == 1 { grid[row] ^= columns }
+  }
+}
+
+fn Digests.add(edit self, code: Code, edit rng: Rng) {
+  var data = List.filled_by(code.data_rows, _ => rng.next() >> (64 - code.data_columns))
+  var stored = List.filled(code.rows, u64.max_value())
+  code.encode(data, edit stored)
+  mix(edit @grids, stored)
+
+  // Stronger codes are slow to decode, and all use the same method.
+  if code.strength > 6 and rng.below(16) > 0 { return }
+  for count in [1, 2, code.strength - 1, code.strength, code.strength + 1] {
+    var grid = copy stored
+    for _ in 0..count { spoil(code, edit grid, edit rng) }
+    wires = code.decode(edit grid, edit data, Accept.all[rng.below(2)]) catch _ { continue }
+    mix(edit @answers, [u64(count), wires.rows, wires.columns])
+    mix(edit @answers, grid)
+    mix(edit @answers, data)
+  }
+}
+
+fn main() {
+  var found = Digests {}, rng = random.new(1)
+  for rows in 3..=64 {
+    for columns in 3..=64 {
+      for strength in 1..=(min(rows, columns) - 1) / 2 {
+        found.add(Code.new(rows, columns, strength), edit rng)
+      }
+    }
+  }
+
+  if found.grids != fixed.grids { fail Change.stored_grids(found.grids) }
+  if found.answers != fixed.answers { fail Change.answers(found.answers) }
+}
