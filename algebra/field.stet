@@ -7,26 +7,13 @@
 // that calls them becomes vector code. `bits` is 32 for a degree up to 32, 64 for the degree 64,
 // whose modulus is then a constant, and 63 for any degree at all.
 
+import ../theory/ring { Degree, moduli }
 import ./linear { LinearMap }
-
-pub type Degree = Int where 3 <= it <= 64
 
 // Fields up to this size multiply by logarithms, whose tables take 4 bytes for each element.
 pub const max_tabled_degree = 16
 
 pub type Exponent = Int where 0 <= it < 64
-
-// The modulus of each degree m, from 3 up, without its term x^m. Each is primitive, and has three
-// or five terms, of which the second is at most x^(m/2), as `reduce` needs. Stored grids depend on
-// these, so they can never change.
-const moduli: [u64; 62] = [
-  0x3, 0x3, 0x5, 0x3, 0x3, 0x1d, 0x11, 0x9, 0x5, 0x53, 0x1b, 0x2b,
-  0x3, 0x2d, 0x9, 0x81, 0x27, 0x9, 0x5, 0x3, 0x21, 0x1b, 0x9, 0x47,
-  0x27, 0x9, 0x5, 0x53, 0x9, 0xc5, 0x2001, 0x119, 0x5, 0x801, 0x53, 0x63,
-  0x11, 0x39, 0x9, 0x99, 0x59, 0x65, 0x1b, 0x1c1, 0x21, 0x291, 0x201, 0x1d,
-  0x4b, 0x9, 0x47, 0x149, 0x1000001, 0x95, 0x81, 0x80001, 0x95, 0x3, 0x27, 0x69,
-  0x3, 0x1b,
-]
 
 pub type Field {
   pub readonly degree: Degree,

@@ -4,7 +4,8 @@
 // strength. Taken as matrices of bits, any two codewords differ by a rank of more than that. The
 // last 2 * strength symbols are the checks, and the rest are the data.
 
-import ./field { Degree, Field }
+import ../theory/ring { Degree }
+import ./field { Field }
 import ./kernel { kernel }
 import ./locator
 import ./matrix { Matrix }

@@ -2,8 +2,9 @@
 // fits in one vector.
 
 import ../grid/words { Lanes }
+import ../theory/ring { Degree }
 import ./degree64
-import ./field { Degree, Field }
+import ./field { Field }
 import ./gabidulin { Diagnosis, Length, canceling_checks, generator_matrix, weights }
 import ./matrix { Matrix }
 import ./solver { Error, FactoringCode, Rank, Solver }

@@ -1,5 +1,5 @@
 import random
-import ./field { Degree }
+import ../theory/ring { Degree }
 import ../tests/plain
 
 type SmallSide = Int where 0 <= it <= 17

@@ -1,5 +1,5 @@
 import random { Rng }
-import ./field { Degree }
+import ../theory/ring { Degree }
 import ../tests/plain
 
 type Rows = Int where 2 <= it <= max_rows

@@ -1,5 +1,5 @@
 import random
-import ./field { Degree }
+import ../theory/ring { Degree }
 import ../tests/plain
 
 type Count = Int where 1 <= it <= 20

@@ -2,7 +2,8 @@
 // The whole syndrome then fits in one word, and an error can be read from tables of logarithms.
 
 import ../grid/words { lanes_of }
-import ./field { Degree, Field }
+import ../theory/ring { Degree }
+import ./field { Field }
 import ./gabidulin { Diagnosis, Length }
 import ./solver { Error, FactoringCode, Solver }
 

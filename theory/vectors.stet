@@ -1,0 +1,255 @@
+// Words as vectors of bits: their sums, and when they're independent.
+
+pub spec fn first_bits(word: u64, count: Int) -> u64 {
+  opaque
+
+  if count >= 64 { word } else if count <= 0 { 0 } else { word & (u64.max_value() >> (64 - count)) }
+}
+
+// Whether a word has no bit beyond its first `count`.
+pub spec fn fits(word: u64, count: Int) -> Bool { first_bits(word, count) == word }
+
+pub spec fn all_fit(words: [u64], count: Int) -> Bool {
+  every i in 0..words.size { fits(words[i], count) }
+}
+
+// The word that has just this bit.
+pub spec fn unit(bit: Int) -> u64 {
+  opaque
+
+  if 0 <= bit < 64 { u64(1) << bit } else { 0 }
+}
+
+// A list's item, or 0 outside the list.
+pub spec fn nth(words: [u64], i: Int) -> u64 {
+  if 0 <= i < words.size { words[i] } else { 0 }
+}
+
+// The sum of those of the first `count` words for which `mask` has a bit.
+pub spec fn pick(words: [u64], mask: u64, count: Int) -> u64 {
+  if count <= 0 { return 0 }
+  pick(words, mask, count - 1) ^ if has_bit(mask, count - 1) { nth(words, count - 1) } else { 0 }
+}
+
+pub spec fn are_independent(words: [u64]) -> Bool {
+  opaque
+
+  words.size <= 64 and every mask: u64 {
+    if pick(words, mask, words.size) == 0 { first_bits(mask, words.size) == 0 }
+  }
+}
+
+proof fn first_bits_fit(word: u64, count: Int) {
+  about first_bits(word, count)
+  claim fits(first_bits(word, count), count) and fits(0, count)
+}
+
+pub proof fn first_bits_add(a: u64, b: u64, count: Int) {
+  about first_bits(a ^ b, count)
+  claim first_bits(a ^ b, count) == first_bits(a, count) ^ first_bits(b, count)
+}
+
+pub proof fn first_bits_by_mask(word: u64, count: Int) {
+  require 1 <= count <= 64
+  claim first_bits(word, count) == word & (u64.max_value() >> (64 - count))
+  claim fits(word, count) == (word <= u64.max_value() >> (64 - count))
+}
+
+pub proof fn fits_by_width(word: u64, count: Int) {
+  require 0 <= count <= 64
+  claim fits(word, count) == (word.bit_width() <= count)
+}
+
+pub proof fn bits_of_first_bits(word: u64, count: Int) {
+  claim every k in 0..64 {
+    has_bit(first_bits(word, count), k) == (k < count and has_bit(word, k))
+  }
+}
+
+pub proof fn part_fits(part: u64, whole: u64, count: Int) {
+  require fits(whole, count), part & ~whole == 0
+  claim fits(part, count)
+}
+
+pub proof fn fits_more(word: u64, count: Int, more: Int) {
+  require fits(word, count), count <= more
+  claim fits(word, more)
+}
+
+pub proof fn bits_of_unit(bit: Int, count: Int) {
+  require 0 <= bit < 64
+  claim unit(bit) == u64(1) << bit and unit(bit) != 0
+  claim fits(unit(bit), count) == (bit < count)
+  claim every k in 0..64 { has_bit(unit(bit), k) == (k == bit) }
+}
+
+pub proof fn bit_of_sum(a: u64, b: u64, k: Int) {
+  claim has_bit(a ^ b, k) == (has_bit(a, k) != has_bit(b, k))
+}
+
+pub proof fn same_bits(a: u64, b: u64) {
+  require every k in 0..64 { has_bit(a, k) == has_bit(b, k) }
+  claim a == b
+
+  k = (a ^ b).trailing_zeros()
+  prove if a != b { has_bit(a, k) != has_bit(b, k) }
+}
+
+pub proof fn picks_add(words: [u64], a: u64, b: u64, count: Int) {
+  claim pick(words, a ^ b, count) == pick(words, a, count) ^ pick(words, b, count)
+  claim pick(words, 0, count) == 0
+
+  bit_of_sum(a, b, count - 1)
+  if count > 0 { picks_add(words, a, b, count - 1) }
+}
+
+pub proof fn pick_one(words: [u64], i: Int, count: Int) {
+  require 0 <= i < 64
+  claim pick(words, unit(i), count) == if i < count { nth(words, i) } else { 0 }
+
+  bits_of_unit(i, 64)
+  if count > 0 { pick_one(words, i, count - 1) }
+}
+
+pub proof fn same_picks(a: [u64], b: [u64], mask: u64, count: Int) {
+  require every i in 0..count {
+    if has_bit(mask, i) { nth(a, i) == nth(b, i) }
+  }
+
+  claim pick(a, mask, count) == pick(b, mask, count)
+
+  if count > 0 { same_picks(a, b, mask, count - 1) }
+}
+
+pub proof fn pick_stops(words: [u64], mask: u64, count: Int, more: Int) {
+  require 0 <= count <= more, fits(mask, count) or words.size <= count
+  claim pick(words, mask, more) == pick(words, mask, count)
+
+  bits_of_first_bits(mask, count)
+  if more > count { pick_stops(words, mask, count, more - 1) }
+}
+
+pub proof fn pick_fits(words: [u64], mask: u64, count: Int, width: Int) {
+  require all_fit(words, width)
+  claim fits(pick(words, mask, count), width)
+
+  first_bits_add(pick(words, mask, count - 1), nth(words, count - 1), width)
+  first_bits_fit(0, width)
+  if count > 0 { pick_fits(words, mask, count - 1, width) }
+}
+
+// Words are independent if each has a bit that no earlier one has.
+pub proof fn staircase_is_independent(words: [u64], steps: [Int]) {
+  require words.size == steps.size <= 64
+  require every j in 0..words.size { has_bit(words[j], steps[j]) }
+  require every j in 0..words.size {
+    every i in 0..j { not has_bit(words[i], steps[j]) }
+  }
+
+  claim are_independent(words)
+
+  prove every mask: u64 {
+    if pick(words, mask, words.size) == 0 { first_bits(mask, words.size) == 0 }
+  } by {
+    staircase_has_no_zero_sum(words, steps, mask, words.size)
+  }
+}
+
+proof fn staircase_has_no_zero_sum(words: [u64], steps: [Int], mask: u64, count: Int) {
+  require 0 <= count <= words.size, words.size == steps.size <= 64, pick(words, mask, count) == 0
+  require every j in 0..words.size { has_bit(words[j], steps[j]) }
+  require every j in 0..words.size {
+    every i in 0..j { not has_bit(words[i], steps[j]) }
+  }
+
+  claim first_bits(mask, count) == 0
+
+  if count > 0 {
+    pick_lacks_bit(words, mask, count - 1, steps[count - 1])
+    prove not has_bit(mask, count - 1)
+    staircase_has_no_zero_sum(words, steps, mask, count - 1)
+  }
+}
+
+pub proof fn pick_lacks_bit(words: [u64], mask: u64, count: Int, bit: Int) {
+  require every i in 0..count { not (has_bit(mask, i) and has_bit(nth(words, i), bit)) }
+  claim not has_bit(pick(words, mask, count), bit)
+
+  if count > 0 { pick_lacks_bit(words, mask, count - 1, bit) }
+}
+
+// A step of Gaussian elimination, which adds the pivot to a word that has this bit.
+pub spec fn clear_by(word: u64, bit: Int, pivot: u64) -> u64 {
+  if has_bit(word, bit) { word ^ pivot } else { word }
+}
+
+pub proof fn clearing_adds(a: u64, b: u64, bit: Int, pivot: u64) {
+  claim clear_by(a ^ b, bit, pivot) == clear_by(a, bit, pivot) ^ clear_by(b, bit, pivot)
+
+  bit_of_sum(a, b, bit)
+}
+
+// If `among` names more words than `bits` has bits, some of them have a sum with none of those
+// bits. This finds them, by eliminating one bit at a time.
+pub spec fn canceling(words: [u64], among: u64, bits: u64) -> u64 {
+  opaque
+
+  require words.size <= 64, fits(among, words.size), among.count_ones() > bits.count_ones()
+  claim result != 0 and result & ~among == 0 and pick(words, result, words.size) & bits == 0
+  decreases bits
+
+  if bits == 0 { return among }
+  bit = bits.trailing_zeros()
+  rest = bits & ~(u64(1) << bit)
+  prove rest < bits and rest.count_ones() == bits.count_ones() - 1
+  found =
+    range_list(0, words.size).find_where(i => has_bit(among, i) and has_bit(nth(words, i), bit))
+  if found is some(pivot) {
+    cleared = words.map(word => clear_by(word, bit, words[pivot]))
+    others = among & ~(u64(1) << pivot)
+    prove has_bit(among, pivot) and has_bit(words[pivot], bit)
+    prove others.count_ones() == among.count_ones() - 1
+    part_fits(others, among, words.size)
+    mask = canceling(cleared, others, rest)
+    pick_of_cleared(words, cleared, bit, words[pivot], mask, words.size)
+    picks_add(words, mask, unit(pivot), words.size)
+    pick_one(words, pivot, words.size)
+    prove unit(pivot) == u64(1) << pivot
+    sum = pick(words, mask, words.size)
+    bit_of_sum(sum, words[pivot], bit)
+    prove not has_bit(pick(cleared, mask, words.size), bit)
+    prove pick(cleared, mask, words.size) & rest == 0
+    prove pick(cleared, mask, words.size) & bits == 0 by bits
+    return if has_bit(pick(words, mask, words.size), bit) { mask ^ unit(pivot) } else { mask }
+  }
+
+  mask = canceling(words, among, rest)
+  prove every i in 0..words.size {
+    not (has_bit(among, range_list(0, words.size)[i]) and has_bit(words[i], bit))
+  }
+
+  prove every i in 0..64 {
+    if has_bit(mask, i) { has_bit(among, i) }
+  }
+
+  pick_lacks_bit(words, mask, words.size, bit)
+  mask
+}
+
+proof fn pick_of_cleared(
+  words: [u64],
+  cleared: [u64],
+  bit: Int,
+  pivot: u64,
+  mask: u64,
+  count: Int,
+) {
+  require count <= words.size, cleared.size == words.size
+  require every i in 0..words.size { cleared[i] == clear_by(words[i], bit, pivot) }
+  claim pick(cleared, mask, count) == clear_by(pick(words, mask, count), bit, pivot)
+
+  if count > 0 {
+    pick_of_cleared(words, cleared, bit, pivot, mask, count - 1)
+    clearing_adds(pick(words, mask, count - 1), words[count - 1], bit, pivot)
+  }
+}
