@@ -29,7 +29,7 @@ pub fn WireFinder.new(field: Field, length: Size, check_count: Size) -> WireFind
     factors: inverses[..length].map(
       inverse => lanes_of(j => field.square_often(inverse, max(j - 1, 0)))
     ),
-    lowering: Box.of(LinearMap.new(field.degree, bit => inverses[field.degree - bit.bit_width()])),
+    lowering: Box.of(LinearMap.new(inverses.reversed())),
   }
 }
 

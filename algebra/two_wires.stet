@@ -41,12 +41,19 @@ pub fn PairFinder.new(field: Field, length: Size) -> PairFinder {
 fn quadratic_root_map(field: Field) -> LinearMap {
   var images = [u64(0); 64], rootless: u64 = 0
   for i in 0..field.degree { images[i] = field.square(u64(1) << i) ^ (u64(1) << i) }
-  LinearMap.new(field.degree, w => {
-    if source_of(w, images, field.degree) is some(root) { return root }
-    if rootless == 0 { rootless = w }
-    source_of(w ^ rootless, images, field.degree)
-      else panic("two rootless elements had a rootless sum")
-  })
+  var roots = List<u64>()
+  for i in 0..field.degree {
+    w = u64(1) << i
+    var root = source_of(w, images, field.degree)
+    if root is none {
+      if rootless == 0 { rootless = w }
+      root = source_of(w ^ rootless, images, field.degree)
+    }
+
+    roots.push(root else panic("two rootless elements had a rootless sum"))
+  }
+
+  LinearMap.new(roots)
 }
 
 // The image of 1 is 0, so its place is free for the target.

@@ -156,15 +156,21 @@ fn check_primitive(m: Degree) -> Bool {
   true
 }
 
+spec fn is_good_modulus(m: Degree) -> Bool {
+  opaque
+
+  has_bit_traces(m) and (m > max_tabled_degree or is_primitive(m))
+}
+
 type Verdict { is_sound: Bool }
   claim if @is_sound {
-    every m in 3..65 {
-      has_bit_traces(m) and (m > max_tabled_degree or is_primitive(m))
-    }
+    every m: Degree { is_good_modulus(m) }
   }
 
 fn check_moduli() -> Verdict {
   for m in 3..65 {
+    invariant every done in 3..m { is_good_modulus(done) }
+
     if not check_traces(m) or (m <= max_tabled_degree and not check_primitive(m)) {
       return Verdict { is_sound: false }
     }
@@ -183,7 +189,7 @@ proof fn modulus_is_sound(m: Degree) {
 
 proof fn verdict_holds(found: Verdict, m: Degree) {
   require found.is_sound
-  claim has_bit_traces(m) and (m > max_tabled_degree or is_primitive(m))
+  claim is_good_modulus(m)
 }
 
 proof fn trace_adds(m: Degree, a: u64, b: u64, count: Int) {

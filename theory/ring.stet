@@ -60,14 +60,23 @@ pub spec fn power(m: Degree, a: u64, exponent: Int) -> u64 {
   if exponent <= 0 { 1 } else { times(m, power(m, a, exponent - 1), a) }
 }
 
-// After the step `prove by_algebra(m)`, the prover expands and reorders products by itself. That
-// would swamp a proof that has many of them, so it's only done on request.
-pub spec fn by_algebra(m: Degree) -> Bool {
+// After the step `prove by_expanding(m)`, the prover multiplies out sums by itself, and after
+// `prove by_reordering(m)` it reorders factors. Either would swamp a proof that has many products,
+// so they're only done on request.
+pub spec fn by_expanding(m: Degree) -> Bool {
   opaque
 
   claim result
 
   m >= 3
+}
+
+pub spec fn by_reordering(m: Degree) -> Bool {
+  opaque
+
+  claim result
+
+  m <= 64
 }
 
 pub proof fn times_x_adds(m: Degree, a: u64, b: u64) {
@@ -144,7 +153,7 @@ proof fn horner_associates(m: Degree, a: u64, b: u64, c: u64) {
 }
 
 pub proof fn commutes(m: Degree, a: u64, b: u64) {
-  about by_algebra(m), times(m, a, b)
+  about by_reordering(m), times(m, a, b)
   claim times(m, a, b) == times(m, b, a)
 
   horner_of_one(m, first_bits(a, m))
@@ -159,7 +168,7 @@ pub proof fn swaps(m: Degree, a: u64, b: u64, c: u64) {
 }
 
 pub proof fn associates(m: Degree, a: u64, b: u64, c: u64) {
-  about by_algebra(m), times(m, times(m, a, b), c)
+  about by_reordering(m), times(m, times(m, a, b), c)
   claim times(m, times(m, a, b), c) == times(m, a, times(m, b, c))
 
   commutes(m, a, b)
@@ -168,13 +177,37 @@ pub proof fn associates(m: Degree, a: u64, b: u64, c: u64) {
 }
 
 pub proof fn distributes(m: Degree, a: u64, b: u64, c: u64) {
-  about by_algebra(m), times(m, a, b ^ c)
   claim times(m, a, b ^ c) == times(m, a, b) ^ times(m, a, c)
   claim times(m, b ^ c, a) == times(m, b, a) ^ times(m, c, a)
 
   vectors.first_bits_add(b, c, m)
   horner_adds(m, first_bits(a, m), first_bits(b, m), first_bits(c, m))
   horner_adds_elements(m, first_bits(b, m), first_bits(c, m), first_bits(a, m))
+}
+
+pub proof fn distributes_over_four(m: Degree, factor: u64, a: u64, b: u64, c: u64, d: u64) {
+  claim times(m, factor, a ^ b ^ c ^ d)
+    == times(m, factor, a) ^ times(m, factor, b) ^ times(m, factor, c) ^ times(m, factor, d)
+  claim times(m, a ^ b ^ c ^ d, factor)
+    == times(m, a, factor) ^ times(m, b, factor) ^ times(m, c, factor) ^ times(m, d, factor)
+
+  distributes(m, factor, a, b)
+  distributes(m, factor, a ^ b, c)
+  distributes(m, factor, a ^ b ^ c, d)
+}
+
+proof fn expands_right(m: Degree, a: u64, b: u64, c: u64) {
+  about by_expanding(m), times(m, a, b ^ c)
+  claim times(m, a, b ^ c) == times(m, a, b) ^ times(m, a, c)
+
+  distributes(m, a, b, c)
+}
+
+proof fn expands_left(m: Degree, a: u64, b: u64, c: u64) {
+  about by_expanding(m), times(m, b ^ c, a)
+  claim times(m, b ^ c, a) == times(m, b, a) ^ times(m, c, a)
+
+  distributes(m, a, b, c)
 }
 
 pub proof fn times_zero(m: Degree, a: u64, b: u64) {
@@ -211,13 +244,15 @@ pub proof fn ignores_high_bits(m: Degree, a: u64, b: u64) {
 pub proof fn regroups(m: Degree, a: u64, b: u64, c: u64, d: u64) {
   claim times(m, times(m, a, b), times(m, c, d)) == times(m, times(m, a, c), times(m, b, d))
 
-  prove by_algebra(m)
+  prove by_reordering(m)
 }
 
 pub proof fn square_adds(m: Degree, a: u64, b: u64) {
   claim square(m, a ^ b) == square(m, a) ^ square(m, b)
 
-  prove by_algebra(m)
+  prove by_expanding(m)
+
+  commutes(m, a, b)
 }
 
 pub proof fn raised_adds(m: Degree, a: u64, b: u64, count: Int) {

@@ -66,6 +66,12 @@ pub proof fn bits_of_first_bits(word: u64, count: Int) {
   }
 }
 
+pub proof fn one_more_bit(word: u64, i: Int) {
+  require 0 <= i < 64
+  claim first_bits(word, i + 1)
+    == if has_bit(word, i) { first_bits(word, i) ^ unit(i) } else { first_bits(word, i) }
+}
+
 pub proof fn part_fits(part: u64, whole: u64, count: Int) {
   require fits(whole, count), part & ~whole == 0
   claim fits(part, count)
@@ -74,6 +80,15 @@ pub proof fn part_fits(part: u64, whole: u64, count: Int) {
 pub proof fn fits_more(word: u64, count: Int, more: Int) {
   require fits(word, count), count <= more
   claim fits(word, more)
+}
+
+pub proof fn shifted_fits(word: u64, count: Int, shift: Int) {
+  require 0 <= shift < 64, 0 <= count <= 64, fits(word, count)
+  claim fits(word >> shift, count - shift) and fits(word <<% shift, count + shift)
+}
+
+pub proof fn sums_regroup(a: u64, b: u64, c: u64, d: u64) {
+  claim (a ^ b) ^ (c ^ d) == (a ^ c) ^ (b ^ d)
 }
 
 pub proof fn bits_of_unit(bit: Int, count: Int) {
