@@ -163,9 +163,13 @@ spec fn is_good_modulus(m: Degree) -> Bool {
 }
 
 type Verdict { is_sound: Bool }
-  claim if @is_sound {
-    every m: Degree { is_good_modulus(m) }
-  }
+  claim if @is_sound { are_good_below(65) }
+
+spec fn are_good_below(limit: Int) -> Bool {
+  opaque
+
+  every m in 3..min(limit, 65) { is_good_modulus(m) }
+}
 
 fn check_moduli() -> Verdict {
   for m in 3..65 {
@@ -184,11 +188,17 @@ const verdict: Verdict = check_moduli()
 proof fn modulus_is_sound(m: Degree) {
   claim has_bit_traces(m) and (m > max_tabled_degree or is_primitive(m))
 
-  verdict_holds(verdict, m)
+  verdict_holds(verdict)
+  one_is_good(m, 65)
 }
 
-proof fn verdict_holds(found: Verdict, m: Degree) {
+proof fn verdict_holds(found: Verdict) {
   require found.is_sound
+  claim are_good_below(65)
+}
+
+proof fn one_is_good(m: Degree, limit: Int) {
+  require are_good_below(limit), m < limit
   claim is_good_modulus(m)
 }
 
@@ -445,4 +455,14 @@ pub proof fn has_a_logarithm(m: Degree, a: u64) {
 
     pigeonhole_in_range(all, element => Int(u16.wrap(element)), 1, order_of(m) + 1)
   }
+}
+
+pub proof fn divides(m: Degree, a: u64, divisor: u64, inverse: u64) {
+  require fits(a, m), times(m, divisor, inverse) == 1
+  claim times(m, times(m, a, inverse), divisor) == a
+    and times(m, times(m, a, divisor), inverse) == a
+
+  ring.swaps(m, a, inverse, divisor)
+  ring.associates(m, a, divisor, inverse)
+  ring.times_one(m, a)
 }

@@ -82,6 +82,13 @@ pub proof fn fits_more(word: u64, count: Int, more: Int) {
   claim fits(word, more)
 }
 
+pub proof fn all_fit_more(words: [u64], count: Int, more: Int) {
+  require all_fit(words, count), count <= more
+  claim all_fit(words, more)
+
+  prove every i in 0..words.size { fits(words[i], more) } by { fits_more(words[i], count, more) }
+}
+
 pub proof fn shifted_fits(word: u64, count: Int, shift: Int) {
   require 0 <= shift < 64, 0 <= count <= 64, fits(word, count)
   claim fits(word >> shift, count - shift) and fits(word <<% shift, count + shift)
@@ -108,6 +115,16 @@ pub proof fn same_bits(a: u64, b: u64) {
 
   k = (a ^ b).trailing_zeros()
   prove if a != b { has_bit(a, k) != has_bit(b, k) }
+}
+
+pub proof fn has_no_zero_sum(words: [u64], mask: u64) {
+  require are_independent(words), pick(words, mask, words.size) == 0
+  claim first_bits(mask, words.size) == 0
+}
+
+pub proof fn sum_fits(a: u64, b: u64, count: Int) {
+  require fits(a, count), fits(b, count)
+  claim fits(a ^ b, count)
 }
 
 pub proof fn picks_add(words: [u64], a: u64, b: u64, count: Int) {
