@@ -1,6 +1,7 @@
 // Helpers for working on words eight at a time. They become vector code in a `simd fn`.
 
 pub type Lanes = [u64; 8]
+pub type Lane = Int where 0 <= it < 8
 
 pub inline fn low_bits(count: Int) -> u64 {
   require 1 <= count <= 64
@@ -23,7 +24,9 @@ pub inline fn lanes_of(item: fn(Int) -> u64) -> Lanes {
 }
 
 // Returns a mask with a bit for each lane that passes the test.
-pub inline fn lanes_where(test: fn(Int) -> Bool) -> u64 {
+pub inline fn lanes_where(test: fn(Lane) -> Bool) -> u64 {
+  claim result < 256 and every k in 0..8 { has_bit(result, k) == test(k) }
+
   var found: u64 = 0
   for k in 0..8 {
     found |= if test(k) { u64(1) << k } else { 0 }
@@ -32,7 +35,11 @@ pub inline fn lanes_where(test: fn(Int) -> Bool) -> u64 {
   found
 }
 
-pub inline fn is_zero(lanes: Lanes) -> Bool { lanes_where(k => lanes[k] != 0) == 0 }
+pub inline fn is_zero(lanes: Lanes) -> Bool {
+  claim result == every k in 0..8 { lanes[k] == 0 }
+
+  lanes_where(k => lanes[k] != 0) == 0
+}
 
 // Returns the last `count` words, and then zeros.
 inline fn last(words: [u64], count: Size) -> Lanes {
@@ -72,12 +79,17 @@ pub inline fn padded(words: [u64]) -> [Lanes; 8] {
 
 pub inline fn block(words: [u64], number: Size) -> Lanes {
   require 8 * number + 8 <= words.size
+  claim every k in 0..8 { result[k] == words[8 * number + k] }
 
   lanes_of(k => words[8 * number + k])
 }
 
 pub inline fn set_block(edit words: [u64], number: Size, lanes: Lanes) {
   require 8 * number + 8 <= words.size
+  claim every i in 0..words.size {
+    words[i]
+      == if 8 * number <= i < 8 * number + 8 { lanes[i - 8 * number] } else { (old words)[i] }
+  }
 
   for k in 0..8 { words[8 * number + k] = lanes[k] }
 }
@@ -136,9 +148,12 @@ pub inline fn prefetch_ahead(grid: [u64]) {
 // Returns a mask of the zeros among the first `count` words.
 pub inline fn zeros(words: [u64; 64], count: Size) -> u64 {
   require 1 <= count <= 64
+  claim every i in 0..64 { has_bit(result, i) == (i < count and words[i] == 0) }
 
   var found: u64 = 0
   for block in 0..(count + 7) / 8 {
+    invariant every i in 0..64 { has_bit(found, i) == (i < 8 * block and words[i] == 0) }
+
     found |= lanes_where(k => words[8 * block + k] == 0) <<% (8 * block)
   }
 

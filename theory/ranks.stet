@@ -297,11 +297,17 @@ spec fn Factors.shortened(self, length: Int, width: Int) -> Factors {
     vectors.sum_fits(@values[l], added, width)
   }
 
+  prove 0 <= at < @count() and has_bit(mask, at)
+  prove moved[at] == added ^ added
   prove moved[at] == 0
   shorter = Factors { locators: @locators.without(at), values: moved.without(at) }
   prove every i in 0..64 { shorter.symbol(i) == @symbol(i) } by {
     values_shift(@locators, @values, moved, mask, added, i, @count())
     zero_pair_drops(@locators, moved, at, i, @count() - 1)
+    prove not has_bit(pick(@locators, mask, @count()), i)
+    prove symbol_of(@locators, moved, i, @count()) == @symbol(i)
+    prove shorter.count() == @count() - 1
+    prove shorter.symbol(i) == symbol_of(@locators, moved, i, @count())
   }
 
   shorter

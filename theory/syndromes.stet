@@ -405,6 +405,17 @@ pub spec fn later_terms(m: Degree, locators: [u64], values: [u64], step: Int, co
   moore_sum(m, after, values, 0, count) ^ moore_sum(m, after, values, 0, step + 1)
 }
 
+pub proof fn one_more_term(m: Degree, locators: [u64], values: [u64], step: Int, l: Int) {
+  require 0 <= l < locators.size
+
+  spec term = times(m, nth(values, l), eliminated(m, locators, locators[l], step))
+  claim later_terms(m, locators, values, step, l + 1)
+    == later_terms(m, locators, values, step, l) ^ term
+
+  after = locators_after(m, locators, step)
+  prove moore_sum(m, after, values, 0, l + 1) == moore_sum(m, after, values, 0, l) ^ term
+}
+
 pub proof fn substitutes_back(
   m: Degree,
   locators: [u64],

@@ -94,6 +94,8 @@ pub proof fn shifted_fits(word: u64, count: Int, shift: Int) {
   claim fits(word >> shift, count - shift) and fits(word <<% shift, count + shift)
 }
 
+pub proof fn sums_associate(a: u64, b: u64, c: u64) { claim (a ^ b) ^ c == a ^ (b ^ c) }
+
 pub proof fn sums_regroup(a: u64, b: u64, c: u64, d: u64) {
   claim (a ^ b) ^ (c ^ d) == (a ^ c) ^ (b ^ d)
 }
@@ -266,6 +268,37 @@ pub spec fn canceling(words: [u64], among: u64, bits: u64) -> u64 {
 
   pick_lacks_bit(words, mask, words.size, bit)
   mask
+}
+
+// A mask of some independent words, whose sum isn't 0 but has none of these bits.
+pub spec fn sum_outside(words: [u64], bits: u64) -> u64 {
+  opaque
+
+  require are_independent(words), words.size > bits.count_ones()
+  claim pick(words, result, words.size) != 0 and pick(words, result, words.size) & bits == 0
+
+  all = first_bits(u64.max_value(), words.size)
+  prove words.size <= 64
+  count_of_first_bits(words.size)
+  mask = canceling(words, all, bits)
+  part_fits(mask, all, words.size)
+  if pick(words, mask, words.size) == 0 { has_no_zero_sum(words, mask) }
+  mask
+}
+
+proof fn count_of_first_bits(count: Int) {
+  require 0 <= count <= 64
+  claim first_bits(u64.max_value(), count).count_ones() == count
+}
+
+pub spec fn with_bit(mask: u64, bit: Int) -> u64 {
+  opaque
+
+  require 0 <= bit < 64
+  claim result.count_ones() == mask.count_ones() + Int(not has_bit(mask, bit))
+  claim every k in 0..64 { has_bit(result, k) == (has_bit(mask, k) or k == bit) }
+
+  mask | (u64(1) << bit)
 }
 
 proof fn pick_of_cleared(
