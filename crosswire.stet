@@ -12,7 +12,7 @@
 
 pub module
 
-import ./algebra/gabidulin { Diagnosis, Gabidulin }
+import ./algebra/gabidulin { Gabidulin }
 import ./algebra/light { Light }
 import ./algebra/small { Small }
 import ./algebra/solver { Error, FactoringCode }
@@ -20,6 +20,7 @@ import ./grid/damage { Damage }
 import ./grid/transpose { append_columns, transpose }
 import ./grid/wires { smallest_cover }
 import ./grid/words { low_bits }
+import ./theory/decoding { Diagnosis }
 
 pub type Wires = wires.Wires
 

@@ -3,6 +3,7 @@
 import ../grid/words { Lanes, lanes_of }
 import ./degree64
 import ./field { Field }
+import ./gabidulin { conjugates }
 import ./matrix { Matrix }
 
 // Item (j, i) is (x^i)^(2^j). It has no rows in GF(2^64), where shifts are quicker.
@@ -11,9 +12,7 @@ pub type Evaluator { powers: Matrix }
 // It's for terms below z^(2^term_count). In GF(2^64) it always goes up to z^(2^4).
 pub fn Evaluator.new(field: Field, term_count: Size) -> Evaluator {
   rows = if field.degree == 64 { 0 } else { term_count }
-  Evaluator {
-    powers: Matrix.new(field, rows, field.degree, (j, i) => field.square_often(u64(1) << i, j)),
-  }
+  Evaluator { powers: Matrix.new(field, field.degree, conjugates(field, field.degree, rows)) }
 }
 
 // Sets images[i], for at least each i below `length`, to the sum over j below `count` of

@@ -240,17 +240,24 @@ pub fn Field.square_often(self, a: u64, count: Size) -> u64 {
   conjugate
 }
 
-// The same as a map. `degree` squarings bring an element back, so one fewer is its square root.
-pub fn Field.squaring_map(self, count: Size) -> LinearMap {
-  claim result.is_squaring(@degree, count)
-
-  prove fits(2, @degree)
-  images = @powers_of(@square_often(2, count), @degree)
-  prove every i in 0..@degree { images[i] == raised(@degree, unit(i), count) } by {
+// The same for each of the first `length` powers of x.
+pub fn Field.raised_bits(self, length: Size, count: Size) -> List<u64> {
+  require length <= @degree
+  claim result.size == length
+  claim every i in 0..length { result[i] == raised(@degree, unit(i), count) } by {
     ring.power_of_x(@degree, i)
     ring.raised_power(@degree, 2, i, count)
   }
 
+  prove fits(2, @degree)
+  @powers_of(@square_often(2, count), length)
+}
+
+// The same as a map. `degree` squarings bring an element back, so one fewer is its square root.
+pub fn Field.squaring_map(self, count: Size) -> LinearMap {
+  claim result.is_squaring(@degree, count)
+
+  images = @raised_bits(@degree, count)
   prove every a: u64 {
     if fits(a, @degree) { pick(images, a, @degree) == raised(@degree, a, count) }
   } by {

@@ -4,9 +4,20 @@
 // strength. Taken as matrices of bits, any two codewords differ by a rank of more than that. The
 // last 2 * strength symbols are the checks, and the rest are the data.
 
-import ../theory/ring { Degree }
+part proofs/gabidulin
+
+import ../theory/decoding { Diagnosis, Shape, is_recurrence }
+import ../theory/encoding {
+  are_weights, column_sum, entry_of, is_generator, is_matrix, rows_cancel, tail_sum, units_from,
+}
+import ../theory/fields
+import ../theory/ranks { Factors, symbol_of }
+import ../theory/recurrences { are_roots, value_at }
+import ../theory/ring { Degree, raised, square, times }
+import ../theory/syndromes { check_sum }
+import ../theory/vectors { all_fit, first_bits, fits, nth, pick, unit }
 import ./field { Field }
-import ./kernel { kernel }
+import ./kernel { basis_is_longest, kernel, kernel_basis }
 import ./locator
 import ./matrix { Matrix }
 import ./moore
@@ -36,130 +47,321 @@ pub type Gabidulin {
     parity.columns == 2 * strength,
     evaluator.rows == strength + 1,
     evaluator.columns == length
+  claim @length <= @field.degree and @generator.degree == @field.degree
+  claim @parity.degree == @field.degree and @evaluator.degree == @field.degree
+  claim is_generator(@field.degree, @generator.entries, 2 * @strength)
+  claim are_weights(@field.degree, @parity.entries, @length - 2 * @strength, 2 * @strength)
+  claim is_evaluator(@field.degree, @evaluator.entries, 2 * @strength - 1, @length)
+
+pub spec fn Gabidulin.shape(self) -> Shape {
+  Shape { degree: @field.degree, length: @length, strength: @strength }
+}
 
 pub fn Gabidulin.new(degree: Degree, length: Length, strength: Strength) -> Gabidulin {
   require 2 * strength < length <= degree
   claim result.length == length and result.strength == strength
+  claim result.shape() == Shape { degree, length, strength }
 
   field = Field.new(degree)
   Gabidulin {
     length,
     strength,
     generator: generator_matrix(field, length, 2 * strength),
-    parity: parity_matrix(field, length, 2 * strength),
+    parity: Matrix.new(
+      field,
+      2 * strength,
+      weights(field, length - 2 * strength, 2 * strength, 2 * strength),
+    ),
     evaluator: evaluator_matrix(field, length, strength),
     field,
   }
 }
 
-// Item [i][j] is (x^i)^(2^j), which is the weight of symbol i in equation j.
-pub fn weights(field: Field, length: Length, check_count: Size) -> List<List<u64>> {
-  List.filled_by(length, i => {
-    var powers: List<u64> = [u64(1) << i]
-    for j in 1..check_count { powers.push(field.square(powers[j - 1])) }
-    powers
-  })
+// Item [i][j] is (x^(first + i))^(2^j), which is the weight of that symbol in equation j.
+pub fn weights(field: Field, first: Size, count: Size, check_count: Size) -> List<List<u64>> {
+  require first + count <= field.degree
+  claim result.size == count and are_weights(field.degree, result, first, check_count)
+
+  List.filled_by(count, i => symbol_weights(field, first + i, check_count))
+}
+
+fn symbol_weights(field: Field, i: Size, count: Size) -> List<u64> {
+  require i < field.degree
+  claim result.size == count
+    and every j in 0..count { result[j] == raised(field.degree, unit(i), j) }
+
+  proof vectors.bits_of_unit(i, field.degree)
+  var powers = List.filled(count, u64(1) << i)
+  for j in 1..count {
+    invariant every k in 0..min(j, count) { powers[k] == raised(field.degree, unit(i), k) }
+
+    powers[j] = field.square(powers[j - 1])
+  }
+
+  powers
+}
+
+// The transpose of the weights, whose item [j][i] is (x^i)^(2^j).
+pub fn conjugates(field: Field, length: Size, count: Size) -> List<List<u64>> {
+  require length <= field.degree
+  claim result.size == count and every j in 0..count {
+    result[j].size == length
+      and every i in 0..length { result[j][i] == raised(field.degree, unit(i), j) }
+  }
+
+  List.filled_by(count, j => field.raised_bits(length, j))
 }
 
 // Returns the checks that cancel each of the syndromes.
-pub fn canceling_checks(field: Field, length: Length, syndromes: [List<u64>]) -> List<List<u64>> {
-  syndromes.map(syndrome => {
-    locators = List.filled_by(syndrome.size, j => u64(1) << (length - syndrome.size + j))
-    var checks = List.filled(syndrome.size, u64(0))
+pub fn canceling_checks(
+  field: Field,
+  length: Length,
+  count: Size,
+  targets: [List<u64>],
+) -> List<List<u64>> {
+  spec m = field.degree
+  require 1 <= count <= length <= field.degree
+  proved require is_matrix(m, targets, count)
+  claim rows_cancel(m, length - count, count, result, targets)
+
+  locators = List.filled_by(count, j => u64(1) << (length - count + j))
+  proof encoding.units_are_independent(m, length - count, count, locators)
+  prove locators == units_from(length - count, count)
+  var rows = List<List<u64>>()
+  for i, syndrome in targets {
+    invariant rows.size == i and every done in 0..i {
+      rows[done].size == count and moore.is_solution(m, locators, targets[done], rows[done])
+    }
+
+    var checks = List.filled(count, u64(0))
     moore.solve(field, locators, syndrome, edit checks)
-    checks
-  })
+    rows.push(checks)
+  }
+
+  rows
+}
+
+// Row i has the checks for a 1 in symbol i of the data.
+pub fn generator_rows(field: Field, length: Length, check_count: Size) -> List<List<u64>> {
+  require 1 <= check_count <= length <= field.degree
+  claim result.size == length - check_count and is_generator(field.degree, result, check_count)
+
+  canceling_checks(field, length, check_count, weights(field, 0, length - check_count, check_count))
 }
 
 pub fn generator_matrix(field: Field, length: Length, check_count: Size) -> Matrix {
-  data_count = length - check_count
-  checks = canceling_checks(field, length, weights(field, length, check_count)[..data_count])
-  Matrix.new(field, data_count, check_count, (i, j) => checks[i][j])
-}
-
-fn parity_matrix(field: Field, length: Length, check_count: Size) -> Matrix {
-  powers = weights(field, length, check_count)
-  Matrix.new(field, check_count, check_count, (i, j) => powers[length - check_count + i][j])
+  Matrix.new(field, check_count, generator_rows(field, length, check_count))
 }
 
 fn evaluator_matrix(field: Field, length: Length, strength: Strength) -> Matrix {
-  powers = weights(field, length, 2 * strength)
-  Matrix.new(field, strength + 1, length, (j, i) => powers[i][2 * strength - 1 - j])
+  claim result.rows == strength + 1 and result.columns == length and result.degree == field.degree
+  claim is_evaluator(field.degree, result.entries, 2 * strength - 1, length)
+
+  Matrix.new(
+    field,
+    length,
+    List.filled_by(strength + 1, j => field.raised_bits(length, 2 * strength - 1 - j)),
+  )
 }
 
 // Fills in a word's checks, from the data that comes before them.
 pub fn Gabidulin.encode(self, edit word: [u64]) {
   require word.size == @length
+  spec first_check = @length - 2 * @strength
+  claim @shape().has_codeword(word)
+  claim every i in 0..first_check { word[i] == (old word)[i] }
+  claim every i in first_check..@length { fits(word[i], @shape().degree) }
 
   data_count = @length - 2 * @strength
   @generator.multiply(@field, word[..data_count], edit word[data_count..])
+  proof {
+    (data, checks) = ((old word)[..data_count], word[data_count..])
+    encoding.generator_makes_checks(@field.degree, @generator.entries, 2 * @strength, data, checks)
+    encoding.checks_make_a_codeword(@field.degree, @strength, word, data, checks)
+  }
 }
-
-pub type Diagnosis = sound | correctable | hopeless
 
 // Looks for the one error, of a rank up to the strength, that leaves a codeword when it's taken
 // from `word`. It only writes to `error` if the result is :correctable. A symbol's bits beyond the
 // field's degree are ignored.
 pub fn Gabidulin.diagnose(self, word: [u64], edit error: [u64]) -> Diagnosis {
   require word.size == @length, error.size == @length
+  claim @shape().allows(word, result)
+  claim if result is :correctable {
+    any found: Factors {
+      @shape().is_error_of(word, found) and found.is_spelled(error)
+    }
+  }
+
+  claim never panics
 
   check_count = 2 * @strength
   data_count = @length - check_count
   var offsets = [u64(0); max_checks], any_offset: u64 = 0
   @generator.multiply(@field, word[..data_count], edit offsets[..check_count])
+  spec m = @field.degree
+  spec right = offsets
+  proof encoding.generator_makes_checks(
+    m,
+    @generator.entries,
+    check_count,
+    word[..data_count],
+    right,
+  )
   for j in 0..check_count {
+    invariant every k in 0..j { offsets[k] == right[k] ^ first_bits(word[data_count + k], m) }
+    invariant every k in j..max_checks { offsets[k] == right[k] }
+    invariant all_fit(offsets, m) and (any_offset == 0) == every k in 0..j { offsets[k] == 0 }
+
+    proof vectors.first_bits_by_mask(word[data_count + j], m)
+    proof vectors.sum_fits(right[j], first_bits(word[data_count + j], m), m)
     offsets[j] ^= word[data_count + j] & @field.mask
     any_offset |= offsets[j]
   }
 
+  prove every j in 0..check_count {
+    check_sum(m, word, j) == tail_sum(m, data_count, offsets, j, check_count)
+  } by {
+    encoding.offsets_make_the_syndrome(m, word, word[..data_count], right, offsets, check_count, j)
+  }
+
+  proof only_no_offsets_are_sound(@shape(), word, offsets)
   if any_offset == 0 { return :sound }
   var syndrome = [u64(0); max_checks]
   @parity.multiply(@field, offsets[..check_count], edit syndrome[..check_count])
+  prove every j in 0..check_count { syndrome[j] == check_sum(m, word, j) } by {
+    locators = units_from(data_count, check_count)
+    encoding.weights_make_the_syndrome(
+      m,
+      @parity.entries,
+      data_count,
+      check_count,
+      locators,
+      offsets[..check_count],
+      j,
+      check_count,
+    )
+    syndromes.same_moore_sums(
+      m,
+      locators,
+      offsets[..check_count],
+      locators,
+      offsets,
+      j,
+      check_count,
+    )
+  }
+
+  proof decoding.syndrome_stands_for_word(@shape(), word, syndrome[..check_count])
   if @find_error(syndrome[..check_count], edit error) { :correctable } else { :hopeless }
 }
 
 // The error that this finds has the first `rank` items of the syndrome, and follows the same
 // recurrence, so it has all the rest too. That's why the corrected word needs no second check.
 fn Gabidulin.find_error(self, syndrome: [u64], edit error: [u64]) -> Bool {
+  spec m = @field.degree
   require syndrome.size == 2 * @strength, error.size == @length
+  proved require all_fit(syndrome, m) and not @shape().has_error(syndrome, 0)
+  claim result or not @shape().has_error(syndrome, @strength)
+  claim if result { is_spelled_error(@shape(), syndrome, error) }
+  claim never panics
 
-  polynomial = locator.shortest_recurrence(@field, syndrome) else return false
+  polynomial = locator.shortest_recurrence(@field, syndrome, proof_only(@length)) else return false
   rank = polynomial.rank
+  spec terms = polynomial.terms
+  proof decoding.recurrence_sets_the_rank(@shape(), syndrome, terms, rank, syndrome.size - 1)
   if rank == 1 {
-    return @find_rank_one_error(syndrome[0], syndrome[1], edit error)
+    return @find_rank_one_error(syndrome, proof_only(terms), edit error)
   }
 
   var images = [u64(0); max_length], locators = [u64(0); max_length]
   @evaluator.multiply(@field, polynomial.terms[..rank + 1], edit images[..@length])
+  prove every i in 0..@length {
+    images[i] == value_at(m, terms, rank + 1, syndrome.size - 1, unit(i))
+  } by {
+    evaluator_finds_values(
+      m,
+      @evaluator.entries,
+      syndrome.size - 1,
+      @length,
+      terms,
+      terms[..rank + 1],
+      i,
+      rank + 1,
+    )
+  }
+
+  proof kernel_has_the_locators(@shape(), syndrome, terms, rank, syndrome.size - 1, images)
+  spec basis = kernel_basis(images, @length)
   if kernel(edit images, @length, edit locators) != rank { return false }
+  prove locators[..rank] == basis
 
   var values = [u64(0); max_strength]
   moore.solve(@field, locators[..rank], syndrome[..rank], edit values[..rank])
-  error.fill(0)
-  for l in 0..rank { add_outer_product(locators[l], values[l], edit error) }
+  spec found = Factors { locators: basis, values: values[..rank] }
+  proof recurrences.later_items_follow(m, terms, rank + 1, syndrome.size - 1, syndrome, found, rank)
+  spell(locators[..rank], values[..rank], edit error)
+  proof spells_an_error(@shape(), syndrome, error, found)
   true
 }
 
 // One broken wire is the usual damage, and needs no search for roots: the syndrome starts with
 // value * locator and value * locator^2.
-fn Gabidulin.find_rank_one_error(self, first: u64, second: u64, edit error: [u64]) -> Bool {
-  require error.size == @length
+fn Gabidulin.find_rank_one_error(
+  self,
+  syndrome: [u64],
+  terms: ProofOnly<List<u64>>,
+  edit error: [u64],
+) -> Bool {
+  spec m = @field.degree
+  require syndrome.size == 2 * @strength, error.size == @length
+  proved require all_fit(syndrome, m) and not @shape().has_error(syndrome, 0)
+  proved require is_recurrence(m, syndrome, terms, 1, syndrome.size - 1)
+  claim result or not @shape().has_error(syndrome, 1)
+  claim if result { is_spelled_error(@shape(), syndrome, error) }
+  claim never panics
 
   // An error of rank 1 has no zero in its syndrome.
+  (first, second) = (syndrome[0], syndrome[1])
+  proof decoding.rank_one_has_one_locator(@shape(), syndrome, 0)
   if first == 0 or second == 0 { return false }
+  proof fields.no_zero_divisors(m, first, second)
+  proof vectors.first_bits_by_mask(times(m, first, second), m)
   inverse = @field.inverse(@field.multiply(first, second))
   symbols = @field.multiply(@field.square(second), inverse)
+  proof ratios_share_an_inverse(m, first, second, inverse)
+  proof decoding.rank_one_has_one_locator(@shape(), syndrome, symbols)
+  proof vectors.fits_by_width(symbols, @length)
   if symbols.bit_width() > @length { return false }
 
   value = @field.multiply(@field.multiply(@field.square(first), first), inverse)
-  error.fill(0)
-  add_outer_product(symbols, value, edit error)
+  spec found = Factors { locators: [symbols], values: [value] }
+  proof decoding.items_of_one_pair(m, found, first, second)
+  proof decoding.agreement_goes_on(@shape(), syndrome, terms, 1, syndrome.size - 1, found)
+  spell([symbols], [value], edit error)
+  proof spells_an_error(@shape(), syndrome, error, found)
   true
+}
+
+// Writes out the error that has these factors.
+inline fn spell(locators: [u64], values: [u64], edit error: [u64]) {
+  require values.size == locators.size, error.size <= max_length
+  claim Factors { locators, values }.is_spelled(error)
+
+  error.fill(0)
+  for l in 0..locators.size {
+    invariant every i in 0..error.size { error[i] == symbol_of(locators, values, i, l) }
+
+    add_outer_product(locators[l], values[l], edit error)
+  }
 }
 
 // Adds `value` to each symbol i for which `symbols` has bit i.
 simd fn add_outer_product(symbols: u64, value: u64, edit error: [u64]) {
   require error.size <= max_length
+  claim every i in 0..error.size {
+    error[i] == (old error)[i] ^ if has_bit(symbols, i) { value } else { 0 }
+  }
 
   for i in 0..error.size { error[i] ^= value & (u64(0) -% ((symbols >> i) & 1)) }
 }

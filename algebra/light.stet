@@ -2,10 +2,11 @@
 // fits in one vector.
 
 import ../grid/words { Lanes }
+import ../theory/decoding { Diagnosis }
 import ../theory/ring { Degree }
 import ./degree64
 import ./field { Field }
-import ./gabidulin { Diagnosis, Length, canceling_checks, generator_matrix, weights }
+import ./gabidulin { Length, canceling_checks, generator_matrix, weights }
 import ./matrix { Matrix }
 import ./solver { Error, FactoringCode, Rank, Solver }
 
@@ -34,16 +35,16 @@ pub fn Light.new(degree: Degree, length: Length, strength: Rank) -> Light {
 
 fn Checker.new(field: Field, length: Length, check_count: Size) -> Checker {
   if field.degree < 64 {
-    powers = weights(field, length, check_count)
+    powers = weights(field, 0, length, check_count)
     return :tables(
       generator_matrix(field, length, check_count),
-      Matrix.new(field, length, check_count, (i, j) => powers[i][j]),
+      Matrix.new(field, check_count, powers),
     )
   }
 
   units = List.filled_by(check_count, i => List.filled_by(check_count, j => u64(i == j)))
-  checks = canceling_checks(field, length, units)
-  :shifts(Matrix.new(field, check_count, check_count, (i, j) => checks[i][j]))
+  checks = canceling_checks(field, length, check_count, units)
+  :shifts(Matrix.new(field, check_count, checks))
 }
 
 pub Light is FactoringCode {

@@ -9,7 +9,8 @@ fn check_product(degree: Degree, rows: Side, columns: Side, used_rows: Side, see
   entries = List.filled_by(rows * columns, _ => plain.low_bits(rng.next(), degree))
   vector = List.filled_by(used_rows, _ => plain.low_bits(rng.next(), degree))
   field = Field.new(degree)
-  matrix = Matrix.new(field, rows, columns, (i, j) => entries[i * columns + j])
+  matrix =
+    Matrix.new(field, columns, List.filled_by(rows, i => copy entries[i * columns..][..columns]))
 
   var expected = List.filled(columns, u64(0))
   for i, item in vector {

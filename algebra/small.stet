@@ -2,9 +2,10 @@
 // The whole syndrome then fits in one word, and an error can be read from tables of logarithms.
 
 import ../grid/words { lanes_of }
+import ../theory/decoding { Diagnosis }
 import ../theory/ring { Degree }
 import ./field { Field }
-import ./gabidulin { Diagnosis, Length }
+import ./gabidulin { Length }
 import ./solver { Error, FactoringCode, Solver }
 
 pub const max_degree = field.max_tabled_degree
@@ -32,8 +33,8 @@ pub fn Small.new(degree: Degree, length: Length, strength: Int) -> Small {
   require 1 <= strength <= max_strength, 2 * strength < length <= degree <= max_degree
 
   field = Field.new(degree)
-  weights = gabidulin.weights(field, length, 2 * strength)
-  checks = gabidulin.canceling_checks(field, length, weights[..length - 2 * strength])
+  weights = gabidulin.weights(field, 0, length, 2 * strength)
+  checks = gabidulin.generator_rows(field, length, 2 * strength)
   Small {
     strength,
     generator: checks.map(row => byte_table(field, row)),

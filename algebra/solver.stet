@@ -7,9 +7,9 @@
 // the weights that cancel its columns are the terms of a polynomial whose roots the locators span.
 
 import ../grid/words { Lanes, lanes_of }
+import ../theory/decoding { Diagnosis }
 import ./evaluator { Evaluator }
 import ./field { Field }
-import ./gabidulin { Diagnosis }
 import ./kernel { kernel }
 import ./linear { LinearMap }
 import ./minors { Minors }

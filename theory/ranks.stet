@@ -24,6 +24,10 @@ pub spec fn symbol_of(locators: [u64], values: [u64], i: Int, count: Int) -> u64
 
 pub spec fn Factors.symbol(self, i: Int) -> u64 { symbol_of(@locators, @values, i, @count()) }
 
+pub spec fn Factors.is_spelled(self, word: [u64]) -> Bool {
+  every i in 0..word.size { word[i] == @symbol(i) }
+}
+
 // Item j of its syndrome.
 pub spec fn Factors.item(self, m: Degree, j: Int) -> u64 {
   moore_sum(m, @locators, @values, j, @count())

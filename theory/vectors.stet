@@ -145,6 +145,17 @@ pub proof fn pick_one(words: [u64], i: Int, count: Int) {
   if count > 0 { pick_one(words, i, count - 1) }
 }
 
+pub proof fn independent_is_not_zero(words: [u64], i: Int) {
+  require are_independent(words), 0 <= i < words.size
+  claim words[i] != 0
+
+  prove words.size <= 64
+
+  pick_one(words, i, words.size)
+  bits_of_unit(i, words.size)
+  if words[i] == 0 { has_no_zero_sum(words, unit(i)) }
+}
+
 pub proof fn same_picks(a: [u64], b: [u64], mask: u64, count: Int) {
   require every i in 0..count {
     if has_bit(mask, i) { nth(a, i) == nth(b, i) }
