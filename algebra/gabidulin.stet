@@ -101,17 +101,6 @@ fn symbol_weights(field: Field, i: Size, count: Size) -> List<u64> {
   powers
 }
 
-// The transpose of the weights, whose item [j][i] is (x^i)^(2^j).
-pub fn conjugates(field: Field, length: Size, count: Size) -> List<List<u64>> {
-  require length <= field.degree
-  claim result.size == count and every j in 0..count {
-    result[j].size == length
-      and every i in 0..length { result[j][i] == raised(field.degree, unit(i), j) }
-  }
-
-  List.filled_by(count, j => field.raised_bits(length, j))
-}
-
 // Returns the checks that cancel each of the syndromes.
 pub fn canceling_checks(
   field: Field,

@@ -1,5 +1,7 @@
 // Helpers for working on words eight at a time. They become vector code in a `simd fn`.
 
+import ../theory/vectors { nth }
+
 pub type Lanes = [u64; 8]
 pub type Lane = Int where 0 <= it < 8
 
@@ -44,6 +46,9 @@ pub inline fn is_zero(lanes: Lanes) -> Bool {
 // Returns the last `count` words, and then zeros.
 inline fn last(words: [u64], count: Size) -> Lanes {
   require count <= 8, count <= words.size
+  claim every k in 0..8 {
+    result[k] == if k < count { words[words.size - count + k] } else { 0 }
+  }
 
   if words.size < 8 {
     var few = [u64(0); 8]
@@ -63,9 +68,13 @@ inline fn last(words: [u64], count: Size) -> Lanes {
 // Returns the words in blocks of eight, and then zeros.
 pub inline fn padded(words: [u64]) -> [Lanes; 8] {
   require words.size <= 64
+  claim every i in 0..64 { result[i / 8][i % 8] == nth(words, i) }
 
   var blocks = [[u64(0); 8]; 8], rest = last(words, words.size % 8)
   for number in 0..8 {
+    invariant every i in 0..8 * number { blocks[i / 8][i % 8] == nth(words, i) }
+    invariant every k in 0..8 { rest[k] == nth(words, 8 * max(number, words.size / 8) + k) }
+
     if 8 * number + 8 <= words.size {
       blocks[number] = block(words, number)
     } else {

@@ -474,3 +474,35 @@ pub proof fn miss_stops(
 
   if more > count { miss_stops(m, terms, count, more - 1, top, syndrome, back) }
 }
+
+// The value of a polynomial whose terms go the other way, up from z^(2^first).
+pub spec fn rising_value(m: Degree, terms: [u64], count: Int, first: Int, z: u64) -> u64 {
+  claim fits(result, m)
+
+  if count <= 0 { return 0 }
+  rising_value(m, terms, count - 1, first, z)
+    ^ times(m, nth(terms, count - 1), raised(m, z, first + count - 1))
+}
+
+pub proof fn terms_reverse(
+  m: Degree,
+  terms: [u64],
+  rising: [u64],
+  count: Int,
+  top: Int,
+  z: u64,
+  done: Int,
+) {
+  require 0 <= done <= count, every i in 0..count { nth(rising, i) == nth(terms, count - 1 - i) }
+  claim value_at(m, terms, count, top, z)
+    == value_at(m, terms, count - done, top, z) ^ rising_value(m, rising, done, top - count + 1, z)
+
+  if done > 0 {
+    terms_reverse(m, terms, rising, count, top, z, done - 1)
+    term = times(m, nth(rising, done - 1), raised(m, z, top - count + done))
+    prove value_at(m, terms, count - (done - 1), top, z)
+      == value_at(m, terms, count - done, top, z) ^ term
+    prove rising_value(m, rising, done, top - count + 1, z)
+      == rising_value(m, rising, done - 1, top - count + 1, z) ^ term
+  }
+}

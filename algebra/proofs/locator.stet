@@ -144,5 +144,13 @@ proof fn misses_cancel(
     prove miss_at(m, terms, new_rank + 1, at, syndrome, back) == if back == 0 { miss } else { 0 }
     prove miss_at(m, backup, new_rank + 1 - gap, at - gap, syndrome, back)
       == if back == 0 { backup_miss } else { 0 }
+    if back == 0 {
+      prove miss_at(m, sum, new_rank + 1, at, syndrome, back)
+        == times(m, miss, backup_miss) ^ times(m, backup_miss, miss)
+    } else {
+      prove miss_at(m, sum, new_rank + 1, at, syndrome, back)
+        == times(m, 0, backup_miss) ^ times(m, 0, miss)
+      prove times(m, 0, backup_miss) == 0 and times(m, 0, miss) == 0
+    }
   }
 }
