@@ -12,7 +12,7 @@ part proofs/field
 import ../theory/fields { order_of, x_to }
 import ../theory/polynomials { carryless, is_reducible, residue, wide_residue }
 import ../theory/ring { Degree, by_expanding, moduli, power, raised, square, times, times_x }
-import ../theory/vectors { first_bits, fits, nth, pick, unit }
+import ../theory/vectors { all_fit, first_bits, fits, nth, pick, unit }
 import ./linear { LinearMap }
 
 // Fields up to this size multiply by logarithms, whose tables take 4 bytes for each element.
@@ -46,6 +46,17 @@ pub type Field {
 // Whether this size parameter suits the field.
 pub spec fn Field.suits(self, bits: Int) -> Bool {
   bits == 63 or (bits == 32 and @degree <= 32) or (bits == 64 and @degree == 64)
+}
+
+// Whether it's the one that the decoders use for the field.
+pub spec fn Field.has_size(self, bits: Int) -> Bool {
+  @suits(bits) and (bits == 64) == (@degree == 64)
+}
+
+// Whether each item is an element, and has its square at the same place in `squares`.
+pub spec fn Field.are_squared(self, items: [u64], squares: [u64]) -> Bool {
+  all_fit(items, @degree)
+    and every j in 0..items.size { nth(squares, j) == square(@degree, items[j]) }
 }
 
 pub fn Field.new(degree: Degree) -> Field {
@@ -223,6 +234,21 @@ pub fn Field.powers_of(self, a: u64, count: Size) -> List<u64> {
   }
 
   powers
+}
+
+// Returns 1, 1 / x, 1 / x^2 and so on.
+pub fn Field.inverse_powers(self, count: Size) -> List<u64> {
+  claim result.size == count and every i in 0..count { result[i] == x_to(@degree, -i) }
+
+  inverse = @inverse(2)
+  prove every i in 0..count { power(@degree, inverse, i) == x_to(@degree, -i) } by {
+    fields.x_to_small(@degree, 1)
+    fields.x_to_is_not_zero(@degree, 1)
+    fields.cancels_factor(@degree, 2, inverse, x_to(@degree, -1))
+    fields.power_of_inverse_x(@degree, inverse, i)
+  }
+
+  @powers_of(inverse, count)
 }
 
 // Returns a^(2^count).

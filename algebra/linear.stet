@@ -19,6 +19,11 @@ pub spec fn LinearMap.is_squaring(self, m: Degree, count: Int) -> Bool {
   }
 }
 
+// Whether it takes the elements of GF(2^m) to others.
+pub spec fn LinearMap.is_within(self, m: Degree) -> Bool {
+  @width() == m and every a: u64 { fits(@image(a), m) }
+}
+
 // The map takes bit i to images[i].
 pub fn LinearMap.new(images: [u64]) -> LinearMap {
   require images.size <= 64

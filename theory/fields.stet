@@ -466,3 +466,21 @@ pub proof fn divides(m: Degree, a: u64, divisor: u64, inverse: u64) {
   ring.associates(m, a, divisor, inverse)
   ring.times_one(m, a)
 }
+
+pub proof fn cancels_right(m: Degree, a: u64, b: u64, factor: u64) {
+  require factor != 0, fits(factor, m), fits(a, m), fits(b, m)
+  claim if times(m, a, factor) == times(m, b, factor) { a == b }
+
+  ring.commutes(m, a, factor)
+  ring.commutes(m, b, factor)
+  cancels_factor(m, factor, a, b)
+}
+
+pub proof fn squares_differ(m: Degree, a: u64, b: u64) {
+  require fits(a, m), fits(b, m)
+  claim if square(m, a) == square(m, b) { a == b }
+
+  ring.square_adds(m, a, b)
+  vectors.sum_fits(a, b, m)
+  no_zero_divisors(m, a ^ b, a ^ b)
+}

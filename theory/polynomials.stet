@@ -213,3 +213,11 @@ pub proof fn residues_multiply(m: Degree, a: u64, b: u64) {
     }
   }
 }
+
+pub proof fn shift_is_undone(m: Degree, a: u64, n: Int) {
+  require fits(a, m)
+  claim times(m, times(m, a, x_to(m, -n)), x_to(m, n)) == a
+
+  fields.x_to_is_not_zero(m, n)
+  fields.divides(m, a, x_to(m, n), x_to(m, -n))
+}

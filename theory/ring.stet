@@ -328,3 +328,15 @@ pub proof fn power_of_x(m: Degree, i: Int) {
     prove times_x(m, unit(i - 1)) == unit(i)
   }
 }
+
+pub proof fn ends_swap(m: Degree, a: u64, b: u64, c: u64) {
+  claim times(m, times(m, a, b), c) == times(m, times(m, c, b), a)
+
+  prove by_reordering(m)
+}
+
+pub proof fn fronts_swap(m: Degree, a: u64, b: u64, c: u64) {
+  claim times(m, a, times(m, b, c)) == times(m, b, times(m, a, c))
+
+  prove by_reordering(m)
+}

@@ -231,6 +231,10 @@ proof fn spread_terms_cancel(sums: [u64; 3], near: u64, owed: [u64; 3], last: [u
       ^ last[3]
 }
 
+proof fn halves_cancel(half: u64, whole: u64, owed: [u64; 3]) {
+  claim (half ^ half ^ whole ^ owed[0] ^ owed[1] ^ owed[2]) ^ (owed[0] ^ owed[1] ^ owed[2]) == whole
+}
+
 proof fn place_doubles(a: u64, i: Int, j: Int) {
   require j >= 0
   claim weighted(a, i, j + 1) == weighted(a, 2 * i, j)
@@ -278,7 +282,12 @@ proof fn squaring_moves_on(word: [u64], squared: [u64], j: Int) {
       ^ weighted(far_symbol(word, 31), 65, j)
       ^ weighted(far_symbol(word, 31), 66, j)
     == owed
-  prove first_terms(spread, j, 64) == first_terms(word, j + 1, 64) ^ owed
+  halves_cancel(first_terms(word, j + 1, 32), first_terms(word, j + 1, 64), [
+    weighted(far_symbol(word, 30), 64, j),
+    weighted(far_symbol(word, 31), 65, j),
+    weighted(far_symbol(word, 31), 66, j),
+  ])
+  prove first_terms(spread, j, 64) ^ owed == first_terms(word, j + 1, 64)
   second_wrap_adds(nth(word, 62), nth(word, 63), j)
   syndromes.moore_sums_add(64, units(), spread, wrap, squared, j, 64)
 }
