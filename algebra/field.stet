@@ -13,6 +13,7 @@ import ../theory/fields { order_of, x_to }
 import ../theory/polynomials { carryless, is_reducible, residue, wide_residue }
 import ../theory/ring { Degree, by_expanding, moduli, power, raised, square, times, times_x }
 import ../theory/vectors { all_fit, first_bits, fits, nth, pick, unit }
+import ../grid/words { Lanes, lanes_of }
 import ./linear { LinearMap }
 
 // Fields up to this size multiply by logarithms, whose tables take 4 bytes for each element.
@@ -326,6 +327,13 @@ pub inline fn Field.squared<bits>(self, a: u64) -> u64 {
   }
 
   @reduce<bits>(if bits == 32 { 0 } else { short_square(a >> 32) }, short_square(a))
+}
+
+pub inline fn Field.squared_lanes<bits>(self, lanes: Lanes) -> Lanes {
+  proved require @suits(bits) and all_fit(lanes, @degree)
+  claim every k in 0..8 { result[k] == square(@degree, lanes[k]) }
+
+  lanes_of(k => @squared<bits>(lanes[k]))
 }
 
 // Returns a * x^shift, if the shift is below the degree.

@@ -128,7 +128,7 @@ pub simd fn PairFinder.find<bits>(
 
   claim never panics
 
-  fourths = lanes_of(j => field.squared<bits>(squares[j]))
+  fourths = field.squared_lanes<bits>(squares)
   terms = find_terms<bits>(field, syndrome, squares, fourths)
   if terms[2] == 0 { return none }
 

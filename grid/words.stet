@@ -1,6 +1,6 @@
 // Helpers for working on words eight at a time. They become vector code in a `simd fn`.
 
-import ../theory/vectors { nth }
+import ../theory/vectors { nth, unit }
 
 pub type Lanes = [u64; 8]
 pub type Lane = Int where 0 <= it < 8
@@ -17,6 +17,18 @@ pub inline fn lowest_bit(mask: u64) -> u64 {
   }
 
   mask & (u64(0) -% mask)
+}
+
+pub proof fn lowest_bit_comes_off(mask: u64) {
+  spec at = mask.trailing_zeros()
+  spec rest = mask ^ unit(at)
+
+  require mask != 0
+
+  claim has_bit(mask, at)
+    and lowest_bit(mask) == unit(at)
+    and rest.count_ones() == mask.count_ones() - 1
+  claim every i in 0..64 { has_bit(rest, i) == (has_bit(mask, i) and i > at) }
 }
 
 pub inline fn lanes_of(item: fn(Int) -> u64) -> Lanes {

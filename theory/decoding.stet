@@ -224,3 +224,24 @@ pub proof fn rank_one_has_one_locator(shape: Shape, syndrome: [u64], ratio: u64)
     }
   }
 }
+
+// An error that's found in the longest word is within a shorter one, if that has any error at all.
+pub proof fn only_error_fits(shape: Shape, syndrome: [u64], error: Factors) {
+  spec m = shape.degree
+  spec longest = Shape { ..shape, length: m }
+
+  require shape.is_valid(),
+    longest.is_error(syndrome, error),
+    not longest.has_error(syndrome, error.count() - 1)
+
+  claim if shape.has_error(syndrome, shape.strength) { all_fit(error.locators, shape.length) }
+
+  ranks.least_error_is_reduced(m, m, syndrome, 2 * shape.strength, error)
+  prove every other: Factors {
+    if shape.is_error(syndrome, other) { all_fit(error.locators, shape.length) }
+  } by {
+    vectors.all_fit_more(other.locators, shape.length, m)
+    ranks.syndrome_tells_errors_apart(m, m, error, other)
+    ranks.alike_locators_fit(error, other, shape.length)
+  }
+}

@@ -2,7 +2,7 @@
 
 import ./ring { Degree, raised, times }
 import ./syndromes { check_sum, moore_sum, units }
-import ./vectors { all_fit, are_independent, first_bits, fits, nth, pick, unit }
+import ./vectors { all_fit, are_independent, first_bits, fits, nth, pick, unit, with_bit }
 
 // An error that adds values[l] to each symbol i for which locators[l] has bit i. Its rank is at
 // most the number of those pairs.
@@ -413,5 +413,54 @@ pub proof fn syndrome_tells_errors_apart(m: Degree, length: Int, a: Factors, b: 
     prove least.symbol(i) == 0 and both.symbol(i) == 0
     symbols_join(both.locators, both.values, a.count(), b.locators, b.values, i, b.count())
     symbols_join(both.locators, both.values, 0, a.locators, a.values, i, a.count())
+  }
+}
+
+// A mask of the first `count` locators that have bit i.
+pub spec fn pairs_on(locators: [u64], i: Int, count: Int) -> u64 {
+  opaque
+
+  require 0 <= count <= 64
+  claim every l in 0..64 {
+    has_bit(result, l) == (l < count and has_bit(nth(locators, l), i))
+  }
+
+  if count == 0 { return 0 }
+  before = pairs_on(locators, i, count - 1)
+  if has_bit(nth(locators, count - 1), i) { with_bit(before, count - 1) } else { before }
+}
+
+pub proof fn symbol_is_picked(locators: [u64], values: [u64], i: Int, mask: u64, count: Int) {
+  require every l in 0..count { has_bit(mask, l) == has_bit(nth(locators, l), i) }
+  claim symbol_of(locators, values, i, count) == pick(values, mask, count)
+
+  if count > 0 { symbol_is_picked(locators, values, i, mask, count - 1) }
+}
+
+pub proof fn alike_locators_fit(error: Factors, other: Factors, length: Int) {
+  require error.is_like(other),
+    error.values.size == error.count() <= 64,
+    are_independent(error.values),
+    all_fit(other.locators, length)
+  claim every l in 0..error.count() { fits(error.locators[l], length) } by {
+    vectors.bits_of_first_bits(error.locators[l], length)
+    vectors.same_bits(first_bits(error.locators[l], length), error.locators[l])
+  }
+
+  prove every i in max(length, 0)..64 {
+    every l in 0..error.count() { not has_bit(error.locators[l], i) }
+  } by {
+    prove every k in 0..other.count() { not has_bit(nth(other.locators, k), i) } by {
+      vectors.bits_of_first_bits(other.locators[k], length)
+    }
+
+    symbol_is_picked(other.locators, other.values, i, 0, other.count())
+    vectors.picks_add(other.values, 0, 0, other.count())
+    prove error.symbol(i) == 0
+    mask = pairs_on(error.locators, i, error.count())
+    symbol_is_picked(error.locators, error.values, i, mask, error.count())
+    vectors.has_no_zero_sum(error.values, mask)
+    vectors.bits_of_first_bits(mask, error.count())
+    prove not has_bit(mask, l)
   }
 }
