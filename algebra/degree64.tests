@@ -1,5 +1,5 @@
 import random
-import ../tests/errors { syndrome_of }
+import ../tests/errors { plain_syndrome }
 import ../tests/plain
 
 test "a word of every length has the plain syndrome" {
@@ -7,7 +7,7 @@ test "a word of every length has the plain syndrome" {
   var rng = random.new(1)
   for length in 0..=64 {
     word = List.filled_by(length, _ => rng.next())
-    expect syndrome(word, 2 * strength) == syndrome_of(64, strength, word)
+    expect syndrome(word, 2 * strength) == plain_syndrome(64, strength, word)
   }
 }
 

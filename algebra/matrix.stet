@@ -27,6 +27,10 @@ pub type Matrix {
 } where table.size == rows * ((columns + 7) / 8)
   claim @entries.size == @rows and is_table_of(@degree, @table, @entries, (@columns + 7) / 8)
 
+pub spec fn Matrix.has_size(self, degree: Degree, rows: Int, columns: Int) -> Bool {
+  @degree == degree and @rows == rows and @columns == columns
+}
+
 // `entries` has a list for each row.
 pub fn Matrix.new(field: Field, columns: Side, entries: [List<u64>]) -> Matrix {
   require entries.size <= 64

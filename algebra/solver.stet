@@ -14,6 +14,7 @@ import ../theory/determinants {
   ColumnSet, Columns, canceling_weights, cofactor, cofactors_of, expanded, first_columns, form_of,
   is_dependent, minor_at, toggled, weighted_sum, with_row,
 }
+import ../theory/encoding { are_checks, syndrome_of }
 import ../theory/fields
 import ../theory/pairs { one_pair }
 import ../theory/ranks { Factors }
@@ -49,15 +50,30 @@ pub spec fn Error.is_answer(self, shape: Shape, syndrome: [u64]) -> Bool {
     and all_fit(@locators, shape.length)
 }
 
+pub spec fn Error.is_blank(self) -> Bool {
+  every l in 0..8 { @locators[l] == 0 }
+}
+
 // A Gabidulin code that gives an error as its factors. A symbol's bits beyond the field's degree
 // are ignored.
 pub trait FactoringCode {
+  spec shape(self) -> Shape
+    claim result.is_valid() and result.strength <= max_rank
+
   // Writes the check symbols that go after the data.
   write_checks(self, data: [u64], edit checks: [u64])
+    proved require checks.size == 2 * @shape().strength
+      and data.size + checks.size == @shape().length
+    claim are_checks(@shape().degree, data, checks, checks.size)
 
   // Looks for the one error, of a rank up to the strength, that leaves a codeword when it's taken
   // from `word`. `error` has to start as zeros, and holds it if the result is :correctable.
   diagnose(self, word: [u64], edit error: Error) -> Diagnosis
+    proved require word.size == @shape().length and error.is_blank()
+    claim @shape().allows(word, result)
+    claim if result is :correctable {
+      error.is_answer(@shape(), syndrome_of(@shape().degree, word))
+    }
 }
 
 pub type Solver {

@@ -283,7 +283,7 @@ fn PairFinder.crossing<bits>(
 
   // Each q[j] + x^b s[j + 1] is free of the bit's damage, and what's left has to be on the symbol.
   rest = q[0] ^ field.shifted<bits>(s[1], b)
-  prove rest == without_bit(m, s[0], s[1], x_to(m, b))
+  prove rest == free_of_bit(m, s[0], s[1], x_to(m, b))
   proof vectors.sum_fits(square(m, s[0]), times(m, s[1], x_to(m, b)), m)
   if q[1] ^ field.shifted<bits>(s[2], b) != field.shifted<bits>(field.shifted<bits>(rest, i), i) {
     return none

@@ -32,7 +32,7 @@ pub fn sum_of_products(length: Int, locators: [u64], values: [u64]) -> List<u64>
 }
 
 // It has two items for each unit of strength, and then zeros.
-pub fn syndrome_of(degree: Int, strength: Int, word: [u64]) -> [u64; 8] {
+pub fn plain_syndrome(degree: Int, strength: Int, word: [u64]) -> [u64; 8] {
   var syndrome = [u64(0); 8]
   locators = List.filled_by(word.size, i => u64(1) << i)
   syndrome[..2 * strength].copy_from(plain.moore_sums(degree, locators, word, 2 * strength))

@@ -252,3 +252,31 @@ pub proof fn checks_make_a_codeword(
     syndromes.moore_sum_stops(m, units_from(data.size, 2 * strength), [], j, 0, 2 * strength)
   }
 }
+
+pub spec fn identity_row(at: Int, size: Int) -> List<u64> {
+  opaque
+
+  claim result.size == max(size, 0) and every j in 0..size { result[j] == u64(j == at) }
+
+  range_list(0, size).map(j => u64(j == at))
+}
+
+pub spec fn identity(size: Int) -> [List<u64>] {
+  opaque
+
+  claim result.size == max(size, 0) and every i in 0..size { result[i] == identity_row(i, size) }
+
+  range_list(0, size).map(i => identity_row(i, size))
+}
+
+pub proof fn identity_changes_nothing(m: Degree, size: Int, vector: [u64], j: Int, count: Int) {
+  require 0 <= j < size, count <= size, fits(nth(vector, j), m)
+  claim column_sum(m, identity(size), 0, vector, j, count)
+    == if j < count { nth(vector, j) } else { 0 }
+
+  ring.times_one(m, nth(vector, j))
+  if count > 0 {
+    identity_changes_nothing(m, size, vector, j, count - 1)
+    prove entry_of(identity(size), count - 1, j) == u64(j == count - 1)
+  }
+}

@@ -208,7 +208,7 @@ proof fn pair_of_bits_is_enough(m: Degree, s: [u64], z: (u64, u64), v: (u64, u64
 }
 
 // What's left of two items in a row once the damage on this bit is taken out.
-spec fn without_bit(m: Degree, item: u64, next: u64, bit: u64) -> u64 {
+spec fn free_of_bit(m: Degree, item: u64, next: u64, bit: u64) -> u64 {
   square(m, item) ^ times(m, next, bit)
 }
 
@@ -216,7 +216,7 @@ proof fn rest_is_on_the_symbol(m: Degree, z: (u64, u64), v: (u64, u64), j: Int) 
   require j >= 0
 
   spec error = two_pairs(z, v)
-  claim without_bit(m, error.item(m, j), error.item(m, j + 1), v.1)
+  claim free_of_bit(m, error.item(m, j), error.item(m, j + 1), v.1)
     == times(m, share(m, z.0, v.0, j + 1), v.0 ^ v.1)
 
   pairs.items_are_shares(m, z, v, j)
@@ -280,7 +280,7 @@ proof fn crossing_starts_right(m: Degree, s0: u64, s1: u64, i: Int, b: Int, z: u
 
 proof fn crossing_has_third_item(m: Degree, s: [u64], z: (u64, u64), v: (u64, u64)) {
   spec error = two_pairs(z, v)
-  spec rest = without_bit(m, nth(s, 0), nth(s, 1), v.1)
+  spec rest = free_of_bit(m, nth(s, 0), nth(s, 1), v.1)
 
   require all_fit(s, m),
     fits(z.0, m),
@@ -288,7 +288,7 @@ proof fn crossing_has_third_item(m: Degree, s: [u64], z: (u64, u64), v: (u64, u6
     v.1 != 0,
     error.item(m, 0) == nth(s, 0),
     error.item(m, 1) == nth(s, 1)
-  require without_bit(m, nth(s, 1), nth(s, 2), v.1) == times(m, times(m, rest, z.0), z.0)
+  require free_of_bit(m, nth(s, 1), nth(s, 2), v.1) == times(m, times(m, rest, z.0), z.0)
 
   claim error.item(m, 2) == nth(s, 2)
 
@@ -298,8 +298,8 @@ proof fn crossing_has_third_item(m: Degree, s: [u64], z: (u64, u64), v: (u64, u6
   prove raised(m, z.0, 1) == square(m, z.0)
   ring.associates(m, rest, z.0, z.0)
   ring.swaps(m, share(m, z.0, v.0, 1), square(m, z.0), v.0 ^ v.1)
-  prove without_bit(m, nth(s, 1), nth(s, 2), v.1)
-    == without_bit(m, nth(s, 1), error.item(m, 2), v.1)
+  prove free_of_bit(m, nth(s, 1), nth(s, 2), v.1)
+    == free_of_bit(m, nth(s, 1), error.item(m, 2), v.1)
   prove times(m, nth(s, 2), v.1) == times(m, error.item(m, 2), v.1)
   fields.cancels_right(m, nth(s, 2), error.item(m, 2), v.1)
 }
@@ -335,7 +335,7 @@ proof fn last_item_splits_off(m: Degree, s: [u64], v: u64) {
     times(m, s2, square(m, s2)),
   )
   claim mix(m, value_terms_of(m, s), v, v, v) == mix(m, rest, v, v, v) ^ times(m, nth(s, 3), slope)
-  claim slope == times(m, square(m, without_bit(m, nth(s, 0), nth(s, 1), v)), square(m, v))
+  claim slope == times(m, square(m, free_of_bit(m, nth(s, 0), nth(s, 1), v)), square(m, v))
 
   (s3, f0, q1) = (nth(s, 3), fourth(m, nth(s, 0)), square(m, nth(s, 1)))
   ring.distributes(m, square(m, v), rest.1, times(m, s3, f0))
@@ -343,7 +343,7 @@ proof fn last_item_splits_off(m: Degree, s: [u64], v: u64) {
   ring.associates(m, s3, f0, square(m, v))
   ring.associates(m, s3, q1, fourth(m, v))
   ring.distributes(m, s3, times(m, f0, square(m, v)), times(m, q1, fourth(m, v)))
-  prove slope == times(m, square(m, without_bit(m, nth(s, 0), nth(s, 1), v)), square(m, v)) by {
+  prove slope == times(m, square(m, free_of_bit(m, nth(s, 0), nth(s, 1), v)), square(m, v)) by {
     ring.square_adds(m, square(m, nth(s, 0)), times(m, nth(s, 1), v))
     ring.regroups(m, nth(s, 1), v, nth(s, 1), v)
     ring.distributes(m, square(m, v), f0, times(m, q1, square(m, v)))
@@ -354,14 +354,14 @@ proof fn last_item_splits_off(m: Degree, s: [u64], v: u64) {
 // `crossing` doesn't look at item 3. It's the only one that would make the bit a root.
 proof fn crossing_is_enough(m: Degree, s: [u64], z: (u64, u64), v: (u64, u64)) {
   spec error = two_pairs(z, v)
-  spec rest = without_bit(m, nth(s, 0), nth(s, 1), v.1)
+  spec rest = free_of_bit(m, nth(s, 0), nth(s, 1), v.1)
 
   require all_fit(s, m),
     error.fit(m, m),
     v.1 != 0,
     error.item(m, 0) == nth(s, 0),
     error.item(m, 1) == nth(s, 1)
-  require without_bit(m, nth(s, 1), nth(s, 2), v.1) == times(m, times(m, rest, z.0), z.0)
+  require free_of_bit(m, nth(s, 1), nth(s, 2), v.1) == times(m, times(m, rest, z.0), z.0)
   require minor_of(m, s, 0, 1) != 0, is_value_root(m, s, v.1)
 
   claim error.has_items(m, s, 4)
@@ -370,7 +370,7 @@ proof fn crossing_is_enough(m: Degree, s: [u64], z: (u64, u64), v: (u64, u64)) {
   crossing_has_third_item(m, s, z, v)
   prove rest != 0 by {
     if rest == 0 {
-      prove without_bit(m, nth(s, 1), nth(s, 2), v.1) == 0
+      prove free_of_bit(m, nth(s, 1), nth(s, 2), v.1) == 0
       prove square(m, nth(s, 0)) == times(m, nth(s, 1), v.1)
         and square(m, nth(s, 1)) == times(m, nth(s, 2), v.1)
       ring.fronts_swap(m, nth(s, 1), nth(s, 2), v.1)
@@ -384,7 +384,7 @@ proof fn crossing_is_enough(m: Degree, s: [u64], z: (u64, u64), v: (u64, u64)) {
 }
 
 proof fn root_sets_last_item(m: Degree, s: [u64], other: [u64], v: u64) {
-  spec rest = without_bit(m, nth(s, 0), nth(s, 1), v)
+  spec rest = free_of_bit(m, nth(s, 0), nth(s, 1), v)
 
   require all_fit(s, m),
     all_fit(other, m),
