@@ -3,6 +3,11 @@
 
 part proofs/damage
 
+import ../theory/ranks { symbol_of }
+import ../theory/vectors {
+  all_fit, are_independent, canceling, column_in, first_bits, nth, pick, unit, with_bit,
+  without_bit,
+}
 import ./wires { Wires, smallest_cover }
 import ./words { Lanes, lanes_of }
 
@@ -102,19 +107,39 @@ pub spec fn Damage.needs<rank>(self, count: Int, height: Int) -> Bool {
   }
 }
 
+// Whether no cover that's as small as this one has any other row.
+pub spec fn Damage.has_most_rows<rank>(self, found: Wires, height: Int) -> Bool {
+  every wires: Wires {
+    if @is_on(wires, height) and wires.count() <= found.count() { wires.has_only_rows_of(found) }
+  }
+}
+
+pub spec fn Damage.is_independent<rank>(self) -> Bool {
+  are_independent(@rows) and are_independent(@columns)
+}
+
 // Returns what `smallest_cover` would for the flipped bits, in a grid of `height` rows.
 pub inline fn Damage.wires<rank>(self, height: Size) -> Wires {
   require 1 <= height <= 64
   claim @is_on(result, height) and @needs(result.count(), height)
+  claim if @is_independent() and all_fit(@rows, height) { @has_most_rows(result, height) }
 
   // No cover has fewer wires than the rank. One that has just as many can only use rows that make a
   // patch by themselves, so if there's any, there's one with all of those rows.
-  separate = @separated()
+  (separate, own) = @separated()
   var found = Wires {}
   for patch in 0..rank {
     invariant every r in 0..64 {
       every c in 0..64 {
         if separate.flips(r, c, patch) { has_bit(found.rows, r) or has_bit(found.columns, c) }
+      }
+    }
+
+    invariant every p in 0..patch {
+      every r in 0..64 {
+        if has_bit(separate.rows[p], r) and separate.rows[p].count_ones() == 1 {
+          has_bit(found.rows, r)
+        }
       }
     }
 
@@ -124,6 +149,23 @@ pub inline fn Damage.wires<rank>(self, height: Size) -> Wires {
   }
 
   if found.count() == rank and separate.needs_a_wire_each(height) {
+    prove every wires: Wires {
+      if @is_independent()
+          and all_fit(@rows, height)
+          and @is_on(wires, height)
+          and wires.count() <= rank {
+        wires.has_only_rows_of(found)
+      }
+    } by {
+      nothing_flips_below(self, height, rank)
+      prove separate.is_on(wires, 64)
+      prove every r in 0..64 {
+        if has_bit(wires.rows, r) { has_bit(found.rows, r) }
+      } by {
+        tie_has_only_whole_patches(separate, own, wires, r)
+      }
+    }
+
     found
   } else {
     @matched_wires(height)
@@ -225,33 +267,75 @@ inline fn is_chosen(choice: u64, patch: Size) -> Bool {
 simd fn Damage.matched_wires<rank>(self, height: Size) -> Wires {
   require 1 <= height <= 64
   claim @is_on(result, height) and @needs(result.count(), height)
+  claim @has_most_rows(result, height)
 
   var bits = [u64(0); 64]
   @flip(edit bits[..height])
   smallest_cover(bits[..height])
 }
 
-// Returns the same damage as patches that each have a row that's in no other.
-inline fn Damage.separated<rank>(self) -> Damage<rank> {
-  claim result.is_like(self)
+// Returns the same damage as patches that each have a row that's in no other, and those rows.
+inline fn Damage.separated<rank>(self) -> (Damage<rank>, ProofOnly<List<Int>>) {
+  claim result.0.is_like(self)
+  claim if @is_independent() {
+    result.0.is_independent() and result.1.size == rank and are_own_rows(result.0.rows, result.1)
+  }
 
   var damage = self
+  spec var own = List<Int>()
   for patch in 0..rank {
+    invariant damage.is_like(self)
+      and own.size == patch
+      and every p in 0..patch { 0 <= own[p] <= 64 }
+    invariant if @is_independent() { damage.is_independent() and are_own_rows(damage.rows, own) }
+
     own_row = words.lowest_bit(damage.rows[patch])
+    spec row = damage.rows[patch].trailing_zeros()
+    proof if @is_independent() {
+      vectors.independent_is_not_zero(damage.rows, patch)
+      words.lowest_bit_comes_off(damage.rows[patch])
+    }
+
     for other in 0..rank {
+      invariant damage.is_like(self)
+      invariant if @is_independent() {
+        damage.is_independent()
+          and are_own_rows(damage.rows, own)
+          and has_bit(damage.rows[patch], row)
+          and every q in 0..other { q == patch or not has_bit(damage.rows[q], row) }
+      }
+
       if other != patch {
+        prove if @is_independent() {
+          (damage.rows[other] & own_row != 0) == has_bit(damage.rows[other], row)
+        }
+
         damage.trade(patch, other, damage.rows[other] & own_row != 0)
       }
     }
+
+    spec own = own + [row]
   }
 
-  damage
+  (damage, proof_only(own))
 }
 
 // Adds one patch's rows to another's, and makes up for that in the first one's columns.
 inline fn Damage.trade<rank>(edit self, patch: Size, other: Size, is_wanted: Bool) {
   require patch < rank, other < rank, patch != other
   claim @is_like(old self)
+  claim if (old self).is_independent() { @is_independent() } by {
+    adding_keeps_independence(old @rows, other, patch, @rows)
+    adding_keeps_independence(old @columns, patch, other, @columns)
+  }
+
+  claim every q in 0..rank {
+    every r in 0..64 {
+      has_bit(@rows[q], r)
+        == (has_bit((old @rows)[q], r)
+          != (q == other and is_wanted and has_bit((old @rows)[patch], r)))
+    }
+  }
 
   @rows[other] ^= if is_wanted { @rows[patch] } else { 0 }
   @columns[patch] ^= if is_wanted { @columns[other] } else { 0 }

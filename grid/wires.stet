@@ -7,6 +7,7 @@
 part proofs/wires
 
 import masks { clear_first_set_bit, first_set_bit }
+import ../theory/vectors { nth, without_bit }
 
 type Line = Int where 0 <= it < 64
 
@@ -43,6 +44,12 @@ pub spec fn Wires.covers(self, bits: [u64]) -> Bool {
   }
 }
 
+pub spec fn Wires.has_only_rows_of(self, other: Wires) -> Bool {
+  every row in 0..64 {
+    if has_bit(@rows, row) { has_bit(other.rows, row) }
+  }
+}
+
 // Where several sets are equally small, this returns the one with the most rows.
 pub fn smallest_cover(bits: [u64]) -> Wires {
   require bits.size <= 64
@@ -51,10 +58,17 @@ pub fn smallest_cover(bits: [u64]) -> Wires {
     if other.covers(bits) { result.count() <= other.count() }
   }
 
+  claim every other: Wires {
+    if other.covers(bits) and other.count() <= result.count() { other.has_only_rows_of(result) }
+  }
+
+  claim never panics
+
   var matching = Matching {}, columns: u64 = 0
   for row, word in bits {
-    invariant matching.is_largest(bits, row, columns)
+    invariant matching.is_largest(bits, row, columns) and matching.is_forced(bits, row, columns)
 
+    proof moves_keep_it_forced(matching, matching, bits, row, columns)
     if word & ~columns != 0 { columns = matching.add_row(bits, row, columns) }
   }
 
@@ -75,6 +89,14 @@ pub fn smallest_cover(bits: [u64]) -> Wires {
     }
   }
 
+  prove every other: Wires {
+    if other.covers(bits) and other.count() <= Wires { rows, columns }.count() {
+      other.has_only_rows_of(Wires { rows, columns })
+    }
+  } by {
+    ties_have_no_other_rows(matching, bits, Wires { rows, columns }, other)
+  }
+
   Wires { rows, columns }
 }
 
@@ -88,8 +110,9 @@ type Matching { taken: u64 = 0, row_of: [Slot; 64] = [0; 64], column_of: [Slot; 
 // smallest cover has them. It returns `crowded` with those added, and later searches can skip them.
 fn Matching.add_row(edit self, bits: [u64], start: Line, crowded: u64) -> u64 {
   require start < bits.size <= 64
-  proved require @is_largest(bits, start, crowded)
+  proved require @is_largest(bits, start, crowded) and @is_forced(bits, start, crowded)
   claim @is_largest(bits, start + 1, result)
+  claim @is_forced(bits, start + 1, result)
 
   var visited: [Slot; 64] = [0; 64], count: Size = 0
   var row = start, seen = crowded, waiting: u64 = 0
@@ -123,18 +146,40 @@ fn Matching.add_row(edit self, bits: [u64], start: Line, crowded: u64) -> u64 {
       not has_bit(waiting, @column_of[row]) and has_bit(seen, @column_of[row])
     }
 
+    // Every smallest cover has what it has seen, if the search fails.
+    invariant @forces(bits, start, crowded, seen, row)
+
+    proof pigeonhole_in_range(visited[..count] + [u8(row)], slot => Int(slot), 0, 64)
     visited[count] = u8(row)
     count += 1
     fresh = bits[row] & ~seen
     free = fresh & ~@taken
     if free != 0 {
       @move_along(bits, visited[..count], first_set_bit(free), proof_only(crowded))
+      proof moves_keep_it_forced(old self, self, bits, start, crowded)
       return crowded
     }
 
+    spec seen_before = seen
     seen |= fresh
     waiting |= fresh
-    if waiting == 0 { return seen }
+    if waiting == 0 {
+      proof search_forces_more(self, bits, start, crowded, seen_before, row, seen, row)
+      proof failed_search_is_forced(self, bits, start, crowded, seen, row)
+      return seen
+    }
+
+    prove has_bit(seen, first_set_bit(waiting))
+    proof search_forces_more(
+      self,
+      bits,
+      start,
+      crowded,
+      seen_before,
+      row,
+      seen,
+      @row_of[first_set_bit(waiting)],
+    )
     row = @row_of[first_set_bit(waiting)]
     waiting = clear_first_set_bit(waiting)
   }
@@ -154,6 +199,9 @@ fn Matching.move_along(
     and @is_search(bits, visited, visited[0], crowded)
   proved require not has_bit(@taken, free) and is_reached(bits, visited, free)
   claim @is_largest(bits, visited[0] + 1, crowded)
+  claim every c in 0..64 {
+    if has_bit(crowded, c) { @row_of[c] == (old self).row_of[c] }
+  }
 
   spec before = self
   spec start = visited[0]

@@ -78,13 +78,17 @@ pub proof fn syndrome_stands_for_word(shape: Shape, word: [u64], syndrome: [u64]
     every j in 0..2 * shape.strength { nth(syndrome, j) == check_sum(shape.degree, word, j) }
 
   claim shape.has_codeword(word) == shape.has_error(syndrome, 0)
-  claim if shape.has_error(own, shape.strength) { shape.has_error(syndrome, shape.strength) }
+  claim every rank in 0..shape.strength + 1 {
+    if shape.has_error(own, rank) { shape.has_error(syndrome, rank) }
+  } by {
+    errors_carry_over(shape, own, rank, syndrome, rank)
+  }
+
   claim every error: Factors {
     if shape.is_error(syndrome, error) { shape.is_error_of(word, error) }
   }
 
   only_zeros_need_no_error(shape, syndrome)
-  errors_carry_over(shape, own, shape.strength, syndrome, shape.strength)
 }
 
 // An error within the strength has no more rank than a recurrence that holds for that many items.

@@ -2,7 +2,7 @@
 
 import ./ring { Degree, raised, times }
 import ./syndromes { check_sum, moore_sum, units }
-import ./vectors { all_fit, are_independent, first_bits, fits, nth, pick, unit, with_bit }
+import ./vectors { all_fit, are_independent, column_in, first_bits, fits, nth, pick, unit }
 
 // An error that adds values[l] to each symbol i for which locators[l] has bit i. Its rank is at
 // most the number of those pairs.
@@ -416,20 +416,6 @@ pub proof fn syndrome_tells_errors_apart(m: Degree, length: Int, a: Factors, b: 
   }
 }
 
-// A mask of the first `count` locators that have bit i.
-pub spec fn pairs_on(locators: [u64], i: Int, count: Int) -> u64 {
-  opaque
-
-  require 0 <= count <= 64
-  claim every l in 0..64 {
-    has_bit(result, l) == (l < count and has_bit(nth(locators, l), i))
-  }
-
-  if count == 0 { return 0 }
-  before = pairs_on(locators, i, count - 1)
-  if has_bit(nth(locators, count - 1), i) { with_bit(before, count - 1) } else { before }
-}
-
 pub proof fn symbol_is_picked(locators: [u64], values: [u64], i: Int, mask: u64, count: Int) {
   require every l in 0..count { has_bit(mask, l) == has_bit(nth(locators, l), i) }
   claim symbol_of(locators, values, i, count) == pick(values, mask, count)
@@ -457,7 +443,7 @@ pub proof fn alike_locators_fit(error: Factors, other: Factors, length: Int) {
     symbol_is_picked(other.locators, other.values, i, 0, other.count())
     vectors.picks_add(other.values, 0, 0, other.count())
     prove error.symbol(i) == 0
-    mask = pairs_on(error.locators, i, error.count())
+    mask = column_in(error.locators, i, error.count())
     symbol_is_picked(error.locators, error.values, i, mask, error.count())
     vectors.has_no_zero_sum(error.values, mask)
     vectors.bits_of_first_bits(mask, error.count())

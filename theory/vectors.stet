@@ -329,3 +329,77 @@ proof fn pick_of_cleared(
     clearing_adds(pick(words, mask, count - 1), words[count - 1], bit, pivot)
   }
 }
+
+pub spec fn without_bit(mask: u64, bit: Int) -> u64 {
+  require 0 <= bit < 64
+  claim result.count_ones() == mask.count_ones() - Int(has_bit(mask, bit))
+  claim every k in 0..64 { has_bit(result, k) == (has_bit(mask, k) and k != bit) }
+
+  mask & ~(u64(1) << bit)
+}
+
+// A mask of the first `count` words that have this bit.
+pub spec fn column_in(words: [u64], bit: Int, count: Int) -> u64 {
+  opaque
+
+  require 0 <= count <= 64
+  claim every i in 0..64 {
+    has_bit(result, i) == (i < count and has_bit(nth(words, i), bit))
+  }
+
+  if count == 0 { return 0 }
+  before = column_in(words, bit, count - 1)
+  if has_bit(nth(words, count - 1), bit) { with_bit(before, count - 1) } else { before }
+}
+
+proof fn pick_of_replaced(words: [u64], at: Int, sum: u64, mask: u64, count: Int) {
+  require 0 <= at < words.size
+  claim pick(words.with_item_at(at, sum), mask, count)
+    == pick(words, mask, count) ^ if at < count and has_bit(mask, at) { words[at] ^ sum } else { 0 }
+
+  if count > 0 {
+    l = count - 1
+    pick_of_replaced(words, at, sum, mask, l)
+    prove nth(words.with_item_at(at, sum), l) == if l == at { sum } else { nth(words, l) }
+    (change, own) = (words[at] ^ sum, if has_bit(mask, l) { nth(words, l) } else { 0 })
+    before = if at < l and has_bit(mask, at) { change } else { 0 }
+    extra = if at == l and has_bit(mask, at) { change } else { 0 }
+    prove own ^ extra == if has_bit(mask, l) { nth(words.with_item_at(at, sum), l) } else { 0 }
+    prove pick(words.with_item_at(at, sum), mask, count)
+      == pick(words.with_item_at(at, sum), mask, l) ^ (own ^ extra)
+    prove pick(words, mask, count) == pick(words, mask, l) ^ own
+    prove before ^ extra == if at < count and has_bit(mask, at) { change } else { 0 }
+    sums_regroup(pick(words, mask, l), before, own, extra)
+  }
+}
+
+// Words stay independent if one is replaced by a sum that it's in.
+pub proof fn replacing_keeps_independence(words: [u64], at: Int, summands: u64) {
+  spec sum = pick(words, summands, words.size)
+
+  require are_independent(words), 0 <= at < words.size, has_bit(summands, at)
+
+  claim are_independent(words.with_item_at(at, sum))
+
+  size = words.size
+  prove size <= 64
+  prove every mask: u64 {
+    if pick(words.with_item_at(at, sum), mask, size) == 0 { first_bits(mask, size) == 0 }
+  } by {
+    pick_of_replaced(words, at, sum, mask, size)
+    if has_bit(mask, at) {
+      change = unit(at) ^ summands
+      pick_one(words, at, size)
+      picks_add(words, unit(at), summands, size)
+      picks_add(words, mask, change, size)
+      has_no_zero_sum(words, mask ^ change)
+      bits_of_unit(at, size)
+      bit_of_sum(unit(at), summands, at)
+      bit_of_sum(mask, change, at)
+      bits_of_first_bits(mask ^ change, size)
+      prove has_bit(first_bits(mask ^ change, size), at)
+    } else {
+      has_no_zero_sum(words, mask)
+    }
+  }
+}

@@ -81,3 +81,174 @@ proof fn part_has_fewer_bits(part: u64, whole: u64) {
 
   claim part.count_ones() <= whole.count_ones()
 }
+
+pub proof fn flips_are_symbols<rank>(damage: Damage<rank>, row: Int, column: Int, count: Int) {
+  require count <= rank
+  claim damage.flips(row, column, count)
+    == has_bit(symbol_of(damage.rows, damage.columns, row, count), column)
+
+  if count > 0 {
+    flips_are_symbols(damage, row, column, count - 1)
+    vectors.bit_of_sum(
+      symbol_of(damage.rows, damage.columns, row, count - 1),
+      damage.columns[count - 1],
+      column,
+    )
+  }
+}
+
+// Whether each of the first patches has the row that's listed for it, and no other patch has.
+spec fn are_own_rows(rows: [u64], own: [Int]) -> Bool {
+  every p in 0..own.size {
+    every q in 0..rows.size { has_bit(rows[q], own[p]) == (p == q) }
+  }
+}
+
+// A mask of patches, among the first `count`, whose listed row isn't one of `rows`.
+spec fn uncovered(listed: [Int], rows: u64, count: Int) -> u64 {
+  opaque
+
+  require 0 <= count <= listed.size <= 64
+  require every p in 0..listed.size {
+    0 <= listed[p] < 64 and every q in 0..p { listed[q] != listed[p] }
+  }
+
+  claim result.count_ones() + rows.count_ones() >= count
+  claim every p in 0..64 {
+    if has_bit(result, p) { p < count and not has_bit(rows, listed[p]) }
+  }
+
+  decreases count
+
+  if count == 0 { return 0 }
+  before = uncovered(listed, without_bit(rows, listed[count - 1]), count - 1)
+  if has_bit(rows, listed[count - 1]) { before } else { with_bit(before, count - 1) }
+}
+
+// Independent rows of a grid take a wire each.
+proof fn independent_rows_need_wires(bits: [u64], listed: [Int], cover: Wires) {
+  require are_independent(bits), bits.size == listed.size <= 64
+  require every p in 0..listed.size {
+    0 <= listed[p] < 64 and every q in 0..p { listed[q] != listed[p] }
+  }
+
+  require every p in 0..bits.size {
+    every c in 0..64 {
+      if has_bit(bits[p], c) { has_bit(cover.rows, listed[p]) or has_bit(cover.columns, c) }
+    }
+  }
+
+  claim bits.size <= cover.count()
+
+  among = uncovered(listed, cover.rows, listed.size)
+  if bits.size > cover.count() {
+    vectors.bits_of_first_bits(among, bits.size)
+    vectors.same_bits(first_bits(among, bits.size), among)
+    mask = canceling(bits, among, cover.columns)
+    sum = pick(bits, mask, bits.size)
+    prove every p in 0..64 {
+      if has_bit(mask, p) { has_bit(among, p) }
+    }
+
+    prove every c in 0..64 { not has_bit(sum, c) } by {
+      if not has_bit(cover.columns, c) { vectors.pick_lacks_bit(bits, mask, bits.size, c) }
+    }
+
+    vectors.same_bits(sum, 0)
+    vectors.has_no_zero_sum(bits, mask)
+    vectors.part_fits(mask, among, bits.size)
+  }
+}
+
+proof fn own_row_has_its_columns(rows: [u64], columns: [u64], own: [Int], p: Int) {
+  require are_own_rows(rows, own), 0 <= p < own.size, own.size == rows.size <= 64
+  claim symbol_of(rows, columns, own[p], rows.size) == nth(columns, p)
+
+  vectors.bits_of_unit(p, 64)
+  ranks.symbol_is_picked(rows, columns, own[p], unit(p), rows.size)
+  vectors.pick_one(columns, p, rows.size)
+}
+
+// A cover with no more wires than the rank can only use a row that makes a patch by itself.
+// Otherwise the damage would have the same rank without that row.
+proof fn tie_has_only_whole_patches<rank>(
+  damage: Damage<rank>,
+  own: [Int],
+  cover: Wires,
+  row: Int,
+) {
+  require rank <= 64,
+    own.size == rank,
+    are_own_rows(damage.rows, own),
+    are_independent(damage.columns)
+  require damage.is_on(cover, 64), cover.count() <= rank, has_bit(cover.rows, row)
+  claim any p in 0..rank {
+    has_bit(damage.rows[p], row) and damage.rows[p].count_ones() == 1
+  }
+
+  fewer = Wires { ..cover, rows: without_bit(cover.rows, row) }
+  prove every p in 0..rank {
+    has_bit(damage.rows[p], own[p]) and every q in 0..p { own[q] != own[p] }
+  }
+
+  prove every p in 0..rank {
+    every c in 0..64 {
+      has_bit(damage.columns[p], c) == damage.flips(own[p], c, rank)
+    }
+  } by {
+    own_row_has_its_columns(damage.rows, damage.columns, own, p)
+    flips_are_symbols(damage, own[p], c, rank)
+  }
+
+  if own.find(row) is some(patch) {
+    if damage.rows[patch].count_ones() != 1 {
+      others = without_bit(damage.rows[patch], row)
+      second = others.trailing_zeros()
+      prove others != 0 and has_bit(others, second)
+      summands = column_in(damage.rows, second, rank)
+      sum = pick(damage.columns, summands, rank)
+      ranks.symbol_is_picked(damage.rows, damage.columns, second, summands, rank)
+      prove every c in 0..64 { has_bit(sum, c) == damage.flips(second, c, rank) } by {
+        flips_are_symbols(damage, second, c, rank)
+      }
+
+      vectors.replacing_keeps_independence(damage.columns, patch, summands)
+      independent_rows_need_wires(
+        damage.columns.with_item_at(patch, sum),
+        own.with_item_at(patch, second),
+        fewer,
+      )
+    }
+  } else {
+    independent_rows_need_wires(damage.columns, own, fewer)
+  }
+}
+
+proof fn adding_keeps_independence(before: [u64], to: Int, from: Int, after: [u64]) {
+  require 0 <= to < before.size, 0 <= from < before.size, to != from
+  require after == before or after == before.with_item_at(to, before[to] ^ before[from])
+  claim if are_independent(before) { are_independent(after) }
+
+  if are_independent(before) {
+    prove before.size <= 64
+    vectors.picks_add(before, unit(to), unit(from), before.size)
+    vectors.pick_one(before, to, before.size)
+    vectors.pick_one(before, from, before.size)
+    vectors.bits_of_unit(to, 64)
+    vectors.bits_of_unit(from, 64)
+    vectors.bit_of_sum(unit(to), unit(from), to)
+    vectors.replacing_keeps_independence(before, to, unit(to) ^ unit(from))
+  }
+}
+
+proof fn nothing_flips_below<rank>(damage: Damage<rank>, height: Int, count: Int) {
+  require all_fit(damage.rows, height), count <= rank
+  claim every r in height..64 {
+    every c in 0..64 { not damage.flips(r, c, count) }
+  }
+
+  if count > 0 {
+    nothing_flips_below(damage, height, count - 1)
+    vectors.bits_of_first_bits(damage.rows[count - 1], height)
+  }
+}

@@ -93,9 +93,180 @@ spec fn without_pair(wires: Wires, row: Line, column: Line) -> Wires {
   Wires { rows: without_bit(wires.rows, row), columns: without_bit(wires.columns, column) }
 }
 
-spec fn without_bit(mask: u64, at: Line) -> u64 {
-  claim result.count_ones() == mask.count_ones() - Int(has_bit(mask, at))
-  claim every k in 0..64 { has_bit(result, k) == (has_bit(mask, k) and k != at) }
+// Whether one of the first rows has only crowded columns, and was given none of them.
+spec fn Matching.is_left_out(self, bits: [u64], row: Int, crowded: u64) -> Bool {
+  opaque
 
-  mask & ~(u64(1) << at)
+  is_within(nth(bits, row), crowded)
+    and every c in 0..64 { not (has_bit(crowded, c) and @row_of[c] == row) }
+}
+
+// Whether some columns have all the bits of the rows that are left out, and of the rows that
+// they're paired with among `seen`.
+spec fn Matching.is_closed(
+  self,
+  bits: [u64],
+  done: Int,
+  crowded: u64,
+  seen: u64,
+  columns: u64,
+) -> Bool {
+  opaque
+
+  (every r in 0..done {
+    if @is_left_out(bits, r, crowded) { is_within(nth(bits, r), columns) }
+  })
+    and every c in 0..64 {
+      if has_bit(seen, c) and has_bit(columns, c) { is_within(nth(bits, @row_of[c]), columns) }
+    }
+}
+
+// Whether all such sets of columns have the crowded ones.
+spec fn Matching.is_forced(self, bits: [u64], done: Int, crowded: u64) -> Bool {
+  opaque
+
+  every columns: u64 {
+    if @is_closed(bits, done, crowded, crowded, columns) { is_within(crowded, columns) }
+  }
+}
+
+// The same during a search from the row `start`, which has got to `row`.
+spec fn Matching.forces(self, bits: [u64], start: Int, crowded: u64, seen: u64, row: Int) -> Bool {
+  opaque
+
+  every columns: u64 {
+    if @is_closed(bits, start, crowded, seen, columns) and is_within(nth(bits, start), columns) {
+      is_within(seen, columns) and is_within(nth(bits, row), columns)
+    }
+  }
+}
+
+proof fn search_forces_more(
+  matching: Matching,
+  bits: [u64],
+  start: Int,
+  crowded: u64,
+  seen: u64,
+  row: Int,
+  more: u64,
+  next: Int,
+) {
+  require matching.forces(bits, start, crowded, seen, row)
+  require every c in 0..64 {
+    has_bit(more, c) == (has_bit(seen, c) or has_bit(nth(bits, row), c))
+  }
+
+  require next == row or any c in 0..64 { has_bit(more, c) and matching.row_of[c] == next }
+  claim matching.forces(bits, start, crowded, more, next)
+
+  prove every columns: u64 {
+    if matching.is_closed(bits, start, crowded, more, columns)
+        and is_within(nth(bits, start), columns) {
+      is_within(more, columns) and is_within(nth(bits, next), columns)
+    }
+  } by {
+    prove matching.is_closed(bits, start, crowded, seen, columns)
+    prove is_within(seen, columns) and is_within(nth(bits, row), columns)
+  }
+}
+
+proof fn failed_search_is_forced(
+  matching: Matching,
+  bits: [u64],
+  start: Int,
+  crowded: u64,
+  seen: u64,
+  row: Int,
+) {
+  require matching.forces(bits, start, crowded, seen, row),
+    matching.is_largest(bits, start, crowded)
+  require is_within(crowded, seen),
+    is_within(seen, matching.taken),
+    is_within(nth(bits, start), seen)
+  claim matching.is_forced(bits, start + 1, seen)
+
+  prove matching.is_left_out(bits, start, seen)
+  prove every r in 0..start {
+    if matching.is_left_out(bits, r, crowded) { matching.is_left_out(bits, r, seen) }
+  }
+
+  prove every columns: u64 {
+    if matching.is_closed(bits, start + 1, seen, seen, columns) { is_within(seen, columns) }
+  } by {
+    prove is_within(nth(bits, start), columns)
+    prove matching.is_closed(bits, start, crowded, seen, columns)
+  }
+}
+
+proof fn moves_keep_it_forced(
+  before: Matching,
+  after: Matching,
+  bits: [u64],
+  done: Int,
+  crowded: u64,
+) {
+  require before.is_forced(bits, done, crowded)
+  require every c in 0..64 {
+    if has_bit(crowded, c) { after.row_of[c] == before.row_of[c] }
+  }
+
+  claim after.is_forced(bits, done + 1, crowded)
+
+  prove every r in 0..done {
+    if before.is_left_out(bits, r, crowded) { after.is_left_out(bits, r, crowded) }
+  }
+
+  prove every columns: u64 {
+    if after.is_closed(bits, done + 1, crowded, crowded, columns) { is_within(crowded, columns) }
+  } by {
+    prove before.is_closed(bits, done, crowded, crowded, columns)
+  }
+}
+
+spec fn Matching.gives(self, bits: [u64], found: Wires) -> Bool {
+  bits.size <= 64 and @is_largest(bits, bits.size, found.columns) and every r in 0..64 {
+    has_bit(found.rows, r) == (r < bits.size and not is_within(bits[r], found.columns))
+  }
+}
+
+// A smallest cover has no row that no pair needs.
+proof fn row_is_needed(matching: Matching, bits: [u64], found: Wires, other: Wires, row: Line) {
+  require matching.gives(bits, found), other.covers(bits), other.count() <= found.count()
+  claim if has_bit(other.rows, row) {
+    matching.is_paired(row) and not has_bit(other.columns, matching.column_of[row])
+  }
+
+  if not matching.is_paired(row) or has_bit(other.columns, matching.column_of[row]) {
+    each_pair_needs_a_wire(matching, found, Wires { ..other, rows: without_bit(other.rows, row) })
+  }
+}
+
+proof fn ties_have_no_other_rows(matching: Matching, bits: [u64], found: Wires, other: Wires) {
+  require matching.gives(bits, found), matching.is_forced(bits, bits.size, found.columns)
+  require other.covers(bits), other.count() <= found.count()
+  claim other.has_only_rows_of(found)
+
+  crowded = found.columns
+  prove every r in 0..bits.size {
+    if matching.is_left_out(bits, r, crowded) { is_within(nth(bits, r), other.columns) }
+  } by {
+    prove not matching.is_paired(r)
+    row_is_needed(matching, bits, found, other, r)
+  }
+
+  prove every c in 0..64 {
+    if has_bit(crowded, c) and has_bit(other.columns, c) {
+      is_within(nth(bits, matching.row_of[c]), other.columns)
+    }
+  } by {
+    row_is_needed(matching, bits, found, other, matching.row_of[c])
+  }
+
+  prove matching.is_closed(bits, bits.size, crowded, crowded, other.columns)
+  prove is_within(crowded, other.columns)
+  prove every r in 0..64 {
+    if has_bit(other.rows, r) { has_bit(found.rows, r) }
+  } by {
+    row_is_needed(matching, bits, found, other, r)
+  }
 }
