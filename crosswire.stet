@@ -12,15 +12,21 @@
 
 pub module
 
+part proofs/crosswire
+
 import ./algebra/gabidulin { Gabidulin }
 import ./algebra/light { Light }
 import ./algebra/small { Small }
 import ./algebra/solver { Error, FactoringCode }
-import ./grid/damage { Damage }
-import ./grid/transpose { append_columns, transpose }
+import ./grid/damage { Damage, flips_are_symbols }
+import ./grid/transpose { append_columns, is_appended, is_transposed, transpose }
 import ./grid/wires { smallest_cover }
-import ./grid/words { low_bits }
-import ./theory/decoding { Diagnosis }
+import ./grid/words { Lanes, low_bits }
+import ./theory/decoding { Diagnosis, Shape }
+import ./theory/encoding { are_checks, syndrome_of }
+import ./theory/ranks { Factors }
+import ./theory/syndromes { check_sum, units }
+import ./theory/vectors { all_fit, clear_by, column_in, first_bits, fits, nth, unit, without_bit }
 
 pub type Wires = wires.Wires
 
@@ -90,6 +96,9 @@ pub type Code {
   where 0 < 2 * strength < min(rows, columns),
     data_rows == if rows > columns { rows } else { rows - 2 * strength },
     data_columns == if rows > columns { columns - 2 * strength } else { columns }
+  // The inner code has the grid's sides and the stated strength.
+  claim @inner.shape()
+    == Shape { degree: max(@rows, @columns), length: min(@rows, @columns), strength: @strength }
 
 // Each side may be from 3 to 64 bits. Each unit of strength costs two rows, or two columns if the
 // grid is taller than it's wide.
@@ -117,8 +126,23 @@ pub fn Code.new(rows: Int, columns: Int, strength: Int) -> Code fails ShapeError
 // Overwrites `grid` with the data and its check bits.
 pub fn Code.encode(self, data: [u64], edit grid: [u64]) fails DataTooWide {
   require data.size == @data_rows, grid.size == @rows
+
+  // It refuses just the data that has a bit beyond the last data column, and names the first such
+  // row.
+  claim succeeds == all_fit(data, @data_columns)
+  claim if fails DataTooWide { row } {
+    0 <= row < data.size
+      and all_fit(data[..row], @data_columns)
+      and not fits(data[row], @data_columns)
+  }
+
   claim if fails { grid == old grid }
+
+  // The grid is valid and has the data, with no bit beyond the last column.
+  claim if succeeds { @stores(data, grid) and all_fit(grid, @columns) }
   claim never allocates
+  claim never panics
+  claim terminates
 
   match @inner {
     :small(code) => @encode_factoring(code, data, edit grid)
@@ -133,11 +157,33 @@ pub fn Code.encode(self, data: [u64], edit grid: [u64]) fails DataTooWide {
 pub fn Code.decode(self, edit grid: [u64], edit data: [u64], accept: Accept = :few_wires) -> Wires
     fails TooDamaged {
   require grid.size == @rows, data.size == @data_rows
+
+  // Damage within the strength is always corrected exactly.
+  claim every stored: List<u64> {
+    if @is_within_reach(stored, old grid, accept) { succeeds and @is_same(grid, stored) }
+  } by {
+    few_wires_have_low_rank(self, stored, old grid, accept)
+    if succeeds { only_one_grid_is_near(self, grid, stored, old grid) }
+  }
+
   claim if fails { grid == old grid and data == old data }
+  claim if succeeds { @stores(data, grid) and @is_near(grid, old grid) }
+  claim @has_same_spare_bits(old grid, grid)
+
+  // The wires cover the corrected bits, no smaller set does, and no set that's as small has another
+  // row.
   claim if succeeds { explains(result, old grid, grid) }
   claim if succeeds {
     every other: Wires {
       if explains(other, old grid, grid) { result.count() <= other.count() }
+    }
+  }
+
+  claim if succeeds {
+    every other: Wires {
+      if explains(other, old grid, grid) and other.count() == result.count() {
+        other.has_only_rows_of(result)
+      }
     }
   }
 
@@ -151,6 +197,7 @@ pub fn Code.decode(self, edit grid: [u64], edit data: [u64], accept: Accept = :f
   }
 
   claim never allocates
+  claim never panics
   claim terminates
 
   match @inner {
@@ -171,13 +218,78 @@ pub spec fn explains(broken: Wires, before: [u64], after: [u64]) -> Bool {
   }
 }
 
+// Whether a grid meets the code's equations, as every one that `encode` writes does.
+pub spec fn Code.is_valid(self, grid: [u64]) -> Bool {
+  grid.size == @rows and @shape().has_codeword(@symbols(grid))
+}
+
+// Whether a grid is valid, and has this data from row 0 and column 0.
+pub spec fn Code.stores(self, data: [u64], grid: [u64]) -> Bool {
+  @is_valid(grid)
+    and data.size == @data_rows
+    and every row in 0..@data_rows { data[row] == first_bits(grid[row], @data_columns) }
+}
+
+// Whether two grids are the same off these wires. Bits beyond the last column don't count.
+pub spec fn Code.differs_only_on(self, broken: Wires, a: [u64], b: [u64]) -> Bool {
+  a.size == b.size and every row in 0..a.size {
+    every column in 0..@columns {
+      has_bit(a[row], column) == has_bit(b[row], column)
+        or has_bit(broken.rows, row)
+        or has_bit(broken.columns, column)
+    }
+  }
+}
+
+pub spec fn Code.is_same(self, a: [u64], b: [u64]) -> Bool { @differs_only_on(Wires {}, a, b) }
+
+// Whether they have the same bits beyond the last column.
+pub spec fn Code.has_same_spare_bits(self, a: [u64], b: [u64]) -> Bool {
+  a.size == b.size and every row in 0..a.size {
+    every column in @columns..64 { has_bit(a[row], column) == has_bit(b[row], column) }
+  }
+}
+
+// Whether their difference has a rank of no more than the strength.
+pub spec fn Code.is_near(self, stored: [u64], grid: [u64]) -> Bool {
+  opaque
+
+  any damage: Factors {
+    damage.count() <= @strength and damage.separates(@columns, grid, stored)
+  }
+}
+
+// Whether `stored` is valid, and `grid` is that with damage of a kind that `accept` allows.
+pub spec fn Code.is_within_reach(self, stored: [u64], grid: [u64], accept: Accept) -> Bool {
+  @is_valid(stored)
+    and ((any broken: Wires {
+      broken.count() <= @strength and @differs_only_on(broken, stored, grid)
+    }) or (accept is :low_rank and @is_near(stored, grid)))
+}
+
+spec fn Code.shape(self) -> Shape {
+  Shape { degree: max(@rows, @columns), length: min(@rows, @columns), strength: @strength }
+}
+
+spec fn Code.symbols(self, grid: [u64]) -> [u64] {
+  if @is_tall() {
+    range_list(0, @columns).map(column => column_in(grid, column, @rows))
+  } else {
+    grid
+  }
+}
+
 simd fn Code.encode_factoring(self, code: any FactoringCode, data: [u64], edit grid: [u64]) {
   require data.size == @data_rows, grid.size == @rows
+  proved require code.shape() == @shape()
 
   @check_data(data)
   if not @is_tall() {
     words.copy_masked(data, u64.max_value(), edit grid[..data.size])
-    return code.write_checks(data, edit grid[@data_rows..])
+    code.write_checks(data, edit grid[@data_rows..])
+    proof encoding.checks_make_a_codeword(@columns, @strength, grid, data, grid[@data_rows..])
+    prove @stores(data, grid) and all_fit(grid, @columns)
+    return
   }
 
   var symbols = [u64(0); max_side]
@@ -185,10 +297,12 @@ simd fn Code.encode_factoring(self, code: any FactoringCode, data: [u64], edit g
   var checks = [u64(0); 8]
   code.write_checks(symbols[..@data_columns], edit checks[..2 * @strength])
   append_columns(data, @data_columns, checks, edit grid)
+  proof appended_checks_are_stored(self, data, symbols[..@data_columns], checks, grid)
 }
 
 simd fn Code.encode_general(self, code: Gabidulin, data: [u64], edit grid: [u64]) {
   require data.size == @data_rows, grid.size == @rows
+  proved require code.shape() == @shape()
 
   @check_data(data)
   if not @is_tall() {
@@ -198,12 +312,26 @@ simd fn Code.encode_general(self, code: Gabidulin, data: [u64], edit grid: [u64]
 
   var symbols = [u64(0); max_side]
   transpose(data, edit symbols[..@data_columns])
+  spec by_column = symbols[..@data_columns]
   code.encode(edit symbols[..@columns])
   transpose(symbols[..@columns], edit grid)
+  prove symbols[..@columns][..@data_columns] == by_column
+  proof codeword_is_stored(self, data, symbols[..@columns], grid)
 }
 
 inline fn Code.check_data(self, data: [u64]) {
+  claim succeeds == all_fit(data, @data_columns)
+  claim if fails DataTooWide { row } {
+    0 <= row < data.size
+      and all_fit(data[..row], @data_columns)
+      and not fits(data[row], @data_columns)
+  }
+
   mask = low_bits(@data_columns)
+  prove every word: u64 {
+    fits(word, @data_columns) == (word <= mask) and (word <= mask) == (word & ~mask == 0)
+  }
+
   if not words.all_within(data, mask) and data.find_where(word => word > mask) is some(row) {
     fail DataTooWide { row }
   }
@@ -217,10 +345,22 @@ simd fn Code.decode_factoring(
   accept: Accept,
 ) -> Wires {
   require grid.size == @rows, data.size == @data_rows
+  proved require code.shape() == @shape()
+  claim if succeeds {
+    @is_repair(old grid, grid, result) and @allows(result, accept) and @is_loaded(grid, data)
+  }
+
+  claim if fails {
+    grid == old grid and data == old data and @may_refuse(grid, accept)
+  }
+
+  claim never panics
 
   words.prefetch_ahead(grid)
   var error = Error {}
+  prove error.is_blank() and code.shape().length == min(@rows, @columns)
   diagnosis = @with_symbols(grid, word => code.diagnose(word, edit error))
+  proof diagnosis_settles_it(self, grid, diagnosis, accept)
   broken = match diagnosis {
     :sound => Wires {}
     :hopeless => fail TooDamaged {}
@@ -244,35 +384,89 @@ simd fn Code.decode_general(
   accept: Accept,
 ) -> Wires {
   require grid.size == @rows, data.size == @data_rows
+  proved require code.shape() == @shape()
+  claim if succeeds {
+    @is_repair(old grid, grid, result) and @allows(result, accept) and @is_loaded(grid, data)
+  }
 
-  var error = [u64(0); max_side], broken = Wires {}
-  match @with_symbols(grid, word => code.diagnose(word, edit error[..word.size])) {
-    :sound => {}
+  claim if fails {
+    grid == old grid and data == old data and @may_refuse(grid, accept)
+  }
+
+  claim never panics
+
+  var error = [u64(0); max_side]
+  diagnosis = @find_wrong_bits(code, grid, edit error)
+  proof diagnosis_settles_it(self, grid, diagnosis, accept)
+  broken = match diagnosis {
+    :sound => Wires {}
     :hopeless => fail TooDamaged {}
-    :correctable => {
-      if @is_tall() {
-        by_column = error
-        transpose(by_column[..@columns], edit error[..@rows])
-      }
-
-      broken = smallest_cover(error[..@rows])
-      if not @allows(broken, accept) { fail TooDamaged {} }
-      for row in 0..@rows {
-        invariant every r in 0..@rows {
-          grid[r] == if r < row { (old grid)[r] ^ error[r] } else { (old grid)[r] }
-        }
-
-        grid[row] ^= error[row]
-      }
-    }
+    :correctable => @repair_bits(error[..@rows], edit grid, accept)
   }
 
   @load_data(grid, edit data)
   broken
 }
 
-inline fn Code.repair<rank>(self, error: Error, edit grid: [u64], accept: Accept) -> Wires {
+// If the grid can be corrected, this leaves a word in `error` for each row.
+inline fn Code.find_wrong_bits(
+  self,
+  code: Gabidulin,
+  grid: [u64],
+  edit error: [u64; max_side],
+) -> Diagnosis {
   require grid.size == @rows
+  proved require code.shape() == @shape()
+  claim @shape().allows(@symbols(grid), result)
+  claim if result is :correctable { @are_wrong_bits(error[..@rows], grid) }
+
+  diagnosis = @with_symbols(grid, word => code.diagnose(word, edit error[..word.size]))
+  spec by_symbol = error[..@shape().length]
+  if diagnosis is :correctable and @is_tall() {
+    by_column = error
+    transpose(by_column[..@columns], edit error[..@rows])
+  }
+
+  proof if diagnosis is :correctable {
+    error_has_the_wrong_bits(self, grid, by_symbol, error[..@rows])
+  }
+
+  diagnosis
+}
+
+inline fn Code.repair_bits(self, bits: [u64], edit grid: [u64], accept: Accept) -> Wires {
+  require grid.size == @rows, bits.size == @rows
+  proved require @are_wrong_bits(bits, grid)
+  claim if succeeds {
+    @is_repair(old grid, grid, result) and @allows(result, accept)
+  }
+
+  claim if fails { grid == old grid and @may_refuse(grid, accept) }
+
+  broken = smallest_cover(bits)
+  proof wrong_bits_settle_it(self, bits, grid, broken)
+  if not @allows(broken, accept) { fail TooDamaged {} }
+  for row in 0..@rows {
+    invariant every r in 0..@rows {
+      grid[r] == if r < row { (old grid)[r] ^ bits[r] } else { (old grid)[r] }
+    }
+
+    grid[row] ^= bits[row]
+  }
+
+  prove grid == flipped(old grid, bits)
+  broken
+}
+
+inline fn Code.repair<rank>(self, error: Error, edit grid: [u64], accept: Accept) -> Wires {
+  spec syndrome = syndrome_of(@shape().degree, @symbols(old grid))
+  require grid.size == @rows
+  proved require error.rank == rank and error.is_answer(@shape(), syndrome)
+  claim if succeeds {
+    @is_repair(old grid, grid, result) and @allows(result, accept)
+  }
+
+  claim if fails { grid == old grid and @may_refuse(grid, accept) }
 
   var damage = Damage { rows: [u64(0); rank], columns: [u64(0); rank] }
   for l in 0..rank {
@@ -284,9 +478,25 @@ inline fn Code.repair<rank>(self, error: Error, edit grid: [u64], accept: Accept
     }
   }
 
+  spec factors = @turned(error.factors())
+  prove factors.locators == damage.rows
+    and factors.values == damage.columns
+    and @accounts_for(factors, grid)
+  proof ranks.least_error_is_reduced(
+    @shape().degree,
+    @shape().length,
+    syndrome,
+    2 * @strength,
+    error.factors(),
+  )
   broken = damage.wires(@rows)
+  proof patches_are_the_damage(damage, factors, @rows, broken)
+  proof too_many_wires_are_refused(self, factors, grid, broken)
   if not @allows(broken, accept) { fail TooDamaged {} }
+
   damage.flip(edit grid)
+  proof patches_undo_the_damage(damage, factors, old grid, grid)
+  proof damage_is_repaired(self, factors, old grid, grid, broken)
   broken
 }
 
@@ -301,12 +511,20 @@ inline fn Code.with_symbols(self, grid: [u64], diagnose: fn([u64]) -> Diagnosis)
 
   if not @is_tall() { return diagnose(grid) }
   var symbols = [u64(0); max_side]
-  transpose(grid, edit symbols[..@columns])
+  @read_columns(grid, edit symbols[..@columns])
   diagnose(symbols[..@columns])
+}
+
+inline fn Code.read_columns(self, grid: [u64], edit symbols: [u64]) {
+  proved require @is_tall() and grid.size == @rows and symbols.size == @columns
+  claim symbols == @symbols(grid) by { transposing_gives_symbols(self, grid, symbols) }
+
+  transpose(grid, edit symbols)
 }
 
 inline fn Code.load_data(self, grid: [u64], edit data: [u64]) {
   require data.size <= grid.size
+  claim @is_loaded(grid, data)
 
   words.copy_masked(grid, low_bits(@data_columns), edit data)
 }

@@ -149,11 +149,25 @@ pub inline fn copy_first(lanes: Lanes, edit words: [u64]) {
 
 // Whether no word has a bit outside the mask.
 pub inline fn all_within(words: [u64], mask: u64) -> Bool {
+  claim result == every i in 0..words.size { words[i] & ~mask == 0 }
+
   if words.size < 8 { return words.all(word => word & ~mask == 0) }
 
   var seen = block(words[words.size - 8..], 0)
   for number in 0..(words.size - 1) / 8 {
+    invariant every k in 0..8 {
+      (seen[k] & ~mask == 0)
+        == (words[words.size - 8 + k] & ~mask == 0
+          and every n in 0..number { words[8 * n + k] & ~mask == 0 })
+    }
+
     for k in 0..8 { seen[k] |= words[8 * number + k] }
+  }
+
+  prove every i in 0..words.size {
+    if seen[if i < words.size - 8 { i % 8 } else { i + 8 - words.size }] & ~mask == 0 {
+      words[8 * (i / 8) + i % 8] & ~mask == 0
+    }
   }
 
   is_zero(lanes_of(k => seen[k] & ~mask))

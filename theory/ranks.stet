@@ -210,7 +210,7 @@ pub proof fn alike_have_same_items(m: Degree, a: Factors, b: Factors, j: Int) {
   syndrome_of_pairs(m, b.locators, b.values, word, j, b.count())
 }
 
-proof fn transposes_are_alike(a: Factors, b: Factors) {
+pub proof fn transposes_are_alike(a: Factors, b: Factors) {
   require a.is_like(b), a.values.size == a.count(), b.values.size == b.count()
   claim every c in 0..64 { a.transposed().symbol(c) == b.transposed().symbol(c) } by {
     prove every r in 0..64 {
@@ -449,4 +449,15 @@ pub proof fn alike_locators_fit(error: Factors, other: Factors, length: Int) {
     vectors.bits_of_first_bits(mask, error.count())
     prove not has_bit(mask, l)
   }
+}
+
+pub spec fn Factors.with_pair(self, locator: u64, value: u64) -> Factors {
+  require @values.size == @count()
+  claim every i in 0..64 {
+    result.symbol(i) == @symbol(i) ^ if has_bit(locator, i) { value } else { 0 }
+  } by {
+    symbols_join(result.locators, result.values, 0, @locators, @values, i, @count())
+  }
+
+  Factors { locators: @locators + [locator], values: @values + [value] }
 }

@@ -403,3 +403,11 @@ pub proof fn replacing_keeps_independence(words: [u64], at: Int, summands: u64) 
     }
   }
 }
+
+pub proof fn fits_by_bits(word: u64, count: Int) {
+  require every k in count..64 { not has_bit(word, k) }
+  claim fits(word, count)
+
+  bits_of_first_bits(word, count)
+  same_bits(first_bits(word, count), word)
+}
