@@ -138,8 +138,14 @@ pub fn Code.encode(self, data: [u64], edit grid: [u64]) fails DataTooWide {
 
   claim if fails { grid == old grid }
 
-  // The grid is valid and has the data, with no bit beyond the last column.
+  // It writes the only valid grid that has the data, with no bit beyond the last column.
   claim if succeeds { @stores(data, grid) and all_fit(grid, @columns) }
+  claim every other: List<u64> {
+    if succeeds and @stores(data, other) { @is_same(grid, other) }
+  } by {
+    only_one_grid_stores(self, data, grid, other)
+  }
+
   claim never allocates
   claim never panics
   claim terminates

@@ -569,3 +569,30 @@ proof fn appended_checks_are_stored(
 
   codeword_is_stored(code, data, word, grid)
 }
+
+proof fn only_one_grid_stores(code: Code, data: [u64], a: [u64], b: [u64]) {
+  require code.stores(data, a), code.stores(data, b)
+  claim code.is_same(a, b)
+
+  (m, first, second) = (code.shape().degree, code.symbols(a), code.symbols(b))
+  prove every r in 0..code.data_rows {
+    every c in 0..code.data_columns { has_bit(a[r], c) == has_bit(b[r], c) }
+  } by {
+    word_flips_its_bits(a[r], b[r], 0, code.data_columns)
+  }
+
+  prove every i in 0..first.size {
+    (first_bits(first[i], m) == first_bits(second[i], m))
+      == every k in 0..m { has_bit(first[i], k) == has_bit(second[i], k) }
+  } by {
+    word_flips_its_bits(first[i], second[i], 0, m)
+  }
+
+  encoding.data_fixes_the_checks(m, code.strength, first, second)
+  prove every r in 0..code.rows {
+    every c in 0..code.columns { has_bit(a[r], c) == has_bit(b[r], c) }
+  } by {
+    (i, k) = if code.is_tall() { (c, r) } else { (r, c) }
+    prove has_bit(first[i], k) == has_bit(second[i], k)
+  }
+}

@@ -1,7 +1,7 @@
 // How products with constant matrices give a word's syndrome, and the checks that cancel it.
 
 import ./ring { Degree, raised, times }
-import ./syndromes { check_sum, moore_sum, units }
+import ./syndromes { check_sum, is_codeword, moore_sum, units }
 import ./vectors { all_fit, are_independent, first_bits, fits, nth, unit }
 
 pub spec fn entry_of(entries: [List<u64>], row: Int, column: Int) -> u64 {
@@ -279,4 +279,37 @@ pub proof fn identity_changes_nothing(m: Degree, size: Int, vector: [u64], j: In
     identity_changes_nothing(m, size, vector, j, count - 1)
     prove entry_of(identity(size), count - 1, j) == u64(j == count - 1)
   }
+}
+
+// Two codewords with the same data have the same checks, since the checks' weights are independent.
+pub proof fn data_fixes_the_checks(m: Degree, strength: Int, a: [u64], b: [u64]) {
+  spec count = 2 * strength
+  spec first = a.size - count
+
+  require 0 <= count <= a.size <= m,
+    b.size == a.size,
+    is_codeword(m, strength, a),
+    is_codeword(m, strength, b)
+  require every i in 0..first { first_bits(a[i], m) == first_bits(b[i], m) }
+
+  claim every i in 0..a.size { first_bits(a[i], m) == first_bits(b[i], m) }
+
+  sum = range_list(0, a.size).map(i => first_bits(nth(a, i), m) ^ first_bits(nth(b, i), m))
+  prove every i in 0..a.size {
+    fits(sum[i], m) and (sum[i] == 0) == (first_bits(a[i], m) == first_bits(b[i], m))
+  } by {
+    vectors.sum_fits(first_bits(a[i], m), first_bits(b[i], m), m)
+  }
+
+  (weights, checks) = (units_from(first, count), sum[first..])
+  prove every j in 0..count { moore_sum(m, weights, checks, j, count) == 0 } by {
+    syndromes.moore_sums_add(m, units(), a, b, sum, j, a.size)
+    syndromes.moore_sums_join(m, units(), sum, first, weights, checks, j, count)
+    syndromes.moore_sum_stops(m, units(), sum, j, 0, first)
+    prove check_sum(m, a, j) == 0 and check_sum(m, b, j) == 0
+  }
+
+  units_are_independent(m, first, count, weights)
+  syndromes.only_zeros_cancel(m, weights, checks, 0, count)
+  prove every i in first..a.size { sum[i] == 0 } by { prove nth(checks, i - first) == 0 }
 }
