@@ -69,21 +69,27 @@ inline fn next_strip(edit blocks: [Lanes; 8]) -> [Lanes; 2] {
       }
     }
 
-    packed[block / 4] = shifted_in(packed[block / 4], blocks[block])
-    for k in 0..8 { blocks[block][k] >>= 16 }
+    shift_across(edit blocks[block], edit packed[block / 4])
   }
 
   packed
 }
 
-inline fn shifted_in(packed: Lanes, added: Lanes) -> Lanes {
+inline fn shift_across(edit block: Lanes, edit packed: Lanes) {
   claim every k in 0..8 {
-    every q in 0..4 {
-      quarter(result[k], q) == if q == 3 { added[k] & 0xffff } else { quarter(packed[k], q + 1) }
-    }
+    block[k] == (old block)[k] >> 16 and is_shifted_in(packed[k], (old packed)[k], (old block)[k])
   }
 
-  words.lanes_of(k => (packed[k] >> 16) | (added[k] <<% 48))
+  for k in 0..8 {
+    packed[k] = (packed[k] >> 16) | (block[k] <<% 48)
+    block[k] >>= 16
+  }
+}
+
+spec fn is_shifted_in(after: u64, before: u64, added: u64) -> Bool {
+  every q in 0..4 {
+    quarter(after, q) == if q == 3 { added & 0xffff } else { quarter(before, q + 1) }
+  }
 }
 
 inline fn bit_of_each(bytes: [u8; 64], bit: Lane) -> u64 {
