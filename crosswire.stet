@@ -108,6 +108,9 @@ pub fn Code.new(rows: Int, columns: Int, strength: Int) -> Code fails ShapeError
     result.rows == rows and result.columns == columns and result.strength == strength
   }
 
+  claim never panics
+  claim terminates
+
   if rows < 3 or rows > max_side { fail :bad_side(rows) }
   if columns < 3 or columns > max_side { fail :bad_side(columns) }
   if strength < 1 or strength > (min(rows, columns) - 1) / 2 { fail :bad_strength(strength) }

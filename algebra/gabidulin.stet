@@ -139,6 +139,8 @@ pub fn generator_rows(field: Field, length: Length, check_count: Size) -> List<L
 }
 
 pub fn generator_matrix(field: Field, length: Length, check_count: Size) -> Matrix {
+  require 1 <= check_count <= length <= field.degree
+
   Matrix.new(field, check_count, generator_rows(field, length, check_count))
 }
 

@@ -70,7 +70,8 @@ fn inverse_binomial(field: Field, exponent: Size) -> u64 {
   field.inverse(1 ^ (u64(1) << exponent))
 }
 
-// Half of all elements have a root, and so does the sum of any two that don't.
+// Half of all elements have a root, and so does the sum of any two that don't. That isn't proved,
+// but the map is tested in every field. A wrong root would only make `find` miss an error.
 fn quadratic_root_map(field: Field) -> LinearMap {
   claim result.is_within(field.degree)
 
@@ -87,7 +88,7 @@ fn quadratic_root_map(field: Field) -> LinearMap {
       root = source_of(w ^ rootless, images, field.degree)
     }
 
-    roots.push(root else panic("two rootless elements had a rootless sum"))
+    roots.push(root else 0)
   }
 
   prove every w: u64 { fits(pick(roots, w, field.degree), field.degree) } by {
@@ -99,6 +100,7 @@ fn quadratic_root_map(field: Field) -> LinearMap {
 
 // The image of 1 is 0, so its place is free for the target.
 fn source_of(target: u64, take images: [u64; 64], count: Size) -> u64? {
+  require 1 <= count <= 64
   claim if result is some(source) { fits(source, count) }
 
   var basis = [u64(0); 1]

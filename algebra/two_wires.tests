@@ -61,3 +61,16 @@ test "whatever is found has the syndrome" {
 
   expect finds > 0
 }
+
+// z^2 + z and the map are both linear, so the powers of x stand for every z.
+test "every quadratic that has a root is solved, in every field" {
+  for degree in 3..65 {
+    field = Field.new(degree)
+    map = quadratic_root_map(field)
+    for i in 0..degree {
+      z = u64(1) << i
+      root = map.apply<64>(field.square(z) ^ z)
+      expect root == z or root == z ^ 1
+    }
+  }
+}
