@@ -17,7 +17,7 @@ import ../grid/words { Lanes, lanes_of }
 import ./linear { LinearMap }
 
 // Fields up to this size multiply by logarithms, whose tables take 4 bytes for each element.
-pub const max_tabled_degree = 16
+pub const max_tabled_degree = fields.max_primitive_degree
 
 pub type Exponent = Int where 0 <= it < 64
 

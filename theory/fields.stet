@@ -4,8 +4,8 @@
 import ./ring { Degree, moduli, power, raised, square, times, times_x }
 import ./vectors { first_bits, fits, unit }
 
-// Fields up to this size have logarithms.
-pub const max_tabled_degree = 16
+// In fields up to this size, every element but 0 is a power of x, and so has a logarithm.
+pub const max_primitive_degree = 16
 
 // The sum of an element's first `count` conjugates. With all m of them, it's the trace.
 spec fn trace_of(m: Degree, a: u64, count: Int) -> u64 {
@@ -159,7 +159,7 @@ fn check_primitive(m: Degree) -> Bool {
 spec fn is_good_modulus(m: Degree) -> Bool {
   opaque
 
-  has_bit_traces(m) and (m > max_tabled_degree or is_primitive(m))
+  has_bit_traces(m) and (m > max_primitive_degree or is_primitive(m))
 }
 
 type Verdict { is_sound: Bool }
@@ -175,7 +175,7 @@ fn check_moduli() -> Verdict {
   for m in 3..65 {
     invariant every done in 3..m { is_good_modulus(done) }
 
-    if not check_traces(m) or (m <= max_tabled_degree and not check_primitive(m)) {
+    if not check_traces(m) or (m <= max_primitive_degree and not check_primitive(m)) {
       return Verdict { is_sound: false }
     }
   }
@@ -186,7 +186,7 @@ fn check_moduli() -> Verdict {
 const verdict: Verdict = check_moduli()
 
 proof fn modulus_is_sound(m: Degree) {
-  claim has_bit_traces(m) and (m > max_tabled_degree or is_primitive(m))
+  claim has_bit_traces(m) and (m > max_primitive_degree or is_primitive(m))
 
   verdict_holds(verdict)
   one_is_good(m, 65)
@@ -410,7 +410,7 @@ pub proof fn x_to_raised(m: Degree, n: Int, count: Int) {
 }
 
 pub proof fn x_to_repeats(m: Degree, n: Int, turns: Int) {
-  require m <= max_tabled_degree, turns >= 0
+  require m <= max_primitive_degree, turns >= 0
   claim x_to(m, n + turns * order_of(m)) == x_to(m, n)
 
   if turns > 0 {
@@ -425,7 +425,7 @@ pub proof fn x_to_repeats(m: Degree, n: Int, turns: Int) {
 }
 
 pub proof fn powers_differ(m: Degree, i: Int, j: Int) {
-  require m <= max_tabled_degree, i < j < i + order_of(m)
+  require m <= max_primitive_degree, i < j < i + order_of(m)
   claim x_to(m, i) != x_to(m, j)
 
   modulus_is_sound(m)
@@ -437,7 +437,7 @@ pub proof fn powers_differ(m: Degree, i: Int, j: Int) {
 }
 
 pub proof fn has_a_logarithm(m: Degree, a: u64) {
-  require m <= max_tabled_degree, a != 0, fits(a, m)
+  require m <= max_primitive_degree, a != 0, fits(a, m)
   claim any i in 0..order_of(m) { x_to(m, i) == a }
 
   if every i in 0..order_of(m) { x_to(m, i) != a } {

@@ -300,17 +300,6 @@ pub proof fn exponents_add(m: Degree, a: u64, i: Int, j: Int) {
   }
 }
 
-pub proof fn power_multiplies(m: Degree, a: u64, b: u64, i: Int) {
-  claim power(m, times(m, a, b), i) == times(m, power(m, a, i), power(m, b, i))
-  claim power(m, 1, i) == 1
-
-  times_one(m, 1)
-  if i > 0 {
-    power_multiplies(m, a, b, i - 1)
-    regroups(m, power(m, a, i - 1), power(m, b, i - 1), a, b)
-  }
-}
-
 pub proof fn raised_power(m: Degree, a: u64, i: Int, count: Int) {
   claim raised(m, power(m, a, i), count) == power(m, raised(m, a, count), i)
 

@@ -156,16 +156,6 @@ pub proof fn independent_is_not_zero(words: [u64], i: Int) {
   if words[i] == 0 { has_no_zero_sum(words, unit(i)) }
 }
 
-pub proof fn same_picks(a: [u64], b: [u64], mask: u64, count: Int) {
-  require every i in 0..count {
-    if has_bit(mask, i) { nth(a, i) == nth(b, i) }
-  }
-
-  claim pick(a, mask, count) == pick(b, mask, count)
-
-  if count > 0 { same_picks(a, b, mask, count - 1) }
-}
-
 pub proof fn pick_stops(words: [u64], mask: u64, count: Int, more: Int) {
   require 0 <= count <= more, fits(mask, count) or words.size <= count
   claim pick(words, mask, more) == pick(words, mask, count)
