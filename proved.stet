@@ -13,8 +13,9 @@ pub fn survives_broken_wires(
   noise: [u64; 64],
   accept: Accept,
 ) -> Bool {
-  require data.size == code.data_rows, broken.count() <= code.strength
-  claim if all_fit(data, code.data_columns) { result }
+  require data.size == code.data_rows,
+    broken.rows.count_ones() + broken.columns.count_ones() <= code.strength
+  claim result == all_fit(data, code.data_columns)
 
   var stored = List.filled(code.rows, u64(0))
   code.encode(data, edit stored) catch _ { return false }

@@ -1,0 +1,14 @@
+test "the laws can be run on each method, in a wide grid and a tall one" {
+  (rows, columns, strength) =
+    each((8, 8, 2), (9, 5, 2), (7, 64, 3), (40, 9, 4), (11, 11, 5), (20, 11, 5))
+  code = Code.new(rows, columns, strength)
+  data = List.filled(code.data_rows, u64(1))
+  expect survives_broken_wires(
+    code,
+    data,
+    Wires { rows: 2, columns: 4 },
+    [u64.max_value(); 64],
+    :few_wires,
+  )
+  expect leaves_an_encoding(code, List.filled(rows, u64.max_value()), :low_rank)
+}
