@@ -19,10 +19,9 @@
 6. Decoding never allocates, and no grid's contents can make it crash or hang.
 
 ## Other rules
-- Where several sets of wires are equally small, the one with the most rows is named.
 - A word's bits beyond the last column aren't part of the grid. `decode` ignores them and leaves them
   alone, and `encode` clears them.
 - A shape's shortcuts never change an answer, even for damage beyond the strength.
 - A strength of 0 is refused, since such a code would call every damaged grid sound.
-- The stored format never changes. It's set by the moduli in algebra/field.stet and the equations in
-  algebra/gabidulin.stet. A tall grid is stored as the transpose of a wide one.
+- The stored format never changes. It's set by the moduli in theory/ring.stet and the equations in
+  theory/syndromes.stet. A tall grid is stored as the transpose of a wide one.

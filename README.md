@@ -75,13 +75,28 @@ A code chooses its method from its shape, and they all give the same answers:
 A code's tables take from about 10 KB to 800 KB, depending on its shape.
 
 ## What's proved, and what's tested
-These are proved, for every shape and whatever the grid holds:
-- A decode that fails leaves the grid and the data untouched.
-- Every bit that a decode changes is on one of the wires that it names, and no smaller set of wires covers those bits. By default it names no more than the strength.
-- The data that it writes is the data part of the grid that it leaves.
-- Encoding and decoding never allocate, and a decode never runs forever.
+These are proved for every shape and whatever the grid holds, through all three methods and their shortcuts. A *valid* grid is one that meets the code's equations.
+- Damage on no more wires than the strength is always corrected exactly: you get back the grid and the data that you stored. With `:low_rank`, so is any damage whose rank is within the strength.
+- However bad the damage, a decode that succeeds leaves a valid grid, which is the encoding of the data that it writes.
+- A decode that fails leaves the grid and the data untouched. No decode changes a bit beyond the last column.
+- Every bit that a decode changes is on one of the wires that it names, and no smaller set of wires covers those bits. Of several equally small sets, it names the one with the most rows. By default it names no more than the strength.
+- `encode` writes the only valid grid that has the data, with no bit beyond the last column. It fails exactly when the data has a bit that wouldn't fit, and then names the first such row and leaves the grid untouched.
 - `Code.new` accepts exactly the shapes and strengths above.
+- None of those three calls panics or runs forever, given buffers of the right size. Encoding and decoding never allocate.
 
-The algebra is only tested. That includes the main promise, that damage on no more wires than the strength is corrected exactly, and that a decode which succeeds leaves a valid grid. The tests try random damage on every shape at every strength, and every way to break one wire of a few small grids. They compare the field arithmetic and the code's equations with plain versions that work a bit at a time. They also compare the faster methods' grids, data, wires and refusals with the general method's, on damage within the strength and beyond it. Which of several equally small sets of wires is named is only tested.
+The claims are on those calls in crosswire.stet, and proved.stet has the laws that join `encode` to `decode`. The mathematics is in theory/, and a module's own lemmas are in the proofs/ folder beside it.
 
-That no grid can make a decode panic is also only tested. Some indexes, and that nothing is divided by zero, are checked at run time.
+### Where the proofs stop
+- They're about the source. They trust the compiler and the standard library's claims, and assume that memory doesn't run out.
+- That each modulus makes a field rests on a check of each one, which the compiler runs when it builds (theory/fields.stet).
+- `stet add` counts about 80 unproved guards, and a loop that may not end, because its quick check doesn't use the claims. Those guards are still checked at run time. `stet prove deps` proves that the three calls end, and that only a buffer of the wrong size can make one panic.
+
+### Only tested
+- **The stored format.** The proofs would hold for another Gabidulin code too. tests/format.tests fixes a wide grid and a tall one for each way of encoding, and test/fixed_answers.stet fixes a digest of a grid of every shape at every strength.
+- **That each version of the vector code gives the same answers.** `stet test --scripts` checks that digest, and one of decodes within the strength and beyond it, on the versions for AVX-512, AVX2 and an older x86-64. It skips the first on a processor without AVX-512, and the last without gdb. Nothing has been run on arm64.
+- **That a shortcut finds the damage that it's for.** One that missed would only cost time.
+- **How wires and errors are printed.**
+
+The rates of wrong data and the speeds above are only measured.
+
+Tests also back up the proofs. They try random damage on every shape at every strength, and every way to break one wire of a few small grids. They compare the field arithmetic and the code's equations with plain versions that work a bit at a time, and the faster methods' answers with the general method's.
