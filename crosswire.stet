@@ -297,7 +297,6 @@ simd fn Code.encode_factoring(self, code: any FactoringCode, data: [u64], edit g
     words.copy_masked(data, u64.max_value(), edit grid[..data.size])
     code.write_checks(data, edit grid[@data_rows..])
     proof encoding.checks_make_a_codeword(@columns, @strength, grid, data, grid[@data_rows..])
-    prove @stores(data, grid) and all_fit(grid, @columns)
     return
   }
 
@@ -321,10 +320,8 @@ simd fn Code.encode_general(self, code: Gabidulin, data: [u64], edit grid: [u64]
 
   var symbols = [u64(0); max_side]
   transpose(data, edit symbols[..@data_columns])
-  spec by_column = symbols[..@data_columns]
   code.encode(edit symbols[..@columns])
   transpose(symbols[..@columns], edit grid)
-  prove symbols[..@columns][..@data_columns] == by_column
   proof codeword_is_stored(self, data, symbols[..@columns], grid)
 }
 
@@ -367,7 +364,6 @@ simd fn Code.decode_factoring(
 
   words.prefetch_ahead(grid)
   var error = Error {}
-  prove error.is_blank() and code.shape().length == min(@rows, @columns)
   diagnosis = @with_symbols(grid, word => code.diagnose(word, edit error))
   proof diagnosis_settles_it(self, grid, diagnosis, accept)
   broken = match diagnosis {
@@ -455,13 +451,7 @@ inline fn Code.repair_bits(self, bits: [u64], edit grid: [u64], accept: Accept) 
   broken = smallest_cover(bits)
   proof wrong_bits_settle_it(self, bits, grid, broken)
   if not @allows(broken, accept) { fail TooDamaged {} }
-  for row in 0..@rows {
-    invariant every r in 0..@rows {
-      grid[r] == if r < row { (old grid)[r] ^ bits[r] } else { (old grid)[r] }
-    }
-
-    grid[row] ^= bits[row]
-  }
+  for row in 0..@rows { grid[row] ^= bits[row] }
 
   prove grid == flipped(old grid, bits)
   broken

@@ -22,7 +22,6 @@ pub fn survives_broken_wires(
 
   var grid = with_noise(stored, broken, noise, code.columns)
   var read = List.filled(code.data_rows, u64(0))
-  prove code.differs_only_on(broken, stored, grid)
   prove code.is_within_reach(stored, grid, accept)
   _ = code.decode(edit grid, edit read, accept) catch _ { return false }
   prove every row in 0..code.rows { grid[row] == stored[row] } by {
@@ -45,7 +44,6 @@ pub fn leaves_an_encoding(code: Code, take grid: List<u64>, accept: Accept) -> B
   prove code.is_same(encoded, grid)
   inside = words.low_bits(code.columns)
   prove every row in 0..code.rows { grid[row] & inside == encoded[row] } by {
-    vectors.bits_of_first_bits(encoded[row], code.columns)
     vectors.same_bits(grid[row] & inside, encoded[row])
   }
 

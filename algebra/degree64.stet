@@ -74,7 +74,6 @@ inline fn by_shifts(word: [u64]) -> Lanes {
 
   prove every j in 0..4 { halves[j] ^ halves[j ^ 4] == first_terms(word, j, 16) } by {
     prove halves[j] == first_terms(word, j, 8) and j ^ 4 == j + 4
-    prove halves[j + 4] == first_terms(word, j, 8) ^ first_terms(word, j, 16)
   }
 
   lanes_of(k => halves[k] ^ halves[k ^ 4])
@@ -196,7 +195,6 @@ inline fn sum_diagonals(symbols: Symbols) -> (Lanes, Lanes) {
     wide_residue(64, (high[k] <<% k) | (low[k] >> 56 >> (8 - k)), low[k] <<% k)
       == diagonal(word, k, 8)
   } by {
-    unfold has_diagonal(word, k, 8, high[k], both[k])
     two_words_shift(high[k], low[k], k)
   }
 
@@ -205,7 +203,7 @@ inline fn sum_diagonals(symbols: Symbols) -> (Lanes, Lanes) {
 
 // Lane j of the result is the sum of all the lanes of rows[j].
 inline fn sum_each(rows: [Lanes; 8]) -> Lanes {
-  claim every j in 0..8 { result[j] == lane_sum(rows[j]) } by { cases j }
+  claim every j in 0..8 { result[j] == lane_sum(rows[j]) }
 
   sum_pairs(
     sum_pairs(sum_pairs(rows[0], rows[1]), sum_pairs(rows[2], rows[3])),

@@ -1,7 +1,7 @@
 // Finds a linearized polynomial's value at each power of x.
 
 import ../grid/words { Lanes, lanes_of }
-import ../theory/encoding { column_sum, entry_of }
+import ../theory/encoding { column_sum }
 import ../theory/recurrences { rising_value }
 import ../theory/ring { Degree, raised }
 import ../theory/vectors { nth, unit }
@@ -59,9 +59,6 @@ pub inline fn Evaluator.evaluate<bits>(
   if bits == 64 {
     moved = lanes_of(j => terms[Int((u64(j) -% u64(first)) % 8)])
     padded = lanes_of(j => if first <= j and j < first + count { moved[j] } else { 0 })
-    prove every j in 0..8 {
-      padded[j] == if first <= j < first + count { terms[j - first] } else { 0 }
-    }
 
     prove every i in 0..length {
       rising_value(64, padded, max(first + count, 3), 0, unit(i))
@@ -147,6 +144,5 @@ proof fn table_finds_values(
 
   if count > 0 {
     table_finds_values(m, entries, first, terms, vector, i, count - 1)
-    prove entry_of(entries, first + count - 1, i) == raised(m, unit(i), first + count - 1)
   }
 }

@@ -69,7 +69,7 @@ pub fn Field.new(degree: Degree) -> Field {
   b = (middle ^ (u64(1) << a) ^ (u64(1) << c)).trailing_zeros()
   mask = u64.max_value() >> (64 - degree)
   modulus = (mask +% 1) | middle | 1
-  prove are_terms_of(degree, a, b, c) and is_modulus_of(degree, modulus) by { cases degree }
+  prove are_terms_of(degree, a, b, c) and is_modulus_of(degree, modulus)
   var logarithms = List<u16>(), powers = List<u16>()
   if degree <= max_tabled_degree { (logarithms, powers) = tables(degree, modulus) }
   Field {
@@ -89,7 +89,7 @@ fn tables(degree: Degree, modulus: u64) -> (List<u16>, List<u16>) {
   claim are_tables_of(degree, result.0, result.1)
 
   order = (1 << degree) - 1
-  prove order == order_of(degree) by { cases degree }
+  prove order == order_of(degree)
   var logarithms = List.filled(order + 1, u16(0)), powers = List.filled(order + 1, u16(1))
   var element: u64 = 1
   proof fields.x_to_small(degree, 0)
@@ -108,9 +108,7 @@ fn tables(degree: Degree, modulus: u64) -> (List<u16>, List<u16>) {
 
   proof fields.x_to_repeats(degree, 0, 1)
   prove every a in 1..order + 1 { logarithms[a] < order and x_to(degree, logarithms[a]) == a } by {
-    vectors.first_bits_by_mask(u64(a), degree)
     fields.has_a_logarithm(degree, u64(a))
-    prove any k in 0..order { powers[k] == a }
   }
 
   (logarithms, powers)
@@ -130,7 +128,6 @@ pub inline fn Field.log(self, a: u64) -> Int {
   proved require @degree <= max_tabled_degree and fits(a, @degree)
   claim 0 <= result < order_of(@degree) and x_to(@degree, result) == a
 
-  proof vectors.first_bits_by_mask(a, @degree)
   @logarithms[Int(a)]
 }
 
@@ -160,7 +157,6 @@ pub inline fn Field.halve(self, log: Int) -> Int {
   claim 1 <= result <= order_of(@degree) and x_to(@degree, 2 * result) == x_to(@degree, log)
 
   proof fields.x_to_repeats(@degree, log, 1)
-  prove order_of(@degree) % 2 == 1
   (log + (log & 1) * @order()) >> 1
 }
 
@@ -185,12 +181,6 @@ inline fn shift_once(degree: Degree, modulus: u64, a: u64) -> u64 {
   claim if fits(a, degree) { result == times(degree, a, 2) } by {
     ring.x_is_two(degree, a)
     vectors.first_bits_by_mask(a, degree)
-    vectors.first_bits_by_mask(
-      (a <<% 1) ^ if has_bit(a, degree - 1) { moduli[degree - 3] } else { 0 },
-      degree,
-    )
-    unfold times_x(degree, a)
-    unfold is_modulus_of(degree, modulus)
   }
 
   (a <<% 1) ^ (modulus & (u64(0) -% (a >> (degree - 1))))
@@ -228,11 +218,7 @@ pub fn Field.powers_of(self, a: u64, count: Size) -> List<u64> {
   claim result.size == count and every i in 0..count { result[i] == power(@degree, a, i) }
 
   var powers = List.filled(count, u64(1))
-  for i in 1..count {
-    invariant every k in 0..min(i, count) { powers[k] == power(@degree, a, k) }
-
-    powers[i] = @multiply(powers[i - 1], a)
-  }
+  for i in 1..count { powers[i] = @multiply(powers[i - 1], a) }
 
   powers
 }
@@ -276,7 +262,6 @@ pub fn Field.raised_bits(self, length: Size, count: Size) -> List<u64> {
     ring.raised_power(@degree, 2, i, count)
   }
 
-  prove fits(2, @degree)
   @powers_of(@square_often(2, count), length)
 }
 
@@ -309,7 +294,6 @@ pub inline fn Field.product<bits>(self, a: u64, b: u64) -> u64 {
   high = short_product(a >> 32, b >> 32)
   middle = short_product(a ^ (a >> 32), b ^ (b >> 32)) ^ high ^ low
   prove high == carryless(a >> 32, b >> 32) and middle == crossed by {
-    prove (a >> 32) & 0xffff_ffff == a >> 32 and (b >> 32) & 0xffff_ffff == b >> 32
     prove (a ^ (a >> 32)) & 0xffff_ffff == (a & 0xffff_ffff) ^ (a >> 32)
     prove (b ^ (b >> 32)) & 0xffff_ffff == (b & 0xffff_ffff) ^ (b >> 32)
     karatsuba(a & 0xffff_ffff, a >> 32, b & 0xffff_ffff, b >> 32)
@@ -321,7 +305,6 @@ pub inline fn Field.product<bits>(self, a: u64, b: u64) -> u64 {
 pub inline fn Field.squared<bits>(self, a: u64) -> u64 {
   claim if @suits(bits) and fits(a, @degree) { result == square(@degree, a) } by {
     (high, low) = (a >> 32, a & 0xffff_ffff)
-    prove high & 0xffff_ffff == high
     carryless_commutes(high, low)
     halves_multiply(@degree, a, a, carryless(high, high), 0, carryless(low, low))
   }
@@ -442,7 +425,6 @@ pub inline fn Field.reduce<bits>(self, high: u64, low: u64) -> u64 {
   quotient = excess ^ (excess >> @gaps.0) ^ (excess >> @gaps.1) ^ (excess >> @gaps.2)
   proof if @suits(bits) and is_reducible(@degree, high, low) {
     prove 1 <= c <= b <= a < @degree
-    prove if bits == 32 { high == 0 }
     prove excess == excess_of(@degree, high, low)
     reduction_works(@degree, a, b, c, high, low, quotient)
     vectors.first_bits_by_mask(
@@ -484,7 +466,6 @@ inline fn short_product(a: u64, b: u64) -> u64 {
   sum2 = (a0 * b2) ^ (a1 * b1) ^ (a2 * b0) ^ (a3 * b3)
   sum3 = (a0 * b3) ^ (a1 * b2) ^ (a2 * b1) ^ (a3 * b0)
   prove woven(sum0, sum1, sum2, sum3) == carryless(a & 0xffff_ffff, b & 0xffff_ffff)
-  proof unfold woven(sum0, sum1, sum2, sum3)
   (sum0 & comb) | (sum1 & (comb << 1)) | (sum2 & (comb << 2)) | (sum3 & (comb << 3))
 }
 

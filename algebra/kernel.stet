@@ -53,11 +53,7 @@ pub simd fn kernel(edit images: [u64; 64], count: Size, edit basis: [u64]) -> Si
 
   // images[i] is always the image of sources[i].
   var sources = [u64(0); 64], remaining: u64 = 0
-  for i in 0..64 {
-    invariant every done in 0..i { sources[done] == unit(done) }
-
-    sources[i] = u64(1) << i
-  }
+  for i in 0..64 { sources[i] = u64(1) << i }
 
   blocks = (count + 7) / 8
   for block in 0..blocks {
@@ -84,9 +80,6 @@ pub simd fn kernel(edit images: [u64; 64], count: Size, edit basis: [u64]) -> Si
       var second = [own[2 * pair + 1]; 8], second_source = [own_sources[2 * pair + 1]; 8]
       eliminate(first, first_source, edit second, edit second_source)
       eliminate(first, first_source, edit own, edit own_sources)
-      prove is_pivot(given, first, first_source, 8 * block + 2 * pair)
-      prove is_pivot(given, second, second_source, 8 * block + 2 * pair + 1)
-      prove is_block(given, own, own_sources, block, 8 * block + 2 * pair + 1)
       eliminate(second, second_source, edit own, edit own_sources)
       (pivots[2 * pair], pivot_sources[2 * pair]) = (first, first_source)
       (pivots[2 * pair + 1], pivot_sources[2 * pair + 1]) = (second, second_source)
@@ -99,7 +92,6 @@ pub simd fn kernel(edit images: [u64; 64], count: Size, edit basis: [u64]) -> Si
     words.set_block(edit sources, block, own_sources)
     remaining |= lanes_where(k => own_sources[k] != 0) <<% (8 * block)
     for later in block + 1..blocks {
-      invariant every i in 0..8 * block + 8 { sources[i] == last_source(given, i) }
       invariant every i in 8 * block + 8..8 * blocks {
         (images[i], sources[i])
           == entry_at(given, i, if i < 8 * later { 8 * block + 8 } else { 8 * block })
@@ -120,7 +112,6 @@ pub simd fn kernel(edit images: [u64; 64], count: Size, edit basis: [u64]) -> Si
   remaining &= low_bits(count)
   dimension = remaining.count_ones()
   proof vectors.same_bits(remaining, mask_left(given, count))
-  proof unfold kernel_basis(given, count)
   spec var from = 0
   for l in 0..min(dimension, basis.size) {
     invariant 0 <= from <= count and l == sources_left(given, from).size
@@ -133,7 +124,6 @@ pub simd fn kernel(edit images: [u64; 64], count: Size, edit basis: [u64]) -> Si
     spec next = first_set_bit(remaining)
     proof sources_skip(given, from, min(next, count))
     proof sources_stay(given, next + 1, count)
-    prove next < count
     spec from = next + 1
     basis[l] = sources[first_set_bit(remaining)]
     remaining = clear_first_set_bit(remaining)

@@ -8,7 +8,6 @@ import ../theory/encoding {
 }
 import ../theory/ring { Degree }
 import ../theory/syndromes { check_sum, units }
-import ../theory/vectors { fits }
 import ./degree64
 import ./field { Field }
 import ./gabidulin { Length, canceling_checks, generator_matrix, weights }
@@ -67,7 +66,6 @@ fn Checker.new(field: Field, length: Length, check_count: Size) -> Checker {
   }
 
   targets = List.filled_by(check_count, i => unit_row(i, check_count))
-  prove targets == identity(check_count) and fits(1, field.degree)
   checks = canceling_checks(field, length, check_count, targets)
   :shifts(Matrix.new(field, check_count, checks))
 }

@@ -31,11 +31,7 @@ pub fn LinearMap.new(images: [u64]) -> LinearMap {
   claim every word: u64 { result.image(word) == pick(images, word, images.size) }
 
   var tables = [[u64(0); 16]; 16]
-  for place in 0..16 {
-    invariant every done in 0..place { is_table(tables[done], images, done) }
-
-    tables[place] = nibble_table(images, place)
-  }
+  for place in 0..16 { tables[place] = nibble_table(images, place) }
 
   LinearMap { tables, images: proof_only(images) }
 }
@@ -78,7 +74,6 @@ proof fn lookup_picks_four(table: [u64; 16], images: [u64], place: Int, word: u6
     and has_bit(word, 4 * place + 2) == (nibble & 4 != 0)
     and has_bit(word, 4 * place + 3) == (nibble & 8 != 0) by bits
   prove table[Int(nibble)] == nibble_sum(images, place, nibble)
-  unfold nibble_sum(images, place, nibble)
   picks_four(images, word, 4 * place)
 }
 

@@ -52,11 +52,12 @@ pub fn shortest_recurrence(field: Field, syndrome: [u64], length: ProofOnly<Int>
       and 2 * rank <= syndrome.size
       and backup_rank == backup_at + 1 - rank
       and backup_at < at
+
+    // The recurrence holds so far, and the backup held until its last item.
     invariant holds_from(m, syndrome, terms, rank, at - 1, 0)
     invariant holds_from(m, syndrome, backup, backup_rank, backup_at, 1)
-    invariant backup_miss != 0 and fits(backup_miss, m)
-    invariant rank == 0
-      or backup_miss == miss_at(m, backup, backup_rank + 1, backup_at, syndrome, 0)
+
+    // The recurrence only grows when no error of a lower rank would do.
     invariant not has_error(m, length, syndrome, syndrome.size, rank - 1)
 
     miss = move_on(field, syndrome, at, rank, edit terms)
@@ -123,7 +124,6 @@ inline fn move_on(
     miss ^= field.multiply(terms[i], syndrome[at - i])
   }
 
-  proof ring.raised_adds(m, 0, 0, 1)
   prove terms == squares
   proof fields.raised_is_not_zero(m, (old terms)[0], 1)
   prove every back in 1..at - rank + 1 { miss_at(m, terms, rank + 1, at, syndrome, back) == 0 } by {

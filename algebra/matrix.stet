@@ -52,12 +52,6 @@ pub fn Matrix.new(field: Field, columns: Side, entries: [List<u64>]) -> Matrix {
 
       table.push(multiples_of(field, entries[row], band))
     }
-
-    prove every done in 0..band {
-      has_band(field.degree, table, done * entries.size, entries, done)
-    } by {
-      prove has_band(field.degree, before, done * entries.size, entries, done)
-    }
   }
 
   Matrix {
@@ -75,14 +69,9 @@ inline fn multiples_of(field: Field, row: [u64], band: Size) -> Multiples {
   claim is_band(m, result, row, band)
 
   values = lanes_of(k => row.get(8 * band + k) else 0)
-  prove every k in 0..8 { values[k] == nth(row, 8 * band + k) }
   var multiples = [u64(0); 16 * 8]
   prove residue(m, 0) == 0 and residue(m, 1) == 1
   for nibble in 1..16 {
-    invariant every at in 0..8 * nibble {
-      multiples[at] == times(m, residue(m, u64(at / 8)), values[at % 8])
-    }
-
     for k in 0..8 {
       invariant every at in 0..8 * nibble + k {
         multiples[at] == times(m, residue(m, u64(at / 8)), values[at % 8])
@@ -111,10 +100,6 @@ pub simd fn Matrix.multiply(self, field: Field, vector: [u64], edit product: [u6
   claim never panics
 
   for band in 0..(@columns + 7) / 8 {
-    invariant every j in 0..min(8 * band, @columns) {
-      product[j] == column_sum(@degree, @entries, 0, vector, j, vector.size)
-    }
-
     sums = @multiply_band(field, vector, band)
     words.copy_first(sums, edit product[8 * band..min(8 * band + 8, product.size)])
   }
@@ -139,8 +124,6 @@ pub inline fn Matrix.multiply_band(
 
   prove has_band(@degree, @table, band * @entries.size, @entries, band)
   table = @table[band * @rows + first_row..][..vector.size]
-  prove every i in 0..table.size { is_band(@degree, table[i], @entries[first_row + i], band) }
-  prove has_multiples(@degree, table)
   spec places = (@degree + 15) / 16 * 4
   prove every k in 0..8 {
     partial_sum(@degree, table, vector, k, places, table.size)
@@ -180,10 +163,6 @@ inline fn sum_multiples<bits, places, passes>(
   }
 
   for pass in 0..passes {
-    invariant every k in 0..8 {
-      is_partial(m, table, vector, k, places * pass, high[k], low[k])
-    }
-
     var sums = [[u64(0); 8]; places]
     for i, multiples in table {
       invariant every place in 0..places {
@@ -197,8 +176,6 @@ inline fn sum_multiples<bits, places, passes>(
 
     for place in 0..places {
       spec done = places * pass + place
-
-      invariant every k in 0..8 { is_partial(m, table, vector, k, done, high[k], low[k]) }
 
       shift = 4 * (places * pass + place)
       for k in 0..8 {

@@ -101,7 +101,6 @@ pub simd fn add_row<bits>(
   claim never panics
 
   count = counts[columns][rows]
-  prove rows * count <= 30 by { cases rows, columns }
   expansion = expansions[rows]
   before = minors
   var products = [u64(0); 32]
@@ -135,13 +134,9 @@ pub simd fn add_row<bits>(
   }
 
   spec after = first + rest
-  prove every k in 0..16 {
-    after[k] == if k < count { run_sum(products, rows * k, rows) } else { 0 }
-  }
 
   prove every k in 0..16 { fits(after[k], m) } by { run_fits(m, products, rows * k, rows) }
   is_all_zero = words.is_zero(lanes_of(k => first[k] | rest[k]))
-  prove every k in 0..8 { nth(after, k) == first[k] and nth(after, 8 + k) == rest[k] }
   prove is_all_zero == every k in 0..16 { nth(after, k) == 0 }
   prove every form: List<u64> {
     if are_minors(before, form, rows - 1, columns) {
@@ -172,14 +167,7 @@ inline fn sum_runs<run>(products: [u64; 32], count: Size) -> (Lanes, Lanes) {
 
   var blocks = [[u64(0); 8]; 4], sums = [[u64(0); 8]; 2]
   for block in 0..4 { blocks[block] = words.block(products, block) }
-  prove every p in 0..32 { blocks[p / 8][p % 8] == products[p] }
   for half in 0..2 {
-    invariant every h in 0..2 {
-      every l in 0..min(8, count - 8 * h) {
-        sums[h][l] == run_sum(products, run * (8 * h + l), if h < half { run } else { 0 })
-      }
-    }
-
     for term in 0..run {
       invariant every h in 0..2 {
         every l in 0..min(8, count - 8 * h) {
@@ -191,9 +179,7 @@ inline fn sum_runs<run>(products: [u64; 32], count: Size) -> (Lanes, Lanes) {
         }
       }
 
-      spec before = sums
       for k in 0..8 {
-        invariant sums[1 - half] == before[1 - half]
         invariant every l in 0..min(8, count - 8 * half) {
           sums[half][l] == run_sum(products, run * (8 * half + l), term + Int(l < k))
         }

@@ -79,7 +79,6 @@ inline fn eliminate<capacity>(
   values.copy_from(sums)
   for step in 1..count {
     invariant is_triangle<capacity>(m, locators, triangle, step)
-    invariant every k in 0..step { values[k] == sum_after(m, locators, sums, k, 0) }
     invariant every k in step..count {
       values[k] == sum_after(m, locators, sums, step - 1, k - step + 1)
     }
@@ -88,16 +87,11 @@ inline fn eliminate<capacity>(
     var weight = pivot, previous = values[step - 1]
     prove pivot == pivot_of(m, locators, step - 1)
     for l in step..count {
-      invariant is_triangle<capacity>(m, locators, triangle, step)
       invariant every k in step..l {
         triangle[step][k] == eliminated(m, locators, locators[k], step)
       }
 
-      invariant every k in 0..step { values[k] == sum_after(m, locators, sums, k, 0) }
       invariant every k in step..l { values[k] == sum_after(m, locators, sums, step, k - step) }
-      invariant every k in l..count {
-        values[k] == sum_after(m, locators, sums, step - 1, k - step + 1)
-      }
 
       invariant weight == raised(m, pivot, l - step)
         and previous == sum_after(m, locators, sums, step - 1, l - step)
@@ -143,7 +137,6 @@ inline fn substitute<capacity>(
   // All the pivots' inverses come from the inverse of their product.
   count = values.size
   var earlier_pivots = [u64(1); capacity], product = triangle[0][0]
-  proof ring.times_one(m, product)
   proof syndromes.pivot_is_not_zero(m, locators, 0)
   for step in 1..count {
     invariant product == pivots_product(m, locators, step) and product != 0

@@ -67,7 +67,6 @@ pub fn Small.new(degree: Degree, length: Length, strength: Int) -> Small {
   shifts: List<List<u64>> = [[field.square_often(2, 3)], [field.square_often(2, 4)]]
   prove shifts == [[x_to(degree, 8)], [x_to(degree, 16)]] by {
     fields.x_to_small(degree, 1)
-    fields.x_to_raised(degree, 1, 3)
     fields.x_to_raised(degree, 1, 4)
   }
 
@@ -147,7 +146,6 @@ fn all_cubic_roots(field: Field) -> List<(u16, u16)> {
 
   var roots = List.filled(field.order() + 1, (u16(0), u16(0)))
   for w in 1..field.order() {
-    invariant roots.size == order_of(m) + 1
     invariant every log in 1..roots.size { are_last_roots(m, roots[log], x_to(m, log), w) }
 
     // w^3 + w is w * (w + 1)^2.
@@ -242,7 +240,6 @@ inline fn Small.multiply(
     for i, table in used {
       invariant is_split_sum(m, rows, vector, i, low, 0)
 
-      proof bytes_add_up(m, vector[i], 0)
       proof sum_gains_a_symbol(m, rows, vector, i, table, low, 0, u8.wrap(vector[i]), 0)
       low ^= table[u8.wrap(vector[i])]
     }
@@ -255,7 +252,6 @@ inline fn Small.multiply(
     invariant is_split_sum(m, rows, vector, i, low, high)
 
     (first, second) = (u8.wrap(vector[i]), u8.wrap(vector[i] >> 8) & high_mask)
-    proof vectors.first_bits_by_mask(vector[i], m)
     proof sum_gains_a_symbol(m, rows, vector, i, table, low, high, first, second)
     low ^= table[first]
     high ^= table[second]
@@ -330,7 +326,6 @@ inline fn Small.find_two(self, syndrome: u64, edit error: Error) -> Bool {
   one = @field.order()
   (high, low) = (@field.wrap(s2 + 2 * s0 - 3 * s1), @field.wrap(s3 + 2 * s1 - 3 * s2))
   middle = @field.wrap(high + low)
-  prove s[0] == x_to(m, s0) and s[1] == x_to(m, s1) and s[2] == x_to(m, s2) and s[3] == x_to(m, s3)
   proof minors_have_ratios(m, s, [s0, s1, s2, s3], high, middle, low)
   if high == one and low == one { return @find_one(syndrome, edit error) }
   if high == one or middle == one or low == one { return @find_with_zeros(syndrome, edit error) }

@@ -12,11 +12,11 @@ import ../grid/words { Lanes, lanes_of }
 import ../theory/decoding { Diagnosis, Shape, is_recurrence }
 import ../theory/determinants {
   ColumnSet, Columns, canceling_weights, cofactor, cofactors_of, expanded, first_columns, form_of,
-  is_dependent, minor_at, toggled, weighted_sum, with_row,
+  is_dependent, minor_at, toggled, weighted_sum,
 }
 import ../theory/encoding { are_checks, syndrome_of }
 import ../theory/fields
-import ../theory/pairs { one_pair }
+import ../theory/pairs
 import ../theory/ranks { Factors }
 import ../theory/recurrences { are_roots, follows, items_of, miss_at, rising_value, value_at }
 import ../theory/ring { Degree, raised, times }
@@ -154,10 +154,7 @@ inline fn Solver.solve_in<bits>(self, field: Field, syndrome: Lanes, edit error:
   squares = field.squared_lanes<bits>(syndrome)
   if @wire_finder.find<bits>(field, syndrome, squares) is some((locator, value)) {
     (error.locators[0], error.values[0], error.rank) = (locator, value, 1)
-    prove error.factors() == one_pair(locator, value)
-    prove every j in 0..2 * @strength { error.factors().item(@degree, j) == nth(syndrome, j) } by {
-      pairs.items_are_shares(@degree, (locator, 0), (value, 0), j)
-    }
+    prove every j in 0..2 * @strength { error.factors().item(@degree, j) == nth(syndrome, j) }
 
     return true
   }
@@ -189,8 +186,6 @@ simd fn Solver.solve_as_pair<bits>(
   (error.locators[0], error.locators[1]) = pair.locators
   (error.values[0], error.values[1]) = pair.values
   error.rank = 2
-  prove error.factors() == pair.factors()
-  prove fits(pair.factors().locators[0], @length) and fits(pair.factors().locators[1], @length)
   proof pairs.minor_needs_two(@degree, @length, syndrome, 2 * @strength)
   true
 }
@@ -202,7 +197,6 @@ simd fn Solver.solve_by_minors<bits>(
   squares: Lanes,
   edit error: Error,
 ) -> Bool {
-  spec m = field.degree
   proved require @is_ready(field, bits, syndrome, squares) and all_fit(error.locators, @length)
   claim if result {
     error.is_answer(@shape(), syndrome)
@@ -219,6 +213,7 @@ simd fn Solver.solve_by_minors<bits>(
   // Without its highest term, the polynomial would have too few roots.
   if terms[0] == 0 { return false }
   if rank == 2 and @strength > 2 and @solve_as_pair<bits>(field, syndrome, squares, edit error) {
+    // The pair has the first four items, and the recurrence gives it the rest.
     proof all_items_follow(@shape(), syndrome, terms, rank, error.factors())
     return true
   }
@@ -228,12 +223,8 @@ simd fn Solver.solve_by_minors<bits>(
   proof same_roots_have_the_locators(@shape(), syndrome, terms, rank, @strength - 1 + rank, images)
   error = Error { rank }
   if not @find_roots(edit images, edit error.locators[..rank]) { return false }
-  prove are_roots(m, terms, rank + 1, @strength - 1 + rank, error.locators[..rank])
-  prove every l in 0..8 { fits(error.locators[l], @length) } by {
-    prove l >= rank or fits(error.locators[..rank][l], @length)
-  }
+  prove every l in 0..8 { fits(error.locators[l], @length) }
 
-  proof vectors.all_fit_more(error.locators, @length, m)
   error.values = find_values<bits>(field, error.locators, rank, syndrome)
   proof all_items_follow(@shape(), syndrome, terms, rank, error.factors())
   true
@@ -289,12 +280,8 @@ inline fn Solver.find_terms<bits>(
       proof weights_are_terms(@shape(), syndrome, weights, terms, rank, a, rank + 1)
       prove misses(@shape(), syndrome, terms, rank, a)
         == (weighted_sum(m, weights, row, rank + 1) != 0)
-      prove not (misses(@shape(), syndrome, terms, rank, a)
-        and @shape().has_error(syndrome, @strength))
       if not cancels<bits>(field, weights, proof_only(rank + 1), row) { return none }
     } else {
-      spec form = form_after(@shape(), syndrome, rank)
-      prove form_after(@shape(), syndrome, a + 1) == with_row(m, form, row)
       proof rows_end_by_the_rank(@shape(), syndrome, rank)
       if minors.add_row<bits>(field, row, a + 1, @strength + 1, edit terms) { rank = a + 1 }
       proof if rank == a { minors_are_the_polynomial(@shape(), syndrome, terms, rank) }
@@ -375,7 +362,6 @@ inline fn Solver.find_roots(self, edit images: [u64; 64], edit roots: [u64]) -> 
   var symbols = words.zeros(images, @length)
   if symbols.count_ones() != roots.size {
     dimension = kernel(edit images, @length, edit roots)
-    prove dimension != roots.size or roots == kernel_basis(old images, @length)
     return dimension == roots.size
   }
 
@@ -433,7 +419,6 @@ inline fn find_values<bits>(field: Field, locators: Lanes, rank: Rank, syndrome:
     sum = syndrome[j]
     row = lanes_of(k => if k == rank { sum } else { power[k] })
     prove row == rows[j]
-    prove form_of(m, rows, j + 1) == with_row(m, form_of(m, rows, j), row)
 
     // The locators are independent, so the rows are too.
     proof equation_is_independent(m, locators, rank, syndrome, j)
@@ -450,9 +435,6 @@ inline fn find_values<bits>(field: Field, locators: Lanes, rank: Rank, syndrome:
   inverse = field.inverse(found[0])
   quotients = lanes_of(k => field.product<bits>(numerators[k], inverse))
   values = lanes_of(k => if k < rank { quotients[k] } else { 0 })
-  prove every k in 0..8 {
-    values[k] == if k < rank { times(m, nth(found, rank - k), inverse) } else { 0 }
-  }
 
   prove every j in 0..rank {
     moore_sum(m, locators[..rank], values[..rank], j, rank) == syndrome[j]

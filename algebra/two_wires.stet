@@ -106,7 +106,6 @@ fn source_of(target: u64, take images: [u64; 64], count: Size) -> u64? {
   var basis = [u64(0); 1]
   images[0] = target
   if kernel(edit images, count, edit basis) == 0 { return none }
-  proof vectors.sum_fits(basis[0], 1, count)
   basis[0] ^ 1
 }
 
@@ -152,7 +151,6 @@ pub simd fn PairFinder.find<bits>(
   pair = try @on_wires<bits>(field, symbols, places, syndrome, squares)
   if pair.locators.0 | pair.locators.1 > low_bits(@length) { return none }
   proof vectors.first_bits_by_mask(pair.locators.0, @length)
-  proof vectors.first_bits_by_mask(pair.locators.1, @length)
   pair
 }
 
@@ -225,7 +223,7 @@ inline fn find_terms<bits>(field: Field, s: Lanes, q: Lanes, f: Lanes) -> Lanes 
   left = lanes_of(k => s[[2, 1, 1, 2, 3, 3, 2, 3][k]])
   right = lanes_of(k => if k % 4 == 3 { f[1 - k / 4] } else { q[[2, 2, 1, 0, 1, 0, 0, 0][k]] })
   products = lanes_of(k => field.product<bits>(left[k], right[k]))
-  prove every k in 0..8 { products[k] == times(m, left[k], right[k]) } by { cases k }
+  prove every k in 0..8 { products[k] == times(m, left[k], right[k]) }
   lanes_of(k => products[k] ^ products[k ^ 4])
 }
 
@@ -257,8 +255,6 @@ inline fn PairFinder.weights<bits>(
     fields.x_to_small(m, k)
     prove @inverse_powers[i + k] == x_to(m, -(i + k)) and fits(@inverse_binomials[k - i - 1], m)
     weights_solve(m, i, k, @inverse_binomials[k - i - 1], first, second)
-    vectors.sum_fits(second, times(m, first, x_to(m, i)), m)
-    vectors.sum_fits(second, times(m, first, x_to(m, k)), m)
   }
 
   scale = field.product<bits>(@inverse_powers[i + k], @inverse_binomials[k - i - 1])

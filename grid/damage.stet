@@ -5,8 +5,7 @@ part proofs/damage
 
 import ../theory/ranks { symbol_of }
 import ../theory/vectors {
-  all_fit, are_independent, canceling, column_in, first_bits, nth, pick, unit, with_bit,
-  without_bit,
+  all_fit, are_independent, canceling, column_in, first_bits, pick, unit, with_bit, without_bit,
 }
 import ./wires { Wires, smallest_cover }
 import ./words { Lanes, lanes_of }
@@ -297,7 +296,6 @@ inline fn Damage.separated<rank>(self) -> (Damage<rank>, ProofOnly<List<Int>>) {
     }
 
     for other in 0..rank {
-      invariant damage.is_like(self)
       invariant if @is_independent() {
         damage.is_independent()
           and are_own_rows(damage.rows, own)

@@ -16,7 +16,6 @@ pub simd fn transpose(rows: [u64], edit columns: [u64]) {
 
   var blocks = words.padded(rows)
   for strip in 0..(columns.size + 15) / 16 {
-    invariant has_columns(rows, columns, 16 * strip)
     invariant strip == 4
       or every r in 0..64 { blocks[r / 8][r % 8] == nth(rows, r) >> (16 * strip) }
 
@@ -26,10 +25,6 @@ pub simd fn transpose(rows: [u64], edit columns: [u64]) {
 
       var bytes = [u8(0); 64]
       for r in 0..64 {
-        invariant every done in 0..r {
-          is_byte_of(bytes[done], nth(rows, done), 16 * strip + 8 * half)
-        }
-
         proof strip_has_the_byte(packed[r / 32][r % 8], r / 8 % 4, nth(rows, r), strip, half)
         bytes[r] = u8.wrap(packed[r / 32][r % 8] >> (16 * (r / 8 % 4) + 8 * half))
       }
@@ -121,9 +116,7 @@ proof fn strip_has_the_byte(packed: u64, at: Int, word: u64, strip: Int, half: I
     0 <= strip < 4,
     0 <= half < 2,
     quarter(packed, at) == (word >> (16 * strip)) & 0xffff
-  claim is_byte_of(u8.wrap(packed >> (16 * at + 8 * half)), word, 16 * strip + 8 * half) by {
-    cases at, strip, half
-  }
+  claim is_byte_of(u8.wrap(packed >> (16 * at + 8 * half)), word, 16 * strip + 8 * half)
 }
 
 pub spec fn is_appended(rows: [u64], width: Int, columns: [u64], longer: [u64]) -> Bool {
@@ -160,10 +153,6 @@ pub inline fn append_columns(rows: [u64], width: Size, columns: Lanes, edit long
         has_bit(longer[done], c)
           == (has_bit(rows[done], c) or has_bit(nth(columns, c - width), done))
       }
-    }
-
-    prove every c in 0..64 {
-      has_bit(u64(bytes[r]) <<% width, c) == has_bit(bytes[r], c - width)
     }
 
     proof unfold is_gathered(bytes[r], columns, r, 8)

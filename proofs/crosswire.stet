@@ -116,12 +116,6 @@ proof fn word_flips_its_bits(a: u64, b: u64, flips: u64, width: Int) {
   claim (first_bits(a, width) == first_bits(b, width) ^ flips) == is_flipped
 
   vectors.bits_of_first_bits(a, width)
-  vectors.bits_of_first_bits(b, width)
-  vectors.bits_of_first_bits(flips, width)
-  prove every c in 0..64 {
-    has_bit(first_bits(b, width) ^ flips, c)
-      == (has_bit(first_bits(b, width), c) != has_bit(flips, c))
-  }
 
   if is_flipped {
     vectors.same_bits(first_bits(a, width), first_bits(b, width) ^ flips)
@@ -145,8 +139,6 @@ proof fn damage_is_an_error(code: Code, damage: Factors, a: [u64], b: [u64]) {
     } by {
       ranks.symbols_transpose(damage.locators, damage.values, r, c, damage.count())
     }
-
-    damage_flips_its_bits(damage.transposed(), m, code.symbols(a), code.symbols(b))
   }
 }
 
@@ -174,8 +166,6 @@ proof fn only_one_damage_accounts(code: Code, a: Factors, b: Factors, grid: [u64
   require code.accounts_for(a, grid), code.accounts_for(b, grid)
   claim a.is_like(b)
 
-  unfold code.accounts_for(a, grid)
-  unfold code.accounts_for(b, grid)
   ranks.syndrome_tells_errors_apart(
     code.shape().degree,
     code.shape().length,
@@ -200,6 +190,8 @@ proof fn only_one_grid_is_near(code: Code, a: [u64], b: [u64], grid: [u64]) {
     }
   } by {
     undoing_makes_it_valid(code, first, grid, a)
+
+    // Both have the grid's syndrome, so they're the same damage.
     undoing_makes_it_valid(code, second, grid, b)
     only_one_damage_accounts(code, first, second, grid)
     damage_flips_its_bits(first, code.columns, grid, a)
@@ -279,8 +271,6 @@ proof fn few_wires_have_low_rank(code: Code, stored: [u64], grid: [u64], accept:
       has_bit(bits[r], c)
         == (c < code.columns and has_bit(nth(grid, r), c) != has_bit(nth(stored, r), c))
     }
-  } by {
-    vectors.bits_of_first_bits(nth(grid, r) ^ nth(stored, r), code.columns)
   }
 
   prove every broken: Wires {
@@ -307,13 +297,10 @@ proof fn damage_is_repaired(
   claim code.is_repair(before, after, broken)
 
   bits = wrong_bits(damage, code.rows)
-  damage_is_inside(code, damage, before)
   prove every r in 0..code.rows {
     every c in 0..64 {
       has_bit(bits[r], c) == (has_bit(before[r], c) != has_bit(after[r], c))
     }
-  } by {
-    vectors.bit_of_sum(before[r], damage.symbol(r), c)
   }
 
   damage_flips_its_bits(damage, code.columns, before, after)
@@ -332,8 +319,6 @@ proof fn damage_is_inside(code: Code, damage: Factors, grid: [u64]) {
     ranks.symbol_fits(damage.locators, damage.values, r, damage.count(), code.columns)
     vectors.bits_of_first_bits(damage.symbol(r), code.columns)
   }
-
-  unfold code.accounts_for(damage, grid)
 }
 
 proof fn diagnosis_settles_it(code: Code, grid: [u64], diagnosis: Diagnosis, accept: Accept) {
@@ -341,7 +326,6 @@ proof fn diagnosis_settles_it(code: Code, grid: [u64], diagnosis: Diagnosis, acc
   claim if diagnosis is :sound { code.is_repair(grid, grid, Wires {}) }
   claim if diagnosis is :hopeless { code.may_refuse(grid, accept) }
 
-  shape = code.shape()
   if diagnosis is :sound {
     prove Factors { locators: [], values: [] }.separates(code.columns, grid, grid)
   } else if diagnosis is :hopeless {
@@ -351,15 +335,6 @@ proof fn diagnosis_settles_it(code: Code, grid: [u64], diagnosis: Diagnosis, acc
         not (damage.count() <= code.strength and damage.separates(code.columns, grid, stored))
       } by {
         undoing_makes_it_valid(code, damage, grid, stored)
-        unfold code.accounts_for(damage, grid)
-        ranks.is_an_error(
-          shape.degree,
-          shape.length,
-          syndrome_of(shape.degree, code.symbols(grid)),
-          2 * code.strength,
-          code.strength,
-          code.turned(damage),
-        )
       }
     }
   }
@@ -465,7 +440,6 @@ proof fn error_has_the_wrong_bits(code: Code, grid: [u64], by_symbol: [u64], bit
     }
   } by {
     damage = code.turned(found)
-    prove code.accounts_for(damage, grid)
     damage_is_inside(code, damage, grid)
     prove every r in 0..bits.size { bits[r] == wrong_bits(damage, code.rows)[r] } by {
       if code.is_tall() {
@@ -478,8 +452,6 @@ proof fn error_has_the_wrong_bits(code: Code, grid: [u64], by_symbol: [u64], bit
         vectors.same_bits(bits[r], wrong_bits(damage, code.rows)[r])
       }
     }
-
-    prove bits == wrong_bits(damage, code.rows)
   }
 }
 
@@ -520,7 +492,6 @@ proof fn codeword_is_stored(code: Code, data: [u64], word: [u64], grid: [u64]) {
     syndromes.same_moore_sums(m, units(), code.symbols(grid), units(), word, j, word.size)
   }
 
-  prove every c in 0..code.data_columns { word[..code.data_columns][c] == word[c] }
   prove every r in 0..grid.size {
     fits(grid[r], code.columns) and first_bits(grid[r], code.data_columns) == data[r]
   } by {
@@ -560,7 +531,6 @@ proof fn appended_checks_are_stored(
     symbols,
     checks[..count],
   )
-  prove word[..width] == symbols
   prove every r in 0..grid.size {
     every c in 0..64 { has_bit(grid[r], c) == has_bit(nth(word, c), r) }
   } by {

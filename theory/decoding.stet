@@ -62,13 +62,6 @@ pub proof fn errors_carry_over(shape: Shape, syndrome: [u64], rank: Int, same: [
 
 pub proof fn only_zeros_need_no_error(shape: Shape, syndrome: [u64]) {
   claim shape.has_error(syndrome, 0) == every j in 0..2 * shape.strength { nth(syndrome, j) == 0 }
-
-  if every j in 0..2 * shape.strength { nth(syndrome, j) == 0 } {
-    ranks.is_an_error(shape.degree, shape.length, syndrome, 2 * shape.strength, 0, Factors {
-      locators: [],
-      values: [],
-    })
-  }
 }
 
 pub proof fn syndrome_stands_for_word(shape: Shape, word: [u64], syndrome: [u64]) {
@@ -113,7 +106,6 @@ pub proof fn recurrence_sets_the_rank(
   if rank == 0 and top == known - 1 {
     nothing = Factors { locators: [], values: [] }
     recurrences.later_items_follow(m, terms, 1, top, syndrome, nothing, 0)
-    ranks.is_an_error(m, shape.length, syndrome, known, 0, nothing)
   } else if shape.has_error(syndrome, shape.strength) {
     ranks.has_a_reduced_error(m, shape.length, syndrome, known, shape.strength)
     prove every least: Factors {
@@ -122,12 +114,9 @@ pub proof fn recurrence_sets_the_rank(
       }
     } by {
       recurrences.locators_are_roots(m, terms, rank + 1, top, syndrome, 0, least)
-      vectors.all_fit_more(least.locators, shape.length, m)
       if least.count() > rank {
         recurrences.too_many_roots(m, terms, rank + 1, top, least.locators, 0)
       }
-
-      ranks.is_an_error(m, shape.length, syndrome, known, rank, least)
     }
   }
 }
@@ -158,12 +147,9 @@ pub proof fn agreement_goes_on(
   own = items_of(m, error, top + 1)
   from = top + 1 - 2 * rank
   prove every back in from..from + rank { miss_at(m, terms, rank + 1, top, own, back) == 0 } by {
-    prove nth(own, top - back) == nth(syndrome, top - back)
     recurrences.misses_differ(m, terms, rank + 1, top, own, syndrome, back)
-    prove miss_at(m, terms, rank + 1, top, syndrome, back) == 0
   }
 
-  ranks.is_an_error(m, shape.length, own, top + 1, rank, error)
   recurrences.recurrence_goes_on(m, terms, rank + 1, top, own, from, shape.length, top + 1, rank)
   same_recurrence_gives_same_items(m, syndrome, own, terms, rank, top, rank)
 }
@@ -219,10 +205,8 @@ pub proof fn rank_one_has_one_locator(shape: Shape, syndrome: [u64], ratio: u64)
       (locator, value) = (least.locators[0], least.values[0])
       vectors.fits_more(locator, shape.length, m)
       vectors.independent_is_not_zero(least.locators, 0)
-      vectors.independent_is_not_zero(least.values, 0)
       first = times(m, value, locator)
       items_of_one_pair(m, least, first, times(m, first, locator))
-      fields.no_zero_divisors(m, value, locator)
       fields.no_zero_divisors(m, first, locator)
       fields.cancels_factor(m, first, ratio, locator)
     }
@@ -244,7 +228,6 @@ pub proof fn only_error_fits(shape: Shape, syndrome: [u64], error: Factors) {
   prove every other: Factors {
     if shape.is_error(syndrome, other) { all_fit(error.locators, shape.length) }
   } by {
-    vectors.all_fit_more(other.locators, shape.length, m)
     ranks.syndrome_tells_errors_apart(m, m, error, other)
     ranks.alike_locators_fit(error, other, shape.length)
   }

@@ -220,11 +220,7 @@ proof fn expands_twice(m: Degree, form: [u64], u: [u64], v: [u64], set: ColumnSe
   claim expanded(m, with_row(m, form, u), v, set, count)
     == twice_expanded(m, form, u, v, set, count, 5)
 
-  if count > 0 {
-    expands_twice(m, form, u, v, set, count - 1)
-    prove minor_at(with_row(m, form, u), toggled(set, count - 1))
-      == expanded(m, form, u, toggled(set, count - 1), 5)
-  }
+  if count > 0 { expands_twice(m, form, u, v, set, count - 1) }
 }
 
 pub proof fn zeros_expand_to_zero(m: Degree, form: [u64], row: [u64], set: ColumnSet, count: Int) {
@@ -244,7 +240,6 @@ pub proof fn dependence_lasts(m: Degree, form: [u64], u: [u64], v: [u64], column
   } by {
     prove every c in 0..5 { cofactor(with_row(m, form, u), set, c) == 0 } by {
       toggling_works(set, c, c)
-      prove if has_bit(set, c) { expanded(m, form, u, toggled(set, c), 5) == 0 }
     }
 
     zeros_expand_to_zero(m, with_row(m, form, u), v, set, 5)
@@ -331,8 +326,6 @@ pub spec fn is_of_size(form: [u64], size: Int) -> Bool {
 pub proof fn other_sizes_vanish(m: Degree, form: [u64], row: [u64], size: Int, set: ColumnSet) {
   require is_of_size(form, size), set.count_ones() != size + 1
   claim expanded(m, form, row, set, 5) == 0
-
-  prove every c in 0..5 { cofactor(form, set, c) == 0 } by { toggling_works(set, c, c) }
 
   zeros_expand_to_zero(m, form, row, set, 5)
 }

@@ -132,8 +132,6 @@ pub proof fn weights_make_the_syndrome(
 
   if count > 0 {
     weights_make_the_syndrome(m, entries, first, columns, locators, vector, j, count - 1)
-    prove entry_of(entries, count - 1, j)
-      == if j < columns { raised(m, unit(first + count - 1), j) } else { 0 }
   }
 }
 
@@ -275,10 +273,7 @@ pub proof fn identity_changes_nothing(m: Degree, size: Int, vector: [u64], j: In
     == if j < count { nth(vector, j) } else { 0 }
 
   ring.times_one(m, nth(vector, j))
-  if count > 0 {
-    identity_changes_nothing(m, size, vector, j, count - 1)
-    prove entry_of(identity(size), count - 1, j) == u64(j == count - 1)
-  }
+  if count > 0 { identity_changes_nothing(m, size, vector, j, count - 1) }
 }
 
 // Two codewords with the same data have the same checks, since the checks' weights are independent.
@@ -311,5 +306,4 @@ pub proof fn data_fixes_the_checks(m: Degree, strength: Int, a: [u64], b: [u64])
 
   units_are_independent(m, first, count, weights)
   syndromes.only_zeros_cancel(m, weights, checks, 0, count)
-  prove every i in first..a.size { sum[i] == 0 } by { prove nth(checks, i - first) == 0 }
 }

@@ -62,13 +62,11 @@ fn squares_of_bits(m: Degree) -> List<u64> {
   var squares = List<u64>(), next: u64 = 1
   for i in 0..m {
     invariant squares.size == i and next == power(m, 2, 2 * i)
-    invariant every k in 0..i { squares[k] == square(m, unit(k)) }
 
     proof {
       ring.power_of_x(m, i)
       ring.exponents_add(m, 2, i, i)
       ring.x_is_two(m, next)
-      ring.x_is_two(m, power(m, 2, 2 * i + 1))
     }
 
     squares.push(next)
@@ -101,7 +99,6 @@ fn plain_trace(m: Degree, squares: [u64], i: Size) -> u64 {
   proved require are_squares(m, squares)
   claim result == trace_of(m, unit(i), m)
 
-  proof vectors.bits_of_unit(i, m)
   var sum: u64 = 0, conjugate = u64(1) << i
   for j in 0..m {
     invariant sum == trace_of(m, unit(i), j) and conjugate == raised(m, unit(i), j)
@@ -243,7 +240,6 @@ pub proof fn squarings_come_back(m: Degree, a: u64) {
   trace_is_a_bit(m, a, m)
   prove square(m, trace_of(m, a, m)) == trace_of(m, a, m) by { ring.times_one(m, 1) }
   trace_squared(m, a, m)
-  ring.times_one(m, 1)
 }
 
 proof fn trace_keeps_own_square(m: Degree, e: u64, a: u64, count: Int) {
@@ -278,7 +274,6 @@ proof fn norm_from_the_front(m: Degree, a: u64, count: Int) {
 
   if count == 0 {
     ring.times_one(m, 1)
-    ring.times_one(m, a)
   } else {
     norm_from_the_front(m, a, count - 1)
     (before, last) = (norm(m, a, count - 1), raised(m, a, count - 1))
@@ -316,7 +311,6 @@ pub proof fn cancels_factor(m: Degree, factor: u64, a: u64, b: u64) {
   ring.swaps(m, factor, a, reciprocal(m, factor))
   ring.swaps(m, factor, b, reciprocal(m, factor))
   ring.times_one(m, a)
-  ring.times_one(m, b)
 }
 
 pub proof fn no_zero_divisors(m: Degree, a: u64, b: u64) {
@@ -341,18 +335,15 @@ pub proof fn x_to_small(m: Degree, i: Int) {
   claim x_to(m, i) == unit(i) and unit(i) == u64(1) << i
 
   ring.power_of_x(m, i)
-  vectors.bits_of_unit(i, m)
 }
 
 pub proof fn x_to_next(m: Degree, n: Int) {
   claim x_to(m, n + 1) == times(m, x_to(m, n), 2)
 
   if n < 0 {
-    prove fits(2, m)
     ring.swaps(m, x_to(m, n + 1), reciprocal(m, 2), 2)
     ring.associates(m, x_to(m, n + 1), 2, reciprocal(m, 2))
     ring.times_one(m, x_to(m, n + 1))
-    prove x_to(m, n) == times(m, x_to(m, n + 1), reciprocal(m, 2))
   }
 }
 
@@ -361,16 +352,13 @@ pub proof fn x_to_sum(m: Degree, i: Int, j: Int) {
   decreases max(j, -j)
 
   if j == 0 {
-    x_to_small(m, 0)
     ring.times_one(m, x_to(m, i))
   } else if j > 0 {
     x_to_sum(m, i, j - 1)
-    x_to_next(m, j - 1)
     x_to_next(m, i + j - 1)
     ring.associates(m, x_to(m, i), x_to(m, j - 1), 2)
   } else {
     x_to_sum(m, i, j + 1)
-    x_to_next(m, j)
     x_to_next(m, i + j)
     ring.associates(m, x_to(m, i), x_to(m, j), 2)
     ring.commutes(m, 2, x_to(m, i + j))
@@ -383,14 +371,12 @@ pub proof fn x_to_is_not_zero(m: Degree, n: Int) {
   claim x_to(m, n) != 0 and times(m, x_to(m, n), x_to(m, -n)) == 1
 
   x_to_sum(m, n, -n)
-  x_to_small(m, 0)
 }
 
 pub proof fn power_of_inverse_x(m: Degree, inverse: u64, i: Int) {
   require inverse == x_to(m, -1), i >= 0
   claim power(m, inverse, i) == x_to(m, -i)
 
-  x_to_small(m, 0)
   x_to_sum(m, 1 - i, -1)
   if i > 0 { power_of_inverse_x(m, inverse, i - 1) }
 }
@@ -415,8 +401,6 @@ pub proof fn x_to_repeats(m: Degree, n: Int, turns: Int) {
 
   if turns > 0 {
     x_to_repeats(m, n, turns - 1)
-    prove every k in 0..=m { doubled(1, k) == 1 << k }
-    prove doubled(1, m) == order_of(m) + 1 by { cases m }
     x_to_raised(m, 1, m)
     squarings_come_back(m, x_to(m, 1))
     x_to_sum(m, n + (turns - 1) * order_of(m) - 1, 1)
@@ -429,7 +413,6 @@ pub proof fn powers_differ(m: Degree, i: Int, j: Int) {
   claim x_to(m, i) != x_to(m, j)
 
   modulus_is_sound(m)
-  prove x_to(m, j - i) == power(m, 2, j - i)
   x_to_sum(m, i, j - i)
   x_to_is_not_zero(m, i)
   ring.times_one(m, x_to(m, i))
@@ -442,10 +425,7 @@ pub proof fn has_a_logarithm(m: Degree, a: u64) {
 
   if every i in 0..order_of(m) { x_to(m, i) != a } {
     all = range_list(0, order_of(m) + 1).map(i => if i < order_of(m) { x_to(m, i) } else { a })
-    prove every j in 0..all.size { 1 <= all[j] <= order_of(m) } by {
-      x_to_is_not_zero(m, j)
-      vectors.first_bits_by_mask(all[j], m)
-    }
+    prove every j in 0..all.size { 1 <= all[j] <= order_of(m) } by { x_to_is_not_zero(m, j) }
 
     prove every j in 0..order_of(m) {
       every i in 0..j { all[i] != all[j] }
@@ -481,6 +461,5 @@ pub proof fn squares_differ(m: Degree, a: u64, b: u64) {
   claim if square(m, a) == square(m, b) { a == b }
 
   ring.square_adds(m, a, b)
-  vectors.sum_fits(a, b, m)
   no_zero_divisors(m, a ^ b, a ^ b)
 }

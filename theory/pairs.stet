@@ -5,7 +5,6 @@ import ./fields
 import ./ranks { Factors, has_error }
 import ./recurrences { miss_at, value_at }
 import ./ring { Degree, raised, square, times }
-import ./syndromes { moore_sum }
 import ./vectors { all_fit, fits, nth }
 
 // The determinant whose rows are (a, b) and (c, d).
@@ -47,8 +46,6 @@ pub proof fn items_are_shares(m: Degree, locators: (u64, u64), values: (u64, u64
   claim one_pair(locators.0, values.0).item(m, j) == share(m, locators.0, values.0, j)
   claim two_pairs(locators, values).item(m, j)
     == share(m, locators.0, values.0, j) ^ share(m, locators.1, values.1, j)
-
-  unfold moore_sum(m, [locators.0, locators.1], [values.0, values.1], j, 2) 3
 }
 
 pub proof fn next_share(m: Degree, locator: u64, value: u64, j: Int) {
@@ -74,8 +71,6 @@ pub proof fn cross_cancels(m: Degree, a0: u64, a1: u64, a2: u64, b0: u64, b1: u6
   cross_cancels_first(m, a0, a1, a2, b0, b1, b2)
   cross_cancels_first(m, b0, b1, b2, a0, a1, a2)
   rows_swap(m, a1, a2, b1, b2)
-  rows_swap(m, a0, a2, b0, b2)
-  rows_swap(m, a0, a1, b0, b1)
 }
 
 pub proof fn rows_swap(m: Degree, a: u64, b: u64, c: u64, d: u64) {
@@ -112,14 +107,9 @@ pub proof fn pair_terms_hold(m: Degree, s: [u64]) {
     square(m, nth(s, 1)),
     square(m, nth(s, 2)),
   )
-  prove every j in 0..4 {
-    raised(m, nth(s, j), 0) == nth(s, j) and raised(m, nth(s, j), 1) == square(m, nth(s, j))
-  }
 
   three_terms(m, pair_terms(m, s), 3, s, 0, 0)
   three_terms(m, pair_terms(m, s), 3, s, 1, 0)
-  prove miss_at(m, pair_terms(m, s), 3, 3, s, 0) == 0
-    and miss_at(m, pair_terms(m, s), 3, 3, s, 1) == 0
 }
 
 pub proof fn three_terms(m: Degree, terms: [u64], top: Int, s: [u64], back: Int, z: u64) {
@@ -131,9 +121,6 @@ pub proof fn three_terms(m: Degree, terms: [u64], top: Int, s: [u64], back: Int,
     == times(m, nth(terms, 0), raised(m, z, top))
       ^ times(m, nth(terms, 1), raised(m, z, top - 1))
       ^ times(m, nth(terms, 2), raised(m, z, top - 2))
-
-  unfold miss_at(m, terms, 3, top, s, back) 4
-  unfold value_at(m, terms, 3, top, z) 4
 }
 
 pub proof fn one_pair_has_no_minor(m: Degree, locator: u64, value: u64, i: Int, k: Int) {
@@ -204,8 +191,6 @@ pub proof fn two_values_solve(
 
   next_share(m, y, values.0, 0)
   next_share(m, z, values.1, 0)
-  ring.swaps(m, a, inverse, y)
-  ring.swaps(m, b, inverse, z)
   ring.distributes(m, inverse, times(m, a, y), times(m, b, z))
   fields.divides(m, second, y ^ z, inverse)
 }

@@ -60,7 +60,6 @@ pub proof fn wide_residues_add(m: Degree, high: u64, low: u64, more_high: u64, m
   }
 
   residues_add(m, low, more_low)
-  residues_add(m, high, more_high)
   ring.distributes(m, x_to(m, 64), residue(m, high), residue(m, more_high))
   vectors.sums_regroup(
     residue(m, low),
@@ -75,7 +74,6 @@ pub proof fn residue_shifts(m: Degree, word: u64, shift: Int) {
   claim residue(m, word <<% shift) == times(m, residue(m, word), x_to(m, shift))
 
   if shift == 0 {
-    fields.x_to_small(m, 0)
     ring.times_one(m, residue(m, word))
   } else {
     residue_shifts(m, word, shift - 1)
@@ -119,7 +117,6 @@ pub proof fn shift_is_reducible(m: Degree, word: u64, shift: Int) {
   claim is_reducible(m, word >> (63 - shift) >> 1, word <<% shift)
 
   unfold first_bits(word, m)
-  unfold first_bits(word <<% shift, 2 * m)
   unfold first_bits(word >> (63 - shift) >> 1, 2 * m - 64)
 }
 
@@ -141,7 +138,6 @@ pub proof fn carryless_adds_right(a: u64, b: u64, c: u64) {
   if b != 0 {
     carryless_adds_right(a, b >> 1, c >> 1)
     prove (b ^ c) >> 1 == (b >> 1) ^ (c >> 1)
-    prove carryless(a, (b ^ c) >> 1) == carryless(a, b >> 1) ^ carryless(a, c >> 1)
     carryless_step(a, b)
     carryless_step(a, c)
     carryless_step(a, b ^ c)
@@ -164,7 +160,6 @@ pub proof fn carryless_shifts_right(a: u64, b: u64, shift: Int) {
   if shift > 0 {
     carryless_step(a, b)
     carryless_shifts_right(a, b >> 1, shift - 1)
-    prove b >> 1 >> (shift - 1) == b >> shift and b & 1 == 0
     prove carryless(a, b >> 1) == carryless(a, b >> shift) <<% (shift - 1)
   }
 }
@@ -175,8 +170,6 @@ pub proof fn carryless_fits(a: u64, b: u64, a_width: Int, b_width: Int) {
   decreases b
 
   if b != 0 {
-    prove b_width > 0
-    vectors.shifted_fits(b, b_width, 1)
     carryless_fits(a, b >> 1, a_width, b_width - 1)
     vectors.shifted_fits(carryless(a, b >> 1), a_width + b_width - 1, 1)
     vectors.fits_more(a, a_width, a_width + b_width)
@@ -192,24 +185,18 @@ pub proof fn residues_multiply(m: Degree, a: u64, b: u64) {
   prove residue(m, 0) == 0
 
   if b != 0 {
-    vectors.shifted_fits(b, 32, 1)
-    vectors.fits_more(b >> 1, 31, 32)
     residues_multiply(m, a, b >> 1)
     carryless_fits(a, b >> 1, 32, 31)
     before = carryless(a, b >> 1)
-    vectors.first_bits_by_mask(before, 63)
     residue_shifts(m, before, 1)
     residue_shifts(m, b >> 1, 1)
     ring.associates(m, residue(m, a), residue(m, b >> 1), x_to(m, 1))
-    prove residue(m, before <<% 1) == times(m, residue(m, a), residue(m, b >> 1 <<% 1))
     if b & 1 == 1 {
       prove b == (b >> 1 <<% 1) ^ 1 and fits(1, m)
       residues_add(m, before <<% 1, a)
       residues_add(m, b >> 1 <<% 1, 1)
       ring.distributes(m, residue(m, a), residue(m, b >> 1 <<% 1), 1)
       ring.times_one(m, residue(m, a))
-    } else {
-      prove b == b >> 1 <<% 1
     }
   }
 }

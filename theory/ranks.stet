@@ -106,8 +106,6 @@ pub proof fn symbols_join(
   if count > 0 {
     symbols_join(locators, values, skipped, last_locators, last_values, i, count - 1)
     l = count - 1
-    prove nth(locators, skipped + l) == nth(last_locators, l)
-      and nth(values, skipped + l) == nth(last_values, l)
     added = if has_bit(nth(last_locators, l), i) { nth(last_values, l) } else { 0 }
     prove symbol_of(locators, values, i, skipped + count)
       == symbol_of(locators, values, i, skipped + l) ^ added
@@ -218,10 +216,7 @@ pub proof fn transposes_are_alike(a: Factors, b: Factors) {
     } by {
       symbols_transpose(a.locators, a.values, r, c, a.count())
       symbols_transpose(b.locators, b.values, r, c, b.count())
-      prove a.symbol(r) == b.symbol(r)
     }
-
-    vectors.same_bits(a.transposed().symbol(c), b.transposed().symbol(c))
   }
 }
 
@@ -259,13 +254,11 @@ proof fn values_shift(
 
   if count > 0 {
     values_shift(locators, values, moved, mask, added, i, count - 1)
-    vectors.bit_of_sum(pick(locators, mask, count - 1), nth(locators, count - 1), i)
     (l, is_on) = (count - 1, has_bit(nth(locators, count - 1), i))
     (own, extra) =
       (if is_on { nth(values, l) } else { 0 }, if is_on and has_bit(mask, l) { added } else { 0 })
     before = if has_bit(pick(locators, mask, l), i) { added } else { 0 }
     prove symbol_of(locators, moved, i, count) == symbol_of(locators, moved, i, l) ^ (own ^ extra)
-    prove symbol_of(locators, values, i, count) == symbol_of(locators, values, i, l) ^ own
     prove before ^ extra == if has_bit(pick(locators, mask, count), i) { added } else { 0 }
     vectors.sums_regroup(symbol_of(locators, values, i, l), before, own, extra)
   }
@@ -373,8 +366,6 @@ pub proof fn least_error_is_reduced(
     prove every j in 0..count { least.item(m, j) == nth(syndrome, j) } by {
       alike_have_same_items(m, least, error, j)
     }
-
-    is_an_error(m, length, syndrome, count, error.count() - 1, least)
   }
 }
 
@@ -405,8 +396,9 @@ pub proof fn syndrome_tells_errors_apart(m: Degree, length: Int, a: Factors, b: 
     prove a.item(m, j) == b.item(m, j)
   }
 
-  vectors.all_fit_more(least.locators, length, m)
   syndromes.only_zeros_cancel(m, least.locators, least.values, 0, least.count())
+
+  // So the difference has no value but 0.
   prove all_fit(least.values, 0)
   prove every i in 0..64 { a.symbol(i) == b.symbol(i) } by {
     symbol_fits(least.locators, least.values, i, least.count(), 0)
@@ -429,7 +421,6 @@ pub proof fn alike_locators_fit(error: Factors, other: Factors, length: Int) {
     are_independent(error.values),
     all_fit(other.locators, length)
   claim every l in 0..error.count() { fits(error.locators[l], length) } by {
-    vectors.bits_of_first_bits(error.locators[l], length)
     vectors.same_bits(first_bits(error.locators[l], length), error.locators[l])
   }
 
@@ -442,12 +433,9 @@ pub proof fn alike_locators_fit(error: Factors, other: Factors, length: Int) {
 
     symbol_is_picked(other.locators, other.values, i, 0, other.count())
     vectors.picks_add(other.values, 0, 0, other.count())
-    prove error.symbol(i) == 0
     mask = column_in(error.locators, i, error.count())
     symbol_is_picked(error.locators, error.values, i, mask, error.count())
     vectors.has_no_zero_sum(error.values, mask)
-    vectors.bits_of_first_bits(mask, error.count())
-    prove not has_bit(mask, l)
   }
 }
 

@@ -122,7 +122,6 @@ pub proof fn terms_raise(
   claim miss_at(m, higher, count, top + steps, syndrome, back + steps)
     == raised(m, miss_at(m, terms, count, top, syndrome, back), steps)
 
-  ring.raised_adds(m, 0, 0, steps)
   if count > 0 {
     terms_raise(m, terms, higher, count - 1, top, steps, z, syndrome, back)
     term_raises(
@@ -204,7 +203,6 @@ proof fn miss_of_error(
     j = top - back - count + 1
     powers = error.locators.map(z => raised(m, z, top - count + 1))
     item_raises(m, error, powers, j, back, error.count())
-    prove error.item(m, j) == nth(syndrome, j)
     syndromes.moore_sums_combine(
       m,
       error.values,
@@ -273,9 +271,6 @@ pub proof fn locators_are_roots(
   }
 
   syndromes.only_zeros_cancel(m, error.values, found, from, error.count())
-  prove every l in 0..error.count() {
-    value_at(m, terms, count, top, error.locators[l]) == nth(found, l)
-  }
 }
 
 // So it then holds for all of them.
@@ -502,7 +497,5 @@ pub proof fn terms_reverse(
     term = times(m, nth(rising, done - 1), raised(m, z, top - count + done))
     prove value_at(m, terms, count - (done - 1), top, z)
       == value_at(m, terms, count - done, top, z) ^ term
-    prove rising_value(m, rising, done, top - count + 1, z)
-      == rising_value(m, rising, done - 1, top - count + 1, z) ^ term
   }
 }

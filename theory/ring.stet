@@ -107,8 +107,6 @@ pub proof fn horner_adds(m: Degree, a: u64, b: u64, c: u64) {
 
 pub proof fn horner_step(m: Degree, a: u64, b: u64) {
   claim horner(m, a, b) == times_x(m, horner(m, a, b >> 1)) ^ if b & 1 == 1 { a } else { 0 }
-
-  times_x_adds(m, 0, 0)
 }
 
 proof fn horner_adds_elements(m: Degree, a: u64, b: u64, c: u64) {
@@ -157,7 +155,6 @@ pub proof fn commutes(m: Degree, a: u64, b: u64) {
   claim times(m, a, b) == times(m, b, a)
 
   horner_of_one(m, first_bits(a, m))
-  horner_of_one(m, first_bits(b, m))
   horner_associates(m, 1, first_bits(a, m), first_bits(b, m))
 }
 
@@ -180,7 +177,6 @@ pub proof fn distributes(m: Degree, a: u64, b: u64, c: u64) {
   claim times(m, a, b ^ c) == times(m, a, b) ^ times(m, a, c)
   claim times(m, b ^ c, a) == times(m, b, a) ^ times(m, c, a)
 
-  vectors.first_bits_add(b, c, m)
   horner_adds(m, first_bits(a, m), first_bits(b, m), first_bits(c, m))
   horner_adds_elements(m, first_bits(b, m), first_bits(c, m), first_bits(a, m))
 }
@@ -223,7 +219,6 @@ pub proof fn times_one(m: Degree, a: u64) {
   prove first_bits(1, m) == 1
 
   horner_of_one(m, first_bits(a, m))
-  commutes(m, a, 1)
 }
 
 pub proof fn x_is_two(m: Degree, a: u64) {
@@ -232,7 +227,6 @@ pub proof fn x_is_two(m: Degree, a: u64) {
 
   prove first_bits(2, m) == 2
 
-  times_x_adds(m, 0, 0)
   unfold horner(m, a, 2) 3
 }
 
@@ -259,7 +253,6 @@ pub proof fn raised_adds(m: Degree, a: u64, b: u64, count: Int) {
   claim raised(m, a ^ b, count) == raised(m, a, count) ^ raised(m, b, count)
   claim raised(m, 0, count) == 0
 
-  vectors.first_bits_add(a, b, m)
   if count > 0 {
     raised_adds(m, a, b, count - 1)
     square_adds(m, raised(m, a, count - 1), raised(m, b, count - 1))
@@ -274,10 +267,6 @@ pub proof fn raised_multiplies(m: Degree, a: u64, b: u64, count: Int) {
     raised_multiplies(m, a, b, count - 1)
     (c, d) = (raised(m, a, count - 1), raised(m, b, count - 1))
     regroups(m, c, d, c, d)
-    times_one(m, 1)
-  } else {
-    ignores_high_bits(m, a, first_bits(b, m))
-    ignores_high_bits(m, b, a)
   }
 }
 

@@ -56,8 +56,6 @@ pub proof fn moore_sums_combine(
     ring.ignores_high_bits(m, nth(a, l), weight)
     ring.distributes(m, weight, first_bits(nth(a, l), m), times(m, factor, nth(b, l)))
     ring.associates(m, factor, nth(b, l), weight)
-    prove times(m, nth(sum, l), weight)
-      == times(m, nth(a, l), weight) ^ times(m, factor, times(m, nth(b, l), weight))
     ring.distributes(m, factor, moore_sum(m, locators, b, j, l), times(m, nth(b, l), weight))
     vectors.sums_regroup(
       moore_sum(m, locators, a, j, l),
@@ -89,7 +87,6 @@ pub proof fn moore_sums_add(
   }
 
   moore_sums_combine(m, locators, a, 1, b, sum, j, count)
-  ring.times_one(m, moore_sum(m, locators, b, j, count))
 }
 
 // A sum of `skipped + count` terms, whose last `count` are those of another sum.
@@ -116,8 +113,6 @@ pub proof fn moore_sums_join(
   if count > 0 {
     moore_sums_join(m, locators, values, skipped, last_locators, last_values, j, count - 1)
     (l, weight) = (count - 1, raised(m, nth(last_locators, count - 1), j))
-    ring.ignores_high_bits(m, nth(values, skipped + l), weight)
-    ring.ignores_high_bits(m, nth(last_values, l), weight)
     prove moore_sum(m, locators, values, j, skipped + count)
       == moore_sum(m, locators, values, j, skipped + l) ^ times(m, nth(last_values, l), weight)
   }
@@ -139,8 +134,6 @@ pub proof fn same_moore_sums(
 
   claim moore_sum(m, locators, values, j, count)
     == moore_sum(m, other_locators, other_values, j, count)
-
-  moore_sums_join(m, locators, values, 0, other_locators, other_values, j, count)
 }
 
 pub proof fn moore_sum_stops(
@@ -277,7 +270,6 @@ pub proof fn pivot_is_not_zero(m: Degree, locators: [u64], step: Int) {
     vectors.picks_add(locators, mask, unit(step), locators.size)
     vectors.pick_one(locators, step, locators.size)
     vectors.bits_of_unit(step, step)
-    vectors.bits_of_unit(step, locators.size)
     vectors.fits_more(mask, step, locators.size)
     vectors.sum_fits(mask, unit(step), locators.size)
     vectors.has_no_zero_sum(locators, mask ^ unit(step))
@@ -347,7 +339,6 @@ proof fn other_equations_follow(
     other_equations_follow(m, locators, sums, values, step + 1, j - 1)
     other_equations_follow(m, locators, sums, values, step, j - 1)
     sums_follow_locators(m, locators, values, step, j - 1, locators.size)
-    unfold sum_after(m, locators, sums, step + 1, j - 1)
     carried = times(
       m,
       raised(m, pivot_of(m, locators, step), j - 1),
@@ -431,7 +422,6 @@ pub proof fn substitutes_back(
   spec changed = values.with_item_at(step, value)
   claim solves_from(m, locators, sums, changed, step)
 
-  unfold solves_from(m, locators, sums, values, step + 1)
   prove every later in step..locators.size {
     moore_sum(m, locators_after(m, locators, later), changed, 0, locators.size)
       == sum_after(m, locators, sums, later, 0)
@@ -442,7 +432,6 @@ pub proof fn substitutes_back(
       after = locators_after(m, locators, later)
       prove moore_sum(m, after, changed, 0, locators.size)
         == moore_sum(m, after, values, 0, locators.size)
-      prove moore_sum(m, after, values, 0, locators.size) == sum_after(m, locators, sums, later, 0)
     } else {
       value_changes(m, locators, values, step, value, later, step)
       prove moore_sum(m, locators_after(m, locators, step), changed, 0, step + 1)

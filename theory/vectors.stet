@@ -85,8 +85,6 @@ pub proof fn fits_more(word: u64, count: Int, more: Int) {
 pub proof fn all_fit_more(words: [u64], count: Int, more: Int) {
   require all_fit(words, count), count <= more
   claim all_fit(words, more)
-
-  prove every i in 0..words.size { fits(words[i], more) } by { fits_more(words[i], count, more) }
 }
 
 pub proof fn shifted_fits(word: u64, count: Int, shift: Int) {
@@ -114,9 +112,6 @@ pub proof fn bit_of_sum(a: u64, b: u64, k: Int) {
 pub proof fn same_bits(a: u64, b: u64) {
   require every k in 0..64 { has_bit(a, k) == has_bit(b, k) }
   claim a == b
-
-  k = (a ^ b).trailing_zeros()
-  prove if a != b { has_bit(a, k) != has_bit(b, k) }
 }
 
 pub proof fn has_no_zero_sum(words: [u64], mask: u64) {
@@ -149,11 +144,8 @@ pub proof fn independent_is_not_zero(words: [u64], i: Int) {
   require are_independent(words), 0 <= i < words.size
   claim words[i] != 0
 
-  prove words.size <= 64
-
   pick_one(words, i, words.size)
   bits_of_unit(i, words.size)
-  if words[i] == 0 { has_no_zero_sum(words, unit(i)) }
 }
 
 pub proof fn pick_stops(words: [u64], mask: u64, count: Int, more: Int) {
@@ -169,7 +161,6 @@ pub proof fn pick_fits(words: [u64], mask: u64, count: Int, width: Int) {
   claim fits(pick(words, mask, count), width)
 
   first_bits_add(pick(words, mask, count - 1), nth(words, count - 1), width)
-  first_bits_fit(0, width)
   if count > 0 { pick_fits(words, mask, count - 1, width) }
 }
 
@@ -355,9 +346,6 @@ proof fn pick_of_replaced(words: [u64], at: Int, sum: u64, mask: u64, count: Int
     before = if at < l and has_bit(mask, at) { change } else { 0 }
     extra = if at == l and has_bit(mask, at) { change } else { 0 }
     prove own ^ extra == if has_bit(mask, l) { nth(words.with_item_at(at, sum), l) } else { 0 }
-    prove pick(words.with_item_at(at, sum), mask, count)
-      == pick(words.with_item_at(at, sum), mask, l) ^ (own ^ extra)
-    prove pick(words, mask, count) == pick(words, mask, l) ^ own
     prove before ^ extra == if at < count and has_bit(mask, at) { change } else { 0 }
     sums_regroup(pick(words, mask, l), before, own, extra)
   }
@@ -385,11 +373,6 @@ pub proof fn replacing_keeps_independence(words: [u64], at: Int, summands: u64) 
       has_no_zero_sum(words, mask ^ change)
       bits_of_unit(at, size)
       bit_of_sum(unit(at), summands, at)
-      bit_of_sum(mask, change, at)
-      bits_of_first_bits(mask ^ change, size)
-      prove has_bit(first_bits(mask ^ change, size), at)
-    } else {
-      has_no_zero_sum(words, mask)
     }
   }
 }
@@ -398,6 +381,5 @@ pub proof fn fits_by_bits(word: u64, count: Int) {
   require every k in count..64 { not has_bit(word, k) }
   claim fits(word, count)
 
-  bits_of_first_bits(word, count)
   same_bits(first_bits(word, count), word)
 }

@@ -88,7 +88,7 @@ proof fn lane_gains_a_term(
   claim has_terms(word, k, i + 1, high ^ (rotated & ~kept), low ^ (rotated & kept))
 
   (at, j, rest) = (k / 4 * 8 + i, k % 4, if k == 7 { 64 } else { 0 })
-  prove shift + rest == at << j by { cases k }
+  prove shift + rest == at << j
   rotation_adds(high, low, symbol, shift)
   ring.distributes(64, x_to(64, rest), wide_residue(64, high, low), up(symbol, shift))
   polynomials.shifts_add(64, symbol, shift, rest)
@@ -111,11 +111,7 @@ proof fn weight_wraps(a: u64, i: Int, j: Int) {
   claim weighted(a, i + 64, j)
     == weighted(a, i, j) ^ weighted(a, i + 1, j) ^ weighted(a, i + 3, j) ^ weighted(a, i + 4, j)
 
-  prove x_to(64, 64) == x_to(64, 0) ^ x_to(64, 1) ^ x_to(64, 3) ^ x_to(64, 4) by {
-    prove every k in 0..5 { x_to(64, k) == u64(1) << k } by { fields.x_to_small(64, k) }
-    prove reduce64(1, 0) == 0x1b and fits(1, 64)
-    ring.times_one(64, x_to(64, 64))
-  }
+  prove x_to(64, 64) == x_to(64, 0) ^ x_to(64, 1) ^ x_to(64, 3) ^ x_to(64, 4)
 
   (p, q, r, s) = (x_to(64, i), x_to(64, i + 1), x_to(64, i + 3), x_to(64, i + 4))
   prove x_to(64, i + 64) == p ^ q ^ r ^ s by {
@@ -177,15 +173,12 @@ proof fn spreading_squares(word: [u64], spread: [u64], j: Int, n: Int) {
           ^ (weighted(last, 2 * i + 1, j) ^ weighted(one_back, 2 * i + 1, j)) by {
       prove nth(spread, 2 * i) == near ^ last ^ two_back
         and nth(spread, 2 * i + 1) == last ^ one_back
-      next_term(spread, j, 2 * i)
       next_term(spread, j, 2 * i + 1)
-      weights_add(near, last, 2 * i, j)
       weights_add(near ^ last, two_back, 2 * i, j)
       weights_add(last, one_back, 2 * i + 1, j)
     }
 
     prove first_terms(word, j + 1, n) == first_terms(word, j + 1, i) ^ weighted(near, 2 * i, j) by {
-      next_term(word, j + 1, i)
       place_doubles(near, i, j)
     }
 
@@ -200,7 +193,6 @@ proof fn spreading_squares(word: [u64], spread: [u64], j: Int, n: Int) {
       weight_wraps(last, 2 * i, j)
     }
 
-    prove weighted(far_symbol(word, n - 2), 2 * n, j) == weighted(one_back, 2 * i + 2, j)
     spread_terms_cancel(
       [first_terms(word, j + 1, i), first_terms(word, j + 1, 32), first_terms(word, j + 1, 32 + i)],
       weighted(near, 2 * i, j),
@@ -275,19 +267,11 @@ proof fn squaring_moves_on(word: [u64], squared: [u64], j: Int) {
 
   spread = range_list(0, 64).map(i => spread_symbol(word, i))
   spreading_squares(word, spread, j, 32)
-  owed =
-    weighted(nth(word, 62), 64, j) ^ weighted(nth(word, 63), 65, j) ^ weighted(nth(word, 63), 66, j)
-  prove far_symbol(word, 30) == nth(word, 62) and far_symbol(word, 31) == nth(word, 63)
-  prove weighted(far_symbol(word, 30), 64, j)
-      ^ weighted(far_symbol(word, 31), 65, j)
-      ^ weighted(far_symbol(word, 31), 66, j)
-    == owed
   halves_cancel(first_terms(word, j + 1, 32), first_terms(word, j + 1, 64), [
     weighted(far_symbol(word, 30), 64, j),
     weighted(far_symbol(word, 31), 65, j),
     weighted(far_symbol(word, 31), 66, j),
   ])
-  prove first_terms(spread, j, 64) ^ owed == first_terms(word, j + 1, 64)
   second_wrap_adds(nth(word, 62), nth(word, 63), j)
   syndromes.moore_sums_add(64, units(), spread, wrap, squared, j, 64)
 }
@@ -363,8 +347,6 @@ spec fn has_diagonal(word: [u64], k: Int, blocks: Int, high: u64, both: u64) -> 
 proof fn diagonal_starts(word: [u64], k: Lane) {
   claim has_diagonal(word, k, 1, 0, nth(word, k))
 
-  prove fits(nth(word, k), 64)
-
   weight_is_a_shift(nth(word, k), k, 0)
 }
 
@@ -381,8 +363,6 @@ proof fn diagonal_gains_a_term(word: [u64], k: Lane, block: Lane, high: u64, bot
   unfold has_diagonal(word, k, block, high, both)
   rotation_splits(high, both, rotated, kept)
   rotation_adds(high, both ^ high, symbol, 8 * block)
-  prove wide_residue(64, next_high, (both ^ rotated) ^ next_high)
-    == wide_residue(64, high, both ^ high) ^ up(symbol, 8 * block)
   ring.distributes(64, x_to(64, k), wide_residue(64, high, both ^ high), up(symbol, 8 * block))
   polynomials.shifts_add(64, symbol, 8 * block, k)
   weight_is_a_shift(symbol, 8 * block + k, 0)
@@ -400,22 +380,14 @@ proof fn two_words_shift(high: u64, low: u64, k: Lane) {
     == up(wide_residue(64, high, low), k)
 
   carry = low >> (63 - k) >> 1
-  prove (high <<% k) | (low >> 56 >> (8 - k)) == carry ^ (high <<% k)
-      and high <<% k >> k == high by {
-    cases k
-  }
+  prove (high <<% k) | (low >> 56 >> (8 - k)) == carry ^ (high <<% k) and high <<% k >> k == high
 
   polynomials.wide_residues_add(64, carry, low <<% k, high <<% k, 0)
   polynomials.wide_residue_shifts(64, low, k)
   polynomials.residue_shifts(64, high, k)
   ring.swaps(64, residue(64, high), x_to(64, k), x_to(64, 64))
-  prove wide_residue(64, high <<% k, 0) == up(up(residue(64, high), 64), k)
-  prove wide_residue(64, high, low) == residue(64, low) ^ up(residue(64, high), 64)
   ring.distributes(64, x_to(64, k), residue(64, low), up(residue(64, high), 64))
   prove (low <<% k) ^ 0 == low <<% k
-  prove wide_residue(64, carry ^ (high <<% k), low <<% k)
-    == wide_residue(64, carry, low <<% k) ^ wide_residue(64, high <<% k, 0)
-  prove wide_residue(64, carry, low <<% k) == up(residue(64, low), k)
 }
 
 proof fn lanes_add_up(high: Lanes, low: Lanes, word: [u64]) {
@@ -456,7 +428,6 @@ proof fn products_move_on(lanes: Lanes, next: Lanes, term: u64, j: Int, block: L
   claim are_products(next, term, j, block + 1)
 
   prove every k in 0..8 { next[k] == up(term, (8 * (block + 1) + k) << j) } by {
-    prove (8 * (block + 1) + k) << j == ((8 * block + k) << j) + (8 << j) by { cases j }
     polynomials.shifts_add(64, term, (8 * block + k) << j, 8 << j)
   }
 }
@@ -472,17 +443,9 @@ proof fn long_shifts_work(a: u64, shift: Int) {
 
   prove fits(a, 64)
 
-  if 0 < shift < 64 {
-    prove a >> (63 - shift) >> 1 == a >> (64 - shift)
-    polynomials.wide_residue_shifts(64, a, shift)
-  }
+  if 0 < shift < 64 { polynomials.wide_residue_shifts(64, a, shift) }
 
-  prove x_to(64, 128) == 1 ^ x_to(64, 2) ^ x_to(64, 6) ^ x_to(64, 8) by {
-    prove every k in 0..9 { x_to(64, k) == u64(1) << k } by { fields.x_to_small(64, k) }
-    prove reduce64(1, 0) == 0x1b and reduce64(0x1b, 0) == 0x145 and fits(1, 64) and fits(0x1b, 64)
-    ring.times_one(64, x_to(64, 64))
-    fields.x_to_sum(64, 64, 64)
-  }
+  prove x_to(64, 128) == 1 ^ x_to(64, 2) ^ x_to(64, 6) ^ x_to(64, 8)
 
   ring.distributes_over_four(64, a, 1, x_to(64, 2), x_to(64, 6), x_to(64, 8))
   ring.times_one(64, a)
@@ -506,6 +469,4 @@ proof fn shift_adds(high: u64, low: u64, a: u64, shift: Int) {
 proof fn picks_all_lanes(a: [u64]) {
   require a.size == 8
   claim pick(a, u64.max_value(), 8) == a[0] ^ a[1] ^ a[2] ^ a[3] ^ a[4] ^ a[5] ^ a[6] ^ a[7]
-
-  unfold pick(a, u64.max_value(), 8) 9
 }

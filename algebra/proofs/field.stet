@@ -71,14 +71,9 @@ proof fn modulus_vanishes(m: Degree, a: Exponent, b: Exponent, c: Exponent, q: u
     == times(m, q, x_to(m, a)) ^ times(m, q, x_to(m, b)) ^ times(m, q, x_to(m, c)) ^ q
 
   prove x_to(m, m) == x_to(m, a) ^ x_to(m, b) ^ x_to(m, c) ^ 1 by {
-    unfold are_terms_of(m, a, b, c)
-    fields.x_to_small(m, a)
-    fields.x_to_small(m, b)
-    fields.x_to_small(m, c)
     fields.x_to_small(m, m - 1)
     fields.x_to_next(m, m - 1)
     ring.x_is_two(m, x_to(m, m - 1))
-    unfold times_x(m, u64(1) << (m - 1))
     vectors.first_bits_by_mask(((u64(1) << (m - 1)) <<% 1) ^ moduli[m - 3], m)
     prove times_x(m, u64(1) << (m - 1)) == moduli[m - 3]
   }
@@ -94,20 +89,13 @@ proof fn excess_splits_off(m: Degree, high: u64, low: u64) {
   claim fits(excess, m)
   claim wide_residue(m, high, low) == first_bits(low, m) ^ times(m, excess, x_to(m, m))
 
-  if m == 64 {
-    prove excess == high and first_bits(low, m) == low
-    unfold wide_residue(m, high, low)
-  } else {
+  if m < 64 {
     prove fits(excess, m)
-        and excess >> (63 - m) >> 1 == high
-        and low == first_bits(low, m) ^ (excess <<% m) by {
-      cases m
-    }
+      and excess >> (63 - m) >> 1 == high
+      and low == first_bits(low, m) ^ (excess <<% m)
 
     polynomials.wide_residue_shifts(m, excess, m)
     polynomials.wide_residues_add(m, 0, first_bits(low, m), high, excess <<% m)
-    prove wide_residue(m, 0, first_bits(low, m)) == first_bits(low, m)
-    prove wide_residue(m, high, excess <<% m) == times(m, excess, x_to(m, m))
     prove wide_residue(m, high, low)
       == wide_residue(m, 0 ^ high, first_bits(low, m) ^ (excess <<% m))
   }
@@ -249,22 +237,15 @@ proof fn first_combs_multiply(a: u64, b: u64, nibbles: Int) {
     first_combs_multiply(a, b >> 4, nibbles - 1)
     last = if b & 1 == 1 { a } else { 0 }
     prove b == 16 * (b >> 4) + (b & 1) and a <= 0x1111_1111 and b <= 0x1111_1111
-    prove a * b == 16 * (a * (b >> 4)) + last
     prove a *% b == a * b and a *% (b >> 4) == a * (b >> 4)
-    prove a *% b == ((a *% (b >> 4)) <<% 4) +% last
     nibbles_never_carry(a *% (b >> 4), last, nibbles - 1)
-    prove b >> 1 >> 3 == b >> 4
     polynomials.carryless_shifts_right(a, b >> 1, 3)
-    prove carryless(a, b) == (carryless(a, b >> 4) <<% 4) ^ last
   }
 }
 
 proof fn products_shift(a: u64, b: u64, i: Int, j: Int) {
   require 0 <= i < 4, 0 <= j < 4, a <= 0x1111_1111, b <= 0x1111_1111
   claim (a <<% i) *% (b <<% j) == (a *% b) <<% (i + j) by { cases i, j }
-
-  prove a * b <= 0x1111_1111 * 0x1111_1111
-  prove a *% b == a * b
 }
 
 proof fn combs_multiply(a: u64, b: u64, i: Int, j: Int) {
@@ -281,14 +262,7 @@ proof fn combs_multiply(a: u64, b: u64, i: Int, j: Int) {
   products_shift(c, d, i, j)
   polynomials.carryless_shifts_right(a, b, j)
   polynomials.carryless_shifts_left(c, d, i)
-  prove carryless(a, b) == ((c *% d) & comb) <<% i <<% j
   prove a *% b == (c *% d) <<% (i + j)
-  combs_shift(c *% d, i, j)
-}
-
-proof fn combs_shift(word: u64, i: Int, j: Int) {
-  require 0 <= i < 4, 0 <= j < 4
-  claim (word & comb) <<% i <<% j == (word <<% (i + j)) & (comb <<% ((i + j) % 4))
 }
 
 spec fn comb_product(a: u64, i: Int, b: u64) -> u64 {
@@ -310,12 +284,10 @@ spec fn woven_from(i: Int, a: u64, b: u64, c: u64, d: u64) -> u64 {
 proof fn combs_weave(a: u64, b: u64, c: u64, d: u64, i: Int) {
   require 0 <= i < 4
   claim woven_from(i, a, b, c, d)
-      == (a & (comb <<% (i % 4)))
-        ^ (b & (comb <<% ((i + 1) % 4)))
-        ^ (c & (comb <<% ((i + 2) % 4)))
-        ^ (d & (comb <<% ((i + 3) % 4))) by {
-    cases i
-  }
+    == (a & (comb <<% (i % 4)))
+      ^ (b & (comb <<% ((i + 1) % 4)))
+      ^ (c & (comb <<% ((i + 2) % 4)))
+      ^ (d & (comb <<% ((i + 3) % 4)))
 }
 
 // Takes every fourth bit from each of four words.
@@ -337,7 +309,6 @@ proof fn comb_multiplies_word(a: u64, i: Int, b: u64) {
   (b0, b1, b2, b3) = deal(b)
   prove b & 0xffff_ffff == b0 ^ b1 ^ b2 ^ b3
   polynomials.carryless_adds_right(a, b0, b1)
-  polynomials.carryless_adds_right(a, b0 ^ b1, b2)
   polynomials.carryless_adds_right(a, b0 ^ b1 ^ b2, b3)
   combs_multiply(a, b0, i, 0)
   combs_multiply(a, b1, i, 1)
@@ -381,8 +352,6 @@ proof fn halves_add_up(m: Degree, a: u64) {
   claim if fits(a, m) {
     fits(a & 0xffff_ffff, min(m, 32)) and fits(a >> 32, max(m - 32, 0))
   }
-
-  prove a == (a & 0xffff_ffff) ^ (a >> 32 <<% 32)
 
   polynomials.residues_add(m, a & 0xffff_ffff, a >> 32 <<% 32)
   polynomials.residue_shifts(m, a >> 32, 32)
@@ -436,11 +405,9 @@ proof fn halves_multiply(m: Degree, a: u64, b: u64, high: u64, middle: u64, low:
   polynomials.residues_multiply(m, a0, b1)
   polynomials.residues_multiply(m, a1, b0)
   polynomials.residues_multiply(m, a1, b1)
-  polynomials.residues_add(m, carryless(a0, b1), carryless(a1, b0))
   prove middle >> 31 >> 1 == middle >> 32
   polynomials.wide_residue_shifts(m, middle, 32)
   polynomials.wide_residues_add(m, high, low, middle >> 32, middle <<% 32)
-  unfold wide_residue(m, high, low)
   fields.x_to_sum(m, 32, 32)
   binomials_multiply(m, residue(m, a0), residue(m, a1), residue(m, b0), residue(m, b1), x_to(m, 32))
 }
@@ -495,8 +462,8 @@ proof fn shift_multiplies(m: Degree, word: u64, shift: Exponent) {
   require shift < m, fits(word, m - shift)
   claim word <<% shift == times(m, word, x_to(m, shift))
 
-  vectors.first_bits_by_mask(word, m - shift)
   prove word <<% shift >> shift == word
+
   vectors.shifted_fits(word, m - shift, shift)
   vectors.fits_more(word, m - shift, m)
   polynomials.residue_shifts(m, word, shift)
@@ -530,10 +497,8 @@ proof fn euclid_step(m: Degree, a: u64, high: Remainder, low: Remainder) {
   vectors.first_bits_by_mask(low.polynomial(), low.degree + 1)
   vectors.fits_more(low.polynomial(), low.degree + 1, m - gap)
   shift_multiplies(m, low.polynomial(), gap)
-  vectors.fits_more(low.factor, m - high.degree + 1, m - gap)
   shift_multiplies(m, low.factor, gap)
   ring.associates(m, a, low.factor, x_to(m, gap))
   ring.distributes(m, a, high.factor, low.factor <<% gap)
-  vectors.fits_more(factor, m - low.degree + 1, m)
   fields.no_zero_divisors(m, a, factor)
 }

@@ -17,11 +17,6 @@ spec fn is_spelled_error(shape: Shape, syndrome: [u64], error: [u64]) -> Bool {
   any found: Factors { shape.is_error(syndrome, found) and found.is_spelled(error) }
 }
 
-proof fn spells_an_error(shape: Shape, syndrome: [u64], error: [u64], found: Factors) {
-  require shape.is_error(syndrome, found), found.is_spelled(error)
-  claim is_spelled_error(shape, syndrome, error)
-}
-
 proof fn evaluator_finds_values(
   m: Degree,
   entries: [List<u64>],
@@ -38,7 +33,6 @@ proof fn evaluator_finds_values(
 
   if count > 0 {
     evaluator_finds_values(m, entries, top, length, terms, vector, i, count - 1)
-    prove entry_of(entries, count - 1, i) == raised(m, unit(i), top - count + 1)
   }
 }
 
@@ -143,8 +137,6 @@ pub proof fn same_roots_have_the_locators(
   claim all_fit(basis, m) and are_roots(m, terms, rank + 1, top, basis)
   claim if shape.has_error(syndrome, rank) { basis.size == rank }
 
-  vectors.all_fit_more(basis, shape.length, m)
-  prove are_roots(m, terms, rank + 1, top, basis)
   if basis.size > rank {
     recurrences.too_many_roots(m, terms, rank + 1, top, basis, 0)
   }

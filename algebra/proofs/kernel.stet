@@ -88,7 +88,6 @@ proof fn entry_has_its_source(images: [u64], count: Int, i: Int, steps: Int) {
 
   if steps == 0 {
     vectors.pick_one(images, i, count)
-    vectors.bits_of_unit(i, i + 1)
   } else {
     entry_has_its_source(images, count, i, steps - 1)
     entry_has_its_source(images, count, steps - 1, steps - 1)
@@ -97,7 +96,6 @@ proof fn entry_has_its_source(images: [u64], count: Int, i: Int, steps: Int) {
     vectors.fits_more(added, steps, i + 1)
     vectors.sum_fits(own, added, i + 1)
     vectors.bits_of_first_bits(added, steps)
-    vectors.bit_of_sum(own, added, i)
   }
 }
 
@@ -163,7 +161,6 @@ proof fn root_has_a_top(images: [u64], root: u64, count: Int) {
     entry_settles(images, i, i)
     last_source_is_a_root(images, count, i)
     prove if has_bit(root, i) { pick(images, root, i) ^ nth(images, i) == 0 }
-    prove if has_bit(root, i) { pick(images, root, i) == nth(images, i) }
     prove not has_bit(root, i)
     root_has_a_top(images, root, i)
     vectors.one_more_bit(root, i)
@@ -195,7 +192,6 @@ proof fn no_more_roots(images: [u64], count: Int, roots: [u64]) {
     pick_of_roots(images, count, roots, sum, roots.size)
     vectors.pick_fits(roots, sum, roots.size, count)
     root = pick(roots, sum, roots.size)
-    prove every i in 0..count { not (has_bit(root, i) and has_bit(left, i)) }
     root_has_a_top(images, root, count)
   }
 }

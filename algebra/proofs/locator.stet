@@ -67,7 +67,6 @@ proof fn misses_combine(
     item = raised(m, nth(syndrome, top - back - k), back)
     (first, second) =
       (miss_at(m, a, k, top, syndrome, back), miss_at(m, b, k - gap, top - gap, syndrome, back))
-    prove miss_at(m, a, count, top, syndrome, back) == first ^ times(m, nth(a, k), item)
     prove miss_at(m, b, count - gap, top - gap, syndrome, back)
       == second ^ times(m, nth(b, k - gap), item)
     terms_combine(m, first, nth(a, k), p, second, nth(b, k - gap), q, item)
@@ -141,16 +140,9 @@ proof fn misses_cancel(
       syndrome,
       back,
     )
-    prove miss_at(m, terms, new_rank + 1, at, syndrome, back) == if back == 0 { miss } else { 0 }
-    prove miss_at(m, backup, new_rank + 1 - gap, at - gap, syndrome, back)
-      == if back == 0 { backup_miss } else { 0 }
     if back == 0 {
       prove miss_at(m, sum, new_rank + 1, at, syndrome, back)
         == times(m, miss, backup_miss) ^ times(m, backup_miss, miss)
-    } else {
-      prove miss_at(m, sum, new_rank + 1, at, syndrome, back)
-        == times(m, 0, backup_miss) ^ times(m, 0, miss)
-      prove times(m, 0, backup_miss) == 0 and times(m, 0, miss) == 0
     }
   }
 }

@@ -110,9 +110,7 @@ proof fn item_gains_a_place(m: Degree, item: u64, place: Int, multiples: Multipl
       ^ times(m, found, x_to(m, 4 * place))
 
   added = nibble <<% (4 * place)
-  prove nibble == (whole >> (4 * place)) & 15
   nibble_moves_back(whole, place)
-  vectors.shifted_fits(whole, m, 4 * place)
   prove 4 * place < m or nibble == 0
   prove found == times(m, residue(m, nibble), multiples[8 + k])
   vectors.part_fits(added, whole, m)
@@ -155,7 +153,6 @@ proof fn sum_gains_a_place(
     item_gains_a_place(m, nth(vector, i), place, table[i], k)
     before = place_sum(m, table, vector, k, place, i)
     found = table[i][8 * Int(nibble_of(m, nth(vector, i), place)) + k]
-    vectors.sum_fits(before, found, m)
     ring.distributes(m, weight, before, found)
     cut = first_bits(first_bits(nth(vector, i), m), 4 * place)
     vectors.sums_regroup(
@@ -242,6 +239,5 @@ proof fn all_places_make_the_sum(
     all_places_make_the_sum(m, table, vector, k, places, entries, first, band, i)
     prove table[i][8 + k] == nth(entries[first + i], 8 * band + k)
     vectors.fits_more(first_bits(nth(vector, i), m), m, 4 * places)
-    ring.ignores_high_bits(m, nth(vector, i), table[i][8 + k])
   }
 }

@@ -50,14 +50,12 @@ proof fn table_has_the_term(set: ColumnSet, column: Columns) {
 
   require 2 <= rows <= max_rows, column < 5, has_bit(set, column)
 
-  claim 0 <= p < 32 and factors_at(rows, p) == (column, positions[Int(toggled(set, column))]) by {
-    cases set, column
-  }
+  claim 0 <= p < 32 and factors_at(rows, p) == (column, positions[Int(toggled(set, column))])
 }
 
 proof fn set_has_a_place(set: ColumnSet, columns: Columns) {
   require set <= first_columns(columns), set.count_ones() <= max_rows
-  claim positions[Int(set)] < counts[columns][set.count_ones()] by { cases set, columns }
+  claim positions[Int(set)] < counts[columns][set.count_ones()]
 }
 
 spec fn set_at(rows: Int, k: Int, most: ColumnSet) -> ColumnSet {
@@ -73,9 +71,7 @@ proof fn place_has_a_set(rows: Columns, columns: Columns, k: Count) {
 
   require 2 <= rows < columns, k < counts[columns][rows]
 
-  claim set <= first_columns(columns) and set.count_ones() == rows and positions[Int(set)] == k by {
-    cases rows, columns, k
-  }
+  claim set <= first_columns(columns) and set.count_ones() == rows and positions[Int(set)] == k
 }
 
 proof fn run_is_an_expansion(
@@ -105,10 +101,6 @@ proof fn run_is_an_expansion(
       set_has_a_place(set, columns)
       determinants.toggling_works(set, c, c)
       prove columns_before(set, c) < rows
-      p = rows * positions[Int(set)] + columns_before(set, c)
-      prove p < rows * counts[columns][rows] by { cases rows }
-      prove before[positions[Int(toggled(set, c))]] == cofactor(form, set, c)
-      prove nth(products, p) == times(m, nth(row, c), cofactor(form, set, c))
       ring.commutes(m, nth(row, c), cofactor(form, set, c))
     }
   }
@@ -141,8 +133,6 @@ proof fn runs_are_minors(
   } by {
     if set.count_ones() == rows {
       run_is_an_expansion(m, products, row, before, form, rows, columns, set, 5)
-      set_has_a_place(set, columns)
-      prove columns_before(set, 5) == rows
     } else {
       determinants.other_sizes_vanish(m, form, row, rows - 1, set)
     }
@@ -151,14 +141,7 @@ proof fn runs_are_minors(
   if is_dependent(m, form, row, columns) {
     prove every k in 0..counts[columns][rows] { nth(after, k) == 0 } by {
       place_has_a_set(rows, columns, k)
-      prove expanded(m, form, row, set_at(rows, k, 31), 5) == 0
     }
-  }
-
-  prove every set: ColumnSet {
-    minor_at(with_row(m, form, row), set) == 0 or set.count_ones() == rows
-  } by {
-    determinants.other_sizes_vanish(m, form, row, rows - 1, set)
   }
 }
 
@@ -181,14 +164,6 @@ pub proof fn first_minors_leave_out_one(
   require rows < columns, are_minors(minors, form, rows, columns)
   claim every c in 0..rows + 1 {
     nth(minors, rows - c) == cofactor(form, first_columns(rows + 1), c)
-  } by {
-    set = toggled(first_columns(rows + 1), c)
-    prove positions[Int(set)] == rows - c
-        and set.count_ones() == rows
-        and set <= first_columns(columns)
-        and has_bit(first_columns(rows + 1), c) by {
-      cases rows, c
-    }
   }
 
   claim nth(minors, 0) == minor_at(form, first_columns(rows)) by {
@@ -209,8 +184,6 @@ pub proof fn items_are_minors(m: Degree, minors: [u64], rows: [List<u64>], colum
       k = positions[Int(set)]
       prove k < 5 and every c in 0..5 {
         cofactor([1], set, c) == if c == k { 1 } else { 0 }
-      } by {
-        cases set
       }
 
       ring.times_one(m, nth(rows[0], k))

@@ -48,7 +48,6 @@ proof fn symbol_has_the_items(m: Degree, s: [u64], i: Int, count: Int) {
     fields.x_to_is_not_zero(m, i)
     ring.raised_multiplies(m, x_to(m, i), x_to(m, -i), j)
     fields.divides(m, nth(s, j + 1), raised(m, x_to(m, i), j), raised(m, x_to(m, -i), j))
-    prove share(m, x_to(m, i), value, j + 1) == nth(s, j + 1)
   }
 }
 
@@ -68,6 +67,5 @@ proof fn bit_has_the_items(m: Degree, s: [u64], b: Int, count: Int) {
     pairs.next_share(m, locator, x_to(m, b), j)
     fields.x_to_is_not_zero(m, b)
     fields.cancels_right(m, share(m, locator, x_to(m, b), j + 1), nth(s, j + 1), x_to(m, b))
-    prove share(m, locator, x_to(m, b), j + 1) == nth(s, j + 1)
   }
 }

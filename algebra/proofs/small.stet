@@ -48,16 +48,12 @@ proof fn item_moves_up(m: Degree, value: u64, at: Int) {
   claim value < 1 << 16 and every j in 0..4 {
     item(value <<% (16 * at), j) == if j == at { value } else { 0 }
   }
-
-  vectors.fits_more(value, m, 16)
-  vectors.first_bits_by_mask(value, 16)
 }
 
 proof fn packed_words_add(m: Degree, row: [u64], a: u64, a_factor: u64, b: u64, b_factor: u64) {
   require is_packed(m, a, row, a_factor), is_packed(m, b, row, b_factor)
   claim is_packed(m, a ^ b, row, a_factor ^ b_factor)
 
-  items_add(a, b)
   prove every j in 0..4 { item(a ^ b, j) == times(m, a_factor ^ b_factor, nth(row, j)) } by {
     ring.distributes(m, nth(row, j), a_factor, b_factor)
   }
@@ -76,7 +72,6 @@ proof fn bytes_add_up(m: Degree, a: u64, factor: u64) {
   polynomials.residue_shifts(m, high, 8)
   ring.distributes(m, factor, first_bits(a & 255, m), high <<% 8)
   ring.swaps(m, high, x_to(m, 8), factor)
-  ring.ignores_high_bits(m, a, factor)
   ring.ignores_high_bits(m, a & 255, factor)
 }
 
@@ -120,7 +115,6 @@ proof fn sum_gains_a_symbol(
   prove is_packed(m, table[first], rows[i], first)
     and is_packed(m, table[second], rows[i], second)
     and is_packed(m, table[0], rows[i], 0)
-  prove every j in 0..4 { item(table[0], j) == 0 }
 
   items_add(low, table[first])
   items_add(high, table[second])
@@ -164,11 +158,6 @@ proof fn table_has_one_item(m: Degree, table: ByteTable, entry: u64, byte: u64) 
 
   found = table[Int(byte)]
   prove is_packed(m, found, [entry], byte)
-  prove item(found, 0) == times(m, byte, entry)
-    and item(found, 1) == 0
-    and item(found, 2) == 0
-    and item(found, 3) == 0
-  prove found == item(found, 0)
 }
 
 // The fourth power of w^3 + w, for the w that has this logarithm.
@@ -213,7 +202,6 @@ proof fn sum_scales(m: Degree, i: Int, j: Int, k: Int, n: Int) {
   fields.x_to_sum(m, k, n)
   ring.distributes(m, x_to(m, n), x_to(m, i), x_to(m, j))
   fields.x_to_is_not_zero(m, n)
-  vectors.sum_fits(x_to(m, i), x_to(m, j), m)
   fields.cancels_right(m, x_to(m, i) ^ x_to(m, j), x_to(m, k), x_to(m, n))
 }
 
@@ -222,9 +210,7 @@ proof fn sum_squares(m: Degree, i: Int, j: Int, k: Int) {
 
   fields.x_to_sum(m, i, i)
   fields.x_to_sum(m, j, j)
-  fields.x_to_sum(m, k, k)
   ring.square_adds(m, x_to(m, i), x_to(m, j))
-  vectors.sum_fits(x_to(m, i), x_to(m, j), m)
   fields.squares_differ(m, x_to(m, i) ^ x_to(m, j), x_to(m, k))
 }
 
@@ -244,7 +230,6 @@ proof fn cubic_has_a_logarithm(m: Degree, w: Int, plus_one: Int) {
   require x_to(m, plus_one) == x_to(m, w) ^ 1
   claim cubic_at(m, w) == x_to(m, 4 * w + 8 * plus_one)
 
-  fields.x_to_small(m, 0)
   sum_squares(m, w, 0, plus_one)
   sum_squares(m, 2 * w, 0, 2 * plus_one)
   sum_squares(m, 4 * w, 0, 4 * plus_one)
@@ -282,8 +267,6 @@ proof fn one_pair_is_a_candidate(shape: Shape, s: [u64], error: Error, first: In
   claim is_candidate(shape, s, error, true)
 
   (z, v) = (error.locators[0], error.values[0])
-  prove error.factors() == one_pair(z, v)
-  fields.x_to_is_not_zero(m, first)
   fields.x_to_is_not_zero(m, second)
   prove share(m, z, v, 0) == nth(s, 0) and share(m, z, v, 1) == nth(s, 1) by {
     fields.x_to_sum(m, 2 * first - second, second - first)
@@ -301,9 +284,7 @@ proof fn one_pair_is_a_candidate(shape: Shape, s: [u64], error: Error, first: In
   }
 
   decoding.only_zeros_need_no_error(shape, s)
-  decoding.only_zeros_need_no_error(Shape { ..shape, length: m }, s)
   decoding.only_error_fits(shape, s, one_pair(z, v))
-  prove all_fit(one_pair(z, v).locators, shape.length) == fits(z, shape.length)
 }
 
 proof fn minor_sets_next_item(m: Degree, s: [u64], z: u64, v: u64, j: Int) {
@@ -312,10 +293,8 @@ proof fn minor_sets_next_item(m: Degree, s: [u64], z: u64, v: u64, j: Int) {
   claim share(m, z, v, j + 2) == nth(s, j + 2)
 
   pairs.one_pair_has_no_minor(m, z, v, j, j + 1)
-  fields.no_zero_divisors(m, nth(s, j), nth(s, j))
   (q, other) = (square(m, nth(s, j)), times(m, nth(s, j + 1), square(m, nth(s, j + 1))))
   prove other ^ times(m, share(m, z, v, j + 2), q) == 0 and other ^ times(m, nth(s, j + 2), q) == 0
-  prove times(m, share(m, z, v, j + 2), q) == times(m, nth(s, j + 2), q)
   fields.cancels_right(m, share(m, z, v, j + 2), nth(s, j + 2), q)
 }
 
@@ -332,7 +311,6 @@ proof fn minor_has_a_ratio(m: Degree, a: Int, b: Int, c: Int, d: Int, ratio: Int
   fields.x_to_sum(m, a + 2 * d, b + 2 * c - a - 2 * d)
   ring.distributes(m, x_to(m, a + 2 * d), x_to(m, ratio), 1)
   ring.times_one(m, x_to(m, a + 2 * d))
-  prove times(m, x_to(m, a + 2 * d), x_to(m, ratio) ^ 1) == x_to(m, b + 2 * c) ^ x_to(m, a + 2 * d)
 }
 
 // Whether the locators' polynomial is x^top * (z^8 + x^a z^4 + x^b z^2).
@@ -398,7 +376,6 @@ proof fn roots_solve_the_cubic(m: Degree, s: [u64], top: Int, scale: Int, produc
   (high, middle, low) = (top + 8 * z, top + 4 * scale + 4 * z, top + 2 * product + 2 * z)
   prove value_at(m, pair_terms(m, s), 3, 3, x_to(m, z))
       == x_to(m, high) ^ x_to(m, middle) ^ x_to(m, low) by {
-    pairs.three_terms(m, pair_terms(m, s), 3, s, 0, x_to(m, z))
     fields.x_to_raised(m, z, 1)
     fields.x_to_raised(m, z, 2)
     fields.x_to_raised(m, z, 3)
@@ -445,7 +422,6 @@ proof fn roots_multiply(m: Degree, y: u64, z: u64, p: u64, c: u64) {
 
   ring.distributes(m, c, y, z)
   prove times(m, times(m, sum, both), sum) == times(m, c, sum)
-  vectors.sum_fits(y, z, m)
   fields.cancels_right(m, times(m, sum, both), c, sum)
 }
 
@@ -456,7 +432,6 @@ proof fn value_has_its_share(m: Degree, s0: Int, s1: Int, own: Int, other: Int, 
     and times(m, value, x_to(m, own))
       == times(m, x_to(m, s1) ^ times(m, x_to(m, s0), x_to(m, other)), inverse)
 
-  vectors.sum_fits(x_to(m, s1 + other - product), x_to(m, s0 + 2 * other - product), m)
   ring.distributes(
     m,
     x_to(m, own),
@@ -524,7 +499,6 @@ proof fn two_pairs_are_a_candidate(
   claim is_candidate(shape, s, error, true)
 
   v = (error.values[0], error.values[1])
-  prove error.factors() == two_pairs(z, v)
   value_has_its_share(m, s0, s1, first, second, product)
   value_has_its_share(m, s0, s1, second, first, product)
   pairs.two_values_solve(m, z, v, nth(s, 0), nth(s, 1), x_to(m, first + second - product))
@@ -532,9 +506,6 @@ proof fn two_pairs_are_a_candidate(
   pairs.minor_needs_two(m, m, s, 4)
   pairs.minor_needs_two(m, shape.length, s, 4)
   decoding.only_error_fits(shape, s, two_pairs(z, v))
-  prove two_pairs(z, v).locators[0] == z.0 and two_pairs(z, v).locators[1] == z.1
-  prove all_fit(two_pairs(z, v).locators, shape.length)
-    == (fits(z.0, shape.length) and fits(z.1, shape.length))
 }
 
 proof fn root_is_in_the_table(
@@ -564,7 +535,6 @@ proof fn root_is_in_the_table(
     roots_solve_the_cubic(m, s, top, scale, product, w)
     fields.x_to_is_not_zero(m, 4 * product - 12 * scale)
     prove cubic_at(m, 0) == 0
-    prove w == only
   }
 }
 

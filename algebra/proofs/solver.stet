@@ -81,7 +81,6 @@ proof fn weights_are_terms(
   if done > 0 {
     c = done - 1
     weights_are_terms(shape, s, weights, terms, last, a, c)
-    prove nth(row_of(shape, s, a), c) == raised(m, nth(s, shape.strength - 1 - a + c), a)
     term = times(m, nth(weights, c), nth(row_of(shape, s, a), c))
     prove miss_at(m, terms, last + 1 - c, top, s, a)
       == miss_at(m, terms, last + 1 - done, top, s, a) ^ term
@@ -120,8 +119,6 @@ proof fn miss_is_a_minor(
     last + 1,
     5,
   )
-  prove set <= first_columns(5)
-    and (last > shape.strength or set <= first_columns(shape.strength + 1))
   if a < rank {
     determinants.own_row_is_dependent(shape.degree, matrix_of(shape, s), rank, a)
   }
@@ -159,7 +156,6 @@ proof fn first_minor_is_not_zero(shape: Shape, s: [u64], rank: Columns) {
     weights = canceling_weights(m, matrix_of(shape, s), rank)
     terms = range_list(0, rank).map(i => nth(weights, rank - 1 - i))
     prove every a in 0..rank { miss_at(m, terms, rank, top, s, a) == 0 } by {
-      prove weighted_sum(m, weights, matrix_of(shape, s)[a], rank) == 0
       weights_are_terms(shape, s, weights, terms, rank - 1, a, rank)
     }
 
@@ -205,14 +201,6 @@ proof fn rank_ends_with_the_rows(shape: Shape, s: [u64], rank: Columns, most: Co
     } else {
       first_minor_is_not_zero(shape, s, most)
       rows_stay_ended(shape, s, rank, most - 1)
-      prove first_columns(most) <= first_columns(shape.strength + 1)
-      prove expanded(
-        shape.degree,
-        form_after(shape, s, most - 1),
-        row_of(shape, s, most - 1),
-        first_columns(most),
-        5,
-      ) == 0
     }
   }
 }
@@ -280,17 +268,14 @@ proof fn last_items_follow(shape: Shape, s: [u64], rank: Rank, error: Factors, c
 
   if column <= t {
     (set, top) = (toggled(first_columns(rank), column), t - 1 + column)
-    prove set <= first_columns(column + 1) and has_bit(set, column)
     determinants.toggling_works(first_columns(rank), column, column)
     (terms, own) = (terms_for(form, set, column), items_of(m, error, 2 * t))
     prove nth(terms, column - column) == cofactor(form, set, column)
     prove every a in 1..rank + 1 { miss_at(m, terms, column + 1, top, own, a) == 0 } by {
       miss_is_a_minor(shape, s, rank, terms, set, column, a)
-      prove nth(own, top - a) == nth(s, top - a)
       recurrences.misses_differ(m, terms, column + 1, top, own, s, a)
     }
 
-    ranks.is_an_error(m, shape.length, own, 2 * t, rank, error)
     recurrences.recurrence_goes_on(m, terms, column + 1, top, own, 1, shape.length, 2 * t, rank)
     miss_is_a_minor(shape, s, rank, terms, set, column, 0)
     recurrences.next_item_follows(m, terms, column + 1, top, s, own, 0)
@@ -317,7 +302,6 @@ proof fn all_items_follow(shape: Shape, s: [u64], terms: [u64], rank: Rank, erro
     recurrences.later_items_follow(m, terms, rank + 1, top, s, error, rank)
   }
 
-  minors.first_minors_leave_out_one(terms, form_after(shape, s, rank), rank, shape.strength + 1)
   last_items_follow(shape, s, rank, error, rank + 1)
 }
 
@@ -353,9 +337,7 @@ proof fn roots_stay(
   claim has_same_roots(shape, images, terms, rank)
 
   lower = range_list(0, rank + 1).map(i => nth(rising, rank - i))
-  prove every i in 0..rank + 1 { nth(terms, i) == raised(m, nth(lower, i), steps) } by {
-    prove nth(lower, i) == nth(rising, rank - i)
-  }
+  prove every i in 0..rank + 1 { nth(terms, i) == raised(m, nth(lower, i), steps) }
 
   prove every i in 0..shape.length {
     nth(images, i) == value_at(m, lower, rank + 1, first + rank, unit(i))
@@ -428,8 +410,6 @@ proof fn equation_is_a_moore_sum(
 
   if count > 0 {
     equation_is_a_moore_sum(m, locators, rank, s, weights, j, count - 1)
-    prove nth(equations_of(m, locators, rank, s)[j], count - 1)
-      == raised(m, nth(locators[..rank], count - 1), j)
   }
 }
 
@@ -469,8 +449,6 @@ proof fn equation_is_independent(m: Degree, locators: Lanes, rank: Rank, s: [u64
       determinants.dependence_lasts(m, form_of(m, rows, j), rows[j], rows[j + 1], rank + 1)
     } else {
       equations_have_a_determinant(m, locators, rank, s)
-      prove first_columns(rank) <= first_columns(rank + 1)
-      prove expanded(m, form_of(m, rows, j), rows[j], first_columns(rank), 5) == 0
     }
   }
 }
@@ -498,7 +476,6 @@ proof fn cramers_rule(
   (form, all) = (form_of(m, rows, rank), first_columns(rank + 1))
   weights = cofactors_of(form, all)
   minors.first_minors_leave_out_one(found, form, rank, rank + 1)
-  prove every k in 0..rank + 1 { nth(weights, k) == nth(found, rank - k) }
   prove weighted_sum(m, weights, rows[j], rank + 1) == 0 by {
     determinants.own_row_is_dependent(m, rows, rank, j)
     determinants.expansion_is_weighted(m, form, rows[j], all, weights, rank + 1, 5)

@@ -83,13 +83,11 @@ proof fn mixes_add(
   ring.distributes(m, terms.0, a, d)
   prove times(m, terms.1, square(m, b ^ e))
       == times(m, terms.1, square(m, b)) ^ times(m, terms.1, square(m, e)) by {
-    ring.square_adds(m, b, e)
     ring.distributes(m, terms.1, square(m, b), square(m, e))
   }
 
   prove times(m, terms.2, fourth(m, c ^ f))
       == times(m, terms.2, fourth(m, c)) ^ times(m, terms.2, fourth(m, f)) by {
-    ring.square_adds(m, c, f)
     ring.square_adds(m, square(m, c), square(m, f))
     ring.distributes(m, terms.2, fourth(m, c), fourth(m, f))
   }
@@ -101,7 +99,6 @@ proof fn mix_of_shares(m: Degree, terms: (u64, u64, u64), z: u64, v: u64, j: Int
     == share(m, z, mix(m, terms, v, v, v), j + 2)
 
   (low, middle, high) = (raised(m, z, j), raised(m, z, j + 1), raised(m, z, j + 2))
-  prove middle == square(m, low) and high == square(m, middle)
   ring.regroups(m, v, middle, v, middle)
   ring.regroups(m, v, low, v, low)
   ring.regroups(m, square(m, v), middle, square(m, v), middle)
@@ -127,7 +124,6 @@ proof fn mix_of_items(m: Degree, terms: (u64, u64, u64), z: (u64, u64), v: (u64,
     pairs.items_are_shares(m, z, v, k)
   }
 
-  pairs.items_are_shares(m, z, (mix(m, terms, v.0, v.0, v.0), mix(m, terms, v.1, v.1, v.1)), j + 2)
   mix_of_shares(m, terms, z.0, v.0, j)
   mix_of_shares(m, terms, z.1, v.1, j)
   mixes_add(
@@ -150,11 +146,10 @@ proof fn mix_sets_its_first(m: Degree, terms: (u64, u64, u64), a: u64, other: u6
     mix(m, terms, a, b, c) == mix(m, terms, other, b, c)
   claim a == other
 
-  unfold mix(m, terms, a, b, c)
-  unfold mix(m, terms, other, b, c)
   prove times(m, terms.0, a) ^ times(m, terms.0, other)
     == mix(m, terms, a, b, c) ^ mix(m, terms, other, b, c)
   prove times(m, terms.0, a) == times(m, terms.0, other)
+
   fields.cancels_factor(m, terms.0, a, other)
 }
 
@@ -227,8 +222,6 @@ proof fn rest_is_on_the_symbol(m: Degree, z: (u64, u64), v: (u64, u64), j: Int) 
   ring.square_adds(m, share(m, z.0, v.0, j), share(m, z.1, v.1, j))
   ring.distributes(m, v.1, a, b)
   ring.distributes(m, a, v.0, v.1)
-  prove square(m, error.item(m, j)) == times(m, a, v.0) ^ times(m, b, v.1)
-  prove times(m, error.item(m, j + 1), v.1) == times(m, a, v.1) ^ times(m, b, v.1)
 }
 
 proof fn crossing_starts_right(m: Degree, s0: u64, s1: u64, i: Int, b: Int, z: u64) {
@@ -319,9 +312,7 @@ proof fn value_is_a_root(m: Degree, s: [u64], z: (u64, u64), v: (u64, u64)) {
   value_terms_hold(m, s)
   mix_of_items(m, terms, z, v, 0)
   mix_of_items(m, terms, z, v, 1)
-  prove found.item(m, 2) == 0 and found.item(m, 3) == 0
   syndromes.only_zeros_cancel(m, found.locators, found.values, 2, 2)
-  prove nth(found.values, 1) == 0
 }
 
 // That polynomial's value is a part that has no item 3, plus item 3 times another.
@@ -378,7 +369,6 @@ proof fn crossing_is_enough(m: Degree, s: [u64], z: (u64, u64), v: (u64, u64)) {
   }
 
   own = items_of(m, error, 4)
-  prove nth(own, 0) == nth(s, 0) and nth(own, 1) == nth(s, 1) and nth(own, 2) == nth(s, 2)
   value_is_a_root(m, own, z, v)
   root_sets_last_item(m, s, own, v.1)
 }

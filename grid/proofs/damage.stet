@@ -146,27 +146,14 @@ proof fn independent_rows_need_wires(bits: [u64], listed: [Int], cover: Wires) {
     vectors.same_bits(first_bits(among, bits.size), among)
     mask = canceling(bits, among, cover.columns)
     sum = pick(bits, mask, bits.size)
-    prove every p in 0..64 {
-      if has_bit(mask, p) { has_bit(among, p) }
-    }
 
     prove every c in 0..64 { not has_bit(sum, c) } by {
       if not has_bit(cover.columns, c) { vectors.pick_lacks_bit(bits, mask, bits.size, c) }
     }
 
-    vectors.same_bits(sum, 0)
     vectors.has_no_zero_sum(bits, mask)
     vectors.part_fits(mask, among, bits.size)
   }
-}
-
-proof fn own_row_has_its_columns(rows: [u64], columns: [u64], own: [Int], p: Int) {
-  require are_own_rows(rows, own), 0 <= p < own.size, own.size == rows.size <= 64
-  claim symbol_of(rows, columns, own[p], rows.size) == nth(columns, p)
-
-  vectors.bits_of_unit(p, 64)
-  ranks.symbol_is_picked(rows, columns, own[p], unit(p), rows.size)
-  vectors.pick_one(columns, p, rows.size)
 }
 
 // A cover with no more wires than the rank can only use a row that makes a patch by itself.
@@ -195,9 +182,6 @@ proof fn tie_has_only_whole_patches<rank>(
     every c in 0..64 {
       has_bit(damage.columns[p], c) == damage.flips(own[p], c, rank)
     }
-  } by {
-    own_row_has_its_columns(damage.rows, damage.columns, own, p)
-    flips_are_symbols(damage, own[p], c, rank)
   }
 
   if own.find(row) is some(patch) {
@@ -230,13 +214,9 @@ proof fn adding_keeps_independence(before: [u64], to: Int, from: Int, after: [u6
   claim if are_independent(before) { are_independent(after) }
 
   if are_independent(before) {
-    prove before.size <= 64
     vectors.picks_add(before, unit(to), unit(from), before.size)
     vectors.pick_one(before, to, before.size)
     vectors.pick_one(before, from, before.size)
-    vectors.bits_of_unit(to, 64)
-    vectors.bits_of_unit(from, 64)
-    vectors.bit_of_sum(unit(to), unit(from), to)
     vectors.replacing_keeps_independence(before, to, unit(to) ^ unit(from))
   }
 }

@@ -158,16 +158,6 @@ proof fn search_forces_more(
 
   require next == row or any c in 0..64 { has_bit(more, c) and matching.row_of[c] == next }
   claim matching.forces(bits, start, crowded, more, next)
-
-  prove every columns: u64 {
-    if matching.is_closed(bits, start, crowded, more, columns)
-        and is_within(nth(bits, start), columns) {
-      is_within(more, columns) and is_within(nth(bits, next), columns)
-    }
-  } by {
-    prove matching.is_closed(bits, start, crowded, seen, columns)
-    prove is_within(seen, columns) and is_within(nth(bits, row), columns)
-  }
 }
 
 proof fn failed_search_is_forced(
@@ -193,7 +183,6 @@ proof fn failed_search_is_forced(
   prove every columns: u64 {
     if matching.is_closed(bits, start + 1, seen, seen, columns) { is_within(seen, columns) }
   } by {
-    prove is_within(nth(bits, start), columns)
     prove matching.is_closed(bits, start, crowded, seen, columns)
   }
 }
