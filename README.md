@@ -89,13 +89,13 @@ The claims are on those calls in crosswire.stet, and proved.stet has the laws th
 ### Where the proofs stop
 - They're about the source. They trust the compiler and the standard library's claims, and assume that memory doesn't run out.
 - That each modulus makes a field rests on a check of each one, which the compiler runs when it builds (theory/fields.stet).
-- `stet add` counts about 80 unproved guards, and a loop that may not end, because its quick check doesn't use the claims. Those guards are still checked at run time. `stet prove deps` proves that the three calls end, and that only a buffer of the wrong size can make one panic.
+- `stet add` counts about 80 unproved guards, because its quick check doesn't use the claims. Those guards are still checked at run time. `stet prove deps` proves that in the three calls, only those on the buffers' sizes can fail.
 
 ### Only tested
 - **The stored format.** The proofs would hold for another Gabidulin code too. tests/format.tests fixes a wide grid and a tall one for each way of encoding, and test/fixed_answers.stet fixes a digest of a grid of every shape at every strength.
 - **That each version of the vector code gives the same answers.** `stet test --scripts` checks that digest, and one of decodes within the strength and beyond it, on the versions for AVX-512, AVX2 and an older x86-64. It skips the first on a processor without AVX-512, and the last without gdb. Nothing has been run on arm64.
 - **That a shortcut finds the damage that it's for.** One that missed would only cost time.
-- **How wires and errors are printed.**
+- **How a set of wires is printed.**
 
 The rates of wrong data and the speeds above are only measured.
 

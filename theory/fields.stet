@@ -83,12 +83,14 @@ fn plain_square(m: Degree, squares: [u64], a: u64) -> u64 {
   var sum: u64 = 0, rest = a
   while rest != 0 {
     invariant sum ^ square(m, rest) == square(m, a)
+    decreases rest
 
     bit = rest.trailing_zeros()
     proof vectors.bits_of_unit(bit, m)
     proof ring.square_adds(m, rest, unit(bit))
     sum ^= squares[bit]
-    rest ^= u64(1) << bit
+    prove rest ^ unit(bit) == rest & (rest - 1)
+    rest &= rest - 1
   }
 
   sum
