@@ -17,3 +17,45 @@ sed -n '/^```stet$/,/^```$/p' "$package/README.md" | grep -v '^```' > src/main.s
 stet release "$@"
 test "$(out/main)" = "row 1, column 5
 12 34 56 78"
+
+# A program that relies on the claims of all three calls, and so on every lemma that those need.
+cat > src/main.stet <<'END'
+must only panic explicitly
+
+import lemmas
+import local/crosswire { Code, Wires }
+
+fn read_back(code: Code, data: [u64], row: Size, noise: u64) -> Bool {
+  require data.size == code.data_rows, row < code.rows
+  claim if succeeds { result }
+  claim never panics
+  claim terminates
+
+  var stored = List.filled(code.rows, u64(0)), found = List.filled(code.data_rows, u64(0))
+  code.encode(data, edit stored)
+  var grid = copy stored
+  grid[row] ^= noise
+  prove code.differs_only_on(Wires { rows: u64(1) << row }, stored, grid)
+  prove code.is_within_reach(stored, grid, :few_wires)
+  _ = code.decode(edit grid, edit found) catch _ { return false }
+  prove every r in 0..data.size { found[r] == data[r] } by {
+    lemmas.same_bits_are_equal(found[r], data[r])
+  }
+
+  found == data
+}
+
+fn panel_code() -> Code {
+  claim succeeds and result.rows == 8 and result.data_rows == 4
+  claim never panics
+  claim terminates
+
+  Code.new(rows: 8, columns: 8, strength: 2)
+}
+
+fn main() -> u8 {
+  if read_back(panel_code(), [0x12, 0x34, 0x56, 0x78], 1, 0xff) { 0 } else { 1 }
+}
+END
+stet release
+out/main
