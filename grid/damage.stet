@@ -321,7 +321,10 @@ inline fn Damage.separated<rank>(self) -> (Damage<rank>, ProofOnly<List<Int>>) {
 // Adds one patch's rows to another's, and makes up for that in the first one's columns.
 inline fn Damage.trade<rank>(edit self, patch: Size, other: Size, is_wanted: Bool) {
   require patch < rank, other < rank, patch != other
-  claim @is_like(old self)
+  claim @is_like(old self) by {
+    if is_wanted { trade_flips_alike(old self, self, patch, other, rank) }
+  }
+
   claim if (old self).is_independent() { @is_independent() } by {
     adding_keeps_independence(old @rows, other, patch, @rows)
     adding_keeps_independence(old @columns, patch, other, @columns)

@@ -246,6 +246,7 @@ pub proof fn checks_make_a_codeword(
   require every i in 0..data.size { word[i] == data[i] }
   require every k in 0..2 * strength { word[data.size + k] == nth(found, k) }
   claim every j in 0..2 * strength { check_sum(m, word, j) == 0 } by {
+    prove every k in 0..2 * strength { first_bits(word[data.size + k], m) == nth(found, k) }
     offsets_make_the_syndrome(m, word, data, found, [], 2 * strength, j)
     syndromes.moore_sum_stops(m, units_from(data.size, 2 * strength), [], j, 0, 2 * strength)
   }

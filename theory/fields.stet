@@ -88,6 +88,7 @@ fn plain_square(m: Degree, squares: [u64], a: u64) -> u64 {
     bit = rest.trailing_zeros()
     proof vectors.bits_of_unit(bit, m)
     proof ring.square_adds(m, rest, unit(bit))
+    proof vectors.sums_cancel(sum, square(m, rest), square(m, unit(bit)))
     sum ^= squares[bit]
     prove rest ^ unit(bit) == rest & (rest - 1)
     rest &= rest - 1
@@ -205,7 +206,15 @@ proof fn trace_adds(m: Degree, a: u64, b: u64, count: Int) {
   claim trace_of(m, a ^ b, count) == trace_of(m, a, count) ^ trace_of(m, b, count)
 
   ring.raised_adds(m, a, b, count - 1)
-  if count > 0 { trace_adds(m, a, b, count - 1) }
+  if count > 0 {
+    trace_adds(m, a, b, count - 1)
+    vectors.sums_regroup(
+      trace_of(m, a, count - 1),
+      trace_of(m, b, count - 1),
+      raised(m, a, count - 1),
+      raised(m, b, count - 1),
+    )
+  }
 }
 
 proof fn trace_is_a_bit(m: Degree, a: u64, width: Int) {
@@ -232,6 +241,7 @@ proof fn trace_squared(m: Degree, a: u64, count: Int) {
   if count > 0 {
     trace_squared(m, a, count - 1)
     ring.square_adds(m, trace_of(m, a, count - 1), raised(m, a, count - 1))
+    vectors.sums_swap(trace_of(m, a, count - 1), raised(m, a, 0), raised(m, a, count - 1))
   }
 }
 

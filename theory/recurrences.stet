@@ -329,6 +329,11 @@ pub proof fn misses_differ(
   if count > 1 {
     misses_differ(m, terms, count - 1, top, a, b, back)
     prove nth(a, top - back - count + 1) == nth(b, top - back - count + 1)
+    vectors.sums_cancel(
+      miss_at(m, terms, count - 1, top, a, back),
+      miss_at(m, terms, count - 1, top, b, back),
+      times(m, nth(terms, count - 1), raised(m, nth(a, top - back - count + 1), back)),
+    )
   }
 }
 

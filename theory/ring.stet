@@ -244,9 +244,11 @@ pub proof fn regroups(m: Degree, a: u64, b: u64, c: u64, d: u64) {
 pub proof fn square_adds(m: Degree, a: u64, b: u64) {
   claim square(m, a ^ b) == square(m, a) ^ square(m, b)
 
-  prove by_expanding(m)
-
+  distributes(m, a ^ b, a, b)
+  distributes(m, a, a, b)
+  distributes(m, b, a, b)
   commutes(m, a, b)
+  vectors.sums_cancel(square(m, a), square(m, b), times(m, a, b))
 }
 
 pub proof fn raised_adds(m: Degree, a: u64, b: u64, count: Int) {

@@ -94,6 +94,12 @@ pub proof fn shifted_fits(word: u64, count: Int, shift: Int) {
 
 pub proof fn sums_associate(a: u64, b: u64, c: u64) { claim (a ^ b) ^ c == a ^ (b ^ c) }
 
+pub proof fn sums_swap(a: u64, b: u64, c: u64) { claim (a ^ b) ^ c == (a ^ c) ^ b }
+
+pub proof fn sums_cancel(a: u64, b: u64, both: u64) {
+  claim (a ^ both) ^ (b ^ both) == a ^ b and (a ^ both) ^ (both ^ b) == a ^ b
+}
+
 pub proof fn sums_regroup(a: u64, b: u64, c: u64, d: u64) {
   claim (a ^ b) ^ (c ^ d) == (a ^ c) ^ (b ^ d)
 }
@@ -194,6 +200,7 @@ proof fn staircase_has_no_zero_sum(words: [u64], steps: [Int], mask: u64, count:
     pick_lacks_bit(words, mask, count - 1, steps[count - 1])
     prove not has_bit(mask, count - 1)
     staircase_has_no_zero_sum(words, steps, mask, count - 1)
+    one_more_bit(mask, count - 1)
   }
 }
 

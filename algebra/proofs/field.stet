@@ -363,11 +363,24 @@ proof fn binomials_multiply(m: Degree, a0: u64, a1: u64, b0: u64, b1: u64, x: u6
       ^ times(m, times(m, a1, b1), times(m, x, x))
       ^ times(m, times(m, a0, b1) ^ times(m, a1, b0), x)
 
-  prove by_expanding(m)
-
+  (a_high, b_high) = (times(m, a1, x), times(m, b1, x))
+  ring.distributes(m, b0 ^ b_high, a0, a_high)
+  ring.distributes(m, a0, b0, b_high)
+  ring.distributes(m, a_high, b0, b_high)
+  ring.distributes(m, x, times(m, a0, b1), times(m, a1, b0))
   ring.regroups(m, a1, x, b1, x)
   ring.associates(m, a0, b1, x)
   ring.swaps(m, a1, x, b0)
+  outer_terms_come_first(
+    times(m, a0, b0),
+    times(m, a0, b_high),
+    times(m, a_high, b0),
+    times(m, a_high, b_high),
+  )
+}
+
+proof fn outer_terms_come_first(a: u64, b: u64, c: u64, d: u64) {
+  claim (a ^ b) ^ (c ^ d) == a ^ d ^ (b ^ c)
 }
 
 // A product is made of its factors' halves.

@@ -75,7 +75,16 @@ proof fn entry_settles(images: [u64], i: Int, steps: Int) {
     entry_at(images, i, steps) == (u64(0), last_source(images, i))
   }
 
-  if steps > 0 { entry_settles(images, i, steps - 1) }
+  if steps > 0 {
+    entry_settles(images, i, steps - 1)
+    pivot_lowers(entry_at(images, i, steps - 1), entry_at(images, steps - 1, steps - 1))
+  }
+}
+
+proof fn pivot_lowers(entry: (u64, u64), pivot: (u64, u64)) {
+  claim after_pivot(entry, pivot).0 == lowered(entry.0, pivot.0)
+  claim if entry.0 == pivot.0 { after_pivot(entry, pivot).0 == 0 }
+  claim if entry.0 == 0 { after_pivot(entry, pivot) == entry }
 }
 
 proof fn entry_has_its_source(images: [u64], count: Int, i: Int, steps: Int) {

@@ -208,6 +208,33 @@ proof fn tie_has_only_whole_patches<rank>(
   }
 }
 
+// Each of the two patches changes where the first one's rows cross the other's columns.
+proof fn trade_flips_alike<rank>(
+  before: Damage<rank>,
+  after: Damage<rank>,
+  patch: Int,
+  other: Int,
+  count: Int,
+) {
+  require 0 <= patch < rank, 0 <= other < rank, patch != other, count <= rank
+  require every p in 0..rank {
+    after.rows[p] == (if p == other { before.rows[p] ^ before.rows[patch] } else { before.rows[p] })
+      and after.columns[p]
+        == (if p == patch { before.columns[p] ^ before.columns[other] } else { before.columns[p] })
+  }
+
+  claim every r in 0..64 {
+    every c in 0..64 {
+      (after.flips(r, c, count) != before.flips(r, c, count))
+        == ((patch < count) != (other < count)
+          and has_bit(before.rows[patch], r)
+          and has_bit(before.columns[other], c))
+    }
+  }
+
+  if count > 0 { trade_flips_alike(before, after, patch, other, count - 1) }
+}
+
 proof fn adding_keeps_independence(before: [u64], to: Int, from: Int, after: [u64]) {
   require 0 <= to < before.size, 0 <= from < before.size, to != from
   require after == before or after == before.with_item_at(to, before[to] ^ before[from])
