@@ -12,6 +12,8 @@
 
 pub module
 
+must not panic
+
 part proofs/crosswire
 
 import ./algebra/gabidulin { Gabidulin }

@@ -28,6 +28,7 @@ spec fn are_conjugates(m: Degree, entries: [List<u64>]) -> Bool {
 
 // It's for terms below z^(2^term_count). In GF(2^64) it always goes up to z^(2^4).
 pub fn Evaluator.new(field: Field, term_count: Size) -> Evaluator {
+  require term_count <= 64
   claim result.is_for(field.degree, term_count)
 
   rows = if field.degree == 64 { 0 } else { term_count }

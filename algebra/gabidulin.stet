@@ -137,6 +137,7 @@ pub fn generator_matrix(field: Field, length: Length, check_count: Size) -> Matr
 }
 
 fn evaluator_matrix(field: Field, length: Length, strength: Strength) -> Matrix {
+  require length <= field.degree
   claim result.rows == strength + 1 and result.columns == length and result.degree == field.degree
   claim is_evaluator(field.degree, result.entries, 2 * strength - 1, length)
 

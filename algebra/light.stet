@@ -54,6 +54,7 @@ pub fn Light.new(degree: Degree, length: Length, strength: Rank) -> Light {
 }
 
 fn Checker.new(field: Field, length: Length, check_count: Size) -> Checker {
+  require 1 <= check_count <= length <= field.degree
   proved require check_count % 2 == 0
   claim result.is_for(Shape { degree: field.degree, length, strength: check_count / 2 })
 

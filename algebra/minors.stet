@@ -35,7 +35,7 @@ pub spec fn are_minors(minors: [u64], form: [u64], rows: Int, columns: Columns) 
 }
 
 // The products that expand the minors of r rows, with r of them for each minor. Product p is the
-// new row's item columns[p] times the earlier minor cofactors[p].
+// new row's item columns[p] times the earlier minor cofactors[p]. Zeros follow the last product.
 data Expansion { columns: [u64; 32] = [0; 32], cofactors: [u64; 32] = [0; 32] }
 
 const expansions = List.filled_by(max_rows + 1, rows => Expansion.new(rows))
@@ -53,13 +53,18 @@ const counts: [[Count; 5]; 6] = [
 ]
 
 fn Expansion.new(rows: Size) -> Expansion {
-  var products = Expansion {}, count = 0
+  var columns = List<u64>(), cofactors = List<u64>()
   for set in column_sets(rows) {
     for column in 0..=max_rows {
       cofactor = column_sets(rows - 1).find(set ^ (1 << column)) else continue
-      (products.columns[count], products.cofactors[count]) = (u64(column), u64(cofactor))
-      count += 1
+      columns.push(u64(column))
+      cofactors.push(u64(cofactor))
     }
+  }
+
+  var products = Expansion {}
+  for p in 0..32 {
+    (products.columns[p], products.cofactors[p]) = (columns.get(p) else 0, cofactors.get(p) else 0)
   }
 
   products

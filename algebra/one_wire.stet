@@ -74,7 +74,7 @@ fn symbol_factors(field: Field, inverse: u64) -> Lanes {
 // Returns the locator and the value of an error on one wire that has this syndrome. Once in a while
 // a wrong guess makes it miss one, so none doesn't rule that out. `bits` is as for a field's
 // product.
-pub inline fn WireFinder.find<bits>(
+internal inline fn WireFinder.find<bits>(
   self,
   field: Field,
   syndrome: Lanes,

@@ -111,7 +111,7 @@ fn source_of(target: u64, take images: [u64; 64], count: Size) -> u64? {
 
 // Returns an error of rank 2 on two wires that has the first four items of this syndrome. It may
 // miss one whose wires can be chosen in several ways. `bits` is as for Evaluator.evaluate.
-pub simd fn PairFinder.find<bits>(
+internal simd fn PairFinder.find<bits>(
   self,
   field: Field,
   evaluator: Evaluator,

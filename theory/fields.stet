@@ -77,12 +77,12 @@ fn squares_of_bits(m: Degree) -> List<u64> {
 }
 
 fn plain_square(m: Degree, squares: [u64], a: u64) -> u64 {
-  proved require are_squares(m, squares)
+  proved require are_squares(m, squares) and fits(a, m)
   claim result == square(m, a)
 
   var sum: u64 = 0, rest = a
   while rest != 0 {
-    invariant sum ^ square(m, rest) == square(m, a)
+    invariant sum ^ square(m, rest) == square(m, a) and fits(rest, m)
     decreases rest
 
     bit = rest.trailing_zeros()
