@@ -1,5 +1,5 @@
-// Laws that involve both `encode` and `decode`. They use none of the algebra's terms, so a mistake
-// in those can't make them empty. The package's users can't import this file.
+// Laws about what a caller of `encode` and `decode` sees. They use none of the algebra's terms, so
+// a mistake in those can't make them empty. The package's users can't import this file.
 
 import ./crosswire { Accept, Code, Wires }
 import ./grid/words
@@ -48,6 +48,16 @@ pub fn leaves_an_encoding(code: Code, take grid: List<u64>, accept: Accept) -> B
   }
 
   grid.map(word => word & inside) == encoded
+}
+
+// A caller who doesn't choose what to accept never gets a repair on more wires than the strength.
+pub fn is_cautious_by_default(code: Code, take grid: List<u64>) -> Bool {
+  require grid.size == code.rows
+  claim result
+
+  var data = List.filled(code.data_rows, u64(0))
+  broken = code.decode(edit grid, edit data) catch _ { return true }
+  broken.rows.count_ones() + broken.columns.count_ones() <= code.strength
 }
 
 // Flips each of the grid's bits that's on a broken wire and is set in the noise.

@@ -11,4 +11,5 @@ test "the laws can be run on each method, in a wide grid and a tall one" {
     :few_wires,
   )
   expect leaves_an_encoding(code, List.filled(rows, u64.max_value()), :low_rank)
+  expect is_cautious_by_default(code, List.filled(rows, u64.max_value()))
 }

@@ -16,9 +16,18 @@ pub data Wires { rows: u64 = 0, columns: u64 = 0 }
 
 pub fn Wires.count(self) -> Int { @rows.count_ones() + @columns.count_ones() }
 
-pub fn Wires.has_row(self, row: Line) -> Bool { (@rows >> row) & 1 == 1 }
+// This and `has_column` take a number from 0 to 63.
+pub fn Wires.has_row(self, row: Line) -> Bool {
+  claim result == has_bit(@rows, row)
 
-pub fn Wires.has_column(self, column: Line) -> Bool { (@columns >> column) & 1 == 1 }
+  (@rows >> row) & 1 == 1
+}
+
+pub fn Wires.has_column(self, column: Line) -> Bool {
+  claim result == has_bit(@columns, column)
+
+  (@columns >> column) & 1 == 1
+}
 
 Wires is Shown {
   fn text(self) -> Text {
