@@ -6,6 +6,11 @@
   low rank has a price: on a square grid at strength 1, nearly every grid is within rank 1 of a valid
   one, so heavy damage would nearly always come back as wrong data. So `decode` refuses such a repair
   unless the caller passes `:low_rank`.
+- **Should the code be better at noticing damage beyond the strength?** The spec promises nothing
+  there. As built, a grid of zeros decodes as undamaged, and at strength 1 two stray bits give wrong
+  data about once in 150 times even at 64 by 64. Adding a constant to the checks would catch the first,
+  and less regular weights than the powers of x should make the second rare. Either would change
+  the stored format, so README.md only warns of them.
 - **How small is a small grid?** "Word-sized field arithmetic" is taken to mean up to 64 bits a side.
 - **How is the data returned?** It's written to a buffer of the caller's, so that nothing is allocated.
 

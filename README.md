@@ -41,17 +41,21 @@ A grid is a `u64` for each row, in which bit c is column c. The data is a smalle
 The wires explain the bits that were wrong, and needn't be the ones that broke. A stuck column that happens to spoil just one bit is reported as that bit's row.
 
 ## Damage beyond the strength
-Heavier damage is usually refused, but it can look like light damage to some other grid, and then a decode returns wrong data. This is how often that happened in 100,000 trials, with noise on one wire too many:
+Heavier damage is usually refused, but it can look like light damage to some other grid, and then a decode returns wrong data. This is how often that happened in 100,000 trials of bench/main.stet, with one wire more than the strength full of noise, and with one stray bit more than the strength:
 
-| Grid | Strength | By default | With `:low_rank` |
-|-|-:|-:|-:|
-| 8 by 8 | 1 | 5% | 98% |
-| 8 by 8 | 2 | 0.08% | 15% |
-| 16 by 16 | 1 | 0.04% | nearly always |
-| 16 by 16 | 2 | not seen | 16% |
-| 32 by 32 | 3 | not seen | 0.6% |
+| Grid | Strength | Noisy wires | Stray bits | Noisy wires, with `:low_rank` |
+|-|-:|-:|-:|-:|
+| 4 by 4 | 1 | 26% | 16% | 68% |
+| 8 by 8 | 1 | 5% | 3% | 98% |
+| 16 by 16 | 1 | 0.04% | 2% | nearly always |
+| 64 by 64 | 1 | not seen | 0.7% | nearly always |
+| 8 by 8 | 2 | 0.07% | 0.02% | 15% |
+| 16 by 16 | 2 | not seen | not seen | 16% |
+| 32 by 32 | 3 | not seen | not seen | 0.6% |
 
-If that matters, raise the strength, or keep a checksum in the data.
+So at strength 1, a larger grid does little to stop two stray bits from passing for a broken wire. If that matters, raise the strength, or keep a checksum in the data.
+
+**A grid of zeros is valid,** at any strength. One that has lost all its bits, or was never written, decodes as data of zeros with no broken wires. To notice that, use a checksum that isn't 0 for such data.
 
 ## Speed
 These are from bench/main.stet, on one core of an AMD EPYC with AVX-512. They vary by a tenth or so from run to run.

@@ -218,6 +218,22 @@ test "damage of low rank on many wires is only repaired on request" {
   expect grid == stored
 }
 
+// The README warns of these two, which follow from the stored format.
+test "at strength 1, two stray bits can pass for a broken row, however large the grid" {
+  code = Code.new(64, 64, 1)
+  var grid = encoded(code, [0; 62]), data = [u64(0); 62]
+  grid[0] ^= 0b1000
+  grid[2] ^= 0b0001
+  expect "{code.decode(edit grid, edit data)}" == "row 1"
+  expect data[..3] == [0b1000, 0b0110, 0b0001]
+}
+
+test "a grid that has lost every bit passes for an undamaged one" {
+  var grid = [u64(0); 16], data = [u64(7); 8]
+  expect Code.new(16, 16, 4).decode(edit grid, edit data).count() == 0
+  expect data == [0; 8]
+}
+
 test "bits beyond the last column are left alone" {
   (rows, columns) = each((5, 7), (7, 7), (7, 5), (40, 9))
   count = each(0, 2)

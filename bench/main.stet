@@ -36,6 +36,16 @@ fn received(code: Code, data: [u64], count: Size, edit rng: Rng) -> List<u64> {
   grid
 }
 
+// Encodes the data, and flips `count` different bits.
+fn with_stray_bits(code: Code, data: [u64], count: Size, edit rng: Rng) -> List<u64> {
+  var grid = List.filled(code.rows, u64(0)), spots = Set<Int>()
+  code.encode(data, edit grid)
+  while spots.size < count { spots.add(rng.below(code.rows * code.columns)) }
+  for spot in spots { grid[spot / code.columns] ^= u64(1) << (spot % code.columns) }
+
+  grid
+}
+
 fn print_times(rows: Int, columns: Int, strength: Int, edit rng: Rng) {
   start = Clock.monotonic()
   code = Code.new(rows, columns, strength)
@@ -65,13 +75,19 @@ fn print_times(rows: Int, columns: Int, strength: Int, edit rng: Rng) {
   Console.print(report.text())
 }
 
-fn print_mistakes(side: Int, strength: Int, accept: Accept, edit rng: Rng) {
+type Fault = noisy_wires | stray_bits
+
+fn print_mistakes(side: Int, strength: Int, fault: Fault, accept: Accept, edit rng: Rng) {
   trials = 100_000
   code = Code.new(side, side, strength)
   var data = List.filled(code.data_rows, u64(0)), mistakes = 0
   for _ in 0..trials {
     block = random_data(code, edit rng)
-    var grid = received(code, block, strength + 1, edit rng)
+    var grid = match fault {
+      :noisy_wires => received(code, block, strength + 1, edit rng)
+      :stray_bits => with_stray_bits(code, block, strength + 1, edit rng)
+    }
+
     _ = code.decode(edit grid, edit data, accept) catch _ { continue }
     if data != block { mistakes += 1 }
   }
@@ -83,10 +99,12 @@ fn main() {
   var rng = random.new(1)
   for (rows, columns, strength) in shapes { print_times(rows, columns, strength, edit rng) }
 
-  Console.print("Wrong data, with one wire too many:")
-  for side in [8, 16, 32] {
-    for strength in 1..=3 {
-      for accept in Accept.all { print_mistakes(side, strength, accept, edit rng) }
+  for fault in Fault.all {
+    Console.print("Wrong data, with one too many {fault.name}:")
+    for side in [4, 8, 16, 32, 64] {
+      for strength in 1..=min(3, (side - 1) / 2) {
+        for accept in Accept.all { print_mistakes(side, strength, fault, accept, edit rng) }
+      }
     }
   }
 }
