@@ -25,6 +25,8 @@ fn main() {
 }
 ```
 
+Your program's first `stet release` proves the package's claims again, which takes about three minutes on four cores.
+
 demo/main.stet repairs a picture. To see it, run `stet build demo/main.stet -o tmp/demo && tmp/demo`.
 
 ## Calls
@@ -36,7 +38,7 @@ A grid is a `u64` for each row, in which bit c is column c. The data is a smalle
 | `code.encode(data, edit grid)` | Writes the data and its checks. It fails if the data has a bit that wouldn't fit. |
 | `code.decode(edit grid, edit data)` | Repairs the grid, writes its data, and returns a smallest set of wires that covers the corrected bits. It fails with `TooDamaged` if no repair on `strength` wires or fewer would do. |
 | `code.decode(edit grid, edit data, :low_rank)` | Also repairs damage on more wires, if its rank is within the strength, such as many rows that were all inverted. See the risk below. |
-| `wires.count()`, `has_row(r)`, `has_column(c)` | Read the set. `wires.rows` and `wires.columns` are the same as bit masks. |
+| `wires.count()`, `has_row(r)`, `has_column(c)` | Read the set. `r` and `c` have to be from 0 to 63. `wires.rows` and `wires.columns` are the same as bit masks. |
 
 The wires explain the bits that were wrong, and needn't be the ones that broke. A stuck column that happens to spoil just one bit is reported as that bit's row.
 
@@ -86,20 +88,21 @@ These are proved for every shape and whatever the grid holds, through all three 
 - Every bit that a decode changes is on one of the wires that it names, and no smaller set of wires covers those bits. Of several equally small sets, it names the one with the most rows. By default it names no more than the strength.
 - `encode` writes the only valid grid that has the data, with no bit beyond the last column. It fails exactly when the data has a bit that wouldn't fit, and then names the first such row and leaves the grid untouched.
 - `Code.new` accepts exactly the shapes and strengths above.
-- None of those three calls panics or runs forever, given buffers of the right size. Encoding and decoding never allocate.
+- None of those three calls panics or runs forever, given buffers of the right size. Encoding and decoding never allocate, except perhaps in a JavaScript build, where that isn't checked.
 
-The claims are on those calls in crosswire.stet, and proved.stet has the laws that join `encode` to `decode`. The mathematics is in theory/, and a module's own lemmas are in the proofs/ folder beside it.
+The claims are on those calls in crosswire.stet, and proved.stet has the laws that join `encode` to `decode`, and the one about its default. The mathematics is in theory/, and a module's own lemmas are in the proofs/ folder beside it.
 
 ### Where the proofs stop
 - They're about the source. They trust the compiler and the standard library's claims, and assume that memory doesn't run out.
 - That each modulus makes a field rests on a check of each one, which the compiler runs when it builds (theory/fields.stet).
-- `stet add` counts about 80 unproved guards, because its quick check doesn't use the claims. Those guards are still checked at run time. `stet prove deps` proves that in the three calls, only those on the buffers' sizes can fail.
+- The package meets its own `must not panic`, but a module of yours that has that line can't call it, since Stet doesn't prove some of the package's guards again there. Write `must only panic explicitly`, and `claim never panics` on your function, as slow/importer.sh does.
 
 ### Only tested
 - **The stored format.** The proofs would hold for another Gabidulin code too. tests/format.tests fixes a wide grid and a tall one for each way of encoding, and test/fixed_answers.stet fixes a digest of a grid of every shape at every strength.
 - **That each version of the vector code gives the same answers.** `stet test --scripts` checks that digest, and one of decodes within the strength and beyond it, on the versions for AVX-512, AVX2 and an older x86-64. It skips the first on a processor without AVX-512, and the last without gdb. Nothing has been run on arm64.
 - **That a shortcut finds the damage that it's for.** One that missed would only cost time.
-- **How a set of wires is printed.**
+- **How a set of wires is printed,** and which reason `Code.new` gives for a refusal.
+- **That a program that imports the package can be released.** slow/importer.sh checks that. The gate doesn't run it, so run it after changing a proof, or after `stet prove --prune`.
 
 The rates of wrong data and the speeds above are only measured.
 
