@@ -177,6 +177,7 @@ inline fn sum_diagonals(symbols: Symbols) -> (Lanes, Lanes) {
   var both = copy symbols[0], high = [u64(0); 8]
   prove every k in 0..8 { has_diagonal(word, k, 1, 0, both[k]) } by { diagonal_starts(word, k) }
   for block in 1..8 {
+    // Lane k holds the sum for symbol k of each block so far.
     invariant every k in 0..8 { has_diagonal(word, k, block, high[k], both[k]) }
 
     for k in 0..8 {

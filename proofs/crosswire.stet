@@ -495,7 +495,6 @@ proof fn codeword_is_stored(code: Code, data: [u64], word: [u64], grid: [u64]) {
   prove every r in 0..grid.size {
     fits(grid[r], code.columns) and first_bits(grid[r], code.data_columns) == data[r]
   } by {
-    vectors.fits_by_bits(grid[r], code.columns)
     vectors.bits_of_first_bits(grid[r], code.data_columns)
     vectors.bits_of_first_bits(data[r], code.data_columns)
     vectors.same_bits(first_bits(grid[r], code.data_columns), data[r])

@@ -86,7 +86,6 @@ fn plain_square(m: Degree, squares: [u64], a: u64) -> u64 {
     decreases rest
 
     bit = rest.trailing_zeros()
-    proof vectors.bits_of_unit(bit, m)
     proof ring.square_adds(m, rest, unit(bit))
     proof vectors.sums_cancel(sum, square(m, rest), square(m, unit(bit)))
     sum ^= squares[bit]

@@ -117,7 +117,6 @@ pub proof fn shift_is_reducible(m: Degree, word: u64, shift: Int) {
   claim is_reducible(m, word >> (63 - shift) >> 1, word <<% shift)
 
   unfold first_bits(word, m)
-  unfold first_bits(word >> (63 - shift) >> 1, 2 * m - 64)
 }
 
 proof fn carryless_step(a: u64, b: u64) {

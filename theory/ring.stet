@@ -247,6 +247,8 @@ pub proof fn square_adds(m: Degree, a: u64, b: u64) {
   distributes(m, a ^ b, a, b)
   distributes(m, a, a, b)
   distributes(m, b, a, b)
+
+  // The two cross terms are equal, so they cancel.
   commutes(m, a, b)
   vectors.sums_cancel(square(m, a), square(m, b), times(m, a, b))
 }

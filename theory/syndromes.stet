@@ -385,7 +385,6 @@ proof fn value_changes(
   if count > 0 {
     value_changes(m, locators, values, at, value, step, count - 1)
     if count <= step { locator_is_eliminated(m, locators, count - 1, step) }
-    prove count - 1 == at or nth(changed, count - 1) == nth(values, count - 1)
     vectors.sums_cancel(
       moore_sum(m, after, changed, 0, count - 1),
       moore_sum(m, after, values, 0, count - 1),

@@ -72,9 +72,7 @@ proof fn modulus_vanishes(m: Degree, a: Exponent, b: Exponent, c: Exponent, q: u
 
   prove x_to(m, m) == x_to(m, a) ^ x_to(m, b) ^ x_to(m, c) ^ 1 by {
     fields.x_to_small(m, m - 1)
-    fields.x_to_next(m, m - 1)
     ring.x_is_two(m, x_to(m, m - 1))
-    vectors.first_bits_by_mask(((u64(1) << (m - 1)) <<% 1) ^ moduli[m - 3], m)
     prove times_x(m, u64(1) << (m - 1)) == moduli[m - 3]
   }
 
@@ -371,16 +369,6 @@ proof fn binomials_multiply(m: Degree, a0: u64, a1: u64, b0: u64, b1: u64, x: u6
   ring.regroups(m, a1, x, b1, x)
   ring.associates(m, a0, b1, x)
   ring.swaps(m, a1, x, b0)
-  outer_terms_come_first(
-    times(m, a0, b0),
-    times(m, a0, b_high),
-    times(m, a_high, b0),
-    times(m, a_high, b_high),
-  )
-}
-
-proof fn outer_terms_come_first(a: u64, b: u64, c: u64, d: u64) {
-  claim (a ^ b) ^ (c ^ d) == a ^ d ^ (b ^ c)
 }
 
 // A product is made of its factors' halves.
@@ -507,7 +495,6 @@ proof fn euclid_step(m: Degree, a: u64, high: Remainder, low: Remainder) {
   prove fits(factor, m - low.degree + 1)
   prove has_bit(low.factor <<% gap, m - low.degree) == has_bit(low.factor, m - high.degree)
   vectors.bit_of_sum(high.factor, low.factor <<% gap, m - low.degree)
-  vectors.first_bits_by_mask(low.polynomial(), low.degree + 1)
   vectors.fits_more(low.polynomial(), low.degree + 1, m - gap)
   shift_multiplies(m, low.polynomial(), gap)
   shift_multiplies(m, low.factor, gap)

@@ -151,7 +151,6 @@ proof fn earlier_sums_vanish(images: [u64], mask: u64, count: Int, steps: Int) {
   require count <= steps
   claim image_after(images, pick(images, mask, count), steps) == 0
 
-  images_add(images, 0, 0, steps)
   if count > 0 {
     earlier_sums_vanish(images, mask, count - 1, steps)
     images_add(images, pick(images, mask, count - 1), nth(images, count - 1), steps)

@@ -112,7 +112,6 @@ proof fn item_gains_a_place(m: Degree, item: u64, place: Int, multiples: Multipl
   added = nibble <<% (4 * place)
   nibble_moves_back(whole, place)
   prove 4 * place < m or nibble == 0
-  prove found == times(m, residue(m, nibble), multiples[8 + k])
   vectors.part_fits(added, whole, m)
   polynomials.residue_shifts(m, nibble, 4 * place)
   ring.swaps(m, residue(m, nibble), x_to(m, 4 * place), multiples[8 + k])

@@ -72,7 +72,6 @@ proof fn bytes_add_up(m: Degree, a: u64, factor: u64) {
   polynomials.residue_shifts(m, high, 8)
   ring.distributes(m, factor, first_bits(a & 255, m), high <<% 8)
   ring.swaps(m, high, x_to(m, 8), factor)
-  ring.ignores_high_bits(m, a & 255, factor)
 }
 
 // Whether the first bytes' part, plus x^8 times the second bytes', is the product so far.
@@ -386,7 +385,6 @@ proof fn roots_solve_the_cubic(m: Degree, s: [u64], top: Int, scale: Int, produc
 
   prove is_pair_root(m, s, x_to(m, z)) == is_sum(m, high, middle, low)
   sum_scales(m, 6 * z, 4 * scale + 2 * z, 2 * product, top + 2 * z)
-  sum_squares(m, 3 * z, 2 * scale + z, product)
   sum_scales(m, 3 * w, w, product - 3 * scale, 3 * scale)
   sum_squares(m, 3 * w, w, product - 3 * scale)
   sum_squares(m, 6 * w, 2 * w, 2 * product - 6 * scale)

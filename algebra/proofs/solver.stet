@@ -337,7 +337,6 @@ proof fn roots_stay(
   claim has_same_roots(shape, images, terms, rank)
 
   lower = range_list(0, rank + 1).map(i => nth(rising, rank - i))
-  prove every i in 0..rank + 1 { nth(terms, i) == raised(m, nth(lower, i), steps) }
 
   prove every i in 0..shape.length {
     nth(images, i) == value_at(m, lower, rank + 1, first + rank, unit(i))

@@ -148,7 +148,6 @@ proof fn mix_sets_its_first(m: Degree, terms: (u64, u64, u64), a: u64, other: u6
 
   prove times(m, terms.0, a) ^ times(m, terms.0, other)
     == mix(m, terms, a, b, c) ^ mix(m, terms, other, b, c)
-  prove times(m, terms.0, a) == times(m, terms.0, other)
 
   fields.cancels_factor(m, terms.0, a, other)
 }

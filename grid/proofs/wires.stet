@@ -182,8 +182,6 @@ proof fn failed_search_is_forced(
 
   prove every columns: u64 {
     if matching.is_closed(bits, start + 1, seen, seen, columns) { is_within(seen, columns) }
-  } by {
-    prove matching.is_closed(bits, start, crowded, seen, columns)
   }
 }
 
