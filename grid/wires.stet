@@ -16,7 +16,7 @@ pub data Wires { rows: u64 = 0, columns: u64 = 0 }
 
 pub fn Wires.count(self) -> Int { @rows.count_ones() + @columns.count_ones() }
 
-// This and `has_column` take a number from 0 to 63.
+// This and the next three take a number from 0 to 63.
 pub fn Wires.has_row(self, row: Line) -> Bool {
   claim result == has_bit(@rows, row)
 
@@ -27,6 +27,33 @@ pub fn Wires.has_column(self, column: Line) -> Bool {
   claim result == has_bit(@columns, column)
 
   (@columns >> column) & 1 == 1
+}
+
+// Returns the set with this row added.
+pub fn Wires.with_row(self, row: Line) -> Wires {
+  claim result.columns == @columns
+  claim every r in 0..64 { has_bit(result.rows, r) == (has_bit(@rows, r) or r == row) }
+
+  Wires { ..self, rows: @rows | (u64(1) << row) }
+}
+
+pub fn Wires.with_column(self, column: Line) -> Wires {
+  claim result.rows == @rows
+  claim every c in 0..64 {
+    has_bit(result.columns, c) == (has_bit(@columns, c) or c == column)
+  }
+
+  Wires { ..self, columns: @columns | (u64(1) << column) }
+}
+
+// Returns the wires that are in either set.
+pub fn Wires.union(self, other: Wires) -> Wires {
+  claim every i in 0..64 {
+    has_bit(result.rows, i) == (has_bit(@rows, i) or has_bit(other.rows, i))
+      and has_bit(result.columns, i) == (has_bit(@columns, i) or has_bit(other.columns, i))
+  }
+
+  Wires { rows: @rows | other.rows, columns: @columns | other.columns }
 }
 
 Wires is Shown {

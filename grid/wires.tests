@@ -7,6 +7,14 @@ expect smallest_cover([0, 0b100]) == Wires { rows: 0b10 }
 expect "{Wires { rows: 0b101, columns: 1 << 63 }}" == "row 0, row 2, column 63"
 expect "{Wires {}}" == "no wires"
 
+test "wires are added by number and sets are joined, and none counts twice" {
+  first = Wires {}.with_row(0).with_column(63).with_row(0)
+  second = Wires {}.with_row(63).with_column(0).with_column(63)
+  expect "{first}" == "row 0, column 63"
+  expect "{first.union(second)}" == "row 0, row 63, column 0, column 63"
+  expect first.union(Wires {}) == first
+}
+
 fn check_cover(bits: [u64]) {
   wires = smallest_cover(bits)
   expect plain.covers(wires.rows, wires.columns, bits)
