@@ -325,7 +325,7 @@ fn Gabidulin.find_rank_one_error(
 }
 
 // Writes out the error that has these factors.
-inline fn spell(locators: [u64], values: [u64], edit error: [u64]) {
+pub inline fn spell(locators: [u64], values: [u64], edit error: [u64]) {
   require values.size == locators.size, error.size <= max_length
   claim Factors { locators, values }.is_spelled(error)
 
