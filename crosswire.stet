@@ -9,13 +9,17 @@
 //
 // A grid is a word for each row, in which bit c is column c. The data is a smaller grid, which is
 // stored as it is from row 0 and column 0.
+//
+// If you know some of the broken wires, `decode_known` repairs each for half as much strength.
 
 pub module
 
 must not panic
 
-part proofs/crosswire
+part known_wires, proofs/crosswire
 
+import ./algebra/erasures
+import ./algebra/field { Field }
 import ./algebra/gabidulin { Gabidulin }
 import ./algebra/light { Light }
 import ./algebra/small { Small }

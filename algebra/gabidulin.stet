@@ -14,7 +14,7 @@ import ../theory/fields
 import ../theory/ranks { Factors }
 import ../theory/recurrences { are_roots, value_at }
 import ../theory/ring { Degree, raised, square, times }
-import ../theory/syndromes { check_sum }
+import ../theory/syndromes { check_sum, is_syndrome }
 import ../theory/vectors { all_fit, first_bits, fits, nth, pick, unit }
 import ./field { Field }
 import ./kernel { basis_is_longest, kernel, kernel_basis }
@@ -30,7 +30,7 @@ pub type Length = Int where 3 <= it <= max_length
 pub type Strength = Int where 1 <= it <= max_strength
 
 pub type Gabidulin {
-  field: Field,
+  pub readonly field: Field,
   pub readonly length: Length,
   pub readonly strength: Strength,
   // Takes the data to its checks.
@@ -180,8 +180,31 @@ pub fn Gabidulin.diagnose(self, word: [u64], edit error: [u64]) -> Diagnosis {
   claim never panics
 
   check_count = 2 * @strength
+  var offsets = [u64(0); max_checks]
+  if not @find_offsets(word, edit offsets) { return :sound }
+  var syndrome = [u64(0); max_checks]
+  @weigh_offsets(proof_only(word), offsets, edit syndrome[..check_count])
+  proof decoding.syndrome_stands_for_word(@shape(), word, syndrome[..check_count])
+  if @find_error(syndrome[..check_count], edit error) { :correctable } else { :hopeless }
+}
+
+pub fn Gabidulin.write_syndrome(self, word: [u64], edit syndrome: [u64]) {
+  require word.size == @length, syndrome.size == 2 * @strength
+
+  var offsets = [u64(0); max_checks]
+  if not @find_offsets(word, edit offsets) { return syndrome.fill(0) }
+  @weigh_offsets(proof_only(word), offsets, edit syndrome)
+}
+
+// Writes the amounts by which a word's checks are off, and returns whether any of them is.
+inline fn Gabidulin.find_offsets(self, word: [u64], edit offsets: [u64; max_checks]) -> Bool {
+  require word.size == @length
+  proved require all_fit(offsets, @field.degree)
+  claim are_offsets(@shape(), word, offsets) and result == not @shape().has_codeword(word)
+
+  check_count = 2 * @strength
   data_count = @length - check_count
-  var offsets = [u64(0); max_checks], any_offset: u64 = 0
+  var any_offset: u64 = 0
   @generator.multiply(@field, word[..data_count], edit offsets[..check_count])
   spec m = @field.degree
   spec right = offsets
@@ -210,9 +233,23 @@ pub fn Gabidulin.diagnose(self, word: [u64], edit error: [u64]) -> Diagnosis {
   }
 
   proof only_no_offsets_are_sound(@shape(), word, offsets)
-  if any_offset == 0 { return :sound }
-  var syndrome = [u64(0); max_checks]
-  @parity.multiply(@field, offsets[..check_count], edit syndrome[..check_count])
+  any_offset != 0
+}
+
+inline fn Gabidulin.weigh_offsets(
+  self,
+  word: ProofOnly<List<u64>>,
+  offsets: [u64; max_checks],
+  edit syndrome: [u64],
+) {
+  spec m = @field.degree
+  require syndrome.size == 2 * @strength
+  proved require are_offsets(@shape(), word, offsets)
+  claim is_syndrome(m, word, syndrome)
+
+  check_count = 2 * @strength
+  spec data_count = @length - check_count
+  @parity.multiply(@field, offsets[..check_count], edit syndrome)
   prove every j in 0..check_count { syndrome[j] == check_sum(m, word, j) } by {
     locators = units_from(data_count, check_count)
     encoding.weights_make_the_syndrome(
@@ -235,9 +272,6 @@ pub fn Gabidulin.diagnose(self, word: [u64], edit error: [u64]) -> Diagnosis {
       check_count,
     )
   }
-
-  proof decoding.syndrome_stands_for_word(@shape(), word, syndrome[..check_count])
-  if @find_error(syndrome[..check_count], edit error) { :correctable } else { :hopeless }
 }
 
 // The error that this finds has the first `rank` items of the syndrome, and follows the same

@@ -16,7 +16,7 @@ import ./solver { Error, FactoringCode, Rank, Solver }
 
 pub const max_strength = solver.max_rank
 
-pub type Light { field: Field, strength: Rank, checker: Checker, solver: Solver }
+pub type Light { pub readonly field: Field, strength: Rank, checker: Checker, solver: Solver }
   claim @solver.shape().degree == @field.degree and @solver.shape().strength == @strength
   claim @checker.is_for(@solver.shape())
 
@@ -135,6 +135,12 @@ inline fn Light.checks(self, data: [u64]) -> Lanes {
       found
     }
   }
+}
+
+pub simd fn Light.write_syndrome(self, word: [u64], edit syndrome: [u64]) {
+  proved require word.size == @shape().length and syndrome.size == 2 * @shape().strength
+
+  words.copy_first(@syndrome(word), edit syndrome)
 }
 
 inline fn Light.syndrome(self, word: [u64]) -> Lanes {

@@ -25,7 +25,7 @@ pub const max_strength = 2
 type ByteTable = [u64; 256]
 
 pub type Small {
-  field: Field,
+  pub readonly field: Field,
   strength: Int,
   // These take the data to its checks, and a whole word to its syndrome.
   generator: List<ByteTable>,
@@ -191,6 +191,13 @@ pub Small is FactoringCode {
       :hopeless
     }
   }
+}
+
+pub fn Small.write_syndrome(self, word: [u64], edit syndrome: [u64]) {
+  proved require word.size == @shape().length and syndrome.size == 2 * @shape().strength
+
+  packed = @syndrome(word)
+  for j in 0..syndrome.size { syndrome[j] = item(packed, j) }
 }
 
 inline fn Small.syndrome(self, word: [u64]) -> u64 {

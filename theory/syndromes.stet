@@ -28,6 +28,11 @@ pub spec fn check_sum(m: Degree, word: [u64], j: Int) -> u64 {
   moore_sum(m, units(), word, j, word.size)
 }
 
+// Whether these are the first items of a word's syndrome.
+pub spec fn is_syndrome(m: Degree, word: [u64], items: [u64]) -> Bool {
+  every j in 0..items.size { items[j] == check_sum(m, word, j) }
+}
+
 pub spec fn is_codeword(m: Degree, strength: Int, word: [u64]) -> Bool {
   every j in 0..2 * strength { check_sum(m, word, j) == 0 }
 }

@@ -11,6 +11,14 @@ spec fn is_evaluator(m: Degree, entries: [List<u64>], top: Int, length: Int) -> 
   }
 }
 
+// Whether a word has the syndrome of one with no data and these checks.
+spec fn are_offsets(shape: Shape, word: [u64], offsets: [u64]) -> Bool {
+  (m, count) = (shape.degree, 2 * shape.strength)
+  every j in 0..count {
+    check_sum(m, word, j) == tail_sum(m, shape.length - count, offsets, j, count)
+  }
+}
+
 spec fn is_spelled_error(shape: Shape, syndrome: [u64], error: [u64]) -> Bool {
   opaque
 

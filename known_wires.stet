@@ -1,0 +1,156 @@
+// Decodes a grid when the caller knows some of the broken wires.
+
+part of crosswire
+
+// What `decode_known` corrected. Of several equally small sets, each is the one with the most rows.
+pub data Repair {
+  // A smallest set that covers every corrected bit.
+  wires: Wires,
+  // A smallest set that covers the corrected bits that are on no known wire.
+  new_wires: Wires,
+}
+
+// Why a set of known wires can't be used with a code, whatever the grid holds.
+pub type BadWires = row_outside(Int) | column_outside(Int) | too_many(count: Int, limit: Int)
+
+BadWires is Shown {
+  fn text(self) -> Text {
+    match self {
+      :row_outside(row) => "known row {row} is outside the grid"
+      :column_outside(column) => "known column {column} is outside the grid"
+      :too_many(count, limit) => "{count} wires are known, and the limit is {limit}"
+    }
+  }
+}
+
+// Like `decode`, but each of the `known` wires costs half as much strength as another, even if its
+// bits are right. With k of them, it repairs up to (2 * strength - k) / 2 others, which is also the
+// rank that `:low_rank` accepts off the known wires.
+//
+// With twice the strength known, nothing is left to check with, so every grid decodes.
+pub fn Code.decode_known(
+  self,
+  edit grid: [u64],
+  edit data: [u64],
+  known: Wires,
+  accept: Accept = :few_wires,
+) -> Repair fails BadWires | TooDamaged {
+  require grid.size == @rows, data.size == @data_rows
+
+  @check_known(known)
+  if known.count() == 0 {
+    broken = @decode(edit grid, edit data, accept)
+    return Repair { wires: broken, new_wires: broken }
+  }
+
+  repair = @repair_known(edit grid, known, accept)
+  @load_data(grid, edit data)
+  repair
+}
+
+fn Code.check_known(self, known: Wires) fails BadWires {
+  (rows, columns) = (known.rows & ~low_bits(@rows), known.columns & ~low_bits(@columns))
+  if rows != 0 { fail :row_outside(rows.trailing_zeros()) }
+  if columns != 0 { fail :column_outside(columns.trailing_zeros()) }
+  if known.count() > 2 * @strength { fail :too_many(known.count(), 2 * @strength) }
+}
+
+fn Code.repair_known(self, edit grid: [u64], known: Wires, accept: Accept) -> Repair
+    fails TooDamaged {
+  require grid.size == @rows
+
+  var bits = [u64(0); max_side]
+  match @find_bits_knowing(known, grid, edit bits[..@rows]) {
+    :sound => return Repair { wires: Wires {}, new_wires: Wires {} }
+    :hopeless => fail TooDamaged {}
+    :correctable => {}
+  }
+
+  new_wires = smallest_cover_off(known, bits[..@rows])
+  if accept is :few_wires and known.count() + 2 * new_wires.count() > 2 * @strength {
+    fail TooDamaged {}
+  }
+
+  for row in 0..@rows { grid[row] ^= bits[row] }
+
+  Repair { wires: smallest_cover(bits[..@rows]), new_wires }
+}
+
+fn smallest_cover_off(known: Wires, bits: [u64]) -> Wires {
+  require bits.size <= max_side
+
+  var rest = [u64(0); max_side]
+  for row in 0..bits.size {
+    rest[row] = if known.has_row(row) { 0 } else { bits[row] & ~known.columns }
+  }
+
+  smallest_cover(rest[..bits.size])
+}
+
+// If the grid can be corrected, this writes the bits that are wrong in each row.
+fn Code.find_bits_knowing(self, known: Wires, grid: [u64], edit bits: [u64]) -> Diagnosis {
+  require grid.size == @rows, bits.size == @rows
+
+  if not @is_tall() { return @diagnose_knowing(known, grid, edit bits) }
+  var symbols = [u64(0); max_side], error = [u64(0); max_side]
+  @read_columns(grid, edit symbols[..@columns])
+  turned = Wires { rows: known.columns, columns: known.rows }
+  diagnosis = @diagnose_knowing(turned, symbols[..@columns], edit error[..@columns])
+  if diagnosis is :correctable { transpose(error[..@columns], edit bits) }
+  diagnosis
+}
+
+// Looks for the one error that leaves a codeword when it's taken from `word`, and whose rank off
+// the known wires is within the allowance. `error` holds it if the result is :correctable.
+fn Code.diagnose_knowing(self, known: Wires, word: [u64], edit error: [u64]) -> Diagnosis {
+  require error.size == word.size <= max_side
+
+  var syndrome = [u64(0); max_side]
+  count = 2 * @strength
+  if @inner.is_sound(word, edit syndrome[..count]) { return :sound }
+  if not erasures.find_off_columns(@inner.field(), known, syndrome[..count], edit error) {
+    return :hopeless
+  }
+
+  if @inner.is_sound_without(error, word, edit syndrome[..count]) { return :correctable }
+  if known.columns == 0 { return :hopeless }
+
+  var rest = [u64(0); max_side]
+  erasures.find_on_columns(@inner.field(), known.columns, syndrome[..count], edit rest[..word.size])
+  for i in 0..word.size { error[i] ^= rest[i] }
+
+  if @inner.is_sound_without(error, word, edit syndrome[..count]) {
+    :correctable
+  } else {
+    :hopeless
+  }
+}
+
+// Writes a word's syndrome, and returns whether that's 0.
+fn Inner.is_sound(self, word: [u64], edit syndrome: [u64]) -> Bool {
+  match self {
+    :small(code) => code.write_syndrome(word, edit syndrome)
+    :light(code) => code.write_syndrome(word, edit syndrome)
+    :general(code) => code.write_syndrome(word, edit syndrome)
+  }
+
+  syndrome.all(item => item == 0)
+}
+
+// The same, for the word with an error taken from it.
+fn Inner.is_sound_without(self, error: [u64], word: [u64], edit syndrome: [u64]) -> Bool {
+  require error.size == word.size <= max_side
+
+  var corrected = [u64(0); max_side]
+  for i in 0..word.size { corrected[i] = word[i] ^ error[i] }
+
+  @is_sound(corrected[..word.size], edit syndrome)
+}
+
+fn Inner.field(self) -> read Field {
+  match self {
+    :small(code) => code.field
+    :light(code) => code.field
+    :general(code) => code.field
+  }
+}
