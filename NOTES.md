@@ -1,7 +1,11 @@
 # Notes
 
 ## Open questions about the spec
-None.
+- **Does every grid decode when twice the strength is known?** The request for known wires says so,
+  but also that a decode only succeeds if a valid grid differs from mine on just those wires. Both hold
+  if the known wires are all rows of a wide grid, all columns of a tall one, or all of one kind in a
+  square one. Other sets cover fewer bits than the checks have, so for some grids there's no such valid
+  one. Those are refused as too damaged, and README.md's warning says which sets leave no check at all.
 
 ## Rules that must always hold
 1. If the damage lies on my k known wires and u others, and k + 2u is at most twice the strength, I

@@ -27,7 +27,8 @@ BadWires is Shown {
 // bits are right. With k of them, it repairs up to (2 * strength - k) / 2 others, which is also the
 // rank that `:low_rank` accepts off the known wires.
 //
-// With twice the strength known, nothing is left to check with, so every grid decodes.
+// With twice the strength known, little or nothing is left to check with, so any other damage is
+// likely to give wrong data.
 pub fn Code.decode_known(
   self,
   edit grid: [u64],
