@@ -1,26 +1,34 @@
 // Repairs a grid of every shape at every strength, with as many broken wires as the strength
-// allows, and with each smaller number that the decoder has a shortcut for.
-import crosswire { Code }
+// allows, and with each smaller number that the decoder has a shortcut for. Then it does so with
+// some of the wires known.
+import crosswire { Code, Wires }
 import random { Rng }
 
 data WrongRepair { rows: Int, columns: Int, strength: Int }
 
-fn is_repaired(code: Code, broken_count: Size, edit rng: Rng) -> Bool {
+fn is_repaired(code: Code, broken_count: Size, known_count: Size, edit rng: Rng) -> Bool {
   data = List.filled_by(code.data_rows, _ => rng.next() >> (64 - code.data_columns))
   var stored = List.filled(code.rows, u64(0))
   code.encode(data, edit stored)
 
-  var grid = copy stored
-  for wire in rng.sample(List.filled_by(code.rows + code.columns, i => i), broken_count) {
+  var grid = copy stored, known = Wires {}
+  for at, wire in rng.sample(List.filled_by(code.rows + code.columns, i => i), broken_count) {
     if wire < code.rows {
       grid[wire] ^= rng.next() >> (64 - code.columns)
+      if at < known_count { known = known.with_row(wire) }
     } else {
       for edit row in grid { row ^= (rng.next() & 1) << (wire - code.rows) }
+      if at < known_count { known = known.with_column(wire - code.rows) }
     }
   }
 
   var found = List.filled(code.data_rows, u64(0))
-  _ = code.decode(edit grid, edit found) catch _ { return false }
+  if known_count == 0 {
+    _ = code.decode(edit grid, edit found) catch _ { return false }
+  } else {
+    _ = code.decode_known(edit grid, edit found, known) catch _ { return false }
+  }
+
   grid == stored and found == data
 }
 
@@ -32,7 +40,16 @@ fn main() {
         code = Code.new(rows, columns, strength)
         for trial in 0..8 {
           count = if trial < 4 { min(trial, strength) } else { strength }
-          if not is_repaired(code, count, edit rng) { fail WrongRepair { rows, columns, strength } }
+          if not is_repaired(code, count, 0, edit rng) {
+            fail WrongRepair { rows, columns, strength }
+          }
+        }
+
+        for known_count in [rng.between(1, 2 * strength - 1), 2 * strength] {
+          count = known_count + (2 * strength - known_count) / 2
+          if not is_repaired(code, count, known_count, edit rng) {
+            fail WrongRepair { rows, columns, strength }
+          }
         }
       }
     }

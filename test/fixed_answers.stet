@@ -1,15 +1,18 @@
 // Checks that every shape, at every strength, stores the same grids and gives the same answers as
 // it always has. The scripts beside this one run it again on each version of the vector code.
-import crosswire { Accept, Code }
+import crosswire { Accept, Code, Wires }
 import random { Rng }
 
 // These are from the first version of the codec, which had one method and no shortcuts. The stored
 // format may never change, so nor may the first of them.
 const fixed = Digests { grids: 0xd023_6651_0d96_6582, answers: 0xbb41_642b_e8a3_2b58 }
 
+// This is from the first version of `decode_known`, which worked on one element at a time.
+const fixed_known_answers: u64 = 0x62f2_63d1_8986_fe78
+
 data Digests { grids: u64 = 0, answers: u64 = 0 }
 
-type Change = stored_grids(u64) | answers(u64)
+type Change = stored_grids(u64) | answers(u64) | known_answers(u64)
 
 fn mix(edit digest: u64, words: [u64]) {
   for word in words {
@@ -49,16 +52,49 @@ fn Digests.add(edit self, code: Code, edit rng: Rng) {
   }
 }
 
+fn mix_known_answer(edit digest: u64, code: Code, edit rng: Rng) {
+  if code.strength > 6 and rng.below(16) > 0 { return }
+  var known = Wires {}
+  for _ in 0..rng.between(1, 2 * code.strength) {
+    known = if rng.chance(0.5) {
+      known.with_row(rng.below(code.rows))
+    } else {
+      known.with_column(rng.below(code.columns))
+    }
+  }
+
+  var grid = List.filled_by(
+    code.rows,
+    row => rng.next() & if known.has_row(row) { u64.max_value() } else { known.columns },
+  )
+  for _ in 0..rng.between(0, (2 * code.strength - known.count()) / 2 + 1) {
+    spoil(code, edit grid, edit rng)
+  }
+
+  var data = List.filled(code.data_rows, u64(0))
+  repair = code.decode_known(edit grid, edit data, known, Accept.all[rng.below(2)]) catch _ {
+    return
+  }
+
+  for wires in [repair.wires, repair.new_wires] { mix(edit digest, [wires.rows, wires.columns]) }
+  mix(edit digest, grid)
+  mix(edit digest, data)
+}
+
 fn main() {
   var found = Digests {}, rng = random.new(1)
+  var known_answers: u64 = 0, known_rng = random.new(2)
   for rows in 3..=64 {
     for columns in 3..=64 {
       for strength in 1..=(min(rows, columns) - 1) / 2 {
-        found.add(Code.new(rows, columns, strength), edit rng)
+        code = Code.new(rows, columns, strength)
+        found.add(code, edit rng)
+        mix_known_answer(edit known_answers, code, edit known_rng)
       }
     }
   }
 
   if found.grids != fixed.grids { fail Change.stored_grids(found.grids) }
   if found.answers != fixed.answers { fail Change.answers(found.answers) }
+  if known_answers != fixed_known_answers { fail Change.known_answers(known_answers) }
 }
