@@ -101,6 +101,30 @@ pub proof fn values_are_picked(
   }
 }
 
+pub proof fn picks_have_values(
+  m: Degree,
+  terms: [u64],
+  count: Int,
+  top: Int,
+  points: [u64],
+  images: [u64],
+  mask: u64,
+  size: Int,
+) {
+  require every l in 0..size {
+    nth(images, l) == value_at(m, terms, count, top, nth(points, l))
+  }
+
+  claim pick(images, mask, size) == value_at(m, terms, count, top, pick(points, mask, size))
+
+  if size > 0 {
+    picks_have_values(m, terms, count, top, points, images, mask, size - 1)
+    values_add(m, terms, count, top, pick(points, mask, size - 1), nth(points, size - 1))
+  } else {
+    values_add(m, terms, count, top, 0, 0)
+  }
+}
+
 // Squaring a polynomial's terms squares its values and its misses, one item further on.
 pub proof fn terms_raise(
   m: Degree,
@@ -385,7 +409,14 @@ pub proof fn later_items_follow(
   }
 }
 
-proof fn picks_raise(m: Degree, words: [u64], powers: [u64], steps: Int, mask: u64, count: Int) {
+pub proof fn picks_raise(
+  m: Degree,
+  words: [u64],
+  powers: [u64],
+  steps: Int,
+  mask: u64,
+  count: Int,
+) {
   require every l in 0..count { nth(powers, l) == raised(m, nth(words, l), steps) }
   claim pick(powers, mask, count) == raised(m, pick(words, mask, count), steps)
 
@@ -393,7 +424,21 @@ proof fn picks_raise(m: Degree, words: [u64], powers: [u64], steps: Int, mask: u
   if count > 0 { picks_raise(m, words, powers, steps, mask, count - 1) }
 }
 
-proof fn locators_raise(
+pub proof fn powers_are_independent(m: Degree, words: [u64], powers: [u64], steps: Int) {
+  require all_fit(words, m), are_independent(words), powers.size == words.size
+  require every l in 0..words.size { powers[l] == raised(m, words[l], steps) }
+  claim are_independent(powers)
+
+  prove every mask: u64 {
+    if pick(powers, mask, powers.size) == 0 { first_bits(mask, powers.size) == 0 }
+  } by {
+    picks_raise(m, words, powers, steps, mask, words.size)
+    vectors.pick_fits(words, mask, words.size, m)
+    fields.raised_is_not_zero(m, pick(words, mask, words.size), steps)
+  }
+}
+
+pub proof fn locators_raise(
   m: Degree,
   locators: [u64],
   powers: [u64],
@@ -436,14 +481,7 @@ pub proof fn too_many_roots(m: Degree, terms: [u64], count: Int, top: Int, roots
   // Some error at those roots has a syndrome that picks out this one term.
   lowest = top - count + 1
   powers = roots.map(z => raised(m, z, lowest))
-  prove every mask: u64 {
-    if pick(powers, mask, powers.size) == 0 { first_bits(mask, powers.size) == 0 }
-  } by {
-    picks_raise(m, roots, powers, lowest, mask, roots.size)
-    vectors.pick_fits(roots, mask, roots.size, m)
-    fields.raised_is_not_zero(m, pick(roots, mask, roots.size), lowest)
-  }
-
+  powers_are_independent(m, roots, powers, lowest)
   sums = range_list(0, count).map(j => if j == count - 1 - i { u64(1) } else { u64(0) })
   error = Factors { locators: roots, values: solution(m, powers, sums, 0) }
   syndromes.system_is_solved(m, powers, sums, error.values)

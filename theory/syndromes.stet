@@ -209,7 +209,7 @@ pub spec fn solves_from(
   }
 }
 
-proof fn elimination_adds(m: Degree, locators: [u64], a: u64, b: u64, steps: Int) {
+pub proof fn elimination_adds(m: Degree, locators: [u64], a: u64, b: u64, steps: Int) {
   claim eliminated(m, locators, a ^ b, steps)
     == eliminated(m, locators, a, steps) ^ eliminated(m, locators, b, steps)
 
@@ -242,7 +242,7 @@ pub proof fn locator_is_eliminated(m: Degree, locators: [u64], l: Int, steps: In
 }
 
 // Only the sums of the first locators are eliminated. This says which of them add up to `z`.
-spec fn summands(m: Degree, locators: [u64], z: u64, steps: Int) -> u64 {
+pub spec fn summands(m: Degree, locators: [u64], z: u64, steps: Int) -> u64 {
   opaque
 
   require 0 <= steps <= locators.size <= 64,
@@ -298,10 +298,31 @@ proof fn sums_follow_locators(
     == moore_sum(m, before, values, j + 1, count)
       ^ times(m, weight, moore_sum(m, before, values, j, count))
 
+  after = locators_after(m, locators, step + 1)
+  sums_follow_a_step(m, before, after, pivot_of(m, locators, step), values, j, count)
+}
+
+pub proof fn sums_follow_a_step(
+  m: Degree,
+  before: [u64],
+  after: [u64],
+  pivot: u64,
+  values: [u64],
+  j: Int,
+  count: Int,
+) {
+  require j >= 0, count <= before.size, count <= after.size
+  require every l in 0..count { after[l] == times(m, before[l], before[l] ^ pivot) }
+
+  spec weight = raised(m, pivot, j)
+  claim moore_sum(m, after, values, j, count)
+    == moore_sum(m, before, values, j + 1, count)
+      ^ times(m, weight, moore_sum(m, before, values, j, count))
+
   if count > 0 {
-    sums_follow_locators(m, locators, values, step, j, count - 1)
+    sums_follow_a_step(m, before, after, pivot, values, j, count - 1)
     (z, value) = (before[count - 1], nth(values, count - 1))
-    term_follows_locator(m, value, z, pivot_of(m, locators, step), j)
+    term_follows_locator(m, value, z, pivot, j)
     (sum, term) = (moore_sum(m, before, values, j, count - 1), times(m, value, raised(m, z, j)))
     ring.distributes(m, weight, sum, term)
     vectors.sums_regroup(
