@@ -8,36 +8,98 @@
 // If no error within the allowance has the syndrome, these may still write one. So the caller has
 // to check that the corrected word is a codeword.
 
+part proofs/erasures
+
 import ../grid/wires { Wires }
 import ../grid/words { low_bits }
+import ../theory/allowance {
+  has_rank_off, is_erased, is_findable, is_inside, is_rest, least_rest, locates, struck_out,
+  values_for, without_wires,
+}
+import ../theory/decoding { is_recurrence }
+import ../theory/erasing { all_erased, all_raised, erased, without_columns, without_rows }
+import ../theory/fields
+import ../theory/ranks { Factors, has_error }
+import ../theory/recurrences { value_at }
+import ../theory/ring { Degree, raised, times }
+import ../theory/spans {
+  all_lie_in, are_picked, is_sum_of, lies_in, locators_for, others_than, summands_of, units_of,
+}
+import ../theory/syndromes { is_syndrome, moore_sum }
+import ../theory/vectors { all_fit, are_independent, fits, pick, unit }
 import ./eraser { Count, Eraser, list_units }
 import ./field { Field }
 import ./gabidulin { spell }
-import ./kernel { kernel }
+import ./kernel { basis_is_longest, kernel, kernel_basis }
 import ./locator { Polynomial }
-import ./moore
+import ./moore { is_solution }
+
+const max_checks = 2 * locator.max_rank
 
 // Writes the part of the error that's off the known columns, or returns false if there's no error.
 pub fn find_off_columns(field: Field, known: Wires, syndrome: [u64], edit error: [u64]) -> Bool {
-  require known.count() <= syndrome.size <= 62, syndrome.size < error.size <= field.degree
+  spec m = field.degree
+  require known.count() <= syndrome.size <= max_checks, syndrome.size < error.size <= field.degree
+  proved require is_inside(known, error.size, m) and all_fit(syndrome, m)
+  claim if result {
+    all_fit(error, m) and has_rank_off(known, error, m, (syndrome.size - known.count()) / 2)
+  }
 
+  claim every real: List<u64> {
+    if real.size == error.size and is_findable(m, known, syndrome, real) {
+      result and error == struck_out(Wires { columns: known.columns }, real)
+    }
+  }
+
+  claim never panics
+
+  proof vectors.fits_more(known.rows, error.size, m)
   (rows, columns) = (Eraser.new(field, known.rows), Eraser.new(field, known.columns))
+  prove known == Wires { rows: rows.mask, columns: columns.mask }
   var locators = [u64(0); 64], values = [u64(0); 64]
   new_count =
     find_new_locators(field, rows, columns, error.size, syndrome, edit locators) else return false
+  spec new = locators[..new_count]
   count = new_count + rows.count
   list_units(known.rows, edit locators[new_count..count])
+  prove locators[..count] == new + units_of(known.rows)
+  proof {
+    spans.units_extend(new, known.rows, error.size)
+    spans.parts_fit(new, others_than(known.rows, error.size), error.size, error.size)
+    spans.units_are_a_basis(known.rows, error.size, error.size)
+    vectors.all_fit_more(locators[..count], error.size, m)
+  }
+
   if not find_values(field, columns, syndrome, locators[..count], edit values[..count]) {
     return false
   }
 
   spell(locators[..count], values[..count], edit error)
+  spec found = Factors { locators: locators[..count], values: values[..count] }
+  proof allowance.known_rows_add_no_rank(
+    found,
+    new_count,
+    known,
+    error,
+    m,
+    (syndrome.size - known.count()) / 2,
+  )
   true
 }
 
 // Writes an error that's all on these columns.
 pub fn find_on_columns(field: Field, columns: u64, syndrome: [u64], edit error: [u64]) {
+  spec m = field.degree
   require 1 <= columns.count_ones() <= syndrome.size, syndrome.size < error.size <= field.degree
+  proved require fits(columns, m) and all_fit(syndrome, m)
+  claim all_lie_in(error, columns)
+  claim every real: List<u64> {
+    if real.size == error.size and all_lie_in(real, columns) and is_syndrome(m, real, syndrome) {
+      error == real
+    }
+  }
+
+  claim never panics
 
   // Backward, and with each item squared once more than the one before, a syndrome is a system in
   // which the values and the locators have changed places.
@@ -45,7 +107,9 @@ pub fn find_on_columns(field: Field, columns: u64, syndrome: [u64], edit error: 
   var values = [u64(0); 64], sums = [u64(0); 64], locators = [u64(0); 64]
   list_units(columns, edit values[..count])
   for j in 0..count { sums[j] = field.square_often(syndrome[count - 1 - j], j) }
+  proof spans.units_are_a_basis(columns, m, m)
   moore.solve(field, values[..count], sums[..count], edit locators[..count])
+  spec solved = locators[..count]
 
   // That gives them squared `count - 1` times, and `degree` squarings bring an element back.
   if count > 1 {
@@ -53,6 +117,29 @@ pub fn find_on_columns(field: Field, columns: u64, syndrome: [u64], edit error: 
   }
 
   spell(locators[..count], values[..count], edit error)
+  prove every i in 0..error.size { lies_in(error[i], columns) } by {
+    spans.symbol_lies_in(
+      Factors { locators: locators[..count], values: values[..count] },
+      columns,
+      i,
+    )
+  }
+
+  prove every real: List<u64> {
+    if real.size == error.size and all_lie_in(real, columns) and is_syndrome(m, real, syndrome) {
+      error == real
+    }
+  } by {
+    columns_have_these_locators(
+      m,
+      columns,
+      syndrome,
+      sums[..count],
+      solved,
+      locators[..count],
+      real,
+    )
+  }
 }
 
 // Writes the locators that the error needs besides the known rows, and returns how many there are.
@@ -64,26 +151,132 @@ fn find_new_locators(
   syndrome: [u64],
   edit locators: [u64; 64],
 ) -> Count? {
-  require rows.count + columns.count <= syndrome.size <= 62, syndrome.size < length
+  spec m = field.degree
+  spec known = Wires { rows: rows.mask, columns: columns.mask }
+  require rows.count + columns.count <= syndrome.size <= max_checks, syndrome.size < length
+  proved require rows.degree == m
+    and columns.degree == m
+    and length <= m
+    and fits(rows.mask, length)
+    and all_fit(syndrome, m)
+  claim if result is some(count) {
+    known.count() + 2 * count <= syndrome.size and are_new(locators[..count], rows.mask, length)
+  }
+
+  claim every real: List<u64> {
+    if real.size == length and is_findable(m, known, syndrome, real) {
+      result is some(count) and locates(locators[..count] + units_of(rows.mask), columns.mask, real)
+    }
+  }
+
+  claim never panics
 
   var sums = [u64(0); 64]
+  left = erase_wires(field, rows, columns, syndrome, edit sums)
+  prove every real: List<u64> {
+    if real.size == length and is_findable(m, known, syndrome, real) {
+      has_error(m, m, sums[..left], left, left / 2)
+    }
+  } by {
+    an_error_is_left(m, known, syndrome, sums[..left], real)
+  }
+
+  polynomial = try locator.shortest_recurrence(field, sums[..left], proof_only(m))
+  count = find_roots(field, rows, columns, length, polynomial, left - 1, edit locators)
+  prove every real: List<u64> {
+    if real.size == length and is_findable(m, known, syndrome, real) {
+      locates(locators[..count] + units_of(rows.mask), columns.mask, real)
+    }
+  } by {
+    roots_locate_the_error(m, known, syndrome, sums[..left], polynomial, locators[..count], real)
+  }
+
+  count
+}
+
+// Writes what's left of the syndrome, and returns how many items that is.
+fn erase_wires(
+  field: Field,
+  rows: Eraser,
+  columns: Eraser,
+  syndrome: [u64],
+  edit sums: [u64; 64],
+) -> Count {
+  spec m = field.degree
+  spec known = Wires { rows: rows.mask, columns: columns.mask }
+  require rows.count + columns.count <= syndrome.size <= max_checks
+  proved require rows.degree == m and columns.degree == m and all_fit(syndrome, m)
+  claim result == syndrome.size - known.count() and all_fit(sums[..result], m)
+  claim is_erased(m, known, syndrome, sums[..result])
+
   sums[..syndrome.size].copy_from(syndrome)
+  prove sums[..syndrome.size] == syndrome
   rows.apply_to_locators(field, edit sums[..syndrome.size])
+  spec between = sums[..syndrome.size - rows.count]
   columns.apply_to_values(field, edit sums[..syndrome.size - rows.count])
   left = syndrome.size - rows.count - columns.count
-  polynomial = try locator.shortest_recurrence(field, sums[..left], proof_only(field.degree))
-  if polynomial.rank == 0 { return 0 }
+  prove every error: Factors {
+    if error.has_items(m, syndrome, syndrome.size) {
+      without_wires(m, known, error).has_items(m, sums[..left], left)
+    }
+  } by {
+    prove without_rows(m, rows.mask, error).has_items(m, between, between.size)
+  }
+
+  proof unfold is_erased(m, known, syndrome, sums[..left])
+  left
+}
+
+// Writes a basis of the words off the known rows that become the polynomial's roots when the known
+// wires are erased, and returns its size.
+fn find_roots(
+  field: Field,
+  rows: Eraser,
+  columns: Eraser,
+  length: Count,
+  polynomial: Polynomial,
+  top: Int,
+  edit locators: [u64; 64],
+) -> Count {
+  spec m = field.degree
+  spec known = Wires { rows: rows.mask, columns: columns.mask }
+  proved require rows.count < length <= m and rows.degree == m and fits(rows.mask, length)
+  proved require 2 * polynomial.rank - 1 <= top < max_checks and polynomial.terms[0] != 0
+  proved require all_fit(polynomial.terms, m)
+  claim result <= polynomial.rank and are_new(locators[..result], rows.mask, length)
+  claim span_the_roots(m, known, length, polynomial, top, locators[..result])
+  claim never panics
+
+  // This is the usual case, in which no other wire has broken.
+  if polynomial.rank == 0 {
+    proof one_term_has_no_roots(m, known, length, polynomial, top)
+    prove locators[..0] == []
+    return 0
+  }
 
   var others = [u64(0); 64], images = [u64(0); 64]
-  other_count = length - rows.count
-  list_units(low_bits(length) & ~rows.mask, edit others[..other_count])
+  size = length - rows.count
+  proof spans.others_by_mask(rows.mask, length)
+  proof spans.units_are_a_basis(others_than(rows.mask, length), length, m)
+  list_units(low_bits(length) & ~rows.mask, edit others[..size])
   var points = copy others
-  rows.apply(field, edit points[..other_count])
-  square_all(field, columns.count, edit points[..other_count])
-  evaluate(field, polynomial, left - 1, edit points[..other_count], edit images[..other_count])
-  count = kernel(edit images, other_count, edit locators)
-  for l in 0..count { locators[l] = picked(others[..other_count], locators[l]) }
+  rows.apply(field, edit points[..size])
+  square_all(field, columns.count, edit points[..size])
+  prove points[..size] == points_of(m, known, others[..size])
+  evaluate(field, polynomial, top, edit points[..size], edit images[..size])
 
+  spec given = images
+  spec basis = kernel_basis(images, size)
+  count = kernel(edit images, size, edit locators)
+  for l in 0..count {
+    invariant every k in 0..count {
+      locators[k] == if k < l { pick(others[..size], basis[k], size) } else { basis[k] }
+    }
+
+    locators[l] = picked(others[..size], locators[l])
+  }
+
+  proof kernel_has_the_new_locators(m, known, length, polynomial, top, given, locators[..count])
   count
 }
 
@@ -95,40 +288,119 @@ fn find_values(
   locators: [u64],
   edit values: [u64],
 ) -> Bool {
+  spec m = field.degree
   require values.size == locators.size,
     locators.size + columns.count <= syndrome.size < field.degree
+  proved require columns.degree == m
+    and all_fit(syndrome, m)
+    and all_fit(locators, m)
+    and are_independent(locators)
+  claim if result { all_lie_in(values, others_than(columns.mask, m)) }
+  claim every real: List<u64> {
+    if is_located(m, locators, columns.mask, syndrome, real) {
+      result and values == values_for(locators, columns.mask, real, m)
+    }
+  }
+
+  claim never panics
 
   count = locators.size
   if count == 0 { return true }
   var sums = [u64(0); 64], powers = [u64(0); 64]
-  sums[..syndrome.size].copy_from(syndrome)
-  columns.apply_to_values(field, edit sums[..count + columns.count])
+  used = count + columns.count
+  sums[..used].copy_from(syndrome[..used])
+  spec first = sums[..used]
+  columns.apply_to_values(field, edit sums[..used])
+  prove every error: Factors {
+    if error.has_items(m, syndrome, syndrome.size) {
+      without_columns(m, columns.mask, error).has_items(m, sums[..count], count)
+    }
+  } by {
+    prove error.has_items(m, first, used)
+  }
+
+  proof no_rows_are_erased(m, columns.mask, syndrome, sums[..count])
   powers[..count].copy_from(locators)
   square_all(field, columns.count, edit powers[..count])
+  prove powers[..count] == all_raised(m, locators, columns.count)
+  proof recurrences.powers_are_independent(m, locators, powers[..count], columns.count)
   moore.solve(field, powers[..count], sums[..count], edit values)
-  columns.count == 0 or restore(field, columns, edit values)
+  prove every real: List<u64> {
+    if is_located(m, locators, columns.mask, syndrome, real) {
+      values == all_erased(m, columns.mask, values_for(locators, columns.mask, real, m))
+    }
+  } by {
+    solution_is_erased(m, locators, columns.mask, syndrome, sums[..count], values, real)
+  }
+
+  restore(field, columns, edit values)
 }
 
 // Replaces each value with the word off the mask that the eraser takes to it, if there is one.
 fn restore(field: Field, eraser: Eraser, edit values: [u64]) -> Bool {
-  require 1 <= eraser.count < field.degree
+  spec m = field.degree
+  spec mask = others_than(eraser.mask, m)
+  require eraser.count < field.degree
+  proved require eraser.degree == m and all_fit(values, m)
+  claim if result { all_lie_in(values, mask) }
+  claim every real: List<u64> {
+    if all_lie_in(real, mask) and old values == all_erased(m, eraser.mask, real) {
+      result and values == real
+    }
+  } by {
+    only_one_source(m, eraser.mask, old values, values, real)
+  }
+
+  claim never panics
+
+  if eraser.count == 0 {
+    proof nothing_is_erased(m, values)
+    return true
+  }
 
   var others = [u64(0); 64]
-  count = field.degree - eraser.count
-  list_units(field.mask & ~eraser.mask, edit others[..count])
+  size = field.degree - eraser.count
+  proof spans.others_by_mask(eraser.mask, m)
+  proof spans.units_are_a_basis(mask, m, m)
+  list_units(field.mask & ~eraser.mask, edit others[..size])
   var images = copy others
-  eraser.apply(field, edit images[..count])
+  eraser.apply(field, edit images[..size])
+  prove images[..size] == all_erased(m, eraser.mask, units_of(mask))
+  proof erasing.others_stay_independent(m, eraser.mask, m, units_of(mask))
   for l in 0..values.size {
-    var summands = copy images, found = [u64(0)]
-    summands[count] = values[l]
-    if kernel(edit summands, count + 1, edit found) == 0 { return false }
-    values[l] = picked(others[..count], found[0])
+    invariant every k in 0..l {
+      lies_in(values[k], mask) and erased(m, eraser.mask, values[k]) == (old values)[k]
+    }
+
+    invariant every k in l..values.size { values[k] == (old values)[k] }
+
+    summands = find_summands(images[..size], values[l]) else return false
+    proof spans.pick_lies_in(units_of(mask), summands, size, mask)
+    proof erasing.picks_are_erased(m, eraser.mask, units_of(mask), summands, size)
+    values[l] = picked(others[..size], summands)
   }
 
   true
 }
 
-// Adds the polynomial's value at each point to its image. It uses `points` as scratch space.
+// Returns a mask of the words that add up to `sum`.
+fn find_summands(words: [u64], sum: u64) -> u64? {
+  require words.size < 64
+  proved require are_independent(words)
+  claim if result is some(mask) {
+    pick(words, mask, words.size) == sum
+  } else {
+    not is_sum_of(words, sum)
+  }
+
+  var longer = [u64(0); 64], found = [u64(0)]
+  longer[..words.size].copy_from(words)
+  longer[words.size] = sum
+  proof kernel_has_the_summands(words, sum, longer)
+  if kernel(edit longer, words.size + 1, edit found) == 0 { none } else { found[0] }
+}
+
+// Writes the polynomial's value at each point. It uses `points` as scratch space.
 fn evaluate(
   field: Field,
   polynomial: Polynomial,
@@ -136,16 +408,46 @@ fn evaluate(
   edit points: [u64],
   edit images: [u64],
 ) {
-  require images.size == points.size, polynomial.rank <= top
+  spec m = field.degree
+  require images.size == points.size, polynomial.rank <= top < max_checks
+  proved require all_fit(points, m) and all_fit(polynomial.terms, m)
+  claim are_images(m, polynomial, top, old points, images)
 
+  images.fill(0)
+  var squarings = 0
   for i in reverse 0..polynomial.rank + 1 {
-    square_all(field, if i == polynomial.rank { top - i } else { 1 }, edit points)
-    for l in 0..points.size { images[l] ^= field.multiply(polynomial.terms[i], points[l]) }
+    invariant 0 <= squarings <= top - i + 1
+      and every l in 0..points.size { points[l] == raised(m, (old points)[l], squarings) }
+    invariant every l in 0..points.size {
+      images[l] == last_terms(m, polynomial, top, i, (old points)[l])
+    }
+
+    square_all(field, top - i - squarings, edit points)
+    prove every l in 0..points.size { points[l] == raised(m, (old points)[l], top - i) } by {
+      ring.raised_twice(m, (old points)[l], squarings, top - i - squarings)
+    }
+
+    squarings = top - i
+    for l in 0..points.size {
+      invariant every k in 0..points.size {
+        images[k] == last_terms(m, polynomial, top, if k < l { i } else { i + 1 }, (old points)[k])
+      }
+
+      proof one_more_term(m, polynomial, top, i, (old points)[l])
+      images[l] ^= field.multiply(polynomial.terms[i], points[l])
+    }
   }
 }
 
 fn square_all(field: Field, count: Size, edit points: [u64]) {
-  for _ in 0..count {
+  spec m = field.degree
+  proved require all_fit(points, m)
+  claim every l in 0..points.size { points[l] == raised(m, (old points)[l], count) }
+
+  // With the points in the inner loop, no square has to wait for the one before.
+  for done in 0..count {
+    invariant every k in 0..points.size { points[k] == raised(m, (old points)[k], done) }
+
     for l in 0..points.size { points[l] = field.square(points[l]) }
   }
 }
@@ -153,9 +455,12 @@ fn square_all(field: Field, count: Size, edit points: [u64]) {
 // The sum of the words for which the mask has a bit.
 fn picked(words: [u64], mask: u64) -> u64 {
   require words.size <= 64
+  claim result == pick(words, mask, words.size)
 
   var sum: u64 = 0
   for i in 0..words.size {
+    invariant sum == pick(words, mask, i)
+
     sum ^= if (mask >> i) & 1 == 1 { words[i] } else { 0 }
   }
 

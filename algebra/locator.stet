@@ -31,7 +31,7 @@ pub fn shortest_recurrence(field: Field, syndrome: [u64], length: ProofOnly<Int>
   spec m = field.degree
   require syndrome.size <= 2 * max_rank
   proved require all_fit(syndrome, m)
-  claim if result is some(found) { 2 * found.rank <= syndrome.size }
+  claim if result is some(found) { 2 * found.rank <= syndrome.size and all_fit(found.terms, m) }
   claim if result is some(found) {
     is_recurrence(m, syndrome, found.terms, found.rank, syndrome.size - 1)
       and not has_error(m, length, syndrome, syndrome.size, found.rank - 1)

@@ -153,7 +153,7 @@ proof fn one_more_pair(
   }
 }
 
-proof fn syndrome_of_pairs(
+pub proof fn syndrome_of_pairs(
   m: Degree,
   locators: [u64],
   values: [u64],

@@ -549,3 +549,34 @@ pub proof fn only_zeros_cancel(m: Degree, locators: [u64], values: [u64], from: 
     only_zeros_cancel(m, locators, values, from, last)
   }
 }
+
+pub proof fn only_one_solution(m: Degree, locators: [u64], a: [u64], b: [u64]) {
+  spec count = locators.size
+
+  require all_fit(locators, m),
+    are_independent(locators),
+    a.size == b.size == count,
+    all_fit(a, m),
+    all_fit(b, m)
+  require every j in 0..count {
+    moore_sum(m, locators, a, j, count) == moore_sum(m, locators, b, j, count)
+  }
+
+  claim a == b
+
+  sum = range_list(0, count).map(l => nth(a, l) ^ nth(b, l))
+  prove every l in 0..count { fits(sum[l], m) } by { vectors.sum_fits(a[l], b[l], m) }
+  prove every j in 0..count { moore_sum(m, locators, sum, j, count) == 0 } by {
+    moore_sums_add(m, locators, a, b, sum, j, count)
+    vectors.only_equals_cancel(
+      moore_sum(m, locators, a, j, count),
+      moore_sum(m, locators, b, j, count),
+    )
+  }
+
+  only_zeros_cancel(m, locators, sum, 0, count)
+  prove every l in 0..count { a[l] == b[l] } by {
+    prove nth(sum, l) == 0
+    vectors.only_equals_cancel(a[l], b[l])
+  }
+}
