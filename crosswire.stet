@@ -16,7 +16,7 @@ pub module
 
 must not panic
 
-part known_wires, proofs/crosswire
+part known_wires, proofs/crosswire, proofs/known_wires
 
 import ./algebra/erasures
 import ./algebra/field { Field }
@@ -28,10 +28,13 @@ import ./grid/damage { Damage, flips_are_symbols }
 import ./grid/transpose { append_columns, is_appended, is_transposed, transpose }
 import ./grid/wires { smallest_cover }
 import ./grid/words { Lanes, low_bits }
+import ./theory/allowance { has_rank_off, is_findable, is_inside, is_rest, row_off, struck_out }
 import ./theory/decoding { Diagnosis, Shape }
 import ./theory/encoding { are_checks, syndrome_of }
 import ./theory/ranks { Factors }
-import ./theory/syndromes { check_sum, units }
+import ./theory/ring { Degree }
+import ./theory/spans { all_lie_in, lies_in }
+import ./theory/syndromes { check_sum, is_syndrome, units }
 import ./theory/vectors { all_fit, clear_by, column_in, first_bits, fits, nth, unit, without_bit }
 
 pub type Wires = wires.Wires

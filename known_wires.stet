@@ -49,7 +49,14 @@ pub fn Code.decode_known(
   repair
 }
 
+// How many other wires may be broken, when these are known.
+pub spec fn Code.allowance(self, known: Wires) -> Int { (2 * @strength - known.count()) / 2 }
+
 fn Code.check_known(self, known: Wires) fails BadWires {
+  claim if succeeds {
+    is_inside(known, @rows, @columns) and known.count() <= 2 * @strength
+  }
+
   (rows, columns) = (known.rows & ~low_bits(@rows), known.columns & ~low_bits(@columns))
   if rows != 0 { fail :row_outside(rows.trailing_zeros()) }
   if columns != 0 { fail :column_outside(columns.trailing_zeros()) }
@@ -59,6 +66,7 @@ fn Code.check_known(self, known: Wires) fails BadWires {
 fn Code.repair_known(self, edit grid: [u64], known: Wires, accept: Accept) -> Repair
     fails TooDamaged {
   require grid.size == @rows
+  proved require is_inside(known, @rows, @columns) and known.count() <= 2 * @strength
 
   var bits = [u64(0); max_side]
   match @find_bits_knowing(known, grid, edit bits[..@rows]) {
@@ -91,34 +99,83 @@ fn smallest_cover_off(known: Wires, bits: [u64]) -> Wires {
 // If the grid can be corrected, this writes the bits that are wrong in each row.
 fn Code.find_bits_knowing(self, known: Wires, grid: [u64], edit bits: [u64]) -> Diagnosis {
   require grid.size == @rows, bits.size == @rows
+  proved require is_inside(known, @rows, @columns) and known.count() <= 2 * @strength
+  claim (result is :sound) == @is_valid(grid)
+  claim if result is :correctable { @are_allowed_bits(known, grid, bits) }
+  claim every real: List<u64> {
+    if @are_allowed_bits(known, grid, real) and result is not :sound {
+      result is :correctable and bits == real
+    }
+  }
 
-  if not @is_tall() { return @diagnose_knowing(known, grid, edit bits) }
-  var symbols = [u64(0); max_side], error = [u64(0); max_side]
-  @read_columns(grid, edit symbols[..@columns])
-  turned = Wires { rows: known.columns, columns: known.rows }
-  diagnosis = @diagnose_knowing(turned, symbols[..@columns], edit error[..@columns])
-  if diagnosis is :correctable { transpose(error[..@columns], edit bits) }
+  claim never panics
+
+  diagnosis = if @is_tall() {
+    @diagnose_columns(known, grid, edit bits)
+  } else {
+    @diagnose_knowing(known, grid, edit bits)
+  }
+
+  proof if diagnosis is :correctable { allowed_bits_are_an_error(self, known, grid, bits) }
+  prove every real: List<u64> {
+    if @are_allowed_bits(known, grid, real) and diagnosis is not :sound {
+      diagnosis is :correctable and bits == real
+    }
+  } by {
+    allowed_bits_are_an_error(self, known, grid, real)
+    symbols_set_the_bits(self, bits, real)
+  }
+
   diagnosis
 }
+
+fn Code.diagnose_columns(self, known: Wires, grid: [u64], edit bits: [u64]) -> Diagnosis {
+  require grid.size == @rows, bits.size == @rows
+  proved require @is_tall() and is_inside(known, @rows, @columns) and known.count() <= 2 * @strength
+  claim @is_diagnosis(turned_wires(known), @symbols(grid), result, @symbols(bits))
+  claim if result is :correctable { all_fit(bits, @columns) }
+
+  var symbols = [u64(0); max_side], error = [u64(0); max_side]
+  @read_columns(grid, edit symbols[..@columns])
+  diagnosis = @diagnose_knowing(turned_wires(known), symbols[..@columns], edit error[..@columns])
+  if diagnosis is :correctable {
+    transpose(error[..@columns], edit bits)
+    proof symbols_turn_back(self, error[..@columns], bits)
+  }
+
+  diagnosis
+}
+
+fn turned_wires(known: Wires) -> Wires { Wires { rows: known.columns, columns: known.rows } }
 
 // Looks for the one error that leaves a codeword when it's taken from `word`, and whose rank off
 // the known wires is within the allowance. `error` holds it if the result is :correctable.
 fn Code.diagnose_knowing(self, known: Wires, word: [u64], edit error: [u64]) -> Diagnosis {
+  spec m = @shape().degree
   require error.size == word.size <= max_side
+  proved require word.size == @shape().length
+    and is_inside(known, word.size, m)
+    and known.count() <= 2 * @strength
+  claim @is_diagnosis(known, word, result, error)
+  claim never panics
 
   var syndrome = [u64(0); max_side]
   count = 2 * @strength
   if @inner.is_sound(word, edit syndrome[..count]) { return :sound }
+  prove every real: List<u64> {
+    if @is_allowed_error(known, word, real) { is_findable(m, known, syndrome[..count], real) }
+  }
+
   if not erasures.find_off_columns(@inner.field(), known, syndrome[..count], edit error) {
     return :hopeless
   }
 
-  if @inner.is_sound_without(error, word, edit syndrome[..count]) { return :correctable }
-  if known.columns == 0 { return :hopeless }
-
-  var rest = [u64(0); max_side]
-  erasures.find_on_columns(@inner.field(), known.columns, syndrome[..count], edit rest[..word.size])
-  for i in 0..word.size { error[i] ^= rest[i] }
+  if known.columns != 0 { @add_known_columns(known, word, edit error) }
+  prove every real: List<u64> {
+    if @is_allowed_error(known, word, real) { error == real }
+  } by {
+    no_wires_strike_nothing(real)
+  }
 
   if @inner.is_sound_without(error, word, edit syndrome[..count]) {
     :correctable
@@ -127,8 +184,51 @@ fn Code.diagnose_knowing(self, known: Wires, word: [u64], edit error: [u64]) -> 
   }
 }
 
+// Completes an error, given its part that's off the known columns.
+fn Code.add_known_columns(self, known: Wires, word: [u64], edit error: [u64]) {
+  spec m = @shape().degree
+  require error.size == word.size <= max_side
+  proved require word.size == @shape().length
+    and known.columns != 0
+    and fits(known.columns, m)
+    and known.count() <= 2 * @strength
+  proved require all_fit(error, m) and has_rank_off(known, error, m, @allowance(known))
+  claim all_fit(error, m) and has_rank_off(known, error, m, @allowance(known))
+  claim every real: List<u64> {
+    if @is_allowed_error(known, word, real)
+        and old error == struck_out(Wires { columns: known.columns }, real) {
+      error == real
+    }
+  }
+
+  var syndrome = [u64(0); max_side], added = [u64(0); max_side]
+  count = 2 * @strength
+  _ = @inner.is_sound_without(error, word, edit syndrome[..count])
+  erasures.find_on_columns(
+    @inner.field(),
+    known.columns,
+    syndrome[..count],
+    edit added[..word.size],
+  )
+  for i in 0..word.size { error[i] ^= added[i] }
+
+  proof known_columns_add_no_rank(known, old error, added[..word.size], error, m, @allowance(known))
+  prove every real: List<u64> {
+    if @is_allowed_error(known, word, real)
+        and old error == struck_out(Wires { columns: known.columns }, real) {
+      error == real
+    }
+  } by {
+    prove added[..word.size]
+      == part_on_columns(@shape(), known.columns, word, real, old error, syndrome[..count])
+  }
+}
+
 // Writes a word's syndrome, and returns whether that's 0.
 fn Inner.is_sound(self, word: [u64], edit syndrome: [u64]) -> Bool {
+  proved require word.size == @shape().length and syndrome.size == 2 * @shape().strength
+  claim is_syndrome(@shape().degree, word, syndrome) and result == @shape().has_codeword(word)
+
   match self {
     :small(code) => code.write_syndrome(word, edit syndrome)
     :light(code) => code.write_syndrome(word, edit syndrome)
@@ -140,15 +240,30 @@ fn Inner.is_sound(self, word: [u64], edit syndrome: [u64]) -> Bool {
 
 // The same, for the word with an error taken from it.
 fn Inner.is_sound_without(self, error: [u64], word: [u64], edit syndrome: [u64]) -> Bool {
+  spec m = @shape().degree
   require error.size == word.size <= max_side
+  proved require word.size == @shape().length and syndrome.size == 2 * @shape().strength
+  claim all_fit(syndrome, m) and is_syndrome_without(m, error, word, syndrome)
+  claim result == have_same_syndrome(@shape(), word, error)
 
   var corrected = [u64(0); max_side]
   for i in 0..word.size { corrected[i] = word[i] ^ error[i] }
+
+  spec sum = corrected[..word.size]
+  prove every j in 0..syndrome.size {
+    check_sum(m, sum, j) == check_sum(m, word, j) ^ check_sum(m, error, j)
+      and (check_sum(m, sum, j) == 0) == (check_sum(m, word, j) == check_sum(m, error, j))
+  } by {
+    syndromes.check_sums_add(m, word, error, sum, j)
+    vectors.only_equals_cancel(check_sum(m, word, j), check_sum(m, error, j))
+  }
 
   @is_sound(corrected[..word.size], edit syndrome)
 }
 
 fn Inner.field(self) -> read Field {
+  claim result.degree == @shape().degree
+
   match self {
     :small(code) => code.field
     :light(code) => code.field

@@ -190,6 +190,8 @@ pub fn Gabidulin.diagnose(self, word: [u64], edit error: [u64]) -> Diagnosis {
 
 pub fn Gabidulin.write_syndrome(self, word: [u64], edit syndrome: [u64]) {
   require word.size == @length, syndrome.size == 2 * @strength
+  claim is_syndrome(@shape().degree, word, syndrome)
+  claim never panics
 
   var offsets = [u64(0); max_checks]
   if not @find_offsets(word, edit offsets) { return syndrome.fill(0) }

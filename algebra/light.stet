@@ -7,7 +7,7 @@ import ../theory/encoding {
   are_checks, are_weights, identity, identity_row, is_generator, rows_cancel, tail_sum, units_from,
 }
 import ../theory/ring { Degree }
-import ../theory/syndromes { check_sum, units }
+import ../theory/syndromes { check_sum, is_syndrome, units }
 import ./degree64
 import ./field { Field }
 import ./gabidulin { Length, canceling_checks, generator_matrix, weights }
@@ -139,6 +139,8 @@ inline fn Light.checks(self, data: [u64]) -> Lanes {
 
 pub simd fn Light.write_syndrome(self, word: [u64], edit syndrome: [u64]) {
   proved require word.size == @shape().length and syndrome.size == 2 * @shape().strength
+  claim is_syndrome(@shape().degree, word, syndrome)
+  claim never panics
 
   words.copy_first(@syndrome(word), edit syndrome)
 }

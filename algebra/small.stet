@@ -12,7 +12,7 @@ import ../theory/polynomials
 import ../theory/ranks { Factors }
 import ../theory/recurrences { value_at }
 import ../theory/ring { Degree, square, times }
-import ../theory/syndromes { check_sum, units }
+import ../theory/syndromes { check_sum, is_syndrome, units }
 import ../theory/vectors { all_fit, first_bits, fits, nth, pick }
 import ./field { Field }
 import ./gabidulin { Length }
@@ -195,6 +195,8 @@ pub Small is FactoringCode {
 
 pub fn Small.write_syndrome(self, word: [u64], edit syndrome: [u64]) {
   proved require word.size == @shape().length and syndrome.size == 2 * @shape().strength
+  claim is_syndrome(@shape().degree, word, syndrome)
+  claim never panics
 
   packed = @syndrome(word)
   for j in 0..syndrome.size { syndrome[j] = item(packed, j) }

@@ -94,6 +94,19 @@ pub proof fn moore_sums_add(
   moore_sums_combine(m, locators, a, 1, b, sum, j, count)
 }
 
+pub proof fn check_sums_add(m: Degree, a: [u64], b: [u64], sum: [u64], j: Int) {
+  require a.size == b.size == sum.size, every i in 0..sum.size { sum[i] == a[i] ^ b[i] }
+  claim check_sum(m, sum, j) == check_sum(m, a, j) ^ check_sum(m, b, j)
+
+  prove every i in 0..sum.size {
+    first_bits(sum[i], m) == first_bits(a[i], m) ^ first_bits(b[i], m)
+  } by {
+    vectors.first_bits_add(a[i], b[i], m)
+  }
+
+  moore_sums_add(m, units(), a, b, sum, j, sum.size)
+}
+
 // A sum of `skipped + count` terms, whose last `count` are those of another sum.
 pub proof fn moore_sums_join(
   m: Degree,
