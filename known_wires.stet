@@ -38,68 +38,221 @@ pub fn Code.decode_known(
 ) -> Repair fails BadWires | TooDamaged {
   require grid.size == @rows, data.size == @data_rows
 
-  @check_known(known)
-  if known.count() == 0 {
-    broken = @decode(edit grid, edit data, accept)
-    return Repair { wires: broken, new_wires: broken }
+  // A bad set is refused whatever the grid holds, for the first of these reasons that applies.
+  claim (fails BadWires(_)) == not @can_use(known)
+  claim if fails BadWires(reason) {
+    match reason {
+      :row_outside(row) => is_lowest_outside(known.rows, @rows, row)
+      :column_outside(column) =>
+        fits(known.rows, @rows) and is_lowest_outside(known.columns, @columns, column)
+      :too_many(count, limit) =>
+        is_inside(known, @rows, @columns) and count == known.count() and limit == 2 * @strength
+    }
   }
+
+  // Otherwise it succeeds exactly when a valid grid is within the allowance, and restores that.
+  claim every stored: List<u64> {
+    if @can_use(known) and @is_within_allowance(known, stored, old grid, accept) {
+      succeeds and @is_same(grid, stored)
+    }
+  } by {
+    unfold @is_only_answer(known, grid, old grid, accept)
+    unfold @has_no_answer(known, old grid, accept)
+  }
+
+  claim if succeeds {
+    @is_within_allowance(known, grid, old grid, accept) and @stores(data, grid)
+  }
+
+  claim if fails { grid == old grid and data == old data }
+  claim @has_same_spare_bits(old grid, grid)
+
+  claim if succeeds { is_best_addition(Wires {}, result.wires, old grid, grid) }
+  claim if succeeds { is_best_addition(known, result.new_wires, old grid, grid) }
+  claim if succeeds {
+    result.new_wires.rows & known.rows == 0 and result.new_wires.columns & known.columns == 0
+  } by {
+    best_addition_is_new(known, result.new_wires, old grid, grid)
+  }
+
+  claim if succeeds and accept is :few_wires { result.new_wires.count() <= @allowance(known) }
+  claim never allocates
+  claim never panics
+  claim terminates
+
+  @check_known(known)
+  if known == Wires {} { return @decode_unaided(edit grid, edit data, accept) }
 
   repair = @repair_known(edit grid, known, accept)
   @load_data(grid, edit data)
   repair
 }
 
+pub spec fn Code.can_use(self, known: Wires) -> Bool {
+  is_inside(known, @rows, @columns) and known.count() <= 2 * @strength
+}
+
+// Whether this is the mask's lowest bit from `side` up.
+pub spec fn is_lowest_outside(mask: u64, side: Int, wire: Int) -> Bool {
+  wire >= side and has_bit(mask, wire) and every lower in side..wire { not has_bit(mask, lower) }
+}
+
 // How many other wires may be broken, when these are known.
 pub spec fn Code.allowance(self, known: Wires) -> Int { (2 * @strength - known.count()) / 2 }
 
+// Whether `stored` is valid, and `grid` is that with any damage on the known wires, and other
+// damage of a kind that `accept` allows.
+pub spec fn Code.is_within_allowance(
+  self,
+  known: Wires,
+  stored: [u64],
+  grid: [u64],
+  accept: Accept,
+) -> Bool {
+  opaque
+
+  @is_valid(stored)
+    and ((any others: Wires {
+      others.count() <= @allowance(known) and @differs_only_on(known.union(others), stored, grid)
+    }) or (accept is :low_rank and @is_near_off(known, stored, grid)))
+}
+
+// Whether their difference, with the known wires struck out, has a rank within the allowance.
+pub spec fn Code.is_near_off(self, known: Wires, stored: [u64], grid: [u64]) -> Bool {
+  has_rank_off(known, @difference(stored, grid), @columns, @allowance(known))
+}
+
+pub spec fn Code.difference(self, a: [u64], b: [u64]) -> [u64] {
+  opaque
+
+  claim result.size == a.size and all_fit(result, @columns)
+  claim every row in 0..a.size { result[row] == first_bits(a[row] ^ nth(b, row), @columns) }
+
+  range_list(0, a.size).map(row => first_bits(nth(a, row) ^ nth(b, row), @columns))
+}
+
+// Whether the known wires and the added ones cover the bits that differ, no fewer added ones would,
+// and no set that's as small has another row.
+pub spec fn is_best_addition(known: Wires, added: Wires, before: [u64], after: [u64]) -> Bool {
+  opaque
+
+  explains(known.union(added), before, after) and every other: Wires {
+    if explains(known.union(other), before, after) {
+      added.count() < other.count()
+        or (added.count() == other.count() and other.has_only_rows_of(added))
+    }
+  }
+}
+
 fn Code.check_known(self, known: Wires) fails BadWires {
+  if lowest_outside(known.rows, @rows) is some(row) { fail :row_outside(row) }
+  if lowest_outside(known.columns, @columns) is some(column) { fail :column_outside(column) }
+  if known.count() > 2 * @strength { fail :too_many(known.count(), 2 * @strength) }
+}
+
+fn lowest_outside(mask: u64, side: Side) -> Int? {
+  claim (result is none) == fits(mask, side)
+  claim if result is some(wire) { is_lowest_outside(mask, side, wire) }
+
+  outside = mask & ~low_bits(side)
+  proof vectors.first_bits_by_mask(mask, side)
+  prove every k in 0..64 { has_bit(outside, k) == (k >= side and has_bit(mask, k)) }
+  if outside == 0 { none } else { outside.trailing_zeros() }
+}
+
+// With no known wires, `decode` gives the answer sooner.
+fn Code.decode_unaided(self, edit grid: [u64], edit data: [u64], accept: Accept) -> Repair
+    fails TooDamaged {
+  require grid.size == @rows, data.size == @data_rows
   claim if succeeds {
-    is_inside(known, @rows, @columns) and known.count() <= 2 * @strength
+    @is_known_repair(Wires {}, old grid, grid, result, accept) and @stores(data, grid)
   }
 
-  (rows, columns) = (known.rows & ~low_bits(@rows), known.columns & ~low_bits(@columns))
-  if rows != 0 { fail :row_outside(rows.trailing_zeros()) }
-  if columns != 0 { fail :column_outside(columns.trailing_zeros()) }
-  if known.count() > 2 * @strength { fail :too_many(known.count(), 2 * @strength) }
+  claim if fails {
+    grid == old grid and data == old data and @has_no_answer(Wires {}, grid, accept)
+  }
+
+  prove every stored: List<u64> {
+    @is_within_allowance(Wires {}, stored, grid, accept) == @is_within_reach(stored, grid, accept)
+  } by {
+    no_wires_change_nothing(self, stored, grid, accept)
+  }
+
+  proof unfold @has_no_answer(Wires {}, grid, accept)
+  broken = @decode(edit grid, edit data, accept)
+  proof {
+    repair_is_best_addition(old grid, grid, broken)
+    prove @differs_only_on(broken, grid, old grid)
+    no_wires_change_nothing(self, grid, old grid, accept)
+    unfold @is_only_answer(Wires {}, grid, old grid, accept)
+  }
+
+  Repair { wires: broken, new_wires: broken }
 }
 
 fn Code.repair_known(self, edit grid: [u64], known: Wires, accept: Accept) -> Repair
     fails TooDamaged {
   require grid.size == @rows
-  proved require is_inside(known, @rows, @columns) and known.count() <= 2 * @strength
+  proved require @can_use(known)
+  claim if succeeds { @is_known_repair(known, old grid, grid, result, accept) }
+  claim if fails { grid == old grid and @has_no_answer(known, grid, accept) }
+  claim never panics
 
-  var bits = [u64(0); max_side]
-  match @find_bits_knowing(known, grid, edit bits[..@rows]) {
-    :sound => return Repair { wires: Wires {}, new_wires: Wires {} }
-    :hopeless => fail TooDamaged {}
-    :correctable => {}
+  var found = [u64(0); max_side]
+  diagnosis = @find_bits_knowing(known, grid, edit found[..@rows])
+  if diagnosis is :hopeless {
+    proof no_bits_give_no_answer(self, known, grid, accept)
+    fail TooDamaged {}
   }
 
-  new_wires = smallest_cover_off(known, bits[..@rows])
+  if diagnosis is :sound {
+    proof valid_grid_is_the_answer(self, known, grid, accept)
+    return Repair { wires: Wires {}, new_wires: Wires {} }
+  }
+
+  bits = found[..@rows]
+  new_wires = smallest_cover_off(known, bits)
+  proof unfold @are_only_bits(known, grid, bits)
+  proof only_bits_settle_it(self, known, grid, bits, new_wires, accept)
   if accept is :few_wires and known.count() + 2 * new_wires.count() > 2 * @strength {
     fail TooDamaged {}
   }
 
+  broken = smallest_cover(bits)
+  proof {
+    allowed_bits_are_an_answer(self, known, grid, bits, new_wires, accept)
+    best_cover_is_best_addition(known, new_wires, grid, bits)
+    no_wires_strike_nothing(bits)
+    unfold is_best_cover(broken, bits)
+    best_cover_is_best_addition(Wires {}, broken, grid, bits)
+  }
+
   for row in 0..@rows { grid[row] ^= bits[row] }
 
-  Repair { wires: smallest_cover(bits[..@rows]), new_wires }
+  prove grid == flipped(old grid, bits)
+  Repair { wires: broken, new_wires }
 }
 
 fn smallest_cover_off(known: Wires, bits: [u64]) -> Wires {
   require bits.size <= max_side
+  claim is_best_cover(result, struck_out(known, bits))
 
   var rest = [u64(0); max_side]
   for row in 0..bits.size {
+    invariant every done in 0..row { rest[done] == row_off(known, done, bits[done]) }
+
+    proof unfold row_off(known, row, bits[row])
     rest[row] = if known.has_row(row) { 0 } else { bits[row] & ~known.columns }
   }
 
+  prove rest[..bits.size] == struck_out(known, bits)
   smallest_cover(rest[..bits.size])
 }
 
 // If the grid can be corrected, this writes the bits that are wrong in each row.
 fn Code.find_bits_knowing(self, known: Wires, grid: [u64], edit bits: [u64]) -> Diagnosis {
   require grid.size == @rows, bits.size == @rows
-  proved require is_inside(known, @rows, @columns) and known.count() <= 2 * @strength
+  proved require @can_use(known)
   claim (result is :sound) == @is_valid(grid)
   claim if result is :correctable { @are_allowed_bits(known, grid, bits) }
   claim every real: List<u64> {
@@ -131,7 +284,7 @@ fn Code.find_bits_knowing(self, known: Wires, grid: [u64], edit bits: [u64]) -> 
 
 fn Code.diagnose_columns(self, known: Wires, grid: [u64], edit bits: [u64]) -> Diagnosis {
   require grid.size == @rows, bits.size == @rows
-  proved require @is_tall() and is_inside(known, @rows, @columns) and known.count() <= 2 * @strength
+  proved require @is_tall() and @can_use(known)
   claim @is_diagnosis(turned_wires(known), @symbols(grid), result, @symbols(bits))
   claim if result is :correctable { all_fit(bits, @columns) }
 

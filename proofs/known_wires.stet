@@ -2,27 +2,6 @@
 
 part of crosswire
 
-spec fn sum_of(a: [u64], b: [u64], width: Int) -> [u64] {
-  opaque
-
-  claim result.size == a.size and all_fit(result, width)
-  claim every i in 0..a.size { result[i] == first_bits(a[i] ^ nth(b, i), width) }
-
-  range_list(0, a.size).map(i => first_bits(nth(a, i) ^ nth(b, i), width))
-}
-
-proof fn bits_of_difference(a: [u64], b: [u64], width: Int) {
-  require a.size == b.size
-  claim every r in 0..a.size {
-    every c in 0..64 {
-      has_bit(sum_of(a, b, width)[r], c) == (c < width and has_bit(a[r], c) != has_bit(b[r], c))
-    }
-  } by {
-    vectors.bits_of_first_bits(a[r] ^ b[r], width)
-    vectors.bit_of_sum(a[r], b[r], c)
-  }
-}
-
 // Whether an error has the word's syndrome, and is within the allowance off the known wires.
 spec fn Code.is_allowed_error(self, known: Wires, word: [u64], error: [u64]) -> Bool {
   m = @shape().degree
@@ -299,4 +278,409 @@ proof fn symbols_set_the_bits(code: Code, a: [u64], b: [u64]) {
       vectors.same_bits(a[r], b[r])
     }
   }
+}
+
+proof fn bits_of_difference(code: Code, a: [u64], b: [u64]) {
+  require a.size == b.size
+  claim every r in 0..a.size {
+    every c in 0..64 {
+      has_bit(code.difference(a, b)[r], c)
+        == (c < code.columns and has_bit(a[r], c) != has_bit(b[r], c))
+    }
+  } by {
+    vectors.bits_of_first_bits(a[r] ^ b[r], code.columns)
+    vectors.bit_of_sum(a[r], b[r], c)
+  }
+}
+
+proof fn others_cover_the_rest(
+  code: Code,
+  known: Wires,
+  others: Wires,
+  stored: [u64],
+  grid: [u64],
+) {
+  require stored.size == grid.size
+
+  spec rest = struck_out(known, code.difference(stored, grid))
+  claim code.differs_only_on(known.union(others), stored, grid) == others.covers(rest)
+
+  bits_of_difference(code, stored, grid)
+  prove every r in 0..grid.size {
+    every c in 0..64 {
+      has_bit(rest[r], c)
+        == (c < code.columns
+          and has_bit(stored[r], c) != has_bit(grid[r], c)
+          and not has_bit(known.rows, r)
+          and not has_bit(known.columns, c))
+    }
+  }
+}
+
+proof fn few_others_have_low_rank(
+  code: Code,
+  known: Wires,
+  stored: [u64],
+  grid: [u64],
+  accept: Accept,
+) {
+  require grid.size == code.rows, code.is_within_allowance(known, stored, grid, accept)
+  claim code.is_valid(stored) and code.is_near_off(known, stored, grid)
+
+  unfold code.is_within_allowance(known, stored, grid, accept)
+  bits = code.difference(stored, grid)
+  rest = struck_out(known, bits)
+  prove every r in 0..rest.size { fits(rest[r], code.columns) } by {
+    vectors.bits_of_first_bits(bits[r], code.columns)
+    vectors.fits_by_bits(rest[r], code.columns)
+  }
+
+  prove every others: Wires {
+    if others.count() <= code.allowance(known)
+        and code.differs_only_on(known.union(others), stored, grid) {
+      code.is_near_off(known, stored, grid)
+    }
+  } by {
+    others_cover_the_rest(code, known, others, stored, grid)
+    allowance.rest_sets_the_rank(
+      factors_on(others, rest, code.columns),
+      known,
+      bits,
+      code.columns,
+      code.allowance(known),
+    )
+  }
+}
+
+proof fn damage_is_allowed(code: Code, known: Wires, stored: [u64], grid: [u64], accept: Accept) {
+  require grid.size == code.rows, code.is_within_allowance(known, stored, grid, accept)
+  claim stored.size == grid.size
+    and code.are_allowed_bits(known, grid, code.difference(stored, grid))
+
+  few_others_have_low_rank(code, known, stored, grid, accept)
+  bits_of_difference(code, stored, grid)
+  flips_add_their_syndrome(code, grid, code.difference(stored, grid), stored)
+  bits_of_flipped(grid, code.difference(stored, grid))
+  flips_add_their_syndrome(
+    code,
+    grid,
+    code.difference(stored, grid),
+    flipped(grid, code.difference(stored, grid)),
+  )
+}
+
+// What `decode_known` claims of the grid and the two sets when it succeeds.
+spec fn Code.is_known_repair(
+  self,
+  known: Wires,
+  before: [u64],
+  after: [u64],
+  repair: Repair,
+  accept: Accept,
+) -> Bool {
+  @is_valid(after)
+    and @has_same_spare_bits(before, after)
+    and @is_within_allowance(known, after, before, accept)
+    and @is_only_answer(known, after, before, accept)
+    and is_best_addition(Wires {}, repair.wires, before, after)
+    and is_best_addition(known, repair.new_wires, before, after)
+    and (accept is :low_rank or repair.new_wires.count() <= @allowance(known))
+}
+
+spec fn Code.is_only_answer(
+  self,
+  known: Wires,
+  answer: [u64],
+  grid: [u64],
+  accept: Accept,
+) -> Bool {
+  opaque
+
+  every stored: List<u64> {
+    if @is_within_allowance(known, stored, grid, accept) { @is_same(answer, stored) }
+  }
+}
+
+// What it claims when the grid is too damaged.
+spec fn Code.has_no_answer(self, known: Wires, grid: [u64], accept: Accept) -> Bool {
+  opaque
+
+  every stored: List<u64> { not @is_within_allowance(known, stored, grid, accept) }
+}
+
+spec fn Code.are_only_bits(self, known: Wires, grid: [u64], bits: [u64]) -> Bool {
+  opaque
+
+  every real: List<u64> {
+    if @are_allowed_bits(known, grid, real) { bits == real }
+  }
+}
+
+proof fn best_cover_is_best_addition(known: Wires, added: Wires, grid: [u64], bits: [u64]) {
+  require grid.size == bits.size, is_best_cover(added, struck_out(known, bits))
+  claim is_best_addition(known, added, grid, flipped(grid, bits))
+
+  (after, rest) = (flipped(grid, bits), struck_out(known, bits))
+  bits_of_flipped(grid, bits)
+  prove every r in 0..grid.size {
+    every c in 0..64 {
+      has_bit(rest[r], c)
+        == (has_bit(grid[r], c) != has_bit(after[r], c)
+          and not has_bit(known.rows, r)
+          and not has_bit(known.columns, c))
+    }
+  }
+
+  prove every other: Wires {
+    explains(known.union(other), grid, after) == other.covers(rest)
+  }
+
+  unfold is_best_cover(added, rest)
+  unfold is_best_addition(known, added, grid, after)
+}
+
+proof fn best_addition_is_new(known: Wires, added: Wires, before: [u64], after: [u64]) {
+  require is_best_addition(known, added, before, after)
+  claim added.rows & known.rows == 0 and added.columns & known.columns == 0
+
+  unfold is_best_addition(known, added, before, after)
+  prove every i in 0..64 { not (has_bit(added.rows, i) and has_bit(known.rows, i)) } by {
+    prove explains(known.union(Wires { ..added, rows: without_bit(added.rows, i) }), before, after)
+  }
+
+  prove every i in 0..64 {
+    not (has_bit(added.columns, i) and has_bit(known.columns, i))
+  } by {
+    prove explains(
+      known.union(Wires { ..added, columns: without_bit(added.columns, i) }),
+      before,
+      after,
+    )
+  }
+
+  vectors.same_bits(added.rows & known.rows, 0)
+  vectors.same_bits(added.columns & known.columns, 0)
+}
+
+proof fn only_bits_settle_it(
+  code: Code,
+  known: Wires,
+  grid: [u64],
+  bits: [u64],
+  added: Wires,
+  accept: Accept,
+) {
+  require grid.size == bits.size == code.rows,
+    code.are_only_bits(known, grid, bits),
+    is_best_cover(added, struck_out(known, bits))
+  claim code.is_only_answer(known, flipped(grid, bits), grid, accept)
+  claim if added.count() > code.allowance(known) { code.has_no_answer(known, grid, :few_wires) }
+
+  unfold code.are_only_bits(known, grid, bits)
+  prove every stored: List<u64> {
+    if code.is_within_allowance(known, stored, grid, accept) {
+      code.is_same(flipped(grid, bits), stored)
+    }
+  } by {
+    damage_is_allowed(code, known, stored, grid, accept)
+    prove bits == code.difference(stored, grid)
+    bits_of_difference(code, stored, grid)
+    bits_of_flipped(grid, bits)
+  }
+
+  prove every stored: List<u64> {
+    if code.is_within_allowance(known, stored, grid, :few_wires) {
+      added.count() <= code.allowance(known)
+    }
+  } by {
+    damage_is_allowed(code, known, stored, grid, :few_wires)
+    prove bits == code.difference(stored, grid)
+    prove every others: Wires {
+      if code.differs_only_on(known.union(others), stored, grid) { added.count() <= others.count() }
+    } by {
+      others_cover_the_rest(code, known, others, stored, grid)
+      unfold is_best_cover(added, struck_out(known, bits))
+    }
+
+    unfold code.is_within_allowance(known, stored, grid, :few_wires)
+  }
+
+  unfold code.is_only_answer(known, flipped(grid, bits), grid, accept)
+  unfold code.has_no_answer(known, grid, :few_wires)
+}
+
+proof fn allowed_bits_are_an_answer(
+  code: Code,
+  known: Wires,
+  grid: [u64],
+  bits: [u64],
+  added: Wires,
+  accept: Accept,
+) {
+  require code.are_allowed_bits(known, grid, bits), is_best_cover(added, struck_out(known, bits))
+  require accept is :low_rank or added.count() <= code.allowance(known)
+  claim code.is_within_allowance(known, flipped(grid, bits), grid, accept)
+  claim code.has_same_spare_bits(grid, flipped(grid, bits))
+
+  after = flipped(grid, bits)
+  prove every r in 0..grid.size { code.difference(after, grid)[r] == bits[r] } by {
+    prove after[r] ^ grid[r] == bits[r]
+  }
+
+  prove code.difference(after, grid) == bits
+  others_cover_the_rest(code, known, added, after, grid)
+  unfold is_best_cover(added, struck_out(known, bits))
+  unfold code.is_within_allowance(known, after, grid, accept)
+  prove code.has_same_spare_bits(grid, after) by {
+    bits_of_flipped(grid, bits)
+    bits_of_difference(code, after, grid)
+  }
+}
+
+// With no known wires, the allowance is just the strength.
+proof fn no_wires_change_nothing(code: Code, stored: [u64], grid: [u64], accept: Accept) {
+  require grid.size == code.rows
+  claim code.is_within_allowance(Wires {}, stored, grid, accept)
+    == code.is_within_reach(stored, grid, accept)
+
+  unfold code.is_within_allowance(Wires {}, stored, grid, accept)
+  prove every others: Wires { Wires {}.union(others) == others }
+  if stored.size == grid.size { no_wires_keep_the_rank(code, stored, grid) }
+}
+
+proof fn no_wires_keep_the_rank(code: Code, stored: [u64], grid: [u64]) {
+  require stored.size == grid.size
+  claim code.is_near_off(Wires {}, stored, grid) == code.is_near(stored, grid)
+
+  (bits, width) = (code.difference(stored, grid), code.columns)
+  no_wires_strike_nothing(bits)
+  prove every damage: Factors {
+    is_rest(damage, Wires {}, bits, width) == damage.separates(width, grid, stored)
+  } by {
+    prove every r in 0..grid.size {
+      (bits[r] == damage.symbol(r))
+        == (first_bits(grid[r], width) == first_bits(stored[r], width) ^ damage.symbol(r))
+    } by {
+      vectors.term_changes_sides(
+        first_bits(stored[r], width),
+        first_bits(grid[r], width),
+        damage.symbol(r),
+      )
+    }
+  }
+
+  unfold has_rank_off(Wires {}, bits, width, code.strength)
+  unfold code.is_near(stored, grid)
+}
+
+proof fn repair_is_best_addition(before: [u64], after: [u64], broken: Wires) {
+  require explains(broken, before, after),
+    every other: Wires {
+      if explains(other, before, after) { is_preferred(broken, other) }
+    }
+
+  claim is_best_addition(Wires {}, broken, before, after)
+
+  prove every others: Wires { Wires {}.union(others) == others }
+
+  unfold is_best_addition(Wires {}, broken, before, after)
+}
+
+proof fn no_bits_give_no_answer(code: Code, known: Wires, grid: [u64], accept: Accept) {
+  require grid.size == code.rows,
+    every bits: List<u64> { not code.are_allowed_bits(known, grid, bits) }
+  claim code.has_no_answer(known, grid, accept)
+
+  prove every stored: List<u64> { not code.is_within_allowance(known, stored, grid, accept) } by {
+    damage_is_allowed(code, known, stored, grid, accept)
+  }
+
+  unfold code.has_no_answer(known, grid, accept)
+}
+
+// Its parts on and off the known wires have the same syndrome and low ranks, so they cancel.
+proof fn only_zero_has_no_syndrome(shape: Shape, known: Wires, error: [u64], rank: Int) {
+  require shape.is_valid(),
+    error.size == shape.length,
+    all_fit(error, shape.degree),
+    shape.has_codeword(error)
+  require has_rank_off(known, error, shape.degree, rank),
+    rank >= 0,
+    known.count() + rank <= 2 * shape.strength
+  claim every i in 0..error.size { error[i] == 0 }
+
+  (m, off) = (shape.degree, struck_out(known, error))
+  on = flipped(error, off)
+  bits_of_flipped(error, off)
+  prove every i in 0..on.size { fits(on[i], m) } by {
+    vectors.bits_of_first_bits(error[i], m)
+    vectors.fits_by_bits(on[i], m)
+  }
+
+  part = factors_on(known, on, m)
+  unfold has_rank_off(known, error, m, rank)
+  prove every rest: Factors {
+    if rest.count() <= rank and is_rest(rest, known, error, m) { on == off }
+  } by {
+    prove every j in 0..part.count() + rest.count() { part.item(m, j) == rest.item(m, j) } by {
+      ranks.syndrome_of_pairs(m, part.locators, part.values, on, j, part.count())
+      ranks.syndrome_of_pairs(m, rest.locators, rest.values, off, j, rest.count())
+      syndromes.check_sums_add(m, error, off, on, j)
+      prove j < 2 * shape.strength
+      prove check_sum(m, error, j) == 0
+      only_zero_adds_nothing(check_sum(m, error, j), check_sum(m, off, j))
+    }
+
+    ranks.syndrome_tells_errors_apart(m, error.size, part, rest)
+  }
+
+  prove every i in 0..error.size { error[i] == 0 } by {
+    prove on[i] == off[i]
+    only_zero_adds_nothing(error[i], off[i])
+  }
+}
+
+proof fn valid_grid_has_no_wrong_bits(code: Code, known: Wires, grid: [u64], bits: [u64]) {
+  require code.can_use(known), code.is_valid(grid), code.are_allowed_bits(known, grid, bits)
+  claim every r in 0..code.rows {
+    every c in 0..code.columns { not has_bit(bits[r], c) }
+  } by {
+    (i, k) = if code.is_tall() { (c, r) } else { (r, c) }
+    prove not has_bit(code.symbols(bits)[i], k)
+  }
+
+  allowed_bits_are_an_error(code, known, grid, bits)
+  only_zero_has_no_syndrome(
+    code.shape(),
+    code.by_symbol(known),
+    code.symbols(bits),
+    code.allowance(known),
+  )
+}
+
+// No other valid grid is within the allowance of a valid one.
+proof fn valid_grid_is_the_answer(code: Code, known: Wires, grid: [u64], accept: Accept) {
+  require code.can_use(known), code.is_valid(grid)
+  claim code.is_known_repair(
+    known,
+    grid,
+    grid,
+    Repair { wires: Wires {}, new_wires: Wires {} },
+    accept,
+  )
+
+  prove every stored: List<u64> {
+    if code.is_within_allowance(known, stored, grid, accept) { code.is_same(grid, stored) }
+  } by {
+    damage_is_allowed(code, known, stored, grid, accept)
+    valid_grid_has_no_wrong_bits(code, known, grid, code.difference(stored, grid))
+    bits_of_difference(code, stored, grid)
+  }
+
+  prove code.differs_only_on(known.union(Wires {}), grid, grid)
+
+  unfold code.is_within_allowance(known, grid, grid, accept)
+  unfold code.is_only_answer(known, grid, grid, accept)
+  unfold is_best_addition(known, Wires {}, grid, grid)
+  unfold is_best_addition(Wires {}, Wires {}, grid, grid)
 }

@@ -102,6 +102,8 @@ pub proof fn sums_cancel(a: u64, b: u64, both: u64) {
 
 pub proof fn only_equals_cancel(a: u64, b: u64) { claim (a ^ b == 0) == (a == b) }
 
+pub proof fn term_changes_sides(a: u64, b: u64, c: u64) { claim (a ^ b == c) == (b == a ^ c) }
+
 pub proof fn sums_regroup(a: u64, b: u64, c: u64, d: u64) {
   claim (a ^ b) ^ (c ^ d) == (a ^ c) ^ (b ^ d)
 }
