@@ -538,7 +538,7 @@ proof fn allowed_bits_are_an_answer(
 }
 
 // With no known wires, the allowance is just the strength.
-proof fn no_wires_change_nothing(code: Code, stored: [u64], grid: [u64], accept: Accept) {
+internal proof fn no_wires_change_nothing(code: Code, stored: [u64], grid: [u64], accept: Accept) {
   require grid.size == code.rows
   claim code.is_within_allowance(Wires {}, stored, grid, accept)
     == code.is_within_reach(stored, grid, accept)
@@ -683,4 +683,27 @@ proof fn valid_grid_is_the_answer(code: Code, known: Wires, grid: [u64], accept:
   unfold code.is_only_answer(known, grid, grid, accept)
   unfold is_best_addition(known, Wires {}, grid, grid)
   unfold is_best_addition(Wires {}, Wires {}, grid, grid)
+}
+
+// The rule for ties leaves no choice.
+internal proof fn only_one_set_is_best(best: Wires, broken: Wires, before: [u64], after: [u64]) {
+  require is_best_addition(Wires {}, best, before, after), explains(broken, before, after)
+  require every other: Wires {
+    if explains(other, before, after) { is_preferred(broken, other) }
+  }
+
+  claim best == broken
+
+  prove every others: Wires { Wires {}.union(others) == others }
+
+  unfold is_best_addition(Wires {}, best, before, after)
+  prove explains(best, before, after) and explains(Wires {}.union(broken), before, after)
+  prove is_preferred(best, broken) and is_preferred(broken, best)
+  vectors.same_bits(best.rows, broken.rows)
+  prove every c in 0..64 { has_bit(best.columns, c) == has_bit(broken.columns, c) } by {
+    larger = if has_bit(best.columns, c) { best } else { broken }
+    prove explains(Wires { ..larger, columns: without_bit(larger.columns, c) }, before, after)
+  }
+
+  vectors.same_bits(best.columns, broken.columns)
 }
