@@ -36,7 +36,7 @@ import ./moore { is_solution }
 
 const max_checks = 2 * locator.max_rank
 
-// Writes the part of the error that's off the known columns, or returns false if there's no error.
+// Writes the part of the error that's off the known columns, or returns false if it finds none.
 pub fn find_off_columns(field: Field, known: Wires, syndrome: [u64], edit error: [u64]) -> Bool {
   spec m = field.degree
   require known.count() <= syndrome.size <= max_checks, syndrome.size < error.size <= field.degree

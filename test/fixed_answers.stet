@@ -7,7 +7,7 @@ import random { Rng }
 // format may never change, so nor may the first of them.
 const fixed = Digests { grids: 0xd023_6651_0d96_6582, answers: 0xbb41_642b_e8a3_2b58 }
 
-// This is from the first version of `decode_known`, which worked on one element at a time.
+// This is from the first version of `decode_known`.
 const fixed_known_answers: u64 = 0x62f2_63d1_8986_fe78
 
 data Digests { grids: u64 = 0, answers: u64 = 0 }
