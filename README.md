@@ -1,5 +1,5 @@
 # crosswire
-Restores a grid of bits after whole rows and columns go bad together, without being told which ones. It's for memory grids, scanned switch panels and anything else in which one broken wire spoils a whole line. It uses a Gabidulin code, which measures damage by the rank of the error matrix, so a broken wire counts as one error however many bits it spoils.
+Restores a grid of bits after whole rows and columns go bad together, without being told which ones. It's for memory grids, scanned switch panels and anything else in which one broken wire spoils a whole line. It uses a Gabidulin code, which measures damage by the rank of the error matrix, so a broken wire counts as one error however many bits it spoils. If you do [know some of the broken wires](#known-wires), each counts as half.
 
 Add it to a program with `stet add PATH/TO/crosswire local/crosswire`, and then:
 
@@ -25,7 +25,7 @@ fn main() {
 }
 ```
 
-Your program's first `stet release` proves the package's claims again, which takes about three minutes on four cores.
+Your program's first `stet release` proves the package's claims again, which takes three or four minutes on four cores.
 
 demo/main.stet repairs a picture. To see it, run `stet build demo/main.stet -o tmp/demo && tmp/demo`.
 
@@ -38,9 +38,55 @@ A grid is a `u64` for each row, in which bit c is column c. The data is a smalle
 | `code.encode(data, edit grid)` | Writes the data and its checks. It fails if the data has a bit that wouldn't fit. |
 | `code.decode(edit grid, edit data)` | Repairs the grid, writes its data, and returns a smallest set of wires that covers the corrected bits. It fails with `TooDamaged` if no repair on `strength` wires or fewer would do. |
 | `code.decode(edit grid, edit data, :low_rank)` | Also repairs damage on more wires, if its rank is within the strength, such as many rows that were all inverted. See the risk below. |
+| `code.decode_known(edit grid, edit data, known)` | Decodes with a set of wires that you know are bad, and returns `wires` and `new_wires`. It takes `:low_rank` too. See [Known wires](#known-wires). |
+| `Wires {}`, `wires.with_row(r)`, `with_column(c)`, `union(other)` | The empty set, and a set with more wires in it. `r` and `c` have to be from 0 to 63. |
 | `wires.count()`, `has_row(r)`, `has_column(c)` | Read the set. `r` and `c` have to be from 0 to 63. `wires.rows` and `wires.columns` are the same as bit masks. |
 
 The wires explain the bits that were wrong, and needn't be the ones that broke. A stuck column that happens to spoil just one bit is reported as that bit's row.
+
+## Known wires
+A wire that you name costs half as much strength as one that the decoder has to find. With k known wires, the *allowance* is (2 × strength − k) / 2, rounded down, and that many others may be broken too. Here a bank of strength 2 outlives three wires, because they fail one by one:
+
+```stet
+import local/crosswire { Code, Wires }
+
+fn main() {
+  code = Code.new(rows: 8, columns: 8, strength: 2)
+  var bank = [[u64(0); 8]; 3], data = [u64(0); 4]
+  for edit grid in bank { code.encode([0x12, 0x34, 0x56, 0x78], edit grid) }
+
+  var known = Wires {}
+  for age, edit grid in bank {
+    // Row 1 sticks on. Later column 5 is inverted too, and then column 0.
+    grid[1] = 0xff
+    for edit row in grid { row ^= [u64(0), 0b10_0000, 0b10_0001][age] }
+
+    repair = code.decode_known(edit grid, edit data, known) catch e {
+      Log.line("{e}")  // The grid and the data are as they were.
+      continue
+    }
+
+    known = known.union(repair.new_wires)
+    Console.print("{data.map(word => word.hex(2)).join(" ")}, new: {repair.new_wires}")
+  }
+}
+```
+
+It prints the same data three times, with row 1, column 5 and column 0 as the new wires.
+
+- The decode succeeds exactly when a valid grid differs from yours only on the known wires and at most the allowance of others. With `:low_rank`, it's exactly when the difference, with the known wires struck out, has a rank within the allowance.
+- A known wire's bits may be right or wrong. **Naming a sound wire still spends strength,** and the decode doesn't try again without your set. A stray bit is reported as a new row, so if you get those, wait until a wire comes up again before you add it.
+- `repair.wires` is a smallest set that covers every corrected bit. `repair.new_wires` is a smallest set that covers those on no known wire. In each, a tie goes to the set with the most rows.
+- An empty set gives the answer of `decode`, with all its wires new.
+
+It fails with the first of these that applies. `catch BadWires(reason)` and `catch TooDamaged(_)` tell the two types apart.
+
+| Failure | When |
+|-|-|
+| `BadWires.row_outside(row)` | A known row is outside the grid. It names the lowest. |
+| `BadWires.column_outside(column)` | The same, for a column. |
+| `BadWires.too_many(count, limit)` | More wires are known than twice the strength. |
+| `TooDamaged` | No valid grid is within the allowance. Only this one depends on what the grid holds. |
 
 ## Damage beyond the strength
 Heavier damage is usually refused, but it can look like light damage to some other grid, and then a decode returns wrong data. This is how often that happened in 100,000 trials of bench/main.stet, with one wire more than the strength full of noise, and with one stray bit more than the strength:
@@ -58,6 +104,28 @@ Heavier damage is usually refused, but it can look like light damage to some oth
 So at strength 1, a larger grid does little to stop two stray bits from passing for a broken wire. If that matters, raise the strength, or keep a checksum in the data.
 
 **A grid of zeros is valid,** at any strength. One that has lost all its bits, or was never written, decodes as data of zeros with no broken wires. To notice that, use a checksum that isn't 0 for such data.
+
+### With known wires
+**At twice the strength, nothing is left to check with, so every grid decodes.** One more broken wire then gives wrong data, with no failure and no new wire. Retire a bank before its set gets that large, or keep a checksum in the data.
+
+Strictly, that's so when the known wires are all rows of a wide grid, all columns of a tall one, or all of one kind in a square one. A row and a column share a bit, and a shorter wire has fewer, so other sets leave some check bits over. Each of those refuses half of all grids. In a square grid there's only one for each crossing, so two rows and two columns still let one grid in 16 through.
+
+This is how often bench/known_wires.stet got wrong data in 100,000 trials. There was noise on the k known wires, and on two more others than the allowance.
+
+| Grid | Strength | Known wires | k = 0 | 1 | 2 | 3 | 4 | 5 | 6 |
+|-|-:|-|-:|-:|-:|-:|-:|-:|-:|
+| 8 by 8 | 2 | rows | 0.1% | 0.01% | 3% | 0.4% | 99.8% | | |
+| 8 by 8 | 2 | any | 0.1% | 0.02% | 2% | 0.1% | 17% | | |
+| 16 by 16 | 2 | rows | not seen | not seen | 0.02% | not seen | 100% | | |
+| 16 by 16 | 2 | any | not seen | not seen | 0.02% | not seen | 19% | | |
+| 16 by 16 | 2 | rows, with `:low_rank` | 17% | 0.001% | 25% | 0.001% | 100% | | |
+| 64 by 64 | 2 | rows | not seen | not seen | not seen | not seen | 100% | | |
+| 64 by 64 | 2 | any | not seen | not seen | not seen | not seen | 21% | | |
+| 16 by 16 | 3 | rows | not seen | not seen | not seen | not seen | 0.02% | 0.001% | 100% |
+| 16 by 16 | 3 | any | not seen | not seen | not seen | not seen | 0.004% | not seen | 3% |
+| 16 by 16 | 3 | rows, with `:low_rank` | 0.6% | not seen | 1% | not seen | 6% | 0.001% | 100% |
+
+An odd k is safer, since the half unit of strength that's rounded away still checks the answer. With just one wire more than the allowance, an odd k gave no wrong data at all, and an even k gave about as much as above.
 
 ## Speed
 These are from bench/main.stet, on one core of an AMD EPYC with AVX-512. They vary by a tenth or so from run to run.
@@ -80,8 +148,22 @@ A code chooses its method from its shape, and they all give the same answers:
 
 A code's tables take from about 10 KB to 800 KB, depending on its shape.
 
+### With one set of known wires
+These are from bench/known_wires.stet, on the same core. Each is the time for one read, when 4,096 different grids are read over and over with one set. A set needs no preparing and no tables, so nothing is spent on making or changing one.
+
+| Grid | Strength | Undamaged | One known row | A known row and column | Those, and a new wire | Twice the strength, half of them rows |
+|-|-:|-:|-:|-:|-:|-:|
+| 8 by 8 | 2 | 18 ns | 140 ns | 300 ns | 590 ns | 500 ns |
+| 16 by 16 | 2 | 29 ns | 170 ns | 390 ns | 820 ns | 810 ns |
+| 32 by 32 | 4 | 91 ns | 440 ns | 1.0 µs | 2.6 µs | 3.6 µs |
+| 64 by 16 | 2 | 53 ns | 410 ns | 1.7 µs | 3.2 µs | 4.0 µs |
+| 64 by 64 | 4 | 87 ns | 590 ns | 2.1 µs | 6.9 µs | 8.9 µs |
+| 64 by 64 | 31 | 140 ns | 5.8 µs | 11 µs | 24 µs | 170 µs |
+
+So 2,000 reads of 16 by 16 with three broken wires take under 2 ms. A repair with known wires uses one method for every shape (algebra/erasures.stet), which is slower than the shortcuts of `decode`. An empty set does use those.
+
 ## What's proved, and what's tested
-These are proved for every shape and whatever the grid holds, through all three methods and their shortcuts. A *valid* grid is one that meets the code's equations.
+These are proved of `Code.new`, `encode` and `decode`, for every shape and whatever the grid holds, through all three methods and their shortcuts. A *valid* grid is one that meets the code's equations.
 - Damage on no more wires than the strength is always corrected exactly: you get back the grid and the data that you stored. With `:low_rank`, so is any damage whose rank is within the strength.
 - However bad the damage, a decode that succeeds leaves a valid grid, which is the encoding of the data that it writes.
 - A decode that fails leaves the grid and the data untouched. No decode changes a bit beyond the last column.
@@ -90,7 +172,16 @@ These are proved for every shape and whatever the grid holds, through all three 
 - `Code.new` accepts exactly the shapes and strengths above.
 - None of those three calls panics or runs forever, given buffers of the right size. Encoding and decoding never allocate, except perhaps in a JavaScript build, where that isn't checked.
 
-The claims are on those calls in crosswire.stet, and proved.stet has the laws that join `encode` to `decode`, and the one about its default. The mathematics is in theory/, and a module's own lemmas are in the proofs/ folder beside it.
+These are proved of `decode_known`, for every shape, grid and set:
+- If the damage lies on k known wires of the grid and u others, and k + 2u is at most twice the strength, you get back exactly the grid and the data that you stored.
+- With a set that isn't bad, it succeeds exactly when a valid grid is within the allowance, by wires or with `:low_rank` by rank. It restores that grid, which is the encoding of the data that it writes.
+- `wires` covers every corrected bit, and `new_wires` covers those on no known wire. No smaller set would do for either, and ties go to the most rows. No new wire is a known one, and by default there are no more than the allowance.
+- It refuses exactly the bad sets, whatever the grid holds, and gives the reason and the numbers in the table of failures.
+- Any failure leaves the grid and the data untouched, and no bit beyond the last column ever changes.
+- An empty set gives the answer of `decode`, with all its wires new.
+- It never panics or runs forever, given buffers of the right size. It never allocates, with the same exception for JavaScript.
+
+The claims are on those calls, in crosswire.stet and known_wires.stet. proved.stet has the laws that join two calls, and those about the defaults. The mathematics is in theory/, and a module's own lemmas are in the proofs/ folder beside it.
 
 ### Where the proofs stop
 - They're about the source. They trust the compiler and the standard library's claims, and assume that memory doesn't run out.
@@ -99,11 +190,12 @@ The claims are on those calls in crosswire.stet, and proved.stet has the laws th
 
 ### Only tested
 - **The stored format.** The proofs would hold for another Gabidulin code too. tests/format.tests fixes a wide grid and a tall one for each way of encoding, and test/fixed_answers.stet fixes a digest of a grid of every shape at every strength.
-- **That each version of the vector code gives the same answers.** `stet test --scripts` checks that digest, and one of decodes within the strength and beyond it, on the versions for AVX-512, AVX2 and an older x86-64. It skips the first on a processor without AVX-512, and the last without gdb. Nothing has been run on arm64.
+- **That each version of the vector code gives the same answers.** `stet test --scripts` checks that digest, and two of decodes within the strength and beyond it, with known wires and without, on the versions for AVX-512, AVX2 and an older x86-64. It skips the first on a processor without AVX-512, and the last without gdb. Nothing has been run on arm64.
 - **That a shortcut finds the damage that it's for.** One that missed would only cost time.
-- **How a set of wires is printed,** and which reason `Code.new` gives for a refusal.
+- **That every grid decodes with twice the strength known,** or what share of them does. That's tested on every grid of three tiny shapes for a few sets, and on random grids of other shapes.
+- **How a set of wires or a bad set's failure is printed,** and which reason `Code.new` gives for a refusal.
 - **That a program that imports the package can be released.** slow/importer.sh checks that. The gate doesn't run it, so run it after changing a proof, or after `stet prove --prune`.
 
 The rates of wrong data and the speeds above are only measured.
 
-Tests also back up the proofs. They try random damage on every shape at every strength, and every way to break one wire of a few small grids. They compare the field arithmetic and the code's equations with plain versions that work a bit at a time, and the faster methods' answers with the general method's.
+Tests also back up the proofs. They try random damage on every shape at every strength, and every way to break one wire of a few small grids. They compare the field arithmetic and the code's equations with plain versions that work a bit at a time, the faster methods' answers with the general method's, and `decode_known` with a search of every valid grid of some small codes.

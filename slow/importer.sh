@@ -1,7 +1,7 @@
 #!/bin/sh
 # Checks that a program that imports this package can be released. Its release proves the package's
 # claims again, without proofs/found/ and by a shorter search, so they can pass here and fail there.
-# Run this from the project's top after changing a proof. Pass --fresh, which takes about three
+# Run this from the project's top after changing a proof. Pass --fresh, which takes about ten
 # minutes, since a cached proof can hide one that a new search wouldn't find.
 set -eu
 
@@ -12,13 +12,23 @@ cd "$program"
 stet new . tool empty
 stet add "$package" local/crosswire
 
-# The README's example.
-sed -n '/^```stet$/,/^```$/p' "$package/README.md" | grep -v '^```' > src/main.stet
+readme_example() {
+  awk -v wanted="$1" '/^```/ { inside = $0 == "```stet" && ++seen == wanted; next } inside' \
+    "$package/README.md"
+}
+
+readme_example 1 > src/main.stet
 stet release "$@"
 test "$(out/main)" = "row 1, column 5
 12 34 56 78"
 
-# A program that relies on the claims of all three calls, and so on every lemma that those need.
+readme_example 2 > src/main.stet
+stet release "$@"
+test "$(out/main)" = "12 34 56 78, new: row 1
+12 34 56 78, new: column 5
+12 34 56 78, new: column 0"
+
+# A program that relies on the claims of all four calls, and so on every lemma that those need.
 cat > src/main.stet <<'END'
 must only panic explicitly
 
@@ -45,6 +55,28 @@ fn read_back(code: Code, data: [u64], row: Size, noise: u64) -> Bool {
   found == data
 }
 
+fn is_restored(code: Code, data: [u64], noise: u64) -> Bool {
+  require data.size == code.data_rows
+  claim if succeeds { result }
+  claim never panics
+  claim terminates
+
+  var stored = List.filled(code.rows, u64(0)), found = List.filled(code.data_rows, u64(0))
+  code.encode(data, edit stored)
+  var grid = copy stored
+  grid[0] ^= noise
+  grid[2] = noise
+  known = Wires {}.with_row(0).with_row(2)
+  prove code.differs_only_on(known.union(Wires {}), stored, grid)
+  prove code.can_use(known) and code.is_within_allowance(known, stored, grid, :few_wires)
+  _ = code.decode_known(edit grid, edit found, known) catch _ { return false }
+  prove every r in 0..data.size { found[r] == data[r] } by {
+    lemmas.same_bits_are_equal(found[r], data[r])
+  }
+
+  found == data
+}
+
 fn panel_code() -> Code {
   claim succeeds and result.rows == 8 and result.data_rows == 4
   claim never panics
@@ -54,7 +86,8 @@ fn panel_code() -> Code {
 }
 
 fn main() -> u8 {
-  if read_back(panel_code(), [0x12, 0x34, 0x56, 0x78], 1, 0xff) { 0 } else { 1 }
+  data: [u64; 4] = [0x12, 0x34, 0x56, 0x78]
+  if read_back(panel_code(), data, 1, 0xff) and is_restored(panel_code(), data, 0xff) { 0 } else { 1 }
 }
 END
 stet release
