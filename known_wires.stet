@@ -55,9 +55,6 @@ pub fn Code.decode_known(
     if @can_use(known) and @is_within_allowance(known, stored, old grid, accept) {
       succeeds and @is_same(grid, stored)
     }
-  } by {
-    unfold @is_only_answer(known, grid, old grid, accept)
-    unfold @has_no_answer(known, old grid, accept)
   }
 
   claim if succeeds {
@@ -82,8 +79,6 @@ pub fn Code.decode_known(
         has_bit(data[row], column) == (column < @data_columns and has_bit(grid[row], column))
       }
     }
-  } by {
-    vectors.bits_of_first_bits(grid[row], @data_columns)
   }
 
   claim never allocates
@@ -166,7 +161,6 @@ fn lowest_outside(mask: u64, side: Side) -> Int? {
 
   outside = mask & ~low_bits(side)
   proof vectors.first_bits_by_mask(mask, side)
-  prove every k in 0..64 { has_bit(outside, k) == (k >= side and has_bit(mask, k)) }
   if outside == 0 { none } else { outside.trailing_zeros() }
 }
 
@@ -185,16 +179,15 @@ fn Code.decode_unaided(self, edit grid: [u64], edit data: [u64], accept: Accept)
   prove every stored: List<u64> {
     @is_within_allowance(Wires {}, stored, grid, accept) == @is_within_reach(stored, grid, accept)
   } by {
+    // This lets the claims of `decode` stand for those above.
     no_wires_change_nothing(self, stored, grid, accept)
   }
 
-  proof unfold @has_no_answer(Wires {}, grid, accept)
   broken = @decode(edit grid, edit data, accept)
   proof {
     repair_is_best_addition(old grid, grid, broken)
     prove @differs_only_on(broken, grid, old grid)
     no_wires_change_nothing(self, grid, old grid, accept)
-    unfold @is_only_answer(Wires {}, grid, old grid, accept)
   }
 
   Repair { wires: broken, new_wires: broken }
@@ -210,10 +203,7 @@ fn Code.repair_known(self, edit grid: [u64], known: Wires, accept: Accept) -> Re
 
   var found = [u64(0); max_side]
   diagnosis = @find_bits_knowing(known, grid, edit found[..@rows])
-  if diagnosis is :hopeless {
-    proof no_bits_give_no_answer(self, known, grid, accept)
-    fail TooDamaged {}
-  }
+  if diagnosis is :hopeless { fail TooDamaged {} }
 
   if diagnosis is :sound {
     proof valid_grid_is_the_answer(self, known, grid, accept)
@@ -222,7 +212,6 @@ fn Code.repair_known(self, edit grid: [u64], known: Wires, accept: Accept) -> Re
 
   bits = found[..@rows]
   new_wires = smallest_cover_off(known, bits)
-  proof unfold @are_only_bits(known, grid, bits)
   proof only_bits_settle_it(self, known, grid, bits, new_wires, accept)
   if accept is :few_wires and known.count() + 2 * new_wires.count() > 2 * @strength {
     fail TooDamaged {}
@@ -231,9 +220,10 @@ fn Code.repair_known(self, edit grid: [u64], known: Wires, accept: Accept) -> Re
   broken = smallest_cover(bits)
   proof {
     allowed_bits_are_an_answer(self, known, grid, bits, new_wires, accept)
+
+    // The two sets differ only in which wires were struck out first.
     best_cover_is_best_addition(known, new_wires, grid, bits)
     no_wires_strike_nothing(bits)
-    unfold is_best_cover(broken, bits)
     best_cover_is_best_addition(Wires {}, broken, grid, bits)
   }
 
@@ -249,9 +239,6 @@ fn smallest_cover_off(known: Wires, bits: [u64]) -> Wires {
 
   var rest = [u64(0); max_side]
   for row in 0..bits.size {
-    invariant every done in 0..row { rest[done] == row_off(known, done, bits[done]) }
-
-    proof unfold row_off(known, row, bits[row])
     rest[row] = if known.has_row(row) { 0 } else { bits[row] & ~known.columns }
   }
 
@@ -325,9 +312,6 @@ fn Code.diagnose_knowing(self, known: Wires, word: [u64], edit error: [u64]) -> 
   var syndrome = [u64(0); max_side]
   count = 2 * @strength
   if @inner.is_sound(word, edit syndrome[..count]) { return :sound }
-  prove every real: List<u64> {
-    if @is_allowed_error(known, word, real) { is_findable(m, known, syndrome[..count], real) }
-  }
 
   if not erasures.find_off_columns(@inner.field(), known, syndrome[..count], edit error) {
     return :hopeless
@@ -418,7 +402,6 @@ fn Inner.is_sound_without(self, error: [u64], word: [u64], edit syndrome: [u64])
       and (check_sum(m, sum, j) == 0) == (check_sum(m, word, j) == check_sum(m, error, j))
   } by {
     syndromes.check_sums_add(m, word, error, sum, j)
-    vectors.only_equals_cancel(check_sum(m, word, j), check_sum(m, error, j))
   }
 
   @is_sound(corrected[..word.size], edit syndrome)

@@ -72,12 +72,9 @@ pub fn survives_known_wires(
 
   var grid = with_noise(stored, known.union(others), noise, code.columns)
   var read = List.filled(code.data_rows, u64(0))
-  proof vectors.fits_by_width(known.rows, code.rows)
   proof vectors.fits_by_width(known.columns, code.columns)
   prove code.differs_only_on(known.union(others), stored, grid)
-  prove code.is_within_allowance(known, stored, grid, accept) by {
-    unfold code.is_within_allowance(known, stored, grid, accept)
-  }
+  prove code.is_within_allowance(known, stored, grid, accept)
 
   _ = code.decode_known(edit grid, edit read, known, accept) catch _ { return false }
   prove every row in 0..code.rows { grid[row] == stored[row] } by {
@@ -126,7 +123,6 @@ pub fn empty_set_changes_nothing(code: Code, received: [u64], accept: Accept) ->
   }
 
   prove code.differs_only_on(broken, grid, received)
-  prove code.is_within_reach(grid, received, accept)
   proof crosswire.no_wires_change_nothing(code, grid, received, accept)
   repair = code.decode_known(edit same_grid, edit same_data, Wires {}, accept) catch _ {
     return false
@@ -136,7 +132,6 @@ pub fn empty_set_changes_nothing(code: Code, received: [u64], accept: Accept) ->
     vectors.same_bits(grid[row], same_grid[row])
   }
 
-  prove grid == same_grid
   proof crosswire.only_one_set_is_best(repair.wires, broken, received, grid)
   proof crosswire.only_one_set_is_best(repair.new_wires, broken, received, grid)
   broken == repair.wires and broken == repair.new_wires and grid == same_grid and data == same_data

@@ -56,9 +56,7 @@ pub fn list_units(mask: u64, edit units: [u64]) {
     invariant every done in l..units.size { units[done] == units_of(mask)[done] }
 
     proof words.lowest_bit_comes_off(rest)
-    prove units_of(rest) == units_of(rest ^ lowest_unit(rest)) + [lowest_unit(rest)] by {
-      unfold units_of(rest)
-    }
+    prove units_of(rest) == units_of(rest ^ lowest_unit(rest)) + [lowest_unit(rest)]
 
     units[l] = lowest_bit(rest)
     rest ^= units[l]
@@ -86,10 +84,7 @@ fn erase_pivot(field: Field, pivot: u64, edit points: [u64]) {
     points[i] == times(m, (old points)[i], (old points)[i] ^ pivot)
   }
 
-  for i in 0..points.size {
-    proof vectors.sum_fits(points[i], pivot, m)
-    points[i] = field.multiply(points[i], points[i] ^ pivot)
-  }
+  for i in 0..points.size { points[i] = field.multiply(points[i], points[i] ^ pivot) }
 }
 
 // Turns an error's syndrome into that of the error with this applied to its locators. The last
@@ -109,7 +104,6 @@ pub fn Eraser.apply_to_locators(self, field: Field, edit sums: [u64]) {
 
   spec units = units_of(@mask)
   for step in 0..@count {
-    invariant all_fit(sums, m)
     invariant every k in 0..sums.size - step { sums[k] == sum_after(m, units, old sums, step, k) }
 
     var weight = @pivots[step]
@@ -147,7 +141,6 @@ pub fn Eraser.apply_to_values(self, field: Field, edit sums: [u64]) {
     }
 
     for j in 0..sums.size - step - 1 {
-      invariant all_fit(sums, m)
       invariant every k in 0..j { sums[k] == sum_after_values(m, units, old sums, step + 1, k) }
       invariant every k in j..sums.size - step {
         sums[k] == sum_after_values(m, units, old sums, step, k)

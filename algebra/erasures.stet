@@ -210,20 +210,10 @@ fn erase_wires(
   claim is_erased(m, known, syndrome, sums[..result])
 
   sums[..syndrome.size].copy_from(syndrome)
-  prove sums[..syndrome.size] == syndrome
   rows.apply_to_locators(field, edit sums[..syndrome.size])
-  spec between = sums[..syndrome.size - rows.count]
   columns.apply_to_values(field, edit sums[..syndrome.size - rows.count])
   left = syndrome.size - rows.count - columns.count
-  prove every error: Factors {
-    if error.has_items(m, syndrome, syndrome.size) {
-      without_wires(m, known, error).has_items(m, sums[..left], left)
-    }
-  } by {
-    prove without_rows(m, rows.mask, error).has_items(m, between, between.size)
-  }
 
-  proof unfold is_erased(m, known, syndrome, sums[..left])
   left
 }
 
@@ -250,7 +240,6 @@ fn find_roots(
   // This is the usual case, in which no other wire has broken.
   if polynomial.rank == 0 {
     proof one_term_has_no_roots(m, known, length, polynomial, top)
-    prove locators[..0] == []
     return 0
   }
 
@@ -309,15 +298,7 @@ fn find_values(
   var sums = [u64(0); 64], powers = [u64(0); 64]
   used = count + columns.count
   sums[..used].copy_from(syndrome[..used])
-  spec first = sums[..used]
   columns.apply_to_values(field, edit sums[..used])
-  prove every error: Factors {
-    if error.has_items(m, syndrome, syndrome.size) {
-      without_columns(m, columns.mask, error).has_items(m, sums[..count], count)
-    }
-  } by {
-    prove error.has_items(m, first, used)
-  }
 
   proof no_rows_are_erased(m, columns.mask, syndrome, sums[..count])
   powers[..count].copy_from(locators)
@@ -416,6 +397,7 @@ fn evaluate(
   images.fill(0)
   var squarings = 0
   for i in reverse 0..polynomial.rank + 1 {
+    // Each term's powers of the points come from those of the term after it.
     invariant 0 <= squarings <= top - i + 1
       and every l in 0..points.size { points[l] == raised(m, (old points)[l], squarings) }
     invariant every l in 0..points.size {
@@ -423,16 +405,10 @@ fn evaluate(
     }
 
     square_all(field, top - i - squarings, edit points)
-    prove every l in 0..points.size { points[l] == raised(m, (old points)[l], top - i) } by {
-      ring.raised_twice(m, (old points)[l], squarings, top - i - squarings)
-    }
+    prove every l in 0..points.size { points[l] == raised(m, (old points)[l], top - i) }
 
     squarings = top - i
     for l in 0..points.size {
-      invariant every k in 0..points.size {
-        images[k] == last_terms(m, polynomial, top, if k < l { i } else { i + 1 }, (old points)[k])
-      }
-
       proof one_more_term(m, polynomial, top, i, (old points)[l])
       images[l] ^= field.multiply(polynomial.terms[i], points[l])
     }
@@ -459,8 +435,6 @@ fn picked(words: [u64], mask: u64) -> u64 {
 
   var sum: u64 = 0
   for i in 0..words.size {
-    invariant sum == pick(words, mask, i)
-
     sum ^= if (mask >> i) & 1 == 1 { words[i] } else { 0 }
   }
 

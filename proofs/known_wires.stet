@@ -78,13 +78,7 @@ spec fn part_on_columns(
   part
 }
 
-proof fn no_wires_strike_nothing(bits: [u64]) {
-  claim struck_out(Wires {}, bits) == bits
-
-  prove every r in 0..bits.size { struck_out(Wires {}, bits)[r] == bits[r] } by {
-    vectors.same_bits(row_off(Wires {}, r, bits[r]), bits[r])
-  }
-}
+proof fn no_wires_strike_nothing(bits: [u64]) { claim struck_out(Wires {}, bits) == bits }
 
 proof fn known_columns_add_no_rank(
   known: Wires,
@@ -107,19 +101,9 @@ proof fn known_columns_add_no_rank(
     fits(after[i], width) and struck_out(known, after)[i] == struck_out(known, before)[i]
   } by {
     vectors.sum_fits(before[i], added[i], width)
-    spans.lies_in_by_bits(added[i], known.columns)
-    prove every c in 0..64 {
-      has_bit(known.columns, c) or has_bit(after[i], c) == has_bit(before[i], c)
-    } by {
-      vectors.bit_of_sum(before[i], added[i], c)
-    }
 
     vectors.same_bits(row_off(known, i, after[i]), row_off(known, i, before[i]))
   }
-
-  prove struck_out(known, after) == struck_out(known, before)
-  unfold has_rank_off(known, before, width, rank)
-  unfold has_rank_off(known, after, width, rank)
 }
 
 // Whether two grids are each other's transposes, with no other bits.
@@ -133,12 +117,6 @@ proof fn transposing_turns(a: [u64], b: [u64]) {
   require a.size <= 64, b.size <= 64, all_fit(a, b.size), is_transposed(a, b)
   claim are_turned(a, b)
   claim every c in 0..b.size { fits(b[c], a.size) } by { vectors.fits_by_bits(b[c], a.size) }
-
-  prove every r in 0..a.size {
-    every c in b.size..64 { not has_bit(a[r], c) }
-  } by {
-    vectors.bits_of_first_bits(a[r], b.size)
-  }
 }
 
 proof fn turning_keeps_the_rank(known: Wires, a: [u64], b: [u64], rank: Int) {
@@ -146,7 +124,6 @@ proof fn turning_keeps_the_rank(known: Wires, a: [u64], b: [u64], rank: Int) {
   claim has_rank_off(turned_wires(known), b, a.size, rank)
 
   turned = turned_wires(known)
-  unfold has_rank_off(known, a, b.size, rank)
   prove every rest: Factors {
     if rest.count() <= rank and is_rest(rest, known, a, b.size) {
       has_rank_off(turned, b, a.size, rank)
@@ -154,7 +131,6 @@ proof fn turning_keeps_the_rank(known: Wires, a: [u64], b: [u64], rank: Int) {
   } by {
     prove every c in 0..b.size { struck_out(turned, b)[c] == rest.transposed().symbol(c) } by {
       ranks.symbol_fits(rest.values, rest.locators, c, rest.count(), a.size)
-      vectors.bits_of_first_bits(rest.transposed().symbol(c), a.size)
       prove every r in 0..64 {
         has_bit(row_off(turned, c, b[c]), r) == has_bit(rest.transposed().symbol(c), r)
       } by {
@@ -199,7 +175,6 @@ proof fn flips_add_their_syndrome(code: Code, grid: [u64], bits: [u64], after: [
   prove every i in 0..word.size {
     first_bits(sum[i], m) == first_bits(word[i], m) ^ first_bits(error[i], m)
   } by {
-    vectors.bits_of_first_bits(error[i], m)
     word_flips_its_bits(sum[i], word[i], first_bits(error[i], m), m)
   }
 
@@ -217,8 +192,6 @@ proof fn bits_of_flipped(grid: [u64], bits: [u64]) {
     every c in 0..64 {
       has_bit(flipped(grid, bits)[r], c) == (has_bit(grid[r], c) != has_bit(bits[r], c))
     }
-  } by {
-    vectors.bit_of_sum(grid[r], bits[r], c)
   }
 }
 
@@ -227,7 +200,6 @@ proof fn allowed_bits_are_an_error(code: Code, known: Wires, grid: [u64], bits: 
   claim code.are_allowed_bits(known, grid, bits)
     == code.is_allowed_error(code.by_symbol(known), code.symbols(grid), code.symbols(bits))
 
-  bits_of_flipped(grid, bits)
   flips_add_their_syndrome(code, grid, bits, flipped(grid, bits))
   if code.is_tall() {
     (error, rank) = (code.symbols(bits), code.allowance(known))
@@ -251,11 +223,6 @@ proof fn symbols_turn_back(code: Code, error: [u64], bits: [u64]) {
   claim error == code.symbols(bits) and all_fit(bits, code.columns)
 
   transposing_turns(error, bits)
-  prove every c in 0..error.size {
-    every r in 0..64 { has_bit(error[c], r) == has_bit(nth(bits, r), c) }
-  } by {
-    prove has_bit(nth(error, c), r) == has_bit(nth(bits, r), c)
-  }
 
   transposing_gives_symbols(code, bits, error)
 }
@@ -270,7 +237,6 @@ proof fn symbols_set_the_bits(code: Code, a: [u64], b: [u64]) {
   if code.is_tall() {
     prove every r in 0..a.size { a[r] == b[r] } by {
       vectors.bits_of_first_bits(a[r], code.columns)
-      vectors.bits_of_first_bits(b[r], code.columns)
       prove every c in 0..code.columns { has_bit(a[r], c) == has_bit(b[r], c) } by {
         prove has_bit(code.symbols(a)[c], r) == has_bit(code.symbols(b)[c], r)
       }
@@ -287,9 +253,6 @@ proof fn bits_of_difference(code: Code, a: [u64], b: [u64]) {
       has_bit(code.difference(a, b)[r], c)
         == (c < code.columns and has_bit(a[r], c) != has_bit(b[r], c))
     }
-  } by {
-    vectors.bits_of_first_bits(a[r] ^ b[r], code.columns)
-    vectors.bit_of_sum(a[r], b[r], c)
   }
 }
 
@@ -306,15 +269,6 @@ proof fn others_cover_the_rest(
   claim code.differs_only_on(known.union(others), stored, grid) == others.covers(rest)
 
   bits_of_difference(code, stored, grid)
-  prove every r in 0..grid.size {
-    every c in 0..64 {
-      has_bit(rest[r], c)
-        == (c < code.columns
-          and has_bit(stored[r], c) != has_bit(grid[r], c)
-          and not has_bit(known.rows, r)
-          and not has_bit(known.columns, c))
-    }
-  }
 }
 
 proof fn few_others_have_low_rank(
@@ -327,7 +281,6 @@ proof fn few_others_have_low_rank(
   require grid.size == code.rows, code.is_within_allowance(known, stored, grid, accept)
   claim code.is_valid(stored) and code.is_near_off(known, stored, grid)
 
-  unfold code.is_within_allowance(known, stored, grid, accept)
   bits = code.difference(stored, grid)
   rest = struck_out(known, bits)
   prove every r in 0..rest.size { fits(rest[r], code.columns) } by {
@@ -358,7 +311,6 @@ proof fn damage_is_allowed(code: Code, known: Wires, stored: [u64], grid: [u64],
     and code.are_allowed_bits(known, grid, code.difference(stored, grid))
 
   few_others_have_low_rank(code, known, stored, grid, accept)
-  bits_of_difference(code, stored, grid)
   flips_add_their_syndrome(code, grid, code.difference(stored, grid), stored)
   bits_of_flipped(grid, code.difference(stored, grid))
   flips_add_their_syndrome(
@@ -421,7 +373,6 @@ proof fn best_cover_is_best_addition(known: Wires, added: Wires, grid: [u64], bi
   claim is_best_addition(known, added, grid, flipped(grid, bits))
 
   (after, rest) = (flipped(grid, bits), struck_out(known, bits))
-  bits_of_flipped(grid, bits)
   prove every r in 0..grid.size {
     every c in 0..64 {
       has_bit(rest[r], c)
@@ -434,9 +385,6 @@ proof fn best_cover_is_best_addition(known: Wires, added: Wires, grid: [u64], bi
   prove every other: Wires {
     explains(known.union(other), grid, after) == other.covers(rest)
   }
-
-  unfold is_best_cover(added, rest)
-  unfold is_best_addition(known, added, grid, after)
 }
 
 proof fn best_addition_is_new(known: Wires, added: Wires, before: [u64], after: [u64]) {
@@ -457,9 +405,6 @@ proof fn best_addition_is_new(known: Wires, added: Wires, before: [u64], after: 
       after,
     )
   }
-
-  vectors.same_bits(added.rows & known.rows, 0)
-  vectors.same_bits(added.columns & known.columns, 0)
 }
 
 proof fn only_bits_settle_it(
@@ -476,14 +421,12 @@ proof fn only_bits_settle_it(
   claim code.is_only_answer(known, flipped(grid, bits), grid, accept)
   claim if added.count() > code.allowance(known) { code.has_no_answer(known, grid, :few_wires) }
 
-  unfold code.are_only_bits(known, grid, bits)
   prove every stored: List<u64> {
     if code.is_within_allowance(known, stored, grid, accept) {
       code.is_same(flipped(grid, bits), stored)
     }
   } by {
     damage_is_allowed(code, known, stored, grid, accept)
-    prove bits == code.difference(stored, grid)
     bits_of_difference(code, stored, grid)
     bits_of_flipped(grid, bits)
   }
@@ -493,20 +436,12 @@ proof fn only_bits_settle_it(
       added.count() <= code.allowance(known)
     }
   } by {
-    damage_is_allowed(code, known, stored, grid, :few_wires)
-    prove bits == code.difference(stored, grid)
     prove every others: Wires {
       if code.differs_only_on(known.union(others), stored, grid) { added.count() <= others.count() }
     } by {
       others_cover_the_rest(code, known, others, stored, grid)
-      unfold is_best_cover(added, struck_out(known, bits))
     }
-
-    unfold code.is_within_allowance(known, stored, grid, :few_wires)
   }
-
-  unfold code.is_only_answer(known, flipped(grid, bits), grid, accept)
-  unfold code.has_no_answer(known, grid, :few_wires)
 }
 
 proof fn allowed_bits_are_an_answer(
@@ -530,7 +465,6 @@ proof fn allowed_bits_are_an_answer(
   prove code.difference(after, grid) == bits
   others_cover_the_rest(code, known, added, after, grid)
   unfold is_best_cover(added, struck_out(known, bits))
-  unfold code.is_within_allowance(known, after, grid, accept)
   prove code.has_same_spare_bits(grid, after) by {
     bits_of_flipped(grid, bits)
     bits_of_difference(code, after, grid)
@@ -543,8 +477,6 @@ internal proof fn no_wires_change_nothing(code: Code, stored: [u64], grid: [u64]
   claim code.is_within_allowance(Wires {}, stored, grid, accept)
     == code.is_within_reach(stored, grid, accept)
 
-  unfold code.is_within_allowance(Wires {}, stored, grid, accept)
-  prove every others: Wires { Wires {}.union(others) == others }
   if stored.size == grid.size { no_wires_keep_the_rank(code, stored, grid) }
 }
 
@@ -568,9 +500,6 @@ proof fn no_wires_keep_the_rank(code: Code, stored: [u64], grid: [u64]) {
       )
     }
   }
-
-  unfold has_rank_off(Wires {}, bits, width, code.strength)
-  unfold code.is_near(stored, grid)
 }
 
 proof fn repair_is_best_addition(before: [u64], after: [u64], broken: Wires) {
@@ -580,22 +509,6 @@ proof fn repair_is_best_addition(before: [u64], after: [u64], broken: Wires) {
     }
 
   claim is_best_addition(Wires {}, broken, before, after)
-
-  prove every others: Wires { Wires {}.union(others) == others }
-
-  unfold is_best_addition(Wires {}, broken, before, after)
-}
-
-proof fn no_bits_give_no_answer(code: Code, known: Wires, grid: [u64], accept: Accept) {
-  require grid.size == code.rows,
-    every bits: List<u64> { not code.are_allowed_bits(known, grid, bits) }
-  claim code.has_no_answer(known, grid, accept)
-
-  prove every stored: List<u64> { not code.is_within_allowance(known, stored, grid, accept) } by {
-    damage_is_allowed(code, known, stored, grid, accept)
-  }
-
-  unfold code.has_no_answer(known, grid, accept)
 }
 
 // Its parts on and off the known wires have the same syndrome and low ranks, so they cancel.
@@ -618,7 +531,6 @@ proof fn only_zero_has_no_syndrome(shape: Shape, known: Wires, error: [u64], ran
   }
 
   part = factors_on(known, on, m)
-  unfold has_rank_off(known, error, m, rank)
   prove every rest: Factors {
     if rest.count() <= rank and is_rest(rest, known, error, m) { on == off }
   } by {
@@ -626,18 +538,13 @@ proof fn only_zero_has_no_syndrome(shape: Shape, known: Wires, error: [u64], ran
       ranks.syndrome_of_pairs(m, part.locators, part.values, on, j, part.count())
       ranks.syndrome_of_pairs(m, rest.locators, rest.values, off, j, rest.count())
       syndromes.check_sums_add(m, error, off, on, j)
-      prove j < 2 * shape.strength
       prove check_sum(m, error, j) == 0
-      only_zero_adds_nothing(check_sum(m, error, j), check_sum(m, off, j))
     }
 
     ranks.syndrome_tells_errors_apart(m, error.size, part, rest)
   }
 
-  prove every i in 0..error.size { error[i] == 0 } by {
-    prove on[i] == off[i]
-    only_zero_adds_nothing(error[i], off[i])
-  }
+  prove every i in 0..error.size { error[i] == 0 } by { only_zero_adds_nothing(error[i], off[i]) }
 }
 
 proof fn valid_grid_has_no_wrong_bits(code: Code, known: Wires, grid: [u64], bits: [u64]) {
@@ -678,11 +585,6 @@ proof fn valid_grid_is_the_answer(code: Code, known: Wires, grid: [u64], accept:
   }
 
   prove code.differs_only_on(known.union(Wires {}), grid, grid)
-
-  unfold code.is_within_allowance(known, grid, grid, accept)
-  unfold code.is_only_answer(known, grid, grid, accept)
-  unfold is_best_addition(known, Wires {}, grid, grid)
-  unfold is_best_addition(Wires {}, Wires {}, grid, grid)
 }
 
 // The rule for ties leaves no choice.
@@ -696,9 +598,9 @@ internal proof fn only_one_set_is_best(best: Wires, broken: Wires, before: [u64]
 
   prove every others: Wires { Wires {}.union(others) == others }
 
-  unfold is_best_addition(Wires {}, best, before, after)
   prove explains(best, before, after) and explains(Wires {}.union(broken), before, after)
   prove is_preferred(best, broken) and is_preferred(broken, best)
+
   vectors.same_bits(best.rows, broken.rows)
   prove every c in 0..64 { has_bit(best.columns, c) == has_bit(broken.columns, c) } by {
     larger = if has_bit(best.columns, c) { best } else { broken }

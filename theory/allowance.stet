@@ -71,14 +71,8 @@ proof fn rest_has_no_other_bits(rest: Factors, known: Wires, error: [u64], width
   if i < error.size {
     prove rest.symbol(i) == struck_out(known, error)[i]
     ranks.symbol_fits(rest.locators, rest.values, i, rest.count(), width)
-    vectors.bits_of_first_bits(rest.symbol(i), width)
     spans.lies_in_by_bits(rest.symbol(i), others_than(known.columns, width))
-    if has_bit(known.rows, i) { vectors.same_bits(rest.symbol(i), 0) }
   } else {
-    prove every l in 0..rest.count() { not has_bit(nth(rest.locators, l), i) } by {
-      vectors.bits_of_first_bits(rest.locators[l], error.size)
-    }
-
     ranks.symbol_is_picked(rest.locators, rest.values, i, 0, rest.count())
     vectors.picks_add(rest.values, 0, 0, rest.count())
   }
@@ -119,11 +113,6 @@ spec fn extends(whole: Factors, rest: Factors, known: Wires) -> Bool {
 proof fn struck_bits_are_known(known: Wires, row: Int, word: u64) {
   require 0 <= row < 64
   claim lies_in(unit(row), known.rows) or lies_in(word ^ row_off(known, row, word), known.columns)
-
-  vectors.bits_of_unit(row, 64)
-  spans.lies_in_by_bits(unit(row), known.rows)
-  unfold row_off(known, row, word)
-  unfold lies_in(word ^ row_off(known, row, word), known.columns)
 }
 
 // Factors of the whole error, with one more pair for each symbol.
@@ -237,7 +226,7 @@ pub proof fn only_the_rest_is_left(
 
   whole = completed(m, rest, known, error, syndrome)
   (long, short) = (without_wires(m, known, whole), without_wires(m, known, rest))
-  prove long.has_items(m, sums, sums.size) by { unfold is_erased(m, known, syndrome, sums) }
+  prove long.has_items(m, sums, sums.size)
   ring.raised_adds(m, 0, 0, known.columns.count_ones())
   prove every l in short.count()..long.count() {
     nth(long.locators, l) == 0 or nth(long.values, l) == 0
@@ -293,7 +282,6 @@ proof fn column_is_located(
     if i < error.size { prove rest.symbol(i) == struck_out(known, error)[i] }
   }
 
-  spans.lies_in_by_bits(column ^ part, known.rows)
   spans.units_span_the_mask(known.rows, column ^ part)
   spans.parts_are_sums(found, rows)
   spans.sum_of_sums(found + rows, found, summands_of(found, part), found.size)
@@ -414,7 +402,6 @@ pub proof fn known_rows_add_no_rank(
     }
   }
 
-  spans.parts_fit(error, columns, width, width)
   spans.parts_fit(rest.values, columns, width, width)
   spans.parts_fit(rest.locators, rows, error.size, error.size)
   rest_sets_the_rank(rest, known, error, width, rank)

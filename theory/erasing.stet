@@ -87,7 +87,6 @@ pub proof fn nothing_else_is_erased(m: Degree, mask: u64, width: Int, z: u64) {
   units = units_of(mask)
   spans.units_are_a_basis(mask, m, m)
   spans.parts_fit([z], others_than(mask, width), width, m)
-  prove fits([z][0], m)
   spans.pick_lies_in(units, summands(m, units, z, units.size), units.size, mask)
   spans.only_zero_lies_in_both(z, mask, width)
 }
@@ -99,9 +98,7 @@ pub proof fn others_stay_apart(m: Degree, mask: u64, a: u64, b: u64) {
 
   erasing_adds(m, mask, a, b)
   spans.sum_lies_in(a, b, others_than(mask, m))
-  vectors.only_equals_cancel(erased(m, mask, a), erased(m, mask, b))
   nothing_else_is_erased(m, mask, m, a ^ b)
-  vectors.only_equals_cancel(a, b)
 }
 
 pub proof fn others_stay_independent(m: Degree, mask: u64, width: Int, words: [u64]) {
@@ -112,14 +109,12 @@ pub proof fn others_stay_independent(m: Degree, mask: u64, width: Int, words: [u
   claim are_independent(all_erased(m, mask, words))
 
   after = all_erased(m, mask, words)
-  prove words.size <= 64
   prove every chosen: u64 {
     if pick(after, chosen, after.size) == 0 { first_bits(chosen, after.size) == 0 }
   } by {
     picks_are_erased(m, mask, words, chosen, words.size)
     spans.pick_lies_in(words, chosen, words.size, others_than(mask, width))
     nothing_else_is_erased(m, mask, width, pick(words, chosen, words.size))
-    vectors.has_no_zero_sum(words, chosen)
   }
 }
 
@@ -141,7 +136,6 @@ proof fn sum_follows_locators(
 
   if steps == 0 {
     recurrences.locators_raise(m, error.locators, after, error.values, 0, j, error.count())
-    prove error.item(m, j) == nth(syndrome, j)
   } else {
     sum_follows_locators(m, known, error, syndrome, steps - 1, j)
     sum_follows_locators(m, known, error, syndrome, steps - 1, j + 1)
@@ -256,7 +250,6 @@ proof fn sum_follows_values(
       j,
       error.count(),
     )
-    prove error.item(m, j) == nth(syndrome, j)
   } else {
     sum_follows_values(m, known, error, syndrome, steps - 1, j)
     sum_follows_values(m, known, error, syndrome, steps - 1, j + 1)

@@ -75,12 +75,6 @@ pub proof fn lies_in_by_bits(word: u64, mask: u64) {
   claim lies_in(word, mask) == every k in 0..64 {
     if has_bit(word, k) { has_bit(mask, k) }
   }
-
-  if every k in 0..64 {
-    if has_bit(word, k) { has_bit(mask, k) }
-  } {
-    vectors.same_bits(word & ~mask, 0)
-  }
 }
 
 pub proof fn sum_lies_in(a: u64, b: u64, mask: u64) {
@@ -93,14 +87,11 @@ pub proof fn only_zero_lies_in_both(word: u64, mask: u64, width: Int) {
   claim word == 0
 
   lies_in_by_bits(word, mask)
-  lies_in_by_bits(word, others_than(mask, width))
-  vectors.same_bits(word, 0)
 }
 
 pub proof fn parts_fit(words: [u64], mask: u64, width: Int, more: Int) {
   require all_lie_in(words, mask), fits(mask, width), width <= more
   claim every l in 0..words.size { fits(words[l], more) } by {
-    unfold lies_in(words[l], mask)
     vectors.part_fits(words[l], mask, width)
     vectors.fits_more(words[l], width, more)
   }
@@ -157,7 +148,6 @@ pub proof fn sums_add(words: [u64], a: u64, b: u64) {
   claim is_sum_of(words, a ^ b)
 
   vectors.picks_add(words, summands_of(words, a), summands_of(words, b), words.size)
-  pick_is_a_sum(words, summands_of(words, a) ^ summands_of(words, b))
 }
 
 pub proof fn sum_of_sums(words: [u64], sums: [u64], mask: u64, count: Int) {
@@ -169,7 +159,6 @@ pub proof fn sum_of_sums(words: [u64], sums: [u64], mask: u64, count: Int) {
     sums_add(words, pick(sums, mask, count - 1), sums[count - 1])
   } else {
     vectors.picks_add(words, 0, 0, words.size)
-    pick_is_a_sum(words, 0)
   }
 }
 
@@ -180,12 +169,6 @@ pub proof fn parts_are_sums(first: [u64], second: [u64]) {
   both = first + second
   prove every l in 0..both.size { is_sum_of(both, both[l]) } by {
     vectors.pick_one(both, l, both.size)
-    pick_is_a_sum(both, unit(l))
-  }
-
-  prove every l in 0..first.size { is_sum_of(both, first[l]) } by { prove first[l] == both[l] }
-  prove every l in 0..second.size { is_sum_of(both, second[l]) } by {
-    prove second[l] == both[first.size + l]
   }
 }
 
@@ -198,7 +181,6 @@ pub proof fn one_more_is_independent(words: [u64], z: u64) {
     if pick(longer, mask, size + 1) == 0 { first_bits(mask, size + 1) == 0 }
   } by {
     last_word_is_the_sum(words, z, longer, mask)
-    pick_is_a_sum(words, mask)
   }
 }
 
@@ -211,10 +193,8 @@ pub proof fn last_word_is_the_sum(words: [u64], z: u64, longer: [u64], mask: u64
 
   claim first_bits(mask, size + 1) == 0 or pick(words, mask, size) == z
 
-  same_picks(longer, mask, words, mask, size)
   if has_bit(mask, size) {
     prove pick(words, mask, size) ^ z == 0
-    vectors.only_equals_cancel(pick(words, mask, size), z)
   } else {
     vectors.has_no_zero_sum(words, mask)
     vectors.one_more_bit(mask, size)
@@ -247,8 +227,6 @@ proof fn lowest_unit_comes_off(mask: u64) {
   }
 
   at = mask.trailing_zeros()
-  vectors.bits_of_unit(at, 64)
-  prove has_bit(mask, at)
   prove rest == vectors.without_bit(mask, at)
 }
 
@@ -260,24 +238,16 @@ pub proof fn units_extend(words: [u64], mask: u64, width: Int) {
   claim are_independent(words + units_of(mask))
   decreases mask.count_ones()
 
-  if mask == 0 {
-    prove words + units_of(mask) == words
-    return
-  }
+  if mask == 0 { return }
 
   (at, rest) = (mask.trailing_zeros(), mask ^ lowest_unit(mask))
   lowest_unit_comes_off(mask)
   vectors.bits_of_unit(at, 64)
   prove has_bit(mask, at)
-  prove every k in 0..64 { has_bit(rest, k) == (has_bit(mask, k) and k != at) } by {
-    vectors.bit_of_sum(mask, unit(at), k)
-  }
+  prove every k in 0..64 { has_bit(rest, k) == (has_bit(mask, k) and k != at) }
 
   prove every l in 0..words.size {
     lies_in(words[l], others_than(rest, width)) and not has_bit(words[l], at)
-  } by {
-    lies_in_by_bits(words[l], others_than(mask, width))
-    lies_in_by_bits(words[l], others_than(rest, width))
   }
 
   prove every l in 0..units_of(rest).size { not has_bit(units_of(rest)[l], at) } by {
@@ -291,17 +261,13 @@ pub proof fn units_extend(words: [u64], mask: u64, width: Int) {
   }
 
   one_more_is_independent(before, unit(at))
-  prove units_of(mask) == units_of(rest) + [unit(at)] by { unfold units_of(mask) }
-  prove words + units_of(mask) == before + [unit(at)]
 }
 
 pub proof fn units_are_a_basis(mask: u64, width: Int, more: Int) {
   require fits(mask, width), width <= more
   claim are_independent(units_of(mask)) and all_fit(units_of(mask), more)
 
-  vectors.staircase_is_independent([], [])
   units_extend([], mask, 64)
-  prove [] + units_of(mask) == units_of(mask)
   parts_fit(units_of(mask), mask, width, more)
 }
 
@@ -310,31 +276,22 @@ pub proof fn units_span_the_mask(mask: u64, z: u64) {
   claim is_sum_of(units_of(mask), z)
   decreases mask.count_ones()
 
-  if mask == 0 {
-    prove z == 0 by { unfold lies_in(z, mask) }
-    pick_is_a_sum(units_of(mask), 0)
-    return
-  }
+  if mask == 0 { return }
 
   (at, rest) = (mask.trailing_zeros(), mask ^ lowest_unit(mask))
   lowest_unit_comes_off(mask)
   vectors.bits_of_unit(at, 64)
   lower = if has_bit(z, at) { z ^ unit(at) } else { z }
-  prove has_bit(mask, at)
   prove lies_in(lower, rest) by {
     lies_in_by_bits(z, mask)
     prove every k in 0..64 {
       if has_bit(lower, k) { has_bit(rest, k) }
     } by {
       vectors.bit_of_sum(z, unit(at), k)
-      vectors.bit_of_sum(mask, unit(at), k)
     }
-
-    lies_in_by_bits(lower, rest)
   }
 
   units_span_the_mask(rest, lower)
-  prove units_of(mask) == units_of(rest) + [unit(at)] by { unfold units_of(mask) }
   parts_are_sums(units_of(rest), [unit(at)])
   sum_of_sums(
     units_of(mask),
@@ -342,7 +299,6 @@ pub proof fn units_span_the_mask(mask: u64, z: u64) {
     summands_of(units_of(rest), lower),
     units_of(rest).size,
   )
-  prove is_sum_of(units_of(mask), [unit(at)][0])
   sums_add(units_of(mask), lower, unit(at))
   prove z == lower or z == lower ^ unit(at)
 }
@@ -368,14 +324,11 @@ pub proof fn picks_are_independent(words: [u64], masks: [u64], sums: [u64]) {
     all_fit(masks, words.size)
   claim are_independent(sums)
 
-  prove masks.size <= 64
   prove every mask: u64 {
     if pick(sums, mask, sums.size) == 0 { first_bits(mask, sums.size) == 0 }
   } by {
     picks_compose(words, masks, sums, mask, sums.size)
     vectors.pick_fits(masks, mask, masks.size, words.size)
-    vectors.has_no_zero_sum(words, pick(masks, mask, masks.size))
-    vectors.has_no_zero_sum(masks, mask)
   }
 }
 
@@ -393,10 +346,6 @@ pub proof fn other_symbol_is_zero(error: Factors, rows: u64, i: Int) {
   require all_lie_in(error.locators, rows), not has_bit(rows, i)
   claim error.symbol(i) == 0
 
-  prove every l in 0..error.count() { not has_bit(nth(error.locators, l), i) } by {
-    lies_in_by_bits(error.locators[l], rows)
-  }
-
   ranks.symbol_is_picked(error.locators, error.values, i, 0, error.count())
   vectors.picks_add(error.values, 0, 0, error.count())
 }
@@ -412,11 +361,7 @@ pub proof fn locators_lie_in(error: Factors, rows: u64) {
       mask = column_in(error.locators, i, error.count())
       ranks.symbol_is_picked(error.locators, error.values, i, mask, error.count())
       vectors.has_no_zero_sum(error.values, mask)
-      vectors.bits_of_first_bits(mask, error.count())
-      prove has_bit(first_bits(mask, error.count()), l)
     }
-
-    lies_in_by_bits(error.locators[l], rows)
   }
 }
 
@@ -428,10 +373,7 @@ pub proof fn values_lie_in(error: Factors, columns: u64) {
   prove every c in 0..64 { has_bit(columns, c) or error.transposed().symbol(c) == 0 } by {
     prove every i in 0..64 { not has_bit(error.transposed().symbol(c), i) } by {
       ranks.symbols_transpose(error.locators, error.values, i, c, error.count())
-      lies_in_by_bits(error.symbol(i), columns)
     }
-
-    vectors.same_bits(error.transposed().symbol(c), 0)
   }
 
   locators_lie_in(error.transposed(), columns)

@@ -98,12 +98,6 @@ pub proof fn check_sums_add(m: Degree, a: [u64], b: [u64], sum: [u64], j: Int) {
   require a.size == b.size == sum.size, every i in 0..sum.size { sum[i] == a[i] ^ b[i] }
   claim check_sum(m, sum, j) == check_sum(m, a, j) ^ check_sum(m, b, j)
 
-  prove every i in 0..sum.size {
-    first_bits(sum[i], m) == first_bits(a[i], m) ^ first_bits(b[i], m)
-  } by {
-    vectors.first_bits_add(a[i], b[i], m)
-  }
-
   moore_sums_add(m, units(), a, b, sum, j, sum.size)
 }
 
@@ -581,15 +575,8 @@ pub proof fn only_one_solution(m: Degree, locators: [u64], a: [u64], b: [u64]) {
   prove every l in 0..count { fits(sum[l], m) } by { vectors.sum_fits(a[l], b[l], m) }
   prove every j in 0..count { moore_sum(m, locators, sum, j, count) == 0 } by {
     moore_sums_add(m, locators, a, b, sum, j, count)
-    vectors.only_equals_cancel(
-      moore_sum(m, locators, a, j, count),
-      moore_sum(m, locators, b, j, count),
-    )
   }
 
   only_zeros_cancel(m, locators, sum, 0, count)
-  prove every l in 0..count { a[l] == b[l] } by {
-    prove nth(sum, l) == 0
-    vectors.only_equals_cancel(a[l], b[l])
-  }
+  prove every l in 0..count { a[l] == b[l] } by { vectors.only_equals_cancel(a[l], b[l]) }
 }

@@ -57,9 +57,6 @@ proof fn one_more_term(m: Degree, polynomial: Polynomial, top: Int, i: Int, z: u
 
   (all, before) = (value_of(m, polynomial, top, z), value_at(m, polynomial.terms, i, top, z))
   prove value_at(m, polynomial.terms, i + 1, top, z) == before ^ term
-  prove (all ^ (before ^ term)) ^ term == all ^ before
-  unfold last_terms(m, polynomial, top, i, z)
-  unfold last_terms(m, polynomial, top, i + 1, z)
 }
 
 proof fn one_term_has_no_roots(
@@ -76,7 +73,6 @@ proof fn one_term_has_no_roots(
     fits(polynomial.terms[0], m)
   claim are_new([], known.rows, length) and span_the_roots(m, known, length, polynomial, top, [])
 
-  vectors.staircase_is_independent([], [])
   spans.pick_is_a_sum([], 0)
   prove every z: u64 {
     if lies_in(z, others_than(known.rows, length))
@@ -85,14 +81,11 @@ proof fn one_term_has_no_roots(
     }
   } by {
     point = point_of(m, known, z)
-    unfold value_at(m, polynomial.terms, 1, top, point) 2
     fields.no_zero_divisors(m, polynomial.terms[0], raised(m, point, top))
     fields.raised_is_not_zero(m, point, top)
     fields.raised_is_not_zero(m, erased(m, known.rows, z), known.columns.count_ones())
     erasing.nothing_else_is_erased(m, known.rows, length, z)
   }
-
-  unfold span_the_roots(m, known, length, polynomial, top, [])
 }
 
 proof fn basis_spans_the_kernel(images: [u64], count: Int, z: u64) {
@@ -205,10 +198,7 @@ proof fn kernel_has_the_new_locators(
     )
     basis_spans_the_kernel(images, size, bits)
     spans.picks_compose(others, basis, locators, summands_of(basis, bits), basis.size)
-    spans.pick_is_a_sum(locators, summands_of(basis, bits))
   }
-
-  unfold span_the_roots(m, known, length, polynomial, top, locators)
 }
 
 // What's left of a syndrome is that of an error within the allowance.
@@ -217,14 +207,12 @@ proof fn an_error_is_left(m: Degree, known: Wires, syndrome: [u64], sums: [u64],
   require is_erased(m, known, syndrome, sums), sums.size == syndrome.size - known.count()
   claim has_error(m, m, sums, sums.size, sums.size / 2)
 
-  unfold has_rank_off(known, error, m, sums.size / 2)
   prove every rest: Factors {
     if rest.count() <= sums.size / 2 and is_rest(rest, known, error, m) {
       has_error(m, m, sums, sums.size, sums.size / 2)
     }
   } by {
     allowance.only_the_rest_is_left(m, rest, known, error, syndrome, sums)
-    ranks.is_an_error(m, m, sums, sums.size, sums.size / 2, without_wires(m, known, rest))
   }
 }
 
@@ -261,7 +249,6 @@ proof fn roots_locate_the_error(
     recurrences.locators_are_roots(m, polynomial.terms, polynomial.rank + 1, top, sums, 0, left)
     prove every l in 0..least.count() { is_sum_of(found, least.locators[l]) } by {
       prove left.locators[l] == point_of(m, known, least.locators[l])
-      unfold span_the_roots(m, known, error.size, polynomial, top, found)
     }
 
     allowance.rest_locates_the_error(least, known, error, m, found)
@@ -284,8 +271,6 @@ proof fn no_rows_are_erased(m: Degree, columns: u64, syndrome: [u64], sums: [u64
   } by {
     points_are_powers(m, columns, error.locators)
   }
-
-  unfold is_erased(m, Wires { columns }, syndrome, sums)
 }
 
 proof fn points_are_powers(m: Degree, columns: u64, locators: [u64]) {
@@ -365,11 +350,8 @@ proof fn kernel_has_the_summands(words: [u64], z: u64, longer: [u64]) {
     vectors.pick_stops(longer, mask, size, size + 1)
     vectors.pick_one(longer, size, size + 1)
     vectors.picks_add(longer, mask, unit(size), size + 1)
-    vectors.only_equals_cancel(z, z)
     basis_spans_the_kernel(longer, size + 1, mask ^ unit(size))
     prove pick(basis, summands_of(basis, mask ^ unit(size)), 0) == 0
-    vectors.only_equals_cancel(mask, unit(size))
-    vectors.bits_of_unit(size, size)
   }
 }
 
@@ -382,7 +364,6 @@ proof fn image_is_a_sum(m: Degree, mask: u64, z: u64) {
 
   spans.units_span_the_mask(others_than(mask, m), z)
   erasing.picks_are_erased(m, mask, others, summands_of(others, z), others.size)
-  spans.pick_is_a_sum(all_erased(m, mask, others), summands_of(others, z))
 }
 
 // Whether these words are off the mask, and are erased to the images.
@@ -410,11 +391,6 @@ proof fn only_one_source(m: Degree, mask: u64, images: [u64], found: [u64], real
 proof fn nothing_is_erased(m: Degree, values: [u64]) {
   require all_fit(values, m)
   claim are_sources(m, 0, values, values)
-
-  prove every l in 0..values.size { lies_in(values[l], others_than(0, m)) } by {
-    vectors.bits_of_first_bits(values[l], m)
-    spans.lies_in_by_bits(values[l], others_than(0, m))
-  }
 }
 
 proof fn columns_have_these_locators(
@@ -459,6 +435,4 @@ proof fn columns_have_these_locators(
     ring.raised_twice(m, real.locators[l], count - 1, m - (count - 1))
     fields.squarings_come_back(m, real.locators[l])
   }
-
-  prove locators == real.locators
 }
