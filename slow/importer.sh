@@ -1,7 +1,7 @@
 #!/bin/sh
 # Checks that a program that imports this package can be released. Its release proves the package's
 # claims again, without proofs/found/ and by a shorter search, so they can pass here and fail there.
-# Run this from the project's top after changing a proof. Pass --fresh, which takes about ten
+# Run this from the project's top after changing a proof. Pass --fresh, which takes about five
 # minutes, since a cached proof can hide one that a new search wouldn't find.
 set -eu
 
@@ -63,6 +63,10 @@ fn is_restored(code: Code, data: [u64], noise: u64) -> Bool {
 
   var stored = List.filled(code.rows, u64(0)), found = List.filled(code.data_rows, u64(0))
   code.encode(data, edit stored)
+  prove every r in 0..data.size {
+    every c in 0..64 { has_bit(data[r], c) == (c < code.data_columns and has_bit(stored[r], c)) }
+  }
+
   var grid = copy stored
   grid[0] ^= noise
   grid[2] = noise
@@ -70,6 +74,14 @@ fn is_restored(code: Code, data: [u64], noise: u64) -> Bool {
   prove code.differs_only_on(known.union(Wires {}), stored, grid)
   prove code.can_use(known) and code.is_within_allowance(known, stored, grid, :few_wires)
   _ = code.decode_known(edit grid, edit found, known) catch _ { return false }
+  prove every r in 0..data.size {
+    every c in 0..code.data_columns { has_bit(grid[r], c) == has_bit(stored[r], c) }
+  }
+
+  prove every r in 0..data.size {
+    every c in 0..64 { has_bit(found[r], c) == (c < code.data_columns and has_bit(stored[r], c)) }
+  }
+
   prove every r in 0..data.size { found[r] == data[r] } by {
     lemmas.same_bits_are_equal(found[r], data[r])
   }
@@ -87,7 +99,8 @@ fn panel_code() -> Code {
 
 fn main() -> u8 {
   data: [u64; 4] = [0x12, 0x34, 0x56, 0x78]
-  if read_back(panel_code(), data, 1, 0xff) and is_restored(panel_code(), data, 0xff) { 0 } else { 1 }
+  code = panel_code()
+  if read_back(code, data, 1, 0xff) and is_restored(code, data, 0xff) { 0 } else { 1 }
 }
 END
 stet release
