@@ -25,12 +25,3 @@
 - A strength of 0 is refused, since such a code would call every damaged grid sound.
 - The stored format never changes. It's set by the moduli in theory/ring.stet and the equations in
   theory/syndromes.stet. A tall grid is stored as the transpose of a wide one.
-- With k known wires, the allowance is (2 × strength − k) / 2, rounded down. A decode succeeds exactly
-  when a valid grid differs from mine only on the known wires and at most that many others. With
-  `:low_rank`, it's exactly when the difference has at most that rank once the known wires are struck
-  out. It never tries again without my set.
-- Of several equally small sets of wires, or of new wires, I get the one with the most rows.
-- A known wire outside the grid is refused by name: the lowest such row, or else the lowest such
-  column. Otherwise, more known wires than twice the strength are refused with their number and that
-  limit. Both are refused even if the grid is undamaged.
-- An empty set of known wires gives `decode`'s answer, with all its wires new.

@@ -25,7 +25,7 @@ fn main() {
 }
 ```
 
-Your program's first `stet release` proves the package's claims again, which takes three or four minutes on four cores.
+Your program's first `stet release` proves the package's claims again, which takes about three minutes on four cores.
 
 demo/main.stet repairs a picture. To see it, run `stet build demo/main.stet -o tmp/demo && tmp/demo`.
 
@@ -160,7 +160,7 @@ These are from bench/known_wires.stet, on the same core. Each is the time for on
 | 64 by 64 | 4 | 87 ns | 590 ns | 2.1 µs | 6.9 µs | 8.9 µs |
 | 64 by 64 | 31 | 140 ns | 5.8 µs | 11 µs | 24 µs | 170 µs |
 
-So 2,000 reads of 16 by 16 with three broken wires take under 2 ms. A repair with known wires uses one method for every shape (algebra/erasures.stet), which is slower than the shortcuts of `decode`. An empty set does use those.
+So 2,000 reads of 16 by 16 with three broken wires take about 2 ms. A repair with known wires uses one method for every shape (algebra/erasures.stet), which is slower than the shortcuts of `decode`. An empty set does use those.
 
 ## What's proved, and what's tested
 These are proved of `Code.new`, `encode` and `decode`, for every shape and whatever the grid holds, through all three methods and their shortcuts. A *valid* grid is one that meets the code's equations.
