@@ -7,12 +7,15 @@ import random { Rng }
 // format may never change, so nor may the first of them.
 const fixed = Digests { grids: 0xd023_6651_0d96_6582, answers: 0xbb41_642b_e8a3_2b58 }
 
-// This is from the first version of `decode_known`.
-const fixed_known_answers: u64 = 0x62f2_63d1_8986_fe78
+// These are from the first version of `decode_known`.
+const fixed_known = KnownDigests { answers: 0xbac8_21ef_0e75_9620, wires: 0x7fa0_ea90_917a_bd31 }
 
 data Digests { grids: u64 = 0, answers: u64 = 0 }
 
-type Change = stored_grids(u64) | answers(u64) | known_answers(u64)
+// The wires that get the blame are kept apart from the rest of each answer.
+data KnownDigests { answers: u64 = 0, wires: u64 = 0 }
+
+type Change = stored_grids(u64) | answers(u64) | known_answers(u64) | blamed_wires(u64)
 
 fn mix(edit digest: u64, words: [u64]) {
   for word in words {
@@ -52,7 +55,7 @@ fn Digests.add(edit self, code: Code, edit rng: Rng) {
   }
 }
 
-fn mix_known_answer(edit digest: u64, code: Code, edit rng: Rng) {
+fn KnownDigests.add(edit self, code: Code, edit rng: Rng) {
   if code.strength > 6 and rng.below(16) > 0 { return }
   var known = Wires {}
   for _ in 0..rng.between(1, 2 * code.strength) {
@@ -76,25 +79,27 @@ fn mix_known_answer(edit digest: u64, code: Code, edit rng: Rng) {
     return
   }
 
-  for wires in [repair.wires, repair.new_wires] { mix(edit digest, [wires.rows, wires.columns]) }
-  mix(edit digest, grid)
-  mix(edit digest, data)
+  mix(edit @wires, [repair.wires.rows, repair.wires.columns])
+  mix(edit @answers, [repair.new_wires.rows, repair.new_wires.columns])
+  mix(edit @answers, grid)
+  mix(edit @answers, data)
 }
 
 fn main() {
   var found = Digests {}, rng = random.new(1)
-  var known_answers: u64 = 0, known_rng = random.new(2)
+  var known = KnownDigests {}, known_rng = random.new(2)
   for rows in 3..=64 {
     for columns in 3..=64 {
       for strength in 1..=(min(rows, columns) - 1) / 2 {
         code = Code.new(rows, columns, strength)
         found.add(code, edit rng)
-        mix_known_answer(edit known_answers, code, edit known_rng)
+        known.add(code, edit known_rng)
       }
     }
   }
 
   if found.grids != fixed.grids { fail Change.stored_grids(found.grids) }
   if found.answers != fixed.answers { fail Change.answers(found.answers) }
-  if known_answers != fixed_known_answers { fail Change.known_answers(known_answers) }
+  if known.answers != fixed_known.answers { fail Change.known_answers(known.answers) }
+  if known.wires != fixed_known.wires { fail Change.blamed_wires(known.wires) }
 }
