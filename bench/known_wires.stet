@@ -1,5 +1,5 @@
-// Times many reads with one set of known wires, and counts how often damage beyond the allowance
-// gives wrong data.
+// Times many reads with one set of known wires, and counts how often a sound wire gets the blame,
+// and how often damage beyond the allowance gives wrong data.
 import crosswire { Accept, Code, TooDamaged, Wires }
 import random { Rng }
 import extra/timing
@@ -38,6 +38,16 @@ fn received(code: Code, data: [u64], broken: Wires, edit rng: Rng) -> List<u64> 
   grid
 }
 
+// Spoils one bit of each of the first columns, in as many rows, so any of those might be blamed.
+fn barely_spoiled(code: Code, count: Size, edit rng: Rng) -> List<u64> {
+  var grid = received(code, random_data(code, edit rng), Wires {}, edit rng)
+  for column, row in rng.sample(List.filled_by(code.rows, i => i), count) {
+    grid[row] ^= u64(1) << column
+  }
+
+  grid
+}
+
 fn first_wires(rows: Int, columns: Int) -> Wires {
   Wires { rows: (u64(1) << rows) - 1, columns: (u64(1) << columns) - 1 }
 }
@@ -61,6 +71,10 @@ fn print_times(code: Code, edit rng: Rng) {
     )
   })
 
+  columns = first_wires(0, 2 * code.strength)
+  sparse_bank =
+    timing.inputs(List.filled_by(bank_size, _ => barely_spoiled(code, columns.count(), edit rng)))
+
   var grid = List.filled(code.rows, u64(0)), data = List.filled(code.data_rows, u64(0))
   report = timing.run(timing.Options { time_per_case: 500ms }, (edit bench) => {
     for i, (name, known, _) in cases {
@@ -69,9 +83,35 @@ fn print_times(code: Code, edit rng: Rng) {
         code.decode_known(edit grid, edit data, known)
       })
     }
+
+    bench.time("as many columns, a bit each", sparse_bank, input => {
+      grid.copy_from(input)
+      code.decode_known(edit grid, edit data, columns)
+    })
   })
 
   Console.print(report.text())
+}
+
+// Three wires are stuck on or off, and all of them are known.
+fn count_sound_blames(code: Code, edit rng: Rng) -> Int {
+  var data = List.filled(code.data_rows, u64(0)), blames = 0
+  for _ in 0..trial_count {
+    stuck = grown(code, Wires {}, 3, edit rng)
+    on = Wires { rows: stuck.rows & rng.next(), columns: stuck.columns & rng.next() }
+    var grid = received(code, random_data(code, edit rng), Wires {}, edit rng)
+    for row in 0..code.rows {
+      grid[row] = (grid[row] & ~stuck.columns) | on.columns
+      if stuck.has_row(row) {
+        grid[row] = if on.has_row(row) { u64.max_value() } else { 0 }
+      }
+    }
+
+    repair = code.decode_known(edit grid, edit data, stuck)
+    if stuck.union(repair.wires) != stuck { blames += 1 }
+  }
+
+  blames
 }
 
 // Which wires are known. Rows and columns that cross leave more checks than rows alone.
@@ -124,6 +164,11 @@ fn main() {
   var rng = random.new(1)
   for (rows, columns, strength) in shapes {
     print_times(Code.new(rows, columns, strength), edit rng)
+  }
+
+  Console.print("Reads that blame a sound wire, in {trial_count} trials:")
+  for side in [8, 16] {
+    Console.print("  {side} by {side}: {count_sound_blames(Code.new(side, side, 2), edit rng)}")
   }
 
   Console.print("Wrong data in {trial_count} trials, for each number of known wires from 0 up:")
