@@ -100,13 +100,58 @@ pub fn smallest_cover(bits: [u64]) -> Wires {
 
   claim never panics
 
-  var matching = Matching {}, columns: u64 = 0
-  for row, word in bits {
-    invariant matching.is_largest(bits, row, columns) and matching.is_forced(bits, row, columns)
-
-    proof moves_keep_it_forced(matching, matching, bits, row, columns)
-    if word & ~columns != 0 { columns = matching.add_row(bits, row, columns) }
+  var matching = Matching {}
+  found = cover_with(matching.fill(bits), bits)
+  prove every other: Wires {
+    if other.covers(bits) { found.count() <= other.count() }
+  } by {
+    if other.covers(bits) { each_pair_needs_a_wire(matching, found, other) }
   }
+
+  prove every other: Wires {
+    if other.covers(bits) and other.count() <= found.count() { other.has_only_rows_of(found) }
+  } by {
+    ties_have_no_other_rows(matching, bits, found, other)
+  }
+
+  found
+}
+
+// Of the smallest sets, this returns one with the fewest wires that aren't favored, and of those,
+// the one with the most rows.
+//
+// It starts from the set with the most rows, in which a row can only be traded for columns. Those
+// may not be favored either, so choosing which rows to trade is a second, smaller, cover.
+pub fn smallest_cover_favoring(favored: Wires, bits: [u64]) -> Wires {
+  require bits.size <= 64
+
+  var matching = Matching {}
+  start = cover_with(matching.fill(bits), bits)
+  unwanted = start.rows & ~favored.rows
+  if unwanted == 0 { return start }
+
+  // Each unwanted row has the columns that trading it would add, and those that aren't favored.
+  var trades = [u64(0); 64], costs = [u64(0); 64]
+  for row in 0..bits.size {
+    if (unwanted >> row) & 1 == 1
+        and matching.columns_without(bits, row, start.columns) is some(all) {
+      trades[row] = all & ~start.columns
+      costs[row] = trades[row] & ~favored.columns
+    }
+  }
+
+  kept = smallest_cover(costs[..bits.size])
+  var columns = start.columns
+  for row in 0..bits.size {
+    if not kept.has_row(row) { columns |= trades[row] }
+  }
+
+  cover_with(columns, bits)
+}
+
+// These columns, and the rows that have a bit on some other.
+inline fn cover_with(columns: u64, bits: [u64]) -> Wires {
+  require bits.size <= 64
 
   var rows: u64 = 0
   for row, word in bits {
@@ -117,22 +162,6 @@ pub fn smallest_cover(bits: [u64]) -> Wires {
     rows |= if word & ~columns != 0 { u64(1) << row } else { 0 }
   }
 
-  prove every other: Wires {
-    if other.covers(bits) { Wires { rows, columns }.count() <= other.count() }
-  } by {
-    if other.covers(bits) {
-      each_pair_needs_a_wire(matching, Wires { rows, columns }, other)
-    }
-  }
-
-  prove every other: Wires {
-    if other.covers(bits) and other.count() <= Wires { rows, columns }.count() {
-      other.has_only_rows_of(Wires { rows, columns })
-    }
-  } by {
-    ties_have_no_other_rows(matching, bits, Wires { rows, columns }, other)
-  }
-
   Wires { rows, columns }
 }
 
@@ -140,6 +169,38 @@ type Slot = u8 where it < 64
 
 // Pairs of a row and a column that cross at a set bit. No wire is in two pairs.
 type Matching { taken: u64 = 0, row_of: [Slot; 64] = [0; 64], column_of: [Slot; 64] = [0; 64] }
+
+// Makes as many pairs as there can be, and returns the columns that every smallest cover has.
+inline fn Matching.fill(edit self, bits: [u64]) -> u64 {
+  require bits.size <= 64
+  proved require @taken == 0
+
+  var columns: u64 = 0
+  for row, word in bits {
+    invariant @is_largest(bits, row, columns) and @is_forced(bits, row, columns)
+
+    proof moves_keep_it_forced(self, self, bits, row, columns)
+    if word & ~columns != 0 { columns = @add_row(bits, row, columns) }
+  }
+
+  columns
+}
+
+// Returns the columns that a smallest cover needs if it's to leave out this row, or none if it
+// can't. It has just one wire of each pair, so each column that it gains costs it another row.
+fn Matching.columns_without(self, bits: [u64], row: Line, crowded: u64) -> u64? {
+  require row < bits.size <= 64
+
+  var columns = crowded | bits[row], done = crowded
+  while columns != done {
+    if columns & ~@taken != 0 { return none }
+    column = first_set_bit(columns & ~done)
+    done |= u64(1) << column
+    columns |= bits[@row_of[column]]
+  }
+
+  columns
+}
 
 // Tries to pair the row `start` with a column, by moving other rows to other columns if it has to.
 // If it can't, the columns that it reached are wanted by more rows than they can serve, so every

@@ -90,6 +90,25 @@ pub fn smallest_cover(grid: [u64]) -> (Int, Int) {
   (best.0, -best.1)
 }
 
+// The same search, for the rows and the columns of a smallest cover. Ties go to the fewest wires
+// that aren't favored, and then to the most rows.
+pub fn favored_cover(favored_rows: u64, favored_columns: u64, grid: [u64]) -> (u64, u64) {
+  var best = (grid.size + 1, 0, 0, u64(0), u64(0))
+  for number in 0..1 << grid.size {
+    rows = u64(number)
+    var columns: u64 = 0
+    for row, word in grid {
+      if not bit(rows, row) { columns |= word }
+    }
+
+    size = rows.count_ones() + columns.count_ones()
+    others = (rows & ~favored_rows).count_ones() + (columns & ~favored_columns).count_ones()
+    best = min(best, (size, others, -rows.count_ones(), rows, columns))
+  }
+
+  (best.3, best.4)
+}
+
 pub fn transposed(grid: [u64], columns: Size) -> List<u64> {
   var result = List.filled(columns, u64(0))
   for row, word in grid {
