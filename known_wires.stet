@@ -2,9 +2,11 @@
 
 part of crosswire
 
-// What `decode_known` corrected. Of several equally small sets, each is the one with the most rows.
+// What `decode_known` corrected. Where there's still a choice, each set is the one with the most
+// rows.
 pub data Repair {
-  // A smallest set that covers every corrected bit.
+  // A smallest set that covers every corrected bit, with as few wires as can be that are neither
+  // known nor new.
   wires: Wires,
   // A smallest set that covers the corrected bits that are on no known wire.
   new_wires: Wires,
@@ -64,7 +66,10 @@ pub fn Code.decode_known(
   claim if fails { grid == old grid and data == old data }
   claim @has_same_spare_bits(old grid, grid)
 
-  claim if succeeds { is_best_addition(Wires {}, result.wires, old grid, grid) }
+  claim if succeeds {
+    is_best_blame(known.union(result.new_wires), result.wires, old grid, grid)
+  }
+
   claim if succeeds { is_best_addition(known, result.new_wires, old grid, grid) }
   claim if succeeds {
     result.new_wires.rows & known.rows == 0 and result.new_wires.columns & known.columns == 0
@@ -149,6 +154,16 @@ pub spec fn is_best_addition(known: Wires, added: Wires, before: [u64], after: [
   }
 }
 
+// Whether the blamed wires cover the bits that differ, and no fewer would. Of the sets that are as
+// small, none has fewer wires that aren't suspects, and none with as few has another row.
+pub spec fn is_best_blame(suspects: Wires, blamed: Wires, before: [u64], after: [u64]) -> Bool {
+  opaque
+
+  explains(blamed, before, after) and every other: Wires {
+    if explains(other, before, after) { blamed.is_chosen_over(other, suspects) }
+  }
+}
+
 fn Code.check_known(self, known: Wires) fails BadWires {
   if lowest_outside(known.rows, @rows) is some(row) { fail :row_outside(row) }
   if lowest_outside(known.columns, @columns) is some(column) { fail :column_outside(column) }
@@ -217,14 +232,10 @@ fn Code.repair_known(self, edit grid: [u64], known: Wires, accept: Accept) -> Re
     fail TooDamaged {}
   }
 
-  broken = smallest_cover(bits)
+  broken = smallest_cover_favoring(known.union(new_wires), bits)
   proof {
     allowed_bits_are_an_answer(self, known, grid, bits, new_wires, accept)
-
-    // The two sets differ only in which wires were struck out first.
     best_cover_is_best_addition(known, new_wires, grid, bits)
-    no_wires_strike_nothing(bits)
-    best_cover_is_best_addition(Wires {}, broken, grid, bits)
   }
 
   for row in 0..@rows { grid[row] ^= bits[row] }

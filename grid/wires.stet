@@ -86,6 +86,19 @@ pub spec fn Wires.has_only_rows_of(self, other: Wires) -> Bool {
   }
 }
 
+// How many of these wires aren't in the other set.
+pub spec fn Wires.count_outside(self, other: Wires) -> Int {
+  (@rows & ~other.rows).count_ones() + (@columns & ~other.columns).count_ones()
+}
+
+// Whether it has fewer wires than the other set, or as many and fewer that aren't favored, or as
+// many of those too and every row that the other has.
+pub spec fn Wires.is_chosen_over(self, other: Wires, favored: Wires) -> Bool {
+  if @count() != other.count() { return @count() < other.count() }
+  (mine, others) = (@count_outside(favored), other.count_outside(favored))
+  mine < others or (mine == others and other.has_only_rows_of(self))
+}
+
 // Where several sets are equally small, this returns the one with the most rows.
 pub fn smallest_cover(bits: [u64]) -> Wires {
   require bits.size <= 64

@@ -334,7 +334,7 @@ spec fn Code.is_known_repair(
     and @has_same_spare_bits(before, after)
     and @is_within_allowance(known, after, before, accept)
     and @is_only_answer(known, after, before, accept)
-    and is_best_addition(Wires {}, repair.wires, before, after)
+    and is_best_blame(known.union(repair.new_wires), repair.wires, before, after)
     and is_best_addition(known, repair.new_wires, before, after)
     and (accept is :low_rank or repair.new_wires.count() <= @allowance(known))
 }

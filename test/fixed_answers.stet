@@ -7,8 +7,9 @@ import random { Rng }
 // format may never change, so nor may the first of them.
 const fixed = Digests { grids: 0xd023_6651_0d96_6582, answers: 0xbb41_642b_e8a3_2b58 }
 
-// These are from the first version of `decode_known`.
-const fixed_known = KnownDigests { answers: 0xbac8_21ef_0e75_9620, wires: 0x7fa0_ea90_917a_bd31 }
+// The answers are from the first version of `decode_known`, and the wires from the first that
+// blamed known ones.
+const fixed_known = KnownDigests { answers: 0xbac8_21ef_0e75_9620, wires: 0x7ade_7796_8563_452b }
 
 data Digests { grids: u64 = 0, answers: u64 = 0 }
 

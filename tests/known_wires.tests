@@ -135,3 +135,66 @@ test "the largest grid is repaired with 60 known wires and a new one" {
   expect code.decode_known(edit grid, edit data, known).new_wires == wires([63], [])
   expect grid == sound and data == written
 }
+
+test "a single bit is blamed on its column, if that's known and its row isn't" {
+  received: [u64; 8] = [0x12, 0x34, 0x56, 0x58, 0x64, 0xb6, 0x4a, 0xfe]
+  row = wires([3], [])
+  expect restored(received, wires([], [5])) == Repair { wires: wires([], [5]), new_wires: Wires {} }
+  expect restored(received, wires([], [2])) == Repair { wires: row, new_wires: row }
+  expect restored(received, Wires {}) == Repair { wires: row, new_wires: row }
+  expect restored(received, wires([3], [5])) == Repair { wires: row, new_wires: Wires {} }
+}
+
+test "each known wire that spoiled a bit is blamed, and no other" {
+  expect restored([0x12, 0x3f, 0x56, 0x7c, 0x64, 0xb6, 0x6a, 0xfe], wires([1], [2, 5, 7]))
+    == Repair { wires: wires([1], [2, 5]), new_wires: Wires {} }
+  expect restored([0x12, 0x34, 0x72, 0x78, 0x64, 0xb6, 0x6e, 0xfe], wires([], [2, 5]))
+    == Repair { wires: wires([], [2, 5]), new_wires: Wires {} }
+}
+
+test "a new wire is blamed along with a known one" {
+  expect restored([0x92, 0x34, 0x56, 0x58, 0x64, 0xb6, 0x4a, 0xfe], wires([], [5]))
+    == Repair { wires: wires([0], [5]), new_wires: wires([0], []) }
+  expect restored([0x12, 0x34, 0x56, 0x78, 0x45, 0xb6, 0x4a, 0xff], wires([], [5]))
+    == Repair { wires: wires([], [0, 5]), new_wires: wires([], [0]) }
+}
+
+test "a known wire is blamed in a repair of low rank" {
+  expect restored([0x11, 0x37, 0x56, 0x78, 0x44, 0xb6, 0x4a, 0xfe], wires([], [5]), :low_rank)
+    == Repair { wires: wires([0, 1], [5]), new_wires: wires([0, 1], []) }
+}
+
+test "a tall grid's known column is blamed" {
+  var grid: [u64; 6] = [0x01, 0x0a, 0x0b, 0x0c, 0x0c, 0x0a], data = [u64(0); 6]
+  expect Code.new(6, 4, 1).decode_known(edit grid, edit data, wires([], [0]))
+    == Repair { wires: wires([], [0]), new_wires: Wires {} }
+  expect grid == [0x01, 0x0a, 0x0b, 0x0c, 0x0d, 0x0a] and data == [1, 2, 3, 0, 1, 2]
+}
+
+test "the largest grid's 62 known columns are blamed for a bit each" {
+  code = Code.new(64, 64, 31)
+  var rng = random.new(1)
+  written = [rng.next(), rng.next()]
+  var sound = [u64(0); 64], data = [u64(0); 2]
+  code.encode(written, edit sound)
+
+  var grid = copy sound
+  for row in 0..62 { grid[row] ^= u64(1) << (row + 2) }
+
+  known = wires([], List.filled_by(62, i => i + 2))
+  expect code.decode_known(edit grid, edit data, known)
+    == Repair { wires: known, new_wires: Wires {} }
+  expect grid == sound and data == written
+}
+
+test "a sound wire is still blamed where the known ones would make a larger set" {
+  // One row covers the bits of two known columns, and then one column those of two known rows.
+  expect restored([0x12, 0x34, 0x56, 0x5c, 0x64, 0xb6, 0x4a, 0xfe], wires([], [2, 5]))
+    == Repair { wires: wires([3], []), new_wires: Wires {} }
+  expect restored([0x12, 0x34, 0x56, 0x58, 0x64, 0xb6, 0x6a, 0xfe], wires([3, 6], []))
+    == Repair { wires: wires([], [5]), new_wires: Wires {} }
+
+  // That doesn't stop column 0 from getting the blame for its bit of row 7.
+  expect restored([0x12, 0x34, 0x56, 0x5c, 0x64, 0xb6, 0x4a, 0xff], wires([], [0, 2, 5]))
+    == Repair { wires: wires([3], [0]), new_wires: Wires {} }
+}

@@ -2,7 +2,7 @@
 
 import crosswire { Accept, Code, Repair, TooDamaged, Wires }
 import random { Rng }
-import ../grid/wires { smallest_cover }
+import ../grid/wires { smallest_cover, smallest_cover_favoring }
 import ./errors { any_error, any_wires, noise_on }
 import ./plain
 
@@ -43,6 +43,14 @@ fn check_best_cover(wires: Wires, bits: [u64]) {
   expect (wires.count(), wires.rows.count_ones()) == plain.smallest_cover(bits)
 }
 
+fn check_blame(known: Wires, repair: Repair, corrected: [u64]) {
+  (rows, columns) = (repair.wires.rows, repair.wires.columns)
+  suspects = known.union(repair.new_wires)
+  expect plain.covers(rows, columns, corrected)
+  expect repair.wires.count() == plain.smallest_cover(corrected).0
+  expect (rows, columns) == plain.favored_cover(suspects.rows, suspects.columns, corrected)
+}
+
 // Returns whether the decode succeeded. `spare` has the bits beyond the last column.
 fn check_decode(
   code: Code,
@@ -66,8 +74,8 @@ fn check_decode(
   repair = code.decode_known(edit grid, edit data, known, accept)
   expect grid == plain.xor(answer, spare)
   expect data == answer[..code.data_rows].map(row => plain.low_bits(row, code.data_columns))
-  check_best_cover(repair.wires, plain.xor(answer, received))
   check_best_cover(repair.new_wires, struck_out(known, plain.xor(answer, received)))
+  check_blame(known, repair, plain.xor(answer, received))
   true
 }
 
@@ -109,6 +117,28 @@ test "a decode with known wires gets the model's answer" {
   }
 
   expect 0 < successes < trials
+}
+
+// Noise seldom leaves a choice of wires, but a bit or two on each wire often does.
+test "a few bits on the known wires are blamed as the model says" {
+  (rows, columns, strength) = each((4, 4, 1), (8, 8, 2), (9, 5, 2), (5, 64, 2), (9, 9, 4))
+  accept = each(Accept.all)
+  code = Code.new(rows, columns, strength)
+  var rng = random.new(1), data = List.filled(code.data_rows, u64(0)), changes = 0
+  for _ in 0..300 {
+    known = any_wires(rows, columns, rng.between(1, 2 * strength), edit rng)
+    broken = known.union(any_wires(rows, columns, (2 * strength - known.count()) / 2, edit rng))
+    damage = noise_on(broken, rows, columns, edit rng).map(word => word & rng.next())
+
+    // A grid of zeros is valid.
+    var grid = copy damage
+    repair = code.decode_known(edit grid, edit data, known, accept)
+    expect grid.all(word => word == 0)
+    check_blame(known, repair, damage)
+    changes += Int(repair.wires != smallest_cover(damage))
+  }
+
+  expect changes > 0
 }
 
 // Wires that cross share a bit, and those along the shorter side have fewer, so they leave checks.
@@ -166,10 +196,10 @@ test "any shape makes just the repairs that are allowed" (
     corrected = plain.xor(grid, received)
     expect grid == plain.xor(encoded, spare) and (data == written) == may_restore
     expect is_within_allowance(code, known, accept, corrected)
-    expect repair == Repair {
-      wires: smallest_cover(corrected),
-      new_wires: smallest_cover(struck_out(known, corrected)),
-    }
+    new_wires = smallest_cover(struck_out(known, corrected))
+    blamed = smallest_cover_favoring(known.union(new_wires), corrected)
+    expect repair == Repair { wires: blamed, new_wires }
+    expect blamed.count() == smallest_cover(corrected).count()
   }
 }
 
