@@ -4,7 +4,7 @@
 // So this matches rows with columns by augmenting paths, and reads the cover from the searches that
 // fail.
 
-part proofs/wires
+part proofs/favored, proofs/wires
 
 import masks { clear_first_set_bit, first_set_bit }
 import ../theory/vectors { nth, without_bit }
@@ -137,34 +137,75 @@ pub fn smallest_cover(bits: [u64]) -> Wires {
 // may not be favored either, so choosing which rows to trade is a second, smaller, cover.
 pub fn smallest_cover_favoring(favored: Wires, bits: [u64]) -> Wires {
   require bits.size <= 64
+  claim result.covers(bits)
+  claim every other: Wires {
+    if other.covers(bits) { result.is_chosen_over(other, favored) }
+  }
+
+  claim never panics
 
   var matching = Matching {}
   start = cover_with(matching.fill(bits), bits)
   unwanted = start.rows & ~favored.rows
-  if unwanted == 0 { return start }
+  if unwanted == 0 {
+    prove every other: Wires {
+      if other.covers(bits) { start.is_chosen_over(other, favored) }
+    } by {
+      favored_rows_need_no_trade(matching, bits, favored, start, other)
+    }
 
-  // Each unwanted row has the columns that trading it would add, and those that aren't favored.
+    return start
+  }
+
+  // For each unwanted row, the columns of a cover without it, and the unwanted ones that it gains.
   var trades = [u64(0); 64], costs = [u64(0); 64]
   for row in 0..bits.size {
-    if (unwanted >> row) & 1 == 1
-        and matching.columns_without(bits, row, start.columns) is some(all) {
-      trades[row] = all & ~start.columns
-      costs[row] = trades[row] & ~favored.columns
+    invariant every r in 0..64 {
+      if r < row and has_bit(unwanted, r) {
+        matching.is_trade(bits, r, start.columns, trades[r])
+      } else {
+        trades[r] == 0
+      }
+    }
+
+    invariant are_costs(costs, trades, start.columns | favored.columns)
+
+    if (unwanted >> row) & 1 == 1 {
+      trades[row] = matching.columns_without(bits, row, start.columns)
+      costs[row] = trades[row] & ~(start.columns | favored.columns)
     }
   }
 
   kept = smallest_cover(costs[..bits.size])
   var columns = start.columns
   for row in 0..bits.size {
+    invariant matching.is_largest(bits, bits.size, columns)
+    invariant has_trades(columns, start.columns, trades, kept.rows, row)
+
     if not kept.has_row(row) { columns |= trades[row] }
   }
 
-  cover_with(columns, bits)
+  found = cover_with(columns, bits)
+  prove every other: Wires {
+    if other.covers(bits) { found.is_chosen_over(other, favored) }
+  } by {
+    closed_cover_is_smallest(matching, bits, found, other)
+    closed_cover_is_smallest(matching, bits, found, start)
+    if other.count() == found.count() {
+      smallest_cover_is_closed(matching, bits, start, other)
+      best_trades_win(matching, bits, favored, start, trades, costs, kept, found, other)
+    }
+  }
+
+  found
 }
 
 // These columns, and the rows that have a bit on some other.
 inline fn cover_with(columns: u64, bits: [u64]) -> Wires {
   require bits.size <= 64
+  claim result.columns == columns and every r in 0..64 {
+    has_bit(result.rows, r) == (r < bits.size and not is_within(bits[r], columns))
+  }
 
   var rows: u64 = 0
   for row, word in bits {
@@ -187,6 +228,7 @@ type Matching { taken: u64 = 0, row_of: [Slot; 64] = [0; 64], column_of: [Slot; 
 inline fn Matching.fill(edit self, bits: [u64]) -> u64 {
   require bits.size <= 64
   proved require @taken == 0
+  claim @is_largest(bits, bits.size, result) and @is_forced(bits, bits.size, result)
 
   var columns: u64 = 0
   for row, word in bits {
@@ -199,14 +241,28 @@ inline fn Matching.fill(edit self, bits: [u64]) -> u64 {
   columns
 }
 
-// Returns the columns that a smallest cover needs if it's to leave out this row, or none if it
+// Returns the columns that a smallest cover needs if it's to leave out this row, or 0 if it
 // can't. It has just one wire of each pair, so each column that it gains costs it another row.
-fn Matching.columns_without(self, bits: [u64], row: Line, crowded: u64) -> u64? {
+fn Matching.columns_without(self, bits: [u64], row: Line, crowded: u64) -> u64 {
   require row < bits.size <= 64
+  proved require @is_largest(bits, bits.size, crowded) and bits[row] != 0
+  claim @is_trade(bits, row, crowded, result)
 
   var columns = crowded | bits[row], done = crowded
   while columns != done {
-    if columns & ~@taken != 0 { return none }
+    decreases 64 - done.count_ones()
+    invariant is_within(crowded, done)
+      and is_within(done, columns)
+      and is_within(bits[row], columns)
+    invariant every c in 0..64 {
+      if has_bit(done, c) { has_bit(@taken, c) and is_within(bits[@row_of[c]], columns) }
+    }
+
+    invariant every other: u64 {
+      if @leaves_out(bits, row, crowded, other) { is_within(columns, other) }
+    }
+
+    if columns & ~@taken != 0 { return 0 }
     column = first_set_bit(columns & ~done)
     done |= u64(1) << column
     columns |= bits[@row_of[column]]
