@@ -70,6 +70,20 @@ pub fn Code.decode_known(
     is_best_blame(known.union(result.new_wires), result.wires, old grid, grid)
   }
 
+  // So no corrected bit goes without a wire, and no wire is blamed without a corrected bit.
+  claim if succeeds {
+    explains(result.wires, old grid, grid) and each_has_a_change(result.wires, old grid, grid)
+  } by {
+    best_blame_has_no_idle_wire(known.union(result.new_wires), result.wires, old grid, grid)
+  }
+
+  // And only known and new wires are blamed, unless that would take a larger set.
+  claim if succeeds {
+    spares_other_wires(known.union(result.new_wires), result.wires, old grid, grid)
+  } by {
+    best_blame_spares_other_wires(known.union(result.new_wires), result.wires, old grid, grid)
+  }
+
   claim if succeeds { is_best_addition(known, result.new_wires, old grid, grid) }
   claim if succeeds {
     result.new_wires.rows & known.rows == 0 and result.new_wires.columns & known.columns == 0
@@ -164,6 +178,40 @@ pub spec fn is_best_blame(suspects: Wires, blamed: Wires, before: [u64], after: 
   }
 }
 
+// Whether each of the wires has a bit that differs.
+pub spec fn each_has_a_change(blamed: Wires, before: [u64], after: [u64]) -> Bool {
+  opaque
+
+  (every row in 0..64 {
+    if has_bit(blamed.rows, row) { row < before.size and nth(before, row) != nth(after, row) }
+  })
+    and every column in 0..64 {
+      if has_bit(blamed.columns, column) {
+        any row in 0..before.size {
+          has_bit(before[row], column) != has_bit(nth(after, row), column)
+        }
+      }
+    }
+}
+
+// Whether just suspects are blamed, if a set of them that's no larger covers the bits that differ.
+pub spec fn spares_other_wires(
+  suspects: Wires,
+  blamed: Wires,
+  before: [u64],
+  after: [u64],
+) -> Bool {
+  opaque
+
+  every other: Wires {
+    if explains(other, before, after)
+        and other.count() <= blamed.count()
+        and suspects.union(other) == suspects {
+      suspects.union(blamed) == suspects
+    }
+  }
+}
+
 fn Code.check_known(self, known: Wires) fails BadWires {
   if lowest_outside(known.rows, @rows) is some(row) { fail :row_outside(row) }
   if lowest_outside(known.columns, @columns) is some(column) { fail :column_outside(column) }
@@ -201,6 +249,7 @@ fn Code.decode_unaided(self, edit grid: [u64], edit data: [u64], accept: Accept)
   broken = @decode(edit grid, edit data, accept)
   proof {
     repair_is_best_addition(old grid, grid, broken)
+    repair_is_best_blame(old grid, grid, broken)
     prove @differs_only_on(broken, grid, old grid)
     no_wires_change_nothing(self, grid, old grid, accept)
   }
@@ -236,6 +285,7 @@ fn Code.repair_known(self, edit grid: [u64], known: Wires, accept: Accept) -> Re
   proof {
     allowed_bits_are_an_answer(self, known, grid, bits, new_wires, accept)
     best_cover_is_best_addition(known, new_wires, grid, bits)
+    favored_cover_is_best_blame(known.union(new_wires), broken, grid, bits)
   }
 
   for row in 0..@rows { grid[row] ^= bits[row] }

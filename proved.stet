@@ -132,8 +132,9 @@ pub fn empty_set_changes_nothing(code: Code, received: [u64], accept: Accept) ->
     vectors.same_bits(grid[row], same_grid[row])
   }
 
-  proof crosswire.only_one_set_is_best(repair.wires, broken, received, grid)
   proof crosswire.only_one_set_is_best(repair.new_wires, broken, received, grid)
+  proof crosswire.own_wires_get_the_blame(broken, repair.wires, received, grid)
+  proof crosswire.only_one_set_is_best(repair.wires, broken, received, grid)
   broken == repair.wires and broken == repair.new_wires and grid == same_grid and data == same_data
 }
 

@@ -387,6 +387,73 @@ proof fn best_cover_is_best_addition(known: Wires, added: Wires, grid: [u64], bi
   }
 }
 
+proof fn favored_cover_is_best_blame(suspects: Wires, blamed: Wires, grid: [u64], bits: [u64]) {
+  require grid.size == bits.size,
+    blamed.covers(bits),
+    every other: Wires {
+      if other.covers(bits) { blamed.is_chosen_over(other, suspects) }
+    }
+
+  claim is_best_blame(suspects, blamed, grid, flipped(grid, bits))
+
+  bits_of_flipped(grid, bits)
+  prove every other: Wires {
+    explains(other, grid, flipped(grid, bits)) == other.covers(bits)
+  }
+}
+
+proof fn best_blame_has_no_idle_wire(suspects: Wires, blamed: Wires, before: [u64], after: [u64]) {
+  require is_best_blame(suspects, blamed, before, after)
+  claim explains(blamed, before, after) and each_has_a_change(blamed, before, after)
+
+  unfold is_best_blame(suspects, blamed, before, after)
+  prove every row in 0..64 {
+    if has_bit(blamed.rows, row) { row < before.size and before[row] != after[row] }
+  } by {
+    prove not explains(Wires { ..blamed, rows: without_bit(blamed.rows, row) }, before, after)
+  }
+
+  prove every column in 0..64 {
+    if has_bit(blamed.columns, column) {
+      any row in 0..before.size {
+        has_bit(before[row], column) != has_bit(nth(after, row), column)
+      }
+    }
+  } by {
+    prove not explains(
+      Wires { ..blamed, columns: without_bit(blamed.columns, column) },
+      before,
+      after,
+    )
+  }
+}
+
+proof fn suspects_count_for_nothing(suspects: Wires, blamed: Wires) {
+  claim (blamed.count_outside(suspects) == 0) == (suspects.union(blamed) == suspects)
+}
+
+proof fn best_blame_spares_other_wires(
+  suspects: Wires,
+  blamed: Wires,
+  before: [u64],
+  after: [u64],
+) {
+  require is_best_blame(suspects, blamed, before, after)
+  claim spares_other_wires(suspects, blamed, before, after)
+
+  unfold is_best_blame(suspects, blamed, before, after)
+  prove every other: Wires {
+    if explains(other, before, after)
+        and other.count() <= blamed.count()
+        and suspects.union(other) == suspects {
+      suspects.union(blamed) == suspects
+    }
+  } by {
+    suspects_count_for_nothing(suspects, other)
+    suspects_count_for_nothing(suspects, blamed)
+  }
+}
+
 proof fn best_addition_is_new(known: Wires, added: Wires, before: [u64], after: [u64]) {
   require is_best_addition(known, added, before, after)
   claim added.rows & known.rows == 0 and added.columns & known.columns == 0
@@ -511,6 +578,18 @@ proof fn repair_is_best_addition(before: [u64], after: [u64], broken: Wires) {
   claim is_best_addition(Wires {}, broken, before, after)
 }
 
+// With no known wires, all the wires are new ones, so they're all suspects.
+proof fn repair_is_best_blame(before: [u64], after: [u64], broken: Wires) {
+  require explains(broken, before, after),
+    every other: Wires {
+      if explains(other, before, after) { is_preferred(broken, other) }
+    }
+
+  claim is_best_blame(Wires {}.union(broken), broken, before, after)
+
+  prove broken.count_outside(Wires {}.union(broken)) == 0
+}
+
 // Its parts on and off the known wires have the same syndrome and low ranks, so they cancel.
 proof fn only_zero_has_no_syndrome(shape: Shape, known: Wires, error: [u64], rank: Int) {
   require shape.is_valid(),
@@ -585,6 +664,21 @@ proof fn valid_grid_is_the_answer(code: Code, known: Wires, grid: [u64], accept:
   }
 
   prove code.differs_only_on(known.union(Wires {}), grid, grid)
+}
+
+// The best set of all has only suspects if they're its own wires, so it's also the best to blame.
+internal proof fn own_wires_get_the_blame(best: Wires, blamed: Wires, before: [u64], after: [u64]) {
+  require is_best_blame(Wires {}.union(best), blamed, before, after), explains(best, before, after)
+  require every other: Wires {
+    if explains(other, before, after) { is_preferred(best, other) }
+  }
+
+  claim is_best_addition(Wires {}, blamed, before, after)
+
+  unfold is_best_blame(Wires {}.union(best), blamed, before, after)
+  prove best.count_outside(Wires {}.union(best)) == 0
+  prove is_preferred(best, blamed) and is_preferred(blamed, best)
+  repair_is_best_addition(before, after, blamed)
 }
 
 // The rule for ties leaves no choice.
