@@ -209,6 +209,7 @@ inline fn cover_with(columns: u64, bits: [u64]) -> Wires {
 
   var rows: u64 = 0
   for row, word in bits {
+    // The claim holds of the rows so far.
     invariant every r in 0..64 {
       has_bit(rows, r) == (r < row and not is_within(bits[r], columns))
     }
@@ -232,6 +233,7 @@ inline fn Matching.fill(edit self, bits: [u64]) -> u64 {
 
   var columns: u64 = 0
   for row, word in bits {
+    // The pairs and the columns are right for the rows so far.
     invariant @is_largest(bits, row, columns) and @is_forced(bits, row, columns)
 
     proof moves_keep_it_forced(self, self, bits, row, columns)

@@ -406,7 +406,6 @@ proof fn best_blame_has_no_idle_wire(suspects: Wires, blamed: Wires, before: [u6
   require is_best_blame(suspects, blamed, before, after)
   claim explains(blamed, before, after) and each_has_a_change(blamed, before, after)
 
-  unfold is_best_blame(suspects, blamed, before, after)
   prove every row in 0..64 {
     if has_bit(blamed.rows, row) { row < before.size and before[row] != after[row] }
   } by {
@@ -441,7 +440,6 @@ proof fn best_blame_spares_other_wires(
   require is_best_blame(suspects, blamed, before, after)
   claim spares_other_wires(suspects, blamed, before, after)
 
-  unfold is_best_blame(suspects, blamed, before, after)
   prove every other: Wires {
     if explains(other, before, after)
         and other.count() <= blamed.count()
@@ -449,6 +447,7 @@ proof fn best_blame_spares_other_wires(
       suspects.union(blamed) == suspects
     }
   } by {
+    // The other set has no wire outside the suspects, and the blamed one has no more than it.
     suspects_count_for_nothing(suspects, other)
     suspects_count_for_nothing(suspects, blamed)
   }

@@ -142,13 +142,11 @@ proof fn best_trades_win(
     }
   } by {
     prove matching.leaves_out(bits, r, start.columns, other.columns)
-    unfold matching.is_trade(bits, r, start.columns, trades[r])
   }
 
   prove every r in 0..64 {
     if trades[r] != 0 and not has_bit(kept.rows, r) { not has_bit(found.rows, r) }
   } by {
-    unfold matching.is_trade(bits, r, start.columns, trades[r])
     prove is_within(trades[r], found.columns)
   }
 
@@ -158,7 +156,6 @@ proof fn best_trades_win(
   }
 
   prove rival.covers(costs[..bits.size])
-  prove found.has_only_rows_of(start)
   counts_compare(found.rows & ~favored.rows, rival.rows, other.rows & ~favored.rows, kept.rows)
   counts_compare(
     found.columns & ~favored.columns,
