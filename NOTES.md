@@ -18,8 +18,6 @@
 6. Decoding never allocates, and no grid's contents or set of wires can make it crash or hang.
 
 ## Other rules
-- Of the smallest sets, `wires` is one with the fewest wires that are neither known nor new, and of
-  those, the one with the most rows. That choice changes no grid, data, new wire or failure.
 - A word's bits beyond the last column aren't part of the grid. A decode ignores them and leaves them
   alone, and `encode` clears them.
 - A shape's shortcuts never change an answer, even for damage beyond the strength.

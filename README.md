@@ -42,7 +42,7 @@ A grid is a `u64` for each row, in which bit c is column c. The data is a smalle
 | `Wires {}`, `wires.with_row(r)`, `with_column(c)`, `union(other)` | The empty set, and a set with more wires in it. `r` and `c` have to be from 0 to 63. |
 | `wires.count()`, `has_row(r)`, `has_column(c)` | Read the set. `r` and `c` have to be from 0 to 63. `wires.rows` and `wires.columns` are the same as bit masks. |
 
-The wires explain the bits that were wrong, and needn't be the ones that broke. A stuck column that happens to spoil just one bit is reported as that bit's row.
+The wires explain the bits that were wrong, and needn't be the ones that broke. A stuck column that happens to spoil just one bit is reported as that bit's row, unless you [say that it's bad](#which-wire-gets-the-blame).
 
 ## Known wires
 A wire that you name costs half as much strength as one that the decoder has to find. With k known wires, the *allowance* is (2 × strength − k) / 2, rounded down, and that many others may be broken too. Here a bank of strength 2 outlives three wires, because they fail one by one:
@@ -76,7 +76,8 @@ It prints the same data three times, with row 1, column 5 and column 0 as the ne
 
 - The decode succeeds exactly when a valid grid differs from yours only on the known wires and at most the allowance of others. With `:low_rank`, it's exactly when the difference, with the known wires struck out, has a rank within the allowance.
 - A known wire's bits may be right or wrong. **Naming a sound wire still spends strength,** and the decode doesn't try again without your set. A stray bit is reported as a new row, so if you get those, wait until a wire comes up again before you add it.
-- `repair.wires` is a smallest set that covers every corrected bit. `repair.new_wires` is a smallest set that covers those on no known wire. In each, a tie goes to the set with the most rows.
+- `repair.new_wires` is a smallest set that covers the corrected bits that are on no known wire. A tie goes to the set with the most rows.
+- `repair.wires` is a smallest set that covers every corrected bit, and [blames known wires where it can](#which-wire-gets-the-blame).
 - An empty set gives the answer of `decode`, with all its wires new.
 
 It fails with the first of these that applies. `catch BadWires(reason)` and `catch TooDamaged(_)` tell the two types apart.
@@ -87,6 +88,22 @@ It fails with the first of these that applies. `catch BadWires(reason)` and `cat
 | `BadWires.column_outside(column)` | The same, for a column. |
 | `BadWires.too_many(count, limit)` | More wires are known than twice the strength. |
 | `TooDamaged` | No valid grid is within the allowance. Only this one depends on what the grid holds. |
+
+### Which wire gets the blame
+A corrected bit is on a row and a column, so there's often a choice. `repair.wires` is chosen by these rules, in order, which are [proved](#whats-proved-and-whats-tested):
+
+1. It's a smallest set that covers every corrected bit. So a known wire with no corrected bit is never in it.
+2. Of those sets, it has the fewest wires that are neither known nor new. So a known wire gets the blame in place of a sound one that crosses it.
+3. If there's still a choice, it has the most rows.
+
+| Corrected bits | Known wires | `repair.wires` |
+|-|-|-|
+| Row 3's bit of column 5 | column 5 | column 5 |
+| The same | row 3, column 5 | row 3 |
+| Columns 2 and 5 of both rows 2 and 6 | columns 2 and 5 | columns 2 and 5 |
+| Row 3's bits of columns 2 and 5 | columns 2 and 5 | row 3 |
+
+**A sound wire is still blamed where the known and new ones would make a larger set,** as in the last line. With three known stuck wires at strength 2, bench/known_wires.stet saw that in 49 of 100,000 reads of 8 by 8, and in none of 16 by 16. To keep those out of a tally, only count a wire that's also in `known.union(repair.new_wires)`.
 
 ## Damage beyond the strength
 Heavier damage is usually refused, but it can look like light damage to some other grid, and then a decode returns wrong data. This is how often that happened in 100,000 trials of bench/main.stet, with one wire more than the strength full of noise, and with one stray bit more than the strength:
@@ -162,6 +179,8 @@ These are from bench/known_wires.stet, on the same core. Each is the time for on
 
 So 2,000 reads of 16 by 16 with three broken wires take about 2 ms. A repair with known wires uses one method for every shape (algebra/erasures.stet), which is slower than the shortcuts of `decode`. An empty set does use those.
 
+The table was measured before known wires got the blame. On another processor, that left these times within a few percent, and added about a tenth to reads in which each known column had spoiled just one bit.
+
 ## What's proved, and what's tested
 These are proved of `Code.new`, `encode` and `decode`, for every shape and whatever the grid holds, through all three methods and their shortcuts. A *valid* grid is one that meets the code's equations.
 - Damage on no more wires than the strength is always corrected exactly: you get back the grid and the data that you stored. With `:low_rank`, so is any damage whose rank is within the strength.
@@ -175,7 +194,9 @@ These are proved of `Code.new`, `encode` and `decode`, for every shape and whate
 These are proved of `decode_known`, for every shape, grid and set:
 - If the damage lies on k known wires of the grid and u others, and k + 2u is at most twice the strength, you get back exactly the grid and the data that you stored.
 - With a set that isn't bad, it succeeds exactly when a valid grid is within the allowance, by wires or with `:low_rank` by rank. It restores that grid, which is the encoding of the data that it writes.
-- `wires` covers every corrected bit, and `new_wires` covers those on no known wire. No smaller set would do for either, and ties go to the most rows. No new wire is a known one, and by default there are no more than the allowance.
+- `wires` covers every corrected bit, and `new_wires` covers those on no known wire. No smaller set would do for either.
+- Of the smallest sets, `wires` has the fewest wires that are neither known nor new, and then the most rows. So it has none of those if a set as small can do without them, and each of its wires has a corrected bit.
+- For `new_wires`, ties go to the most rows. No new wire is a known one, and by default there are no more than the allowance.
 - It refuses exactly the bad sets, whatever the grid holds, and gives the reason and the numbers in the table of failures.
 - Any failure leaves the grid and the data untouched, and no bit beyond the last column ever changes.
 - An empty set gives the answer of `decode`, with all its wires new.
@@ -190,12 +211,12 @@ The claims are on those calls, in crosswire.stet and known_wires.stet. proved.st
 
 ### Only tested
 - **The stored format.** The proofs would hold for another Gabidulin code too. tests/format.tests fixes a wide grid and a tall one for each way of encoding, and test/fixed_answers.stet fixes a digest of a grid of every shape at every strength.
-- **That each version of the vector code gives the same answers.** `stet test --scripts` checks that digest, and two of decodes within the strength and beyond it, with known wires and without, on the versions for AVX-512, AVX2 and an older x86-64. It skips the first on a processor without AVX-512, and the last without gdb. Nothing has been run on arm64.
+- **That each version of the vector code gives the same answers.** `stet test --scripts` checks that digest, and others of decodes within the strength and beyond it, with known wires and without, on the versions for AVX-512, AVX2 and an older x86-64. It skips the first on a processor without AVX-512, and the last without gdb. Nothing has been run on arm64.
 - **That a shortcut finds the damage that it's for.** One that missed would only cost time.
 - **That every grid decodes with twice the strength known,** or what share of them does. That's tested on every grid of three tiny shapes for a few sets, and on random grids of other shapes.
 - **How a set of wires or a bad set's failure is printed,** and which reason `Code.new` gives for a refusal.
 - **That a program that imports the package can be released.** slow/importer.sh checks that. The gate doesn't run it, so run it after changing a proof, or after `stet prove --prune`.
 
-The rates of wrong data and the speeds above are only measured.
+The rates of wrong data and of sound wires blamed, and the speeds above, are only measured.
 
-Tests also back up the proofs. They try random damage on every shape at every strength, and every way to break one wire of a few small grids. They compare the field arithmetic and the code's equations with plain versions that work a bit at a time, the faster methods' answers with the general method's, and `decode_known` with a search of every valid grid of some small codes.
+Tests also back up the proofs. They try random damage on every shape at every strength, and every way to break one wire of a few small grids. They compare the field arithmetic and the code's equations with plain versions that work a bit at a time, the faster methods' answers with the general method's, `decode_known` with a search of every valid grid of some small codes, and its blame with a search of every set of rows.
