@@ -93,7 +93,7 @@ It fails with the first of these that applies. `catch BadWires(reason)` and `cat
 A corrected bit is on a row and a column, so there's often a choice. `repair.wires` is chosen by these rules, in order, which are [proved](#whats-proved-and-whats-tested):
 
 1. It's a smallest set that covers every corrected bit. So a known wire with no corrected bit is never in it.
-2. Of those sets, it has the fewest wires that are neither known nor new. So a known wire gets the blame in place of a sound one that crosses it.
+2. Of those sets, it has the fewest wires that are neither known nor new. So a known wire gets the blame in place of such a wire that crosses it, unless that would make the set larger.
 3. If there's still a choice, it has the most rows.
 
 | Corrected bits | Known wires | `repair.wires` |
@@ -103,7 +103,7 @@ A corrected bit is on a row and a column, so there's often a choice. `repair.wir
 | Columns 2 and 5 of both rows 2 and 6 | columns 2 and 5 | columns 2 and 5 |
 | Row 3's bits of columns 2 and 5 | columns 2 and 5 | row 3 |
 
-**A sound wire is still blamed where the known and new ones would make a larger set,** as in the last line. With three known stuck wires at strength 2, bench/known_wires.stet saw that in 49 of 100,000 reads of 8 by 8, and in none of 16 by 16. To keep those out of a tally, only count a wire that's also in `known.union(repair.new_wires)`.
+**A sound wire is still blamed where the known and new ones would make a larger set,** as in the last line. With three known stuck wires at strength 2, bench/known_wires.stet saw that in 49 of 100,000 reads of 8 by 8, and in none of 16 by 16. To keep those out of a tally, only count a wire that's also in `known.union(repair.new_wires)`. A new wire can be sound too, as when a column that you haven't named spoils just one bit, and that bit's row is called new.
 
 ## Damage beyond the strength
 Heavier damage is usually refused, but it can look like light damage to some other grid, and then a decode returns wrong data. This is how often that happened in 100,000 trials of bench/main.stet, with one wire more than the strength full of noise, and with one stray bit more than the strength:
@@ -182,22 +182,24 @@ So 2,000 reads of 16 by 16 with three broken wires take about 2 ms. A repair wit
 The table was measured before known wires got the blame. On another processor, that left these times within a few percent, and added about a tenth to reads in which each known column had spoiled just one bit.
 
 ## What's proved, and what's tested
-These are proved of `Code.new`, `encode` and `decode`, for every shape and whatever the grid holds, through all three methods and their shortcuts. A *valid* grid is one that meets the code's equations.
+A *valid* grid is one that `encode` writes for some data, apart from any bits beyond the last column. With [too much damage](#damage-beyond-the-strength), a decode can succeed with a valid grid that isn't the one you stored. And what's proved of the wires is that they explain the corrected bits, not that they're the ones that broke.
+
+These are proved of `Code.new`, `encode` and `decode`, for every shape and whatever the grid holds, through all three methods and their shortcuts:
 - Damage on no more wires than the strength is always corrected exactly: you get back the grid and the data that you stored. With `:low_rank`, so is any damage whose rank is within the strength.
-- However bad the damage, a decode that succeeds leaves a valid grid, which is the encoding of the data that it writes.
+- However bad the damage, a decode that succeeds leaves a grid that's the encoding of the data that it writes.
 - A decode that fails leaves the grid and the data untouched. No decode changes a bit beyond the last column.
-- Every bit that a decode changes is on one of the wires that it names, and no smaller set of wires covers those bits. Of several equally small sets, it names the one with the most rows. By default it names no more than the strength.
-- `encode` writes the only valid grid that has the data, with no bit beyond the last column. It fails exactly when the data has a bit that wouldn't fit, and then names the first such row and leaves the grid untouched.
+- Every bit that a decode changes is on one of the wires that it names, and no smaller set of wires covers those bits. Of several equally small sets, it names the one with the most rows. Without `:low_rank`, it names no more wires than the strength.
+- `encode` writes the only grid that has the data and meets the code's equations, with no bit beyond the last column. It fails exactly when the data has a bit that wouldn't fit, and then names the first such row and leaves the grid untouched.
 - `Code.new` accepts exactly the shapes and strengths above.
 - None of those three calls panics or runs forever, given buffers of the right size. Encoding and decoding never allocate, except perhaps in a JavaScript build, where that isn't checked.
 
 These are proved of `decode_known`, for every shape, grid and set:
-- If the damage lies on k known wires of the grid and u others, and k + 2u is at most twice the strength, you get back exactly the grid and the data that you stored.
-- With a set that isn't bad, it succeeds exactly when a valid grid is within the allowance, by wires or with `:low_rank` by rank. It restores that grid, which is the encoding of the data that it writes.
+- Say that you name k of the grid's wires, broken or not, and u others are broken. If k + 2u is at most twice the strength, you get back exactly the grid and the data that you stored.
+- Unless it refuses your set, it succeeds exactly when a valid grid differs from yours only on the known wires and at most the [allowance](#known-wires) of others. With `:low_rank`, the allowance limits the rank of the difference off the known wires instead. It leaves that valid grid, and writes its data.
 - `wires` covers every corrected bit, and `new_wires` covers those on no known wire. No smaller set would do for either.
-- Of the smallest sets, `wires` has the fewest wires that are neither known nor new, and then the most rows. So it has none of those if a set as small can do without them, and each of its wires has a corrected bit.
-- For `new_wires`, ties go to the most rows. No new wire is a known one, and by default there are no more than the allowance.
-- It refuses exactly the bad sets, whatever the grid holds, and gives the reason and the numbers in the table of failures.
+- `wires` follows the [three rules of blame](#which-wire-gets-the-blame). So each wire in it has a corrected bit, and it names only known and new wires unless that would take a larger set.
+- Of several equally small sets, `new_wires` is the one with the most rows. No new wire is a known one. Without `:low_rank`, there are no more new wires than the allowance.
+- It refuses a set exactly when that has a wire outside the grid, or more wires than twice the strength. It gives the reason and the numbers in the table of failures.
 - Any failure leaves the grid and the data untouched, and no bit beyond the last column ever changes.
 - An empty set gives the answer of `decode`, with all its wires new.
 - It never panics or runs forever, given buffers of the right size. It never allocates, with the same exception for JavaScript.
