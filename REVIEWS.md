@@ -45,3 +45,48 @@ Unless it says otherwise, the grid is 8 by 8 at strength 2, and was stored as `1
    stuck wires and random data. If two known columns each flip one bit at random, it's one read in 8.
    Also, `12 34 56 59 64 b6 4a fe` from columns 0 and 5, with only column 5 known, names row 3 and calls
    it new, so the README's filter for tallies counts that sound row.
+
+## 2027-01-08, of 538ae4c
+**No bug found.** I looked where the review above didn't, and its four gaps still stand.
+
+### What I tried
+- The ticket's "only the wires may change", against the code from before it (f4cde39), in 2.2 million
+  decodes over every shape and strength. Only `wires` ever differed, and then it was as small and had
+  fewer wires that were neither known nor new. Times were mostly within a tenth of the old ones, on nine
+  patterns of damage, and about the same with an empty set.
+- Those decodes again, called from C, on a release and on x86-64 without AVX2, and a sample of them on
+  `--dev`, `--min` and `--no-avx512` builds and under valgrind. All gave the same answers.
+- `stet test --js` and `--wasm`, and the digests of test/fixed_answers.stet on both.
+- slow/importer.sh with `--fresh`, and `stet prove deps` in an importer.
+- Codes that are built and used in a `const`, a copied code, grids that are slices of one buffer, extreme
+  arguments to `Code.new`, the demo, and the README's sizes of tables.
+- Every grid of eight tiny shapes at strength 1, with every pair of known wires. The share that decodes
+  is just what the README says.
+- Faults of the whole grid: shifted, rotated, mirrored, inverted, half rewritten, or with two rows swapped.
+- Not tried: arm64, which builds for Linux but can't be run here, and macOS and Windows.
+
+### Gaps for the owner to decide
+Neither breaks a promise of SPEC.md.
+
+5. **From strength 4 up, a grid that has slipped by one place gave wrong data every time, with no
+   failure.** A scan that's one clock out would do that. At 16 by 16 and strength 4, store
+   `1234 5678 9abc def0 0 0 0 0`, and shift each row left by one bit. `decode` returns
+   `2468 acf0 3555 bdcd 0 0 0 0`, and blames columns 0, 2, 3 and 5, which are sound. A slip along the longer
+   side did the same in ten trials of ten, on each of the 30,856 codes of strength 4 or more. These are the
+   rates of wrong data, in 10,000 trials of random data:
+
+   | Grid | Strength | Each row shifted left | Each row rotated left |
+   |-|-:|-:|-:|
+   | 8 by 8 | 2 | 14% | 15% |
+   | 16 by 16 | 2 | 0.3% | 0.2% |
+   | 16 by 16 | 4 | 100% | 100% |
+   | 32 by 32 | 3 | not seen | 100% |
+   | 64 by 64 | 4 | 100% | 100% |
+
+   It's beyond the strength, and the slipped grid lies within four wires of a valid one, so the decoder
+   has to accept it. But the README says that heavier damage is usually refused, and both of its cures can
+   fail here. Raising the strength makes it worse. A checksum that's the XOR of the data's rows still
+   matched in all 10,000 shifted reads of 64 by 64. Should the README warn of slips, and name a checksum?
+6. **The README doesn't say how much stack a decode needs,** which matters to firmware, since it says that
+   decoding never allocates. The header of a C library that wraps it gives about 39 KB for `decode` and
+   44 KB for `decode_known`, on x86-64. Small codes used far less, and 64 by 64 at strength 31 about that.
