@@ -12,7 +12,7 @@ fn main() {
   var grid = [u64(0); 8], data = [u64(0); 4]
   code.encode([0x12, 0x34, 0x56, 0x78], edit grid)
 
-  grid[1] = 0xff  // Row 1 sticks on.
+  grid[1] = 0xff                          // Row 1 sticks on.
   for edit row in grid { row ^= 1 << 5 }  // Column 5 is inverted.
 
   wires = code.decode(edit grid, edit data) catch e {
@@ -20,7 +20,7 @@ fn main() {
     return
   }
 
-  Console.print("{wires}")  // row 1, column 5
+  Console.print("{wires}")                                    // row 1, column 5
   Console.print("{data.map(word => word.hex(2)).join(" ")}")  // 12 34 56 78
 }
 ```
@@ -48,25 +48,40 @@ The wires explain the bits that were wrong, and needn't be the ones that broke. 
 A wire that you name costs half as much strength as one that the decoder has to find. With k known wires, the *allowance* is (2 × strength − k) / 2, rounded down, and that many others may be broken too. Here a bank of strength 2 outlives three wires, because they fail one by one:
 
 ```stet
-import local/crosswire { Code, Wires }
+import local/crosswire { Accept, Code, Repair, Wires }
+
+// What's known of the wires that a bank of grids shares.
+pub type Bank { pub readonly known: Wires = Wires {} }
+
+pub fn Bank.new() -> Bank { Bank {} }
+
+pub fn Bank.read(
+  edit self,
+  code: Code,
+  edit grid: [u64],
+  edit data: [u64],
+  accept: Accept = :few_wires,
+) -> Repair {
+  repair = code.decode_known(edit grid, edit data, @known, accept)
+  @known = @known.union(repair.new_wires)
+  repair
+}
 
 fn main() {
   code = Code.new(rows: 8, columns: 8, strength: 2)
-  var bank = [[u64(0); 8]; 3], data = [u64(0); 4]
-  for edit grid in bank { code.encode([0x12, 0x34, 0x56, 0x78], edit grid) }
+  var bank = Bank.new(), grid = [u64(0); 8], data = [u64(0); 4]
 
-  var known = Wires {}
-  for age, edit grid in bank {
-    // Row 1 sticks on. Later column 5 is inverted too, and then column 0.
+  // Row 1 sticks on. Later column 5 is inverted too, and then column 0.
+  for inverted in [u64(0), 0b10_0000, 0b10_0001] {
+    code.encode([0x12, 0x34, 0x56, 0x78], edit grid)
     grid[1] = 0xff
-    for edit row in grid { row ^= [u64(0), 0b10_0000, 0b10_0001][age] }
+    for edit row in grid { row ^= inverted }
 
-    repair = code.decode_known(edit grid, edit data, known) catch e {
+    repair = bank.read(code, edit grid, edit data) catch e {
       Log.line("{e}")  // The grid and the data are as they were.
       continue
     }
 
-    known = known.union(repair.new_wires)
     Console.print("{data.map(word => word.hex(2)).join(" ")}, new: {repair.new_wires}")
   }
 }
