@@ -69,3 +69,92 @@ test "data of zeros is accepted" {
   code = Code.new(64, 64, 4)
   expect load(code, store(code, zeros(code))) == zeros(code)
 }
+
+type AnySide = Int where 3 <= it <= 64
+
+// Returns none if the shape has too few rows of data to hold the checksum.
+fn any_code(rows: Int, columns: Int, edit rng: Rng) -> Code? {
+  code = Code.new(rows, columns, rng.between(1, min((min(rows, columns) - 1) / 2, 6)))
+  if code.data_rows >= check_rows { code } else { none }
+}
+
+type Contents = random_bits | one_bit | no_bits
+
+fn payload_of(code: Code, contents: Contents, edit rng: Rng) -> List<u64> {
+  if contents is :random_bits { return any_payload(code, edit rng) }
+  var payload = zeros(code)
+  if contents is :one_bit and not payload.is_empty() {
+    row = rng.below(payload.size)
+    payload[row] = u64(1) << rng.below(code.data_columns)
+  }
+
+  payload
+}
+
+// Adds noise to as many wires as the strength, which may repeat.
+fn damaged(code: Code, take grid: List<u64>, edit rng: Rng) -> List<u64> {
+  for _ in 0..code.strength {
+    wire = rng.below(code.rows + code.columns)
+    if wire < code.rows {
+      grid[wire] ^= plain.low_bits(rng.next(), code.columns)
+    } else {
+      for edit row in grid { row ^= (rng.next() & 1) << (wire - code.rows) }
+    }
+  }
+
+  grid
+}
+
+test "damage within the strength gives the data" (rows: AnySide, columns: AnySide, seed: Int) {
+  var rng = random.new(seed)
+  code = any_code(rows, columns, edit rng) else return
+  for contents in Contents.all {
+    payload = payload_of(code, contents, edit rng)
+    expect load(code, damaged(code, store(code, payload), edit rng)) == payload
+  }
+}
+
+test "a wiped grid is never taken for data" (rows: AnySide, columns: AnySide, seed: Int) {
+  var rng = random.new(seed)
+  code = any_code(rows, columns, edit rng) else return
+  wiped = List.filled(rows, u64(0))
+  expect load(code, wiped) fails BadChecksum {}
+  expect load(code, damaged(code, wiped, edit rng)) fails BadChecksum {}
+  expect load(code, List.filled(rows, plain.low_bits(u64.max_value(), columns))) fails TooDamaged {}
+}
+
+// A short checksum of zeros could be 0 by chance, in just a few shapes.
+test "a wiped grid is rejected on every narrow shape" {
+  for rows in 3..=64 {
+    for columns in 3..=6 {
+      code = Code.new(rows, columns, 1)
+      if code.data_rows < check_rows { continue }
+      expect load(code, List.filled(rows, u64(0))) fails BadChecksum {}
+    }
+  }
+}
+
+fn gives_other_data(code: Code, grid: [u64], payload: [u64]) -> Bool {
+  found = load(code, grid) catch _ { return false }
+  found != payload
+}
+
+// Any checksum lets some wrong data through. With these sides, that's too rare to be drawn.
+type LongSide = Int where 36 <= it <= 64
+
+test "no slip gives other data than was stored" (rows: LongSide, columns: LongSide, seed: Int) {
+  var rng = random.new(seed)
+  code = any_code(rows, columns, edit rng) else panic("no room for the checksum")
+  for contents in Contents.all {
+    payload = payload_of(code, contents, edit rng)
+    for direction in Direction.all {
+      for is_rotation in [false, true] {
+        var grid = store(code, payload)
+        for _ in 0..2 {
+          grid = slipped(code, grid, direction, is_rotation)
+          expect not gives_other_data(code, grid, payload)
+        }
+      }
+    }
+  }
+}
