@@ -16,6 +16,8 @@
 4. If a decode fails, for any reason, my grid and my data are just as they were.
 5. If a decode succeeds, my grid is the encoding of the data that I was given.
 6. Decoding never allocates, and no grid's contents or set of wires can make it crash or hang.
+7. If I use the checksum as README.md shows, damage within the strength still gives my data, and a
+   wiped grid is never taken for data.
 
 ## Other rules
 - A word's bits beyond the last column aren't part of the grid. A decode ignores them and leaves them

@@ -121,7 +121,9 @@ A corrected bit is on a row and a column, so there's often a choice. `repair.wir
 **A sound wire is still blamed where the known and new ones would make a larger set,** as in the last line. With three known stuck wires at strength 2, bench/known_wires.stet saw that in 49 of 100,000 reads of 8 by 8, and in none of 16 by 16. To keep those out of a tally, only count a wire that's also in `known.union(repair.new_wires)`. A new wire can be sound too, as when a column that you haven't named spoils just one bit, and that bit's row is called new.
 
 ## Damage beyond the strength
-Heavier damage is usually refused, but it can look like light damage to some other grid, and then a decode returns wrong data. This is how often that happened in 100,000 trials of bench/main.stet, with one wire more than the strength full of noise, and with one stray bit more than the strength:
+Heavier damage can look like light damage to some other grid, and then a decode returns wrong data, with no failure. Noise is usually refused, but **a [slip](#slips) or a wiped grid can pass every time, and only a [checksum](#a-checksum) will tell you.**
+
+This is how often that happened in 100,000 trials of bench/main.stet, with one wire more than the strength full of noise, and with one stray bit more than the strength:
 
 | Grid | Strength | Noisy wires | Stray bits | Noisy wires, with `:low_rank` |
 |-|-:|-:|-:|-:|
@@ -133,12 +135,17 @@ Heavier damage is usually refused, but it can look like light damage to some oth
 | 16 by 16 | 2 | not seen | not seen | 16% |
 | 32 by 32 | 3 | not seen | not seen | 0.6% |
 
-So at strength 1, a larger grid does little to stop two stray bits from passing for a broken wire. If that matters, raise the strength, or keep a checksum in the data.
+So at strength 1, a larger grid does little to stop two stray bits from passing for a broken wire. A higher strength helps against noise and stray bits, but not against slips.
 
-**A grid of zeros is valid,** at any strength. One that has lost all its bits, or was never written, decodes as data of zeros with no broken wires. To notice that, use a checksum that isn't 0 for such data.
+**A grid of zeros is valid,** at any strength. One that has lost all its bits, or was never written, decodes as data of zeros with no broken wires.
+
+### Slips
+A scan that's one clock out moves every bit by one place. If that's along the grid's longer side, or either side of a square, the result is within four wires of another valid grid, and in some shapes within one or two. So **raising the strength makes this worse, and from strength 4 up such a slip always decodes.** At 16 by 16 and strength 4, store `1234 5678 9abc def0 0 0 0 0` and shift each row left. You get `2468 acf0 3555 bdcd 0 0 0 0`, and four sound columns get the blame.
+
+**Simple checksums miss slips,** because they slip along with the data. Don't use the XOR of the rows, their sum, or a CRC that starts from 0 and isn't inverted. All three are also 0 for data of zeros, so they accept a wiped grid.
 
 ### With known wires
-**At twice the strength, nothing is left to check with, so every grid decodes.** One more broken wire then gives wrong data, with no failure and no new wire. Retire a bank before its set gets that large, or keep a checksum in the data.
+**At twice the strength, nothing is left to check with, so every grid decodes.** One more broken wire then gives wrong data, with no failure and no new wire. Retire a bank before its set gets that large, or keep a [checksum](#a-checksum) in the data.
 
 Strictly, that's so when the known wires are all rows of a wide grid, all columns of a tall one, or all of one kind in a square one. A row and a column share a bit, and a shorter wire has fewer, so other sets leave some check bits over. Each of those refuses half of all grids. In a square grid there's only one for each crossing, so two rows and two columns still let one grid in 16 through.
 
@@ -158,6 +165,74 @@ This is how often bench/known_wires.stet got wrong data in 100,000 trials. There
 | 16 by 16 | 3 | rows, with `:low_rank` | 0.6% | not seen | 1% | not seen | 6% | 0.001% | 100% |
 
 An odd k is safer, since the half unit of strength that's rounded away still checks the answer. With just one wire more than the allowance, an odd k gave no wrong data at all, and an even k gave about as much as above.
+
+## A checksum
+The package adds no checksum of its own. This one is a hash that scrambles each row, so it doesn't follow a slip, and it's never 0:
+
+```stet
+import local/crosswire { Code }
+import splitmix
+
+// The checksum takes the last rows of the data, and the payload has the rest.
+pub const check_rows = 2
+
+pub data BadChecksum {}
+
+fn with_checksum(code: Code, payload: [u64]) -> List<u64> {
+  var hash = u64(0), data = copy payload
+  for word in payload { hash = splitmix.mix(hash ^ word) }
+  for _ in 0..check_rows {
+    // The 1 means that data of all zeros never passes, however narrow it is.
+    data.push((splitmix.next(edit hash) >> (64 - code.data_columns)) | 1)
+  }
+
+  data
+}
+
+pub fn store(code: Code, payload: [u64]) -> List<u64> {
+  require payload.size == code.data_rows - check_rows
+
+  var grid = List.filled(code.rows, u64(0))
+  code.encode(with_checksum(code, payload), edit grid)
+  grid
+}
+
+// A decode that's fooled rewrites its grid, so this leaves yours alone and repairs a copy.
+pub fn load(code: Code, take grid: List<u64>) -> List<u64> {
+  require code.data_rows >= check_rows
+
+  var data = List.filled(code.data_rows, u64(0))
+  _ = code.decode(edit grid, edit data)
+  payload = copy data[..code.data_rows - check_rows]
+  if with_checksum(code, payload) != data { fail BadChecksum {} }
+  payload
+}
+
+fn main() {
+  code = Code.new(rows: 16, columns: 16, strength: 4)
+  stored = store(code, [0x1234, 0x5678, 0x9abc, 0xdef0, 0, 0])
+  reads = [
+    ("two inverted columns", stored.map(row => row ^ 0x8008)),
+    ("slipped", stored.map(row => (row << 1) & 0xffff)),
+    ("wiped", stored.map(_ => u64(0))),
+  ]
+
+  for (name, grid) in reads {
+    payload = load(code, grid) catch _ {
+      Console.print("{name}: rejected")
+      continue
+    }
+
+    Console.print("{name}: {payload.map(word => word.hex(4)).join(" ")}")
+  }
+}
+```
+
+It prints the payload for the first read, and `rejected` for the other two.
+
+- Damage within the strength still gives your payload, and a wiped grid is always rejected.
+- Other wrong data passes by chance, about once in 2^n reads, where n is `check_rows × code.data_columns`. That's once in four billion here, but once in 65,536 at 8 by 8. If your data is narrow, raise `check_rows`.
+- It's for accidents. Anyone who can write the grid can also make its checksum match.
 
 ## Speed
 These are from bench/main.stet, on one core of an AMD EPYC with AVX-512. They vary by a tenth or so from run to run.

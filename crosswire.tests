@@ -218,7 +218,7 @@ test "damage of low rank on many wires is only repaired on request" {
   expect grid == stored
 }
 
-// The README warns of these two, which follow from the stored format.
+// The README warns of these, which follow from the stored format.
 test "at strength 1, two stray bits can pass for a broken row, however large the grid" {
   code = Code.new(64, 64, 1)
   var grid = encoded(code, [0; 62]), data = [u64(0); 62]
@@ -232,6 +232,14 @@ test "a grid that has lost every bit passes for an undamaged one" {
   var grid = [u64(0); 16], data = [u64(7); 8]
   expect Code.new(16, 16, 4).decode(edit grid, edit data).count() == 0
   expect data == [0; 8]
+}
+
+test "a grid that has slipped by one bit passes for one with four broken columns" {
+  code = Code.new(16, 16, 4)
+  stored = encoded(code, [0x1234, 0x5678, 0x9abc, 0xdef0, 0, 0, 0, 0])
+  var grid = stored.map(row => (row << 1) & 0xffff), data = [u64(0); 8]
+  expect "{code.decode(edit grid, edit data)}" == "column 0, column 2, column 3, column 5"
+  expect data == [0x2468, 0xacf0, 0x3555, 0xbdcd, 0, 0, 0, 0]
 }
 
 test "bits beyond the last column are left alone" {

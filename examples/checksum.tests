@@ -1,6 +1,18 @@
 import crosswire { TooDamaged }
 import random { Rng }
+import system { FakeStdout }
 import ../tests/plain
+
+test "the example accepts the repaired grid, and rejects the others" {
+  var stdout = FakeStdout.new()
+  code = with Console = edit stdout { main() }
+  expect code == 0
+  expect stdout.out.utf8_lossy().lines() == [
+    "two inverted columns: 1234 5678 9abc def0 0000 0000",
+    "slipped: rejected",
+    "wiped: rejected",
+  ]
+}
 
 type Direction = left | right | up | down
 
@@ -155,6 +167,28 @@ test "no slip gives other data than was stored" (rows: LongSide, columns: LongSi
           expect not gives_other_data(code, grid, payload)
         }
       }
+    }
+  }
+}
+
+// These have room for a strength of 4.
+type RoomySide = Int where 9 <= it <= 64
+
+test "at strength 4, a slip along the longer side decodes" (
+  rows: RoomySide,
+  columns: RoomySide,
+  seed: Int,
+) {
+  var rng = random.new(seed)
+  code = Code.new(rows, columns, 4)
+  var stored = List.filled(rows, u64(0)), data = List.filled(code.data_rows, u64(0))
+  code.encode(data.map(_ => plain.low_bits(rng.next(), code.data_columns)), edit stored)
+  for direction in Direction.all {
+    (side, other_side) = if direction is :left | :right { (columns, rows) } else { (rows, columns) }
+    if side < other_side { continue }
+    for is_rotation in [false, true] {
+      var grid = slipped(code, stored, direction, is_rotation)
+      expect code.decode(edit grid, edit data) succeeds
     }
   }
 }

@@ -3,6 +3,7 @@
 const readme: [u8] = embed "../README.md"
 const repair: [u8] = embed "../examples/repair.stet"
 const bank: [u8] = embed "../examples/bank.stet"
+const checksum: [u8] = embed "../examples/checksum.stet"
 
 fn printed_programs() -> List<Text> {
   var programs = List<Text>()
@@ -19,5 +20,6 @@ fn as_importer_writes(example: [u8]) -> Text {
 }
 
 test "the README's programs are the examples, letter for letter" {
-  expect printed_programs() == [as_importer_writes(repair), as_importer_writes(bank)]
+  expect printed_programs()
+    == [as_importer_writes(repair), as_importer_writes(bank), as_importer_writes(checksum)]
 }
