@@ -1,4 +1,6 @@
+import random { Rng }
 import system { FakeLog, FakeStdout }
+import ../tests/plain
 
 test "the example's bank outlives three wires" {
   var stdout = FakeStdout.new()
@@ -49,4 +51,134 @@ test "a bank outlives three wires that fail one by one" {
   bank.check_reads([0x32, 0xdf, 0x76, 0x58, 0x44, 0x96, 0x6a, 0xde], times: 3, accept: accept)
   bank.check_reads([0x33, 0xde, 0x77, 0x59, 0x45, 0x97, 0x6b, 0xdf], times: 3, accept: accept)
   expect bank.known == Wires {}.with_row(1).with_column(0).with_column(5)
+}
+
+type Side = Int where 3 <= it <= 20
+
+fn any_code(rows: Int, columns: Int, edit rng: Rng) -> Code {
+  Code.new(rows, columns, rng.between(1, min((min(rows, columns) - 1) / 2, 4)))
+}
+
+fn any_grid(code: Code, edit rng: Rng) -> List<u64> {
+  var grid = List.filled(code.rows, u64(0))
+  data = List.filled_by(code.data_rows, _ => plain.low_bits(rng.next(), code.data_columns))
+  code.encode(data, edit grid)
+  grid
+}
+
+fn any_wire(code: Code, edit rng: Rng) -> Wires {
+  wire = rng.below(code.rows + code.columns)
+  if wire < code.rows { Wires {}.with_row(wire) } else { Wires {}.with_column(wire - code.rows) }
+}
+
+type Fault = inverted | noisy | sparse
+
+// Chooses which of the wires' bits are wrong in one read.
+fn wrong_bits(code: Code, wires: Wires, fault: Fault, edit rng: Rng) -> List<u64> {
+  List.filled_by(code.rows, row => {
+    flips = match fault {
+      :inverted => u64.max_value()
+      :noisy => rng.next()
+      :sparse => rng.next() & rng.next() & rng.next()
+    }
+
+    plain.low_bits(if wires.has_row(row) { flips } else { flips & wires.columns }, code.columns)
+  })
+}
+
+// Stores new data, and reads it with these bits wrong. Returns whether the grid came back.
+fn Bank.survives(edit self, code: Code, wrong: [u64], accept: Accept, edit rng: Rng) -> Bool {
+  sound = any_grid(code, edit rng)
+  var grid = plain.xor(sound, wrong), data = List.filled(code.data_rows, u64(0))
+  _ = @read(code, edit grid, edit data, accept) catch _ { return false }
+  grid == sound
+}
+
+test "the set never grows to twice the strength" (
+  rows: Side,
+  columns: Side,
+  accept: Accept,
+  seed: Int,
+) {
+  var rng = random.new(seed), bank = Bank.new(), broken = Wires {}
+  code = any_code(rows, columns, edit rng)
+  for _ in 0..20 {
+    // Wires break and heal, one at a time or many at once.
+    if rng.chance(0.3) { broken = Wires {} }
+    for _ in 0..if rng.chance(0.7) { 1 } else { rng.between(2, 8) } {
+      broken = broken.union(any_wire(code, edit rng))
+    }
+
+    fault = Fault.all[rng.below(Fault.all.size)]
+    for _ in 0..3 {
+      _ = bank.survives(code, wrong_bits(code, broken, fault, edit rng), accept, edit rng)
+      expect bank.known.count() < 2 * code.strength
+    }
+  }
+}
+
+test "bits that are wrong just once make no wire known" (
+  rows: Side,
+  columns: Side,
+  accept: Accept,
+  seed: Int,
+) {
+  var rng = random.new(seed), bank = Bank.new(), used = List.filled(rows, u64(0))
+  code = any_code(rows, columns, edit rng)
+
+  // With a strength to spare, one wire is really broken, and is in every read.
+  broken = if code.strength > 1 { any_wire(code, edit rng) } else { Wires {} }
+  fault = Fault.all[rng.below(Fault.all.size)]
+  for _ in 0..20 {
+    // The strays come back to one wire, but never to the same bit of it.
+    wire = any_wire(code, edit rng)
+    for _ in 0..3 {
+      var wrong = wrong_bits(code, broken, fault, edit rng)
+      for row, bits in wrong_bits(code, wire, Fault.all[rng.below(Fault.all.size)], edit rng) {
+        wrong[row] |= bits & ~used[row]
+        used[row] |= bits
+      }
+
+      expect bank.survives(code, wrong, accept, edit rng)
+      expect bank.known.union(broken) == broken
+    }
+  }
+}
+
+test "many inverted wires cost a bank nothing" (rows: Side, columns: Side, seed: Int) {
+  var rng = random.new(seed), bank = Bank.new(), inverted = Wires {}
+  code = any_code(rows, columns, edit rng)
+  count = rng.between(code.strength + 1, min(rows, columns))
+  are_rows = rng.chance(0.5)
+  for wire in rng.sample(List.filled_by(if are_rows { rows } else { columns }, i => i), count) {
+    inverted = if are_rows { inverted.with_row(wire) } else { inverted.with_column(wire) }
+  }
+
+  for _ in 0..3 {
+    expect bank.survives(code, wrong_bits(code, inverted, :inverted, edit rng), :low_rank, edit rng)
+  }
+
+  // It still has its whole strength.
+  var others = Wires {}
+  while others.count() < code.strength { others = others.union(any_wire(code, edit rng)) }
+  expect bank.survives(code, wrong_bits(code, others, :noisy, edit rng), :low_rank, edit rng)
+}
+
+// So the tests above can't be met by keeping no wires.
+test "wires that are inverted one by one become known" (
+  rows: Side,
+  columns: Side,
+  accept: Accept,
+  seed: Int,
+) {
+  var rng = random.new(seed), bank = Bank.new(), broken = Wires {}
+  code = any_code(rows, columns, edit rng)
+  while broken.count() < 2 * code.strength - 1 {
+    broken = broken.union(any_wire(code, edit rng))
+    for _ in 0..2 {
+      expect bank.survives(code, wrong_bits(code, broken, :inverted, edit rng), accept, edit rng)
+    }
+
+    expect bank.known == broken
+  }
 }
