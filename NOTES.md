@@ -5,6 +5,9 @@
   exception, but SPEC.md and rule 3 promise a smallest set, and it doesn't withdraw that. They clash
   when one sound wire covers the bits of several known ones. If known columns 2 and 5 each spoil just
   their bit of row 3, the only smallest set is row 3. Rule 3 wins, so that read still names row 3.
+- **Does rule 8 have to hold through reads that give wrong data?** I took it that it doesn't. Stray bits
+  beyond the strength can look exactly like a broken wire of another grid, so no rule that learns wires
+  could tell. README.md warns of it, and says to test a checksum before the bank learns.
 
 ## Rules that must always hold
 1. If the damage lies on my k known wires and u others, and k + 2u is at most twice the strength, I
@@ -18,6 +21,8 @@
 6. Decoding never allocates, and no grid's contents or set of wires can make it crash or hang.
 7. If I use the checksum as README.md shows, damage within the strength still gives my data, and a
    wiped grid is never taken for data.
+8. If I keep known wires as README.md shows, a bit that's wrong just once never makes a wire known, and
+   my set never grows to twice the strength, with low rank accepted or not.
 
 ## Other rules
 - A word's bits beyond the last column aren't part of the grid. A decode ignores them and leaves them

@@ -45,52 +45,10 @@ A grid is a `u64` for each row, in which bit c is column c. The data is a smalle
 The wires explain the bits that were wrong, and needn't be the ones that broke. A stuck column that happens to spoil just one bit is reported as that bit's row, unless you [say that it's bad](#which-wire-gets-the-blame).
 
 ## Known wires
-A wire that you name costs half as much strength as one that the decoder has to find. With k known wires, the *allowance* is (2 × strength − k) / 2, rounded down, and that many others may be broken too. Here a bank of strength 2 outlives three wires, because they fail one by one:
-
-```stet
-import local/crosswire { Accept, Code, Repair, Wires }
-
-// What's known of the wires that a bank of grids shares.
-pub type Bank { pub readonly known: Wires = Wires {} }
-
-pub fn Bank.new() -> Bank { Bank {} }
-
-pub fn Bank.read(
-  edit self,
-  code: Code,
-  edit grid: [u64],
-  edit data: [u64],
-  accept: Accept = :few_wires,
-) -> Repair {
-  repair = code.decode_known(edit grid, edit data, @known, accept)
-  @known = @known.union(repair.new_wires)
-  repair
-}
-
-fn main() {
-  code = Code.new(rows: 8, columns: 8, strength: 2)
-  var bank = Bank.new(), grid = [u64(0); 8], data = [u64(0); 4]
-
-  // Row 1 sticks on. Later column 5 is inverted too, and then column 0.
-  for inverted in [u64(0), 0b10_0000, 0b10_0001] {
-    code.encode([0x12, 0x34, 0x56, 0x78], edit grid)
-    grid[1] = 0xff
-    for edit row in grid { row ^= inverted }
-
-    repair = bank.read(code, edit grid, edit data) catch e {
-      Log.line("{e}")  // The grid and the data are as they were.
-      continue
-    }
-
-    Console.print("{data.map(word => word.hex(2)).join(" ")}, new: {repair.new_wires}")
-  }
-}
-```
-
-It prints the same data three times, with row 1, column 5 and column 0 as the new wires.
+A wire that you name costs half as much strength as one that the decoder has to find. With k known wires, the *allowance* is (2 × strength − k) / 2, rounded down, and that many others may be broken too.
 
 - The decode succeeds exactly when a valid grid differs from yours only on the known wires and at most the allowance of others. With `:low_rank`, it's exactly when the difference, with the known wires struck out, has a rank within the allowance.
-- A known wire's bits may be right or wrong. **Naming a sound wire still spends strength,** and the decode doesn't try again without your set. A stray bit is reported as a new row, so if you get those, wait until a wire comes up again before you add it.
+- A known wire's bits may be right or wrong. **Naming a sound wire still spends strength,** and the decode doesn't try again without your set. A new wire can be sound, so don't just add each read's new wires to your set. See [Keeping known wires](#keeping-known-wires).
 - `repair.new_wires` is a smallest set that covers the corrected bits that are on no known wire. A tie goes to the set with the most rows.
 - `repair.wires` is a smallest set that covers every corrected bit, and [blames known wires where it can](#which-wire-gets-the-blame).
 - An empty set gives the answer of `decode`, with all its wires new.
@@ -103,6 +61,74 @@ It fails with the first of these that applies. `catch BadWires(reason)` and `cat
 | `BadWires.column_outside(column)` | The same, for a column. |
 | `BadWires.too_many(count, limit)` | More wires are known than twice the strength. |
 | `TooDamaged` | No valid grid is within the allowance. Only this one depends on what the grid holds. |
+
+### Keeping known wires
+One read can't always say which wire broke, so this example has a rule: **a new wire becomes known when a read corrects two of its bits that have both been corrected before.** Bits on known wires don't count, and nor does a read with more new wires than the allowance, which only `:low_rank` accepts. So a bit that's wrong just once never makes a wire known, and the set stays under twice the strength.
+
+```stet
+import local/crosswire { Accept, Code, Wires }
+
+// What's known of the wires that a bank of grids shares. Use it with one code.
+pub type Bank { pub readonly known: Wires, wrong_before: [u64; 64] }
+
+pub fn Bank.new() -> Bank { Bank { known: Wires {}, wrong_before: [0; 64] } }
+
+pub fn Bank.read(
+  edit self,
+  code: Code,
+  edit grid: [u64],
+  edit data: [u64],
+  accept: Accept = :few_wires,
+) {
+  var received = [u64(0); 64]
+  received[..code.rows].copy_from(grid)
+  new_wires = code.decode_known(edit grid, edit data, @known, accept).new_wires
+
+  // Learn nothing from more wires than the allowance. That keeps the set under twice the strength.
+  if @known.count() + 2 * new_wires.count() > 2 * code.strength { return }
+
+  var rows = u64(0), columns = u64(0), columns_with_one = u64(0)
+  for row in 0..code.rows {
+    if @known.has_row(row) { continue }
+    wrong = (received[row] ^ grid[row]) & ~@known.columns
+    wrong_again = wrong & @wrong_before[row]
+    @wrong_before[row] |= wrong
+
+    if wrong_again.count_ones() >= 2 { rows |= u64(1) << row }
+    columns |= wrong_again & columns_with_one
+    columns_with_one |= wrong_again
+  }
+
+  @known = @known.union(Wires { rows: rows & new_wires.rows, columns: columns & new_wires.columns })
+}
+
+fn main() {
+  code = Code.new(rows: 8, columns: 8, strength: 2)
+  var bank = Bank.new(), grid = [u64(0); 8], data = [u64(0); 4]
+
+  // Row 1 sticks on. Later column 5 is inverted too, and then column 0.
+  for inverted in [u64(0), 0, 0b10_0000, 0b10_0000, 0b10_0001, 0b10_0001] {
+    code.encode([0x12, 0x34, 0x56, 0x78], edit grid)
+    grid[1] = 0xff
+    for edit row in grid { row ^= inverted }
+
+    bank.read(code, edit grid, edit data) catch e {
+      Log.line("{e}")  // The grid and the data are as they were.
+      continue
+    }
+
+    Console.print("{data.map(word => word.hex(2)).join(" ")}, known: {bank.known}")
+  }
+}
+```
+
+This bank of strength 2 outlives three wires, because they fail one by one. It prints the same data six times, and each wire becomes known on its second read.
+
+The rule can still go wrong:
+- **It can be too late.** It takes two reads at least, and never learns a wire that spoils just one bit in each. Until then, that wire costs a whole unit of strength, as it does in `decode`.
+- **It can learn a sound wire,** if two unknown wires that cross it keep spoiling just its bits. So can two stray bits on one wire in one read, if both have been wrong before.
+- **It believes a read that gave wrong data,** whose corrected bits aren't the ones that were wrong. Two [slips](#slips) can make four sound columns known. If you keep a [checksum](#a-checksum), test it straight after `decode_known`, before the bank learns anything.
+- **It never forgets.** A known wire spends strength even if it heals, or if it's one of many inverted rows that `:low_rank` would count as one. So a read that `decode` would repair can be refused, or [give wrong data](#with-known-wires), which is far likelier with `:low_rank`. Start a new `Bank` when you mend a wire.
 
 ### Which wire gets the blame
 A corrected bit is on a row and a column, so there's often a choice. `repair.wires` is chosen by these rules, in order, which are [proved](#whats-proved-and-whats-tested):

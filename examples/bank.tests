@@ -1,3 +1,4 @@
+import crosswire { TooDamaged }
 import random { Rng }
 import system { FakeLog, FakeStdout }
 import ../tests/plain
@@ -6,8 +7,14 @@ test "the example's bank outlives three wires" {
   var stdout = FakeStdout.new()
   code = with Console = edit stdout, Log = FakeLog.new() { main() }
   expect code == 0
-  expect stdout.out.utf8_lossy().lines()
-    == ["12 34 56 78, new: row 1", "12 34 56 78, new: column 5", "12 34 56 78, new: column 0"]
+  expect stdout.out.utf8_lossy().lines() == [
+    "12 34 56 78, known: no wires",
+    "12 34 56 78, known: row 1",
+    "12 34 56 78, known: row 1",
+    "12 34 56 78, known: row 1, column 5",
+    "12 34 56 78, known: row 1, column 5",
+    "12 34 56 78, known: row 1, column 0, column 5",
+  ]
 }
 
 const stored: [u64; 8] = [0x12, 0x34, 0x56, 0x78, 0x64, 0xb6, 0x4a, 0xfe]
@@ -16,7 +23,7 @@ const stored: [u64; 8] = [0x12, 0x34, 0x56, 0x78, 0x64, 0xb6, 0x4a, 0xfe]
 fn Bank.check_reads(edit self, received: [u64], times: Int = 1, accept: Accept = :few_wires) {
   for _ in 0..times {
     var grid = copy received, data = [u64(0); 4]
-    _ = @read(Code.new(8, 8, 2), edit grid, edit data, accept)
+    @read(Code.new(8, 8, 2), edit grid, edit data, accept)
     expect data == [0x12, 0x34, 0x56, 0x78]
   }
 }
@@ -51,6 +58,39 @@ test "a bank outlives three wires that fail one by one" {
   bank.check_reads([0x32, 0xdf, 0x76, 0x58, 0x44, 0x96, 0x6a, 0xde], times: 3, accept: accept)
   bank.check_reads([0x33, 0xde, 0x77, 0x59, 0x45, 0x97, 0x6b, 0xdf], times: 3, accept: accept)
   expect bank.known == Wires {}.with_row(1).with_column(0).with_column(5)
+}
+
+// The README warns of these three.
+test "two columns that both spoil one row twice make that sound row known" {
+  var bank = Bank.new()
+  bank.check_reads([0x12, 0x34, 0x56, 0x5c, 0x64, 0xb6, 0x4a, 0xfe], times: 2)
+  expect bank.known == Wires {}.with_row(3)
+}
+
+test "known wires can make a bank refuse what low rank alone would repair" {
+  code = Code.new(8, 8, 2)
+  var bank = Bank.new(), grid = copy stored, data = [u64(0); 4]
+  for row in 0..3 {
+    grid[row] ^= 0xff
+    bank.check_reads(grid, times: 2, accept: :low_rank)
+  }
+
+  grid[3] ^= 0xff
+  expect bank.read(code, edit grid, edit data, :low_rank) fails TooDamaged {}
+  _ = code.decode(edit grid, edit data, :low_rank)
+  expect grid == stored
+}
+
+test "two slips make sound columns known" {
+  code = Code.new(16, 16, 4)
+  var bank = Bank.new(), grid = [u64(0); 16], data = [u64(0); 8]
+  for _ in 0..2 {
+    code.encode([0x1234, 0x5678, 0x9abc, 0xdef0, 0, 0, 0, 0], edit grid)
+    for edit row in grid { row = (row << 1) & 0xffff }
+    bank.read(code, edit grid, edit data)
+  }
+
+  expect "{bank.known}" == "column 0, column 2, column 3, column 5"
 }
 
 type Side = Int where 3 <= it <= 20
@@ -90,7 +130,7 @@ fn wrong_bits(code: Code, wires: Wires, fault: Fault, edit rng: Rng) -> List<u64
 fn Bank.survives(edit self, code: Code, wrong: [u64], accept: Accept, edit rng: Rng) -> Bool {
   sound = any_grid(code, edit rng)
   var grid = plain.xor(sound, wrong), data = List.filled(code.data_rows, u64(0))
-  _ = @read(code, edit grid, edit data, accept) catch _ { return false }
+  @read(code, edit grid, edit data, accept) catch _ { return false }
   grid == sound
 }
 

@@ -24,9 +24,12 @@ test "$(out/main)" = "row 1, column 5
 
 readme_example 2 > src/main.stet
 stet release "$@"
-test "$(out/main)" = "12 34 56 78, new: row 1
-12 34 56 78, new: column 5
-12 34 56 78, new: column 0"
+test "$(out/main)" = "12 34 56 78, known: no wires
+12 34 56 78, known: row 1
+12 34 56 78, known: row 1
+12 34 56 78, known: row 1, column 5
+12 34 56 78, known: row 1, column 5
+12 34 56 78, known: row 1, column 0, column 5"
 
 readme_example 3 > src/main.stet
 stet release "$@"
