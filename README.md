@@ -130,6 +130,20 @@ The rule can still go wrong:
 - **It believes a read that gave wrong data,** whose corrected bits aren't the ones that were wrong. Two [slips](#slips) can make four sound columns known. If you keep a [checksum](#a-checksum), test it straight after `decode_known`, before the bank learns anything.
 - **It never forgets.** A known wire spends strength even if it heals, or if it's one of many inverted rows that `:low_rank` would count as one. So a read that `decode` would repair can be refused, or [give wrong data](#with-known-wires), which is far likelier with `:low_rank`. Start a new `Bank` when you mend a wire.
 
+This is how many banks in 1,000 lost a read, to a refusal or to wrong data, when three wires stuck on or off one by one, with so many reads after each. They were 8 by 8 at strength 2, and bench/rates.stet ran 10,000 for each figure. Keeping each new wire at once can do better if wires fail only two or three reads apart, or if the data never changes, but any stray bit then spends strength for good.
+
+| Data | A new wire is kept | 2 reads | 3 | 5 | 10 | 30 |
+|-|-|-:|-:|-:|-:|-:|
+| Random, and new each read | By the rule | 409 | 83 | 1 | 0 | 0 |
+| Random, and new each read | By the rule, with `:low_rank` | 409 | 83 | 1 | 0 | 0 |
+| Random, and new each read | At once | 61 | 66 | 64 | 65 | 65 |
+| Random, and never changed | By the rule | 66 | 66 | 66 | 66 | 66 |
+| Random, and never changed | By the rule, with `:low_rank` | 66 | 66 | 66 | 66 | 66 |
+| Random, and never changed | At once | 0 | 0 | 0 | 0 | 0 |
+| One bit set, new each read | By the rule | 332 | 212 | 120 | 89 | 87 |
+| One bit set, new each read | By the rule, with `:low_rank` | 334 | 211 | 120 | 89 | 87 |
+| One bit set, new each read | At once | 178 | 208 | 207 | 196 | 203 |
+
 ### Which wire gets the blame
 A corrected bit is on a row and a column, so there's often a choice. `repair.wires` is chosen by these rules, in order, which are [proved](#whats-proved-and-whats-tested):
 

@@ -3,28 +3,11 @@
 import crosswire { Accept, Code, TooDamaged, Wires }
 import random { Rng }
 import extra/timing
+import ./trials { grown, random_data, stick }
 
 const shapes = [(8, 8, 2), (16, 16, 2), (32, 32, 4), (64, 16, 2), (64, 64, 4), (64, 64, 31)]
 const bank_size = 4096
 const trial_count = 100_000
-
-fn random_data(code: Code, edit rng: Rng) -> List<u64> {
-  List.filled_by(code.data_rows, _ => rng.next() >> (64 - code.data_columns))
-}
-
-// Adds random wires to a set until it has `count`.
-fn grown(code: Code, take wires: Wires, count: Int, edit rng: Rng) -> Wires {
-  while wires.count() < count {
-    wire = rng.below(code.rows + code.columns)
-    wires = if wire < code.rows {
-      wires.with_row(wire)
-    } else {
-      wires.with_column(wire - code.rows)
-    }
-  }
-
-  wires
-}
 
 // Encodes the data, and adds noise to the broken wires.
 fn received(code: Code, data: [u64], broken: Wires, edit rng: Rng) -> List<u64> {
@@ -98,15 +81,9 @@ fn count_sound_blames(code: Code, edit rng: Rng) -> Int {
   var data = List.filled(code.data_rows, u64(0)), blames = 0
   for _ in 0..trial_count {
     stuck = grown(code, Wires {}, 3, edit rng)
-    on = Wires { rows: stuck.rows & rng.next(), columns: stuck.columns & rng.next() }
+    on = Wires { rows: rng.next(), columns: rng.next() }
     var grid = received(code, random_data(code, edit rng), Wires {}, edit rng)
-    for row in 0..code.rows {
-      grid[row] = (grid[row] & ~stuck.columns) | on.columns
-      if stuck.has_row(row) {
-        grid[row] = if on.has_row(row) { u64.max_value() } else { 0 }
-      }
-    }
-
+    stick(code, edit grid, stuck, on)
     repair = code.decode_known(edit grid, edit data, stuck)
     if stuck.union(repair.wires) != stuck { blames += 1 }
   }
