@@ -182,7 +182,27 @@ So at strength 1, a larger grid does little to stop two stray bits from passing 
 ### Slips
 A scan that's one clock out moves every bit by one place. If that's along the grid's longer side, or either side of a square, the result is within four wires of another valid grid, and in some shapes within one or two. So **raising the strength makes this worse, and from strength 4 up such a slip always decodes.** At 16 by 16 and strength 4, store `1234 5678 9abc def0 0 0 0 0` and shift each row left. You get `2468 acf0 3555 bdcd 0 0 0 0`, and four sound columns get the blame.
 
-**Simple checksums miss slips,** because they slip along with the data. Don't use the XOR of the rows, their sum, or a CRC that starts from 0 and isn't inverted. All three are also 0 for data of zeros, so they accept a wiped grid.
+This is how often moving each row left gave wrong data, in 100,000 trials of bench/rates.stet. The data was random, except in the last column:
+
+| Grid | Strength | Shifted | Rotated | Shifted, with one bit set |
+|-|-:|-:|-:|-:|
+| 8 by 8 | 2 | 15% | 15% | 78% |
+| 15 by 15 | 1 | 0.04% | always | 87% |
+| 15 by 15 | 2 | always | always | always |
+| 16 by 16 | 2 | 0.2% | 0.2% | 63% |
+| 16 by 16 | 3 | 1% | always | 63% |
+| 16 by 16 | 4 | always | always | always |
+| 32 by 32 | 3 | not seen | always | 64% |
+| 64 by 64 | 4 | always | always | always |
+
+**Simple checksums miss slips,** because they slip along with the data. Don't use the XOR of the rows, their sum, or a CRC that starts from 0 and isn't inverted. All three are also 0 for data of zeros, so they accept a wiped grid. This is how often each accepted that shift, at 16 by 16 and strength 4:
+
+| Checksum | Random data | One bit set |
+|-|-:|-:|
+| The XOR of the rows | always | always |
+| Their sum | 0.7% | always |
+| A CRC that starts from 0 (CRC-16/XMODEM) | 0.4% | 57% |
+| [The one below](#a-checksum) | not seen | not seen |
 
 ### With known wires
 **At twice the strength, nothing is left to check with, so every grid decodes.** One more broken wire then gives wrong data, with no failure and no new wire. Retire a bank before its set gets that large, or keep a [checksum](#a-checksum) in the data.

@@ -1,18 +1,22 @@
 // Measures the README's rates that depend on what the data is, and prints their tables just as it
 // has them. Each figure starts from the same seed, so a new one doesn't move the others.
 
+import crc
 import crosswire { Code, Wires }
 import random { Rng }
 import ../examples/bank { Bank }
+import ../examples/checksum
 import ./trials { grown, random_data, stick }
 
 // A switch panel's data is mostly zeros.
 type Contents = random_bits | one_bit
 
-fn any_data(code: Code, contents: Contents, edit rng: Rng) -> List<u64> {
-  if contents is :random_bits { return random_data(code, edit rng) }
-  var data = List.filled(code.data_rows, u64(0))
-  row = rng.below(code.data_rows)
+// Returns data for all but the last `spare_rows`.
+fn any_data(code: Code, contents: Contents, edit rng: Rng, spare_rows: Int = 0) -> List<u64> {
+  size = code.data_rows - spare_rows
+  if contents is :random_bits { return copy random_data(code, edit rng)[..size] }
+  var data = List.filled(size, u64(0))
+  row = rng.below(size)
   data[row] = u64(1) << rng.below(code.data_columns)
   data
 }
@@ -30,6 +34,21 @@ fn count<E>(trial_count: Int, happens: fn(edit Rng) -> Bool fails E) -> Int {
   }
 
   total
+}
+
+// The share of 100,000 trials, to the nearest percent or one significant digit.
+fn rate<E>(happens: fn(edit Rng) -> Bool fails E) -> Text {
+  total = count(100_000, happens)
+  if total == 0 { return "not seen" }
+  if total == 100_000 { return "always" }
+  places = if total >= 950 { 0 } else if total >= 95 { 1 } else if total >= 10 { 2 } else { 3 }
+  "{(F64(total) / 1000.0).to_fixed(places)}%"
+}
+
+fn gives_wrong_data(code: Code, data: [u64], take received: List<u64>) -> Bool {
+  var found = List.filled(code.data_rows, u64(0))
+  _ = code.decode(edit received, edit found) catch _ { return false }
+  found != data
 }
 
 fn print_row(cells: [Text]) { Console.print("| {cells.join(" | ")} |") }
@@ -92,4 +111,92 @@ fn print_lost_banks() {
   }
 }
 
-fn main() { print_lost_banks() }
+// Moves each row left. A decode ignores the bit that goes beyond the last column.
+fn slipped(code: Code, grid: [u64], is_rotation: Bool = false) -> List<u64> {
+  grid.map(row => (row <<% 1) | if is_rotation { row >> (code.columns - 1) } else { 0 })
+}
+
+fn slip_rate(code: Code, contents: Contents, is_rotation: Bool) -> Text {
+  rate((edit rng) => {
+    data = any_data(code, contents, edit rng)
+    gives_wrong_data(code, data, slipped(code, encoded(code, data), is_rotation))
+  })
+}
+
+fn print_slips() {
+  print_row(["Grid", "Strength", "Shifted", "Rotated", "Shifted, with one bit set"])
+  shapes = [(8, 2), (15, 1), (15, 2), (16, 2), (16, 3), (16, 4), (32, 3), (64, 4)]
+  for (side, strength) in shapes {
+    code = Code.new(side, side, strength)
+    print_row([
+      "{side} by {side}",
+      "{strength}",
+      slip_rate(code, :random_bits, is_rotation: false),
+      slip_rate(code, :random_bits, is_rotation: true),
+      slip_rate(code, :one_bit, is_rotation: false),
+    ])
+  }
+}
+
+table SimpleChecksum | title: Str {
+  xor                | "The XOR of the rows"
+  sum                | "Their sum"
+  crc                | "A CRC that starts from 0 (CRC-16/XMODEM)"
+}
+
+const xmodem = crc.HighCrc.of(0x1021, 16)
+
+fn SimpleChecksum.of(self, rows: [u64]) -> u64 {
+  var total = u64(0)
+  for row in rows {
+    total = match self {
+      :xor => total ^ row
+      :sum => (total + row) & 0xffff
+      :crc => xmodem.update_raw(u32(total), u16(row).be_bytes())
+    }
+  }
+
+  total
+}
+
+// The last row of the data holds the checksum.
+fn simple_miss_rate(code: Code, simple: SimpleChecksum, contents: Contents) -> Text {
+  last = code.data_rows - 1
+  rate((edit rng) => {
+    var data = any_data(code, contents, edit rng, spare_rows: 1)
+    data.push(simple.of(data))
+    var grid = slipped(code, encoded(code, data)), found = List.filled(code.data_rows, u64(0))
+    _ = code.decode(edit grid, edit found) catch _ { return false }
+    found != data and found[last] == simple.of(found[..last])
+  })
+}
+
+fn example_miss_rate(code: Code, contents: Contents) -> Text {
+  rate((edit rng) => {
+    payload = any_data(code, contents, edit rng, spare_rows: checksum.check_rows)
+    grid = slipped(code, checksum.store(code, payload))
+    found = checksum.load(code, grid) catch _ { return false }
+    found != payload
+  })
+}
+
+fn print_missed_slips() {
+  code = Code.new(16, 16, 4)
+  print_row(["Checksum", "Random data", "One bit set"])
+  for simple in SimpleChecksum.all {
+    print_row(
+      [simple.title] + Contents.all.map(contents => simple_miss_rate(code, simple, contents))
+    )
+  }
+
+  print_row(
+    ["[The one below](#a-checksum)"]
+      + Contents.all.map(contents => example_miss_rate(code, contents))
+  )
+}
+
+fn main() {
+  print_lost_banks()
+  print_slips()
+  print_missed_slips()
+}
