@@ -190,7 +190,7 @@ This is how often moving each row left gave wrong data, in 100,000 trials of ben
 | 15 by 15 | 1 | 0.04% | always | 87% |
 | 15 by 15 | 2 | always | always | always |
 | 16 by 16 | 2 | 0.2% | 0.2% | 63% |
-| 16 by 16 | 3 | 1% | always | 63% |
+| 16 by 16 | 3 | 1.1% | always | 63% |
 | 16 by 16 | 4 | always | always | always |
 | 32 by 32 | 3 | not seen | always | 64% |
 | 64 by 64 | 4 | always | always | always |

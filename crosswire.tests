@@ -234,6 +234,18 @@ test "a grid that has lost every bit passes for an undamaged one" {
   expect data == [0; 8]
 }
 
+test "three rows stuck off can take away a lone bit, and pass for two others" {
+  code = Code.new(16, 16, 2)
+  var data = [u64(0); 12]
+  data[0] = 1
+  var grid = encoded(code, data)
+  expect grid[12..] == [0x9971, 0xb40d, 0x4422, 0x5d4d]
+
+  for row in [0, 12, 13] { grid[row] = 0 }
+  expect "{code.decode(edit grid, edit data)}" == "row 14, row 15"
+  expect data == [0; 12]
+}
+
 test "a grid that has slipped by one bit passes for one with four broken columns" {
   code = Code.new(16, 16, 4)
   stored = encoded(code, [0x1234, 0x5678, 0x9abc, 0xdef0, 0, 0, 0, 0])

@@ -2,7 +2,7 @@
 // has them. Each figure starts from the same seed, so a new one doesn't move the others.
 
 import crc
-import crosswire { Code, Wires }
+import crosswire { Accept, Code, Wires }
 import random { Rng }
 import ../examples/bank { Bank }
 import ../examples/checksum
@@ -36,18 +36,24 @@ fn count<E>(trial_count: Int, happens: fn(edit Rng) -> Bool fails E) -> Int {
   total
 }
 
-// The share of 100,000 trials, to the nearest percent or one significant digit.
+// The share of 100,000 trials, rounded to one or two significant digits.
 fn rate<E>(happens: fn(edit Rng) -> Bool fails E) -> Text {
   total = count(100_000, happens)
   if total == 0 { return "not seen" }
   if total == 100_000 { return "always" }
-  places = if total >= 950 { 0 } else if total >= 95 { 1 } else if total >= 10 { 2 } else { 3 }
+  places = if total >= 9950 { 0 } else if total >= 95 { 1 } else if total >= 10 { 2 } else { 3 }
   "{(F64(total) / 1000.0).to_fixed(places)}%"
 }
 
-fn gives_wrong_data(code: Code, data: [u64], take received: List<u64>) -> Bool {
+fn gives_wrong_data(
+  code: Code,
+  data: [u64],
+  take received: List<u64>,
+  known: Wires = Wires {},
+  accept: Accept = :few_wires,
+) -> Bool {
   var found = List.filled(code.data_rows, u64(0))
-  _ = code.decode(edit received, edit found) catch _ { return false }
+  _ = code.decode_known(edit received, edit found, known, accept) catch _ { return false }
   found != data
 }
 
@@ -195,8 +201,51 @@ fn print_missed_slips() {
   )
 }
 
+// This many wires are stuck off, and some of them are known.
+data Outage { stuck_count: Int, known_count: Int = 0, accept: Accept = :few_wires }
+
+fn outage_rate(code: Code, contents: Contents, outage: Outage) -> Text {
+  rate((edit rng) => {
+    data = any_data(code, contents, edit rng)
+    known = grown(code, Wires {}, outage.known_count, edit rng)
+    var grid = encoded(code, data)
+    stick(code, edit grid, grown(code, known, outage.stuck_count, edit rng), on: Wires {})
+    gives_wrong_data(code, data, grid, known, outage.accept)
+  })
+}
+
+fn print_outages() {
+  print_row(["Grid", "Strength", "Random data", "One bit set", "One bit set, with `:low_rank`"])
+  for (side, strength) in [(4, 1), (8, 1), (16, 1), (64, 1), (8, 2), (16, 2), (32, 3)] {
+    code = Code.new(side, side, strength)
+    outage = Outage { stuck_count: strength + 1 }
+    print_row([
+      "{side} by {side}",
+      "{strength}",
+      outage_rate(code, :random_bits, outage),
+      outage_rate(code, :one_bit, outage),
+      outage_rate(code, :one_bit, Outage { ..outage, accept: :low_rank }),
+    ])
+  }
+}
+
+fn print_known_outages() {
+  print_row(["Grid", "k = 0", "1", "2", "3", "4"])
+  for side in [8, 16, 64] {
+    code = Code.new(side, side, 2)
+    rates = List.filled_by(5, known_count => {
+      allowance = (2 * code.strength - known_count) / 2
+      outage_rate(code, :one_bit, Outage { stuck_count: known_count + allowance + 2, known_count })
+    })
+
+    print_row(["{side} by {side}"] + rates)
+  }
+}
+
 fn main() {
   print_lost_banks()
   print_slips()
   print_missed_slips()
+  print_outages()
+  print_known_outages()
 }
