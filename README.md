@@ -163,7 +163,7 @@ A corrected bit is on a row and a column, so there's often a choice. `repair.wir
 ## Damage beyond the strength
 Heavier damage can look like light damage to some other grid, and then a decode returns wrong data, with no failure. Noise is usually refused, but **a [slip](#slips) or a wiped grid can pass every time, and only a [checksum](#a-checksum) will tell you.**
 
-This is how often that happened in 100,000 trials of bench/main.stet, with one wire more than the strength full of noise, and with one stray bit more than the strength:
+This is how often a decode gave wrong data in 100,000 trials of bench/main.stet, with one wire more than the strength full of noise, and with one stray bit more than the strength. **The data was random, and these rates don't hold for stuck wires if [your data is mostly zeros](#data-thats-mostly-zeros).**
 
 | Grid | Strength | Noisy wires | Stray bits | Noisy wires, with `:low_rank` |
 |-|-:|-:|-:|-:|
@@ -178,6 +178,21 @@ This is how often that happened in 100,000 trials of bench/main.stet, with one w
 So at strength 1, a larger grid does little to stop two stray bits from passing for a broken wire. A higher strength helps against noise and stray bits, but not against slips.
 
 **A grid of zeros is valid,** at any strength. One that has lost all its bits, or was never written, decodes as data of zeros with no broken wires.
+
+### Data that's mostly zeros
+A stuck wire only spoils the bits that differ from its level, so it acts like noise only if the data is random. On a switch panel, a few wires that stick off can clear most of the bits that are set, and what's left passes for a damaged grid of zeros. At 16 by 16 and strength 2, store a 1 in row 0, and clear rows 0, 12 and 13. You get zeros, and rows 14 and 15 get the blame.
+
+This is how often a decode gave wrong data in 100,000 trials of bench/rates.stet, with one wire more than the strength stuck off. "One bit set" is data of zeros with a single 1, in a random place.
+
+| Grid | Strength | Random data | One bit set | One bit set, with `:low_rank` |
+|-|-:|-:|-:|-:|
+| 4 by 4 | 1 | 26% | 32% | 43% |
+| 8 by 8 | 1 | 5.3% | 5.0% | 23% |
+| 16 by 16 | 1 | 0.04% | 1.1% | 12% |
+| 64 by 64 | 1 | not seen | 0.06% | 6.0% |
+| 8 by 8 | 2 | 0.07% | 3.4% | 8.9% |
+| 16 by 16 | 2 | not seen | 0.3% | 3.2% |
+| 32 by 32 | 3 | not seen | 0.01% | 0.06% |
 
 ### Slips
 A scan that's one clock out moves every bit by one place. If that's along the grid's longer side, or either side of a square, the result is within four wires of another valid grid, and in some shapes within one or two. So **raising the strength makes this worse, and from strength 4 up such a slip always decodes.** At 16 by 16 and strength 4, store `1234 5678 9abc def0 0 0 0 0` and shift each row left. You get `2468 acf0 3555 bdcd 0 0 0 0`, and four sound columns get the blame.
@@ -209,7 +224,7 @@ This is how often moving each row left gave wrong data, in 100,000 trials of ben
 
 Strictly, that's so when the known wires are all rows of a wide grid, all columns of a tall one, or all of one kind in a square one. A row and a column share a bit, and a shorter wire has fewer, so other sets leave some check bits over. Each of those refuses half of all grids. In a square grid there's only one for each crossing, so two rows and two columns still let one grid in 16 through.
 
-This is how often bench/known_wires.stet got wrong data in 100,000 trials. There was noise on the k known wires, and on two more others than the allowance.
+This is how often bench/known_wires.stet got wrong data in 100,000 trials. The data was random, and there was noise on the k known wires, and on two more others than the allowance.
 
 | Grid | Strength | Known wires | k = 0 | 1 | 2 | 3 | 4 | 5 | 6 |
 |-|-:|-|-:|-:|-:|-:|-:|-:|-:|
@@ -225,6 +240,14 @@ This is how often bench/known_wires.stet got wrong data in 100,000 trials. There
 | 16 by 16 | 3 | rows, with `:low_rank` | 0.6% | not seen | 1% | not seen | 6% | 0.001% | 100% |
 
 An odd k is safer, since the half unit of strength that's rounded away still checks the answer. With just one wire more than the allowance, an odd k gave no wrong data at all, and an even k gave about as much as above.
+
+With one bit set, and the same number of wires stuck off, bench/rates.stet got these rates at strength 2. The known wires were any rows and columns.
+
+| Grid | k = 0 | 1 | 2 | 3 | 4 |
+|-|-:|-:|-:|-:|-:|
+| 8 by 8 | 12% | 0.6% | 4.1% | 0.1% | 15% |
+| 16 by 16 | 1.2% | 0.02% | 0.1% | 0.001% | 16% |
+| 64 by 64 | 0.03% | not seen | not seen | not seen | 15% |
 
 ## A checksum
 The package adds no checksum of its own. This one is a hash that scrambles each row, so it doesn't follow a slip, and it's never 0:
