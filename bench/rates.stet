@@ -1,5 +1,6 @@
-// Measures the README's rates that depend on what the data is, and prints their tables just as it
-// has them. Each figure starts from the same seed, so a new one doesn't move the others.
+// Measures how often the README's risks come about, for several kinds of data and damage, and
+// prints the tables just as it has them. Each figure starts from the same seed, so a new one
+// doesn't move the others.
 
 import crc
 import crosswire { Accept, Code, Wires }
@@ -242,10 +243,44 @@ fn print_known_outages() {
   }
 }
 
+// What the known wires do. No other wire is broken.
+table KnownFault | title: Str {
+  stuck_off      | "Three are stuck off, and the data has one bit set"
+  one_bit_each   | "Two columns each flip one bit, whatever the data"
+}
+
+fn blames_a_sound_wire(code: Code, fault: KnownFault, edit rng: Rng) -> Bool {
+  var data = any_data(code, :one_bit, edit rng), grid = encoded(code, data), known = Wires {}
+  match fault {
+    :stuck_off => {
+      known = grown(code, known, 3, edit rng)
+      stick(code, edit grid, known, on: Wires {})
+    }
+    :one_bit_each => for column in rng.sample(List.filled_by(code.columns, i => i), 2) {
+      known = known.with_column(column)
+      grid[rng.below(code.rows)] ^= u64(1) << column
+    }
+  }
+
+  known.union(code.decode_known(edit grid, edit data, known).wires) != known
+}
+
+fn print_sound_blames() {
+  codes = [Code.new(8, 8, 2), Code.new(16, 16, 2)]
+  print_row(["The known wires", "8 by 8", "16 by 16"])
+  for fault in KnownFault.all {
+    print_row(
+      [fault.title]
+        + codes.map(code => rate((edit rng) => blames_a_sound_wire(code, fault, edit rng)))
+    )
+  }
+}
+
 fn main() {
   print_lost_banks()
   print_slips()
   print_missed_slips()
   print_outages()
   print_known_outages()
+  print_sound_blames()
 }

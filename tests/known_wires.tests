@@ -198,3 +198,21 @@ test "a sound wire is still blamed where the known ones would make a larger set"
   expect restored([0x12, 0x34, 0x56, 0x5c, 0x64, 0xb6, 0x4a, 0xff], wires([], [0, 2, 5]))
     == Repair { wires: wires([3], [0]), new_wires: Wires {} }
 }
+
+test "of the 64 ways for two known columns to flip a bit each, 8 blame a row" {
+  known = wires([], [2, 5])
+  var row_blames = 0
+  for first in 0..8 {
+    for second in 0..8 {
+      var received = copy stored
+      received[first] ^= 1 << 2
+      received[second] ^= 1 << 5
+      repair = restored(received, known)
+      blamed = if first == second { wires([first], []) } else { known }
+      expect repair == Repair { wires: blamed, new_wires: Wires {} }
+      if repair.wires.rows != 0 { row_blames += 1 }
+    }
+  }
+
+  expect row_blames == 8
+}
