@@ -1,10 +1,6 @@
 # Notes
 
 ## Open questions about the spec
-- **Should known wires get the blame even if that takes more wires?** The request to blame them has no
-  exception, but SPEC.md and rule 3 promise a smallest set, and it doesn't withdraw that. They clash
-  when one sound wire covers the bits of several known ones. If known columns 2 and 5 each spoil just
-  their bit of row 3, the only smallest set is row 3. Rule 3 wins, so that read still names row 3.
 - **Does rule 8 have to hold through reads that give wrong data?** I took it that it doesn't. Stray bits
   beyond the strength can look exactly like a broken wire of another grid, so no rule that learns wires
   could tell. README.md warns of it, and says to test a checksum before the bank learns.
@@ -15,7 +11,8 @@
    more rows and columns in total than the strength.
 2. Every bit that was corrected is on a wire that I'm told about. It's also on a known wire or a new
    one, and no new wire is a known one. A known wire with no corrected bit is never named.
-3. No smaller set of wires would cover the corrected bits, and no fewer new wires would do.
+3. No smaller set of wires would cover the corrected bits, and no fewer new wires would do. That holds
+   even where the smallest set names a sound wire in place of known ones.
 4. If a decode fails, for any reason, my grid and my data are just as they were.
 5. If a decode succeeds, my grid is the encoding of the data that I was given.
 6. Decoding never allocates, and no grid's contents or set of wires can make it crash or hang.

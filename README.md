@@ -158,7 +158,16 @@ A corrected bit is on a row and a column, so there's often a choice. `repair.wir
 | Columns 2 and 5 of both rows 2 and 6 | columns 2 and 5 | columns 2 and 5 |
 | Row 3's bits of columns 2 and 5 | columns 2 and 5 | row 3 |
 
-**A sound wire is still blamed where the known and new ones would make a larger set,** as in the last line. With three known stuck wires at strength 2, bench/known_wires.stet saw that in 49 of 100,000 reads of 8 by 8, and in none of 16 by 16. To keep those out of a tally, only count a wire that's also in `known.union(repair.new_wires)`. A new wire can be sound too, as when a column that you haven't named spoils just one bit, and that bit's row is called new.
+**A sound wire is still blamed where the known and new ones would make a larger set,** as in the last line. How often depends on the damage. With random data at strength 2, three known wires that are stuck on or off spoil about half their bits, and bench/known_wires.stet saw a sound wire blamed in 49 of 100,000 reads of 8 by 8, and in none of 16 by 16.
+
+Wires that spoil few bits make it far more common. **If two known columns each flip one bit, it's one read in 8** at 8 by 8, since that's how often the two bits share a row. These rates are from 100,000 reads of bench/rates.stet, also at strength 2:
+
+| The known wires | 8 by 8 | 16 by 16 |
+|-|-:|-:|
+| Three are stuck off, and the data has one bit set | 1.4% | 1.5% |
+| Two columns each flip one bit, whatever the data | 12% | 6.3% |
+
+To keep those out of a tally, only count a wire that's also in `known.union(repair.new_wires)`. A new wire can be sound too, as when a column that you haven't named spoils just one bit, and that bit's row is called new.
 
 ## Damage beyond the strength
 Heavier damage can look like light damage to some other grid, and then a decode returns wrong data, with no failure. Noise is usually refused, but **a [slip](#slips) or a wiped grid can pass every time, and only a [checksum](#a-checksum) will tell you.**
