@@ -30,7 +30,7 @@ Your program's first `stet release` proves the package's claims again, which tak
 demo/main.stet repairs a picture. To see it, run `stet build demo/main.stet -o tmp/demo && tmp/demo`.
 
 ## Calls
-A grid is a `u64` for each row, in which bit c is column c. The data is a smaller grid, of `code.data_rows` by `code.data_columns`, and is stored as it is from row 0 and column 0. You own both buffers, and one of the wrong size panics.
+A grid is a `u64` for each row, in which bit c is column c. The data is a smaller grid, of `code.data_rows` by `code.data_columns`, and is stored as it is from row 0 and column 0. You own both buffers, and one of the wrong size panics. A call can take up to [44 KB of stack](#stack).
 
 | Call | What it does |
 |-|-|
@@ -363,6 +363,20 @@ So 2,000 reads of 16 by 16 with three broken wires take about 2 ms. A repair wit
 
 The table was measured before known wires got the blame. On another processor, that left these times within a few percent, and added about a tenth to reads in which each known column had spoiled just one bit.
 
+## Stack
+Encoding and decoding never allocate, but they keep their working arrays on the stack. This is the most that each call takes on x86-64, for any shape and damage. A KB is 1,000 bytes here.
+
+| Call | At most | The compiler's count, in bytes | The deepest that was measured |
+|-|-:|-:|-:|
+| `Code.new` | 38 KB | 37,376 | 35,936 |
+| `code.encode` | 9 KB | 8,528 | 2,496 |
+| `code.decode` | 39 KB | 38,832 | 38,816 |
+| `code.decode_known` | 44 KB | 43,824 | 43,744 |
+
+The count is of the package's own frames in a C library (bench/stack.stet), and covers each version of the vector code. bench/stack.c measured every shape and strength on an Intel Xeon under Linux, with AVX-512 and with only AVX2. A call on `Wires`, other than printing it, takes under 100 bytes.
+
+Add room for your own frames, for signals or interrupts, and for your allocator, which `Code.new` calls. Another processor or version of Stet may need more, so look in the header that `stet build bench/stack.stet --lib c -o DIR` writes, with your `--target`.
+
 ## What's proved, and what's tested
 A *valid* grid is one that `encode` writes for some data, apart from any bits beyond the last column. With [too much damage](#damage-beyond-the-strength), a decode can succeed with a valid grid that isn't the one you stored. And what's proved of the wires is that they explain the corrected bits, not that they're the ones that broke.
 
@@ -399,8 +413,11 @@ The claims are on those calls, in crosswire.stet and known_wires.stet. proved.st
 - **That a shortcut finds the damage that it's for.** One that missed would only cost time.
 - **That every grid decodes with twice the strength known,** or what share of them does. That's tested on every grid of three tiny shapes for a few sets, and on random grids of other shapes.
 - **How a set of wires or a bad set's failure is printed,** and which reason `Code.new` gives for a refusal.
+- **The examples, and what's said of the checksum and of the rule for keeping known wires.** The programs above are those in examples/, letter for letter apart from the package's name in the import, and their tests draw shapes, damage and runs of reads.
+- **That a slip always decodes from strength 4 up.** That's tested on drawn shapes at strength 4.
+- **The most stack that each call takes.** test/readme_stack.sh checks it against the compiler's count and a measurement, on Linux on x86-64.
 - **That a program that imports the package can be released.** slow/importer.sh checks that. The gate doesn't run it, so run it after changing a proof, or after `stet prove --prune`.
 
-The rates of wrong data and of sound wires blamed, and the speeds above, are only measured.
+The rates of wrong data, lost reads and sound wires blamed, and the speeds above, are only measured. test/readme_rates.sh measures those from bench/rates.stet again.
 
 Tests also back up the proofs. They try random damage on every shape at every strength, and every way to break one wire of a few small grids. They compare the field arithmetic and the code's equations with plain versions that work a bit at a time, the faster methods' answers with the general method's, `decode_known` with a search of every valid grid of some small codes, and its blame with a search of every set of rows.
