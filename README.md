@@ -125,9 +125,9 @@ fn main() {
 This bank of strength 2 outlives three wires, because they fail one by one. It prints the same data six times, and each wire becomes known on its second read.
 
 The rule can still go wrong:
-- **It can be too late.** It takes two reads at least, and never learns a wire that spoils just one bit in each. Until then, that wire costs a whole unit of strength, as it does in `decode`.
-- **It can learn a sound wire,** if two unknown wires that cross it keep spoiling just its bits. So can two stray bits on one wire in one read, if both have been wrong before.
-- **It believes a read that gave wrong data,** whose corrected bits aren't the ones that were wrong. Two [slips](#slips) can make four sound columns known. If you keep a [checksum](#a-checksum), test it straight after `decode_known`, before the bank learns anything.
+- **It can be too late.** It takes two reads at least, and never learns a wire that spoils just one bit in each. Until it's known, a wire costs a whole unit of strength, as it does in `decode`.
+- **It can learn a sound wire,** if two unknown wires that cross it keep spoiling just its bits. It also does if one read has two stray bits on a wire, and both have been wrong before.
+- **It believes a read that gave wrong data,** whose corrected bits aren't the ones that were wrong. So damage beyond the allowance can teach it a sound wire, even if no bit is really wrong twice, and two [slips](#slips) can make four sound columns known. If you keep a [checksum](#a-checksum), test it straight after `decode_known`, before the bank learns anything.
 - **It never forgets.** A known wire spends strength even if it heals, or if it's one of many inverted rows that `:low_rank` would count as one. So a read that `decode` would repair can be refused, or [give wrong data](#with-known-wires), which is far likelier with `:low_rank`. Start a new `Bank` when you mend a wire.
 
 This is how many banks in 1,000 lost a read, to a refusal or to wrong data, when three wires stuck on or off one by one, with so many reads after each. They were 8 by 8 at strength 2, and bench/rates.stet ran 10,000 for each figure. Keeping each new wire at once can do better if wires fail only two or three reads apart, or if the data never changes, but any stray bit then spends strength for good.
@@ -189,7 +189,7 @@ So at strength 1, a larger grid does little to stop two stray bits from passing 
 **A grid of zeros is valid,** at any strength. One that has lost all its bits, or was never written, decodes as data of zeros with no broken wires.
 
 ### Data that's mostly zeros
-A stuck wire only spoils the bits that differ from its level, so it acts like noise only if the data is random. On a switch panel, a few wires that stick off can clear most of the bits that are set, and what's left passes for a damaged grid of zeros. At 16 by 16 and strength 2, store a 1 in row 0, and clear rows 0, 12 and 13. You get zeros, and rows 14 and 15 get the blame.
+A stuck wire only spoils the bits that differ from its level, so it acts like noise only if the data is random. On a switch panel, a few wires that stick off can clear most of the bits that are set, and what's left passes for a damaged grid of zeros. At 16 by 16 and strength 2, store a 1 in row 0, and clear rows 0, 12 and 13. You get zeros, and rows 14 and 15 get the blame. Zeros never pass [the checksum below](#a-checksum).
 
 This is how often a decode gave wrong data in 100,000 trials of bench/rates.stet, with one wire more than the strength stuck off. "One bit set" is data of zeros with a single 1, in a random place.
 
@@ -206,7 +206,7 @@ This is how often a decode gave wrong data in 100,000 trials of bench/rates.stet
 ### Slips
 A scan that's one clock out moves every bit by one place. If that's along the grid's longer side, or either side of a square, the result is within four wires of another valid grid, and in some shapes within one or two. So **raising the strength makes this worse, and from strength 4 up such a slip always decodes.** At 16 by 16 and strength 4, store `1234 5678 9abc def0 0 0 0 0` and shift each row left. You get `2468 acf0 3555 bdcd 0 0 0 0`, and four sound columns get the blame.
 
-This is how often moving each row left gave wrong data, in 100,000 trials of bench/rates.stet. The data was random, except in the last column:
+This is how often moving each row left gave wrong data, in 100,000 trials of bench/rates.stet. The data was random, unless the heading says otherwise:
 
 | Grid | Strength | Shifted | Rotated | Shifted, with one bit set |
 |-|-:|-:|-:|-:|
@@ -323,7 +323,7 @@ fn main() {
 It prints the payload for the first read, and `rejected` for the other two.
 
 - Damage within the strength still gives your payload, and a wiped grid is always rejected.
-- Other wrong data passes by chance, about once in 2^n reads, where n is `check_rows × code.data_columns`. That's once in four billion here, but once in 65,536 at 8 by 8. If your data is narrow, raise `check_rows`.
+- Other wrong data passes by chance, up to about once in 2^n times, where n is `check_rows × (code.data_columns - 1)`. That's once in a billion here, but once in 16,000 at 8 by 8. If your data is narrow, raise `check_rows`.
 - It's for accidents. Anyone who can write the grid can also make its checksum match.
 
 ## Speed
