@@ -218,6 +218,19 @@ test "damage of low rank on many wires is only repaired on request" {
   expect grid == stored
 }
 
+test "damage of low rank in a tall grid is only repaired on request" {
+  code = Code.new(6, 4, 1)
+  stored = encoded(code, [1, 2, 3, 0, 1, 2])
+  expect stored == [0x1, 0xa, 0xb, 0xc, 0xd, 0xa]
+
+  received: [u64; 6] = [0x4, 0xf, 0xe, 0x9, 0x8, 0xf]
+  var grid = copy received, data = [u64(7); 6]
+  expect code.decode(edit grid, edit data) fails TooDamaged {}
+  expect grid == received and data == [7; 6]
+  expect "{code.decode(edit grid, edit data, :low_rank)}" == "column 0, column 2"
+  expect grid == stored and data == [1, 2, 3, 0, 1, 2]
+}
+
 // The README warns of these, which follow from the stored format.
 test "at strength 1, two stray bits can pass for a broken row, however large the grid" {
   code = Code.new(64, 64, 1)
@@ -273,8 +286,27 @@ test "data that wouldn't fit is refused" {
   expect grid == [9, 9, 9, 9]
 }
 
+test "a tall grid's data is narrower than the grid" {
+  var grid = [u64(9); 6]
+  expect Code.new(6, 4, 1).encode([1, 2, 4, 0, 8, 2], edit grid) fails DataTooWide { row: 2 }
+  expect grid == [9; 6]
+  expect "{DataTooWide { row: 2 }}" == "row 2 of the data has a bit beyond the last data column"
+}
+
 expect Code.new(2, 8, 1) fails :bad_side(2)
 expect Code.new(8, 65, 1) fails :bad_side(65)
 expect Code.new(8, 8, 0) fails :bad_strength(0)
 expect Code.new(8, 16, 4) fails :bad_strength(4)
 expect Code.new(8, 8, Int.max_value()) fails :bad_strength(_)
+
+fn refusal(rows: Int, columns: Int, strength: Int) -> Text {
+  _ = Code.new(rows, columns, strength) catch e { return "{e}" }
+  "accepted"
+}
+
+test "the first fault of a shape is the one named" {
+  expect refusal(2, 65, 0) == "a grid's side has to be from 3 to 64 bits, and not 2"
+  expect refusal(8, 65, 0) == "a grid's side has to be from 3 to 64 bits, and not 65"
+  expect refusal(9, 6, 3)
+    == "the strength has to be at least 1, and under half the grid's shorter side, and not 3"
+}

@@ -60,6 +60,28 @@ test "a bank outlives three wires that fail one by one" {
   expect bank.known == Wires {}.with_row(1).with_column(0).with_column(5)
 }
 
+fn Bank.check_refuses(edit self, received: [u64]) {
+  var grid = copy received, data = [u64(0); 4]
+  expect @read(Code.new(8, 8, 2), edit grid, edit data) fails TooDamaged {}
+}
+
+test "a refused read teaches a bank nothing, and makes it forget nothing" {
+  one_wire: [u64; 8] = [0x12, 0xff, 0x56, 0x78, 0x64, 0xb6, 0x4a, 0xfe]
+  three_wires: [u64; 8] = [0x33, 0xde, 0x77, 0x59, 0x45, 0x97, 0x6b, 0xdf]
+  var bank = Bank.new()
+  bank.check_reads(one_wire)
+  expect bank.known == Wires {}
+  bank.check_refuses(three_wires)
+  expect bank.known == Wires {}
+
+  bank.check_reads(one_wire)
+  expect bank.known == Wires {}.with_row(1)
+  for _ in 0..2 {
+    bank.check_refuses(three_wires)
+    expect bank.known == Wires {}.with_row(1)
+  }
+}
+
 // The README warns of these three.
 test "two columns that both spoil one row twice make that sound row known" {
   var bank = Bank.new()

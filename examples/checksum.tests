@@ -50,6 +50,23 @@ fn sample(code: Code) -> List<u64> {
   payload
 }
 
+test "the checksum is stored as it always was" {
+  expect store(Code.new(16, 16, 4), [0x1234, 0x5678, 0x9abc, 0xdef0, 0, 0]) == [
+    0x1234, 0x5678, 0x9abc, 0xdef0, 0x0000, 0x0000, 0x8b93, 0x091d,
+    0x8b6c, 0xbed1, 0x0934, 0x2d61, 0x110b, 0x6842, 0xd56c, 0xdb2b,
+  ]
+}
+
+test "in a tall grid, a stuck column is accepted, and a valid grid of other data isn't" {
+  code = Code.new(8, 6, 1)
+  expect store(code, [1, 2, 3, 4, 5, 6]) == [0x31, 0x32, 0x13, 0x24, 0x05, 0x06, 0x09, 0x0d]
+  expect load(code, [0x31, 0x32, 0x33, 0x24, 0x25, 0x26, 0x29, 0x2d]) == [1, 2, 3, 4, 5, 6]
+
+  var other: List<u64> = [0x10, 0x22, 0x13, 0x34, 0x15, 0x26, 0x29, 0x0d], data = [u64(0); 8]
+  expect load(code, other) fails BadChecksum {}
+  expect code.decode(edit other, edit data).count() == 0
+}
+
 test "a slip is rejected" {
   code = Code.new(16, 16, 4)
   grid = slipped(code, store(code, sample(code)), each(:left, :right), each(false, true))

@@ -118,6 +118,26 @@ test "a tall grid's known row and column are repaired" {
   expect grid == [0x81, 0x8a, 0x8b, 0x8c, 0x8d, 0x8a] and data == [1, 2, 3, 0, 1, 2]
 }
 
+test "a tall grid of strength 5 is repaired with four known wires and three new ones" {
+  code = Code.new(12, 11, 5)
+  written: [u64; 12] = [1, 0, 1, 1, 0, 0, 1, 0, 1, 1, 1, 0]
+  var sound = [u64(0); 12]
+  code.encode(written, edit sound)
+  expect sound
+    == [0x67d, 0x104, 0x31b, 0x2f9, 0x3b0, 0x080, 0x24f, 0x02a, 0x34f, 0x065, 0x259, 0x76a]
+
+  received: [u64; 12] = [
+    0x58d, 0x50b, 0x714, 0x6f6, 0x7bf, 0x48f, 0x640, 0x425, 0x740, 0x46a, 0x656, 0x49a,
+  ]
+  var grid = copy received, data = [u64(7); 12]
+  expect code.decode_known(edit grid, edit data, wires([0, 11], [0])) fails TooDamaged {}
+  expect grid == received and data == [7; 12]
+
+  expect code.decode_known(edit grid, edit data, wires([0, 11], [0, 1]))
+    == Repair { wires: wires([0, 11], [0, 1, 2, 3, 10]), new_wires: wires([], [2, 3, 10]) }
+  expect grid == sound and data == written
+}
+
 test "the largest grid is repaired with 60 known wires and a new one" {
   code = Code.new(64, 64, 31)
   var rng = random.new(1)
