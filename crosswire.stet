@@ -28,7 +28,7 @@ import ./grid/damage { Damage, flips_are_symbols }
 import ./grid/transpose { append_columns, is_appended, is_transposed, transpose }
 import ./grid/wires { smallest_cover, smallest_cover_favoring }
 import ./grid/words { Lanes, low_bits }
-import ./theory/allowance { has_rank_off, is_findable, is_inside, is_rest, row_off, struck_out }
+import ./theory/allowance { has_rank_off, is_inside, is_rest, row_off, struck_out }
 import ./theory/decoding { Diagnosis, Shape }
 import ./theory/encoding { are_checks, syndrome_of }
 import ./theory/ranks { Factors }

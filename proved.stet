@@ -3,7 +3,7 @@
 
 import ./crosswire { Accept, Code, Wires }
 import ./grid/words
-import ./theory/vectors { all_fit, fits }
+import ./theory/vectors { all_fit }
 
 // Whatever happens on no more wires than the strength, the grid and the data come back.
 pub fn survives_broken_wires(

@@ -17,7 +17,7 @@ import ../theory/allowance {
   values_for, without_wires,
 }
 import ../theory/decoding { is_recurrence }
-import ../theory/erasing { all_erased, all_raised, erased, without_columns, without_rows }
+import ../theory/erasing { all_erased, all_raised, erased, without_columns }
 import ../theory/fields
 import ../theory/ranks { Factors, has_error }
 import ../theory/recurrences { value_at }

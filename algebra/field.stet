@@ -11,7 +11,7 @@ part proofs/field
 
 import ../theory/fields { order_of, x_to }
 import ../theory/polynomials { carryless, is_reducible, residue, wide_residue }
-import ../theory/ring { Degree, by_expanding, moduli, power, raised, square, times, times_x }
+import ../theory/ring { Degree, moduli, power, raised, square, times, times_x }
 import ../theory/vectors { all_fit, first_bits, fits, nth, pick, unit }
 import ../grid/words { Lanes, lanes_of }
 import ./linear { LinearMap }

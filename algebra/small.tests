@@ -1,4 +1,4 @@
-import random { Rng }
+import random
 import ./gabidulin { Gabidulin }
 import ../tests/errors { any_error, sum_of_products }
 

@@ -7,7 +7,7 @@
 part proofs/two_wires
 
 import masks { first_set_bit }
-import ../grid/words { Lanes, lanes_of, lanes_where, low_bits }
+import ../grid/words { Lanes, lanes_of, low_bits }
 import ../theory/fields { x_to }
 import ../theory/pairs { cross, is_pair_root, minor_of, pair_terms, share, two_pairs }
 import ../theory/polynomials
@@ -18,7 +18,7 @@ import ../theory/syndromes
 import ../theory/vectors { all_fit, fits, nth, pick, unit }
 import ./evaluator { Evaluator }
 import ./field { Exponent, Field }
-import ./kernel { kernel, kernel_basis }
+import ./kernel { kernel }
 import ./linear { LinearMap }
 
 // An error that adds values[l] to each symbol i for which locators[l] has bit i.

@@ -48,7 +48,7 @@ test "twice the strength in known wires is repaired" {
   check_too_damaged(received, Wires {})
 }
 
-test "wires fail one by one, and each read's new wires are known at the next" {
+test "a third broken wire is repaired once the other two are known" {
   var known = Wires {}
   first = restored([0x12, 0xff, 0x56, 0x78, 0x64, 0xb6, 0x4a, 0xfe], known)
   expect first == Repair { wires: wires([1], []), new_wires: wires([1], []) }

@@ -161,6 +161,10 @@ spec fn is_good_modulus(m: Degree) -> Bool {
   has_bit_traces(m) and (m > max_primitive_degree or is_primitive(m))
 }
 
+// The prover can't follow the long loops of `check_moduli`, so the build runs them. But of a
+// constant it only knows the value and its type's claims, and not those of the function that made
+// it. A plain Bool would just be true, so this type's claim is what carries the fact to
+// `modulus_is_sound`.
 type Verdict { is_sound: Bool }
   claim if @is_sound { are_good_below(65) }
 

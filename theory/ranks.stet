@@ -53,18 +53,6 @@ pub spec fn has_error(m: Degree, length: Int, syndrome: [u64], count: Int, rank:
   }
 }
 
-pub proof fn is_an_error(
-  m: Degree,
-  length: Int,
-  syndrome: [u64],
-  count: Int,
-  rank: Int,
-  error: Factors,
-) {
-  require error.count() <= rank, error.fit(length, m), error.has_items(m, syndrome, count)
-  claim has_error(m, length, syndrome, count, rank)
-}
-
 pub proof fn symbol_fits(locators: [u64], values: [u64], i: Int, count: Int, width: Int) {
   require all_fit(values, width)
   claim fits(symbol_of(locators, values, i, count), width)

@@ -60,17 +60,8 @@ pub spec fn power(m: Degree, a: u64, exponent: Int) -> u64 {
   if exponent <= 0 { 1 } else { times(m, power(m, a, exponent - 1), a) }
 }
 
-// After the step `prove by_expanding(m)`, the prover multiplies out sums by itself, and after
-// `prove by_reordering(m)` it reorders factors. Either would swamp a proof that has many products,
-// so they're only done on request.
-pub spec fn by_expanding(m: Degree) -> Bool {
-  opaque
-
-  claim result
-
-  m >= 3
-}
-
+// After the step `prove by_reordering(m)`, the prover reorders factors by itself. That would swamp
+// a proof that has many products, so it's only done on request.
 pub spec fn by_reordering(m: Degree) -> Bool {
   opaque
 
@@ -190,20 +181,6 @@ pub proof fn distributes_over_four(m: Degree, factor: u64, a: u64, b: u64, c: u6
   distributes(m, factor, a, b)
   distributes(m, factor, a ^ b, c)
   distributes(m, factor, a ^ b ^ c, d)
-}
-
-proof fn expands_right(m: Degree, a: u64, b: u64, c: u64) {
-  about by_expanding(m), times(m, a, b ^ c)
-  claim times(m, a, b ^ c) == times(m, a, b) ^ times(m, a, c)
-
-  distributes(m, a, b, c)
-}
-
-proof fn expands_left(m: Degree, a: u64, b: u64, c: u64) {
-  about by_expanding(m), times(m, b ^ c, a)
-  claim times(m, b ^ c, a) == times(m, b, a) ^ times(m, c, a)
-
-  distributes(m, a, b, c)
 }
 
 pub proof fn times_zero(m: Degree, a: u64, b: u64) {
