@@ -359,7 +359,7 @@ These are from bench/known_wires.stet, on the same core. Each is the time for on
 | 64 by 64 | 4 | 87 ns | 590 ns | 2.1 µs | 6.9 µs | 8.9 µs |
 | 64 by 64 | 31 | 140 ns | 5.8 µs | 11 µs | 24 µs | 170 µs |
 
-So 2,000 reads of 16 by 16 with three broken wires take about 2 ms. A repair with known wires uses one method for every shape (algebra/erasures.stet), which is slower than the shortcuts of `decode`. An empty set does use those.
+So 2,000 reads of 16 by 16 with three broken wires take about 2 ms. A repair with known wires uses one method for every shape (algebra/known_solver.stet), which is slower than the shortcuts of `decode`. An empty set does use those.
 
 The table was measured before known wires got the blame. On another processor, that left these times within a few percent, and added about a tenth to reads in which each known column had spoiled just one bit.
 

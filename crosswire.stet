@@ -18,7 +18,7 @@ must not panic
 
 part known_wires, proofs/crosswire, proofs/known_wires
 
-import ./algebra/erasures
+import ./algebra/known_solver
 import ./algebra/field { Field }
 import ./algebra/gabidulin { Gabidulin }
 import ./algebra/light { Light }

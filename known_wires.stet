@@ -374,7 +374,7 @@ fn Code.diagnose_knowing(self, known: Wires, word: [u64], edit error: [u64]) -> 
   count = 2 * @strength
   if @inner.is_sound(word, edit syndrome[..count]) { return :sound }
 
-  if not erasures.find_off_columns(@inner.field(), known, syndrome[..count], edit error) {
+  if not known_solver.find_off_columns(@inner.field(), known, syndrome[..count], edit error) {
     return :hopeless
   }
 
@@ -412,7 +412,7 @@ fn Code.add_known_columns(self, known: Wires, word: [u64], edit error: [u64]) {
   var syndrome = [u64(0); max_side], added = [u64(0); max_side]
   count = 2 * @strength
   _ = @inner.is_sound_without(error, word, edit syndrome[..count])
-  erasures.find_on_columns(
+  known_solver.find_on_columns(
     @inner.field(),
     known.columns,
     syndrome[..count],

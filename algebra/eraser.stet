@@ -6,7 +6,7 @@
 // it. Finding an unknown wire costs two.
 
 import ../grid/words { lowest_bit }
-import ../theory/erasing { erased, sum_after_values, without_columns, without_rows }
+import ../theory/subspace_maps { erased, sum_after_values, without_columns, without_rows }
 import ../theory/ranks { Factors }
 import ../theory/ring { Degree, raised, times }
 import ../theory/spans { lowest_unit, units_of }
@@ -99,7 +99,7 @@ pub fn Eraser.apply_to_locators(self, field: Field, edit sums: [u64]) {
       without_rows(m, @mask, error).has_items(m, sums, sums.size - @count)
     }
   } by {
-    erasing.syndrome_loses_rows(m, @mask, error, old sums, sums)
+    subspace_maps.syndrome_loses_rows(m, @mask, error, old sums, sums)
   }
 
   spec units = units_of(@mask)
@@ -130,7 +130,7 @@ pub fn Eraser.apply_to_values(self, field: Field, edit sums: [u64]) {
       without_columns(m, @mask, error).has_items(m, sums, sums.size - @count)
     }
   } by {
-    erasing.syndrome_loses_columns(m, @mask, error, old sums, sums)
+    subspace_maps.syndrome_loses_columns(m, @mask, error, old sums, sums)
   }
 
   spec units = units_of(@mask)

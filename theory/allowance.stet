@@ -1,7 +1,7 @@
 // Errors that are anything at all on some known wires, and have a low rank off them.
 
 import ../grid/wires { Wires }
-import ./erasing { without_columns, without_rows }
+import ./subspace_maps { without_columns, without_rows }
 import ./ranks { Factors, symbol_of }
 import ./ring { Degree }
 import ./spans {
@@ -232,9 +232,9 @@ pub proof fn only_the_rest_is_left(
     nth(long.locators, l) == 0 or nth(long.values, l) == 0
   } by {
     if lies_in(whole.locators[l], known.rows) {
-      erasing.mask_is_erased(m, known.rows, whole.locators[l])
+      subspace_maps.mask_is_erased(m, known.rows, whole.locators[l])
     } else {
-      erasing.mask_is_erased(m, known.columns, whole.values[l])
+      subspace_maps.mask_is_erased(m, known.columns, whole.values[l])
     }
   }
 

@@ -1,6 +1,6 @@
 // Why each stage finds its part of the error.
 
-part of erasures
+part of known_solver
 
 // What a locator has become, in a syndrome that the known wires were erased from.
 spec fn point_of(m: Degree, known: Wires, z: u64) -> u64 {
@@ -84,7 +84,7 @@ proof fn one_term_has_no_roots(
     fields.no_zero_divisors(m, polynomial.terms[0], raised(m, point, top))
     fields.raised_is_not_zero(m, point, top)
     fields.raised_is_not_zero(m, erased(m, known.rows, z), known.columns.count_ones())
-    erasing.nothing_else_is_erased(m, known.rows, length, z)
+    subspace_maps.nothing_else_is_erased(m, known.rows, length, z)
   }
 }
 
@@ -169,7 +169,7 @@ proof fn kernel_has_the_new_locators(
   (size, steps) = (others.size, known.columns.count_ones())
   (basis, between) = (kernel_basis(images, size), all_erased(m, known.rows, others))
   spans.units_are_a_basis(mask, length, m)
-  erasing.others_stay_independent(m, known.rows, length, others)
+  subspace_maps.others_stay_independent(m, known.rows, length, others)
   recurrences.powers_are_independent(m, between, points, steps)
   kernel_is_small(m, polynomial, top, points, images)
   spans.picks_are_independent(others, basis, locators)
@@ -184,7 +184,7 @@ proof fn kernel_has_the_new_locators(
   } by {
     spans.units_span_the_mask(mask, z)
     bits = summands_of(others, z)
-    erasing.picks_are_erased(m, known.rows, others, bits, size)
+    subspace_maps.picks_are_erased(m, known.rows, others, bits, size)
     recurrences.picks_raise(m, between, points, steps, bits, size)
     recurrences.picks_have_values(
       m,
@@ -245,7 +245,7 @@ proof fn roots_locate_the_error(
     least = least_rest(rest, known, error, m)
     left = without_wires(m, known, least)
     allowance.only_the_rest_is_left(m, least, known, error, syndrome, sums)
-    erasing.others_stay_independent(m, known.columns, m, least.values)
+    subspace_maps.others_stay_independent(m, known.columns, m, least.values)
     recurrences.locators_are_roots(m, polynomial.terms, polynomial.rank + 1, top, sums, 0, left)
     prove every l in 0..least.count() { is_sum_of(found, least.locators[l]) } by {
       prove left.locators[l] == point_of(m, known, least.locators[l])
@@ -363,7 +363,7 @@ proof fn image_is_a_sum(m: Degree, mask: u64, z: u64) {
   claim is_sum_of(all_erased(m, mask, others), erased(m, mask, z))
 
   spans.units_span_the_mask(others_than(mask, m), z)
-  erasing.picks_are_erased(m, mask, others, summands_of(others, z), others.size)
+  subspace_maps.picks_are_erased(m, mask, others, summands_of(others, z), others.size)
 }
 
 // Whether these words are off the mask, and are erased to the images.
@@ -383,7 +383,7 @@ proof fn only_one_source(m: Degree, mask: u64, images: [u64], found: [u64], real
 
   claim if are_sources(m, mask, images, found) { found == real } by {
     prove every l in 0..real.size { found[l] == real[l] } by {
-      erasing.others_stay_apart(m, mask, found[l], real[l])
+      subspace_maps.others_stay_apart(m, mask, found[l], real[l])
     }
   }
 }

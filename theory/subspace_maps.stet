@@ -1,4 +1,6 @@
 // The linear map that erases the words within a mask, and what it does to an error's syndrome.
+// Those words are a subspace, and the map is their subspace polynomial. algebra/eraser.stet
+// computes it.
 
 import ./ranks { Factors }
 import ./recurrences

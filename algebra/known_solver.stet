@@ -8,7 +8,7 @@
 // If no error within the allowance has the syndrome, these may still write one. So the caller has
 // to check that the corrected word is a codeword.
 
-part proofs/erasures
+part proofs/known_solver
 
 import ../grid/wires { Wires }
 import ../grid/words { low_bits }
@@ -17,7 +17,7 @@ import ../theory/allowance {
   values_for, without_wires,
 }
 import ../theory/decoding { is_recurrence }
-import ../theory/erasing { all_erased, all_raised, erased, without_columns }
+import ../theory/subspace_maps { all_erased, all_raised, erased, without_columns }
 import ../theory/fields
 import ../theory/ranks { Factors, has_error }
 import ../theory/recurrences { value_at }
@@ -347,7 +347,7 @@ fn restore(field: Field, eraser: Eraser, edit values: [u64]) -> Bool {
   var images = copy others
   eraser.apply(field, edit images[..size])
   prove images[..size] == all_erased(m, eraser.mask, units_of(mask))
-  proof erasing.others_stay_independent(m, eraser.mask, m, units_of(mask))
+  proof subspace_maps.others_stay_independent(m, eraser.mask, m, units_of(mask))
   for l in 0..values.size {
     invariant every k in 0..l {
       lies_in(values[k], mask) and erased(m, eraser.mask, values[k]) == (old values)[k]
@@ -357,7 +357,7 @@ fn restore(field: Field, eraser: Eraser, edit values: [u64]) -> Bool {
 
     summands = find_summands(images[..size], values[l]) else return false
     proof spans.pick_lies_in(units_of(mask), summands, size, mask)
-    proof erasing.picks_are_erased(m, eraser.mask, units_of(mask), summands, size)
+    proof subspace_maps.picks_are_erased(m, eraser.mask, units_of(mask), summands, size)
     values[l] = picked(others[..size], summands)
   }
 
