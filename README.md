@@ -408,7 +408,7 @@ The claims are on those calls, in crosswire.stet and known_wires.stet. proved.st
 - The package meets its own `must not panic`, but a module of yours that has that line can't call it, since Stet doesn't prove some of the package's guards again there. Write `must only panic explicitly`, and `claim never panics` on your function, as slow/importer.sh does.
 
 ### Only tested
-- **The stored format.** The proofs would hold for another Gabidulin code too. tests/format.tests fixes a wide grid and a tall one for each way of encoding, and test/fixed_answers.stet fixes a digest of a grid of every shape at every strength.
+- **The stored format.** The proofs would hold for another Gabidulin code too. format.tests fixes a wide grid and a tall one for each way of encoding, and test/fixed_answers.stet fixes a digest of a grid of every shape at every strength.
 - **That each version of the vector code gives the same answers.** `stet test --scripts` checks that digest, and others of decodes within the strength and beyond it, with known wires and without, on the versions for AVX-512, AVX2 and an older x86-64. It skips the first on a processor without AVX-512, and the last without gdb. Nothing has been run on arm64.
 - **That a shortcut finds the damage that it's for.** One that missed would only cost time.
 - **That every grid decodes with twice the strength known,** or what share of them does. That's tested on every grid of three tiny shapes for a few sets, and on random grids of other shapes.

@@ -1,40 +1,6 @@
 import random { Rng }
-import ./tests/plain
-import ./tests/reference { Reference }
-
-fn any_data(code: Code, edit rng: Rng) -> List<u64> {
-  List.filled_by(code.data_rows, _ => plain.low_bits(rng.next(), code.data_columns))
-}
-
-fn encoded(code: Code, data: [u64]) -> List<u64> {
-  var grid = List.filled(code.rows, u64.max_value())
-  code.encode(data, edit grid)
-  grid
-}
-
-// Breaks `count` wires, which may repeat. Each is stuck at 0 or 1, inverted, noisy or wrong in one
-// bit.
-fn damaged(code: Code, grid: [u64], count: Int, edit rng: Rng) -> List<u64> {
-  var broken = copy grid
-  for _ in 0..count {
-    is_row = rng.chance(0.5)
-    (wire, length) = if is_row {
-      (rng.below(code.rows), code.columns)
-    } else {
-      (rng.below(code.columns), code.rows)
-    }
-
-    (fault, spot) = (rng.below(5), rng.below(length))
-    for at in 0..length {
-      (row, column) = if is_row { (wire, at) } else { (at, wire) }
-      is_set = plain.bit(broken[row], column)
-      flips = [is_set, not is_set, true, rng.chance(0.5), at == spot]
-      if flips[fault] { broken[row] ^= u64(1) << column }
-    }
-  }
-
-  broken
-}
+import ./helpers/draws { AnySide, any_data, damaged, encoded }
+import ./helpers/plain
 
 fn check_repair(code: Code, data: [u64], received: [u64]) {
   stored = encoded(code, data)
@@ -103,8 +69,6 @@ test "every way to break one wire of a small grid is repaired" {
   }
 }
 
-type AnySide = Int where 3 <= it <= 64
-
 test "damage within the strength is repaired" (rows: AnySide, columns: AnySide, seed: Int) {
   var rng = random.new(seed)
   check_repairs(
@@ -140,72 +104,6 @@ test "heavier damage is refused with nothing changed, or leaves a valid grid" {
   }
 
   expect refusals > 0
-}
-
-// Flips the bits where some rows cross some columns, which adds at most 1 to the damage's rank.
-fn flip_crossings(code: Code, edit grid: [u64], edit rng: Rng) {
-  (rows, columns) = (any_lines(code.rows, edit rng), any_lines(code.columns, edit rng))
-  for row in 0..code.rows {
-    if plain.bit(rows, row) { grid[row] ^= columns }
-  }
-}
-
-fn any_lines(count: Int, edit rng: Rng) -> u64 {
-  if rng.chance(0.5) { return plain.low_bits(rng.next(), count) }
-  (u64(1) << rng.below(count)) | (u64(1) << rng.below(count))
-}
-
-fn check_same_decode(code: Code, reference: Reference, received: [u64]) {
-  repair = reference.repair(received)
-  for accept in Accept.all {
-    var grid = copy received, data = List.filled(code.data_rows, u64(7))
-    if repair is some((repaired, broken))
-        and (accept is :low_rank or broken.count() <= code.strength) {
-      expect code.decode(edit grid, edit data, accept) == broken
-      expect grid == repaired
-      expect data == repaired[..code.data_rows].map(row => plain.low_bits(row, code.data_columns))
-    } else {
-      expect code.decode(edit grid, edit data, accept) fails TooDamaged {}
-      expect grid == received and data.all(word => word == 7)
-    }
-  }
-}
-
-// The damage is from none to too much, on wires and off them, and the unused bits hold noise.
-fn check_same_answers(rows: Int, columns: Int, strength: Int, trials: Int, edit rng: Rng) {
-  code = Code.new(rows, columns, strength)
-  reference = Reference.new(rows, columns, strength)
-  for _ in 0..trials {
-    data = any_data(code, edit rng)
-    stored = encoded(code, data)
-    expect stored == reference.encode(data)
-
-    var grid = damaged(code, stored, rng.between(0, strength + 1), edit rng)
-    while rng.chance(0.25) { flip_crossings(code, edit grid, edit rng) }
-    for edit row in grid { row |= rng.next() & ~low_bits(columns) }
-    check_same_decode(code, reference, grid)
-  }
-}
-
-test "the benchmark's shapes get the reference's answers" {
-  (rows, columns, strength) = each((8, 8, 1), (16, 16, 2), (16, 32, 3), (64, 16, 2), (64, 64, 4))
-  var rng = random.new(6)
-  check_same_answers(rows, columns, strength, 150, edit rng)
-}
-
-// Zeros and ties, which a shortcut can trip on, are only common in a small field.
-test "the smallest grids of each strength get the reference's answers" {
-  strength = each(1..=5)
-  (more_rows, more_columns) = each((0, 0), (1, 0), (0, 1), (1, 1))
-  var rng = random.new(7)
-  side = 2 * strength + 1
-  check_same_answers(side + more_rows, side + more_columns, strength, 150, edit rng)
-}
-
-test "any shape gets the reference's answers" (rows: AnySide, columns: AnySide, seed: Int) {
-  var rng = random.new(seed)
-  strength = rng.between(1, min((min(rows, columns) - 1) / 2, 5))
-  check_same_answers(rows, columns, strength, 8, edit rng)
 }
 
 test "damage of low rank on many wires is only repaired on request" {

@@ -1,13 +1,12 @@
 import random
-import ../tests/errors { plain_syndrome }
-import ../tests/plain
+import ../helpers/plain
 
 test "a word of every length has the plain syndrome" {
   strength = each(1..=4)
   var rng = random.new(1)
   for length in 0..=64 {
     word = List.filled_by(length, _ => rng.next())
-    expect syndrome(word, 2 * strength) == plain_syndrome(64, strength, word)
+    expect syndrome(word, 2 * strength) == plain.syndrome(64, strength, word)
   }
 }
 

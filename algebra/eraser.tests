@@ -1,5 +1,5 @@
 import random
-import ../tests/plain
+import ../helpers/plain
 import ../theory/ring { Degree }
 
 test "just the words within the mask are erased" {

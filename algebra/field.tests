@@ -1,5 +1,5 @@
 import random
-import ../tests/plain
+import ../helpers/plain
 
 test "products in GF(8), worked by hand" {
   // The modulus is x^3 + x + 1.

@@ -1,6 +1,6 @@
 import random { Rng }
-import ../tests/errors { any_error }
-import ../tests/plain
+import ../helpers/draws { any_error }
+import ../helpers/plain
 
 fn any_codeword(code: Gabidulin, edit rng: Rng) -> List<u64> {
   var word = List.filled_by(code.length, _ => plain.low_bits(rng.next(), code.field.degree))

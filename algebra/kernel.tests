@@ -1,5 +1,5 @@
 import random
-import ../tests/plain
+import ../helpers/plain
 
 type Count = Int where 1 <= it <= 64
 

@@ -1,6 +1,6 @@
 import random { Rng }
-import ../tests/errors { any_error, any_wires, noise_on }
-import ../tests/plain
+import ../helpers/draws { any_error, any_wires, noise_on }
+import ../helpers/plain
 
 fn syndrome_for(degree: Int, word: [u64], count: Size) -> List<u64> {
   plain.moore_sums(degree, List.filled_by(word.size, i => u64(1) << i), word, count)

@@ -1,6 +1,6 @@
 import random
 import ../theory/ring { Degree }
-import ../tests/plain
+import ../helpers/plain
 
 type SmallSide = Int where 0 <= it <= 17
 

@@ -1,6 +1,6 @@
 import random { Rng }
 import ../theory/ring { Degree }
-import ../tests/plain
+import ../helpers/plain
 
 type Rows = Int where 2 <= it <= max_rows
 

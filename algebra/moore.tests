@@ -1,6 +1,6 @@
 import random
 import ../theory/ring { Degree }
-import ../tests/plain
+import ../helpers/plain
 
 type Count = Int where 1 <= it <= 20
 

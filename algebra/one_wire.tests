@@ -1,6 +1,5 @@
 import random
-import ../tests/errors { sum_of_products, plain_syndrome }
-import ../tests/plain
+import ../helpers/plain
 
 fn WireFinder.find_in(self, field: Field, syndrome: Lanes) -> (u64, u64)? {
   @find<63>(field, syndrome, lanes_of(j => field.square(syndrome[j])))
@@ -18,7 +17,8 @@ test "each wire is recognized, unless any item of the syndrome is off" {
       (plain.low_bits(rng.next() | 3, length), u64(1) << (wire - length))
     }
 
-    var syndrome = plain_syndrome(degree, strength, sum_of_products(length, [made.0], [made.1]))
+    var syndrome =
+      plain.syndrome(degree, strength, plain.sum_of_products(length, [made.0], [made.1]))
     expect finder.find_in(field, syndrome) == made
     syndrome[wire % (2 * strength)] ^= 1
     expect finder.find_in(field, syndrome) is none
@@ -27,7 +27,7 @@ test "each wire is recognized, unless any item of the syndrome is off" {
 
 test "a bit isn't blamed in symbols that the word doesn't have" {
   field = Field.new(64)
-  syndrome = plain_syndrome(64, 2, sum_of_products(17, [0x1_2345], [1 << 9]))
+  syndrome = plain.syndrome(64, 2, plain.sum_of_products(17, [0x1_2345], [1 << 9]))
   expect WireFinder.new(field, 17, 4).find_in(field, syndrome) == (0x1_2345, 1 << 9)
   expect WireFinder.new(field, 16, 4).find_in(field, syndrome) is none
 }

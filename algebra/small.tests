@@ -1,13 +1,14 @@
 import random
 import ./gabidulin { Gabidulin }
-import ../tests/errors { any_error, sum_of_products }
+import ../helpers/draws { any_error }
+import ../helpers/plain
 
 fn check_same_diagnosis(code: Small, general: Gabidulin, word: [u64]) {
   var error = Error {}, expected = List.filled(word.size, u64(0))
   diagnosis = code.diagnose(word, edit error)
   expect diagnosis == general.diagnose(word, edit expected)
   if diagnosis is :correctable {
-    expect sum_of_products(word.size, error.locators, error.values[..error.rank]) == expected
+    expect plain.sum_of_products(word.size, error.locators, error.values[..error.rank]) == expected
   }
 }
 

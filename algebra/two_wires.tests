@@ -1,6 +1,5 @@
 import random { Rng }
-import ../tests/errors { sum_of_products, plain_syndrome }
-import ../tests/plain
+import ../helpers/plain
 
 type Setup { field: Field, evaluator: Evaluator, finder: PairFinder }
 
@@ -18,7 +17,7 @@ fn Setup.find(self, syndrome: Lanes) -> List<u64>? {
   }
 
   Pair { locators, values } = try found
-  sum_of_products(@finder.length, [locators.0, locators.1], [values.0, values.1])
+  plain.sum_of_products(@finder.length, [locators.0, locators.1], [values.0, values.1])
 }
 
 fn on_two_wires(degree: Int, length: Int, edit rng: Rng) -> List<u64> {
@@ -40,7 +39,7 @@ test "two noisy wires are recognized, unless any item of the syndrome is off" {
   var rng = random.new(1)
   for trial in 0..100 {
     made = on_two_wires(degree, length, edit rng)
-    var syndrome = plain_syndrome(degree, 2, made)
+    var syndrome = plain.syndrome(degree, 2, made)
     expect setup.find(syndrome) == made
     syndrome[trial % 4] ^= 1
     expect setup.find(syndrome) is none
@@ -55,7 +54,7 @@ test "whatever is found has the syndrome" {
   for _ in 0..3000 {
     syndrome = lanes_of(j => if j < 4 { plain.low_bits(rng.next(), degree) } else { 0 })
     found = setup.find(syndrome) else continue
-    expect plain_syndrome(degree, 2, found) == syndrome and plain.rank(found) == 2
+    expect plain.syndrome(degree, 2, found) == syndrome and plain.rank(found) == 2
     finds += 1
   }
 

@@ -1,7 +1,7 @@
 import crosswire { TooDamaged }
 import random { Rng }
 import system { FakeLog, FakeStdout }
-import ../tests/plain
+import ../helpers/plain
 
 test "the example's bank outlives three wires" {
   var stdout = FakeStdout.new()

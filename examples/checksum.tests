@@ -1,7 +1,7 @@
 import crosswire { TooDamaged }
 import random { Rng }
 import system { FakeStdout }
-import ../tests/plain
+import ../helpers/plain
 
 test "the example accepts the repaired grid, and rejects the others" {
   var stdout = FakeStdout.new()

@@ -1,6 +1,5 @@
 import random { Rng }
-import ../tests/errors { sum_of_products }
-import ../tests/plain
+import ../helpers/plain
 
 // Masks of few bits, in a small corner of the grid, make many covers that are equally small.
 fn any_masks<rank>(side: Int, edit rng: Rng) -> [u64; rank] {
@@ -18,7 +17,7 @@ fn check_damage<rank>(height: Int, width: Int, edit rng: Rng) {
     columns: any_masks<rank>(width, edit rng),
   }
 
-  bits = sum_of_products(height, damage.rows, damage.columns)
+  bits = plain.sum_of_products(height, damage.rows, damage.columns)
   expect damage.wires(height) == smallest_cover(bits)
 
   before = List.filled_by(height, _ => rng.next())

@@ -1,5 +1,5 @@
 import random
-import ../tests/plain
+import ../helpers/plain
 
 test "a grid of every size is transposed, whatever is beyond its last column" {
   var rng = random.new(1)

@@ -1,5 +1,5 @@
 import random
-import ../tests/plain
+import ../helpers/plain
 
 expect smallest_cover([]) == Wires {}
 expect smallest_cover([0b010, 0b111, 0b010]) == Wires { rows: 0b010, columns: 0b010 }

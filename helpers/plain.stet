@@ -55,6 +55,14 @@ pub fn moore_sums(degree: Int, locators: [u64], values: [u64], count: Size) -> L
   sums
 }
 
+// A word's syndrome has two items for each unit of strength, and then zeros.
+pub fn syndrome(degree: Int, strength: Int, word: [u64]) -> [u64; 8] {
+  var items = [u64(0); 8]
+  locators = List.filled_by(word.size, i => u64(1) << i)
+  items[..2 * strength].copy_from(moore_sums(degree, locators, word, 2 * strength))
+  items
+}
+
 // Whether a word meets the equations that define the Gabidulin code.
 pub fn is_codeword(degree: Int, strength: Int, word: [u64]) -> Bool {
   locators = List.filled_by(word.size, i => u64(1) << i)
@@ -62,6 +70,18 @@ pub fn is_codeword(degree: Int, strength: Int, word: [u64]) -> Bool {
 }
 
 pub fn xor(a: [u64], b: [u64]) -> List<u64> { List.filled_by(a.size, i => a[i] ^ b[i]) }
+
+// Adds values[l] to each symbol i for which locators[l] has bit i.
+pub fn sum_of_products(length: Int, locators: [u64], values: [u64]) -> List<u64> {
+  var error = List.filled(length, u64(0))
+  for l, value in values {
+    for i in 0..length {
+      if bit(locators[l], i) { error[i] ^= value }
+    }
+  }
+
+  error
+}
 
 pub fn covers(rows: u64, columns: u64, grid: [u64]) -> Bool {
   for row, word in grid {

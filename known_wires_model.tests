@@ -1,10 +1,10 @@
 // Compares `decode_known` with a model that tries every valid grid of a small code.
 
-import crosswire { Accept, Code, Repair, TooDamaged, Wires }
 import random { Rng }
-import ../grid/wires { smallest_cover, smallest_cover_favoring }
-import ./errors { any_error, any_wires, noise_on }
-import ./plain
+import ./crosswire { Accept, Code, Repair, TooDamaged, Wires }
+import ./grid/wires { smallest_cover, smallest_cover_favoring }
+import ./helpers/draws { any_error, any_wires, noise_on }
+import ./helpers/plain
 
 fn all_valid_grids(code: Code) -> List<List<u64>> {
   List.filled_by(1 << (code.data_rows * code.data_columns), number => {

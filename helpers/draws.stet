@@ -1,7 +1,7 @@
-// Errors of low rank and their syndromes, worked out a bit at a time.
+// Draws random wires and damage, for the tests.
 
+import crosswire { Code, Wires }
 import random { Rng }
-import ../grid/wires { Wires }
 import ./plain
 
 // A sum of random outer products, so its rank is at most `rank`. Some factors are single bits, as a
@@ -13,31 +13,11 @@ pub fn any_error(degree: Int, length: Int, rank: Int, edit rng: Rng) -> List<u64
     values.push(any_factor(degree, edit rng))
   }
 
-  sum_of_products(length, locators, values)
+  plain.sum_of_products(length, locators, values)
 }
 
 fn any_factor(bits: Int, edit rng: Rng) -> u64 {
   if rng.chance(0.3) { u64(1) << rng.below(bits) } else { plain.low_bits(rng.next(), bits) }
-}
-
-// Adds values[l] to each symbol i for which locators[l] has bit i.
-pub fn sum_of_products(length: Int, locators: [u64], values: [u64]) -> List<u64> {
-  var error = List.filled(length, u64(0))
-  for l, value in values {
-    for i in 0..length {
-      if plain.bit(locators[l], i) { error[i] ^= value }
-    }
-  }
-
-  error
-}
-
-// It has two items for each unit of strength, and then zeros.
-pub fn plain_syndrome(degree: Int, strength: Int, word: [u64]) -> [u64; 8] {
-  var syndrome = [u64(0); 8]
-  locators = List.filled_by(word.size, i => u64(1) << i)
-  syndrome[..2 * strength].copy_from(plain.moore_sums(degree, locators, word, 2 * strength))
-  syndrome
 }
 
 // Chooses `count` different wires. Sets of only rows and of only columns are common.
@@ -64,3 +44,39 @@ pub fn noise_on(wires: Wires, rows: Int, columns: Int, edit rng: Rng) -> List<u6
     if plain.bit(noisy_rows, row) { noise } else { noise & noisy_columns }
   })
 }
+
+pub fn any_data(code: Code, edit rng: Rng) -> List<u64> {
+  List.filled_by(code.data_rows, _ => plain.low_bits(rng.next(), code.data_columns))
+}
+
+pub fn encoded(code: Code, data: [u64]) -> List<u64> {
+  var grid = List.filled(code.rows, u64.max_value())
+  code.encode(data, edit grid)
+  grid
+}
+
+// Breaks `count` wires, which may repeat. Each is stuck at 0 or 1, inverted, noisy or wrong in one
+// bit.
+pub fn damaged(code: Code, grid: [u64], count: Int, edit rng: Rng) -> List<u64> {
+  var broken = copy grid
+  for _ in 0..count {
+    is_row = rng.chance(0.5)
+    (wire, length) = if is_row {
+      (rng.below(code.rows), code.columns)
+    } else {
+      (rng.below(code.columns), code.rows)
+    }
+
+    (fault, spot) = (rng.below(5), rng.below(length))
+    for at in 0..length {
+      (row, column) = if is_row { (wire, at) } else { (at, wire) }
+      is_set = plain.bit(broken[row], column)
+      flips = [is_set, not is_set, true, rng.chance(0.5), at == spot]
+      if flips[fault] { broken[row] ^= u64(1) << column }
+    }
+  }
+
+  broken
+}
+
+pub type AnySide = Int where 3 <= it <= 64

@@ -1,7 +1,6 @@
 // Worked cases of decoding with known wires. Unless they say otherwise, they're 8 by 8 at
 // strength 2.
 
-import crosswire { Accept, BadWires, Code, Repair, TooDamaged, Wires }
 import random
 
 const stored: [u64; 8] = [0x12, 0x34, 0x56, 0x78, 0x64, 0xb6, 0x4a, 0xfe]

@@ -3,7 +3,7 @@
 // tall one for each way of encoding, and test/fixed_answers.stet has a digest for all the other
 // shapes.
 
-import crosswire { Code }
+import ./crosswire { Code }
 
 fn check_stored(columns: Int, strength: Int, stored: [u64]) {
   code = Code.new(stored.size, columns, strength)

@@ -1,9 +1,9 @@
 // README.md prints the programs in examples/, so their tests are tests of what a reader copies.
 
 const readme: [u8] = embed "../README.md"
-const repair: [u8] = embed "../examples/repair.stet"
-const bank: [u8] = embed "../examples/bank.stet"
-const checksum: [u8] = embed "../examples/checksum.stet"
+const repair: [u8] = embed "repair.stet"
+const bank: [u8] = embed "bank.stet"
+const checksum: [u8] = embed "checksum.stet"
 
 fn printed_programs() -> List<Text> {
   var programs = List<Text>()
