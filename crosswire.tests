@@ -1,5 +1,6 @@
 import random { Rng }
-import ./helpers/draws { AnySide, any_data, damaged, encoded }
+import ./helpers/draws { AnySide, any_code, any_data, encoded, sample_data }
+import ./helpers/faults { slipped, worn }
 import ./helpers/plain
 
 fn check_repair(code: Code, data: [u64], received: [u64]) {
@@ -16,18 +17,18 @@ fn check_repair(code: Code, data: [u64], received: [u64]) {
 fn check_repairs(code: Code, edit rng: Rng) {
   data = any_data(code, edit rng)
   for count in 0..=code.strength {
-    check_repair(code, data, damaged(code, encoded(code, data), count, edit rng))
+    check_repair(code, data, worn(code, encoded(code, data), count, edit rng))
   }
 }
 
 test "a stuck row and an inverted column are repaired and named" {
   code = Code.new(rows: 8, columns: 8, strength: 2)
   var grid = [u64(0); 8], data = [u64(0); 4]
-  code.encode([0x12, 0x34, 0x56, 0x78], edit grid)
+  code.encode(sample_data, edit grid)
   grid[1] = 0xff
   for edit row in grid { row ^= 1 << 5 }
   expect "{code.decode(edit grid, edit data)}" == "row 1, column 5"
-  expect data == [0x12, 0x34, 0x56, 0x78]
+  expect data == sample_data
 }
 
 test "the format, worked by hand" {
@@ -71,10 +72,7 @@ test "every way to break one wire of a small grid is repaired" {
 
 test "damage within the strength is repaired" (rows: AnySide, columns: AnySide, seed: Int) {
   var rng = random.new(seed)
-  check_repairs(
-    Code.new(rows, columns, rng.between(1, min((min(rows, columns) - 1) / 2, 4))),
-    edit rng,
-  )
+  check_repairs(any_code(rows, columns, max_strength: 4, edit rng), edit rng)
 }
 
 test "the largest grid is repaired at the greatest strength" {
@@ -89,7 +87,7 @@ test "heavier damage is refused with nothing changed, or leaves a valid grid" {
   code = Code.new(rows, columns, strength)
   var rng = random.new(2), refusals = 0
   for _ in 0..200 {
-    received = damaged(code, encoded(code, any_data(code, edit rng)), strength + 2, edit rng)
+    received = worn(code, encoded(code, any_data(code, edit rng)), strength + 2, edit rng)
     var grid = copy received, data = List.filled(code.data_rows, u64(7))
     broken = code.decode(edit grid, edit data, accept) catch _ {
       expect grid == received and data.all(word => word == 7)
@@ -160,7 +158,7 @@ test "three rows stuck off can take away a lone bit, and pass for two others" {
 test "a grid that has slipped by one bit passes for one with four broken columns" {
   code = Code.new(16, 16, 4)
   stored = encoded(code, [0x1234, 0x5678, 0x9abc, 0xdef0, 0, 0, 0, 0])
-  var grid = stored.map(row => (row << 1) & 0xffff), data = [u64(0); 8]
+  var grid = slipped(code, stored), data = [u64(0); 8]
   expect "{code.decode(edit grid, edit data)}" == "column 0, column 2, column 3, column 5"
   expect data == [0x2468, 0xacf0, 0x3555, 0xbdcd, 0, 0, 0, 0]
 }
@@ -173,7 +171,7 @@ test "bits beyond the last column are left alone" {
   data = any_data(code, edit rng)
   stored = encoded(code, data)
   outside = List.filled_by(rows, _ => rng.next() <<% columns)
-  var grid = plain.xor(damaged(code, stored, count, edit rng), outside), found = copy data
+  var grid = plain.xor(worn(code, stored, count, edit rng), outside), found = copy data
   _ = code.decode(edit grid, edit found)
   expect grid == plain.xor(stored, outside) and found == data
 }

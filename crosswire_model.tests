@@ -5,7 +5,8 @@ import random { Rng }
 import ./algebra/gabidulin { Gabidulin }
 import ./crosswire { Accept, Code, TooDamaged, Wires }
 import ./grid/wires { smallest_cover }
-import ./helpers/draws { AnySide, any_data, damaged, encoded }
+import ./helpers/draws { AnySide, any_code, any_data, encoded }
+import ./helpers/faults { worn }
 import ./helpers/plain
 
 type Reference { rows: Size, columns: Size, inner: Gabidulin }
@@ -71,18 +72,17 @@ fn check_same_decode(code: Code, reference: Reference, received: [u64]) {
 }
 
 // The damage is from none to too much, on wires and off them, and the unused bits hold noise.
-fn check_same_answers(rows: Int, columns: Int, strength: Int, trials: Int, edit rng: Rng) {
-  code = Code.new(rows, columns, strength)
-  reference = Reference.new(rows, columns, strength)
+fn check_same_answers(code: Code, trials: Int, edit rng: Rng) {
+  reference = Reference.new(code.rows, code.columns, code.strength)
   for _ in 0..trials {
     data = any_data(code, edit rng)
     stored = encoded(code, data)
     expect stored == reference.encode(data)
 
-    var grid = damaged(code, stored, rng.between(0, strength + 1), edit rng)
+    var grid = worn(code, stored, rng.between(0, code.strength + 1), edit rng)
     while rng.chance(0.25) { flip_crossings(code, edit grid, edit rng) }
     for edit row in grid {
-      row |= rng.next() & ~plain.low_bits(u64.max_value(), columns)
+      row |= rng.next() & ~plain.low_bits(u64.max_value(), code.columns)
     }
 
     check_same_decode(code, reference, grid)
@@ -92,7 +92,7 @@ fn check_same_answers(rows: Int, columns: Int, strength: Int, trials: Int, edit 
 test "the benchmark's shapes get the reference's answers" {
   (rows, columns, strength) = each((8, 8, 1), (16, 16, 2), (16, 32, 3), (64, 16, 2), (64, 64, 4))
   var rng = random.new(6)
-  check_same_answers(rows, columns, strength, 150, edit rng)
+  check_same_answers(Code.new(rows, columns, strength), 150, edit rng)
 }
 
 // Zeros and ties, which a shortcut can trip on, are only common in a small field.
@@ -101,11 +101,10 @@ test "the smallest grids of each strength get the reference's answers" {
   (more_rows, more_columns) = each((0, 0), (1, 0), (0, 1), (1, 1))
   var rng = random.new(7)
   side = 2 * strength + 1
-  check_same_answers(side + more_rows, side + more_columns, strength, 150, edit rng)
+  check_same_answers(Code.new(side + more_rows, side + more_columns, strength), 150, edit rng)
 }
 
 test "any shape gets the reference's answers" (rows: AnySide, columns: AnySide, seed: Int) {
   var rng = random.new(seed)
-  strength = rng.between(1, min((min(rows, columns) - 1) / 2, 5))
-  check_same_answers(rows, columns, strength, 8, edit rng)
+  check_same_answers(any_code(rows, columns, max_strength: 5, edit rng), 8, edit rng)
 }

@@ -2,8 +2,8 @@
 // strength 2.
 
 import random
-
-const stored: [u64; 8] = [0x12, 0x34, 0x56, 0x78, 0x64, 0xb6, 0x4a, 0xfe]
+import ./helpers/draws { any_data, encoded, sample_data, sample_grid }
+import ./helpers/faults { damaged }
 
 fn wires(rows: [Int], columns: [Int]) -> Wires {
   var set = Wires {}
@@ -15,7 +15,7 @@ fn wires(rows: [Int], columns: [Int]) -> Wires {
 fn restored(received: [u64], known: Wires, accept: Accept = :few_wires) -> Repair {
   var grid = copy received, data = [u64(7); 4]
   repair = Code.new(8, 8, 2).decode_known(edit grid, edit data, known, accept)
-  expect grid == stored and data == [0x12, 0x34, 0x56, 0x78]
+  expect grid == sample_grid and data == sample_data
   repair
 }
 
@@ -26,8 +26,8 @@ fn check_too_damaged(received: [u64], known: Wires) {
 }
 
 fn check_bad_set(code: Code, known: Wires, reason: BadWires) {
-  var grid = List.filled(code.rows, u64(0)), data = List.filled(code.data_rows, u64(7))
-  code.encode(List.filled(code.data_rows, u64(1)), edit grid)
+  var grid = encoded(code, List.filled(code.data_rows, u64(1)))
+  var data = List.filled(code.data_rows, u64(7))
   for flips in [u64(0), 1] {
     grid[0] ^= flips
     received = copy grid
@@ -64,7 +64,8 @@ test "a third broken wire is repaired once the other two are known" {
 }
 
 test "a sound wire that's named isn't reported, but spends strength" {
-  expect restored(stored, wires([0, 7], [3])) == Repair { wires: Wires {}, new_wires: Wires {} }
+  expect restored(sample_grid, wires([0, 7], [3]))
+    == Repair { wires: Wires {}, new_wires: Wires {} }
   check_too_damaged([0x32, 0xdf, 0x76, 0x58, 0x44, 0x96, 0x6a, 0xde], wires([7], []))
 }
 
@@ -120,8 +121,7 @@ test "a tall grid's known row and column are repaired" {
 test "a tall grid of strength 5 is repaired with four known wires and three new ones" {
   code = Code.new(12, 11, 5)
   written: [u64; 12] = [1, 0, 1, 1, 0, 0, 1, 0, 1, 1, 1, 0]
-  var sound = [u64(0); 12]
-  code.encode(written, edit sound)
+  sound = encoded(code, written)
   expect sound
     == [0x67d, 0x104, 0x31b, 0x2f9, 0x3b0, 0x080, 0x24f, 0x02a, 0x34f, 0x065, 0x259, 0x76a]
 
@@ -139,17 +139,12 @@ test "a tall grid of strength 5 is repaired with four known wires and three new 
 
 test "the largest grid is repaired with 60 known wires and a new one" {
   code = Code.new(64, 64, 31)
-  var rng = random.new(1)
-  written = [rng.next(), rng.next()]
-  var sound = [u64(0); 64], data = [u64(0); 2]
-  code.encode(written, edit sound)
+  var rng = random.new(1), data = [u64(0); 2]
+  written = any_data(code, edit rng)
+  sound = encoded(code, written)
 
   known = wires(List.filled_by(30, i => i), List.filled_by(30, i => 34 + i))
-  var grid = copy sound
-  for row in 0..64 {
-    grid[row] ^= rng.next() & if row < 30 { u64.max_value() } else { known.columns }
-  }
-
+  var grid = damaged(code, sound, known, :noisy, edit rng)
   grid[63] = ~grid[63]
   expect code.decode_known(edit grid, edit data, known).new_wires == wires([63], [])
   expect grid == sound and data == written
@@ -192,10 +187,9 @@ test "a tall grid's known column is blamed" {
 
 test "the largest grid's 62 known columns are blamed for a bit each" {
   code = Code.new(64, 64, 31)
-  var rng = random.new(1)
-  written = [rng.next(), rng.next()]
-  var sound = [u64(0); 64], data = [u64(0); 2]
-  code.encode(written, edit sound)
+  var rng = random.new(1), data = [u64(0); 2]
+  written = any_data(code, edit rng)
+  sound = encoded(code, written)
 
   var grid = copy sound
   for row in 0..62 { grid[row] ^= u64(1) << (row + 2) }
@@ -223,7 +217,7 @@ test "of the 64 ways for two known columns to flip a bit each, 8 blame a row" {
   var row_blames = 0
   for first in 0..8 {
     for second in 0..8 {
-      var received = copy stored
+      var received = copy sample_grid
       received[first] ^= 1 << 2
       received[second] ^= 1 << 5
       repair = restored(received, known)

@@ -3,15 +3,14 @@
 import random { Rng }
 import ./crosswire { Accept, Code, Repair, TooDamaged, Wires }
 import ./grid/wires { smallest_cover, smallest_cover_favoring }
-import ./helpers/draws { any_error, any_wires, noise_on }
+import ./helpers/draws { AnySide, any_code, any_data, any_error, any_wires, encoded }
+import ./helpers/faults { wrong_bits }
 import ./helpers/plain
 
 fn all_valid_grids(code: Code) -> List<List<u64>> {
   List.filled_by(1 << (code.data_rows * code.data_columns), number => {
     data = List.filled_by(code.data_rows, row => u64(number) >> (row * code.data_columns))
-    var grid = List.filled(code.rows, u64(0))
-    code.encode(data.map(word => plain.low_bits(word, code.data_columns)), edit grid)
-    grid
+    encoded(code, data.map(word => plain.low_bits(word, code.data_columns)))
   })
 }
 
@@ -83,12 +82,13 @@ fn check_decode(
 fn any_damage(code: Code, known: Wires, edit rng: Rng) -> List<u64> {
   count = rng.between(0, (2 * code.strength - known.count()) / 2 + 2)
   other = if rng.chance(0.5) {
-    noise_on(any_wires(code.rows, code.columns, count, edit rng), code.rows, code.columns, edit rng)
+    wires = any_wires(code.rows, code.columns, count, edit rng, :any_share)
+    wrong_bits(code.rows, code.columns, wires, :flaky, edit rng)
   } else {
     any_error(code.columns, code.rows, count, edit rng)
   }
 
-  plain.xor(noise_on(known, code.rows, code.columns, edit rng), other)
+  plain.xor(wrong_bits(code.rows, code.columns, known, :flaky, edit rng), other)
 }
 
 test "a decode with known wires gets the model's answer" {
@@ -110,7 +110,7 @@ test "a decode with known wires gets the model's answer" {
   valid = all_valid_grids(code)
   var rng = random.new(1), successes = 0
   for _ in 0..trials {
-    known = any_wires(rows, columns, rng.between(0, 2 * strength), edit rng)
+    known = any_wires(rows, columns, rng.between(0, 2 * strength), edit rng, :any_share)
     received = plain.xor(valid[rng.below(valid.size)], any_damage(code, known, edit rng))
     spare = List.filled_by(rows, _ => rng.next() <<% columns)
     successes += Int(check_decode(code, valid, received, spare, known, accept))
@@ -126,9 +126,10 @@ test "a few bits on the known wires are blamed as the model says" {
   code = Code.new(rows, columns, strength)
   var rng = random.new(1), data = List.filled(code.data_rows, u64(0)), changes = 0
   for _ in 0..300 {
-    known = any_wires(rows, columns, rng.between(1, 2 * strength), edit rng)
-    broken = known.union(any_wires(rows, columns, (2 * strength - known.count()) / 2, edit rng))
-    damage = noise_on(broken, rows, columns, edit rng).map(word => word & rng.next())
+    known = any_wires(rows, columns, rng.between(1, 2 * strength), edit rng, :any_share)
+    others = any_wires(rows, columns, (2 * strength - known.count()) / 2, edit rng, :any_share)
+    broken = known.union(others)
+    damage = wrong_bits(rows, columns, broken, :flaky, edit rng).map(word => word & rng.next())
 
     // A grid of zeros is valid.
     var grid = copy damage
@@ -163,8 +164,6 @@ test "with twice the strength known, each check bit that's left refuses half of 
   expect checks_left(code, known) == left and successes == 1 << (rows * columns - left)
 }
 
-type AnySide = Int where 3 <= it <= 64
-
 // A larger code has too many grids to try, so the stored one stands for them.
 test "any shape makes just the repairs that are allowed" (
   rows: AnySide,
@@ -173,12 +172,11 @@ test "any shape makes just the repairs that are allowed" (
   accept: Accept,
 ) {
   var rng = random.new(seed)
-  code = Code.new(rows, columns, rng.between(1, min((min(rows, columns) - 1) / 2, 6)))
-  written = List.filled_by(code.data_rows, _ => plain.low_bits(rng.next(), code.data_columns))
-  var stored = List.filled(rows, u64(0))
-  code.encode(written, edit stored)
+  code = any_code(rows, columns, max_strength: 6, edit rng)
+  written = any_data(code, edit rng)
+  stored = encoded(code, written)
   for count in 0..=2 * code.strength {
-    known = any_wires(rows, columns, count, edit rng)
+    known = any_wires(rows, columns, count, edit rng, :any_share)
     damage = any_damage(code, known, edit rng)
     spare = List.filled_by(rows, _ => rng.next() <<% (columns - 1) <<% 1)
     received = plain.xor(plain.xor(stored, damage), spare)
@@ -191,10 +189,8 @@ test "any shape makes just the repairs that are allowed" (
       continue
     }
 
-    var encoded = List.filled(rows, u64(0))
-    code.encode(data, edit encoded)
     corrected = plain.xor(grid, received)
-    expect grid == plain.xor(encoded, spare) and (data == written) == may_restore
+    expect grid == plain.xor(encoded(code, data), spare) and (data == written) == may_restore
     expect is_within_allowance(code, known, accept, corrected)
     new_wires = smallest_cover(struck_out(known, corrected))
     blamed = smallest_cover_favoring(known.union(new_wires), corrected)

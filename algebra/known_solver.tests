@@ -1,5 +1,6 @@
 import random { Rng }
-import ../helpers/draws { any_error, any_wires, noise_on }
+import ../helpers/draws { any_error, any_wires }
+import ../helpers/faults { wrong_bits }
 import ../helpers/plain
 
 fn syndrome_for(degree: Int, word: [u64], count: Size) -> List<u64> {
@@ -7,10 +8,10 @@ fn syndrome_for(degree: Int, word: [u64], count: Size) -> List<u64> {
 }
 
 fn check_finds_error(field: Field, length: Int, check_count: Int, edit rng: Rng) {
-  known = any_wires(length, field.degree, rng.between(0, check_count), edit rng)
+  known = any_wires(length, field.degree, rng.between(0, check_count), edit rng, :any_share)
   rank = rng.between(0, (check_count - known.count()) / 2)
   error = plain.xor(
-    noise_on(known, length, field.degree, edit rng),
+    wrong_bits(length, field.degree, known, :flaky, edit rng),
     any_error(field.degree, length, rank, edit rng),
   )
 

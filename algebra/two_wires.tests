@@ -1,4 +1,6 @@
-import random { Rng }
+import random
+import ../helpers/draws { any_wires }
+import ../helpers/faults { wrong_bits }
 import ../helpers/plain
 
 type Setup { field: Field, evaluator: Evaluator, finder: PairFinder }
@@ -20,25 +22,12 @@ fn Setup.find(self, syndrome: Lanes) -> List<u64>? {
   plain.sum_of_products(@finder.length, [locators.0, locators.1], [values.0, values.1])
 }
 
-fn on_two_wires(degree: Int, length: Int, edit rng: Rng) -> List<u64> {
-  var error = List.filled(length, u64(0))
-  for wire in rng.sample(List.filled_by(length + degree, i => i), 2) {
-    if wire < length {
-      error[wire] ^= plain.low_bits(rng.next(), degree)
-    } else {
-      for edit symbol in error { symbol ^= (rng.next() & 1) << (wire - length) }
-    }
-  }
-
-  error
-}
-
 test "two noisy wires are recognized, unless any item of the syndrome is off" {
   (degree, length) = each((20, 20), (32, 16), (64, 16), (64, 64))
   setup = Setup.new(degree, length)
   var rng = random.new(1)
   for trial in 0..100 {
-    made = on_two_wires(degree, length, edit rng)
+    made = wrong_bits(length, degree, any_wires(length, degree, 2, edit rng), :noisy, edit rng)
     var syndrome = plain.syndrome(degree, 2, made)
     expect setup.find(syndrome) == made
     syndrome[trial % 4] ^= 1

@@ -1,6 +1,8 @@
 import crosswire { TooDamaged }
 import random { Rng }
 import system { FakeLog, FakeStdout }
+import ../helpers/draws { Mix, any_code, any_data, any_wires, encoded, sample_data, sample_grid }
+import ../helpers/faults { Fault, slipped, wrong_bits }
 import ../helpers/plain
 
 test "the example's bank outlives three wires" {
@@ -17,14 +19,12 @@ test "the example's bank outlives three wires" {
   ]
 }
 
-const stored: [u64; 8] = [0x12, 0x34, 0x56, 0x78, 0x64, 0xb6, 0x4a, 0xfe]
-
 // Expects each of `times` reads of an 8 by 8 grid at strength 2 to give the stored data.
 fn Bank.check_reads(edit self, received: [u64], times: Int = 1, accept: Accept = :few_wires) {
   for _ in 0..times {
     var grid = copy received, data = [u64(0); 4]
     @read(Code.new(8, 8, 2), edit grid, edit data, accept)
-    expect data == [0x12, 0x34, 0x56, 0x78]
+    expect data == sample_data
   }
 }
 
@@ -48,7 +48,7 @@ test "a stray bit is repaired after four rows were inverted" {
 test "a sound grid is read after every row was inverted" {
   var bank = Bank.new()
   bank.check_reads([0xed, 0xcb, 0xa9, 0x87, 0x9b, 0x49, 0xb5, 0x01], times: 3, accept: :low_rank)
-  bank.check_reads(stored, accept: :low_rank)
+  bank.check_reads(sample_grid, accept: :low_rank)
 }
 
 test "a bank outlives three wires that fail one by one" {
@@ -91,7 +91,7 @@ test "two columns that both spoil one row twice make that sound row known" {
 
 test "known wires can make a bank refuse what low rank alone would repair" {
   code = Code.new(8, 8, 2)
-  var bank = Bank.new(), grid = copy stored, data = [u64(0); 4]
+  var bank = Bank.new(), grid = copy sample_grid, data = [u64(0); 4]
   for row in 0..3 {
     grid[row] ^= 0xff
     bank.check_reads(grid, times: 2, accept: :low_rank)
@@ -100,103 +100,76 @@ test "known wires can make a bank refuse what low rank alone would repair" {
   grid[3] ^= 0xff
   expect bank.read(code, edit grid, edit data, :low_rank) fails TooDamaged {}
   _ = code.decode(edit grid, edit data, :low_rank)
-  expect grid == stored
+  expect grid == sample_grid
 }
 
 test "two slips make sound columns known" {
   code = Code.new(16, 16, 4)
-  var bank = Bank.new(), grid = [u64(0); 16], data = [u64(0); 8]
+  var bank = Bank.new(), data = [u64(0); 8]
   for _ in 0..2 {
-    code.encode([0x1234, 0x5678, 0x9abc, 0xdef0, 0, 0, 0, 0], edit grid)
-    for edit row in grid { row = (row << 1) & 0xffff }
+    var grid = slipped(code, encoded(code, [0x1234, 0x5678, 0x9abc, 0xdef0, 0, 0, 0, 0]))
     bank.read(code, edit grid, edit data)
   }
 
   expect "{bank.known}" == "column 0, column 2, column 3, column 5"
 }
 
-type Side = Int where 3 <= it <= 20
+type SmallSide = Int where 3 <= it <= 20
 
-fn any_code(rows: Int, columns: Int, edit rng: Rng) -> Code {
-  Code.new(rows, columns, rng.between(1, min((min(rows, columns) - 1) / 2, 4)))
-}
-
-fn any_grid(code: Code, edit rng: Rng) -> List<u64> {
-  var grid = List.filled(code.rows, u64(0))
-  data = List.filled_by(code.data_rows, _ => plain.low_bits(rng.next(), code.data_columns))
-  code.encode(data, edit grid)
-  grid
-}
-
-fn any_wire(code: Code, edit rng: Rng) -> Wires {
-  wire = rng.below(code.rows + code.columns)
-  if wire < code.rows { Wires {}.with_row(wire) } else { Wires {}.with_column(wire - code.rows) }
-}
-
-type Fault = inverted | noisy | sparse
-
-// Chooses which of the wires' bits are wrong in one read.
-fn wrong_bits(code: Code, wires: Wires, fault: Fault, edit rng: Rng) -> List<u64> {
-  List.filled_by(code.rows, row => {
-    flips = match fault {
-      :inverted => u64.max_value()
-      :noisy => rng.next()
-      :sparse => rng.next() & rng.next() & rng.next()
-    }
-
-    plain.low_bits(if wires.has_row(row) { flips } else { flips & wires.columns }, code.columns)
-  })
-}
+// Each of these can spoil several bits of a wire, which is what the rule learns from.
+const wire_faults: [Fault; 3] = [:inverted, :noisy, :sparse]
 
 // Stores new data, and reads it with these bits wrong. Returns whether the grid came back.
 fn Bank.survives(edit self, code: Code, wrong: [u64], accept: Accept, edit rng: Rng) -> Bool {
-  sound = any_grid(code, edit rng)
+  sound = encoded(code, any_data(code, edit rng))
   var grid = plain.xor(sound, wrong), data = List.filled(code.data_rows, u64(0))
   @read(code, edit grid, edit data, accept) catch _ { return false }
   grid == sound
 }
 
 test "the set never grows to twice the strength" (
-  rows: Side,
-  columns: Side,
+  rows: SmallSide,
+  columns: SmallSide,
   accept: Accept,
   seed: Int,
 ) {
   var rng = random.new(seed), bank = Bank.new(), broken = Wires {}
-  code = any_code(rows, columns, edit rng)
+  code = any_code(rows, columns, max_strength: 4, edit rng)
   for _ in 0..20 {
     // Wires break and heal, one at a time or many at once.
     if rng.chance(0.3) { broken = Wires {} }
     for _ in 0..if rng.chance(0.7) { 1 } else { rng.between(2, 8) } {
-      broken = broken.union(any_wire(code, edit rng))
+      broken = broken.union(any_wires(rows, columns, 1, edit rng))
     }
 
-    fault = Fault.all[rng.below(Fault.all.size)]
+    fault = wire_faults[rng.below(wire_faults.size)]
     for _ in 0..3 {
-      _ = bank.survives(code, wrong_bits(code, broken, fault, edit rng), accept, edit rng)
+      wrong = wrong_bits(rows, columns, broken, fault, edit rng)
+      _ = bank.survives(code, wrong, accept, edit rng)
       expect bank.known.count() < 2 * code.strength
     }
   }
 }
 
 test "bits that are wrong just once make no wire known" (
-  rows: Side,
-  columns: Side,
+  rows: SmallSide,
+  columns: SmallSide,
   accept: Accept,
   seed: Int,
 ) {
   var rng = random.new(seed), bank = Bank.new(), used = List.filled(rows, u64(0))
-  code = any_code(rows, columns, edit rng)
+  code = any_code(rows, columns, max_strength: 4, edit rng)
 
   // With a strength to spare, one wire is really broken, and is in every read.
-  broken = if code.strength > 1 { any_wire(code, edit rng) } else { Wires {} }
-  fault = Fault.all[rng.below(Fault.all.size)]
+  broken = if code.strength > 1 { any_wires(rows, columns, 1, edit rng) } else { Wires {} }
+  fault = wire_faults[rng.below(wire_faults.size)]
   for _ in 0..20 {
     // The strays come back to one wire, but never to the same bit of it.
-    wire = any_wire(code, edit rng)
+    wire = any_wires(rows, columns, 1, edit rng)
     for _ in 0..3 {
-      var wrong = wrong_bits(code, broken, fault, edit rng)
-      for row, bits in wrong_bits(code, wire, Fault.all[rng.below(Fault.all.size)], edit rng) {
+      var wrong = wrong_bits(rows, columns, broken, fault, edit rng)
+      stray_fault = wire_faults[rng.below(wire_faults.size)]
+      for row, bits in wrong_bits(rows, columns, wire, stray_fault, edit rng) {
         wrong[row] |= bits & ~used[row]
         used[row] |= bits
       }
@@ -207,38 +180,37 @@ test "bits that are wrong just once make no wire known" (
   }
 }
 
-test "many inverted wires cost a bank nothing" (rows: Side, columns: Side, seed: Int) {
-  var rng = random.new(seed), bank = Bank.new(), inverted = Wires {}
-  code = any_code(rows, columns, edit rng)
+test "many inverted wires cost a bank nothing" (rows: SmallSide, columns: SmallSide, seed: Int) {
+  var rng = random.new(seed), bank = Bank.new()
+  code = any_code(rows, columns, max_strength: 4, edit rng)
   count = rng.between(code.strength + 1, min(rows, columns))
-  are_rows = rng.chance(0.5)
-  for wire in rng.sample(List.filled_by(if are_rows { rows } else { columns }, i => i), count) {
-    inverted = if are_rows { inverted.with_row(wire) } else { inverted.with_column(wire) }
-  }
-
+  mix = if rng.chance(0.5) { Mix.only_rows } else { :only_columns }
+  inverted = any_wires(rows, columns, count, edit rng, mix)
   for _ in 0..3 {
-    expect bank.survives(code, wrong_bits(code, inverted, :inverted, edit rng), :low_rank, edit rng)
+    wrong = wrong_bits(rows, columns, inverted, :inverted, edit rng)
+    expect bank.survives(code, wrong, :low_rank, edit rng)
   }
 
   // It still has its whole strength.
-  var others = Wires {}
-  while others.count() < code.strength { others = others.union(any_wire(code, edit rng)) }
-  expect bank.survives(code, wrong_bits(code, others, :noisy, edit rng), :low_rank, edit rng)
+  others = any_wires(rows, columns, code.strength, edit rng)
+  wrong = wrong_bits(rows, columns, others, :noisy, edit rng)
+  expect bank.survives(code, wrong, :low_rank, edit rng)
 }
 
 // So the tests above can't be met by keeping no wires.
 test "wires that are inverted one by one become known" (
-  rows: Side,
-  columns: Side,
+  rows: SmallSide,
+  columns: SmallSide,
   accept: Accept,
   seed: Int,
 ) {
   var rng = random.new(seed), bank = Bank.new(), broken = Wires {}
-  code = any_code(rows, columns, edit rng)
+  code = any_code(rows, columns, max_strength: 4, edit rng)
   while broken.count() < 2 * code.strength - 1 {
-    broken = broken.union(any_wire(code, edit rng))
+    broken = broken.union(any_wires(rows, columns, 1, edit rng))
     for _ in 0..2 {
-      expect bank.survives(code, wrong_bits(code, broken, :inverted, edit rng), accept, edit rng)
+      wrong = wrong_bits(rows, columns, broken, :inverted, edit rng)
+      expect bank.survives(code, wrong, accept, edit rng)
     }
 
     expect bank.known == broken

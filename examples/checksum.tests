@@ -1,6 +1,8 @@
 import crosswire { TooDamaged }
-import random { Rng }
+import random
 import system { FakeStdout }
+import ../helpers/draws { AnySide, Contents, any_code, any_data, any_wires, encoded }
+import ../helpers/faults { Direction, Fault, damaged, slipped }
 import ../helpers/plain
 
 test "the example accepts the repaired grid, and rejects the others" {
@@ -14,35 +16,7 @@ test "the example accepts the repaired grid, and rejects the others" {
   ]
 }
 
-type Direction = left | right | up | down
-
-// Moves every bit by one place. A rotation brings those that fall off one edge in at the other.
-fn slipped(code: Code, grid: [u64], direction: Direction, is_rotation: Bool) -> List<u64> {
-  match direction {
-    :left | :right => grid.map(row => moved(row, code.columns, direction is :left, is_rotation))
-    :up | :down => {
-      columns = plain.transposed(grid, code.columns)
-        .map(column => moved(column, code.rows, direction is :down, is_rotation))
-      plain.transposed(columns, code.rows)
-    }
-  }
-}
-
-fn moved(word: u64, size: Int, is_upward: Bool, is_rotation: Bool) -> u64 {
-  (kept, lost) = if is_upward {
-    (word <<% 1, word >> (size - 1))
-  } else {
-    (word >> 1, word <<% (size - 1))
-  }
-
-  plain.low_bits(if is_rotation { kept | lost } else { kept }, size)
-}
-
 fn zeros(code: Code) -> List<u64> { List.filled(code.data_rows - check_rows, u64(0)) }
-
-fn any_payload(code: Code, edit rng: Rng) -> List<u64> {
-  zeros(code).map(_ => plain.low_bits(rng.next(), code.data_columns))
-}
 
 fn sample(code: Code) -> List<u64> {
   var payload = zeros(code)
@@ -89,7 +63,7 @@ test "none of 10,000 slips of the largest grid is accepted" {
   code = Code.new(64, 64, 4)
   var rng = random.new(1)
   for _ in 0..10_000 {
-    grid = slipped(code, store(code, any_payload(code, edit rng)), :left, is_rotation: false)
+    grid = slipped(code, store(code, any_data(code, edit rng, spare_rows: check_rows)))
     expect load(code, grid) fails BadChecksum {}
   }
 }
@@ -99,56 +73,30 @@ test "data of zeros is accepted" {
   expect load(code, store(code, zeros(code))) == zeros(code)
 }
 
-type AnySide = Int where 3 <= it <= 64
-
-// Returns none if the shape has too few rows of data to hold the checksum.
-fn any_code(rows: Int, columns: Int, edit rng: Rng) -> Code? {
-  code = Code.new(rows, columns, rng.between(1, min((min(rows, columns) - 1) / 2, 6)))
-  if code.data_rows >= check_rows { code } else { none }
-}
-
-type Contents = random_bits | one_bit | no_bits
-
-fn payload_of(code: Code, contents: Contents, edit rng: Rng) -> List<u64> {
-  if contents is :random_bits { return any_payload(code, edit rng) }
-  var payload = zeros(code)
-  if contents is :one_bit and not payload.is_empty() {
-    row = rng.below(payload.size)
-    payload[row] = u64(1) << rng.below(code.data_columns)
-  }
-
-  payload
-}
-
-// Adds noise to as many wires as the strength, which may repeat.
-fn damaged(code: Code, take grid: List<u64>, edit rng: Rng) -> List<u64> {
-  for _ in 0..code.strength {
-    wire = rng.below(code.rows + code.columns)
-    if wire < code.rows {
-      grid[wire] ^= plain.low_bits(rng.next(), code.columns)
-    } else {
-      for edit row in grid { row ^= (rng.next() & 1) << (wire - code.rows) }
-    }
-  }
-
-  grid
-}
-
 test "damage within the strength gives the data" (rows: AnySide, columns: AnySide, seed: Int) {
   var rng = random.new(seed)
-  code = any_code(rows, columns, edit rng) else return
+  code = any_code(rows, columns, max_strength: 6, edit rng)
+  if code.data_rows < check_rows { return }
   for contents in Contents.all {
-    payload = payload_of(code, contents, edit rng)
-    expect load(code, damaged(code, store(code, payload), edit rng)) == payload
+    payload = any_data(code, edit rng, contents, spare_rows: check_rows)
+    for fault in Fault.all {
+      broken = any_wires(rows, columns, code.strength, edit rng)
+      expect load(code, damaged(code, store(code, payload), broken, fault, edit rng)) == payload
+    }
   }
 }
 
 test "a wiped grid is never taken for data" (rows: AnySide, columns: AnySide, seed: Int) {
   var rng = random.new(seed)
-  code = any_code(rows, columns, edit rng) else return
+  code = any_code(rows, columns, max_strength: 6, edit rng)
+  if code.data_rows < check_rows { return }
   wiped = List.filled(rows, u64(0))
   expect load(code, wiped) fails BadChecksum {}
-  expect load(code, damaged(code, wiped, edit rng)) fails BadChecksum {}
+  for fault in Fault.all {
+    broken = any_wires(rows, columns, code.strength, edit rng)
+    expect load(code, damaged(code, wiped, broken, fault, edit rng)) fails BadChecksum {}
+  }
+
   expect load(code, List.filled(rows, plain.low_bits(u64.max_value(), columns))) fails TooDamaged {}
 }
 
@@ -173,9 +121,9 @@ type LongSide = Int where 36 <= it <= 64
 
 test "no slip gives other data than was stored" (rows: LongSide, columns: LongSide, seed: Int) {
   var rng = random.new(seed)
-  code = any_code(rows, columns, edit rng) else panic("no room for the checksum")
+  code = any_code(rows, columns, max_strength: 6, edit rng)
   for contents in Contents.all {
-    payload = payload_of(code, contents, edit rng)
+    payload = any_data(code, edit rng, contents, spare_rows: check_rows)
     for direction in Direction.all {
       for is_rotation in [false, true] {
         var grid = store(code, payload)
@@ -198,8 +146,8 @@ test "at strength 4, a slip along the longer side decodes" (
 ) {
   var rng = random.new(seed)
   code = Code.new(rows, columns, 4)
-  var stored = List.filled(rows, u64(0)), data = List.filled(code.data_rows, u64(0))
-  code.encode(data.map(_ => plain.low_bits(rng.next(), code.data_columns)), edit stored)
+  stored = encoded(code, any_data(code, edit rng))
+  var data = List.filled(code.data_rows, u64(0))
   for direction in Direction.all {
     (side, other_side) = if direction is :left | :right { (columns, rows) } else { (rows, columns) }
     if side < other_side { continue }

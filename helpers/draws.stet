@@ -1,8 +1,88 @@
-// Draws random wires and damage, for the tests.
+// Draws codes, data and wires, for the tests and the benchmarks. faults.stet does the damage.
+//
+// The published rates follow from the numbers that these draw, so test/readme_rates.sh shows any
+// change.
 
 import crosswire { Code, Wires }
 import random { Rng }
 import ./plain
+
+// The data and the grid of most worked cases, which are 8 by 8 at strength 2.
+pub const sample_data: [u64; 4] = [0x12, 0x34, 0x56, 0x78]
+pub const sample_grid: [u64; 8] = [0x12, 0x34, 0x56, 0x78, 0x64, 0xb6, 0x4a, 0xfe]
+
+pub type AnySide = Int where 3 <= it <= 64
+
+pub fn any_code(rows: Int, columns: Int, max_strength: Int, edit rng: Rng) -> Code {
+  Code.new(rows, columns, rng.between(1, min((min(rows, columns) - 1) / 2, max_strength)))
+}
+
+// A switch panel's data is mostly zeros.
+pub type Contents = random_bits | one_bit | no_bits
+
+// Returns data for all but the last `spare_rows`, which a checksum can then take.
+pub fn any_data(
+  code: Code,
+  edit rng: Rng,
+  contents: Contents = :random_bits,
+  spare_rows: Int = 0,
+) -> List<u64> {
+  var data = List.filled(code.data_rows, u64(0))
+  size = code.data_rows - spare_rows
+  match contents {
+    :random_bits => for edit row in data { row = rng.next() >> (64 - code.data_columns) }
+    :one_bit => if size > 0 {
+      row = rng.below(size)
+      data[row] = u64(1) << rng.below(code.data_columns)
+    }
+    :no_bits => {}
+  }
+
+  data.truncate(size)
+  data
+}
+
+// The grid starts with every bit set, so that a test sees any that `encode` doesn't write.
+pub fn encoded(code: Code, data: [u64]) -> List<u64> {
+  var grid = List.filled(code.rows, u64.max_value())
+  code.encode(data, edit grid)
+  grid
+}
+
+// How a set of wires is shared between rows and columns. With `even`, each wire is as likely as any
+// other, which suits a rate. With `any_share`, each number of rows is, so sets that are all of one
+// kind are common, which suits a test.
+pub type Mix = even | any_share | only_rows | only_columns
+
+// Returns `count` different wires, which include any that are given.
+pub fn any_wires(
+  rows: Int,
+  columns: Int,
+  count: Int,
+  edit rng: Rng,
+  mix: Mix = :even,
+  including: Wires = Wires {},
+) -> Wires {
+  var wires = including
+  if mix is :any_share {
+    row_count = rng.between(max(0, count - columns), min(count, rows))
+    wires = any_wires(rows, columns, row_count, edit rng, :only_rows, including)
+  }
+
+  // The rows are numbered first, and the columns come after them.
+  (first, choices) = match mix {
+    :even => (0, rows + columns)
+    :only_rows => (0, rows)
+    :only_columns | :any_share => (rows, columns)
+  }
+
+  while wires.count() < count {
+    wire = first + rng.below(choices)
+    wires = if wire < rows { wires.with_row(wire) } else { wires.with_column(wire - rows) }
+  }
+
+  wires
+}
 
 // A sum of random outer products, so its rank is at most `rank`. Some factors are single bits, as a
 // broken wire's are, since those make the zeros that a decoder can trip on.
@@ -19,64 +99,3 @@ pub fn any_error(degree: Int, length: Int, rank: Int, edit rng: Rng) -> List<u64
 fn any_factor(bits: Int, edit rng: Rng) -> u64 {
   if rng.chance(0.3) { u64(1) << rng.below(bits) } else { plain.low_bits(rng.next(), bits) }
 }
-
-// Chooses `count` different wires. Sets of only rows and of only columns are common.
-pub fn any_wires(rows: Int, columns: Int, count: Int, edit rng: Rng) -> Wires {
-  row_count = rng.between(max(0, count - columns), min(count, rows))
-  Wires {
-    rows: any_mask(rows, row_count, edit rng),
-    columns: any_mask(columns, count - row_count, edit rng),
-  }
-}
-
-fn any_mask(width: Int, count: Int, edit rng: Rng) -> u64 {
-  var mask: u64 = 0
-  for bit in rng.sample(List.filled_by(width, i => i), count) { mask |= u64(1) << bit }
-  mask
-}
-
-// Random bits on these wires, though some of the wires are left sound.
-pub fn noise_on(wires: Wires, rows: Int, columns: Int, edit rng: Rng) -> List<u64> {
-  noisy_rows = wires.rows & (rng.next() | rng.next())
-  noisy_columns = wires.columns & (rng.next() | rng.next())
-  List.filled_by(rows, row => {
-    noise = plain.low_bits(rng.next(), columns)
-    if plain.bit(noisy_rows, row) { noise } else { noise & noisy_columns }
-  })
-}
-
-pub fn any_data(code: Code, edit rng: Rng) -> List<u64> {
-  List.filled_by(code.data_rows, _ => plain.low_bits(rng.next(), code.data_columns))
-}
-
-pub fn encoded(code: Code, data: [u64]) -> List<u64> {
-  var grid = List.filled(code.rows, u64.max_value())
-  code.encode(data, edit grid)
-  grid
-}
-
-// Breaks `count` wires, which may repeat. Each is stuck at 0 or 1, inverted, noisy or wrong in one
-// bit.
-pub fn damaged(code: Code, grid: [u64], count: Int, edit rng: Rng) -> List<u64> {
-  var broken = copy grid
-  for _ in 0..count {
-    is_row = rng.chance(0.5)
-    (wire, length) = if is_row {
-      (rng.below(code.rows), code.columns)
-    } else {
-      (rng.below(code.columns), code.rows)
-    }
-
-    (fault, spot) = (rng.below(5), rng.below(length))
-    for at in 0..length {
-      (row, column) = if is_row { (wire, at) } else { (at, wire) }
-      is_set = plain.bit(broken[row], column)
-      flips = [is_set, not is_set, true, rng.chance(0.5), at == spot]
-      if flips[fault] { broken[row] ^= u64(1) << column }
-    }
-  }
-
-  broken
-}
-
-pub type AnySide = Int where 3 <= it <= 64

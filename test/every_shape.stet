@@ -1,27 +1,20 @@
 // Repairs a grid of every shape at every strength, with as many broken wires as the strength
 // allows, and with each smaller number that the decoder has a shortcut for. Then it does so with
 // some of the wires known.
-import crosswire { Code, Wires }
+import crosswire { Code }
 import random { Rng }
+import ../helpers/draws { any_data, any_wires, encoded }
+import ../helpers/faults { damaged }
 
 data WrongRepair { rows: Int, columns: Int, strength: Int }
 
 fn is_repaired(code: Code, broken_count: Size, known_count: Size, edit rng: Rng) -> Bool {
-  data = List.filled_by(code.data_rows, _ => rng.next() >> (64 - code.data_columns))
-  var stored = List.filled(code.rows, u64(0))
-  code.encode(data, edit stored)
+  data = any_data(code, edit rng)
+  stored = encoded(code, data)
+  known = any_wires(code.rows, code.columns, known_count, edit rng)
+  broken = any_wires(code.rows, code.columns, broken_count, edit rng, including: known)
 
-  var grid = copy stored, known = Wires {}
-  for at, wire in rng.sample(List.filled_by(code.rows + code.columns, i => i), broken_count) {
-    if wire < code.rows {
-      grid[wire] ^= rng.next() >> (64 - code.columns)
-      if at < known_count { known = known.with_row(wire) }
-    } else {
-      for edit row in grid { row ^= (rng.next() & 1) << (wire - code.rows) }
-      if at < known_count { known = known.with_column(wire - code.rows) }
-    }
-  }
-
+  var grid = damaged(code, stored, broken, :noisy, edit rng)
   var found = List.filled(code.data_rows, u64(0))
   if known_count == 0 {
     _ = code.decode(edit grid, edit found) catch _ { return false }

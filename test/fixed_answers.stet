@@ -1,5 +1,7 @@
 // Checks that every shape, at every strength, stores the same grids and gives the same answers as
 // it always has. The scripts beside this one run it again on each version of the vector code.
+//
+// The digests also fix every number that's drawn, so this uses nothing from helpers/.
 import crosswire { Accept, Code, Wires }
 import random { Rng }
 
