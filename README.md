@@ -165,7 +165,7 @@ Wires that spoil few bits make it far more common. **If two known columns each f
 | The known wires | 8 by 8 | 16 by 16 |
 |-|-:|-:|
 | Three are stuck off, and the data has one bit set | 1.4% | 1.5% |
-| Two columns each flip one bit, whatever the data | 12% | 6.3% |
+| Two columns each flip one bit, whatever the data | 12% | 6.2% |
 
 To keep those out of a tally, only count a wire that's also in `known.union(repair.new_wires)`. A new wire can be sound too, as when a column that you haven't named spoils just one bit, and that bit's row is called new.
 

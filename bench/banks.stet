@@ -3,6 +3,9 @@
 //
 // The optional arguments are the number of rounds and the number of grids in a bank. It prints a
 // digest of every answer, and logs the times, which leave out the breaking of wires.
+//
+// It breaks 30 million grids in place, and its digests fix every number that's drawn, so it uses
+// nothing from helpers/.
 import crosswire { Code }
 import random { Rng }
 

@@ -3,27 +3,16 @@
 import crosswire { Accept, Code, TooDamaged, Wires }
 import random { Rng }
 import extra/timing
-import ./trials { grown, random_data, stick }
+import ../helpers/draws { Mix, any_data, any_wires, encoded }
+import ../helpers/faults { damaged, stuck }
 
 const shapes = [(8, 8, 2), (16, 16, 2), (32, 32, 4), (64, 16, 2), (64, 64, 4), (64, 64, 31)]
 const bank_size = 4096
 const trial_count = 100_000
 
-// Encodes the data, and adds noise to the broken wires.
-fn received(code: Code, data: [u64], broken: Wires, edit rng: Rng) -> List<u64> {
-  var grid = List.filled(code.rows, u64(0))
-  code.encode(data, edit grid)
-  for row in 0..code.rows {
-    noise = rng.next() >> (64 - code.columns)
-    grid[row] ^= if broken.has_row(row) { noise } else { noise & broken.columns }
-  }
-
-  grid
-}
-
 // Spoils one bit of each of the first columns, in as many rows, so any of those might be blamed.
 fn barely_spoiled(code: Code, count: Size, edit rng: Rng) -> List<u64> {
-  var grid = received(code, random_data(code, edit rng), Wires {}, edit rng)
+  var grid = encoded(code, any_data(code, edit rng))
   for column, row in rng.sample(List.filled_by(code.rows, i => i), count) {
     grid[row] ^= u64(1) << column
   }
@@ -37,6 +26,7 @@ fn first_wires(rows: Int, columns: Int) -> Wires {
 
 fn print_times(code: Code, edit rng: Rng) {
   Console.print("{code.rows} by {code.columns} at strength {code.strength}")
+  (rows, columns) = (code.rows, code.columns)
   (pair, most) = (first_wires(1, 1), first_wires(code.strength, code.strength))
 
   // Each case has the known wires, and then the broken ones.
@@ -44,19 +34,24 @@ fn print_times(code: Code, edit rng: Rng) {
     ("undamaged", pair, Wires {}),
     ("a row", first_wires(1, 0), first_wires(1, 0)),
     ("a row and a column", pair, pair),
-    ("those and a new wire", pair, grown(code, pair, 3, edit rng)),
-    ("those and the allowance", pair, grown(code, pair, code.strength + 1, edit rng)),
+    ("those and a new wire", pair, any_wires(rows, columns, 3, edit rng, including: pair)),
+    (
+      "those and the allowance",
+      pair,
+      any_wires(rows, columns, code.strength + 1, edit rng, including: pair),
+    ),
     ("twice the strength", most, most),
   ]
   banks = cases.map(((_, _, broken)) => {
-    timing.inputs(
-      List.filled_by(bank_size, _ => received(code, random_data(code, edit rng), broken, edit rng))
-    )
+    timing.inputs(List.filled_by(bank_size, _ => {
+      damaged(code, encoded(code, any_data(code, edit rng)), broken, :noisy, edit rng)
+    }))
   })
 
-  columns = first_wires(0, 2 * code.strength)
-  sparse_bank =
-    timing.inputs(List.filled_by(bank_size, _ => barely_spoiled(code, columns.count(), edit rng)))
+  many_columns = first_wires(0, 2 * code.strength)
+  sparse_bank = timing.inputs(
+    List.filled_by(bank_size, _ => barely_spoiled(code, many_columns.count(), edit rng))
+  )
 
   var grid = List.filled(code.rows, u64(0)), data = List.filled(code.data_rows, u64(0))
   report = timing.run(timing.Options { time_per_case: 500ms }, (edit bench) => {
@@ -69,7 +64,7 @@ fn print_times(code: Code, edit rng: Rng) {
 
     bench.time("as many columns, a bit each", sparse_bank, input => {
       grid.copy_from(input)
-      code.decode_known(edit grid, edit data, columns)
+      code.decode_known(edit grid, edit data, many_columns)
     })
   })
 
@@ -80,38 +75,28 @@ fn print_times(code: Code, edit rng: Rng) {
 fn count_sound_blames(code: Code, edit rng: Rng) -> Int {
   var data = List.filled(code.data_rows, u64(0)), blames = 0
   for _ in 0..trial_count {
-    stuck = grown(code, Wires {}, 3, edit rng)
+    known = any_wires(code.rows, code.columns, 3, edit rng)
     on = Wires { rows: rng.next(), columns: rng.next() }
-    var grid = received(code, random_data(code, edit rng), Wires {}, edit rng)
-    stick(code, edit grid, stuck, on)
-    repair = code.decode_known(edit grid, edit data, stuck)
-    if stuck.union(repair.wires) != stuck { blames += 1 }
+    var grid = stuck(code, encoded(code, any_data(code, edit rng)), known, on)
+    repair = code.decode_known(edit grid, edit data, known)
+    if known.union(repair.wires) != known { blames += 1 }
   }
 
   blames
 }
 
-// Which wires are known. Rows and columns that cross leave more checks than rows alone.
-type Choice = only_rows | any_wires
-
-fn any_known(code: Code, choice: Choice, count: Size, edit rng: Rng) -> Wires {
-  if choice is :any_wires { return grown(code, Wires {}, count, edit rng) }
-  var known = Wires {}
-  while known.count() < count { known = known.with_row(rng.below(code.rows)) }
-  known
-}
-
 // There's noise on the known wires, and on `excess` more others than the allowance.
-data Trial { known_count: Size, choice: Choice, excess: Size, accept: Accept }
+data Trial { known_count: Size, mix: Mix, excess: Size, accept: Accept }
 
 fn count_mistakes(code: Code, trial: Trial, edit rng: Rng) -> Int {
   allowance = (2 * code.strength - trial.known_count) / 2
   var data = List.filled(code.data_rows, u64(0)), mistakes = 0
   for _ in 0..trial_count {
-    known = any_known(code, trial.choice, trial.known_count, edit rng)
-    broken = grown(code, known, trial.known_count + allowance + trial.excess, edit rng)
-    block = random_data(code, edit rng)
-    var grid = received(code, block, broken, edit rng)
+    known = any_wires(code.rows, code.columns, trial.known_count, edit rng, trial.mix)
+    count = trial.known_count + allowance + trial.excess
+    broken = any_wires(code.rows, code.columns, count, edit rng, including: known)
+    block = any_data(code, edit rng)
+    var grid = damaged(code, encoded(code, block), broken, :noisy, edit rng)
     _ = code.decode_known(edit grid, edit data, known, trial.accept) catch TooDamaged(_) {
       continue
     }
@@ -125,13 +110,13 @@ fn count_mistakes(code: Code, trial: Trial, edit rng: Rng) -> Int {
 fn print_mistakes(code: Code, edit rng: Rng) {
   Console.print("{code.rows} by {code.columns} at strength {code.strength}")
   for accept in Accept.all {
-    for choice in Choice.all {
+    for mix in [Mix.only_rows, :even] {
       for excess in 1..=2 {
         counts = List.filled_by(2 * code.strength + 1, known_count => {
-          count_mistakes(code, Trial { known_count, choice, excess, accept }, edit rng)
+          count_mistakes(code, Trial { known_count, mix, excess, accept }, edit rng)
         })
 
-        Console.print("  {accept.name}, {choice.name}, {excess} too many: {counts}")
+        Console.print("  {accept.name}, {mix.name}, {excess} too many: {counts}")
       }
     }
   }

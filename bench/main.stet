@@ -3,6 +3,8 @@
 import crosswire { Accept, Code }
 import random { Rng }
 import extra/timing
+import ../helpers/draws { any_data, any_wires, encoded }
+import ../helpers/faults { damaged }
 
 const shapes = [
   (8, 8, 1),
@@ -15,31 +17,9 @@ const shapes = [
   (64, 64, 31),
 ]
 
-fn random_bits(count: Int, edit rng: Rng) -> u64 { rng.next() >> (64 - count) }
-
-fn random_data(code: Code, edit rng: Rng) -> List<u64> {
-  List.filled_by(code.data_rows, _ => random_bits(code.data_columns, edit rng))
-}
-
-// Encodes the data, and adds noise to `count` different wires.
-fn received(code: Code, data: [u64], count: Size, edit rng: Rng) -> List<u64> {
-  var grid = List.filled(code.rows, u64(0))
-  code.encode(data, edit grid)
-  for wire in rng.sample(List.filled_by(code.rows + code.columns, i => i), count) {
-    if wire < code.rows {
-      grid[wire] ^= random_bits(code.columns, edit rng)
-    } else {
-      for edit row in grid { row ^= random_bits(1, edit rng) << (wire - code.rows) }
-    }
-  }
-
-  grid
-}
-
 // Encodes the data, and flips `count` different bits.
 fn with_stray_bits(code: Code, data: [u64], count: Size, edit rng: Rng) -> List<u64> {
-  var grid = List.filled(code.rows, u64(0)), spots = Set<Int>()
-  code.encode(data, edit grid)
+  var grid = encoded(code, data), spots = Set<Int>()
   while spots.size < count { spots.add(rng.below(code.rows * code.columns)) }
   for spot in spots { grid[spot / code.columns] ^= u64(1) << (spot % code.columns) }
 
@@ -51,11 +31,15 @@ fn print_times(rows: Int, columns: Int, strength: Int, edit rng: Rng) {
   code = Code.new(rows, columns, strength)
   Console.print("{rows} by {columns} at strength {strength}, set up in {Clock.monotonic() - start}")
 
-  blocks = List.filled_by(512, _ => random_data(code, edit rng))
+  blocks = List.filled_by(512, _ => any_data(code, edit rng))
   cases = [("sound", 0), ("one wire", 1), ("full strength", strength)]
-  inputs = cases.map(
-    ((_, count)) => timing.inputs(blocks.map(block => received(code, block, count, edit rng)))
-  )
+  inputs = cases.map(((_, count)) => {
+    timing.inputs(blocks.map(block => {
+      broken = any_wires(rows, columns, count, edit rng)
+      damaged(code, encoded(code, block), broken, :noisy, edit rng)
+    }))
+  })
+
   block_inputs = timing.inputs(blocks)
   var grid = List.filled(rows, u64(0)), data = List.filled(code.data_rows, u64(0))
   report = timing.run(timing.Options { time_per_case: 200ms }, (edit bench) => {
@@ -82,9 +66,15 @@ fn print_mistakes(side: Int, strength: Int, fault: Fault, accept: Accept, edit r
   code = Code.new(side, side, strength)
   var data = List.filled(code.data_rows, u64(0)), mistakes = 0
   for _ in 0..trials {
-    block = random_data(code, edit rng)
+    block = any_data(code, edit rng)
     var grid = match fault {
-      :noisy_wires => received(code, block, strength + 1, edit rng)
+      :noisy_wires => damaged(
+        code,
+        encoded(code, block),
+        any_wires(side, side, strength + 1, edit rng),
+        :noisy,
+        edit rng,
+      )
       :stray_bits => with_stray_bits(code, block, strength + 1, edit rng)
     }
 

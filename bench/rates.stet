@@ -7,26 +7,10 @@ import crosswire { Accept, Code, Wires }
 import random { Rng }
 import ../examples/bank { Bank }
 import ../examples/checksum
-import ./trials { grown, random_data, stick }
+import ../helpers/draws { Contents, any_data, any_wires, encoded }
+import ../helpers/faults { damaged, slipped, stuck }
 
-// A switch panel's data is mostly zeros.
-type Contents = random_bits | one_bit
-
-// Returns data for all but the last `spare_rows`.
-fn any_data(code: Code, contents: Contents, edit rng: Rng, spare_rows: Int = 0) -> List<u64> {
-  size = code.data_rows - spare_rows
-  if contents is :random_bits { return copy random_data(code, edit rng)[..size] }
-  var data = List.filled(size, u64(0))
-  row = rng.below(size)
-  data[row] = u64(1) << rng.below(code.data_columns)
-  data
-}
-
-fn encoded(code: Code, data: [u64]) -> List<u64> {
-  var grid = List.filled(code.rows, u64(0))
-  code.encode(data, edit grid)
-  grid
-}
+const measured_contents: [Contents; 2] = [:random_bits, :one_bit]
 
 fn count<E>(trial_count: Int, happens: fn(edit Rng) -> Bool fails E) -> Int {
   var rng = random.new(1), total = 0
@@ -74,15 +58,14 @@ table Keeping | title: Str {
 
 // Three wires stick on or off one by one, with this many reads after each.
 fn loses_a_read(code: Code, usage: Usage, keeping: Keeping, reads: Int, edit rng: Rng) -> Bool {
-  var bank = Bank.new(), every_new_wire = Wires {}, stuck = Wires {}
-  var data = any_data(code, usage.contents, edit rng), found = List.filled(code.data_rows, u64(0))
+  var bank = Bank.new(), every_new_wire = Wires {}, broken = Wires {}
+  var data = any_data(code, edit rng, usage.contents), found = List.filled(code.data_rows, u64(0))
   on = Wires { rows: rng.next(), columns: rng.next() }
   for stuck_count in 1..=3 {
-    stuck = grown(code, stuck, stuck_count, edit rng)
+    broken = any_wires(code.rows, code.columns, stuck_count, edit rng, including: broken)
     for _ in 0..reads {
-      if usage.changes { data = any_data(code, usage.contents, edit rng) }
-      var grid = encoded(code, data)
-      stick(code, edit grid, stuck, on)
+      if usage.changes { data = any_data(code, edit rng, usage.contents) }
+      var grid = stuck(code, encoded(code, data), broken, on)
       {
         match keeping {
           :by_rule => bank.read(code, edit grid, edit found)
@@ -118,15 +101,10 @@ fn print_lost_banks() {
   }
 }
 
-// Moves each row left. A decode ignores the bit that goes beyond the last column.
-fn slipped(code: Code, grid: [u64], is_rotation: Bool = false) -> List<u64> {
-  grid.map(row => (row <<% 1) | if is_rotation { row >> (code.columns - 1) } else { 0 })
-}
-
 fn slip_rate(code: Code, contents: Contents, is_rotation: Bool) -> Text {
   rate((edit rng) => {
-    data = any_data(code, contents, edit rng)
-    gives_wrong_data(code, data, slipped(code, encoded(code, data), is_rotation))
+    data = any_data(code, edit rng, contents)
+    gives_wrong_data(code, data, slipped(code, encoded(code, data), :left, is_rotation))
   })
 }
 
@@ -170,7 +148,7 @@ fn SimpleChecksum.of(self, rows: [u64]) -> u64 {
 fn simple_miss_rate(code: Code, simple: SimpleChecksum, contents: Contents) -> Text {
   last = code.data_rows - 1
   rate((edit rng) => {
-    var data = any_data(code, contents, edit rng, spare_rows: 1)
+    var data = any_data(code, edit rng, contents, spare_rows: 1)
     data.push(simple.of(data))
     var grid = slipped(code, encoded(code, data)), found = List.filled(code.data_rows, u64(0))
     _ = code.decode(edit grid, edit found) catch _ { return false }
@@ -180,7 +158,7 @@ fn simple_miss_rate(code: Code, simple: SimpleChecksum, contents: Contents) -> T
 
 fn example_miss_rate(code: Code, contents: Contents) -> Text {
   rate((edit rng) => {
-    payload = any_data(code, contents, edit rng, spare_rows: checksum.check_rows)
+    payload = any_data(code, edit rng, contents, spare_rows: checksum.check_rows)
     grid = slipped(code, checksum.store(code, payload))
     found = checksum.load(code, grid) catch _ { return false }
     found != payload
@@ -192,13 +170,13 @@ fn print_missed_slips() {
   print_row(["Checksum", "Random data", "One bit set"])
   for simple in SimpleChecksum.all {
     print_row(
-      [simple.title] + Contents.all.map(contents => simple_miss_rate(code, simple, contents))
+      [simple.title] + measured_contents.map(contents => simple_miss_rate(code, simple, contents))
     )
   }
 
   print_row(
     ["[The one below](#a-checksum)"]
-      + Contents.all.map(contents => example_miss_rate(code, contents))
+      + measured_contents.map(contents => example_miss_rate(code, contents))
   )
 }
 
@@ -207,10 +185,10 @@ data Outage { stuck_count: Int, known_count: Int = 0, accept: Accept = :few_wire
 
 fn outage_rate(code: Code, contents: Contents, outage: Outage) -> Text {
   rate((edit rng) => {
-    data = any_data(code, contents, edit rng)
-    known = grown(code, Wires {}, outage.known_count, edit rng)
-    var grid = encoded(code, data)
-    stick(code, edit grid, grown(code, known, outage.stuck_count, edit rng), on: Wires {})
+    data = any_data(code, edit rng, contents)
+    known = any_wires(code.rows, code.columns, outage.known_count, edit rng)
+    broken = any_wires(code.rows, code.columns, outage.stuck_count, edit rng, including: known)
+    grid = stuck(code, encoded(code, data), broken, on: Wires {})
     gives_wrong_data(code, data, grid, known, outage.accept)
   })
 }
@@ -250,15 +228,15 @@ table KnownFault | title: Str {
 }
 
 fn blames_a_sound_wire(code: Code, fault: KnownFault, edit rng: Rng) -> Bool {
-  var data = any_data(code, :one_bit, edit rng), grid = encoded(code, data), known = Wires {}
+  var data = any_data(code, edit rng, :one_bit), grid = encoded(code, data), known = Wires {}
   match fault {
     :stuck_off => {
-      known = grown(code, known, 3, edit rng)
-      stick(code, edit grid, known, on: Wires {})
+      known = any_wires(code.rows, code.columns, 3, edit rng)
+      grid = stuck(code, grid, known, on: Wires {})
     }
-    :one_bit_each => for column in rng.sample(List.filled_by(code.columns, i => i), 2) {
-      known = known.with_column(column)
-      grid[rng.below(code.rows)] ^= u64(1) << column
+    :one_bit_each => {
+      known = any_wires(code.rows, code.columns, 2, edit rng, :only_columns)
+      grid = damaged(code, grid, known, :one_bit, edit rng)
     }
   }
 
