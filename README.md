@@ -158,12 +158,13 @@ A corrected bit is on a row and a column, so there's often a choice. `repair.wir
 | Columns 2 and 5 of both rows 2 and 6 | columns 2 and 5 | columns 2 and 5 |
 | Row 3's bits of columns 2 and 5 | columns 2 and 5 | row 3 |
 
-**A sound wire is still blamed where the known and new ones would make a larger set,** as in the last line. How often depends on the damage. With random data at strength 2, three known wires that are stuck on or off spoil about half their bits, and bench/known_wires.stet saw a sound wire blamed in 49 of 100,000 reads of 8 by 8, and in none of 16 by 16.
+**A sound wire is still blamed where the known and new ones would make a larger set,** as in the last line. How often depends on the damage. With random data at strength 2, three known wires that are stuck on or off spoil about half their bits, and a sound wire is seldom blamed.
 
 Wires that spoil few bits make it far more common. **If two known columns each flip one bit, it's one read in 8** at 8 by 8, since that's how often the two bits share a row. These rates are from 100,000 reads of bench/rates.stet, also at strength 2:
 
 | The known wires | 8 by 8 | 16 by 16 |
 |-|-:|-:|
+| Three are stuck on or off, and the data is random | 0.03% | not seen |
 | Three are stuck off, and the data has one bit set | 1.4% | 1.5% |
 | Two columns each flip one bit, whatever the data | 12% | 6.2% |
 
@@ -172,16 +173,16 @@ To keep those out of a tally, only count a wire that's also in `known.union(repa
 ## Damage beyond the strength
 Heavier damage can look like light damage to some other grid, and then a decode returns wrong data, with no failure. Noise is usually refused, but **a [slip](#slips) or a wiped grid can pass every time, and only a [checksum](#a-checksum) will tell you.**
 
-This is how often a decode gave wrong data in 100,000 trials of bench/main.stet, with one wire more than the strength full of noise, and with one stray bit more than the strength. **The data was random, and these rates don't hold for stuck wires if [your data is mostly zeros](#data-thats-mostly-zeros).**
+This is how often a decode gave wrong data in 100,000 trials of bench/rates.stet, with one wire more than the strength full of noise, and with one stray bit more than the strength. **The data was random, and these rates don't hold for stuck wires if [your data is mostly zeros](#data-thats-mostly-zeros).**
 
 | Grid | Strength | Noisy wires | Stray bits | Noisy wires, with `:low_rank` |
 |-|-:|-:|-:|-:|
 | 4 by 4 | 1 | 26% | 16% | 68% |
-| 8 by 8 | 1 | 5% | 3% | 98% |
-| 16 by 16 | 1 | 0.04% | 2% | nearly always |
-| 64 by 64 | 1 | not seen | 0.7% | nearly always |
-| 8 by 8 | 2 | 0.07% | 0.02% | 15% |
-| 16 by 16 | 2 | not seen | not seen | 16% |
+| 8 by 8 | 1 | 5.3% | 3.3% | 98% |
+| 16 by 16 | 1 | 0.04% | 2.0% | nearly always |
+| 64 by 64 | 1 | not seen | 0.7% | always |
+| 8 by 8 | 2 | 0.07% | 0.03% | 15% |
+| 16 by 16 | 2 | not seen | not seen | 17% |
 | 32 by 32 | 3 | not seen | not seen | 0.6% |
 
 So at strength 1, a larger grid does little to stop two stray bits from passing for a broken wire. A higher strength helps against noise and stray bits, but not against slips.
@@ -233,22 +234,35 @@ This is how often moving each row left gave wrong data, in 100,000 trials of ben
 
 Strictly, that's so when the known wires are all rows of a wide grid, all columns of a tall one, or all of one kind in a square one. A row and a column share a bit, and a shorter wire has fewer, so other sets leave some check bits over. Each of those refuses half of all grids. In a square grid there's only one for each crossing, so two rows and two columns still let one grid in 16 through.
 
-This is how often bench/known_wires.stet got wrong data in 100,000 trials. The data was random, and there was noise on the k known wires, and on two more others than the allowance.
+This is how often bench/rates.stet got wrong data in 100,000 trials. The data was random, and there was noise on the k known wires, and on two more others than the allowance.
 
 | Grid | Strength | Known wires | k = 0 | 1 | 2 | 3 | 4 | 5 | 6 |
 |-|-:|-|-:|-:|-:|-:|-:|-:|-:|
-| 8 by 8 | 2 | rows | 0.1% | 0.01% | 3% | 0.4% | 99.8% | | |
-| 8 by 8 | 2 | any | 0.1% | 0.02% | 2% | 0.1% | 17% | | |
-| 16 by 16 | 2 | rows | not seen | not seen | 0.02% | not seen | 100% | | |
-| 16 by 16 | 2 | any | not seen | not seen | 0.02% | not seen | 19% | | |
-| 16 by 16 | 2 | rows, with `:low_rank` | 17% | 0.001% | 25% | 0.001% | 100% | | |
-| 64 by 64 | 2 | rows | not seen | not seen | not seen | not seen | 100% | | |
-| 64 by 64 | 2 | any | not seen | not seen | not seen | not seen | 21% | | |
-| 16 by 16 | 3 | rows | not seen | not seen | not seen | not seen | 0.02% | 0.001% | 100% |
-| 16 by 16 | 3 | any | not seen | not seen | not seen | not seen | 0.004% | not seen | 3% |
-| 16 by 16 | 3 | rows, with `:low_rank` | 0.6% | not seen | 1% | not seen | 6% | 0.001% | 100% |
+| 8 by 8 | 2 | rows | 0.1% | 0.02% | 2.9% | 0.4% | nearly always |  |  |
+| 8 by 8 | 2 | any | 0.1% | 0.01% | 2.0% | 0.1% | 17% |  |  |
+| 16 by 16 | 2 | rows | not seen | not seen | 0.04% | not seen | always |  |  |
+| 16 by 16 | 2 | any | not seen | not seen | 0.03% | 0.001% | 19% |  |  |
+| 16 by 16 | 2 | rows, with `:low_rank` | 17% | 0.001% | 25% | not seen | always |  |  |
+| 64 by 64 | 2 | rows | not seen | not seen | not seen | not seen | always |  |  |
+| 64 by 64 | 2 | any | not seen | not seen | not seen | not seen | 21% |  |  |
+| 16 by 16 | 3 | rows | not seen | not seen | not seen | not seen | 0.02% | 0.003% | always |
+| 16 by 16 | 3 | any | not seen | not seen | not seen | not seen | 0.005% | not seen | 2.5% |
+| 16 by 16 | 3 | rows, with `:low_rank` | 0.6% | not seen | 1.0% | not seen | 6.1% | 0.003% | always |
 
-An odd k is safer, since the half unit of strength that's rounded away still checks the answer. With just one wire more than the allowance, an odd k gave no wrong data at all, and an even k gave about as much as above.
+An odd k is safer, since the half unit of strength that's rounded away still checks the answer. With just one wire more than the allowance, an odd k gave no wrong data at all, and an even k gave about as much as above:
+
+| Grid | Strength | Known wires | k = 0 | 1 | 2 | 3 | 4 | 5 | 6 |
+|-|-:|-|-:|-:|-:|-:|-:|-:|-:|
+| 8 by 8 | 2 | rows | 0.07% | not seen | 2.4% | not seen | 96% |  |  |
+| 8 by 8 | 2 | any | 0.07% | not seen | 1.7% | not seen | 15% |  |  |
+| 16 by 16 | 2 | rows | not seen | not seen | 0.03% | not seen | nearly always |  |  |
+| 16 by 16 | 2 | any | not seen | not seen | 0.02% | not seen | 19% |  |  |
+| 16 by 16 | 2 | rows, with `:low_rank` | 17% | not seen | 25% | not seen | nearly always |  |  |
+| 64 by 64 | 2 | rows | not seen | not seen | not seen | not seen | always |  |  |
+| 64 by 64 | 2 | any | not seen | not seen | not seen | not seen | 21% |  |  |
+| 16 by 16 | 3 | rows | not seen | not seen | not seen | not seen | 0.02% | not seen | nearly always |
+| 16 by 16 | 3 | any | not seen | not seen | not seen | not seen | 0.004% | not seen | 2.4% |
+| 16 by 16 | 3 | rows, with `:low_rank` | 0.5% | not seen | 1.1% | not seen | 6.2% | not seen | nearly always |
 
 With one bit set, and the same number of wires stuck off, bench/rates.stet got these rates at strength 2. The known wires were any rows and columns.
 
@@ -327,7 +341,7 @@ It prints the payload for the first read, and `rejected` for the other two.
 - It's for accidents. Anyone who can write the grid can also make its checksum match.
 
 ## Speed
-These are from bench/main.stet, on one core of an AMD EPYC with AVX-512. They vary by a tenth or so from run to run.
+These are from bench/times.stet, on one core of an AMD EPYC with AVX-512. They vary by a tenth or so from run to run.
 
 | Grid | Strength | Encode | Decode, undamaged | One broken wire | As many as the strength |
 |-|-:|-:|-:|-:|-:|
@@ -348,7 +362,7 @@ A code chooses its method from its shape, and they all give the same answers:
 A code's tables take from about 10 KB to 800 KB, depending on its shape.
 
 ### With one set of known wires
-These are from bench/known_wires.stet, on the same core. Each is the time for one read, when 4,096 different grids are read over and over with one set. A set needs no preparing and no tables, so nothing is spent on making or changing one.
+These are from bench/known_times.stet, on the same core. Each is the time for one read, when 4,096 different grids are read over and over with one set. A set needs no preparing and no tables, so nothing is spent on making or changing one.
 
 | Grid | Strength | Undamaged | One known row | A known row and column | Those, and a new wire | Twice the strength, half of them rows |
 |-|-:|-:|-:|-:|-:|-:|
@@ -418,6 +432,6 @@ The claims are on those calls, in crosswire.stet and known_wires.stet. proved.st
 - **The most stack that each call takes.** test/readme_stack.sh checks it against the compiler's count and a measurement, on Linux on x86-64.
 - **That a program that imports the package can be released.** slow/importer.sh checks that. The gate doesn't run it, so run it after changing a proof, or after `stet prove --prune`.
 
-The rates of wrong data, lost reads and sound wires blamed, and the speeds above, are only measured. test/readme_rates.sh measures those from bench/rates.stet again.
+The rates of wrong data, lost reads and sound wires blamed, and the speeds above, are only measured. test/readme_rates.sh measures the rates again.
 
 Tests also back up the proofs. They try random damage on every shape at every strength, and every way to break one wire of a few small grids. They compare the field arithmetic and the code's equations with plain versions that work a bit at a time, the faster methods' answers with the general method's, `decode_known` with a search of every valid grid of some small codes, and its blame with a search of every set of rows.

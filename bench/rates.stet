@@ -1,5 +1,5 @@
-// Measures how often the README's risks come about, for several kinds of data and damage, and
-// prints the tables just as it has them. Each figure starts from the same seed, so a new one
+// Measures every rate that the package publishes, for several kinds of data and damage, and prints
+// the tables just as README.md has them. Each figure starts from the same seed, so a new one
 // doesn't move the others.
 
 import crc
@@ -7,7 +7,7 @@ import crosswire { Accept, Code, Wires }
 import random { Rng }
 import ../examples/bank { Bank }
 import ../examples/checksum
-import ../helpers/draws { Contents, any_data, any_wires, encoded }
+import ../helpers/draws { Contents, Mix, any_data, any_wires, encoded }
 import ../helpers/faults { damaged, slipped, stuck }
 
 const measured_contents: [Contents; 2] = [:random_bits, :one_bit]
@@ -26,6 +26,7 @@ fn rate<E>(happens: fn(edit Rng) -> Bool fails E) -> Text {
   total = count(100_000, happens)
   if total == 0 { return "not seen" }
   if total == 100_000 { return "always" }
+  if total >= 99_500 { return "nearly always" }
   places = if total >= 9950 { 0 } else if total >= 95 { 1 } else if total >= 10 { 2 } else { 3 }
   "{(F64(total) / 1000.0).to_fixed(places)}%"
 }
@@ -180,59 +181,120 @@ fn print_missed_slips() {
   )
 }
 
-// This many wires are stuck off, and some of them are known.
-data Outage { stuck_count: Int, known_count: Int = 0, accept: Accept = :few_wires }
+// What's wrong with a read. Stray bits fall anywhere, and each counts as a wire.
+type Harm = noise | stuck_off | stray_bits
 
-fn outage_rate(code: Code, contents: Contents, outage: Outage) -> Text {
+// The harm is on the known wires, and on `excess` more others than the allowance.
+data Overload {
+  harm: Harm,
+  contents: Contents = :random_bits,
+  excess: Int = 1,
+  known_count: Int = 0,
+  known_mix: Mix = :even,
+  accept: Accept = :few_wires,
+}
+
+fn with_stray_bits(code: Code, take grid: List<u64>, stray_count: Int, edit rng: Rng) -> List<u64> {
+  var spots = Set<Int>()
+  while spots.size < stray_count { spots.add(rng.below(code.rows * code.columns)) }
+  for spot in spots { grid[spot / code.columns] ^= u64(1) << (spot % code.columns) }
+
+  grid
+}
+
+fn overload_rate(code: Code, overload: Overload) -> Text {
+  allowance = (2 * code.strength - overload.known_count) / 2
+  broken_count = overload.known_count + allowance + overload.excess
   rate((edit rng) => {
-    data = any_data(code, edit rng, contents)
-    known = any_wires(code.rows, code.columns, outage.known_count, edit rng)
-    broken = any_wires(code.rows, code.columns, outage.stuck_count, edit rng, including: known)
-    grid = stuck(code, encoded(code, data), broken, on: Wires {})
-    gives_wrong_data(code, data, grid, known, outage.accept)
+    data = any_data(code, edit rng, overload.contents)
+    known = any_wires(code.rows, code.columns, overload.known_count, edit rng, overload.known_mix)
+    broken = any_wires(code.rows, code.columns, broken_count, edit rng, including: known)
+    grid = match overload.harm {
+      :noise => damaged(code, encoded(code, data), broken, :noisy, edit rng)
+      :stuck_off => stuck(code, encoded(code, data), broken, on: Wires {})
+      :stray_bits => with_stray_bits(code, encoded(code, data), broken_count, edit rng)
+    }
+
+    gives_wrong_data(code, data, grid, known, overload.accept)
   })
 }
 
-fn print_outages() {
-  print_row(["Grid", "Strength", "Random data", "One bit set", "One bit set, with `:low_rank`"])
+// Prints a row for each of several square grids, and a column for each overload.
+fn print_overloads(columns: [(Str, Overload)]) {
+  print_row(["Grid", "Strength"] + columns.map(((title, _)) => "{title}"))
   for (side, strength) in [(4, 1), (8, 1), (16, 1), (64, 1), (8, 2), (16, 2), (32, 3)] {
     code = Code.new(side, side, strength)
-    outage = Outage { stuck_count: strength + 1 }
-    print_row([
-      "{side} by {side}",
-      "{strength}",
-      outage_rate(code, :random_bits, outage),
-      outage_rate(code, :one_bit, outage),
-      outage_rate(code, :one_bit, Outage { ..outage, accept: :low_rank }),
-    ])
+    rates = columns.map(((_, overload)) => overload_rate(code, overload))
+    print_row(["{side} by {side}", "{strength}"] + rates)
+  }
+}
+
+fn print_noise() {
+  print_overloads([
+    ("Noisy wires", Overload { harm: :noise }),
+    ("Stray bits", Overload { harm: :stray_bits }),
+    ("Noisy wires, with `:low_rank`", Overload { harm: :noise, accept: :low_rank }),
+  ])
+}
+
+fn print_outages() {
+  one_bit = Overload { harm: :stuck_off, contents: :one_bit }
+  print_overloads([
+    ("Random data", Overload { harm: :stuck_off }),
+    ("One bit set", one_bit),
+    ("One bit set, with `:low_rank`", Overload { ..one_bit, accept: :low_rank }),
+  ])
+}
+
+// A rate for each number of known wires, from 0 to twice the strength.
+fn rates_by_known_count(code: Code, overload: Overload) -> List<Text> {
+  List.filled_by(2 * code.strength + 1, known_count => {
+    overload_rate(code, Overload { ..overload, known_count })
+  })
+}
+
+// Rows and columns that cross leave more checks than rows alone.
+table Knowing   | title: Str               | mix: Mix   | accept: Accept {
+  rows          | "rows"                   | :only_rows | :few_wires
+  any_wires     | "any"                    | :even      | :few_wires
+  low_rank_rows | "rows, with `:low_rank`" | :only_rows | :low_rank
+}
+
+fn print_known_noise(excess: Int) {
+  print_row(["Grid", "Strength", "Known wires", "k = 0", "1", "2", "3", "4", "5", "6"])
+  for (side, strength) in [(8, 2), (16, 2), (64, 2), (16, 3)] {
+    for knowing in Knowing.all {
+      if knowing is :low_rank_rows and side != 16 { continue }
+      overload = Overload { harm: :noise, excess, known_mix: knowing.mix, accept: knowing.accept }
+      var rates = rates_by_known_count(Code.new(side, side, strength), overload)
+      rates.grow_to(7, "")
+      print_row(["{side} by {side}", "{strength}", knowing.title] + rates)
+    }
   }
 }
 
 fn print_known_outages() {
   print_row(["Grid", "k = 0", "1", "2", "3", "4"])
+  overload = Overload { harm: :stuck_off, contents: :one_bit, excess: 2 }
   for side in [8, 16, 64] {
-    code = Code.new(side, side, 2)
-    rates = List.filled_by(5, known_count => {
-      allowance = (2 * code.strength - known_count) / 2
-      outage_rate(code, :one_bit, Outage { stuck_count: known_count + allowance + 2, known_count })
-    })
-
-    print_row(["{side} by {side}"] + rates)
+    print_row(["{side} by {side}"] + rates_by_known_count(Code.new(side, side, 2), overload))
   }
 }
 
 // What the known wires do. No other wire is broken.
-table KnownFault | title: Str {
-  stuck_off      | "Three are stuck off, and the data has one bit set"
-  one_bit_each   | "Two columns each flip one bit, whatever the data"
+table KnownFault | title: Str                                         | contents: Contents {
+  stuck          | "Three are stuck on or off, and the data is random" | :random_bits
+  stuck_off      | "Three are stuck off, and the data has one bit set" | :one_bit
+  one_bit_each   | "Two columns each flip one bit, whatever the data" | :one_bit
 }
 
 fn blames_a_sound_wire(code: Code, fault: KnownFault, edit rng: Rng) -> Bool {
-  var data = any_data(code, edit rng, :one_bit), grid = encoded(code, data), known = Wires {}
+  var data = any_data(code, edit rng, fault.contents), grid = encoded(code, data), known = Wires {}
   match fault {
-    :stuck_off => {
+    :stuck | :stuck_off => {
       known = any_wires(code.rows, code.columns, 3, edit rng)
-      grid = stuck(code, grid, known, on: Wires {})
+      on = if fault is :stuck { Wires { rows: rng.next(), columns: rng.next() } } else { Wires {} }
+      grid = stuck(code, grid, known, on)
     }
     :one_bit_each => {
       known = any_wires(code.rows, code.columns, 2, edit rng, :only_columns)
@@ -255,10 +317,13 @@ fn print_sound_blames() {
 }
 
 fn main() {
-  print_lost_banks()
+  print_noise()
+  print_outages()
   print_slips()
   print_missed_slips()
-  print_outages()
+  print_known_noise(excess: 2)
+  print_known_noise(excess: 1)
   print_known_outages()
+  print_lost_banks()
   print_sound_blames()
 }
