@@ -414,7 +414,7 @@ These are proved of `decode_known`, for every shape, grid and set:
 - An empty set gives the answer of `decode`, with all its wires new.
 - It never panics or runs forever, given buffers of the right size. It never allocates, with the same exception for JavaScript.
 
-The claims are on those calls, in crosswire.stet and known_wires.stet. proved.stet has the laws that join two calls, and those about the defaults. The mathematics is in theory/, and a module's own lemmas are in the proofs/ folder beside it.
+The claims are on those calls, in crosswire.stet and known_wires.stet, and terms.stet defines their words. proved.stet has the laws that join two calls, and those about the defaults. The mathematics is in theory/, and a module's own lemmas are in the proofs/ folder beside it.
 
 ### Where the proofs stop
 - They're about the source. They trust the compiler and the standard library's claims, and assume that memory doesn't run out.

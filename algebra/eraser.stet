@@ -6,10 +6,10 @@
 // it. Finding an unknown wire costs two.
 
 import ../grid/words { lowest_bit }
-import ../theory/subspace_maps { erased, sum_after_values, without_columns, without_rows }
 import ../theory/ranks { Factors }
 import ../theory/ring { Degree, raised, times }
 import ../theory/spans { lowest_unit, units_of }
+import ../theory/subspace_maps { erased, sum_after_values, without_columns, without_rows }
 import ../theory/syndromes { eliminated, pivot_of, sum_after }
 import ../theory/vectors { all_fit, fits }
 import ./field { Field }

@@ -17,7 +17,6 @@ import ../theory/allowance {
   values_for, without_wires,
 }
 import ../theory/decoding { is_recurrence }
-import ../theory/subspace_maps { all_erased, all_raised, erased, without_columns }
 import ../theory/fields
 import ../theory/ranks { Factors, has_error }
 import ../theory/recurrences { value_at }
@@ -25,6 +24,7 @@ import ../theory/ring { Degree, raised, times }
 import ../theory/spans {
   all_lie_in, are_picked, is_sum_of, lies_in, locators_for, others_than, summands_of, units_of,
 }
+import ../theory/subspace_maps { all_erased, all_raised, erased, without_columns }
 import ../theory/syndromes { is_syndrome, moore_sum }
 import ../theory/vectors { all_fit, are_independent, fits, pick, unit }
 import ./eraser { Count, Eraser, list_units }

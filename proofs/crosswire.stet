@@ -4,14 +4,6 @@
 
 part of crosswire
 
-spec fn Inner.shape(self) -> Shape {
-  match self {
-    :small(code) => code.shape()
-    :light(code) => code.shape()
-    :general(code) => code.shape()
-  }
-}
-
 // Turns damage to the grid into an error in its symbols, or back.
 spec fn Code.turned(self, factors: Factors) -> Factors {
   if @is_tall() { factors.transposed() } else { factors }

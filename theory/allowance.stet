@@ -1,12 +1,12 @@
 // Errors that are anything at all on some known wires, and have a low rank off them.
 
 import ../grid/wires { Wires }
-import ./subspace_maps { without_columns, without_rows }
 import ./ranks { Factors, symbol_of }
 import ./ring { Degree }
 import ./spans {
   all_lie_in, are_sums_of, is_sum_of, lies_in, locators_for, others_than, summands_of, units_of,
 }
+import ./subspace_maps { without_columns, without_rows }
 import ./syndromes { is_syndrome, units }
 import ./vectors { all_fit, are_independent, column_in, fits, nth, unit }
 
