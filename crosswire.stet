@@ -35,7 +35,7 @@ import ./grid/wires { smallest_cover, smallest_cover_favoring }
 import ./grid/words { Lanes, low_bits }
 import ./theory/allowance { has_rank_off, is_inside, is_rest, row_off, struck_out }
 import ./theory/decoding { Diagnosis, Shape }
-import ./theory/encoding { are_checks, syndrome_of }
+import ./theory/encoding { syndrome_of }
 import ./theory/ranks { Factors }
 import ./theory/ring { Degree }
 import ./theory/spans { all_lie_in, lies_in }
@@ -153,9 +153,10 @@ pub fn Code.encode(self, data: [u64], edit grid: [u64]) fails DataTooWide {
   claim terminates
 
   match @inner {
-    :small(code) => @encode_factoring(code, data, edit grid)
-    :light(code) => @encode_factoring(code, data, edit grid)
-    :general(code) => @encode_general(code, data, edit grid)
+    :small(code) => @encode_by(data, edit grid, (word, edit to) => code.write_checks(word, edit to))
+    :light(code) => @encode_by(data, edit grid, (word, edit to) => code.write_checks(word, edit to))
+    :general(code) =>
+      @encode_by(data, edit grid, (word, edit to) => code.write_checks(word, edit to))
   }
 }
 

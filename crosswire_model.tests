@@ -22,7 +22,8 @@ fn Reference.new(rows: Size, columns: Size, strength: Int) -> Reference {
 fn Reference.encode(self, data: [u64]) -> List<u64> {
   var word = @to_word(data)
   word.grow_to(@inner.length, 0)
-  @inner.encode(edit word)
+  data_count = @inner.length - 2 * @inner.strength
+  @inner.write_checks(word[..data_count], edit word[data_count..])
   @to_grid(word)
 }
 

@@ -8,7 +8,7 @@ part proofs/gabidulin
 
 import ../theory/decoding { Diagnosis, Shape, is_recurrence }
 import ../theory/encoding {
-  are_weights, column_sum, is_generator, is_matrix, rows_cancel, tail_sum, units_from,
+  are_checks, are_weights, column_sum, is_generator, is_matrix, rows_cancel, tail_sum, units_from,
 }
 import ../theory/fields
 import ../theory/ranks { Factors }
@@ -148,21 +148,15 @@ fn evaluator_matrix(field: Field, length: Length, strength: Strength) -> Matrix 
   )
 }
 
-// Fills in a word's checks, from the data that comes before them.
-pub fn Gabidulin.encode(self, edit word: [u64]) {
-  require word.size == @length
-  spec first_check = @length - 2 * @strength
-  claim @shape().has_codeword(word)
-  claim every i in 0..first_check { word[i] == (old word)[i] }
-  claim every i in first_check..@length { fits(word[i], @shape().degree) }
+// Writes the check symbols that go after the data.
+pub fn Gabidulin.write_checks(self, data: [u64], edit checks: [u64]) {
+  require checks.size == 2 * @strength, data.size + checks.size == @length
+  claim are_checks(@shape().degree, data, checks, checks.size)
 
-  data_count = @length - 2 * @strength
-  @generator.multiply(@field, word[..data_count], edit word[data_count..])
-  proof {
-    (data, checks) = ((old word)[..data_count], word[data_count..])
-    encoding.generator_makes_checks(@field.degree, @generator.entries, 2 * @strength, data, checks)
-    encoding.checks_make_a_codeword(@field.degree, @strength, word, data, checks)
-  }
+  @generator.multiply(@field, data, edit checks)
+  proof encoding.generator_makes_checks(
+    @field.degree, @generator.entries, checks.size, data, checks,
+  )
 }
 
 // Looks for the one error, of a rank up to the strength, that leaves a codeword when it's taken

@@ -2,6 +2,12 @@ import random { Rng }
 import ../helpers/draws { any_error }
 import ../helpers/plain
 
+// Fills in a word's checks, from the data that comes before them.
+fn Gabidulin.encode(self, edit word: [u64]) {
+  data_count = @length - 2 * @strength
+  @write_checks(word[..data_count], edit word[data_count..])
+}
+
 fn any_codeword(code: Gabidulin, edit rng: Rng) -> List<u64> {
   var word = List.filled_by(code.length, _ => plain.low_bits(rng.next(), code.field.degree))
   code.encode(edit word)

@@ -19,13 +19,14 @@ test "every field gets the general code's checks and errors" {
     length = rng.between(2 * strength + 1, degree)
     (code, general) = (Small.new(degree, length, strength), Gabidulin.new(degree, length, strength))
     for trial in 0..40 {
-      var word = any_error(degree, length, trial % 4, edit rng)
+      word = any_error(degree, length, trial % 4, edit rng)
       check_same_diagnosis(code, general, word)
 
-      var checks = List.filled(2 * strength, u64(0))
-      code.write_checks(word[..length - checks.size], edit checks)
-      general.encode(edit word)
-      expect word.ends_with(checks)
+      data = word[..length - 2 * strength]
+      var checks = List.filled(2 * strength, u64(0)), expected = copy word[data.size..]
+      code.write_checks(data, edit checks)
+      general.write_checks(data, edit expected)
+      expect checks == expected
     }
   }
 }

@@ -2,41 +2,16 @@
 
 part of crosswire
 
-simd fn Code.encode_factoring(self, code: any FactoringCode, data: [u64], edit grid: [u64]) {
+// Each method gets its own copy of this, and `write_checks` gives the checks of the data's symbols.
+simd fn Code.encode_by(self, data: [u64], edit grid: [u64], write_checks: fn([u64], edit [u64])) {
   require data.size == @data_rows, grid.size == @rows
-  proved require code.shape() == @shape()
 
   @check_data(data)
-  if not @is_tall() {
-    words.copy_masked(data, u64.max_value(), edit grid[..data.size])
-    code.write_checks(data, edit grid[@data_rows..])
-    proof encoding.checks_make_a_codeword(@columns, @strength, grid, data, grid[@data_rows..])
-    return
-  }
+  if @is_tall() { return @encode_tall(data, edit grid, write_checks) }
 
-  var symbols = [u64(0); max_side]
-  transpose(data, edit symbols[..@data_columns])
-  var checks = [u64(0); 8]
-  code.write_checks(symbols[..@data_columns], edit checks[..2 * @strength])
-  append_columns(data, @data_columns, checks, edit grid)
-  proof appended_checks_are_stored(self, data, symbols[..@data_columns], checks, grid)
-}
-
-simd fn Code.encode_general(self, code: Gabidulin, data: [u64], edit grid: [u64]) {
-  require data.size == @data_rows, grid.size == @rows
-  proved require code.shape() == @shape()
-
-  @check_data(data)
-  if not @is_tall() {
-    grid[..@data_rows].copy_from(data)
-    return code.encode(edit grid)
-  }
-
-  var symbols = [u64(0); max_side]
-  transpose(data, edit symbols[..@data_columns])
-  code.encode(edit symbols[..@columns])
-  transpose(symbols[..@columns], edit grid)
-  proof codeword_is_stored(self, data, symbols[..@columns], grid)
+  words.copy_masked(data, u64.max_value(), edit grid[..data.size])
+  write_checks(data, edit grid[@data_rows..])
+  proof encoding.checks_make_a_codeword(@columns, @strength, grid, data, grid[@data_rows..])
 }
 
 inline fn Code.check_data(self, data: [u64]) {
