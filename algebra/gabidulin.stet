@@ -171,6 +171,18 @@ pub fn Gabidulin.diagnose(self, word: [u64], edit error: [u64]) -> Diagnosis {
     }
   }
 
+  claim if result is :correctable { all_fit(error, @shape().degree) } by {
+    prove every found: Factors {
+      if @shape().is_error_of(word, found) and found.is_spelled(error) {
+        all_fit(error, @shape().degree)
+      }
+    } by {
+      prove every i in 0..error.size { fits(error[i], @shape().degree) } by {
+        ranks.symbol_fits(found.locators, found.values, i, found.count(), @shape().degree)
+      }
+    }
+  }
+
   claim never panics
 
   check_count = 2 * @strength

@@ -78,9 +78,7 @@ fn Code.repair_known(self, edit grid: [u64], known: Wires, accept: Accept) -> Re
     favored_cover_is_best_blame(known.union(new_wires), broken, grid, bits)
   }
 
-  for row in 0..@rows { grid[row] ^= bits[row] }
-
-  prove grid == flipped(old grid, bits)
+  flip(bits, edit grid)
   Repair { wires: broken, new_wires }
 }
 
@@ -111,11 +109,9 @@ fn Code.find_bits_knowing(self, known: Wires, grid: [u64], edit bits: [u64]) -> 
 
   claim never panics
 
-  diagnosis = if @is_tall() {
-    @diagnose_columns(known, grid, edit bits)
-  } else {
-    @diagnose_knowing(known, grid, edit bits)
-  }
+  diagnosis = @find_wrong_bits(grid, edit bits, (word, edit error) => {
+    @diagnose_knowing(@by_symbol(known), word, edit error)
+  })
 
   proof if diagnosis is :correctable { allowed_bits_are_an_error(self, known, grid, bits) }
   prove every real: List<u64> {
@@ -125,23 +121,6 @@ fn Code.find_bits_knowing(self, known: Wires, grid: [u64], edit bits: [u64]) -> 
   } by {
     allowed_bits_are_an_error(self, known, grid, real)
     symbols_set_the_bits(self, bits, real)
-  }
-
-  diagnosis
-}
-
-fn Code.diagnose_columns(self, known: Wires, grid: [u64], edit bits: [u64]) -> Diagnosis {
-  require grid.size == @rows, bits.size == @rows
-  proved require @is_tall() and @can_use(known)
-  claim @is_diagnosis(turned_wires(known), @symbols(grid), result, @symbols(bits))
-  claim if result is :correctable { all_fit(bits, @columns) }
-
-  var symbols = [u64(0); max_side], error = [u64(0); max_side]
-  @read_columns(grid, edit symbols[..@columns])
-  diagnosis = @diagnose_knowing(turned_wires(known), symbols[..@columns], edit error[..@columns])
-  if diagnosis is :correctable {
-    transpose(error[..@columns], edit bits)
-    proof symbols_turn_back(self, error[..@columns], bits)
   }
 
   diagnosis

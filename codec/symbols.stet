@@ -1,25 +1,44 @@
-// Turns a tall grid, so that the inner code only sees wide ones.
+// All the turning of a tall grid is here. The inner code's symbols are a wide grid's rows, but a
+// tall one's columns, so data and wires are turned on the way in, and checks and errors on the way
+// out.
 
 part of crosswire
 
 inline fn Code.is_tall(self) -> Bool { @rows > @columns }
 
+// Gives `diagnose` the grid's symbols.
 inline fn Code.with_symbols(self, grid: [u64], diagnose: fn([u64]) -> Diagnosis) -> Diagnosis {
   require grid.size == @rows
 
   if not @is_tall() { return diagnose(grid) }
   var symbols = [u64(0); max_side]
-  @read_columns(grid, edit symbols[..@columns])
+  transpose(grid, edit symbols[..@columns])
+  proof transposing_gives_symbols(self, grid, symbols[..@columns])
   diagnose(symbols[..@columns])
 }
 
-inline fn Code.read_columns(self, grid: [u64], edit symbols: [u64]) {
-  proved require @is_tall() and grid.size == @rows and symbols.size == @columns
-  claim symbols == @symbols(grid) by { transposing_gives_symbols(self, grid, symbols) }
+// The same, for a method that writes an error with a word for each symbol. If the grid can be
+// corrected, this leaves that error in `bits`, with a word for each row.
+inline fn Code.find_wrong_bits(
+  self,
+  grid: [u64],
+  edit bits: [u64],
+  diagnose: fn([u64], edit [u64]) -> Diagnosis,
+) -> Diagnosis {
+  require grid.size == @rows, bits.size == @rows
 
-  transpose(grid, edit symbols)
+  if not @is_tall() { return diagnose(grid, edit bits) }
+  var error = [u64(0); max_side]
+  diagnosis = @with_symbols(grid, word => diagnose(word, edit error[..@columns]))
+  if diagnosis is :correctable {
+    transpose(error[..@columns], edit bits)
+    proof symbols_turn_back(self, error[..@columns], bits)
+  }
+
+  diagnosis
 }
 
+// Writes a tall grid, where `write_checks` gives the checks of the data's columns.
 inline fn Code.encode_tall(
   self,
   data: [u64],
@@ -52,6 +71,26 @@ inline fn Code.encode_tall(
   }
 
   proof codeword_is_stored(self, data, symbols, grid)
+}
+
+// The damage to the grid, given an error in its symbols.
+inline fn Code.damage_of<rank>(self, error: Error) -> Damage<rank> {
+  var damage = Damage { rows: [u64(0); rank], columns: [u64(0); rank] }
+  for l in 0..rank {
+    (locator, value) = (error.locators[l], error.values[l])
+    (damage.rows[l], damage.columns[l]) = if @is_tall() {
+      (value, locator)
+    } else {
+      (locator, value)
+    }
+  }
+
+  damage
+}
+
+// The known wires, as rows and columns of the grid's symbols.
+inline fn Code.by_symbol(self, known: Wires) -> Wires {
+  if @is_tall() { turned_wires(known) } else { known }
 }
 
 fn turned_wires(known: Wires) -> Wires { Wires { rows: known.columns, columns: known.rows } }

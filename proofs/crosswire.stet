@@ -417,15 +417,17 @@ spec fn flipped(grid: [u64], bits: [u64]) -> [u64] {
   range_list(0, grid.size).map(r => nth(grid, r) ^ nth(bits, r))
 }
 
-proof fn error_has_the_wrong_bits(code: Code, grid: [u64], by_symbol: [u64], bits: [u64]) {
-  require grid.size == bits.size == code.rows, by_symbol.size == code.shape().length
-  require if code.is_tall() { is_transposed(by_symbol, bits) } else { bits == by_symbol }
+proof fn error_has_the_wrong_bits(code: Code, grid: [u64], bits: [u64]) {
+  spec by_symbol = code.symbols(bits)
+
+  require grid.size == bits.size == code.rows, all_fit(bits, code.columns)
   require any found: Factors {
     code.shape().is_error_of(code.symbols(grid), found) and found.is_spelled(by_symbol)
   }
 
   claim code.are_wrong_bits(bits, grid)
 
+  if code.is_tall() { transposing_turns(bits, by_symbol) }
   prove every found: Factors {
     if code.shape().is_error_of(code.symbols(grid), found) and found.is_spelled(by_symbol) {
       code.are_wrong_bits(bits, grid)

@@ -146,11 +146,6 @@ proof fn turning_keeps_the_rank(known: Wires, a: [u64], b: [u64], rank: Int) {
   }
 }
 
-// The known wires, as rows and columns of the grid's symbols.
-spec fn Code.by_symbol(self, known: Wires) -> Wires {
-  if @is_tall() { turned_wires(known) } else { known }
-}
-
 // Whether flipping these bits leaves a valid grid, and they're within the allowance.
 spec fn Code.are_allowed_bits(self, known: Wires, grid: [u64], bits: [u64]) -> Bool {
   bits.size == grid.size == @rows
