@@ -139,7 +139,8 @@ fn Code.diagnose_knowing(self, known: Wires, word: [u64], edit error: [u64]) -> 
 
   var syndrome = [u64(0); max_side]
   count = 2 * @strength
-  if @inner.is_sound(word, edit syndrome[..count]) { return :sound }
+  @inner.write_syndrome(word, edit syndrome[..count])
+  if is_all_zero(syndrome[..count]) { return :sound }
 
   if not known_solver.find_off_columns(@inner.field(), known, syndrome[..count], edit error) {
     return :hopeless
@@ -152,11 +153,8 @@ fn Code.diagnose_knowing(self, known: Wires, word: [u64], edit error: [u64]) -> 
     no_wires_strike_nothing(real)
   }
 
-  if @inner.is_sound_without(error, word, edit syndrome[..count]) {
-    :correctable
-  } else {
-    :hopeless
-  }
+  @inner.write_syndrome_without(error, word, edit syndrome[..count])
+  if is_all_zero(syndrome[..count]) { :correctable } else { :hopeless }
 }
 
 // Completes an error, given its part that's off the known columns.
@@ -178,7 +176,7 @@ fn Code.add_known_columns(self, known: Wires, word: [u64], edit error: [u64]) {
 
   var syndrome = [u64(0); max_side], added = [u64(0); max_side]
   count = 2 * @strength
-  _ = @inner.is_sound_without(error, word, edit syndrome[..count])
+  @inner.write_syndrome_without(error, word, edit syndrome[..count])
   known_solver.find_on_columns(
     @inner.field(),
     known.columns,

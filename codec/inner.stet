@@ -35,27 +35,25 @@ fn Inner.field(self) -> read Field {
   }
 }
 
-// Writes a word's syndrome, and returns whether that's 0.
-fn Inner.is_sound(self, word: [u64], edit syndrome: [u64]) -> Bool {
+fn Inner.write_syndrome(self, word: [u64], edit syndrome: [u64]) {
   proved require word.size == @shape().length and syndrome.size == 2 * @shape().strength
-  claim is_syndrome(@shape().degree, word, syndrome) and result == @shape().has_codeword(word)
+  claim is_syndrome(@shape().degree, word, syndrome)
+  claim is_all_zero(syndrome) == @shape().has_codeword(word)
 
   match self {
     :small(code) => code.write_syndrome(word, edit syndrome)
     :light(code) => code.write_syndrome(word, edit syndrome)
     :general(code) => code.write_syndrome(word, edit syndrome)
   }
-
-  syndrome.all(item => item == 0)
 }
 
 // The same, for the word with an error taken from it.
-fn Inner.is_sound_without(self, error: [u64], word: [u64], edit syndrome: [u64]) -> Bool {
+fn Inner.write_syndrome_without(self, error: [u64], word: [u64], edit syndrome: [u64]) {
   spec m = @shape().degree
   require error.size == word.size <= max_side
   proved require word.size == @shape().length and syndrome.size == 2 * @shape().strength
   claim all_fit(syndrome, m) and is_syndrome_without(m, error, word, syndrome)
-  claim result == have_same_syndrome(@shape(), word, error)
+  claim is_all_zero(syndrome) == have_same_syndrome(@shape(), word, error)
 
   var corrected = [u64(0); max_side]
   for i in 0..word.size { corrected[i] = word[i] ^ error[i] }
@@ -68,5 +66,7 @@ fn Inner.is_sound_without(self, error: [u64], word: [u64], edit syndrome: [u64])
     syndromes.check_sums_add(m, word, error, sum, j)
   }
 
-  @is_sound(corrected[..word.size], edit syndrome)
+  @write_syndrome(corrected[..word.size], edit syndrome)
 }
+
+inline fn is_all_zero(syndrome: [u64]) -> Bool { syndrome.all(item => item == 0) }
