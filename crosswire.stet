@@ -35,7 +35,7 @@ import ./grid/wires { smallest_cover, smallest_cover_favoring }
 import ./grid/words { Lanes, low_bits }
 import ./theory/allowance { has_rank_off, is_inside, is_rest, row_off, struck_out }
 import ./theory/decoding { Diagnosis, Shape }
-import ./theory/encoding { syndrome_of }
+import ./theory/encoding { are_checks, syndrome_of }
 import ./theory/ranks { Factors }
 import ./theory/ring { Degree }
 import ./theory/spans { all_lie_in, lies_in }
@@ -153,10 +153,15 @@ pub fn Code.encode(self, data: [u64], edit grid: [u64]) fails DataTooWide {
   claim terminates
 
   match @inner {
-    :small(code) => @encode_by(data, edit grid, (word, edit to) => code.write_checks(word, edit to))
-    :light(code) => @encode_by(data, edit grid, (word, edit to) => code.write_checks(word, edit to))
-    :general(code) =>
-      @encode_by(data, edit grid, (word, edit to) => code.write_checks(word, edit to))
+    :small(code) => @encode_by<small.max_strength>(data, edit grid, (word, edit checks) => {
+      code.write_checks(word, edit checks)
+    })
+    :light(code) => @encode_by<light.max_strength>(data, edit grid, (word, edit checks) => {
+      code.write_checks(word, edit checks)
+    })
+    :general(code) => @encode_by<gabidulin.max_strength>(data, edit grid, (word, edit checks) => {
+      code.write_checks(word, edit checks)
+    })
   }
 }
 

@@ -23,7 +23,7 @@ import ./matrix { Matrix }
 import ./moore
 
 const max_length = 64
-const max_strength = locator.max_rank
+pub const max_strength = locator.max_rank
 const max_checks = 2 * max_strength
 
 pub type Length = Int where 3 <= it <= max_length
@@ -149,8 +149,8 @@ fn evaluator_matrix(field: Field, length: Length, strength: Strength) -> Matrix 
 }
 
 // Writes the check symbols that go after the data.
-pub fn Gabidulin.write_checks(self, data: [u64], edit checks: [u64]) {
-  require checks.size == 2 * @strength, data.size + checks.size == @length
+pub inline fn Gabidulin.write_checks(self, data: [u64], edit checks: [u64]) {
+  proved require checks.size == 2 * @strength and data.size + checks.size == @length
   claim are_checks(@shape().degree, data, checks, checks.size)
 
   @generator.multiply(@field, data, edit checks)

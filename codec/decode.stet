@@ -36,11 +36,8 @@ simd fn Code.decode_general(
   proved require code.shape() == @shape()
 
   var found = [u64(0); max_side]
-  diagnosis = @find_wrong_bits(
-    grid,
-    edit found[..@rows],
-    (word, edit error) => code.diagnose(word, edit error),
-  )
+  diagnosis =
+    @find_wrong_bits(grid, edit found, (word, edit error) => code.diagnose(word, edit error))
   bits = found[..@rows]
   proof if diagnosis is :correctable { error_has_the_wrong_bits(self, grid, bits) }
   @finish_decode(diagnosis, edit grid, edit data, accept, (edit rows) => {

@@ -2,12 +2,21 @@
 
 part of crosswire
 
-// Each method gets its own copy of this, and `write_checks` gives the checks of the data's symbols.
-simd fn Code.encode_by(self, data: [u64], edit grid: [u64], write_checks: fn([u64], edit [u64])) {
+// Each method gets its own copy of this. `write_checks` gives the checks of the data's symbols, and
+// `max_strength` is the method's limit, so that a copy has only the code that it can need.
+simd fn Code.encode_by<max_strength>(
+  self,
+  data: [u64],
+  edit grid: [u64],
+  write_checks: fn([u64], edit [u64]),
+) {
   require data.size == @data_rows, grid.size == @rows
+  proved require @strength <= max_strength
 
   @check_data(data)
-  if @is_tall() { return @encode_tall(data, edit grid, write_checks) }
+  if @is_tall() {
+    return @encode_tall<max_strength>(data, edit grid, write_checks)
+  }
 
   words.copy_masked(data, u64.max_value(), edit grid[..data.size])
   write_checks(data, edit grid[@data_rows..])

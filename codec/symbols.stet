@@ -22,55 +22,51 @@ inline fn Code.with_symbols(self, grid: [u64], diagnose: fn([u64]) -> Diagnosis)
 inline fn Code.find_wrong_bits(
   self,
   grid: [u64],
-  edit bits: [u64],
+  edit bits: [u64; max_side],
   diagnose: fn([u64], edit [u64]) -> Diagnosis,
 ) -> Diagnosis {
-  require grid.size == @rows, bits.size == @rows
+  require grid.size == @rows
 
-  if not @is_tall() { return diagnose(grid, edit bits) }
-  var error = [u64(0); max_side]
-  diagnosis = @with_symbols(grid, word => diagnose(word, edit error[..@columns]))
-  if diagnosis is :correctable {
-    transpose(error[..@columns], edit bits)
-    proof symbols_turn_back(self, error[..@columns], bits)
+  diagnosis = @with_symbols(grid, word => diagnose(word, edit bits[..word.size]))
+  if diagnosis is :correctable and @is_tall() {
+    by_column = bits
+    transpose(by_column[..@columns], edit bits[..@rows])
+    proof symbols_turn_back(self, by_column[..@columns], bits[..@rows])
   }
 
   diagnosis
 }
 
 // Writes a tall grid, where `write_checks` gives the checks of the data's columns.
-inline fn Code.encode_tall(
+inline fn Code.encode_tall<max_strength>(
   self,
   data: [u64],
   edit grid: [u64],
   write_checks: fn([u64], edit [u64]),
 ) {
   proved require @is_tall() and data.size == grid.size == @rows and all_fit(data, @data_columns)
+  proved require @strength <= max_strength
   claim @stores(data, grid) and all_fit(grid, @columns)
 
-  // There's room to read eight checks after any data.
-  var word = [u64(0); max_side + 8]
+  var word = [u64(0); max_side]
   transpose(data, edit word[..@data_columns])
-  write_checks(word[..@data_columns], edit word[@data_columns..@columns])
-  spec symbols = word[..@columns]
-  proof encoding.checks_make_a_codeword(
-    @rows,
-    @strength,
-    symbols,
-    word[..@data_columns],
-    word[@data_columns..@columns],
-  )
 
   // A few checks are quicker to append to the data than to turn back with it.
-  if 2 * @strength <= 8 {
-    checks = words.lanes_of(k => word[@data_columns + k])
+  if 2 * max_strength <= 8 {
+    var checks = [u64(0); 8]
+    write_checks(word[..@data_columns], edit checks[..2 * @strength])
     append_columns(data, @data_columns, checks, edit grid)
-    proof appending_transposes(data, symbols, @data_columns, checks, grid)
-  } else {
-    transpose(word[..@columns], edit grid)
+    proof appended_checks_are_stored(self, data, word[..@data_columns], checks, grid)
+    return
   }
 
-  proof codeword_is_stored(self, data, symbols, grid)
+  write_checks(word[..@data_columns], edit word[@data_columns..@columns])
+  transpose(word[..@columns], edit grid)
+  proof {
+    (symbols, checks) = (word[..@data_columns], word[@data_columns..@columns])
+    encoding.checks_make_a_codeword(@rows, @strength, word[..@columns], symbols, checks)
+    codeword_is_stored(self, data, word[..@columns], grid)
+  }
 }
 
 // The damage to the grid, given an error in its symbols.

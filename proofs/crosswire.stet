@@ -495,19 +495,42 @@ proof fn codeword_is_stored(code: Code, data: [u64], word: [u64], grid: [u64]) {
   }
 }
 
-proof fn appending_transposes(data: [u64], word: [u64], width: Int, checks: Lanes, grid: [u64]) {
-  require 0 <= width <= word.size <= min(width + 8, 64),
-    data.size == grid.size <= 64,
-    all_fit(data, width)
-  require is_transposed(data, word[..width]), is_appended(data, width, checks, grid)
-  require every k in 0..8 { checks[k] == nth(word, width + k) }
-  claim is_transposed(word, grid)
+proof fn appended_checks_are_stored(
+  code: Code,
+  data: [u64],
+  symbols: [u64],
+  checks: Lanes,
+  grid: [u64],
+) {
+  spec count = 2 * code.strength
+  spec width = code.data_columns
 
+  require code.is_tall(),
+    count <= 8,
+    data.size == grid.size == code.rows,
+    symbols.size == width,
+    all_fit(data, width)
+  require is_transposed(data, symbols),
+    are_checks(code.shape().degree, symbols, checks[..count], count)
+  require is_appended(data, width, checks, grid), every k in count..8 { checks[k] == 0 }
+
+  claim code.stores(data, grid) and all_fit(grid, code.columns)
+
+  word = symbols + checks[..count]
+  encoding.checks_make_a_codeword(
+    code.shape().degree,
+    code.strength,
+    word,
+    symbols,
+    checks[..count],
+  )
   prove every r in 0..grid.size {
     every c in 0..64 { has_bit(grid[r], c) == has_bit(nth(word, c), r) }
   } by {
     vectors.bits_of_first_bits(data[r], width)
   }
+
+  codeword_is_stored(code, data, word, grid)
 }
 
 proof fn only_one_grid_stores(code: Code, data: [u64], a: [u64], b: [u64]) {
