@@ -7,6 +7,7 @@
 part proofs/favored, proofs/wires
 
 import masks { clear_first_set_bit, first_set_bit }
+import ../theory/spans { lies_in }
 import ../theory/vectors { nth, without_bit }
 
 type Line = Int where 0 <= it < 64
@@ -204,14 +205,14 @@ pub fn smallest_cover_favoring(favored: Wires, bits: [u64]) -> Wires {
 inline fn cover_with(columns: u64, bits: [u64]) -> Wires {
   require bits.size <= 64
   claim result.columns == columns and every r in 0..64 {
-    has_bit(result.rows, r) == (r < bits.size and not is_within(bits[r], columns))
+    has_bit(result.rows, r) == (r < bits.size and not lies_in(bits[r], columns))
   }
 
   var rows: u64 = 0
   for row, word in bits {
     // The claim holds of the rows so far.
     invariant every r in 0..64 {
-      has_bit(rows, r) == (r < row and not is_within(bits[r], columns))
+      has_bit(rows, r) == (r < row and not lies_in(bits[r], columns))
     }
 
     rows |= if word & ~columns != 0 { u64(1) << row } else { 0 }
@@ -253,15 +254,13 @@ fn Matching.columns_without(self, bits: [u64], row: Line, crowded: u64) -> u64 {
   var columns = crowded | bits[row], done = crowded
   while columns != done {
     decreases 64 - done.count_ones()
-    invariant is_within(crowded, done)
-      and is_within(done, columns)
-      and is_within(bits[row], columns)
+    invariant lies_in(crowded, done) and lies_in(done, columns) and lies_in(bits[row], columns)
     invariant every c in 0..64 {
-      if has_bit(done, c) { has_bit(@taken, c) and is_within(bits[@row_of[c]], columns) }
+      if has_bit(done, c) { has_bit(@taken, c) and lies_in(bits[@row_of[c]], columns) }
     }
 
     invariant every other: u64 {
-      if @leaves_out(bits, row, crowded, other) { is_within(columns, other) }
+      if @leaves_out(bits, row, crowded, other) { lies_in(columns, other) }
     }
 
     if columns & ~@taken != 0 { return 0 }
@@ -289,7 +288,7 @@ fn Matching.add_row(edit self, bits: [u64], start: Line, crowded: u64) -> u64 {
 
     // The search has seen only taken columns, each through a visited row. Those whose own rows are
     // still to be visited are waiting.
-    invariant is_within(crowded, seen) and is_within(waiting, seen) and is_within(seen, @taken)
+    invariant lies_in(crowded, seen) and lies_in(waiting, seen) and lies_in(seen, @taken)
     invariant every c in 0..64 { not (has_bit(waiting, c) and has_bit(crowded, c)) }
     invariant every c in 0..64 {
       if has_bit(seen, c) and not has_bit(crowded, c) { is_reached(bits, visited[..count], c) }
@@ -298,11 +297,11 @@ fn Matching.add_row(edit self, bits: [u64], start: Line, crowded: u64) -> u64 {
     // A visited row has no bit outside the seen columns.
     invariant every c in 0..64 {
       if has_bit(seen, c) and not has_bit(waiting, c) and @row_of[c] != row {
-        is_within(bits[@row_of[c]], seen)
+        lies_in(bits[@row_of[c]], seen)
       }
     }
 
-    invariant if count == 0 { row == start } else { is_within(bits[start], seen) }
+    invariant if count == 0 { row == start } else { lies_in(bits[start], seen) }
 
     // No row is visited twice, since its column has stopped waiting.
     invariant @is_search(bits, visited[..count] + [u8(row)], start, crowded)

@@ -67,8 +67,6 @@ spec fn part_on_columns(
     } by {
       vectors.bit_of_sum(error[i], off[i], c)
     }
-
-    spans.lies_in_by_bits(part[i], columns)
   }
 
   prove every j in 0..items.size { items[j] == check_sum(m, part, j) } by {

@@ -71,7 +71,6 @@ proof fn rest_has_no_other_bits(rest: Factors, known: Wires, error: [u64], width
   if i < error.size {
     prove rest.symbol(i) == struck_out(known, error)[i]
     ranks.symbol_fits(rest.locators, rest.values, i, rest.count(), width)
-    spans.lies_in_by_bits(rest.symbol(i), others_than(known.columns, width))
   } else {
     ranks.symbol_is_picked(rest.locators, rest.values, i, 0, rest.count())
     vectors.picks_add(rest.values, 0, 0, rest.count())
@@ -397,7 +396,6 @@ pub proof fn known_rows_add_no_rank(
         extra.count(),
       )
       ranks.symbols_join(found.locators, found.values, 0, rest.locators, rest.values, i, new_count)
-      spans.lies_in_by_bits(error[i], columns)
       vectors.same_bits(row_off(known, i, error[i]), error[i])
     }
   }

@@ -15,11 +15,9 @@ pub spec fn are_sums_of(words: [u64], sums: [u64]) -> Bool {
 
 // Whether a word has no bit outside the mask.
 pub spec fn lies_in(word: u64, mask: u64) -> Bool {
-  opaque
-
-  claim if word == 0 { result }
-
-  word & ~mask == 0
+  every k in 0..64 {
+    if has_bit(word, k) { has_bit(mask, k) }
+  }
 }
 
 pub spec fn all_lie_in(words: [u64], mask: u64) -> Bool {
@@ -71,12 +69,6 @@ proof fn count_gains_a_bit(mask: u64, i: Int) {
   )
 }
 
-pub proof fn lies_in_by_bits(word: u64, mask: u64) {
-  claim lies_in(word, mask) == every k in 0..64 {
-    if has_bit(word, k) { has_bit(mask, k) }
-  }
-}
-
 pub proof fn sum_lies_in(a: u64, b: u64, mask: u64) {
   require lies_in(a, mask), lies_in(b, mask)
   claim lies_in(a ^ b, mask)
@@ -85,8 +77,6 @@ pub proof fn sum_lies_in(a: u64, b: u64, mask: u64) {
 pub proof fn only_zero_lies_in_both(word: u64, mask: u64, width: Int) {
   require lies_in(word, mask), lies_in(word, others_than(mask, width))
   claim word == 0
-
-  lies_in_by_bits(word, mask)
 }
 
 pub proof fn parts_fit(words: [u64], mask: u64, width: Int, more: Int) {
@@ -250,9 +240,7 @@ pub proof fn units_extend(words: [u64], mask: u64, width: Int) {
     lies_in(words[l], others_than(rest, width)) and not has_bit(words[l], at)
   }
 
-  prove every l in 0..units_of(rest).size { not has_bit(units_of(rest)[l], at) } by {
-    lies_in_by_bits(units_of(rest)[l], rest)
-  }
+  prove every l in 0..units_of(rest).size { not has_bit(units_of(rest)[l], at) }
 
   units_extend(words, rest, width)
   before = words + units_of(rest)
@@ -283,7 +271,6 @@ pub proof fn units_span_the_mask(mask: u64, z: u64) {
   vectors.bits_of_unit(at, 64)
   lower = if has_bit(z, at) { z ^ unit(at) } else { z }
   prove lies_in(lower, rest) by {
-    lies_in_by_bits(z, mask)
     prove every k in 0..64 {
       if has_bit(lower, k) { has_bit(rest, k) }
     } by {

@@ -8,8 +8,8 @@ part of wires
 // Whether these are the columns of a smallest cover that has the crowded ones, and not the row.
 spec fn Matching.leaves_out(self, bits: [u64], row: Int, crowded: u64, columns: u64) -> Bool {
   @is_largest(bits, bits.size, columns)
-    and is_within(crowded, columns)
-    and is_within(nth(bits, row), columns)
+    and lies_in(crowded, columns)
+    and lies_in(nth(bits, row), columns)
 }
 
 // Whether `trade` is the least such set of columns, or 0 if there's none.
@@ -17,7 +17,7 @@ spec fn Matching.is_trade(self, bits: [u64], row: Int, crowded: u64, trade: u64)
   opaque
 
   (trade == 0 or @leaves_out(bits, row, crowded, trade)) and every other: u64 {
-    if @leaves_out(bits, row, crowded, other) { trade != 0 and is_within(trade, other) }
+    if @leaves_out(bits, row, crowded, other) { trade != 0 and lies_in(trade, other) }
   }
 }
 
@@ -44,7 +44,7 @@ proof fn closed_cover_is_smallest(matching: Matching, bits: [u64], found: Wires,
 proof fn smallest_cover_is_closed(matching: Matching, bits: [u64], start: Wires, other: Wires) {
   require matching.gives(bits, start), matching.is_forced(bits, bits.size, start.columns)
   require other.covers(bits), other.count() <= start.count()
-  claim matching.gives(bits, other) and is_within(start.columns, other.columns)
+  claim matching.gives(bits, other) and lies_in(start.columns, other.columns)
 
   prove every c in 0..64 {
     if has_bit(other.columns, c) { has_bit(matching.taken, c) }
@@ -115,7 +115,7 @@ proof fn best_trades_win(
   other: Wires,
 ) {
   require matching.gives(bits, start), matching.gives(bits, found), matching.gives(bits, other)
-  require is_within(start.columns, other.columns), other.count() == found.count()
+  require lies_in(start.columns, other.columns), other.count() == found.count()
   require every r in 0..64 {
     if has_bit(start.rows, r) and not has_bit(favored.rows, r) {
       matching.is_trade(bits, r, start.columns, trades[r])
@@ -138,7 +138,7 @@ proof fn best_trades_win(
 
   prove every r in 0..64 {
     if has_bit(start.rows, r) and not has_bit(favored.rows, r) and not has_bit(other.rows, r) {
-      trades[r] != 0 and is_within(trades[r], other.columns)
+      trades[r] != 0 and lies_in(trades[r], other.columns)
     }
   } by {
     prove matching.leaves_out(bits, r, start.columns, other.columns)
@@ -147,7 +147,7 @@ proof fn best_trades_win(
   prove every r in 0..64 {
     if trades[r] != 0 and not has_bit(kept.rows, r) { not has_bit(found.rows, r) }
   } by {
-    prove is_within(trades[r], found.columns)
+    prove lies_in(trades[r], found.columns)
   }
 
   rival = Wires {
@@ -164,6 +164,6 @@ proof fn best_trades_win(
     kept.columns,
   )
   prove if rival.has_only_rows_of(kept) { other.has_only_rows_of(found) } by {
-    prove is_within(found.columns, other.columns)
+    prove lies_in(found.columns, other.columns)
   }
 }

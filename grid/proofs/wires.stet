@@ -2,12 +2,6 @@
 
 part of wires
 
-spec fn is_within(part: u64, whole: u64) -> Bool {
-  every k in 0..64 {
-    if has_bit(part, k) { has_bit(whole, k) }
-  }
-}
-
 spec fn is_reached(bits: [u64], visited: [Slot], column: Int) -> Bool {
   any j in 0..visited.size { visited[j] < bits.size and has_bit(bits[visited[j]], column) }
 }
@@ -33,9 +27,9 @@ spec fn Matching.is_largest(self, bits: [u64], done: Int, crowded: u64) -> Bool 
       if has_bit(@taken, c) { @is_sound(bits, c, done) }
     })
     and (every c in 0..64 {
-      if has_bit(crowded, c) { has_bit(@taken, c) and is_within(bits[@row_of[c]], crowded) }
+      if has_bit(crowded, c) { has_bit(@taken, c) and lies_in(bits[@row_of[c]], crowded) }
     })
-    and every r in 0..done { @is_paired(r) or is_within(bits[r], crowded) }
+    and every r in 0..done { @is_paired(r) or lies_in(bits[r], crowded) }
 }
 
 // Each row after the first is new, and has a column that an earlier one could take.
@@ -97,7 +91,7 @@ spec fn without_pair(wires: Wires, row: Line, column: Line) -> Wires {
 spec fn Matching.is_left_out(self, bits: [u64], row: Int, crowded: u64) -> Bool {
   opaque
 
-  is_within(nth(bits, row), crowded)
+  lies_in(nth(bits, row), crowded)
     and every c in 0..64 { not (has_bit(crowded, c) and @row_of[c] == row) }
 }
 
@@ -114,10 +108,10 @@ spec fn Matching.is_closed(
   opaque
 
   (every r in 0..done {
-    if @is_left_out(bits, r, crowded) { is_within(nth(bits, r), columns) }
+    if @is_left_out(bits, r, crowded) { lies_in(nth(bits, r), columns) }
   })
     and every c in 0..64 {
-      if has_bit(seen, c) and has_bit(columns, c) { is_within(nth(bits, @row_of[c]), columns) }
+      if has_bit(seen, c) and has_bit(columns, c) { lies_in(nth(bits, @row_of[c]), columns) }
     }
 }
 
@@ -126,7 +120,7 @@ spec fn Matching.is_forced(self, bits: [u64], done: Int, crowded: u64) -> Bool {
   opaque
 
   every columns: u64 {
-    if @is_closed(bits, done, crowded, crowded, columns) { is_within(crowded, columns) }
+    if @is_closed(bits, done, crowded, crowded, columns) { lies_in(crowded, columns) }
   }
 }
 
@@ -135,8 +129,8 @@ spec fn Matching.forces(self, bits: [u64], start: Int, crowded: u64, seen: u64, 
   opaque
 
   every columns: u64 {
-    if @is_closed(bits, start, crowded, seen, columns) and is_within(nth(bits, start), columns) {
-      is_within(seen, columns) and is_within(nth(bits, row), columns)
+    if @is_closed(bits, start, crowded, seen, columns) and lies_in(nth(bits, start), columns) {
+      lies_in(seen, columns) and lies_in(nth(bits, row), columns)
     }
   }
 }
@@ -170,9 +164,7 @@ proof fn failed_search_is_forced(
 ) {
   require matching.forces(bits, start, crowded, seen, row),
     matching.is_largest(bits, start, crowded)
-  require is_within(crowded, seen),
-    is_within(seen, matching.taken),
-    is_within(nth(bits, start), seen)
+  require lies_in(crowded, seen), lies_in(seen, matching.taken), lies_in(nth(bits, start), seen)
   claim matching.is_forced(bits, start + 1, seen)
 
   prove matching.is_left_out(bits, start, seen)
@@ -181,7 +173,7 @@ proof fn failed_search_is_forced(
   }
 
   prove every columns: u64 {
-    if matching.is_closed(bits, start + 1, seen, seen, columns) { is_within(seen, columns) }
+    if matching.is_closed(bits, start + 1, seen, seen, columns) { lies_in(seen, columns) }
   }
 }
 
@@ -204,7 +196,7 @@ proof fn moves_keep_it_forced(
   }
 
   prove every columns: u64 {
-    if after.is_closed(bits, done + 1, crowded, crowded, columns) { is_within(crowded, columns) }
+    if after.is_closed(bits, done + 1, crowded, crowded, columns) { lies_in(crowded, columns) }
   } by {
     prove before.is_closed(bits, done, crowded, crowded, columns)
   }
@@ -212,7 +204,7 @@ proof fn moves_keep_it_forced(
 
 spec fn Matching.gives(self, bits: [u64], found: Wires) -> Bool {
   bits.size <= 64 and @is_largest(bits, bits.size, found.columns) and every r in 0..64 {
-    has_bit(found.rows, r) == (r < bits.size and not is_within(bits[r], found.columns))
+    has_bit(found.rows, r) == (r < bits.size and not lies_in(bits[r], found.columns))
   }
 }
 
@@ -235,7 +227,7 @@ proof fn ties_have_no_other_rows(matching: Matching, bits: [u64], found: Wires, 
 
   crowded = found.columns
   prove every r in 0..bits.size {
-    if matching.is_left_out(bits, r, crowded) { is_within(nth(bits, r), other.columns) }
+    if matching.is_left_out(bits, r, crowded) { lies_in(nth(bits, r), other.columns) }
   } by {
     prove not matching.is_paired(r)
     row_is_needed(matching, bits, found, other, r)
@@ -243,14 +235,14 @@ proof fn ties_have_no_other_rows(matching: Matching, bits: [u64], found: Wires, 
 
   prove every c in 0..64 {
     if has_bit(crowded, c) and has_bit(other.columns, c) {
-      is_within(nth(bits, matching.row_of[c]), other.columns)
+      lies_in(nth(bits, matching.row_of[c]), other.columns)
     }
   } by {
     row_is_needed(matching, bits, found, other, matching.row_of[c])
   }
 
   prove matching.is_closed(bits, bits.size, crowded, crowded, other.columns)
-  prove is_within(crowded, other.columns)
+  prove lies_in(crowded, other.columns)
   prove every r in 0..64 {
     if has_bit(other.rows, r) { has_bit(found.rows, r) }
   } by {
