@@ -31,7 +31,7 @@ import ./algebra/small { Small }
 import ./algebra/solver { Error, FactoringCode }
 import ./grid/damage { Damage, flips_are_symbols }
 import ./grid/transpose { append_columns, is_appended, is_transposed, transpose }
-import ./grid/wires { smallest_cover, smallest_cover_favoring }
+import ./grid/wires { is_best_cover, is_preferred, smallest_cover, smallest_cover_favoring }
 import ./grid/words { Lanes, low_bits }
 import ./theory/allowance { has_rank_off, is_inside, is_rest, row_off, struck_out }
 import ./theory/decoding { Diagnosis, Shape }

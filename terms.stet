@@ -124,10 +124,7 @@ pub spec fn is_best_addition(known: Wires, added: Wires, before: [u64], after: [
   opaque
 
   explains(known.union(added), before, after) and every other: Wires {
-    if explains(known.union(other), before, after) {
-      added.count() < other.count()
-        or (added.count() == other.count() and other.has_only_rows_of(added))
-    }
+    if explains(known.union(other), before, after) { is_preferred(added, other) }
   }
 }
 

@@ -87,6 +87,21 @@ pub spec fn Wires.has_only_rows_of(self, other: Wires) -> Bool {
   }
 }
 
+// Whether a set has fewer wires than the other, or as many and every row that the other has.
+pub spec fn is_preferred(wires: Wires, other: Wires) -> Bool {
+  wires.count() < other.count()
+    or (wires.count() == other.count() and other.has_only_rows_of(wires))
+}
+
+// Whether it's a smallest set that covers the bits, and of those the one with the most rows.
+pub spec fn is_best_cover(wires: Wires, bits: [u64]) -> Bool {
+  opaque
+
+  wires.covers(bits) and every other: Wires {
+    if other.covers(bits) { is_preferred(wires, other) }
+  }
+}
+
 // How many of these wires aren't in the other set.
 pub spec fn Wires.count_outside(self, other: Wires) -> Int {
   (@rows & ~other.rows).count_ones() + (@columns & ~other.columns).count_ones()

@@ -29,17 +29,11 @@ spec fn wrong_bits(damage: Factors, rows: Int) -> [u64] {
   range_list(0, rows).map(row => damage.symbol(row))
 }
 
-spec fn is_best_cover(broken: Wires, bits: [u64]) -> Bool {
-  opaque
-
-  broken.covers(bits) and every other: Wires {
-    if other.covers(bits) { is_preferred(broken, other) }
+// The same as `is_best_cover`, for the bits that differ between two grids.
+spec fn is_best_explanation(broken: Wires, before: [u64], after: [u64]) -> Bool {
+  explains(broken, before, after) and every other: Wires {
+    if explains(other, before, after) { is_preferred(broken, other) }
   }
-}
-
-spec fn is_preferred(broken: Wires, other: Wires) -> Bool {
-  broken.count() < other.count()
-    or (broken.count() == other.count() and other.has_only_rows_of(broken))
 }
 
 // What `decode` claims of the grid and the wires when it succeeds.
@@ -47,10 +41,7 @@ spec fn Code.is_repair(self, before: [u64], after: [u64], broken: Wires) -> Bool
   @is_valid(after)
     and @has_same_spare_bits(before, after)
     and @is_near(after, before)
-    and explains(broken, before, after)
-    and every other: Wires {
-      if explains(other, before, after) { is_preferred(broken, other) }
-    }
+    and is_best_explanation(broken, before, after)
 }
 
 spec fn Code.is_loaded(self, grid: [u64], data: [u64]) -> Bool {

@@ -562,21 +562,13 @@ proof fn no_wires_keep_the_rank(code: Code, stored: [u64], grid: [u64]) {
 }
 
 proof fn repair_is_best_addition(before: [u64], after: [u64], broken: Wires) {
-  require explains(broken, before, after),
-    every other: Wires {
-      if explains(other, before, after) { is_preferred(broken, other) }
-    }
-
+  require is_best_explanation(broken, before, after)
   claim is_best_addition(Wires {}, broken, before, after)
 }
 
 // With no known wires, all the wires are new ones, so they're all suspects.
 proof fn repair_is_best_blame(before: [u64], after: [u64], broken: Wires) {
-  require explains(broken, before, after),
-    every other: Wires {
-      if explains(other, before, after) { is_preferred(broken, other) }
-    }
-
+  require is_best_explanation(broken, before, after)
   claim is_best_blame(Wires {}.union(broken), broken, before, after)
 
   prove broken.count_outside(Wires {}.union(broken)) == 0
@@ -660,11 +652,8 @@ proof fn valid_grid_is_the_answer(code: Code, known: Wires, grid: [u64], accept:
 
 // The best set of all has only suspects if they're its own wires, so it's also the best to blame.
 internal proof fn own_wires_get_the_blame(best: Wires, blamed: Wires, before: [u64], after: [u64]) {
-  require is_best_blame(Wires {}.union(best), blamed, before, after), explains(best, before, after)
-  require every other: Wires {
-    if explains(other, before, after) { is_preferred(best, other) }
-  }
-
+  require is_best_blame(Wires {}.union(best), blamed, before, after)
+  require is_best_explanation(best, before, after)
   claim is_best_addition(Wires {}, blamed, before, after)
 
   unfold is_best_blame(Wires {}.union(best), blamed, before, after)
@@ -675,11 +664,8 @@ internal proof fn own_wires_get_the_blame(best: Wires, blamed: Wires, before: [u
 
 // The rule for ties leaves no choice.
 internal proof fn only_one_set_is_best(best: Wires, broken: Wires, before: [u64], after: [u64]) {
-  require is_best_addition(Wires {}, best, before, after), explains(broken, before, after)
-  require every other: Wires {
-    if explains(other, before, after) { is_preferred(broken, other) }
-  }
-
+  require is_best_addition(Wires {}, best, before, after),
+    is_best_explanation(broken, before, after)
   claim best == broken
 
   prove every others: Wires { Wires {}.union(others) == others }

@@ -125,14 +125,7 @@ proof fn best_trades_win(
   }
 
   require are_costs(costs, trades, start.columns | favored.columns)
-  require kept.covers(costs[..bits.size]),
-    every rival: Wires {
-      if rival.covers(costs[..bits.size]) {
-        kept.count() < rival.count()
-          or (kept.count() == rival.count() and rival.has_only_rows_of(kept))
-      }
-    }
-
+  require is_best_cover(kept, costs[..bits.size])
   require has_trades(found.columns, start.columns, trades, kept.rows, bits.size)
   claim found.is_chosen_over(other, favored)
 
