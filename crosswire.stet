@@ -202,13 +202,7 @@ pub fn Code.decode(self, edit grid: [u64], edit data: [u64], accept: Accept = :f
   }
 
   claim if succeeds and accept is :few_wires { result.count() <= @strength }
-  claim if succeeds {
-    every row in 0..@data_rows {
-      every column in 0..64 {
-        has_bit(data[row], column) == (column < @data_columns and has_bit(grid[row], column))
-      }
-    }
-  }
+  claim if succeeds { @has_data_bits(data, grid) }
 
   claim never allocates
   claim never panics

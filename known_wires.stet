@@ -92,13 +92,7 @@ pub fn Code.decode_known(
   }
 
   claim if succeeds and accept is :few_wires { result.new_wires.count() <= @allowance(known) }
-  claim if succeeds {
-    every row in 0..@data_rows {
-      every column in 0..64 {
-        has_bit(data[row], column) == (column < @data_columns and has_bit(grid[row], column))
-      }
-    }
-  }
+  claim if succeeds { @has_data_bits(data, grid) }
 
   claim never allocates
   claim never panics

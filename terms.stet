@@ -26,6 +26,16 @@ pub spec fn Code.stores(self, data: [u64], grid: [u64]) -> Bool {
     and every row in 0..@data_rows { data[row] == first_bits(grid[row], @data_columns) }
 }
 
+// Whether the data has just the grid's bits in the data's rows and columns. `stores` says that too,
+// but a word at a time, and this form suits a proof about single bits.
+pub spec fn Code.has_data_bits(self, data: [u64], grid: [u64]) -> Bool {
+  data.size == @data_rows <= grid.size and every row in 0..@data_rows {
+    every column in 0..64 {
+      has_bit(data[row], column) == (column < @data_columns and has_bit(grid[row], column))
+    }
+  }
+}
+
 // Whether two grids are the same off these wires. Bits beyond the last column don't count.
 pub spec fn Code.differs_only_on(self, broken: Wires, a: [u64], b: [u64]) -> Bool {
   a.size == b.size and every row in 0..a.size {

@@ -144,7 +144,7 @@ inline fn Code.allows(self, broken: Wires, accept: Accept) -> Bool {
 }
 
 inline fn Code.load_data(self, grid: [u64], edit data: [u64]) {
-  require data.size <= grid.size
+  require data.size == @data_rows, grid.size == @rows
   claim @is_loaded(grid, data)
 
   words.copy_masked(grid, low_bits(@data_columns), edit data)

@@ -45,11 +45,8 @@ spec fn Code.is_repair(self, before: [u64], after: [u64], broken: Wires) -> Bool
 }
 
 spec fn Code.is_loaded(self, grid: [u64], data: [u64]) -> Bool {
-  data.size <= grid.size and every row in 0..data.size {
-    data[row] == first_bits(grid[row], @data_columns) and every column in 0..64 {
-      has_bit(data[row], column) == (column < @data_columns and has_bit(grid[row], column))
-    }
-  }
+  @has_data_bits(data, grid)
+    and every row in 0..@data_rows { data[row] == first_bits(grid[row], @data_columns) }
 }
 
 // What it claims when it fails.
