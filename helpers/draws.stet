@@ -63,21 +63,23 @@ pub fn any_wires(
   mix: Mix = :even,
   including: Wires = Wires {},
 ) -> Wires {
-  var wires = including
-  if mix is :any_share {
-    row_count = rng.between(max(0, count - columns), min(count, rows))
-    wires = any_wires(rows, columns, row_count, edit rng, :only_rows, including)
-  }
-
   // The rows are numbered first, and the columns come after them.
-  (first, choices) = match mix {
-    :even => (0, rows + columns)
-    :only_rows => (0, rows)
-    :only_columns | :any_share => (rows, columns)
+  match mix {
+    :even => grown(including, count, rows, 0, rows + columns, edit rng)
+    :only_rows => grown(including, count, rows, 0, rows, edit rng)
+    :only_columns => grown(including, count, rows, rows, rows + columns, edit rng)
+    :any_share => {
+      row_count = rng.between(max(0, count - columns), min(count, rows))
+      some_rows = grown(including, row_count, rows, 0, rows, edit rng)
+      grown(some_rows, count, rows, rows, rows + columns, edit rng)
+    }
   }
+}
 
+// Adds wires whose numbers are from `first` to just under `end`, until the set has `count`.
+fn grown(take wires: Wires, count: Int, rows: Int, first: Int, end: Int, edit rng: Rng) -> Wires {
   while wires.count() < count {
-    wire = first + rng.below(choices)
+    wire = first + rng.below(end - first)
     wires = if wire < rows { wires.with_row(wire) } else { wires.with_column(wire - rows) }
   }
 
