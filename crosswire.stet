@@ -23,6 +23,7 @@ part known_wires, terms
 part codec/decode, codec/decode_known, codec/encode, codec/inner, codec/symbols
 part proofs/crosswire, proofs/known_wires
 
+import ./algebra/encoder { Encoder }
 import ./algebra/field { Field }
 import ./algebra/gabidulin { Gabidulin }
 import ./algebra/known_solver
@@ -153,15 +154,9 @@ pub fn Code.encode(self, data: [u64], edit grid: [u64]) fails DataTooWide {
   claim terminates
 
   match @inner {
-    :small(code) => @encode_by<small.max_strength>(data, edit grid, (word, edit checks) => {
-      code.write_checks(word, edit checks)
-    })
-    :light(code) => @encode_by<light.max_strength>(data, edit grid, (word, edit checks) => {
-      code.write_checks(word, edit checks)
-    })
-    :general(code) => @encode_by<gabidulin.max_strength>(data, edit grid, (word, edit checks) => {
-      code.write_checks(word, edit checks)
-    })
+    :small(code) => @encode_by(code, data, edit grid)
+    :light(code) => @encode_by(code, data, edit grid)
+    :general(code) => @encode_by(code, data, edit grid)
   }
 }
 

@@ -8,7 +8,7 @@ part proofs/gabidulin
 
 import ../theory/decoding { Diagnosis, Shape, is_recurrence }
 import ../theory/encoding {
-  are_checks, are_weights, column_sum, is_generator, is_matrix, rows_cancel, tail_sum, units_from,
+  are_weights, column_sum, is_generator, is_matrix, rows_cancel, tail_sum, units_from,
 }
 import ../theory/fields
 import ../theory/ranks { Factors }
@@ -16,6 +16,7 @@ import ../theory/recurrences { are_roots, value_at }
 import ../theory/ring { Degree, raised, square, times }
 import ../theory/syndromes { check_sum, is_syndrome }
 import ../theory/vectors { all_fit, first_bits, fits, nth, pick, unit }
+import ./encoder { Encoder }
 import ./field { Field }
 import ./kernel { basis_is_longest, kernel, kernel_basis }
 import ./locator
@@ -23,7 +24,7 @@ import ./matrix { Matrix }
 import ./moore
 
 const max_length = 64
-pub const max_strength = locator.max_rank
+const max_strength = locator.max_rank
 const max_checks = 2 * max_strength
 
 pub type Length = Int where 3 <= it <= max_length
@@ -148,15 +149,17 @@ fn evaluator_matrix(field: Field, length: Length, strength: Strength) -> Matrix 
   )
 }
 
-// Writes the check symbols that go after the data.
-pub inline fn Gabidulin.write_checks(self, data: [u64], edit checks: [u64]) {
-  proved require checks.size == 2 * @strength and data.size + checks.size == @length
-  claim are_checks(@shape().degree, data, checks, checks.size)
+pub Gabidulin is Encoder {
+  max_strength = max_strength
 
-  @generator.multiply(@field, data, edit checks)
-  proof encoding.generator_makes_checks(
-    @field.degree, @generator.entries, checks.size, data, checks,
-  )
+  spec fn shape(self) -> Shape { @shape() }
+
+  inline fn write_checks(self, data: [u64], edit checks: [u64]) {
+    @generator.multiply(@field, data, edit checks)
+    proof encoding.generator_makes_checks(
+      @field.degree, @generator.entries, checks.size, data, checks,
+    )
+  }
 }
 
 // Looks for the one error, of a rank up to the strength, that leaves a codeword when it's taken

@@ -9,6 +9,7 @@ import ../theory/encoding {
 import ../theory/ring { Degree }
 import ../theory/syndromes { check_sum, is_syndrome, units }
 import ./degree64
+import ./encoder { Encoder }
 import ./field { Field }
 import ./gabidulin { Length, canceling_checks, generator_matrix, weights }
 import ./matrix { Matrix }
@@ -77,7 +78,9 @@ fn unit_row(at: Int, size: Size) -> List<u64> {
   List.filled_by(size, j => u64(j == at))
 }
 
-pub Light is FactoringCode {
+pub Light is Encoder {
+  max_strength = max_strength
+
   spec fn shape(self) -> Shape { @solver.shape() }
 
   inline fn write_checks(self, data: [u64], edit checks: [u64]) {
@@ -91,7 +94,9 @@ pub Light is FactoringCode {
       syndromes.same_moore_sums(@field.degree, locators, checks, locators, found, j, checks.size)
     }
   }
+}
 
+pub Light is FactoringCode {
   inline fn diagnose(self, word: [u64], edit error: Error) -> Diagnosis {
     syndrome = @syndrome(word)
     proof decoding.syndrome_stands_for_word(@shape(), word, syndrome)

@@ -14,6 +14,7 @@ import ../theory/recurrences { value_at }
 import ../theory/ring { Degree, square, times }
 import ../theory/syndromes { check_sum, is_syndrome, units }
 import ../theory/vectors { all_fit, first_bits, fits, nth, pick }
+import ./encoder { Encoder }
 import ./field { Field }
 import ./gabidulin { Length }
 import ./solver { Error, FactoringCode, Solver }
@@ -162,7 +163,9 @@ fn all_cubic_roots(field: Field) -> List<(u16, u16)> {
   roots
 }
 
-pub Small is FactoringCode {
+pub Small is Encoder {
+  max_strength = max_strength
+
   spec fn shape(self) -> Shape { @solver.shape() }
 
   inline fn write_checks(self, data: [u64], edit checks: [u64]) {
@@ -172,7 +175,9 @@ pub Small is FactoringCode {
     prove every j in 0..checks.size { checks[j] == unpacked(packed)[j] }
     proof encoding.generator_makes_checks(@field.degree, @generator_rows, checks.size, data, checks)
   }
+}
 
+pub Small is FactoringCode {
   inline fn diagnose(self, word: [u64], edit error: Error) -> Diagnosis {
     syndrome = @syndrome(word)
     proof decoding.syndrome_stands_for_word(@shape(), word, unpacked(syndrome))

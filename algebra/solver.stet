@@ -14,7 +14,7 @@ import ../theory/determinants {
   ColumnSet, Columns, canceling_weights, cofactor, cofactors_of, expanded, first_columns, form_of,
   is_dependent, minor_at, toggled, weighted_sum,
 }
-import ../theory/encoding { are_checks, syndrome_of }
+import ../theory/encoding { syndrome_of }
 import ../theory/fields
 import ../theory/pairs
 import ../theory/ranks { Factors }
@@ -22,6 +22,7 @@ import ../theory/recurrences { are_roots, follows, items_of, miss_at, rising_val
 import ../theory/ring { Degree, raised, times }
 import ../theory/syndromes { moore_sum }
 import ../theory/vectors { all_fit, are_independent, fits, nth, pick, unit }
+import ./encoder { Encoder }
 import ./evaluator { Evaluator }
 import ./field { Field }
 import ./gabidulin { same_roots_have_the_locators }
@@ -56,16 +57,7 @@ pub spec fn Error.is_blank(self) -> Bool {
 
 // A Gabidulin code that gives an error as its factors. A symbol's bits beyond the field's degree
 // are ignored.
-pub trait FactoringCode {
-  spec shape(self) -> Shape
-    claim result.is_valid() and result.strength <= max_rank
-
-  // Writes the check symbols that go after the data.
-  write_checks(self, data: [u64], edit checks: [u64])
-    proved require checks.size == 2 * @shape().strength
-      and data.size + checks.size == @shape().length
-    claim are_checks(@shape().degree, data, checks, checks.size)
-
+pub trait FactoringCode: Encoder {
   // Looks for the one error, of a rank up to the strength, that leaves a codeword when it's taken
   // from `word`. `error` has to start as zeros, and holds it if the result is :correctable.
   diagnose(self, word: [u64], edit error: Error) -> Diagnosis

@@ -2,6 +2,8 @@
 
 part of crosswire
 
+import hint
+
 fn Code.check_known(self, known: Wires) fails BadWires {
   if lowest_outside(known.rows, @rows) is some(row) { fail :row_outside(row) }
   if lowest_outside(known.columns, @columns) is some(column) { fail :column_outside(column) }
@@ -143,6 +145,8 @@ fn Code.diagnose_knowing(self, known: Wires, word: [u64], edit error: [u64]) -> 
   claim @is_diagnosis(known, word, result, error)
   claim never panics
 
+  // If it were inlined, `decode_known` would take more stack than is published.
+  hint.no_inline()
   var syndrome = [u64(0); max_side]
   count = 2 * @strength
   @inner.write_syndrome(word, edit syndrome[..count])

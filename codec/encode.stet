@@ -2,24 +2,15 @@
 
 part of crosswire
 
-// Each method gets its own copy of this. `write_checks` gives the checks of the data's symbols, and
-// `max_strength` is the method's limit, so that a copy has only the code that it can need.
-simd fn Code.encode_by<max_strength>(
-  self,
-  data: [u64],
-  edit grid: [u64],
-  write_checks: fn([u64], edit [u64]),
-) {
+simd fn Code.encode_by(self, code: any Encoder, data: [u64], edit grid: [u64]) {
   require data.size == @data_rows, grid.size == @rows
-  proved require @strength <= max_strength
+  proved require code.shape() == @shape()
 
   @check_data(data)
-  if @is_tall() {
-    return @encode_tall<max_strength>(data, edit grid, write_checks)
-  }
+  if @is_tall() { return @encode_tall(code, data, edit grid) }
 
   words.copy_masked(data, u64.max_value(), edit grid[..data.size])
-  write_checks(data, edit grid[@data_rows..])
+  code.write_checks(data, edit grid[@data_rows..])
   proof encoding.checks_make_a_codeword(@columns, @strength, grid, data, grid[@data_rows..])
 }
 

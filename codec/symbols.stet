@@ -6,14 +6,15 @@ part of crosswire
 
 inline fn Code.is_tall(self) -> Bool { @rows > @columns }
 
-// Gives `diagnose` the grid's symbols.
+// Gives `diagnose` the grid's symbols. If this or the next function had a claim or a proof step,
+// the closure would have to be proved without what its caller knows, so those are in the two after
+// them.
 inline fn Code.with_symbols(self, grid: [u64], diagnose: fn([u64]) -> Diagnosis) -> Diagnosis {
   require grid.size == @rows
 
   if not @is_tall() { return diagnose(grid) }
   var symbols = [u64(0); max_side]
-  transpose(grid, edit symbols[..@columns])
-  proof transposing_gives_symbols(self, grid, symbols[..@columns])
+  @rows_to_symbols(grid, edit symbols[..@columns])
   diagnose(symbols[..@columns])
 }
 
@@ -27,40 +28,54 @@ inline fn Code.find_wrong_bits(
 ) -> Diagnosis {
   require grid.size == @rows
 
-  diagnosis = @with_symbols(grid, word => diagnose(word, edit bits[..word.size]))
-  if diagnosis is :correctable and @is_tall() {
-    by_column = bits
-    transpose(by_column[..@columns], edit bits[..@rows])
-    proof symbols_turn_back(self, by_column[..@columns], bits[..@rows])
+  if not @is_tall() { return diagnose(grid, edit bits[..@rows]) }
+  var symbols = [u64(0); max_side]
+  @rows_to_symbols(grid, edit symbols[..@columns])
+  diagnosis = diagnose(symbols[..@columns], edit bits[..@columns])
+  if diagnosis is :correctable {
+    // The grid's symbols are finished with, and reusing their room saves stack.
+    for i in 0..max_side { symbols[i] = bits[i] }
+    @symbols_to_rows(symbols[..@columns], edit bits[..@rows])
   }
 
   diagnosis
 }
 
-// Writes a tall grid, where `write_checks` gives the checks of the data's columns.
-inline fn Code.encode_tall<max_strength>(
-  self,
-  data: [u64],
-  edit grid: [u64],
-  write_checks: fn([u64], edit [u64]),
-) {
-  proved require @is_tall() and data.size == grid.size == @rows and all_fit(data, @data_columns)
-  proved require @strength <= max_strength
+inline fn Code.rows_to_symbols(self, grid: [u64], edit symbols: [u64]) {
+  proved require @is_tall() and grid.size == @rows and symbols.size == @columns
+  claim symbols == @symbols(grid) by { transposing_gives_symbols(self, grid, symbols) }
+
+  transpose(grid, edit symbols)
+}
+
+inline fn Code.symbols_to_rows(self, symbols: [u64], edit grid: [u64]) {
+  proved require @is_tall() and grid.size == @rows and symbols.size == @columns
+  claim if all_fit(symbols, @rows) { symbols == @symbols(grid) and all_fit(grid, @columns) } by {
+    symbols_turn_back(self, symbols, grid)
+  }
+
+  transpose(symbols, edit grid)
+}
+
+inline fn Code.encode_tall<Method: Encoder>(self, code: Method, data: [u64], edit grid: [u64]) {
+  proved require @is_tall() and code.shape() == @shape()
+  proved require data.size == grid.size == @rows and all_fit(data, @data_columns)
   claim @stores(data, grid) and all_fit(grid, @columns)
 
   var word = [u64(0); max_side]
   transpose(data, edit word[..@data_columns])
 
-  // A few checks are quicker to append to the data than to turn back with it.
-  if 2 * max_strength <= 8 {
+  // A few checks are quicker to append to the data than to turn back with it. This asks the
+  // method's limit and not the strength, so that each method's copy has just one of the branches.
+  if 2 * Method.max_strength <= 8 {
     var checks = [u64(0); 8]
-    write_checks(word[..@data_columns], edit checks[..2 * @strength])
+    code.write_checks(word[..@data_columns], edit checks[..2 * @strength])
     append_columns(data, @data_columns, checks, edit grid)
     proof appended_checks_are_stored(self, data, word[..@data_columns], checks, grid)
     return
   }
 
-  write_checks(word[..@data_columns], edit word[@data_columns..@columns])
+  code.write_checks(word[..@data_columns], edit word[@data_columns..@columns])
   transpose(word[..@columns], edit grid)
   proof {
     (symbols, checks) = (word[..@data_columns], word[@data_columns..@columns])
