@@ -6,6 +6,7 @@
 
 part proofs/gabidulin
 
+import hint
 import ../theory/decoding { Diagnosis, Shape, is_recurrence }
 import ../theory/encoding {
   are_weights, column_sum, is_generator, is_matrix, rows_cancel, tail_sum, units_from,
@@ -188,6 +189,8 @@ pub fn Gabidulin.diagnose(self, word: [u64], edit error: [u64]) -> Diagnosis {
 
   claim never panics
 
+  // If it were inlined, `decode` would take 2 KB more stack.
+  hint.no_inline()
   check_count = 2 * @strength
   var offsets = [u64(0); max_checks]
   if not @find_offsets(word, edit offsets) { return :sound }

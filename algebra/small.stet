@@ -383,15 +383,23 @@ inline fn Small.solve_cubic(
   claim is_candidate(@shape(), s, error, result)
 
   (first_root, second_root) = @cubic_roots[@field.wrap(2 * b - 3 * a)]
+  if second_root == 0 {
+    proof {
+      half = @field.halve(a)
+      (scale, product) = (@field.halve(half), @field.halve(b))
+      halves_stand_in(m, s, top, a, b, half, scale, product)
+      prove are_last_roots(m, (first_root, second_root), x_to(m, 4 * product - 12 * scale), order)
+      one_root_is_too_few(@shape(), s, top, scale, product, first_root)
+    }
+
+    return false
+  }
+
+  // A refusal is quicker for not working these out first.
   half = @field.halve(a)
   (scale, product) = (@field.halve(half), @field.halve(b))
   proof halves_stand_in(m, s, top, a, b, half, scale, product)
   prove are_last_roots(m, (first_root, second_root), x_to(m, 4 * product - 12 * scale), order)
-  if second_root == 0 {
-    proof one_root_is_too_few(@shape(), s, top, scale, product, first_root)
-    return false
-  }
-
   (s0, s1) = logs
   (first, second) = (scale + Int(first_root), scale + Int(second_root))
   error.rank = 2

@@ -41,8 +41,11 @@ simd fn Code.decode_general(
   claim never panics
 
   var bits = [u64(0); max_side]
-  diagnosis =
-    @find_wrong_bits(grid, edit bits, (word, edit error) => code.diagnose(word, edit error))
+  diagnosis = @find_wrong_bits(
+    grid,
+    edit bits[..@rows],
+    (word, edit error) => code.diagnose(word, edit error),
+  )
   proof if diagnosis is :correctable { error_has_the_wrong_bits(self, grid, bits[..@rows]) }
   @finish_decode(diagnosis, :bits(bits[..@rows]), edit grid, edit data, accept)
 }

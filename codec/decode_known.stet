@@ -58,7 +58,7 @@ fn Code.repair_known(self, edit grid: [u64], known: Wires, accept: Accept) -> Re
   claim never panics
 
   var found = [u64(0); max_side]
-  diagnosis = @find_bits_knowing(known, grid, edit found)
+  diagnosis = @find_bits_knowing(known, grid, edit found[..@rows])
   if diagnosis is :hopeless { fail TooDamaged {} }
 
   if diagnosis is :sound {
@@ -98,29 +98,23 @@ fn smallest_cover_off(known: Wires, bits: [u64]) -> Wires {
 }
 
 // If the grid can be corrected, this writes the bits that are wrong in each row.
-fn Code.find_bits_knowing(
-  self,
-  known: Wires,
-  grid: [u64],
-  edit found: [u64; max_side],
-) -> Diagnosis {
-  require grid.size == @rows
+fn Code.find_bits_knowing(self, known: Wires, grid: [u64], edit bits: [u64]) -> Diagnosis {
+  require grid.size == @rows, bits.size == @rows
   proved require @can_use(known)
   claim (result is :sound) == @is_valid(grid)
-  claim if result is :correctable { @are_allowed_bits(known, grid, found[..@rows]) }
+  claim if result is :correctable { @are_allowed_bits(known, grid, bits) }
   claim every real: List<u64> {
     if @are_allowed_bits(known, grid, real) and result is not :sound {
-      result is :correctable and found[..@rows] == real
+      result is :correctable and bits == real
     }
   }
 
   claim never panics
 
-  diagnosis = @find_wrong_bits(grid, edit found, (word, edit error) => {
+  diagnosis = @find_wrong_bits(grid, edit bits, (word, edit error) => {
     @diagnose_knowing(@by_symbol(known), word, edit error)
   })
 
-  spec bits = found[..@rows]
   proof if diagnosis is :correctable { allowed_bits_are_an_error(self, known, grid, bits) }
   prove every real: List<u64> {
     if @are_allowed_bits(known, grid, real) and diagnosis is not :sound {
@@ -145,7 +139,7 @@ fn Code.diagnose_knowing(self, known: Wires, word: [u64], edit error: [u64]) -> 
   claim @is_diagnosis(known, word, result, error)
   claim never panics
 
-  // If it were inlined, `decode_known` would take more stack than is published.
+  // If it were inlined, `decode_known` would take more stack.
   hint.no_inline()
   var syndrome = [u64(0); max_side]
   count = 2 * @strength

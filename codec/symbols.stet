@@ -23,21 +23,18 @@ inline fn Code.with_symbols(self, grid: [u64], diagnose: fn([u64]) -> Diagnosis)
 inline fn Code.find_wrong_bits(
   self,
   grid: [u64],
-  edit bits: [u64; max_side],
+  edit bits: [u64],
   diagnose: fn([u64], edit [u64]) -> Diagnosis,
 ) -> Diagnosis {
-  require grid.size == @rows
+  require grid.size == @rows, bits.size == @rows
 
-  if not @is_tall() { return diagnose(grid, edit bits[..@rows]) }
-  var symbols = [u64(0); max_side]
-  @rows_to_symbols(grid, edit symbols[..@columns])
-  diagnosis = diagnose(symbols[..@columns], edit bits[..@columns])
-  if diagnosis is :correctable {
-    // The grid's symbols are finished with, and reusing their room saves stack.
-    for i in 0..max_side { symbols[i] = bits[i] }
-    @symbols_to_rows(symbols[..@columns], edit bits[..@rows])
-  }
+  if not @is_tall() { return diagnose(grid, edit bits) }
 
+  // `bits` holds the symbols until it's needed, which saves stack.
+  var error = [u64(0); max_side]
+  @rows_to_symbols(grid, edit bits[..@columns])
+  diagnosis = diagnose(bits[..@columns], edit error[..@columns])
+  if diagnosis is :correctable { @symbols_to_rows(error[..@columns], edit bits) }
   diagnosis
 }
 
