@@ -1,5 +1,5 @@
 // Measures every rate that the package publishes, for several kinds of data and damage, and prints
-// the tables just as README.md has them. Each figure starts from the same seed, so a new one
+// the tables just as docs/rates.md has them. Each figure starts from the same seed, so a new one
 // doesn't move the others.
 
 import crc
@@ -176,7 +176,7 @@ fn print_missed_slips() {
   }
 
   print_row(
-    ["[The one below](#a-checksum)"]
+    ["[The README's](../README.md#a-checksum)"]
       + measured_contents.map(contents => example_miss_rate(code, contents))
   )
 }

@@ -1,5 +1,5 @@
 // Prints the most bytes of stack that each call wrote to, over many shapes and kinds of damage. Each
-// call runs on a stack of its own, which is filled with a pattern first. test/readme_stack.sh builds
+// call runs on a stack of its own, which is filled with a pattern first. test/stack.sh builds
 // this. With any argument, it tries every shape, which takes a minute or so.
 #include "stack.h"
 #include <stdio.h>

@@ -6,9 +6,8 @@ part of crosswire
 
 inline fn Code.is_tall(self) -> Bool { @rows > @columns }
 
-// Gives `diagnose` the grid's symbols. If this or the next function had a claim or a proof step,
-// the closure would have to be proved without what its caller knows, so those are in the two after
-// them.
+// Gives `diagnose` the grid's symbols. Put no claim or proof step in this function or the next, or
+// the closure would have to be proved without what its caller knows.
 inline fn Code.with_symbols(self, grid: [u64], diagnose: fn([u64]) -> Diagnosis) -> Diagnosis {
   require grid.size == @rows
 

@@ -21,5 +21,5 @@ fn as_importer_writes(example: [u8]) -> Text {
 
 test "the README's programs are the examples, letter for letter" {
   expect printed_programs()
-    == [as_importer_writes(repair), as_importer_writes(bank), as_importer_writes(checksum)]
+    == [as_importer_writes(repair), as_importer_writes(checksum), as_importer_writes(bank)]
 }

@@ -1,6 +1,6 @@
 // Draws codes, data and wires, for the tests and the benchmarks. faults.stet does the damage.
 //
-// The published rates follow from the numbers that these draw, so test/readme_rates.sh shows any
+// The published rates follow from the numbers that these draw, so test/rates.sh shows any
 // change.
 
 import crosswire { Code, Wires }

@@ -24,18 +24,18 @@ test "$(out/main)" = "row 1, column 5
 
 readme_example 2 > src/main.stet
 stet release "$@"
+test "$(out/main)" = "two inverted columns: 1234 5678 9abc def0 0000 0000
+slipped: rejected
+wiped: rejected"
+
+readme_example 3 > src/main.stet
+stet release "$@"
 test "$(out/main)" = "12 34 56 78, known: no wires
 12 34 56 78, known: row 1
 12 34 56 78, known: row 1
 12 34 56 78, known: row 1, column 5
 12 34 56 78, known: row 1, column 5
 12 34 56 78, known: row 1, column 0, column 5"
-
-readme_example 3 > src/main.stet
-stet release "$@"
-test "$(out/main)" = "two inverted columns: 1234 5678 9abc def0 0000 0000
-slipped: rejected
-wiped: rejected"
 
 # A program that relies on the claims of all four calls, and so on every lemma that those need.
 cat > src/main.stet <<'END'

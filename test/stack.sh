@@ -1,5 +1,5 @@
 #!/bin/sh
-# Checks that no call takes more stack than README.md says, by the compiler's count of its frames and
+# Checks that no call takes more stack than docs/speed.md says, by the compiler's count of its frames and
 # by a measurement.
 set -eu
 
@@ -15,10 +15,10 @@ $out/measure > $out/measured.txt
 
 status=0
 for call in new encode decode decode_known; do
-  stated=$(sed -n "s/^| \`[Cc]ode\.$call\` | \([0-9]*\) KB |.*/\1000/p" README.md)
+  stated=$(sed -n "s/^| \`[Cc]ode\.$call\` | \([0-9]*\) KB |.*/\1000/p" docs/speed.md)
   counted=$(sed -n "s|^// $call .* own frames take about \([0-9]*\) bytes.*|\1|p" $out/stack.h)
   measured=$(sed -n "s/^$call //p" $out/measured.txt)
-  echo "$call: README.md gives ${stated:-no} bytes, the compiler $counted, and a run took $measured"
+  echo "$call: docs/speed.md gives ${stated:-no} bytes, the compiler $counted, and a run took $measured"
   [ -n "$stated" ] && [ "$counted" -le "$stated" ] && [ "$measured" -le "$stated" ] || status=1
 done
 

@@ -1,10 +1,0 @@
-#!/bin/sh
-# Checks that README.md has each row of the tables that bench/rates.stet measures.
-set -eu
-
-stet build bench/rates.stet -o tmp/rates
-tmp/rates > tmp/rates.txt
-if grep -vxF -f README.md tmp/rates.txt; then
-  echo "README.md doesn't have the rows above"
-  exit 1
-fi
