@@ -231,7 +231,6 @@ inline fn Gabidulin.find_offsets(self, word: [u64], edit offsets: [u64; max_chec
   )
   for j in 0..check_count {
     invariant every k in 0..j { offsets[k] == right[k] ^ first_bits(word[data_count + k], m) }
-    invariant every k in j..max_checks { offsets[k] == right[k] }
     invariant all_fit(offsets, m) and (any_offset == 0) == every k in 0..j { offsets[k] == 0 }
 
     proof vectors.first_bits_by_mask(word[data_count + j], m)

@@ -15,7 +15,6 @@ fn lowest_outside(mask: u64, side: Side) -> Int? {
   claim if result is some(wire) { is_lowest_outside(mask, side, wire) }
 
   outside = mask & ~low_bits(side)
-  proof vectors.first_bits_by_mask(mask, side)
   if outside == 0 { none } else { outside.trailing_zeros() }
 }
 
@@ -115,6 +114,7 @@ fn Code.find_bits_knowing(self, known: Wires, grid: [u64], edit bits: [u64]) -> 
     @diagnose_knowing(@by_symbol(known), word, edit error)
   })
 
+  // The bits are allowed exactly when their symbols are an allowed error.
   proof if diagnosis is :correctable { allowed_bits_are_an_error(self, known, grid, bits) }
   prove every real: List<u64> {
     if @are_allowed_bits(known, grid, real) and diagnosis is not :sound {

@@ -466,7 +466,6 @@ proof fn codeword_is_stored(code: Code, data: [u64], word: [u64], grid: [u64]) {
 
   m = code.shape().degree
   prove every c in 0..code.columns { code.symbols(grid)[c] == first_bits(word[c], m) } by {
-    vectors.bits_of_first_bits(word[c], m)
     vectors.same_bits(code.symbols(grid)[c], first_bits(word[c], m))
   }
 

@@ -134,7 +134,6 @@ proof fn turning_keeps_the_rank(known: Wires, a: [u64], b: [u64], rank: Int) {
       } by {
         ranks.symbols_transpose(rest.locators, rest.values, r, c, rest.count())
         prove has_bit(nth(a, r), c) == has_bit(nth(b, c), r)
-        if r < a.size { prove rest.symbol(r) == struck_out(known, a)[r] }
       }
 
       vectors.same_bits(row_off(turned, c, b[c]), rest.transposed().symbol(c))
@@ -229,10 +228,7 @@ proof fn symbols_set_the_bits(code: Code, a: [u64], b: [u64]) {
 
   if code.is_tall() {
     prove every r in 0..a.size { a[r] == b[r] } by {
-      vectors.bits_of_first_bits(a[r], code.columns)
-      prove every c in 0..code.columns { has_bit(a[r], c) == has_bit(b[r], c) } by {
-        prove has_bit(code.symbols(a)[c], r) == has_bit(code.symbols(b)[c], r)
-      }
+      prove every c in 0..code.columns { has_bit(a[r], c) == has_bit(b[r], c) }
 
       vectors.same_bits(a[r], b[r])
     }
@@ -305,7 +301,6 @@ proof fn damage_is_allowed(code: Code, known: Wires, stored: [u64], grid: [u64],
 
   few_others_have_low_rank(code, known, stored, grid, accept)
   flips_add_their_syndrome(code, grid, code.difference(stored, grid), stored)
-  bits_of_flipped(grid, code.difference(stored, grid))
   flips_add_their_syndrome(
     code,
     grid,
@@ -487,7 +482,6 @@ proof fn only_bits_settle_it(
   } by {
     damage_is_allowed(code, known, stored, grid, accept)
     bits_of_difference(code, stored, grid)
-    bits_of_flipped(grid, bits)
   }
 
   prove every stored: List<u64> {
@@ -588,10 +582,7 @@ proof fn only_zero_has_no_syndrome(shape: Shape, known: Wires, error: [u64], ran
   (m, off) = (shape.degree, struck_out(known, error))
   on = flipped(error, off)
   bits_of_flipped(error, off)
-  prove every i in 0..on.size { fits(on[i], m) } by {
-    vectors.bits_of_first_bits(error[i], m)
-    vectors.fits_by_bits(on[i], m)
-  }
+  prove every i in 0..on.size { fits(on[i], m) } by { vectors.fits_by_bits(on[i], m) }
 
   part = factors_on(known, on, m)
   prove every rest: Factors {
@@ -656,9 +647,9 @@ internal proof fn own_wires_get_the_blame(best: Wires, blamed: Wires, before: [u
   require is_best_explanation(best, before, after)
   claim is_best_addition(Wires {}, blamed, before, after)
 
-  unfold is_best_blame(Wires {}.union(best), blamed, before, after)
   prove best.count_outside(Wires {}.union(best)) == 0
   prove is_preferred(best, blamed) and is_preferred(blamed, best)
+
   repair_is_best_addition(before, after, blamed)
 }
 
@@ -668,8 +659,6 @@ internal proof fn only_one_set_is_best(best: Wires, broken: Wires, before: [u64]
     is_best_explanation(broken, before, after)
   claim best == broken
 
-  prove every others: Wires { Wires {}.union(others) == others }
-
   prove explains(best, before, after) and explains(Wires {}.union(broken), before, after)
   prove is_preferred(best, broken) and is_preferred(broken, best)
 
@@ -678,6 +667,4 @@ internal proof fn only_one_set_is_best(best: Wires, broken: Wires, before: [u64]
     larger = if has_bit(best.columns, c) { best } else { broken }
     prove explains(Wires { ..larger, columns: without_bit(larger.columns, c) }, before, after)
   }
-
-  vectors.same_bits(best.columns, broken.columns)
 }

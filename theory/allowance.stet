@@ -225,7 +225,6 @@ pub proof fn only_the_rest_is_left(
 
   whole = completed(m, rest, known, error, syndrome)
   (long, short) = (without_wires(m, known, whole), without_wires(m, known, rest))
-  prove long.has_items(m, sums, sums.size)
   ring.raised_adds(m, 0, 0, known.columns.count_ones())
   prove every l in short.count()..long.count() {
     nth(long.locators, l) == 0 or nth(long.values, l) == 0
@@ -401,6 +400,5 @@ pub proof fn known_rows_add_no_rank(
   }
 
   spans.parts_fit(rest.values, columns, width, width)
-  spans.parts_fit(rest.locators, rows, error.size, error.size)
   rest_sets_the_rank(rest, known, error, width, rank)
 }

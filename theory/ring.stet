@@ -227,7 +227,6 @@ pub proof fn square_adds(m: Degree, a: u64, b: u64) {
 
   // The two cross terms are equal, so they cancel.
   commutes(m, a, b)
-  vectors.sums_cancel(square(m, a), square(m, b), times(m, a, b))
 }
 
 pub proof fn raised_adds(m: Degree, a: u64, b: u64, count: Int) {

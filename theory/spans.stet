@@ -69,11 +69,6 @@ proof fn count_gains_a_bit(mask: u64, i: Int) {
   )
 }
 
-pub proof fn sum_lies_in(a: u64, b: u64, mask: u64) {
-  require lies_in(a, mask), lies_in(b, mask)
-  claim lies_in(a ^ b, mask)
-}
-
 pub proof fn only_zero_lies_in_both(word: u64, mask: u64, width: Int) {
   require lies_in(word, mask), lies_in(word, others_than(mask, width))
   claim word == 0
@@ -83,7 +78,6 @@ pub proof fn parts_fit(words: [u64], mask: u64, width: Int, more: Int) {
   require all_lie_in(words, mask), fits(mask, width), width <= more
   claim every l in 0..words.size { fits(words[l], more) } by {
     vectors.part_fits(words[l], mask, width)
-    vectors.fits_more(words[l], width, more)
   }
 }
 
@@ -91,10 +85,7 @@ pub proof fn pick_lies_in(words: [u64], chosen: u64, count: Int, mask: u64) {
   require all_lie_in(words, mask)
   claim lies_in(pick(words, chosen, count), mask)
 
-  if count > 0 {
-    pick_lies_in(words, chosen, count - 1, mask)
-    sum_lies_in(pick(words, chosen, count - 1), nth(words, count - 1), mask)
-  }
+  if count > 0 { pick_lies_in(words, chosen, count - 1, mask) }
 }
 
 pub proof fn same_picks(words: [u64], mask: u64, other_words: [u64], other_mask: u64, count: Int) {

@@ -99,7 +99,6 @@ pub proof fn others_stay_apart(m: Degree, mask: u64, a: u64, b: u64) {
   claim a == b
 
   erasing_adds(m, mask, a, b)
-  spans.sum_lies_in(a, b, others_than(mask, m))
   nothing_else_is_erased(m, mask, m, a ^ b)
 }
 

@@ -236,7 +236,6 @@ proof fn roots_locate_the_error(
 
   claim locates(all, known.columns, error)
 
-  unfold has_rank_off(known, error, m, sums.size / 2)
   prove every rest: Factors {
     if rest.count() <= sums.size / 2 and is_rest(rest, known, error, m) {
       locates(all, known.columns, error)
@@ -345,7 +344,6 @@ proof fn kernel_has_the_summands(words: [u64], z: u64, longer: [u64]) {
     mask = summands_of(words, z)
     vectors.bits_of_unit(size, size + 1)
     vectors.fits_more(mask, size, size + 1)
-    vectors.sum_fits(mask, unit(size), size + 1)
     spans.same_picks(longer, mask, words, mask, size)
     vectors.pick_stops(longer, mask, size, size + 1)
     vectors.pick_one(longer, size, size + 1)
