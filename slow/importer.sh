@@ -1,8 +1,8 @@
 #!/bin/sh
 # Checks that a program that imports this package can be released. Its release proves the package's
 # claims again, without proofs/found/ and by a shorter search, so they can pass here and fail there.
-# Run this from the project's top after changing a proof. Pass --fresh, which takes about five
-# minutes, since a cached proof can hide one that a new search wouldn't find.
+# Run this from the project's top after changing a proof. Pass --fresh, which takes a quarter of
+# an hour, since a cached proof can hide one that a new search wouldn't find.
 set -eu
 
 package=$(pwd)
