@@ -6,7 +6,6 @@
 
 part proofs/gabidulin
 
-import hint
 import ../theory/decoding { Diagnosis, Shape, is_recurrence }
 import ../theory/encoding {
   are_weights, column_sum, is_generator, is_matrix, rows_cancel, tail_sum, units_from,
@@ -189,8 +188,6 @@ pub fn Gabidulin.diagnose(self, word: [u64], edit error: [u64]) -> Diagnosis {
 
   claim never panics
 
-  // If it were inlined, `decode` would take 2 KB more stack.
-  hint.no_inline()
   check_count = 2 * @strength
   var offsets = [u64(0); max_checks]
   if not @find_offsets(word, edit offsets) { return :sound }
@@ -289,7 +286,9 @@ inline fn Gabidulin.weigh_offsets(
 
 // The error that this finds has the first `rank` items of the syndrome, and follows the same
 // recurrence, so it has all the rest too. That's why the corrected word needs no second check.
-fn Gabidulin.find_error(self, syndrome: [u64], edit error: [u64]) -> Bool {
+//
+// It's `simd` only so that it isn't inlined, which would make `decode` take more stack.
+simd fn Gabidulin.find_error(self, syndrome: [u64], edit error: [u64]) -> Bool {
   spec m = @field.degree
   require syndrome.size == 2 * @strength, error.size == @length
   proved require all_fit(syndrome, m) and not @shape().has_error(syndrome, 0)

@@ -2,8 +2,6 @@
 
 part of crosswire
 
-import hint
-
 fn Code.check_known(self, known: Wires) fails BadWires {
   if lowest_outside(known.rows, @rows) is some(row) { fail :row_outside(row) }
   if lowest_outside(known.columns, @columns) is some(column) { fail :column_outside(column) }
@@ -130,7 +128,9 @@ fn Code.find_bits_knowing(self, known: Wires, grid: [u64], edit bits: [u64]) -> 
 
 // Looks for the one error that leaves a codeword when it's taken from `word`, and whose rank off
 // the known wires is within the allowance. `error` holds it if the result is :correctable.
-fn Code.diagnose_knowing(self, known: Wires, word: [u64], edit error: [u64]) -> Diagnosis {
+//
+// It's `simd` only so that it isn't inlined, which would make `decode_known` take more stack.
+simd fn Code.diagnose_knowing(self, known: Wires, word: [u64], edit error: [u64]) -> Diagnosis {
   spec m = @shape().degree
   require error.size == word.size <= max_side
   proved require word.size == @shape().length
@@ -139,8 +139,6 @@ fn Code.diagnose_knowing(self, known: Wires, word: [u64], edit error: [u64]) -> 
   claim @is_diagnosis(known, word, result, error)
   claim never panics
 
-  // If it were inlined, `decode_known` would take more stack.
-  hint.no_inline()
   var syndrome = [u64(0); max_side]
   count = 2 * @strength
   @inner.write_syndrome(word, edit syndrome[..count])

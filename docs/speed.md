@@ -42,7 +42,7 @@ Encoding and decoding never allocate, but they keep their working arrays on the 
 |-|-:|-:|-:|
 | `Code.new` | 38 KB | 37,376 | 35,936 |
 | `code.encode` | 9 KB | 8,528 | 2,496 |
-| `code.decode` | 38 KB | 37,424 | 37,408 |
+| `code.decode` | 39 KB | 37,984 | 37,920 |
 | `code.decode_known` | 44 KB | 43,888 | 43,808 |
 
 The count is of the package's own frames in a C library (bench/stack.stet), and covers each version of the vector code. bench/stack.c measured every shape and strength on an AMD EPYC under Linux, with AVX-512 and with only AVX2. A call on `Wires`, other than printing it, takes under 100 bytes.
